@@ -1,0 +1,24 @@
+# Notes
+
+## Open questions
+SPEC.md leaves these open. Each was settled on the side that doesn't make a proposal look safer.
+
+- **Does an unassessed safeguard count?** No. It earns no credit until its dependencies are filled in, so it can't hide a weak spot. The report names it beside the hazard.
+- **Can a safeguard have a backup supply?** No. It's taken to need everything that's marked for it, so any one of those failures removes it. Enter a duplicated supply as one support.
+- **How many protections are enough?** Three independent ones, since that's what the proposals claim. A hazard with fewer is flagged even if no pair of failures defeats it.
+- **Is a safeguard's own failure checked?** Only failures of the listed supports are. To check a safeguard's own hardware, list that as a support.
+
+## Rules that must always hold
+1. Every single failure and every pair of failures that leaves a hazard unguarded is found, however indirect the dependence, and nothing else is called one.
+2. Safeguards that share a support are never counted as independent.
+3. A safeguard whose dependencies haven't been filled in is shown as unassessed, and never makes a hazard look safer.
+4. A safeguard that's out for maintenance protects nothing, and the picture is never behind the tables.
+5. Changing one entry never moves a mark to another.
+6. My work isn't lost: a change is saved or I'm told that it isn't, and a file that can't be read, or that someone else has changed, is never overwritten.
+
+## Other rules
+- Two hazards, two safeguards or two supports can't have names that differ only in case or spacing, since a support that's entered twice would hide that it's shared.
+- Supports can rely on each other in a circle, and then they all fail together. A support with nothing marked is taken to rely on nothing.
+- A safeguard can't rely on another safeguard, so taking one out for maintenance removes only that one.
+- Clearing a safeguard's last mark, or deleting its last support, makes it unassessed again. It relies on nothing only when the reviewer says so.
+- A pair isn't listed if one of its two failures is enough alone.
