@@ -4,14 +4,45 @@ import unicode
 // Each kind of entry is the rows of one table.
 pub type Kind = hazard | safeguard | support
 
-pub data Hazard { name: Text }
-pub data Safeguard { name: Text }
-pub data Support { name: Text }
+// What the columns of this kind's table are.
+pub fn Kind.columns(self) -> Kind {
+  if self is :hazard { :safeguard } else { :support }
+}
+
+// The positions of the columns that are marked in a row. They're kept in ascending order, so that a
+// report doesn't depend on the order in which they were marked.
+pub type Marks = List<Size>
+
+pub data Hazard { name: Text, safeguards: Marks = [] }
+
+pub data Safeguard {
+  name: Text,
+  supports: Marks = [],
+  // The reviewer has said so. Without this, an empty row is one that hasn't been filled in.
+  relies_on_nothing: Bool = false,
+  is_out: Bool = false,
+}
+
+pub data Support { name: Text, supports: Marks = [] }
 
 pub type Review {
   pub readonly hazards: List<Hazard> = [],
   pub readonly safeguards: List<Safeguard> = [],
   pub readonly supports: List<Support> = [],
+}
+  // Every mark is in a column that exists.
+  claim every hazard in @hazards { are_below(hazard.safeguards, @safeguards.size) }
+  claim every safeguard in @safeguards { are_below(safeguard.supports, @supports.size) }
+  claim every support in @supports { are_below(support.supports, @supports.size) }
+
+pub spec fn are_below(marks: [Size], count: Int) -> Bool {
+  every mark in marks { mark < count }
+}
+
+pub fn Safeguard.is_assessed(self) -> Bool {
+  claim result == (@relies_on_nothing or @supports.size > 0)
+
+  @relies_on_nothing or not @supports.is_empty()
 }
 
 pub type BadName = blank | unprintable | taken(Text)
@@ -44,20 +75,31 @@ pub fn Review.name(self, kind: Kind, index: Size) -> Str {
   }
 }
 
+pub fn Review.marks(self, kind: Kind, row: Size) -> [Size] {
+  require row < @count(kind)
+
+  match kind {
+    :hazard => @hazards[row].safeguards
+    :safeguard => @safeguards[row].supports
+    :support => @supports[row].supports
+  }
+}
+
 fn tidy_spaces(name: Str) -> Text { unicode.words(name).join(" ") }
 
 // Two names with the same key are the same name. A support that was entered twice, as "Mains" and
 // "mains", would make the safeguards that share it look independent.
 pub fn name_key(name: Str) -> Text { unicode.name_key(tidy_spaces(name)) }
 
-// Returns the name to store for what was typed.
-fn Review.checked_name(self, kind: Kind, typed: Str) -> Text {
+// Returns the name to store for what was typed. An entry that's being `renamed` may keep its own.
+fn Review.checked_name(self, kind: Kind, typed: Str, renamed: Size? = none) -> Text {
   name = tidy_spaces(typed)
   if name.is_empty() { fail BadName.blank }
   if name.chars.any(char => char.is_unsafe_to_print()) { fail BadName.unprintable }
 
   key = name_key(name)
   for other in 0..@count(kind) {
+    if renamed == some(other) { continue }
     if name_key(@name(kind, other)) == key { fail BadName.taken(@name(kind, other)) }
   }
 
@@ -71,5 +113,79 @@ pub fn Review.add(edit self, kind: Kind, typed_name: Str) {
     :hazard => @hazards.push(Hazard { name })
     :safeguard => @safeguards.push(Safeguard { name })
     :support => @supports.push(Support { name })
+  }
+}
+
+pub fn Review.rename(edit self, kind: Kind, index: Size, typed_name: Str) {
+  require index < @count(kind)
+
+  name = @checked_name(kind, typed_name, renamed: index)
+  match kind {
+    :hazard => @hazards[index].name = name
+    :safeguard => @safeguards[index].name = name
+    :support => @supports[index].name = name
+  }
+}
+
+fn toggled(marks: [Size], column: Size) -> Marks {
+  claim result.has(column) == not marks.has(column)
+  claim every other: Size { other == column or result.has(other) == marks.has(other) }
+
+  if marks.has(column) { marks.filter(mark => mark != column) } else { (marks + [column]).sorted() }
+}
+
+// Marks a cell of a table, or clears its mark.
+pub fn Review.toggle_mark(edit self, kind: Kind, row: Size, column: Size) {
+  require row < @count(kind), column < @count(kind.columns())
+
+  marks = toggled(@marks(kind, row), column)
+  match kind {
+    :hazard => @hazards[row].safeguards = marks
+    :safeguard => {
+      @safeguards[row].supports = marks
+      @safeguards[row].relies_on_nothing = false
+    }
+    :support => @supports[row].supports = marks
+  }
+}
+
+// Says that a safeguard with an empty row really relies on nothing, or takes that back.
+pub fn Review.toggle_relies_on_nothing(edit self, safeguard: Size) {
+  require safeguard < @safeguards.size, @safeguards[safeguard].supports.is_empty()
+
+  @safeguards[safeguard].relies_on_nothing = not @safeguards[safeguard].relies_on_nothing
+}
+
+// Takes a safeguard out for maintenance, or puts it back in service.
+pub fn Review.toggle_maintenance(edit self, safeguard: Size) {
+  require safeguard < @safeguards.size
+
+  @safeguards[safeguard].is_out = not @safeguards[safeguard].is_out
+}
+
+// A row's marks once a column has gone, and those to its right have moved left.
+fn without_column(marks: [Size], removed: Size) -> Marks {
+  claim every column in 0..Size.largest() {
+    result.has(column) == if column < removed { marks.has(column) } else { marks.has(column + 1) }
+  }
+
+  marks.filter(mark => mark != removed).map(mark => if mark > removed { mark - 1 } else { mark })
+}
+
+// Removes an entry's row, and its column from each table that has one.
+pub fn Review.remove(edit self, kind: Kind, index: Size) {
+  require index < @count(kind)
+
+  match kind {
+    :hazard => _ = @hazards.remove(index)
+    :safeguard => {
+      _ = @safeguards.remove(index)
+      for edit hazard in @hazards { hazard.safeguards = without_column(hazard.safeguards, index) }
+    }
+    :support => {
+      _ = @supports.remove(index)
+      for edit row in @safeguards { row.supports = without_column(row.supports, index) }
+      for edit row in @supports { row.supports = without_column(row.supports, index) }
+    }
   }
 }

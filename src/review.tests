@@ -18,3 +18,85 @@ test "a name has to be readable" {
   expect review.add(:hazard, each("", " \t")) fails BadName.blank
   expect review.add(:hazard, "Fire\x1b[2J") fails BadName.unprintable
 }
+
+test "an entry can be respelled, but can't take another's name" {
+  var review = Review.new()
+  for name in ["mains", "Battery"] { review.add(:support, name) }
+  review.rename(:support, 0, "Mains")
+  expect review.rename(:support, 1, "mains") fails BadName.taken("Mains")
+  expect review.supports.map(support => copy support.name) == ["Mains", "Battery"]
+}
+
+test "a safeguard whose last support goes is unassessed again" {
+  var review = Review.new()
+  review.add(:safeguard, "Lights")
+  review.add(:support, "Mains")
+  expect not review.safeguards[0].is_assessed()
+  review.toggle_relies_on_nothing(0)
+  expect review.safeguards[0].is_assessed()
+  review.toggle_mark(:safeguard, 0, 0)
+  expect review.safeguards[0].is_assessed()
+
+  if each(true, false) { review.toggle_mark(:safeguard, 0, 0) } else { review.remove(:support, 0) }
+  expect not review.safeguards[0].is_assessed()
+}
+
+type Step = add(Kind) | rename(Kind, u8) | remove(Kind, u8) | toggle(Kind, u8, u8)
+
+// Each marked cell, as the names of its row and its column.
+fn named_marks(review: Review) -> Set<(Text, Text)> {
+  var cells = Set<(Text, Text)>()
+  for kind in Kind.all {
+    for row in 0..review.count(kind) {
+      for column in review.marks(kind, row) {
+        cells.add((review.name(kind, row), review.name(kind.columns(), column)))
+      }
+    }
+  }
+
+  cells
+}
+
+test "marks stay with their names through any edits" (steps: List<Step>) {
+  var review = Review.new(), model = Set<(Text, Text)>()
+  for kind in Kind.all {
+    for number in 0..3 { review.add(kind, "{kind.name} {number}") }
+  }
+
+  for number, step in steps {
+    fresh = "entry {number}"
+    match step {
+      :add(kind) => review.add(kind, fresh)
+      :rename(kind, choice) if review.count(kind) > 0 => {
+        index = Int(choice) % review.count(kind)
+        former = copy review.name(kind, index)
+        review.rename(kind, index, fresh)
+        model = Set.of(
+          model.map(
+            ((row, column)) => (
+              if row == former { copy fresh } else { copy row },
+              if column == former { copy fresh } else { copy column },
+            )
+          )
+        )
+      }
+      :remove(kind, choice) if review.count(kind) > 0 => {
+        index = Int(choice) % review.count(kind)
+        gone = copy review.name(kind, index)
+        review.remove(kind, index)
+        model.retain(((row, column)) => row != gone and column != gone)
+      }
+      :toggle(kind, down, across)
+          if review.count(kind) > 0 and review.count(kind.columns()) > 0 => {
+        row = Int(down) % review.count(kind)
+        column = Int(across) % review.count(kind.columns())
+        cell = (copy review.name(kind, row), copy review.name(kind.columns(), column))
+        review.toggle_mark(kind, row, column)
+        if model.has(cell) { model.retain(other => other != cell) } else { model.add(cell) }
+      }
+      else => {}
+    }
+
+    expect named_marks(review) == model
+  }
+}
