@@ -1,0 +1,153 @@
+// Everything that a safeguard relies on, directly or through other supports.
+import ./review { Review, Support, are_below }
+
+// A count with no upper limit, for saying "in some number of steps".
+pub spec data Steps { count: Int }
+
+// Whether a chain of exactly this many marks leads to `target` from one of the `direct` supports.
+pub spec fn leads_to(supports: [Support], direct: [Size], target: Size, steps: Int) -> Bool {
+  if steps <= 0 { return direct.has(target) }
+  any between in 0..supports.size {
+    supports[between].supports.has(target) and leads_to(supports, direct, between, steps - 1)
+  }
+}
+
+// Whether a chain of marks of any length leads from the safeguard to the support.
+pub spec fn relies_on(review: Review, safeguard: Size, support: Size) -> Bool {
+  safeguard < review.safeguards.size and any steps: Steps {
+    leads_to(review.supports, review.safeguards[safeguard].supports, support, steps.count)
+  }
+}
+
+// How a safeguard depends on one support.
+pub type Link = unrelated | direct | through(Size)
+
+// `links` has an item for each support.
+pub data Reliance { links: List<Link> }
+
+pub fn Reliance.has(self, support: Size) -> Bool {
+  support < @links.size and @links[support] is not :unrelated
+}
+
+// The search is breadth first, so that each link is on a shortest chain.
+pub fn Reliance.of(review: Review, safeguard: Size) -> Reliance {
+  require safeguard < review.safeguards.size
+
+  claim result.links.size == review.supports.size
+  claim every support in 0..review.supports.size {
+    result.has(support) == relies_on(review, safeguard, support)
+  }
+
+  supports = review.supports[..]
+  direct = review.safeguards[safeguard].supports[..]
+  var links: List<Link> = List.filled(supports.size, Link.unrelated)
+  for at, support in direct {
+    invariant every s in 0..links.size { (links[s] is not :unrelated) == direct[..at].has(s) }
+
+    links[support] = :direct
+  }
+
+  var found = copy direct, done: Size = 0
+  while done < found.size {
+    invariant every s in 0..links.size { (links[s] is not :unrelated) == found.has(s) }
+
+    between = found[done]
+    for at, support in supports[between].supports {
+      invariant every s in found { relies_on(review, safeguard, s) }
+      invariant every i in 0..done {
+        every s in supports[found[i]].supports { found.has(s) }
+      }
+
+      invariant every s in supports[between].supports[..at] { found.has(s) }
+
+      if links[support] is :unrelated {
+        proof extends(review, safeguard, between, support)
+        links[support] = :through(between)
+        found.push(support)
+      }
+    }
+
+    done += 1
+  }
+
+  prove every target in 0..supports.size {
+    every steps: Steps {
+      if leads_to(supports, direct, target, steps.count) { found.has(target) }
+    }
+  } by {
+    stays_inside(supports, direct, found)
+  }
+
+  Reliance { links }
+}
+
+// The supports that lead from the safeguard to this one, which comes last.
+pub fn Reliance.chain_to(self, support: Size) -> List<Size> {
+  require @has(support)
+
+  var chain: List<Size> = [support], last = support
+  while @links[last] is :through(between) {
+    chain.push(between)
+    last = between
+  }
+
+  chain.reversed()
+}
+
+proof fn extends(review: Review, safeguard: Size, between: Size, support: Size) {
+  require relies_on(review, safeguard, between), between < review.supports.size
+  require review.supports[between].supports.has(support)
+  claim relies_on(review, safeguard, support)
+
+  direct = review.safeguards[safeguard].supports
+  prove every steps: Steps {
+    if leads_to(review.supports, direct, between, steps.count) {
+      relies_on(review, safeguard, support)
+    }
+  } by {
+    witness(review, safeguard, support, Steps { count: max(steps.count, 0) + 1 })
+  }
+}
+
+proof fn witness(review: Review, safeguard: Size, support: Size, steps: Steps) {
+  require safeguard < review.safeguards.size
+  require leads_to(review.supports, review.safeguards[safeguard].supports, support, steps.count)
+  claim relies_on(review, safeguard, support)
+}
+
+// No chain leaves a set of supports that has all that its members rely on.
+proof fn stays_inside(supports: [Support], direct: [Size], found: [Size]) {
+  require are_below(found, supports.size)
+  require every s in direct { found.has(s) }
+  require every member in found {
+    every s in supports[member].supports { found.has(s) }
+  }
+
+  claim every target in 0..supports.size {
+    every steps: Steps {
+      if leads_to(supports, direct, target, steps.count) { found.has(target) }
+    }
+  }
+
+  prove every steps: Steps {
+    every target in 0..supports.size {
+      if leads_to(supports, direct, target, steps.count) { found.has(target) }
+    }
+  } by {
+    stays_inside_for(supports, direct, found, steps.count)
+  }
+}
+
+proof fn stays_inside_for(supports: [Support], direct: [Size], found: [Size], steps: Int) {
+  require are_below(found, supports.size)
+  require every s in direct { found.has(s) }
+  require every member in found {
+    every s in supports[member].supports { found.has(s) }
+  }
+
+  claim every target in 0..supports.size {
+    if leads_to(supports, direct, target, steps) { found.has(target) }
+  }
+
+  if steps > 0 { stays_inside_for(supports, direct, found, steps - 1) }
+}
