@@ -39,6 +39,12 @@ pub spec fn are_below(marks: [Size], count: Int) -> Bool {
   every mark in marks { mark < count }
 }
 
+pub fn positions(count: Size) -> List<Size> {
+  claim every index: Size { result.has(index) == (index < count) }
+
+  List.filled_by(count, index => Size(index))
+}
+
 pub fn Safeguard.is_assessed(self) -> Bool {
   claim result == (@relies_on_nothing or @supports.size > 0)
 

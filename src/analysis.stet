@@ -1,0 +1,116 @@
+// What a review's tables imply for each hazard. The claims here are the program's promises.
+import ./failures
+import ./reliance { Reliance, relies_on }
+import ./review { Review, positions }
+
+// A safeguard earns credit for a hazard if it's marked for it, in service and assessed.
+pub spec fn protects(review: Review, hazard: Size, safeguard: Size) -> Bool {
+  hazard < review.hazards.size
+    and safeguard < review.safeguards.size
+    and review.hazards[hazard].safeguards.has(safeguard)
+    and not review.safeguards[safeguard].is_out
+    and (review.safeguards[safeguard].supports.size > 0
+      or review.safeguards[safeguard].relies_on_nothing)
+}
+
+// Whether anything still protects against the hazard when two supports, or the same one, have
+// failed.
+pub spec fn survives(review: Review, hazard: Size, first: Size, second: Size) -> Bool {
+  any safeguard in 0..review.safeguards.size {
+    protects(review, hazard, safeguard)
+      and not relies_on(review, safeguard, first)
+      and not relies_on(review, safeguard, second)
+  }
+}
+
+// One hazard's weak spots. Safeguards and supports are given by position.
+pub data Finding {
+  // Each safeguard that's marked for the hazard is in one of these three.
+  counted: List<Size>,
+  out: List<Size>,
+  unassessed: List<Size>,
+  // The failures that remove all of `counted`.
+  singles: List<Size>,
+  pairs: List<(Size, Size)>,
+}
+
+// **Credit.** Just the safeguards that are marked, in service and assessed are counted.
+pub spec fn credits_rightly(review: Review, hazard: Size, finding: Finding) -> Bool {
+  every safeguard: Size {
+    finding.counted.has(safeguard) == protects(review, hazard, safeguard)
+  }
+}
+
+// **Every failure.** The singles and the pairs are exactly those that leave nothing.
+pub spec fn lists_every_failure(review: Review, hazard: Size, finding: Finding) -> Bool {
+  every first in 0..review.supports.size {
+    finding.singles.has(first)
+        == (finding.counted.size > 0 and not survives(review, hazard, first, first))
+      and every second in first + 1..review.supports.size {
+        finding.pairs.has((first, second))
+          == (survives(review, hazard, first, first)
+            and survives(review, hazard, second, second)
+            and not survives(review, hazard, first, second))
+      }
+  }
+}
+
+spec fn are_traced(review: Review, reliances: [Reliance]) -> Bool {
+  reliances.size == review.safeguards.size and every safeguard in 0..reliances.size {
+    every support in 0..review.supports.size {
+      reliances[safeguard].has(support) == relies_on(review, safeguard, support)
+    }
+  }
+}
+
+fn Finding.of(review: Review, reliances: [Reliance], hazard: Size) -> Finding {
+  require hazard < review.hazards.size
+  proved require are_traced(review, reliances)
+
+  claim credits_rightly(review, hazard, result)
+  claim lists_every_failure(review, hazard, result)
+
+  safeguards = review.safeguards[..]
+  marked = positions(safeguards.size).filter(each => review.hazards[hazard].safeguards.has(each))
+  in_service = marked.filter(each => not safeguards[each].is_out)
+  counted = in_service.filter(each => safeguards[each].is_assessed())
+  prove every safeguard: Size {
+    counted.has(safeguard) == protects(review, hazard, safeguard)
+  }
+
+  prove every first in 0..review.supports.size {
+    every second in 0..review.supports.size {
+      failures.all_rely_on(reliances, counted, first, second)
+        == not survives(review, hazard, first, second)
+    }
+  }
+
+  Finding {
+    out: marked.filter(each => safeguards[each].is_out),
+    unassessed: in_service.filter(each => not safeguards[each].is_assessed()),
+    singles: failures.singles(reliances, counted, review.supports.size),
+    pairs: failures.pairs(reliances, counted, review.supports.size),
+    counted,
+  }
+}
+
+// A review with its findings. The review can't be changed in here, so the findings are never behind
+// it. There's a reliance for each safeguard, and a finding for each hazard.
+pub type Analysis {
+  pub readonly review: Review,
+  pub readonly reliances: List<Reliance>,
+  pub readonly findings: List<Finding>,
+}
+  claim @findings.size == @review.hazards.size and are_traced(@review, @reliances)
+  claim every hazard in 0..@findings.size { credits_rightly(@review, hazard, @findings[hazard]) }
+  claim every hazard in 0..@findings.size {
+    lists_every_failure(@review, hazard, @findings[hazard])
+  }
+
+pub fn Analysis.of(take review: Review) -> Analysis {
+  claim result.review == review
+
+  reliances = List.filled_by(review.safeguards.size, safeguard => Reliance.of(review, safeguard))
+  findings = List.filled_by(review.hazards.size, hazard => Finding.of(review, reliances, hazard))
+  Analysis { review, reliances, findings }
+}

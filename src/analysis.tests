@@ -1,0 +1,75 @@
+import ./samples { Plan, review_of }
+
+// The first hazard's single failures and then its pairs, by name.
+fn weak_spots(review: Review) -> List<Text> {
+  analysis = Analysis.of(review)
+  finding = analysis.findings[0]
+  finding.singles.map(support => copy review.supports[support].name)
+    + finding.pairs.map(((a, b)) => "{review.name(:support, a)} + {review.name(:support, b)}")
+}
+
+test "three safeguards on different supplies fall to the feeder behind them" {
+  review =
+    review_of(["Fire: A, B, C"], ["A: P", "B: Q", "C: R"], ["P: Feeder", "Q: P", "R: Feeder"])
+  expect weak_spots(review) == ["Feeder", "P + R"]
+}
+
+test "a pair is found, but not listed where one failure is enough" {
+  expect weak_spots(review_of(["Fire: A, B, C"], ["A: P", "B: P", "C: Q"])) == ["P + Q"]
+  expect weak_spots(review_of(["Fire: A, B"], ["A: P, Q", "B: P"])) == ["P"]
+  expect weak_spots(review_of(["Fire: A, B, C"], ["A: P", "B: Q", "C: R"])).is_empty()
+}
+
+test "maintenance opens a weak spot" {
+  var review = review_of(["Fire: A, B, C"], ["A: P", "B: P", "C: Q"])
+  review.toggle_maintenance(2)
+  expect weak_spots(review) == ["P"] and Analysis.of(review).findings[0].out == [2]
+}
+
+test "an unassessed safeguard hides no weak spot" {
+  review = review_of(["Fire: A, B"], ["A: P", "B"])
+  expect weak_spots(review) == ["P"] and Analysis.of(review).findings[0].unassessed == [1]
+}
+
+test "a hazard that has nothing to lose has no failures listed" {
+  expect weak_spots(review_of([each("Fire", "Fire: B")], ["A: P, Q"])).is_empty()
+}
+
+// The model works forward from the failures, where the code works back from the safeguards. It lets
+// them spread, and returns the hazard's safeguards that are known to be left.
+fn left_standing(review: Review, hazard: Size, failed: [Size]) -> List<Size> {
+  var down = Set.of(failed)
+  for _ in review.supports {
+    for index, support in review.supports {
+      if support.supports.any(needed => down.has(needed)) { down.add(index) }
+    }
+  }
+
+  review.hazards[hazard].safeguards.filter(index => {
+    safeguard = review.safeguards[index]
+    is_filled_in = safeguard.relies_on_nothing or safeguard.supports.size > 0
+    is_filled_in and not safeguard.is_out and not safeguard.supports.any(needed => down.has(needed))
+  })
+}
+
+test "the weak spots are those that failing every support and every pair finds" (plan: Plan) {
+  review = plan.review()
+  for hazard, finding in Analysis.of(review).findings {
+    var singles = List<Size>(), pairs = List<(Size, Size)>()
+    standing = left_standing(review, hazard, [])
+    for a in 0..review.supports.size {
+      if standing.size > 0 and left_standing(review, hazard, [a]).is_empty() { singles.push(a) }
+    }
+
+    for a in 0..review.supports.size {
+      for b in a + 1..review.supports.size {
+        if standing.is_empty() or singles.has(a) or singles.has(b) { continue }
+        if left_standing(review, hazard, [a, b]).is_empty() { pairs.push((a, b)) }
+      }
+    }
+
+    expect (finding.counted, finding.singles, finding.pairs) == (standing, singles, pairs)
+    expect (finding.counted + finding.out + finding.unassessed).sorted()
+      == review.hazards[hazard].safeguards
+  }
+}
