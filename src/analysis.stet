@@ -1,5 +1,6 @@
 // What a review's tables imply for each hazard. The claims here are the program's promises.
 import ./failures
+import ./independence
 import ./reliance { Reliance, relies_on }
 import ./review { Review, positions }
 
@@ -32,6 +33,30 @@ pub data Finding {
   // The failures that remove all of `counted`.
   singles: List<Size>,
   pairs: List<(Size, Size)>,
+  // The most of `counted` that have no support in common, up to three.
+  independent: List<Size>,
+  // The supports that two or more of `counted` rely on.
+  shared: List<Size>,
+}
+
+// From the worst to the best.
+pub table Verdict | title: Str {
+  unguarded       | "UNGUARDED"
+  one_failure     | "ONE FAILURE"
+  unassessed      | "UNASSESSED"
+  two_failures    | "TWO FAILURES"
+  too_few         | "UNDER THREE"
+  holds           | "HOLDS"
+}
+
+pub fn Finding.verdict(self) -> Verdict {
+  if @counted.is_empty() {
+    return if @unassessed.is_empty() { :unguarded } else { :unassessed }
+  }
+
+  if not @singles.is_empty() { return :one_failure }
+  if not @pairs.is_empty() { return :two_failures }
+  if @independent.size < independence.claimed { :too_few } else { :holds }
 }
 
 // **Credit.** Just the safeguards that are marked, in service and assessed are counted.
@@ -55,11 +80,51 @@ pub spec fn lists_every_failure(review: Review, hazard: Size, finding: Finding) 
   }
 }
 
+// Whether these are two protections against the hazard that no one support can remove together.
+pub spec fn are_separate(review: Review, hazard: Size, one: Size, other: Size) -> Bool {
+  opaque
+
+  claim if result {
+    protects(review, hazard, one) and protects(review, hazard, other)
+  }
+
+  one != other
+    and protects(review, hazard, one)
+    and protects(review, hazard, other)
+    and every support in 0..review.supports.size {
+      not (relies_on(review, one, support) and relies_on(review, other, support))
+    }
+}
+
+// **Independence.** No two safeguards that are counted as independent share a support.
+pub spec fn counts_no_sharers(review: Review, hazard: Size, independent: [Size]) -> Bool {
+  every i in 0..independent.size {
+    protects(review, hazard, independent[i])
+      and every j in 0..i { are_separate(review, hazard, independent[j], independent[i]) }
+  }
+}
+
+// **Fairness.** If one, two or three separate protections exist, that many are counted.
+pub spec fn counts_enough(review: Review, hazard: Size, count: Int) -> Bool {
+  every a in 0..review.safeguards.size {
+    (if protects(review, hazard, a) { count >= 1 }) and every b in 0..review.safeguards.size {
+      if are_separate(review, hazard, a, b) {
+        count >= 2 and every c in 0..review.safeguards.size {
+          if are_separate(review, hazard, a, c) and are_separate(review, hazard, b, c) {
+            count == 3
+          }
+        }
+      }
+    }
+  }
+}
+
 spec fn are_traced(review: Review, reliances: [Reliance]) -> Bool {
   reliances.size == review.safeguards.size and every safeguard in 0..reliances.size {
-    every support in 0..review.supports.size {
-      reliances[safeguard].has(support) == relies_on(review, safeguard, support)
-    }
+    reliances[safeguard].links.size == review.supports.size
+      and every support in 0..review.supports.size {
+        reliances[safeguard].has(support) == relies_on(review, safeguard, support)
+      }
   }
 }
 
@@ -69,6 +134,8 @@ fn Finding.of(review: Review, reliances: [Reliance], hazard: Size) -> Finding {
 
   claim credits_rightly(review, hazard, result)
   claim lists_every_failure(review, hazard, result)
+  claim counts_no_sharers(review, hazard, result.independent)
+  claim counts_enough(review, hazard, result.independent.size)
 
   safeguards = review.safeguards[..]
   marked = positions(safeguards.size).filter(each => review.hazards[hazard].safeguards.has(each))
@@ -85,11 +152,32 @@ fn Finding.of(review: Review, reliances: [Reliance], hazard: Size) -> Finding {
     }
   }
 
+  prove every a in counted {
+    every b in counted {
+      independence.stand_apart(reliances, a, b) == are_separate(review, hazard, a, b)
+    }
+  }
+
+  independent = independence.independent(reliances, counted)
+  prove every a in counted {
+    every b in counted {
+      every c in counted {
+        if are_separate(review, hazard, a, b)
+            and are_separate(review, hazard, a, c)
+            and are_separate(review, hazard, b, c) {
+          independent.size == 3
+        }
+      }
+    }
+  }
+
   Finding {
     out: marked.filter(each => safeguards[each].is_out),
     unassessed: in_service.filter(each => not safeguards[each].is_assessed()),
     singles: failures.singles(reliances, counted, review.supports.size),
     pairs: failures.pairs(reliances, counted, review.supports.size),
+    independent,
+    shared: independence.shared_supports(reliances, counted, review.supports.size),
     counted,
   }
 }
@@ -107,10 +195,30 @@ pub type Analysis {
     lists_every_failure(@review, hazard, @findings[hazard])
   }
 
+  claim every hazard in 0..@findings.size {
+    counts_no_sharers(@review, hazard, @findings[hazard].independent)
+      and counts_enough(@review, hazard, @findings[hazard].independent.size)
+  }
+
 pub fn Analysis.of(take review: Review) -> Analysis {
   claim result.review == review
 
   reliances = List.filled_by(review.safeguards.size, safeguard => Reliance.of(review, safeguard))
   findings = List.filled_by(review.hazards.size, hazard => Finding.of(review, reliances, hazard))
   Analysis { review, reliances, findings }
+}
+
+// **No false comfort.** The worst that the program could do is to pass a hazard that one or two
+// failures would leave unguarded, or to say that it takes two when one would do.
+pub proof fn gives_no_false_comfort(analysis: Analysis, hazard: Size, first: Size, second: Size) {
+  require hazard < analysis.findings.size
+  require first < analysis.review.supports.size, second < analysis.review.supports.size
+
+  claim if analysis.findings[hazard].verdict() is :holds | :too_few {
+    survives(analysis.review, hazard, first, second)
+  }
+
+  claim if analysis.findings[hazard].verdict() is :two_failures {
+    survives(analysis.review, hazard, first, first)
+  }
 }

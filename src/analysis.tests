@@ -1,4 +1,4 @@
-import ./samples { Plan, review_of }
+import ./samples { Plan, entry, review_of }
 
 // The first hazard's single failures and then its pairs, by name.
 fn weak_spots(review: Review) -> List<Text> {
@@ -71,5 +71,58 @@ test "the weak spots are those that failing every support and every pair finds" 
     expect (finding.counted, finding.singles, finding.pairs) == (standing, singles, pairs)
     expect (finding.counted + finding.out + finding.unassessed).sorted()
       == review.hazards[hazard].safeguards
+  }
+}
+
+fn first_finding(review: Review) -> Finding { Analysis.of(review).findings[0] }
+
+test "a safeguard that shares with each of the others doesn't hide that they are independent" {
+  finding = first_finding(review_of(["Fire: A, B, C, D"], ["A: P, Q, R", "B: P", "C: Q", "D: R"]))
+  expect finding.independent == [1, 2, 3] and finding.shared == [0, 1, 2]
+}
+
+test "safeguards that share in a ring count as one, though no single failure removes them" {
+  finding = first_finding(review_of(["Fire: A, B, C"], ["A: P, Q", "B: Q, R", "C: R, P"]))
+  expect finding.independent.size == 1 and finding.verdict() == :two_failures
+}
+
+// Wall relies on nothing, Out is out for maintenance, and New hasn't been assessed.
+fn verdict_on(hazard: Str) -> Verdict {
+  var review = review_of([hazard], ["A: P", "B: Q", "Wall", "Out: R", "New"])
+  wall = entry(edit review, :safeguard, "Wall")
+  out = entry(edit review, :safeguard, "Out")
+  review.toggle_relies_on_nothing(wall)
+  review.toggle_maintenance(out)
+  first_finding(review).verdict()
+}
+
+test "each verdict" {
+  expect verdict_on(each("Fire", "Fire: Out")) == :unguarded
+  expect verdict_on("Fire: New, Out") == :unassessed
+  expect verdict_on("Fire: A, New, Out") == :one_failure
+  expect verdict_on("Fire: A, B, New") == :two_failures
+  expect verdict_on(each("Fire: Wall", "Fire: A, Wall")) == :too_few
+  expect verdict_on("Fire: A, B, Wall, New") == :holds
+}
+
+test "independence and sharing agree with trying every subset of the safeguards" (plan: Plan) {
+  review = plan.review()
+  for hazard, finding in Analysis.of(review).findings {
+    standing = left_standing(review, hazard, [])
+    losses = List.filled_by(review.supports.size, support => {
+      left = left_standing(review, hazard, [support])
+      standing.filter(safeguard => not left.has(safeguard))
+    })
+
+    var most = 0
+    for bits in 0..32 {
+      chosen = standing.filter(safeguard => ((bits >> safeguard) & 1) == 1)
+      if losses.all(lost => lost.count(each => chosen.has(each)) <= 1) {
+        most = max(most, chosen.size)
+      }
+    }
+
+    expect finding.independent.size == min(most, 3)
+    for support, lost in losses { expect finding.shared.has(support) == (lost.size >= 2) }
   }
 }

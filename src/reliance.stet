@@ -22,8 +22,10 @@ pub spec fn relies_on(review: Review, safeguard: Size, support: Size) -> Bool {
 // How a safeguard depends on one support.
 pub type Link = unrelated | direct | through(Size)
 
-// `links` has an item for each support.
-pub data Reliance { links: List<Link> }
+// `links` has an item for each of the review's supports, and `supports` lists the related ones.
+pub type Reliance { pub readonly links: List<Link>, pub readonly supports: List<Size> }
+  claim are_below(@supports, @links.size)
+  claim every s in 0..@links.size { (@links[s] is not :unrelated) == @supports.has(s) }
 
 pub fn Reliance.has(self, support: Size) -> Bool {
   support < @links.size and @links[support] is not :unrelated
@@ -41,11 +43,7 @@ pub fn Reliance.of(review: Review, safeguard: Size) -> Reliance {
   supports = review.supports[..]
   direct = review.safeguards[safeguard].supports[..]
   var links: List<Link> = List.filled(supports.size, Link.unrelated)
-  for at, support in direct {
-    invariant every s in 0..links.size { (links[s] is not :unrelated) == direct[..at].has(s) }
-
-    links[support] = :direct
-  }
+  for support in direct { links[support] = :direct }
 
   var found = copy direct, done: Size = 0
   while done < found.size {
@@ -78,7 +76,7 @@ pub fn Reliance.of(review: Review, safeguard: Size) -> Reliance {
     stays_inside(supports, direct, found)
   }
 
-  Reliance { links }
+  Reliance { links, supports: found }
 }
 
 // The supports that lead from the safeguard to this one, which comes last.
