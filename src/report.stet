@@ -1,0 +1,160 @@
+// The findings in words: the weak spots of each hazard, and the dependencies behind them.
+import time
+import ./analysis { Analysis, Finding, Verdict }
+import ./failures
+import ./independence
+import ./review { Kind, Review, positions }
+
+// How a line is colored on the screen.
+pub type Tone = plain | heading | caution | verdict(Verdict)
+
+pub data Line { text: Text, depth: Size = 0, tone: Tone = :plain }
+
+// `starts` has the position in `lines` of each hazard's heading.
+pub data Report { lines: List<Line>, starts: List<Size> }
+
+// Names may have commas in them, so they're joined by semicolons.
+pub fn names(review: Review, kind: Kind, indexes: [Size]) -> Text {
+  indexes.map(index => review.name(kind, index)).join("; ")
+}
+
+// Such as "Lights → Relay room → Mains".
+pub fn chain(analysis: Analysis, safeguard: Size, support: Size) -> Text {
+  steps = analysis.reliances[safeguard].chain_to(support)
+  route = steps.map(step => analysis.review.name(:support, step)).join(" → ")
+  "{analysis.review.name(:safeguard, safeguard)} → {route}"
+}
+
+// A support, with those of a hazard's safeguards that its failure removes.
+pub fn loss(analysis: Analysis, finding: Finding, support: Size) -> Text {
+  removed = failures.removed_by(analysis.reliances, finding.counted, support)
+  "{analysis.review.name(:support, support)} ({names(analysis.review, :safeguard, removed)})"
+}
+
+// Such as "1 of 3". The search stops at three, so "3+ of 5" says that there may be more.
+pub fn independent_count(finding: Finding) -> Text {
+  found = finding.independent.size
+  may_be_more = found == independence.claimed and finding.counted.size > found
+  marked = finding.counted.size + finding.out.size + finding.unassessed.size
+  "{found}{if may_be_more { "+" } else { "" }} of {marked}"
+}
+
+// Such as "3 hazards: ONE FAILURE (1), HOLDS (2)".
+pub fn tally(analysis: Analysis) -> Text {
+  if analysis.findings.is_empty() { return "No hazards are listed." }
+  parts = Verdict.all.filter_map(verdict => {
+    count = analysis.findings.count(finding => finding.verdict() == verdict)
+    if count > 0 { some("{verdict.title} ({count})") } else { none }
+  })
+
+  "{analysis.findings.size.with_noun("hazard", "hazards")}: {parts.join(", ")}"
+}
+
+// The safeguards that earn no credit, and why.
+fn uncounted(review: Review, out: [Size], unassessed: [Size]) -> List<Line> {
+  var lines = List<Line>()
+  for (label, group) in [("Out for maintenance", out), ("Unassessed, so not counted", unassessed)] {
+    if group.is_empty() { continue }
+    lines.push(Line { text: "{label}: {names(review, :safeguard, group)}", tone: :caution })
+  }
+
+  lines
+}
+
+// How the safeguards that are marked for a hazard were counted.
+pub fn standing(review: Review, finding: Finding) -> List<Line> {
+  others = uncounted(review, finding.out, finding.unassessed)
+  if finding.counted.is_empty() {
+    if others.is_empty() { return [Line { text: "No safeguard is marked for it." }] }
+    return others
+  }
+
+  chosen = names(review, :safeguard, finding.independent)
+  [Line { text: "Independent, {independent_count(finding)}: {chosen}" }] + others
+}
+
+// Lists each support, with the chain by which each of the hazard's safeguards relies on it.
+fn explain(analysis: Analysis, finding: Finding, title: Str, supports: [Size]) -> List<Line> {
+  if supports.is_empty() { return [] }
+  var lines: List<Line> = [Line { text: title, depth: 1, tone: :heading }]
+  for support in supports {
+    lines.push(Line { text: analysis.review.name(:support, support), depth: 2 })
+    for safeguard in failures.removed_by(analysis.reliances, finding.counted, support) {
+      lines.push(Line { text: chain(analysis, safeguard, support), depth: 3 })
+    }
+  }
+
+  lines
+}
+
+fn section(analysis: Analysis, hazard: Size) -> List<Line> {
+  finding = analysis.findings[hazard]
+  verdict = finding.verdict()
+  title = "{analysis.review.name(:hazard, hazard)}: {verdict.title}"
+  var lines: List<Line> = [Line { text: title, tone: :verdict(verdict) }]
+  lines += standing(analysis.review, finding).map(line => Line { ..line, depth: 1 })
+  lines += explain(
+    analysis,
+    finding,
+    "Single failures that remove every counted safeguard:",
+    finding.singles,
+  )
+
+  if not finding.pairs.is_empty() {
+    lines.push(Line {
+      text: "Pairs of failures that remove every counted safeguard:",
+      depth: 1,
+      tone: :heading,
+    })
+  }
+
+  var halves = Set<Size>()
+  for (first, second) in finding.pairs {
+    text = "{loss(analysis, finding, first)} + {loss(analysis, finding, second)}"
+    lines.push(Line { text, depth: 2 })
+    halves.extend([first, second])
+  }
+
+  partly_shared = finding.shared.filter(support => not finding.singles.has(support))
+  lines += explain(analysis, finding, "Shared supports that remove some of them:", partly_shared)
+
+  unshared = halves.keys().filter(support => not finding.shared.has(support)).sorted()
+  lines += explain(analysis, finding, "The other supports in those pairs:", unshared)
+  lines
+}
+
+// The worst hazards come first.
+pub fn Report.of(analysis: Analysis) -> Report {
+  review = analysis.review
+  safeguards = positions(review.safeguards.size)
+  var lines: List<Line> = [
+    Line { text: tally(analysis), tone: :heading },
+    Line {
+      text: "Checked: every failure of one or two of {review.supports.size.with_noun("listed support", "listed supports")}.",
+    },
+  ]
+
+  lines += uncounted(
+    review,
+    safeguards.filter(each => review.safeguards[each].is_out),
+    safeguards.filter(each => not review.safeguards[each].is_assessed()),
+  )
+
+  var starts = List.filled(review.hazards.size, Size(0))
+  for hazard in positions(starts.size).sorted_by(each => Int(analysis.findings[each].verdict())) {
+    lines.push(Line { text: "" })
+    starts[hazard] = lines.size
+    lines += section(analysis, hazard)
+  }
+
+  Report { lines, starts }
+}
+
+// The report as it's saved.
+pub fn Report.to_text(self, now: Moment) -> Text {
+  clock = time.time_of_day(now)
+  var text =
+    "Weak spots as of {time.date(now)} {clock.hour.zero_pad(2)}:{clock.minute.zero_pad(2)} UTC\n\n"
+  for line in @lines { text.add("{"  ".repeat(line.depth)}{line.text}\n") }
+  text
+}
