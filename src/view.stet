@@ -1,16 +1,68 @@
 // What the screen shows, and what each key does.
 import extra/term_ui as ui
+import extra/tui { Run, Style }
 import ./app { App, Naming }
+import ./report
+import ./review { Kind }
+import ./tables
+
+// How far Page Up and Page Down move in a table.
+const page_rows = 10
+
+const table_tabs: [(Char, Str, Kind); 3] = [
+  ('1', "Hazards", :hazard),
+  ('2', "Dependencies", :safeguard),
+  ('3', "Supports", :support),
+]
 
 pub fn show(edit app: App) {
-  ui.panel("Hazards", height: :fill, () => {
-    for hazard in app.review.hazards { ui.label(hazard.name) }
+  // A notice lasts until the next key, which then goes on to its own handler.
+  ui.intercept_keys(_ => {
+    app.notice.clear()
+    false
   })
 
-  if ui.is_pressed(:char('a'), help: "add") { app.naming = Naming { kind: :hazard } }
-  if ui.is_pressed(:char('q'), help: "quit") { ui.quit() }
-  ui.key_help()
+  tab_bar(edit app)
+  table_screen(edit app)
+  status_line(app)
+  ui.label("space mark  a/A add row/column  m maintenance  q quit", style: ui.theme().muted)
+  if ui.is_pressed(:char('q')) { ui.quit() }
   name_dialog(edit app)
+}
+
+fn tab_bar(edit app: App) {
+  var runs = List<Run>()
+  for (key, title, kind) in table_tabs {
+    if ui.is_pressed(:char(key)) { app.rows = kind }
+    runs.push(Run { text: " {key} {title} ", style: Style { reverse: app.rows == kind } })
+  }
+
+  ui.styled_text(runs, wraps: false)
+}
+
+fn table_screen(edit app: App) {
+  ui.canvas((edit frame) => tables.draw(edit frame, app.analysis.value, app.rows, app.cursor()))
+
+  width = app.review().count(app.rows.columns())
+  if ui.is_pressed(:up) { app.move(-1, 0) }
+  if ui.is_pressed(:down) { app.move(1, 0) }
+  if ui.is_pressed(:left) { app.move(0, -1) }
+  if ui.is_pressed(:right) { app.move(0, 1) }
+  if ui.is_pressed(:page_up) { app.move(-page_rows, 0) }
+  if ui.is_pressed(:page_down) { app.move(page_rows, 0) }
+  if ui.is_pressed(:home) { app.move(0, -width) }
+  if ui.is_pressed(:end) { app.move(0, width) }
+
+  if ui.is_pressed(:char(' ')) { app.toggle_mark() }
+  if ui.is_pressed(:char('m')) { app.toggle_maintenance() }
+  if ui.is_pressed(:char('n')) { app.toggle_relies_on_nothing() }
+  if ui.is_pressed(:char('a')) { app.naming = Naming { kind: app.rows } }
+  if ui.is_pressed(:char('A')) { app.naming = Naming { kind: app.rows.columns() } }
+}
+
+fn status_line(app: App) {
+  if app.notice.is_empty() { return ui.label(report.tally(app.analysis.value)) }
+  ui.label(app.notice, style: tables.caution)
 }
 
 fn name_dialog(edit app: App) {

@@ -1,17 +1,93 @@
 // A Session runs the view with no terminal.
 import ./review { Review }
+import ./samples { review_of }
 
-// Returns the text on the screen after these keys are typed.
-fn screen_after(keys: Str) -> Text {
-  var app = App.new(Review.new()), session = ui.Session.new((80, 24))
-  session.send_keys(keys)
-  frame = session.render((edit provider) => with ui.View = edit provider { show(edit app) })
-  frame.text()
+const down = "\x1b[B"
+const right = "\x1b[C"
+const end = "\x1b[F"
+const escape = "\x1b"
+
+fn crossing() -> Review {
+  review_of(
+    ["Collision: Lights, Barrier, Lookout", "Trespass: Radar"],
+    ["Lights: Relay", "Barrier: Mains", "Lookout: Ann", "Radar"],
+    ["Relay: Mains"],
+  )
 }
 
-test "a hazard is added by name" { expect screen_after("aFire\r").contains("Fire") }
+fn render(edit session: ui.Session, edit app: App) -> Text {
+  session.render((edit provider) => with ui.View = edit provider { show(edit app) }).text()
+}
 
-test "a name that's refused stays in its box" {
-  screen = screen_after("aFire\rafire\r")
-  expect screen.contains("Fire is already listed.") and screen.contains("fire")
+// Returns the text on the screen after each group of keys is typed in turn.
+fn screen_after(groups: [Str], take review: Review = crossing()) -> Text {
+  var app = App.new(review), session = ui.Session.new((80, 24))
+  for keys in groups {
+    session.send_keys(keys)
+    _ = render(edit session, edit app)
+  }
+
+  render(edit session, edit app)
+}
+
+// The table's row for this name, with single spaces between its parts.
+fn row(screen: Str, name: Str) -> Text {
+  line = screen.lines().first_where(each => each.starts_with("{name}  ")) else return ""
+  line.words().list().join(" ")
+}
+
+test "the hazards table discounts safeguards that share a support" {
+  screen = screen_after([])
+  expect row(screen, "Collision") == "Collision ◐ ◐ ● · 2 of 3 TWO FAILURES"
+  expect row(screen, "Trespass") == "Trespass · · · ? 0 of 1 UNASSESSED"
+}
+
+test "the other tables show indirect dependence, and what's unassessed" {
+  expect row(screen_after(["2"]), "Lights") == "Lights ● ○ ·"
+  expect row(screen_after(["2"]), "? Radar") == "? Radar · · · UNASSESSED"
+  expect row(screen_after(["3"]), "Relay") == "Relay ● ·"
+}
+
+test "maintenance changes the picture with one key, from either table" {
+  take_out = each("{right}{right}m", "2{down}{down}m")
+  expect row(screen_after([take_out, "1"]), "Collision") == "Collision ◐ ◐ × · 1 of 3 ONE FAILURE"
+  expect screen_after([take_out]).contains("Lookout is out for maintenance.")
+  expect row(screen_after([take_out, "3"]), "Mains") == "Mains · · 1 hazard unguarded"
+  expect row(screen_after([take_out, "m1"]), "Collision") == row(screen_after([]), "Collision")
+}
+
+test "a review can be entered from nothing" {
+  steps = ["aFire\r", "AAlarm\r ", "ADoor\r ", "2AMains\r ", "{down}ABattery\r ", "1"]
+  expect row(screen_after(steps, Review.new()), "Fire") == "Fire ● ● 2 of 2 TWO FAILURES"
+  linked = screen_after(steps + ["3{down} 1"], Review.new())
+  expect row(linked, "Fire") == "Fire ◐ ◐ 1 of 2 ONE FAILURE"
+}
+
+test "n assesses a safeguard that relies on nothing, and leaves marks alone" {
+  expect row(screen_after(["2{down}{down}{down}n"]), "Radar") == "Radar · · · relies on nothing"
+  expect screen_after(["2n"]).contains("Clear its marks first.")
+  expect not screen_after(["2n", end]).contains("Clear its marks first.")
+}
+
+test "a support can't be marked as relying on itself" {
+  expect screen_after(["3 "]).contains("A support can't rely on itself.")
+}
+
+test "a name that's refused stays in its box, until Escape" {
+  screen = screen_after(["acollision\r"])
+  expect screen.contains("Collision is already listed.") and screen.contains("collision")
+  expect screen_after(["acollision\r", escape]) == screen_after([])
+}
+
+test "no keys move a cursor off its table" (choices: List<u8>, starts_empty: Bool, size: (u8, u8)) {
+  var app = App.new(if starts_empty { Review.new() } else { crossing() })
+  var session = ui.Session.new((Int(size.0), Int(size.1) % 40))
+  _ = render(edit session, edit app)
+  for choice in choices.first_items(100) {
+    events = session.active_events()
+    session.send_event(events[choice % events.size])
+    _ = render(edit session, edit app)
+    expect (app.row() is none) == (app.review().count(app.rows) == 0)
+    expect (app.column() is none) == (app.review().count(app.rows.columns()) == 0)
+  }
 }

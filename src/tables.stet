@@ -1,0 +1,129 @@
+// What goes in the cells of the three tables. Color is never the only sign of anything.
+import extra/tui { Frame, Run, Style }
+import ./analysis { Analysis, Verdict }
+import ./grid { Cursor, Grid }
+import ./report
+import ./review { Kind, Review }
+
+pub const caution = Style { color: :yellow }
+const danger = Style { color: :red, bold: true }
+const muted = Style { dim: true }
+
+pub table verdict_style(verdict: Verdict) -> Style {
+  :unguarded or :one_failure => danger
+  :unassessed                => Style { color: :magenta, bold: true }
+  :two_failures or :too_few  => Style { color: :yellow, bold: true }
+  :holds                     => Style { color: :green, bold: true }
+}
+
+table Mark   | glyph: Str | meaning: Str          | style: Style {
+  empty      | "·"        | ""                    | muted
+  itself     | " "        | ""                    | muted
+  alone      | "●"        | "shares no support"   | Style { color: :green }
+  sharing    | "◐"        | "shares a support"    | caution
+  unassessed | "?"        | "unassessed"          | Style { color: :magenta, bold: true }
+  out        | "×"        | "out for maintenance" | danger
+  direct     | "●"        | "relies on it"        | Style {}
+  indirect   | "○"        | "does so indirectly"  | Style { color: :cyan }
+}
+
+table titles(kind: Kind) -> (Str, Str) {
+  :hazard    => ("Hazards", "Independent, verdict")
+  :safeguard => ("Safeguards", "State")
+  :support   => ("Supports", "If it fails alone")
+}
+
+fn legend(kind: Kind) -> List<Mark> {
+  match kind {
+    :hazard => [:alone, :sharing, :unassessed, :out]
+    :safeguard => [:direct, :indirect]
+    :support => [:direct]
+  }
+}
+
+fn hazard_mark(analysis: Analysis, hazard: Size, safeguard: Size) -> Mark {
+  finding = analysis.findings[hazard]
+  if finding.out.has(safeguard) { return :out }
+  if finding.unassessed.has(safeguard) { return :unassessed }
+  if not finding.counted.has(safeguard) { return :empty }
+  is_sharing = finding.shared.any(support => analysis.reliances[safeguard].has(support))
+  if is_sharing { :sharing } else { :alone }
+}
+
+fn mark(analysis: Analysis, kind: Kind, row: Size, column: Size) -> Mark {
+  match kind {
+    :hazard => hazard_mark(analysis, row, column)
+    :safeguard => match analysis.reliances[row].links[column] {
+      :unrelated => :empty
+      :direct => :direct
+      :through(_) => :indirect
+    }
+    :support if row == column => :itself
+    :support => if analysis.review.marks(kind, row).has(column) { :direct } else { :empty }
+  }
+}
+
+fn note(analysis: Analysis, kind: Kind, row: Size) -> Run {
+  match kind {
+    :hazard => {
+      finding = analysis.findings[row]
+      count = report.independent_count(finding).pad_end(7)
+      Run { text: "{count} {finding.verdict().title}", style: verdict_style(finding.verdict()) }
+    }
+    :safeguard => {
+      safeguard = analysis.review.safeguards[row]
+      var states = List<Str>()
+      if safeguard.is_out { states.push("OUT") }
+      if not safeguard.is_assessed() { states.push("UNASSESSED") }
+      if safeguard.relies_on_nothing { states.push("relies on nothing") }
+      Run { text: states.join(", "), style: name_style(safeguard.is_out, safeguard.is_assessed()) }
+    }
+    :support => {
+      exposed = analysis.findings.count(finding => finding.singles.has(row))
+      if exposed == 0 { return Run { text: "" } }
+      Run { text: "{exposed.with_noun("hazard", "hazards")} unguarded", style: danger }
+    }
+  }
+}
+
+fn name_style(is_out: Bool, is_assessed: Bool) -> Style {
+  if is_out { Mark.out.style } else if is_assessed { Style {} } else { Mark.unassessed.style }
+}
+
+fn names(review: Review, kind: Kind) -> List<Run> {
+  if kind is not :safeguard {
+    return List.filled_by(review.count(kind), index => Run { text: review.name(kind, index) })
+  }
+
+  review.safeguards.map(safeguard => {
+    out = if safeguard.is_out { "× " } else { "" }
+    unassessed = if safeguard.is_assessed() { "" } else { "? " }
+    style = name_style(safeguard.is_out, safeguard.is_assessed())
+    Run { text: "{out}{unassessed}{safeguard.name}", style }
+  })
+}
+
+// Draws the table whose rows are of this kind.
+pub fn draw(edit frame: Frame, analysis: Analysis, kind: Kind, cursor: Cursor) {
+  (row_title, note_title) = titles(kind)
+  layout = Grid {
+    row_title,
+    column_title: titles(kind.columns()).0,
+    note_title,
+    rows: names(analysis.review, kind),
+    columns: names(analysis.review, kind.columns()),
+    legend: legend(kind)
+      .map(each => Run { text: " {each.glyph} {each.meaning}", style: each.style }),
+  }
+
+  grid.draw(
+    edit frame,
+    layout,
+    cursor,
+    (row, column) => {
+      shown = mark(analysis, kind, row, column)
+      Run { text: shown.glyph, style: shown.style }
+    },
+    row => note(analysis, kind, row),
+  )
+}
