@@ -2,12 +2,16 @@
 import extra/term_ui as ui
 import extra/tui { Run, Style }
 import ./app { App, Naming }
-import ./report
+import ./details
+import ./report { Tone }
 import ./review { Kind }
 import ./tables
 
 // How far Page Up and Page Down move in a table.
 const page_rows = 10
+
+// This is fixed, so that the table stays still as the cursor moves.
+const details_height = 8
 
 const table_tabs: [(Char, Str, Kind); 3] = [
   ('1', "Hazards", :hazard),
@@ -42,6 +46,7 @@ fn tab_bar(edit app: App) {
 
 fn table_screen(edit app: App) {
   ui.canvas((edit frame) => tables.draw(edit frame, app.analysis.value, app.rows, app.cursor()))
+  details_panel(app)
 
   width = app.review().count(app.rows.columns())
   if ui.is_pressed(:up) { app.move(-1, 0) }
@@ -58,6 +63,24 @@ fn table_screen(edit app: App) {
   if ui.is_pressed(:char('n')) { app.toggle_relies_on_nothing() }
   if ui.is_pressed(:char('a')) { app.naming = Naming { kind: app.rows } }
   if ui.is_pressed(:char('A')) { app.naming = Naming { kind: app.rows.columns() } }
+}
+
+fn details_panel(app: App) {
+  title = if app.row() is some(row) { app.review().name(app.rows, row) } else { "Getting started" }
+  ui.panel(title, height: :fixed(details_height), padding: (1, 0), () => {
+    for line in details.lines(app.analysis.value, app.rows, app.row(), app.column()) {
+      ui.label(line.text, style: tone_style(line.tone))
+    }
+  })
+}
+
+fn tone_style(tone: Tone) -> Style {
+  match tone {
+    :plain => Style {}
+    :heading => Style { bold: true }
+    :caution => tables.caution
+    :verdict(verdict) => tables.verdict_style(verdict)
+  }
 }
 
 fn status_line(app: App) {

@@ -56,6 +56,22 @@ test "maintenance changes the picture with one key, from either table" {
   expect row(screen_after([take_out, "m1"]), "Collision") == row(screen_after([]), "Collision")
 }
 
+test "the panel explains the row under the cursor" {
+  expect screen_after([]).contains("Pairs of failures (1): Mains + Ann")
+  expect screen_after([]).contains("Shared supports (1): Mains (Lights; Barrier)")
+  expect screen_after(["{right}{right}m"]).contains("Single failures (1): Mains")
+  expect screen_after([down]).contains("Unassessed, so not counted: Radar")
+  expect screen_after(["2{right}"]).contains("How: Lights → Relay → Mains")
+  expect screen_after(["3{down}"]).contains("Its failure removes: Lights; Barrier")
+  expect screen_after(["3{down}"]).contains("With a second failure: Collision")
+}
+
+test "an empty table says how to fill it" {
+  screen = screen_after([], Review.new())
+  expect screen.contains("Press a to add a hazard.")
+    and screen.contains("Press A to add a safeguard.")
+}
+
 test "a review can be entered from nothing" {
   steps = ["aFire\r", "AAlarm\r ", "ADoor\r ", "2AMains\r ", "{down}ABattery\r ", "1"]
   expect row(screen_after(steps, Review.new()), "Fire") == "Fire ● ● 2 of 2 TWO FAILURES"
