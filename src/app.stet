@@ -3,8 +3,13 @@ import ./analysis { Analysis }
 import ./grid { Cursor }
 import ./review { Kind, Review }
 
-// A name that's being typed.
-pub data Naming { kind: Kind, typed: Text = "", problem: Text = "" }
+// A name that's being typed, for a new entry or for the one at `renamed`.
+pub data Naming { kind: Kind, renamed: Size? = none, typed: Text = "", problem: Text = "" }
+
+pub type Dialog = closed | naming(Naming) | removing(Kind, Size) | help
+
+// A table's rows are one kind of entry and its columns another, and a key acts on either.
+pub type Axis = row | column
 
 pub data App {
   // The only copy of the review is the one in here, so no change can skip the analysis.
@@ -13,7 +18,9 @@ pub data App {
   rows: Kind = :hazard,
   // One for each table.
   cursors: [Cursor; 3] = [Cursor {}; 3],
-  naming: Naming? = none,
+  // The review as it was before each change, the latest last.
+  history: List<Frozen<Review>> = [],
+  dialog: Dialog = :closed,
   // What the last key did, or why it did nothing.
   notice: Text = "",
 }
@@ -50,7 +57,26 @@ pub fn App.move(edit self, down: Int, right: Int) {
 fn App.change<E>(edit self, apply: fn(edit Review) fails E) {
   var changed = copy @review()
   apply(edit changed)
-  @analysis = Frozen.of(Analysis.of(changed))
+  if changed == @review() { return }
+  @history.push(Frozen.of(copy @review()))
+  @load(changed)
+}
+
+fn App.load(edit self, take review: Review) {
+  @analysis = Frozen.of(Analysis.of(review))
+  for kind in Kind.all {
+    @place(kind, @cursors[Int(kind)].row, @cursors[Int(kind)].column)
+  }
+}
+
+pub fn App.undo(edit self) {
+  earlier = @history.pop() else {
+    @notice = "There's nothing to undo."
+    return
+  }
+
+  @load(earlier.into_owned())
+  @notice = "Undid the last change."
 }
 
 pub fn App.toggle_mark(edit self) {
@@ -99,19 +125,51 @@ pub fn App.toggle_relies_on_nothing(edit self) {
   @change((edit review) => review.toggle_relies_on_nothing(safeguard))
 }
 
-// Adds the entry that's being named, and moves to it. A name that's refused stays in its box.
+fn App.kind_on(self, axis: Axis) -> Kind {
+  if axis is :row { @rows } else { @rows.columns() }
+}
+
+fn App.index_on(self, axis: Axis) -> Size? {
+  if axis is :row { @row() } else { @column() }
+}
+
+pub fn App.begin_adding(edit self, axis: Axis) {
+  @dialog = :naming(Naming { kind: @kind_on(axis) })
+}
+
+pub fn App.begin_renaming(edit self, axis: Axis) {
+  (kind, some(index)) = (@kind_on(axis), @index_on(axis)) else return
+  @dialog = :naming(Naming { kind, renamed: index, typed: @review().name(kind, index) })
+}
+
+// Moves to the entry if it's new. A name that's refused stays in its box, to be corrected.
 pub fn App.accept_name(edit self) {
-  naming = @naming else return
+  :naming(naming) = copy @dialog else return
   added = @review().count(naming.kind)
-  @change((edit review) => review.add(naming.kind, naming.typed)) catch bad {
-    @naming = Naming { ..naming, problem: bad.message() }
+  @change((edit review) => match naming.renamed {
+    some(index) => review.rename(naming.kind, index, naming.typed)
+    none => review.add(naming.kind, naming.typed)
+  }) catch bad {
+    @dialog = :naming(Naming { ..naming, problem: bad.message() })
     return
   }
 
-  @naming = none
+  @dialog = :closed
+  if naming.renamed is not none { return }
   if naming.kind == @rows {
     @place(@rows, added, @cursor().column)
   } else {
     @place(@rows, @cursor().row, added)
   }
+}
+
+pub fn App.begin_removing(edit self, axis: Axis) {
+  if @index_on(axis) is some(index) { @dialog = :removing(@kind_on(axis), index) }
+}
+
+pub fn App.confirm_removal(edit self) {
+  :removing(kind, index) = @dialog else return
+  @dialog = :closed
+  @notice = "Deleted {@review().name(kind, index)}. Press u to undo that."
+  @change((edit review) => review.remove(kind, index))
 }

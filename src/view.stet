@@ -1,8 +1,9 @@
 // What the screen shows, and what each key does.
 import extra/term_ui as ui
 import extra/tui { Run, Style }
-import ./app { App, Naming }
+import ./app { App }
 import ./details
+import ./dialogs
 import ./report { Tone }
 import ./review { Kind }
 import ./tables
@@ -29,9 +30,10 @@ pub fn show(edit app: App) {
   tab_bar(edit app)
   table_screen(edit app)
   status_line(app)
-  ui.label("space mark  a/A add row/column  m maintenance  q quit", style: ui.theme().muted)
+  ui.label("space mark  a/A add row/column  m maintenance  ? help  q quit", style: ui.theme().muted)
   if ui.is_pressed(:char('q')) { ui.quit() }
-  name_dialog(edit app)
+  if ui.is_pressed(:char('?')) { app.dialog = :help }
+  dialogs.show(edit app)
 }
 
 fn tab_bar(edit app: App) {
@@ -61,8 +63,13 @@ fn table_screen(edit app: App) {
   if ui.is_pressed(:char(' ')) { app.toggle_mark() }
   if ui.is_pressed(:char('m')) { app.toggle_maintenance() }
   if ui.is_pressed(:char('n')) { app.toggle_relies_on_nothing() }
-  if ui.is_pressed(:char('a')) { app.naming = Naming { kind: app.rows } }
-  if ui.is_pressed(:char('A')) { app.naming = Naming { kind: app.rows.columns() } }
+  if ui.is_pressed(:char('a')) { app.begin_adding(:row) }
+  if ui.is_pressed(:char('A')) { app.begin_adding(:column) }
+  if ui.is_pressed(:char('r')) { app.begin_renaming(:row) }
+  if ui.is_pressed(:char('R')) { app.begin_renaming(:column) }
+  if ui.is_pressed(:char('d')) { app.begin_removing(:row) }
+  if ui.is_pressed(:char('D')) { app.begin_removing(:column) }
+  if ui.is_pressed(:char('u')) { app.undo() }
 }
 
 fn details_panel(app: App) {
@@ -86,18 +93,4 @@ fn tone_style(tone: Tone) -> Style {
 fn status_line(app: App) {
   if app.notice.is_empty() { return ui.label(report.tally(app.analysis.value)) }
   ui.label(app.notice, style: tables.caution)
-}
-
-fn name_dialog(edit app: App) {
-  edit naming = app.naming else return
-  var is_accepted = false, is_canceled = false
-  ui.dialog("name", "New {naming.kind.name}", () => {
-    is_accepted = ui.text_input("name", edit naming.typed)
-    is_canceled = ui.is_pressed(:escape, help: "cancel")
-    if not naming.problem.is_empty() { ui.text(naming.problem, style: ui.theme().error) }
-    ui.key_help()
-  })
-
-  if is_accepted { app.accept_name() }
-  if is_canceled { app.naming = none }
 }

@@ -95,6 +95,31 @@ test "a name that's refused stays in its box, until Escape" {
   expect screen_after(["acollision\r", escape]) == screen_after([])
 }
 
+test "a row or a column is renamed in place" {
+  expect row(screen_after(["r ahead\r"]), "Collision ahead")
+    .ends_with("◐ ◐ ● · 2 of 3 TWO FAILURES")
+  expect row(screen_after(["R\x15Lamps\r2"]), "Lamps") == "Lamps ● ○ ·"
+}
+
+test "deleting asks first, and keeps the other marks in place" {
+  expect screen_after(["D", escape]) == screen_after([])
+  expect row(screen_after(["Dy"]), "Collision") == "Collision ● ● · 2 of 2 TWO FAILURES"
+  expect row(screen_after(["2Dy"]), "? Lights") == "? Lights · · UNASSESSED"
+}
+
+test "u undoes each change in turn, and a name that's refused or unchanged isn't one" {
+  changes = [" mDydy", "acollision\r", "atrespass\r", escape, "r\r", "3ANew\r1"]
+  expect row(screen_after(changes + ["uuuuu"]), "Collision") != row(screen_after([]), "Collision")
+  expect screen_after(changes + ["uuuuuu", "1"]) == screen_after([])
+  expect screen_after(["u"]).contains("There's nothing to undo.")
+}
+
+test "the help fits on a small terminal, and takes the keys while it's open" {
+  screen = screen_after(["?"])
+  expect screen.contains("open a table") and screen.contains("assessed and in service.")
+  expect screen_after(["?m ", escape]) == screen_after([])
+}
+
 test "no keys move a cursor off its table" (choices: List<u8>, starts_empty: Bool, size: (u8, u8)) {
   var app = App.new(if starts_empty { Review.new() } else { crossing() })
   var session = ui.Session.new((Int(size.0), Int(size.1) % 40))
