@@ -11,6 +11,9 @@ pub type Dialog = closed | naming(Naming) | removing(Kind, Size) | help
 // A table's rows are one kind of entry and its columns another, and a key acts on either.
 pub type Axis = row | column
 
+// Whether the file holds the review that's on the screen.
+pub type Saving = saved | pending | failed(Text)
+
 pub data App {
   // The only copy of the review is the one in here, so no change can skip the analysis.
   analysis: Frozen<Analysis>,
@@ -21,6 +24,7 @@ pub data App {
   // The review as it was before each change, the latest last.
   history: List<Frozen<Review>> = [],
   dialog: Dialog = :closed,
+  saving: Saving = :saved,
   // What the last key did, or why it did nothing.
   notice: Text = "",
 }
@@ -64,6 +68,7 @@ fn App.change<E>(edit self, apply: fn(edit Review) fails E) {
 
 fn App.load(edit self, take review: Review) {
   @analysis = Frozen.of(Analysis.of(review))
+  if @saving is :saved { @saving = :pending }
   for kind in Kind.all {
     @place(kind, @cursors[Int(kind)].row, @cursors[Int(kind)].column)
   }

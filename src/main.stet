@@ -1,26 +1,57 @@
-// safeguards
+// safeguards FOLDER
 //
-// Runs the review on the terminal.
+// Runs the review in FOLDER on the terminal, and saves it as it changes.
 import cli
 import io
 import screen_io { ScreenIo }
+import system
 import terminal
 import extra/term_ui as ui
 import ./app { App }
-import ./review { Review }
+import ./folder { ReviewFile }
+import ./saved
 import ./view
 
 // Finds the failures that would remove every safeguard against a hazard.
-data Options is cli.Cli {}
+data Options {
+  folder: cli.File,  // where the review is kept, which is created if it's new
+}
+
+Options is cli.Cli { folder as "FOLDER" }
 
 // How long the program has to finish after a signal such as SIGTERM.
 const time_to_stop = 5s
 
+// Quick changes are saved together, and a save that fails is tried again this often.
+const save_delay = 250ms
+
+type State { app: App, file: ReviewFile }
+
+fn save(path: Path, edit state: State) {
+  state.file.save(path, state.app.review())
+  state.app.saving = :saved
+}
+
+fn autosave(path: Path, edit state: State) {
+  if state.app.saving is :saved or not ui.every("save", save_delay) { return }
+  save(path, edit state) catch e {
+    state.app.saving = :failed(
+      if e.reason is :changed {
+        "someone else has changed the file. Quit to keep yours beside it."
+      } else {
+        "{e}"
+      }
+    )
+  }
+}
+
 // Takes over the terminal, runs the view until it ends, and then puts the terminal back.
-fn run_on_screen(edit app: App) -> ui.Ending {
+fn run_on_screen(path: Path, edit state: State) -> ui.Ending {
+  options = ui.Options { uses_mouse: false }
   (ending, received) = terminal.full_screen(time_to_stop, screen => with ScreenIo = screen.io() {
-    ui.run(edit app, (edit draft, edit provider) => with ui.View = edit provider {
-      view.show(edit draft)
+    ui.run(edit state, options, (edit draft, edit provider) => with ui.View = edit provider {
+      view.show(edit draft.app)
+      autosave(path, edit draft)
     })
   })
 
@@ -29,14 +60,42 @@ fn run_on_screen(edit app: App) -> ui.Ending {
   ending
 }
 
+// Returns false if the review couldn't be saved in its own file, and then says where it is.
+fn save_at_exit(path: Path, edit state: State) -> Bool {
+  if state.app.saving is :saved { return true }
+  save(path, edit state) catch e {
+    Log.line("safeguards: can't save the review: {e}")
+    name = folder.rescue(path, state.app.review()) catch _ {
+      Console.print(saved.encode(state.app.review()))
+      Log.line("safeguards: a copy couldn't be saved either, so it has been printed")
+      return false
+    }
+
+    Log.line("safeguards: your version is in that folder, as {name}")
+    return false
+  }
+
+  true
+}
+
 fn main() -> u8 {
-  _ = cli.read<Options>("safeguards") catch e { return cli.report(e) }
-  var app = App.new(Review.new())
-  ending = run_on_screen(edit app) catch e {
+  options = cli.read<Options>("safeguards") catch e { return cli.report(e) }
+  path = options.folder.path()
+  (review, file) = folder.load(path) catch e {
+    return match e {
+      io.Error(problem) => io.report(1, "safeguards: can't read the review: {problem}")
+      saved.Invalid(invalid) =>
+        io.report(1, "safeguards: review.json isn't valid: {system.unquoted_line(invalid.reason)}")
+    }
+  }
+
+  var state = State { app: App.new(review), file }
+  ending = run_on_screen(path, edit state) catch e {
+    _ = save_at_exit(path, edit state)
     return io.report(1, "safeguards: can't use the terminal: {e}")
   }
 
-  // Save the user's work however it ended, but act on what they chose only after a quit.
+  if not save_at_exit(path, edit state) { return 1 }
   match ending {
     :quit => 0
     :interrupted => 130  // as a shell reports Ctrl-C

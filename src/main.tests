@@ -1,38 +1,149 @@
-// These tests run the real main on a fake terminal. Time is simulated, so waiting takes no time.
-import sockets { FakeSignals }
-import system { FakeEnv, FakeLog, FakeStdin, FakeStdout }
-import unix { FakeTerminal }
-
-with Env = FakeEnv.new(),
-  Log = FakeLog.new(),
-  Signals = FakeSignals.new(),
-  Stdin = FakeStdin { input: [], stays_open: true },
-  Stdout, Console = FakeStdout.new(),
-  Terminal = FakeTerminal.new()
-
-test "q quits, and the terminal is put back" {
-  // If the q were lost, the program would rightly keep running.
-  run_as_written()
-  Stdin.after(1s, "aFire\r")
-  Stdin.after(2s, "q")
-  expect main() == 0 and Terminal.mode is :normal
-  expect Stdout.out.contains("Fire")
+// These tests run the real main on a simulated machine.
+import extra/tui
+import server/scenarios {
+  HostProcess, becomes_true, power_loss, read_file, run_command, set_disk_fault, start_command,
+  wait, write_file,
 }
 
-test "Ctrl-C isn't a success" {
-  run_as_written()
-  Stdin.after(1s, "\x03")
-  expect main() == 130
+with scenarios
+
+const file = "line/review.json"
+const fire = `{"hazards": [{"name": "Fire"}], "safeguards": [], "supports": []}`
+
+fn on_machine(scene: fn()) {
+  scenarios.run(main, autostart: false, files: [(file, fire)], scene)
 }
 
-test "the terminal is put back after SIGTERM" {
-  run_as_written()  // If the signal were lost, the program would rightly keep running.
-  Signals.after(1s, :term)
-  _ = main()
-  expect Terminal.mode is :normal and Signals.exit_signal == :term
+fn screen(process: HostProcess) -> Text {
+  var pane = tui.Pane.new(80, 24, 0)
+  _ = pane.push(process.terminal_output().bytes)
+  pane.frame(0).text()
 }
 
-test "it says so if there's no terminal" {
-  Terminal.attached = false
-  expect main() == 1 and Log.lines.any(line => line.contains("can't use the terminal"))
+// Types the keys, and waits for the screen to show the text.
+fn press(process: HostProcess, keys: Str, expected: Str) {
+  process.type_text(keys)
+  expect becomes_true(2s, () => screen(process).contains(expected))
+}
+
+fn open(name: Str = "line") -> HostProcess {
+  process = start_command(name, has_terminal: true)
+  expect becomes_true(2s, () => screen(process).contains("Hazards"))
+  process
+}
+
+fn quit(process: HostProcess) -> Int? {
+  process.type_text("q")
+  process.wait_for_exit(10s)
+}
+
+fn hazards_in(path: Str) -> List<Text> {
+  saved.decode(read_file(path) else return []).hazards.map(hazard => copy hazard.name)
+}
+
+test "a new review is created at its first change, and opens again" {
+  on_machine(() => {
+    expect quit(open("new")) == 0 and read_file("new/review.json") is none
+    process = open("new")
+    process.type_text("aFlood\r")
+    expect quit(process) == 0
+    expect screen(open("new")).contains("Flood")
+  })
+}
+
+test "a change that's shown as saved outlasts a power cut" {
+  on_machine(() => {
+    process = open()
+    press(process, "aFlood\r", "Flood")
+    press(process, "", "Saved")
+    power_loss()
+    expect hazards_in(file) == ["Fire", "Flood"]
+  })
+}
+
+test "Ctrl-C and signals save the last change" {
+  on_machine(() => {
+    process = open()
+    process.type_text("aFlood\r")
+    wait(50ms)
+    expect screen(process).contains("Saving")
+    match each(0, 1, 2) {
+      0 => process.type_text("\x03")
+      1 => process.signal(:term)
+      else => process.signal(:hup)
+    }
+
+    expect process.wait_for_exit(10s) is some(code) and code > 128
+    expect hazards_in(file) == ["Fire", "Flood"]
+  })
+}
+
+test "a save that fails is shown, and tried again" {
+  on_machine(() => {
+    process = open()
+    set_disk_fault(each(:full, :error))
+    press(process, "aFlood\r", "NOT SAVED")
+    set_disk_fault(:ok)
+    press(process, "aGale\r", "Saved")
+    expect hazards_in(file) == ["Fire", "Flood", "Gale"]
+  })
+}
+
+test "work that can't be saved anywhere is printed" {
+  on_machine(() => {
+    process = open()
+    set_disk_fault(:full)
+    press(process, "aFlood\r", "NOT SAVED")
+    expect quit(process) == 1 and process.terminal_output().contains(`"name": "Flood"`)
+    expect read_file(file) == fire
+  })
+}
+
+test "of two reviewers who change one review at once, neither loses work" {
+  on_machine(() => {
+    (ann, bo) = (open(), open())
+    ann.type_text("aFlood\r")
+    bo.type_text("aGale\r")
+    wait(1s)
+    (winner, loser) = if screen(ann).contains("NOT SAVED") { (bo, ann) } else { (ann, bo) }
+    expect screen(loser).contains("someone else has changed the file")
+    expect quit(winner) == 0 and quit(loser) == 1
+
+    digits = loser.terminal_output().cut_text("unsaved-").1 else panic("it didn't name its copy")
+    rescued = hazards_in("line/unsaved-{digits.cut('.').0}.json")
+    expect [hazards_in(file), rescued].sorted() == [["Fire", "Flood"], ["Fire", "Gale"]]
+  })
+}
+
+test "whatever fails during a save, the review is whole, and new if it said so" {
+  on_machine(() => {
+    process = open()
+    var code: Int? = none
+    simulate(() => {
+      process.type_text("aFlood\r")
+      wait(1s)
+      code = quit(process)
+    })
+
+    hazards = hazards_in(file)
+    expect hazards == ["Fire", "Flood"] or (hazards == ["Fire"] and code != 0)
+  })
+}
+
+test "a file that isn't a review is left alone" {
+  on_machine(() => {
+    write_file(file, "shopping list")
+    result = run_command("line", has_terminal: true)
+    expect result.exit_code == 1 and read_file(file) == "shopping list"
+    expect run_command("line").stderr.contains("review.json isn't valid")
+  })
+}
+
+test "it says so if there's no terminal, or no folder" {
+  on_machine(() => {
+    result = run_command("line")
+    expect result.exit_code == 1 and result.stderr.contains("can't use the terminal")
+    expect run_command("").exit_code == 2
+    expect run_command(file).stderr.contains("can't read the review")
+  })
 }

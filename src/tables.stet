@@ -6,7 +6,7 @@ import ./report
 import ./review { Kind, Review }
 
 pub const caution = Style { color: :yellow }
-const danger = Style { color: :red, bold: true }
+pub const danger = Style { color: :red, bold: true }
 const muted = Style { dim: true }
 
 pub table verdict_style(verdict: Verdict) -> Style {

@@ -43,7 +43,13 @@ fn tab_bar(edit app: App) {
     runs.push(Run { text: " {key} {title} ", style: Style { reverse: app.rows == kind } })
   }
 
-  ui.styled_text(runs, wraps: false)
+  ui.row(() => {
+    ui.styled_text(runs, wraps: false, width: :fill)
+    if app.saving is :saved { ui.label("Saved", style: ui.theme().muted) }
+    if app.saving is :pending { ui.label("Saving…", style: ui.theme().muted) }
+  })
+
+  if app.saving is :failed(reason) { ui.text("NOT SAVED: {reason}", style: tables.danger) }
 }
 
 fn table_screen(edit app: App) {

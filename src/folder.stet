@@ -1,0 +1,43 @@
+// The folder that holds one review.
+import file_changes { Snapshot }
+import io
+import ./review { Review }
+import ./saved
+
+const review_name = "review.json"
+
+// What this program knows of the review's file.
+pub type ReviewFile {
+  // What it held when it was last read or written. None if it didn't exist.
+  contents: List<u8>?,
+  // A save that reported a failure, which may have replaced the file all the same.
+  doubtful: List<u8>? = none,
+}
+
+// A folder with no review gives an empty one, and nothing is created until that changes.
+pub fn load(folder: Path) -> (Review, ReviewFile) {
+  contents = file_changes.snapshot("{folder}/{review_name}").bytes
+  review = if contents is some(bytes) { saved.decode(bytes) } else { Review.new() }
+  (review, ReviewFile { contents })
+}
+
+// Fails with `changed`, and leaves the file alone, if anyone else has changed it.
+pub fn ReviewFile.save(edit self, folder: Path, review: Review) {
+  path: Path = "{folder}/{review_name}"
+  if @doubtful is not none and file_changes.snapshot(path).bytes == @doubtful {
+    @contents = @doubtful
+  }
+
+  bytes = saved.encode(review).into_bytes()
+  @doubtful = bytes
+  io.make_folders(folder)
+  Snapshot { bytes: @contents }.replace_if_unchanged(path, bytes)
+  self = ReviewFile { contents: bytes }
+}
+
+// Saves a review that couldn't go in its own file under a new name, and returns that name.
+pub fn rescue(folder: Path, review: Review) -> Text {
+  name = "unsaved-{Clock.now().ms()}.json"
+  io.save_new("{folder}/{name}", saved.encode(review))
+  name
+}
