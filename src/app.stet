@@ -1,6 +1,7 @@
 // The state of the interface, and what the reviewer can do to it. There are no ports here.
 import ./analysis { Analysis }
 import ./grid { Cursor }
+import ./report { Report }
 import ./review { Kind, Review }
 
 // A name that's being typed, for a new entry or for the one at `renamed`.
@@ -19,6 +20,10 @@ pub data App {
   analysis: Frozen<Analysis>,
   // The table that's open, by the kind of its rows.
   rows: Kind = :hazard,
+  // The report, while it's open in place of that table. No key changes the review meanwhile.
+  report: Frozen<Report>? = none,
+  // A line of the report that the view has yet to scroll to.
+  wanted_line: Size? = none,
   // One for each table.
   cursors: [Cursor; 3] = [Cursor {}; 3],
   // The review as it was before each change, the latest last.
@@ -55,6 +60,14 @@ fn App.place(edit self, kind: Kind, row: Int, column: Int) {
 
 pub fn App.move(edit self, down: Int, right: Int) {
   @place(@rows, @cursor().row + down, @cursor().column + right)
+}
+
+pub fn App.open_table(edit self, kind: Kind) { (@rows, @report) = (kind, none) }
+
+pub fn App.open_report(edit self, at_hazard: Size? = none) {
+  opened = Report.of(@analysis.value)
+  @wanted_line = if at_hazard is some(hazard) { opened.starts[hazard] } else { 0 }
+  @report = Frozen.of(opened)
 }
 
 // Every change to the review comes through here. One that fails changes nothing.

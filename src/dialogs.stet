@@ -7,7 +7,8 @@ import ./review { Kind }
 import ./tables
 
 const keys: List<(Text, Text)> = [
-  ("1 2 3", "open a table"),
+  ("1 2 3 4", "open a table, or the report"),
+  ("enter", "open the report at this hazard, from table 1"),
   ("arrows", "move, as do Page Up, Page Down, Home and End"),
   ("space", "mark the cell, or clear its mark"),
   ("a r d", "add, rename or delete a row"),
@@ -15,6 +16,7 @@ const keys: List<(Text, Text)> = [
   ("m", "take a safeguard out for maintenance, or put it back"),
   ("n", "say that a safeguard relies on nothing, in table 2"),
   ("u", "undo"),
+  ("s", "save the report"),
   ("q", "quit"),
 ]
 

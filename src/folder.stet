@@ -1,10 +1,12 @@
-// The folder that holds one review.
+// The folder that holds one review and its report.
 import file_changes { Snapshot }
 import io
+import ./report { Report }
 import ./review { Review }
 import ./saved
 
 const review_name = "review.json"
+pub const report_name = "weak-spots.txt"
 
 // What this program knows of the review's file.
 pub type ReviewFile {
@@ -40,4 +42,9 @@ pub fn rescue(folder: Path, review: Review) -> Text {
   name = "unsaved-{Clock.now().ms()}.json"
   io.save_new("{folder}/{name}", saved.encode(review))
   name
+}
+
+pub fn save_report(folder: Path, report: Report) {
+  io.make_folders(folder)
+  io.save("{folder}/{report_name}", report.to_text(Clock.now()))
 }

@@ -9,12 +9,13 @@ import terminal
 import extra/term_ui as ui
 import ./app { App }
 import ./folder { ReviewFile }
+import ./report { Report }
 import ./saved
 import ./view
 
 // Finds the failures that would remove every safeguard against a hazard.
 data Options {
-  folder: cli.File,  // where the review is kept, which is created if it's new
+  folder: cli.File,  // where the review and its report are kept
 }
 
 Options is cli.Cli { folder as "FOLDER" }
@@ -45,12 +46,22 @@ fn autosave(path: Path, edit state: State) {
   }
 }
 
+fn save_report(path: Path, edit app: App) {
+  folder.save_report(path, Report.of(app.analysis.value)) catch e {
+    app.notice = "The report was NOT saved: {e}"
+    return
+  }
+
+  app.notice = "Saved the report as {folder.report_name}, beside the review."
+}
+
 // Takes over the terminal, runs the view until it ends, and then puts the terminal back.
 fn run_on_screen(path: Path, edit state: State) -> ui.Ending {
   options = ui.Options { uses_mouse: false }
   (ending, received) = terminal.full_screen(time_to_stop, screen => with ScreenIo = screen.io() {
     ui.run(edit state, options, (edit draft, edit provider) => with ui.View = edit provider {
       view.show(edit draft.app)
+      if ui.is_pressed(:char('s')) { save_report(path, edit draft.app) }
       autosave(path, edit draft)
     })
   })

@@ -130,6 +130,23 @@ test "whatever fails during a save, the review is whole, and new if it said so" 
   })
 }
 
+test "s saves the report as the tables stand, or says that it couldn't" {
+  on_machine(() => {
+    process = open()
+    press(process, "AAlarm\r 2AMains\r s", "Saved the report")
+    expect (read_file("line/weak-spots.txt") else "").ends_with("    Mains\n      Alarm → Mains\n")
+
+    press(process, "m", "Alarm is out for maintenance.")
+    press(process, "4s", "Saved the report")
+    latest = read_file("line/weak-spots.txt") else ""
+    expect latest.ends_with("Fire: UNGUARDED\n  Out for maintenance: Alarm\n")
+
+    set_disk_fault(:full)
+    press(process, "s", "The report was NOT saved")
+    expect read_file("line/weak-spots.txt") == latest
+  })
+}
+
 test "a file that isn't a review is left alone" {
   on_machine(() => {
     write_file(file, "shopping list")

@@ -14,6 +14,9 @@ const page_rows = 10
 // This is fixed, so that the table stays still as the cursor moves.
 const details_height = 8
 
+const table_hints = "space mark  a/A add row/column  m maintenance  s save report  ? help  q quit"
+const report_hints = "arrows scroll  esc back  s save report  ? help  q quit"
+
 const table_tabs: [(Char, Str, Kind); 3] = [
   ('1', "Hazards", :hazard),
   ('2', "Dependencies", :safeguard),
@@ -28,9 +31,9 @@ pub fn show(edit app: App) {
   })
 
   tab_bar(edit app)
-  table_screen(edit app)
+  if app.report is none { table_screen(edit app) } else { report_screen(edit app) }
   status_line(app)
-  ui.label("space mark  a/A add row/column  m maintenance  ? help  q quit", style: ui.theme().muted)
+  ui.label(if app.report is none { table_hints } else { report_hints }, style: ui.theme().muted)
   if ui.is_pressed(:char('q')) { ui.quit() }
   if ui.is_pressed(:char('?')) { app.dialog = :help }
   dialogs.show(edit app)
@@ -39,9 +42,13 @@ pub fn show(edit app: App) {
 fn tab_bar(edit app: App) {
   var runs = List<Run>()
   for (key, title, kind) in table_tabs {
-    if ui.is_pressed(:char(key)) { app.rows = kind }
-    runs.push(Run { text: " {key} {title} ", style: Style { reverse: app.rows == kind } })
+    if ui.is_pressed(:char(key)) { app.open_table(kind) }
+    is_open = app.report is none and app.rows == kind
+    runs.push(Run { text: " {key} {title} ", style: Style { reverse: is_open } })
   }
+
+  if ui.is_pressed(:char('4')) { app.open_report() }
+  runs.push(Run { text: " 4 Report ", style: Style { reverse: app.report is not none } })
 
   ui.row(() => {
     ui.styled_text(runs, wraps: false, width: :fill)
@@ -76,6 +83,23 @@ fn table_screen(edit app: App) {
   if ui.is_pressed(:char('d')) { app.begin_removing(:row) }
   if ui.is_pressed(:char('D')) { app.begin_removing(:column) }
   if ui.is_pressed(:char('u')) { app.undo() }
+  if app.rows is :hazard and ui.is_pressed(:enter) { app.open_report(at_hazard: app.row()) }
+}
+
+fn report_screen(edit app: App) {
+  shown = copy app.report else return
+  ui.separator()
+  ui.scroll_list("report", shown.lines.size, index => {
+    line = shown.lines[index]
+    ui.column(
+      padding: (1 + 2 * line.depth, 0),
+      () => ui.text(line.text, style: tone_style(line.tone)),
+    )
+  })
+
+  ui.separator()
+  if app.wanted_line.take() is some(line) { ui.scroll_to("report", line) }
+  if ui.is_pressed(:escape) { app.open_table(app.rows) }
 }
 
 fn details_panel(app: App) {

@@ -116,6 +116,21 @@ test "u undoes each change in turn, and a name that's refused or unchanged isn't
   expect screen_after(["u"]).contains("There's nothing to undo.")
 }
 
+test "the report opens at its top or at a hazard, and scrolls" {
+  var review = crossing()
+  for number in 0..20 { review.add(:hazard, "Other {number}") }
+  expect screen_after(["4"], review).contains("Checked: every failure of one or two")
+  expect not screen_after(["4"], review).contains("Collision: TWO FAILURES")
+  expect screen_after(["4", end], review).contains("Lookout → Ann")
+  expect screen_after(["\r"], review).contains("Mains (Lights; Barrier) + Ann (Lookout)")
+  expect screen_after(["\r", escape], review) == screen_after([], review)
+}
+
+test "the report on the screen is never behind the tables" {
+  expect screen_after(["41{right}{right}m4"]).contains("Collision: ONE FAILURE")
+  expect screen_after(["4 mudy"]) == screen_after(["4"])
+}
+
 test "the help fits on a small terminal, and takes the keys while it's open" {
   screen = screen_after(["?"])
   expect screen.contains("open a table") and screen.contains("assessed and in service.")
