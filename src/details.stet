@@ -1,11 +1,11 @@
-// What the panel below a table says about the row under the cursor. Each line is cut off at the
-// edge of the screen, and the report has the rest.
+// What the panel below a table says about the row under the cursor. What doesn't fit is cut off,
+// and the report has the rest.
 import ./analysis { Analysis }
 import ./failures
 import ./report { Line, chain, loss, names }
 import ./review { Kind, positions }
 
-// No screen is wide enough for more, and a hazard can have many thousands of pairs.
+// The panel has no room for more, and a hazard can have many thousands of pairs.
 const max_items = 100
 
 // A line that begins with the label, or nothing if there's nothing to list.
@@ -22,10 +22,10 @@ fn of_hazard(analysis: Analysis, hazard: Size) -> List<Line> {
   })
 
   shared = finding.shared.first_items(max_items).map(support => loss(analysis, finding, support))
-  listing("Single failures ({finding.singles.size})", singles, :verdict(:one_failure))
+  report.standing(review, finding)
+    + listing("Single failures ({finding.singles.size})", singles, :verdict(:one_failure))
     + listing("Pairs of failures ({finding.pairs.size})", pairs.join("; "), :verdict(:two_failures))
     + listing("Shared supports ({finding.shared.size})", shared.join("; "))
-    + report.standing(review, finding)
 }
 
 fn of_safeguard(analysis: Analysis, safeguard: Size, column: Size?) -> List<Line> {

@@ -106,7 +106,7 @@ fn details_panel(app: App) {
   title = if app.row() is some(row) { app.review().name(app.rows, row) } else { "Getting started" }
   ui.panel(title, height: :fixed(details_height), padding: (1, 0), () => {
     for line in details.lines(app.analysis.value, app.rows, app.row(), app.column()) {
-      ui.label(line.text, style: tone_style(line.tone))
+      ui.text(line.text, style: tone_style(line.tone))
     }
   })
 }
