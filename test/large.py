@@ -1,0 +1,91 @@
+#!/usr/bin/env python3
+# Opens a large review in the built program, takes a safeguard out, and compares the saved report
+# with the weak spots that are worked out here. To try another size, pass the number of each entry.
+import fcntl, json, os, pty, random, re, select, struct, subprocess, sys, termios, time
+
+size = int(sys.argv[1]) if len(sys.argv) > 1 else 400
+rng = random.Random(1)
+
+# The supports form trees, with a few links across and back that make circles.
+supports = [{rng.randrange(i)} if i >= 20 else set() for i in range(size)]
+for _ in range(size // 20):
+    one, other = rng.sample(range(size), 2)
+    supports[one].add(other)
+safeguards = [set(rng.sample(range(size), rng.randint(0, 4))) for _ in range(size)]
+hazards = [set(rng.sample(range(size), rng.randint(1, 6))) for _ in range(size)]
+hazards[0] = {0, 1}
+hazards[1] = set(range(size))
+safeguards[0], safeguards[1] = {0}, {1}
+
+
+def entries(prefix, field, column_prefix, rows):
+    return [
+        {"name": f"{prefix}{i}", field: [f"{column_prefix}{column}" for column in row]}
+        for i, row in enumerate(rows)
+    ]
+
+
+os.mkdir("large")
+with open("large/review.json", "w") as file:
+    json.dump({
+        "hazards": entries("H", "safeguards", "G", hazards),
+        "safeguards": entries("G", "relies_on", "S", safeguards),
+        "supports": entries("S", "relies_on", "S", supports),
+    }, file)
+
+terminal, child = pty.openpty()
+fcntl.ioctl(child, termios.TIOCSWINSZ, struct.pack("HHHH", 40, 120, 0, 0))
+program = subprocess.Popen([os.environ["PROGRAM"], "large"], stdin=child, stdout=child, stderr=child)
+
+
+def press(keys, word):
+    start, seen = time.monotonic(), b""
+    os.write(terminal, keys)
+    while word not in seen:
+        assert select.select([terminal], [], [], 30)[0], f"it didn't show {word}: {seen[-500:]}"
+        seen += os.read(terminal, 65536)
+    print(f"{keys}: {time.monotonic() - start:.3f} s")
+
+
+try:
+    press(b"", b"quit")
+    press(b"m", b"maintenance.")
+    press(b"4", b"Checked")
+    press(b"s", b"weak-spots.txt")
+    os.write(terminal, b"q")
+    deadline = time.monotonic() + 30
+    while program.poll() is None and time.monotonic() < deadline:
+        if select.select([terminal], [], [], 0.05)[0]:
+            os.read(terminal, 65536)
+    assert program.poll() == 0
+finally:
+    program.kill()
+
+
+def behind(direct):
+    found = set(direct)
+    while more := {needed for support in found for needed in supports[support]} - found:
+        found |= more
+    return found
+
+
+with open("large/weak-spots.txt", encoding="utf-8") as file:
+    sections = {part.split(":")[0]: part for part in file.read().split("\n\n")}
+
+for number, marked in enumerate(hazards):
+    needs = [behind(safeguards[each]) for each in marked if each != 0 and safeguards[each]]
+    singles = set.intersection(*needs) if needs else set()
+    others = sorted(set().union(*needs) - singles)
+    pairs = {
+        (a, b) for a in others for b in others
+        if a < b and all(a in each or b in each for each in needs)
+    }
+
+    section = sections[f"H{number}"] + "\n"
+    block = re.search(r"Single failures.*\n((?:    .*\n)*)", section)
+    listed = re.findall(r"^    S(\d+)$", block[1] if block else "", re.M)
+    assert set(map(int, listed)) == singles, section
+    listed = re.findall(r"^    S(\d+) \(.*\) \+ S(\d+) ", section, re.M)
+    assert {(int(a), int(b)) for a, b in listed} == pairs, section
+
+assert "H0: ONE FAILURE" in sections["H0"]
