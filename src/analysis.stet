@@ -68,16 +68,18 @@ pub spec fn credits_rightly(review: Review, hazard: Size, finding: Finding) -> B
 
 // **Every failure.** The singles and the pairs are exactly those that leave nothing.
 pub spec fn lists_every_failure(review: Review, hazard: Size, finding: Finding) -> Bool {
-  every first in 0..review.supports.size {
-    finding.singles.has(first)
-        == (finding.counted.size > 0 and not survives(review, hazard, first, first))
-      and every second in first + 1..review.supports.size {
-        finding.pairs.has((first, second))
-          == (survives(review, hazard, first, first)
-            and survives(review, hazard, second, second)
-            and not survives(review, hazard, first, second))
-      }
-  }
+  finding.singles.all(support => support < review.supports.size)
+    and finding.pairs.all(pair => pair.0 < pair.1 < review.supports.size)
+    and every first in 0..review.supports.size {
+      finding.singles.has(first)
+          == (finding.counted.size > 0 and not survives(review, hazard, first, first))
+        and every second in first + 1..review.supports.size {
+          finding.pairs.has((first, second))
+            == (survives(review, hazard, first, first)
+              and survives(review, hazard, second, second)
+              and not survives(review, hazard, first, second))
+        }
+    }
 }
 
 // Whether these are two protections against the hazard that no one support can remove together.
@@ -220,5 +222,18 @@ pub proof fn gives_no_false_comfort(analysis: Analysis, hazard: Size, first: Siz
 
   claim if analysis.findings[hazard].verdict() is :two_failures {
     survives(analysis.review, hazard, first, first)
+  }
+}
+
+// **Three means three.** A hazard only holds if it has three protections that share nothing.
+pub proof fn holds_only_with_three(analysis: Analysis, hazard: Size) {
+  require hazard < analysis.findings.size
+
+  claim if analysis.findings[hazard].verdict() is :holds {
+    three = analysis.findings[hazard].independent
+    three.size >= 3
+      and are_separate(analysis.review, hazard, three[0], three[1])
+      and are_separate(analysis.review, hazard, three[0], three[2])
+      and are_separate(analysis.review, hazard, three[1], three[2])
   }
 }
