@@ -1,6 +1,7 @@
 // A Session runs the view with no terminal.
 import ./review { Review }
 import ./samples { review_of }
+import ./saved
 
 const down = "\x1b[B"
 const right = "\x1b[C"
@@ -135,6 +136,16 @@ test "the help fits on a small terminal, and takes the keys while it's open" {
   screen = screen_after(["?"])
   expect screen.contains("open a table") and screen.contains("assessed and in service.")
   expect screen_after(["?m ", escape]) == screen_after([])
+}
+
+const example: [u8] = embed "../example/review.json"
+
+test "the example does what README.md says" {
+  review = saved.decode(example)
+  explained = screen_after([down, "\r"], review)
+  expect explained.contains("Road lights → Track circuit → Relay room → Mains feeder")
+  signal = row(screen_after([down, "\r", escape, "m"], review), "Signal passed at danger")
+  expect signal.ends_with("1 of 3 ONE FAILURE")
 }
 
 test "no keys move a cursor off its table" (choices: List<u8>, starts_empty: Bool, size: (u8, u8)) {
