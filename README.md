@@ -53,7 +53,7 @@ A safeguard is *counted* only if it's in service and its dependencies are filled
 | UNDER THREE | No pair does, but fewer than three safeguards are independent |
 | HOLDS | No pair does, and at least three are independent |
 
-"2 of 3" means that three safeguards are marked, and no more than two of them can be chosen with no support in common. The count stops at three, so "3+" means that there may be more.
+"2 of 3" means that three safeguards are marked, and that two of the counted ones, but no more, have no support in common. The count stops at three, so "3+" means that there may be more.
 
 ## What's proved
 For any tables, with chains of supports of any length, and circles:

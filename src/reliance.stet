@@ -52,6 +52,8 @@ pub fn Reliance.of(review: Review, safeguard: Size) -> Reliance {
     between = found[done]
     for at, support in supports[between].supports {
       invariant every s in found { relies_on(review, safeguard, s) }
+
+      // All that the finished supports rely on has been found, so in the end nothing is missed.
       invariant every i in 0..done {
         every s in supports[found[i]].supports { found.has(s) }
       }
