@@ -156,6 +156,45 @@ test "a file that isn't a review is left alone" {
   })
 }
 
+test "a file that lists one name in two spacings is refused, and left alone" {
+  on_machine(() => {
+    (contents, reason) = each(
+      (
+        `{"hazards": [], "safeguards": [], "supports": [{"name": "UPS 1"}, {"name": "UPS1"}]}`,
+        `the support "UPS1": UPS 1 is already listed.`,
+      ),
+      (
+        `{"hazards": [], "safeguards": [{"name": "Look out"}, {"name": "Lookout"}], "supports": []}`,
+        `the safeguard "Lookout": Look out is already listed.`,
+      ),
+    )
+
+    write_file(file, contents)
+    result = run_command("line")
+    expect result.exit_code == 1 and result.stderr.contains(reason)
+    expect read_file(file) == contents
+  })
+}
+
+test "a mark in the file finds its support in another spacing" {
+  on_machine(() => {
+    contents = `
+      {"hazards": [{"name": "Collision", "safeguards": ["Lights", "Barriers", "Lookout"]}],
+      "safeguards": [
+        {"name": "Lights", "relies_on": ["UPS 1"]},
+        {"name": "Barriers", "relies_on": ["ups1"]},
+        {"name": "Lookout", "relies_on": ["Ann"]}
+      ],
+      "supports": [{"name": "UPS 1"}, {"name": "Ann"}]}
+      `
+
+    write_file(file, contents)
+    shown = screen(open())
+    expect shown.contains("2 of 3  TWO FAILURES")
+    expect shown.contains("Pairs of failures (1): UPS 1 + Ann")
+  })
+}
+
 test "it says so if there's no terminal, or no folder" {
   on_machine(() => {
     result = run_command("line")

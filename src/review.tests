@@ -1,3 +1,5 @@
+import ./samples { review_of }
+
 test "a name is stored with its spacing tidied" {
   var review = Review.new()
   review.add(:support, "  Relay \t room ")
@@ -25,6 +27,16 @@ test "an entry can be respelled, but can't take another's name" {
   review.rename(:support, 0, "Mains")
   expect review.rename(:support, 1, "mains") fails BadName.taken("Mains")
   expect review.supports.map(support => copy support.name) == ["Mains", "Battery"]
+}
+
+test "an entry can be respaced, and other spellings are other names" {
+  var review = review_of([], ["Lights: 650 V feeder"])
+  review.rename(:support, 0, "650V feeder")
+  for name in ["650-V feeder", "650 V feeder 2"] { review.add(:support, name) }
+  review.add(:safeguard, "650 V feeder")
+  expect review.supports.map(support => copy support.name)
+    == ["650V feeder", "650-V feeder", "650 V feeder 2"]
+  expect review.marks(:safeguard, 0) == [0] and review.name(:safeguard, 1) == "650 V feeder"
 }
 
 test "a safeguard whose last support goes is unassessed again" {

@@ -96,6 +96,13 @@ test "a name that's refused stays in its box, until Escape" {
   expect screen_after(["acollision\r", escape]) == screen_after([])
 }
 
+test "one feeder can't be entered twice by leaving out a space" {
+  review = review_of(["Collision: Lights, Barriers"], ["Lights: 650 V feeder", "Barriers: Ann"])
+  keys = each("a650V feeder\r", "a650 VFEEDER\r", "{down}r\x15650vfeeder\r")
+  expect screen_after(["3", keys], review).contains("650 V feeder is already listed.")
+  expect screen_after(["3", keys, escape, "1"], review) == screen_after([], review)
+}
+
 test "a row or a column is renamed in place" {
   expect row(screen_after(["r ahead\r"]), "Collision ahead")
     .ends_with("◐ ◐ ● · 2 of 3 TWO FAILURES")
