@@ -35,6 +35,21 @@ pub type Review {
   claim every safeguard in @safeguards { are_below(safeguard.supports, @supports.size) }
   claim every support in @supports { are_below(support.supports, @supports.size) }
 
+  // No two entries of one kind have the same name.
+  claim every i in 0..@hazards.size {
+    every j in 0..i { name_key(@hazards[j].name) != name_key(@hazards[i].name) }
+  }
+
+  claim every i in 0..@safeguards.size {
+    every j in 0..i {
+      name_key(@safeguards[j].name) != name_key(@safeguards[i].name)
+    }
+  }
+
+  claim every i in 0..@supports.size {
+    every j in 0..i { name_key(@supports[j].name) != name_key(@supports[i].name) }
+  }
+
 pub spec fn are_below(marks: [Size], count: Int) -> Bool {
   every mark in marks { mark < count }
 }

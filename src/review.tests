@@ -1,4 +1,4 @@
-import ./samples { review_of }
+import ./samples { Spelling, review_of }
 
 test "a name is stored with its spacing tidied" {
   var review = Review.new()
@@ -37,6 +37,37 @@ test "an entry can be respaced, and other spellings are other names" {
   expect review.supports.map(support => copy support.name)
     == ["650V feeder", "650-V feeder", "650 V feeder 2"]
   expect review.marks(:safeguard, 0) == [0] and review.name(:safeguard, 1) == "650 V feeder"
+}
+
+test "a name is refused just when another entry of its kind has it, in any case and spacing" (
+  steps: List<(Kind, Spelling, u8?)>,
+) {
+  var review = Review.new(), model = Map<Kind, List<Size>>()
+  for (kind, spelling, choice) in steps {
+    edit listed = model.get_or_insert(kind, [])
+    holder = listed.find(spelling.name)
+    before = copy review
+    if choice is some(number) and listed.size > 0 {
+      index = Int(number) % listed.size
+      if holder is some(other) and other != index {
+        expect review.rename(kind, index, spelling.typed()) fails BadName.taken(
+          before.name(kind, other)
+        )
+        expect review == before
+      } else {
+        review.rename(kind, index, spelling.typed())
+        listed[index] = spelling.name
+      }
+    } else if holder is some(other) {
+      expect review.add(kind, spelling.typed()) fails BadName.taken(before.name(kind, other))
+      expect review == before
+    } else {
+      review.add(kind, spelling.typed())
+      listed.push(spelling.name)
+    }
+
+    expect review.count(kind) == listed.size
+  }
 }
 
 test "a safeguard whose last support goes is unassessed again" {

@@ -1,4 +1,5 @@
 // Reviews for the other tests to start from.
+import unicode
 import ./review { Kind, Review }
 
 // Returns an entry's position, and adds it if it's new.
@@ -69,4 +70,23 @@ pub fn Plan.review(self) -> Review {
   }
 
   review
+}
+
+// Each of these is a different name, though some differ only in punctuation or an accent.
+const different_names: [Str; 8] = ["ups1", "ups-1", "ups12", "ups", "1ups", "café", "cafe", "οδος"]
+
+// They include a no-break space, a thin one and two of no width, which come with pasted text.
+const gaps: [Str; 8] = ["", " ", "  ", "\t", "\u{a0}", "\u{2009}", "\u{200b}", "\u{feff}"]
+
+// One way to type a name. Two spellings are the same name just when they have the same `name`.
+pub data Spelling { name: Eight, capitals: [Bool; 5], gaps: [Eight; 6] }
+
+pub fn Spelling.typed(self) -> Text {
+  var typed = copy gaps[@gaps[0]]
+  for at, letter in different_names[@name].char_list() {
+    typed.push_char(if @capitals[at] { unicode.upper_char(letter) } else { letter })
+    typed.add(gaps[@gaps[at + 1]])
+  }
+
+  typed
 }

@@ -1,4 +1,4 @@
-import ./samples { Plan }
+import ./samples { Plan, Spelling }
 
 test "a review reads back as it was saved" (plan: Plan, names: List<Text>) {
   var review = plan.review()
@@ -41,4 +41,47 @@ test "a mistake in the file is refused, and named" {
   expect refusal(file_with(`{"name": "A", "relies_on": ["Mains"], "relies_on": []}`))
     .contains("relies_on")
   expect refusal(each("", "\{}", "[]")) != "accepted"
+}
+
+// A file that lists these names as one kind of entry, and nothing else.
+fn listing(kind: Kind, names: [Text]) -> SavedReview {
+  var file = SavedReview { hazards: [], safeguards: [], supports: [] }
+  for name in names {
+    match kind {
+      :hazard => file.hazards.push(SavedHazard { name })
+      :safeguard => file.safeguards.push(SavedSafeguard { name })
+      :support => file.supports.push(SavedSupport { name })
+    }
+  }
+
+  file
+}
+
+test "a file is refused just when it lists a name twice, in any case and spacing" (
+  kind: Kind,
+  spellings: [Spelling; 3],
+) {
+  outcome = refusal(json.encode(listing(kind, spellings.map(each => each.typed()))))
+  has_repeat = Set.of(spellings.map(each => each.name)).size < spellings.size
+  expect if has_repeat { outcome.ends_with("is already listed.") } else { outcome == "accepted" }
+}
+
+test "a mark in the file finds its own name and no other, in any case and spacing" (
+  kind: Kind,
+  listed: Spelling,
+  marked: Spelling,
+) {
+  var file = listing(kind.columns(), ["Other", listed.typed()])
+  names: List<Text> = [marked.typed()]
+  match kind {
+    :hazard => file.hazards.push(SavedHazard { name: "Row", safeguards: names })
+    :safeguard => file.safeguards.push(SavedSafeguard { name: "Row", relies_on: names })
+    :support => file.supports[0].relies_on = names
+  }
+
+  if marked.name == listed.name {
+    expect decode(json.encode(file)).marks(kind, 0) == [1]
+  } else {
+    expect refusal(json.encode(file)).contains("which isn't a listed")
+  }
 }
