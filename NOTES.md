@@ -15,9 +15,10 @@ SPEC.md leaves these open. Each was settled on the side that doesn't make a prop
 4. A safeguard that's out for maintenance protects nothing, and the picture is never behind the tables.
 5. Changing one entry never moves a mark to another.
 6. My work isn't lost: a change is saved or I'm told that it isn't, and a file that can't be read, or that someone else has changed, is never overwritten.
+7. No two entries of one kind have names that differ only in case or spaces, since a support that's entered twice would hide that it's shared.
 
 ## Other rules
-- Two hazards, two safeguards or two supports can't have names that differ only in case or spacing, since a support that's entered twice would hide that it's shared.
+- A name is stored and shown with its spaces, trimmed at the ends and with each run made one. Spaces of every sort are ignored when names are compared, including tabs, no-break spaces and zero-width spaces.
 - Supports can rely on each other in a circle, and then they all fail together. A support with nothing marked is taken to rely on nothing.
 - A safeguard can't rely on another safeguard, so taking one out for maintenance removes only that one.
 - Clearing a safeguard's last mark, or deleting its last support, makes it unassessed again. It relies on nothing only when the reviewer says so.
@@ -25,4 +26,4 @@ SPEC.md leaves these open. Each was settled on the side that doesn't make a prop
 - The report lists the worst hazards first. The saved one changes only when `s` is pressed, and says when that was, in UTC.
 - Undo goes back as far as the start of the session.
 - If a save fails, the screen says so and the save is tried again. If it still fails at the end, as when someone else has changed the file, the review goes to `unsaved-TIME.json` in the same folder, or failing that is printed, and the exit code is 1.
-- A review file with an unknown field, an unlisted name or a support that relies on itself is refused, with exit code 1. An empty `relies_on` means unassessed, unless `relies_on_nothing` is true.
+- A review file with an unknown field, a name that's listed twice, an unlisted name or a support that relies on itself is refused, with exit code 1. An empty `relies_on` means unassessed, unless `relies_on_nothing` is true.

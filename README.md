@@ -42,6 +42,8 @@ In the example, press Down and then Enter to see how the crossing's three safegu
 | `n` | Says that a safeguard relies on nothing, in table 2 |
 | `u`, `s`, `?`, `q` | Undoes a change, saves the report, shows help, quits |
 
+Two names are the same if they match once case and all spaces are ignored, whether they're typed or read from the file. So "650V feeder" can't be added beside "650 V feeder", and a mark in the file may use either. Punctuation and other spellings make names different, and **the program can't tell when those mean one thing.** If you list both "650 V feeder" and "650-V feeder", it takes them for two supports, and the safeguards on them can look independent.
+
 A safeguard is *counted* only if it's in service and its dependencies are filled in. A hazard gets the first of these verdicts that fits:
 
 | Verdict | Meaning |
@@ -62,10 +64,12 @@ For any tables, with chains of supports of any length, and circles:
 - No two safeguards that are counted as independent share a support, even indirectly. If one, two or three independent ones exist, that many are counted.
 - A hazard that HOLDS has three protections that share nothing. One that HOLDS or is UNDER THREE survives every pair of failures, and one that takes TWO FAILURES survives every single failure.
 - The findings always belong to the tables that they're kept with, so they can't fall behind a change.
+- No edit and no file gives two entries of one kind names that compare as the same. Which names do so is only tested.
 
 ## What's only tested
 - The choice among the other verdicts, the list of shared supports, and the chains that explain them.
 - That the screen and the report show the findings, and which safeguards are unassessed or out.
+- That comparing names ignores case and spaces but not punctuation or accents, that a new name is accepted, and that a mark in the file finds its entry.
 - The keys, undo, and that an edit leaves the other marks with their names.
 - Saving and loading, with a full disk, power cuts, signals and two copies of the program on one review.
 - Speed. With 400 each of hazards, safeguards and supports, a change took about 20 ms, and with 2,000 of each about 0.4 s.

@@ -108,9 +108,14 @@ pub fn Review.marks(self, kind: Kind, row: Size) -> [Size] {
 
 fn tidy_spaces(name: Str) -> Text { unicode.words(name).join(" ") }
 
-// Two names with the same key are the same name. A support that was entered twice, as "Mains" and
-// "mains", would make the safeguards that share it look independent.
-pub fn name_key(name: Str) -> Text { unicode.name_key(tidy_spaces(name)) }
+// Unicode doesn't class its two spaces of no width as whitespace, but pasted text can have them.
+fn is_any_space(char: Char) -> Bool { char.is_space() or char is '\u{200b}' | '\u{feff}' }
+
+// Two names with the same key are the same name. A support that was entered twice, as "UPS 1" and
+// "ups1", would make the safeguards that share it look independent.
+pub fn name_key(name: Str) -> Text {
+  unicode.name_key(unicode.split_where(name, is_any_space).join(""))
+}
 
 // Returns the name to store for what was typed. An entry that's being `renamed` may keep its own.
 fn Review.checked_name(self, kind: Kind, typed: Str, renamed: Size? = none) -> Text {
