@@ -4,6 +4,8 @@ import server/scenarios {
   HostProcess, becomes_true, power_loss, read_file, run_command, set_disk_fault, start_command,
   wait, write_file,
 }
+import ./analysis { Verdict }
+import ./samples { review_of }
 
 with scenarios
 
@@ -144,6 +146,54 @@ test "s saves the report as the tables stand, or says that it couldn't" {
     set_disk_fault(:full)
     press(process, "s", "The report was NOT saved")
     expect read_file("line/weak-spots.txt") == latest
+  })
+}
+
+// The hazards' headings in a report, on the screen or in its file.
+fn headings(report: Str) -> List<Text> {
+  report.lines()
+    .map(line => copy line.trim())
+    .filter(line => Verdict.all.any(verdict => line.ends_with(": {verdict.title}")))
+}
+
+// Opens the report and saves it, checks both, and goes back to the first table.
+fn check_report(process: HostProcess, total: Str, order: [Text]) {
+  press(process, "4s", "Saved the report")
+  for report in [screen(process), read_file("line/weak-spots.txt") else ""] {
+    expect headings(report) == order and report.contains(total)
+  }
+
+  press(process, "1", "Independent, verdict")
+}
+
+test "hazards with no counted safeguard head the report, in the table's order" {
+  on_machine(() => {
+    review = review_of(
+      ["Derailment: Trap", "Collision: Lights, Siren", "Flood"],
+      ["Trap: Mains", "Lights: Mains"],
+    )
+
+    write_file(file, saved.encode(review))
+    process = open()
+    check_report(process, "3 hazards: UNGUARDED (1), ONE FAILURE (2)", [
+      "Flood: UNGUARDED",
+      "Derailment: ONE FAILURE",
+      "Collision: ONE FAILURE",
+    ])
+
+    press(process, "\x1b[B\x1b[Cm", "Lights is out for maintenance.")
+    check_report(process, "3 hazards: UNGUARDED (1), UNASSESSED (1), ONE FAILURE (1)", [
+      "Collision: UNASSESSED",
+      "Flood: UNGUARDED",
+      "Derailment: ONE FAILURE",
+    ])
+
+    press(process, "\x1b[C ", "UNGUARDED (2)")  // This clears Siren's mark for Collision.
+    check_report(process, "3 hazards: UNGUARDED (2), ONE FAILURE (1)", [
+      "Collision: UNGUARDED",
+      "Flood: UNGUARDED",
+      "Derailment: ONE FAILURE",
+    ])
   })
 }
 

@@ -134,6 +134,18 @@ test "the report opens at its top or at a hazard, and scrolls" {
   expect screen_after(["\r", escape], review) == screen_after([], review)
 }
 
+test "Enter opens the report at an unassessed hazard, which is above those with a counted safeguard" {
+  var review = review_of(
+    ["Derailment: Trap", "Collision: Lights, Siren", "Flood"],
+    ["Trap: Mains", "Lights: Mains"],
+  )
+
+  // These make the report long enough to scroll.
+  for number in 0..20 { review.add(:hazard, "Other {number}") }
+  lines = screen_after(["{down}{right}m\r"], review).lines().map(line => copy line.trim())
+  expect lines[2].starts_with("Collision: UNASSESSED") and lines[6].starts_with("Flood: UNGUARDED")
+}
+
 test "the report on the screen is never behind the tables" {
   expect screen_after(["41{right}{right}m4"]).contains("Collision: ONE FAILURE")
   expect screen_after(["4 mudy"]) == screen_after(["4"])
@@ -143,6 +155,13 @@ test "the help fits on a small terminal, and takes the keys while it's open" {
   screen = screen_after(["?"])
   expect screen.contains("open a table") and screen.contains("assessed and in service.")
   expect screen_after(["?m ", escape]) == screen_after([])
+}
+
+test "the help gives the verdicts in README.md's order" {
+  screen = screen_after(["?"], Review.new())
+  titles = ["UNGUARDED", "UNASSESSED", "ONE FAILURE", "TWO FAILURES", "UNDER THREE", "HOLDS"]
+  rows = titles.filter_map(title => screen.lines().find_where(line => line.contains(title)))
+  expect rows.size == titles.size and rows.is_sorted()
 }
 
 const example: [u8] = embed "../example/review.json"
