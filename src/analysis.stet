@@ -39,14 +39,14 @@ pub data Finding {
   shared: List<Size>,
 }
 
-// From the worst to the best.
-pub table Verdict | title: Str {
-  unguarded       | "UNGUARDED"
-  one_failure     | "ONE FAILURE"
-  unassessed      | "UNASSESSED"
-  two_failures    | "TWO FAILURES"
-  too_few         | "UNDER THREE"
-  holds           | "HOLDS"
+// The total and the help list them in this order. The report goes by rank, where lower is worse.
+pub table Verdict | title: Str     | rank: Int {
+  unguarded       | "UNGUARDED"    | 0
+  one_failure     | "ONE FAILURE"  | 1
+  unassessed      | "UNASSESSED"   | 2
+  two_failures    | "TWO FAILURES" | 3
+  too_few         | "UNDER THREE"  | 4
+  holds           | "HOLDS"        | 5
 }
 
 pub fn Finding.verdict(self) -> Verdict {

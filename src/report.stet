@@ -3,6 +3,7 @@ import time
 import ./analysis { Analysis, Finding, Verdict }
 import ./failures
 import ./independence
+import ./ranking
 import ./review { Kind, Review, positions }
 
 // How a line is colored on the screen.
@@ -141,7 +142,7 @@ pub fn Report.of(analysis: Analysis) -> Report {
   )
 
   var starts = List.filled(review.hazards.size, Size(0))
-  for hazard in positions(starts.size).sorted_by(each => Int(analysis.findings[each].verdict())) {
+  for hazard in ranking.worst_first(analysis) {
     lines.push(Line { text: "" })
     starts[hazard] = lines.size
     lines += section(analysis, hazard)

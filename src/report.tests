@@ -78,3 +78,30 @@ test "each weak spot and shared support is under its own hazard" (plan: Plan) {
     }
   }
 }
+
+// The verdicts that share each rank, from the worst.
+const ranks: List<List<Verdict>> = [
+  [:unguarded, :unassessed],
+  [:one_failure],
+  [:two_failures],
+  [:too_few],
+  [:holds],
+]
+
+test "the report goes by rank, and within a rank by the table's order" (rows: List<[Bool; 4]>) {
+  var review = review_of([], ["A: P", "B: Q", "Wall", "New"])
+  review.toggle_relies_on_nothing(2)
+  for hazard, marks in rows {
+    review.add(:hazard, "Hazard {hazard}")
+    for safeguard, is_marked in marks {
+      if is_marked { review.toggle_mark(:hazard, hazard, safeguard) }
+    }
+  }
+
+  analysis = Analysis.of(review)
+  starts = Report.of(analysis).starts
+  hazards = positions(rows.size)
+  expect hazards.sorted_by(hazard => starts[hazard]) == ranks.flat_map(
+    rank => hazards.filter(hazard => rank.has(analysis.findings[hazard].verdict()))
+  )
+}

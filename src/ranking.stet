@@ -1,0 +1,129 @@
+// The order of the hazards in the report, and the claims that no edit moves one the wrong way.
+import ./analysis { Analysis, are_separate, protects, survives }
+import ./reliance { relies_on }
+import ./review { Review, positions }
+
+fn rank(analysis: Analysis, hazard: Size) -> Int {
+  require hazard < analysis.findings.size
+
+  analysis.findings[hazard].verdict().rank
+}
+
+// Every hazard, by rank, and within a rank in the table's order.
+pub fn worst_first(analysis: Analysis) -> List<Size> {
+  claim every hazard: Size { result.has(hazard) == (hazard < analysis.findings.size) }
+  claim every i in 0..result.size {
+    every j in 0..i {
+      (rank(analysis, result[j]), result[j]) < (rank(analysis, result[i]), result[i])
+    }
+  }
+
+  // A hazard with no counted safeguard is never below one that has one.
+  claim every i in 0..result.size {
+    every j in 0..i {
+      if analysis.findings[result[i]].counted.is_empty() {
+        analysis.findings[result[j]].counted.is_empty()
+      }
+    }
+  }
+
+  positions(analysis.findings.size).sorted_by(hazard => rank(analysis, hazard))
+}
+
+// Whether the two reviews have the same safeguards and supports, which rely on the same things.
+spec fn have_same_dependencies(one: Review, other: Review) -> Bool {
+  one.supports == other.supports
+    and one.safeguards.size == other.safeguards.size
+    and every safeguard in 0..one.safeguards.size {
+      one.safeguards[safeguard].supports == other.safeguards[safeguard].supports
+    }
+}
+
+// A hazard that gains no counted safeguard gains no rank, whatever else is marked or out.
+proof fn fewer_rank_no_better(fewer: Analysis, more: Analysis, hazard: Size) {
+  require hazard < fewer.findings.size, hazard < more.findings.size
+  require have_same_dependencies(fewer.review, more.review)
+  require every safeguard: Size {
+    if protects(fewer.review, hazard, safeguard) { protects(more.review, hazard, safeguard) }
+  }
+
+  claim rank(fewer, hazard) <= rank(more, hazard)
+
+  prove every safeguard: Size {
+    every support: Size {
+      relies_on(fewer.review, safeguard, support) == relies_on(more.review, safeguard, support)
+    }
+  }
+
+  prove every first: Size {
+    every second: Size {
+      if survives(fewer.review, hazard, first, second) {
+        survives(more.review, hazard, first, second)
+      }
+    }
+  }
+
+  prove every one: Size {
+    every other: Size {
+      if are_separate(fewer.review, hazard, one, other) {
+        are_separate(more.review, hazard, one, other)
+      }
+    }
+  }
+
+  if fewer.findings[hazard].counted.first() is some(safeguard) {
+    prove protects(fewer.review, hazard, safeguard)
+    prove more.findings[hazard].counted.has(safeguard)
+  }
+
+  if more.findings[hazard].singles.first() is some(support) {
+    prove more.findings[hazard].singles.has(support)
+    prove not survives(more.review, hazard, support, support)
+    prove fewer.findings[hazard].counted.is_empty() or fewer.findings[hazard].singles.has(support)
+  }
+
+  if more.findings[hazard].pairs.first() is some((first, second)) {
+    prove more.findings[hazard].pairs.has((first, second))
+    prove not survives(more.review, hazard, first, second)
+    analysis.gives_no_false_comfort(fewer, hazard, first, second)
+  }
+
+  analysis.holds_only_with_three(fewer, hazard)
+  prove if fewer.findings[hazard].verdict() is :holds {
+    more.findings[hazard].independent.size == 3
+  }
+}
+
+// **No credit.** Marking an unassessed safeguard, or clearing its mark, never changes the order.
+pub fn unassessed_moves_nothing(review: Review, hazard: Size, safeguard: Size) -> Bool {
+  require hazard < review.hazards.size, safeguard < review.safeguards.size
+  require not review.safeguards[safeguard].is_assessed()
+
+  claim result
+
+  var changed = copy review
+  changed.toggle_mark(:hazard, hazard, safeguard)
+  before = Analysis.of(review)
+  after = Analysis.of(changed)
+  prove every each in 0..review.hazards.size { rank(after, each) == rank(before, each) } by {
+    fewer_rank_no_better(after, before, each)
+    fewer_rank_no_better(before, after, each)
+  }
+
+  worst_first(after) == worst_first(before)
+}
+
+// **No reward.** Taking a safeguard out for maintenance never gives a hazard a better rank.
+pub fn maintenance_never_helps(review: Review, hazard: Size, safeguard: Size) -> Bool {
+  require hazard < review.hazards.size, safeguard < review.safeguards.size
+  require not review.safeguards[safeguard].is_out
+
+  claim result
+
+  var changed = copy review
+  changed.toggle_maintenance(safeguard)
+  before = Analysis.of(review)
+  after = Analysis.of(changed)
+  proof fewer_rank_no_better(after, before, hazard)
+  rank(after, hazard) <= rank(before, hazard)
+}
