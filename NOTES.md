@@ -16,6 +16,8 @@ SPEC.md leaves these open. Each was settled on the side that doesn't make a prop
 5. Changing one entry never moves a mark to another.
 6. My work isn't lost: a change is saved or I'm told that it isn't, and a file that can't be read, or that someone else has changed, is never overwritten.
 7. No two entries of one kind have names that differ only in case or spaces, since a support that's entered twice would hide that it's shared.
+8. Marking an unassessed safeguard for a hazard never changes the order of the hazards in the report.
+9. Taking a safeguard out for maintenance never gives a hazard a better rank.
 
 ## Other rules
 - A name is stored and shown with its spaces, trimmed at the ends and with each run made one. Spaces of every sort are ignored when names are compared, including tabs, no-break spaces and zero-width spaces.
@@ -23,7 +25,8 @@ SPEC.md leaves these open. Each was settled on the side that doesn't make a prop
 - A safeguard can't rely on another safeguard, so taking one out for maintenance removes only that one.
 - Clearing a safeguard's last mark, or deleting its last support, makes it unassessed again. It relies on nothing only when the reviewer says so.
 - A pair isn't listed if one of its two failures is enough alone.
-- The report lists the worst hazards first. The saved one changes only when `s` is pressed, and says when that was, in UTC.
+- The line that totals the verdicts, and the help, give them in the order of README.md's table.
+- The saved report changes only when `s` is pressed, and says when that was, in UTC.
 - Undo goes back as far as the start of the session.
 - If a save fails, the screen says so and the save is tried again. If it still fails at the end, as when someone else has changed the file, the review goes to `unsaved-TIME.json` in the same folder, or failing that is printed, and the exit code is 1.
 - A review file with an unknown field, a name that's listed twice, an unlisted name or a support that relies on itself is refused, with exit code 1. An empty `relies_on` means unassessed, unless `relies_on_nothing` is true.

@@ -55,6 +55,8 @@ A safeguard is *counted* only if it's in service and its dependencies are filled
 | UNDER THREE | No pair does, but fewer than three safeguards are independent |
 | HOLDS | No pair does, and at least three are independent |
 
+The report lists the worst hazards first. UNGUARDED and UNASSESSED share the first rank, since neither has a counted safeguard, and the other verdicts follow in the order above. Within a rank, hazards keep their order from table 1.
+
 "2 of 3" means that three safeguards are marked, and that two of the counted ones, but no more, have no support in common. The count stops at three, so "3+" means that there may be more.
 
 ## What's proved
@@ -64,11 +66,14 @@ For any tables, with chains of supports of any length, and circles:
 - No two safeguards that are counted as independent share a support, even indirectly. If one, two or three independent ones exist, that many are counted.
 - A hazard that HOLDS has three protections that share nothing. One that HOLDS or is UNDER THREE survives every pair of failures, and one that takes TWO FAILURES survives every single failure.
 - The findings always belong to the tables that they're kept with, so they can't fall behind a change.
+- The order that's worked out for the report has every hazard once, by rank and then as in table 1. A hazard with no counted safeguard is never below one that has one.
+- Marking an unassessed safeguard for a hazard never changes that order, and taking a safeguard out for maintenance never gives a hazard a better rank.
 - No edit and no file gives two entries of one kind names that compare as the same. Which names do so is only tested.
 
 ## What's only tested
 - The choice among the other verdicts, the list of shared supports, and the chains that explain them.
 - That the screen and the report show the findings, and which safeguards are unassessed or out.
+- That the report prints the hazards in the order that was worked out, and that the four verdicts from ONE FAILURE on each have a rank of their own.
 - That comparing names ignores case and spaces but not punctuation or accents, that a new name is accepted, and that a mark in the file finds its entry.
 - The keys, undo, and that an edit leaves the other marks with their names.
 - Saving and loading, with a full disk, power cuts, signals and two copies of the program on one review.
@@ -82,6 +87,7 @@ Names, and a file that was edited by hand, are checked as they're read.
 | review | The tables, and the edits to them |
 | reliance, failures, independence | Indirect dependence, the search for failures, and the count |
 | analysis | Each hazard's finding and verdict, and the claims about them |
+| ranking | The order of the hazards in the report, and the claims about it |
 | report, details | The findings in words |
 | app, view, dialogs, tables, grid | The interface |
 | saved, folder, main | The file's format, saving and starting |

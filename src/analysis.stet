@@ -40,13 +40,14 @@ pub data Finding {
 }
 
 // The total and the help list them in this order. The report goes by rank, where lower is worse.
+// An unassessed safeguard earns no credit, so it can't lift a hazard above UNGUARDED.
 pub table Verdict | title: Str     | rank: Int {
   unguarded       | "UNGUARDED"    | 0
+  unassessed      | "UNASSESSED"   | 0
   one_failure     | "ONE FAILURE"  | 1
-  unassessed      | "UNASSESSED"   | 2
-  two_failures    | "TWO FAILURES" | 3
-  too_few         | "UNDER THREE"  | 4
-  holds           | "HOLDS"        | 5
+  two_failures    | "TWO FAILURES" | 2
+  too_few         | "UNDER THREE"  | 3
+  holds           | "HOLDS"        | 4
 }
 
 pub fn Finding.verdict(self) -> Verdict {

@@ -22,8 +22,8 @@ const keys: List<(Text, Text)> = [
 
 table meaning(verdict: Verdict) -> Str {
   :unguarded    => "no safeguard is in service"
-  :one_failure  => "one support's failure removes every counted safeguard"
   :unassessed   => "none of the safeguards in service has been assessed"
+  :one_failure  => "one support's failure removes every counted safeguard"
   :two_failures => "a pair of failures removes every counted safeguard"
   :too_few      => "no pair does, but fewer than three are independent"
   :holds        => "no pair does, and at least three are independent"
