@@ -1,12 +1,7 @@
 # Notes
 
 ## Open questions
-SPEC.md leaves these open. Each was settled on the side that doesn't make a proposal look safer.
-
-- **Does an unassessed safeguard count?** No. It earns no credit until its dependencies are filled in, so it can't hide a weak spot. The report names it beside the hazard.
-- **Can a safeguard have a backup supply?** No. It's taken to need everything that's marked for it, so any one of those failures removes it. Enter a duplicated supply as one support.
-- **How many protections are enough?** Three independent ones, since that's what the proposals claim. A hazard with fewer is flagged even if no pair of failures defeats it.
-- **Is a safeguard's own failure checked?** Only failures of the listed supports are. To check a safeguard's own hardware, list that as a support.
+- **Should invisible characters that aren't spaces be ignored in names too?** For now they aren't. A soft hyphen or a joiner that comes with pasted text makes a name different, as any other spelling does, though the two may look alike.
 
 ## Rules that must always hold
 1. Every single failure and every pair of failures that leaves a hazard unguarded is found, however indirect the dependence, and nothing else is called one.
@@ -20,6 +15,10 @@ SPEC.md leaves these open. Each was settled on the side that doesn't make a prop
 9. Taking a safeguard out for maintenance never gives a hazard a better rank.
 
 ## Other rules
+- An unassessed safeguard earns no credit until its dependencies are filled in. The report names it beside the hazard.
+- A safeguard needs everything that's marked for it, so any one of those failures removes it. Enter a duplicated supply as one support.
+- Three independent protections is the bar. A hazard with fewer is flagged even if no pair of failures defeats it.
+- Only listed supports fail. To check a safeguard's own hardware, list that as a support.
 - A name is stored and shown with its spaces, trimmed at the ends and with each run made one. Spaces of every sort are ignored when names are compared, including tabs, no-break spaces and zero-width spaces.
 - Supports can rely on each other in a circle, and then they all fail together. A support with nothing marked is taken to rely on nothing.
 - A safeguard can't rely on another safeguard, so taking one out for maintenance removes only that one.
