@@ -49,6 +49,7 @@ proof fn fewer_rank_no_better(fewer: Analysis, more: Analysis, hazard: Size) {
 
   claim rank(fewer, hazard) <= rank(more, hazard)
 
+  // What can be survived with fewer can be with more, and what's separate stays so.
   prove every safeguard: Size {
     every support: Size {
       relies_on(fewer.review, safeguard, support) == relies_on(more.review, safeguard, support)
@@ -71,6 +72,7 @@ proof fn fewer_rank_no_better(fewer: Analysis, more: Analysis, hazard: Size) {
     }
   }
 
+  // So whichever weakness sets the verdict with more, it's there with fewer, or a worse one is.
   if fewer.findings[hazard].counted.first() is some(safeguard) {
     prove protects(fewer.review, hazard, safeguard)
     prove more.findings[hazard].counted.has(safeguard)
