@@ -35,6 +35,18 @@ pub type Review {
   claim every safeguard in @safeguards { are_below(safeguard.supports, @supports.size) }
   claim every support in @supports { are_below(support.supports, @supports.size) }
 
+  // A row's marks are ascending, so none is there twice.
+  claim every hazard in @hazards { are_ascending(hazard.safeguards) }
+  claim every safeguard in @safeguards { are_ascending(safeguard.supports) }
+  claim every support in @supports { are_ascending(support.supports) }
+
+  // The loader refuses a file that breaks either of these, so no edit may lead to one.
+  claim every safeguard in @safeguards {
+    if safeguard.relies_on_nothing { safeguard.supports.is_empty() }
+  }
+
+  claim every i in 0..@supports.size { not @supports[i].supports.has(i) }
+
   // No two entries of one kind have the same name.
   claim every i in 0..@hazards.size {
     every j in 0..i { name_key(@hazards[j].name) != name_key(@hazards[i].name) }
@@ -52,6 +64,12 @@ pub type Review {
 
 pub spec fn are_below(marks: [Size], count: Int) -> Bool {
   every mark in marks { mark < count }
+}
+
+pub spec fn are_ascending(marks: [Size]) -> Bool {
+  every i in 0..marks.size {
+    every j in 0..i { marks[j] < marks[i] }
+  }
 }
 
 pub fn positions(count: Size) -> List<Size> {
@@ -156,6 +174,7 @@ pub fn Review.rename(edit self, kind: Kind, index: Size, typed_name: Str) {
 fn toggled(marks: [Size], column: Size) -> Marks {
   claim result.has(column) == not marks.has(column)
   claim every other: Size { other == column or result.has(other) == marks.has(other) }
+  claim if are_ascending(marks) { are_ascending(result) }
 
   if marks.has(column) { marks.filter(mark => mark != column) } else { (marks + [column]).sorted() }
 }
@@ -163,6 +182,7 @@ fn toggled(marks: [Size], column: Size) -> Marks {
 // Marks a cell of a table, or clears its mark.
 pub fn Review.toggle_mark(edit self, kind: Kind, row: Size, column: Size) {
   require row < @count(kind), column < @count(kind.columns())
+  require kind is not :support or row != column
 
   marks = toggled(@marks(kind, row), column)
   match kind {
@@ -194,6 +214,8 @@ fn without_column(marks: [Size], removed: Size) -> Marks {
   claim every column in 0..Size.largest() {
     result.has(column) == if column < removed { marks.has(column) } else { marks.has(column + 1) }
   }
+
+  claim if are_ascending(marks) { are_ascending(result) }
 
   marks.filter(mark => mark != removed).map(mark => if mark > removed { mark - 1 } else { mark })
 }

@@ -133,6 +133,7 @@ test "marks stay with their names through any edits" (steps: List<Step>) {
           if review.count(kind) > 0 and review.count(kind.columns()) > 0 => {
         row = Int(down) % review.count(kind)
         column = Int(across) % review.count(kind.columns())
+        if kind is :support and row == column { continue }  // The app and the loader refuse this.
         cell = (copy review.name(kind, row), copy review.name(kind.columns(), column))
         review.toggle_mark(kind, row, column)
         if model.has(cell) { model.retain(other => other != cell) } else { model.add(cell) }
