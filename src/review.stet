@@ -1,5 +1,6 @@
 // What the reviewer has entered: hazards, safeguards, supports, and the marks between them.
 import unicode
+import ./edits
 
 // Each kind of entry is the rows of one table.
 pub type Kind = hazard | safeguard | support
@@ -152,6 +153,11 @@ fn Review.checked_name(self, kind: Kind, typed: Str, renamed: Size? = none) -> T
 
 // Adds an entry after the others of its kind.
 pub fn Review.add(edit self, kind: Kind, typed_name: Str) {
+  claim if fails { self == old self }
+  claim if succeeds {
+    edits.is_added(old self, self, kind, tidy_spaces(typed_name))
+  }
+
   name = @checked_name(kind, typed_name)
   match kind {
     :hazard => @hazards.push(Hazard { name })
@@ -162,6 +168,11 @@ pub fn Review.add(edit self, kind: Kind, typed_name: Str) {
 
 pub fn Review.rename(edit self, kind: Kind, index: Size, typed_name: Str) {
   require index < @count(kind)
+
+  claim if fails { self == old self }
+  claim if succeeds {
+    edits.is_renamed(old self, self, kind, index, tidy_spaces(typed_name))
+  }
 
   name = @checked_name(kind, typed_name, renamed: index)
   match kind {
@@ -184,6 +195,8 @@ pub fn Review.toggle_mark(edit self, kind: Kind, row: Size, column: Size) {
   require row < @count(kind), column < @count(kind.columns())
   require kind is not :support or row != column
 
+  claim edits.is_toggled(old self, self, kind, row, column)
+
   marks = toggled(@marks(kind, row), column)
   match kind {
     :hazard => @hazards[row].safeguards = marks
@@ -199,6 +212,8 @@ pub fn Review.toggle_mark(edit self, kind: Kind, row: Size, column: Size) {
 pub fn Review.toggle_relies_on_nothing(edit self, safeguard: Size) {
   require safeguard < @safeguards.size, @safeguards[safeguard].supports.is_empty()
 
+  claim edits.is_nothing_toggled(old self, self, safeguard)
+
   @safeguards[safeguard].relies_on_nothing = not @safeguards[safeguard].relies_on_nothing
 }
 
@@ -206,15 +221,14 @@ pub fn Review.toggle_relies_on_nothing(edit self, safeguard: Size) {
 pub fn Review.toggle_maintenance(edit self, safeguard: Size) {
   require safeguard < @safeguards.size
 
+  claim edits.is_maintenance_toggled(old self, self, safeguard)
+
   @safeguards[safeguard].is_out = not @safeguards[safeguard].is_out
 }
 
 // A row's marks once a column has gone, and those to its right have moved left.
 fn without_column(marks: [Size], removed: Size) -> Marks {
-  claim every column in 0..Size.largest() {
-    result.has(column) == if column < removed { marks.has(column) } else { marks.has(column + 1) }
-  }
-
+  claim edits.lost_column(marks, result, removed)
   claim if are_ascending(marks) { are_ascending(result) }
 
   marks.filter(mark => mark != removed).map(mark => if mark > removed { mark - 1 } else { mark })
@@ -224,16 +238,22 @@ fn without_column(marks: [Size], removed: Size) -> Marks {
 pub fn Review.remove(edit self, kind: Kind, index: Size) {
   require index < @count(kind)
 
+  claim edits.is_removed(old self, self, kind, index)
+
   match kind {
     :hazard => _ = @hazards.remove(index)
     :safeguard => {
       _ = @safeguards.remove(index)
       for edit hazard in @hazards { hazard.safeguards = without_column(hazard.safeguards, index) }
+      prove edits.hazards_lost_column(old @hazards, @hazards, index)
     }
     :support => {
       _ = @supports.remove(index)
+      spec kept = @supports
       for edit row in @safeguards { row.supports = without_column(row.supports, index) }
+      prove edits.safeguards_lost_column(old @safeguards, @safeguards, index)
       for edit row in @supports { row.supports = without_column(row.supports, index) }
+      prove edits.supports_lost_column(kept, @supports, index)
     }
   }
 }

@@ -1,0 +1,128 @@
+// What each edit does to a review, for claims to use. Each says all that changes, so an edit that's
+// proved to meet one can't move a mark, a name or a state to another entry.
+import ./review { Hazard, Kind, Review, Safeguard, Support }
+
+spec fn same_table(before: Review, after: Review, kind: Kind) -> Bool {
+  match kind {
+    :hazard => after.hazards == before.hazards
+    :safeguard => after.safeguards == before.safeguards
+    :support => after.supports == before.supports
+  }
+}
+
+spec fn same_other_tables(before: Review, after: Review, changed: Kind) -> Bool {
+  (changed is :hazard or same_table(before, after, :hazard))
+    and (changed is :safeguard or same_table(before, after, :safeguard))
+    and (changed is :support or same_table(before, after, :support))
+}
+
+// Whether the lists are alike, except perhaps at one position that both have.
+spec fn same_other_rows<T: Exact + Equal>(before: [T], after: [T], changed: Size) -> Bool {
+  changed < before.size == after.size
+    and every row in 0..before.size { row == changed or after[row] == before[row] }
+}
+
+// A new entry comes last and has no marks. A new safeguard is in service and unassessed.
+pub spec fn is_added(before: Review, after: Review, kind: Kind, name: Text) -> Bool {
+  same_other_tables(before, after, kind) and match kind {
+    :hazard => after.hazards == before.hazards + [Hazard { name, safeguards: [] }]
+    :safeguard => after.safeguards
+      == before.safeguards
+        + [Safeguard { name, supports: [], relies_on_nothing: false, is_out: false }]
+    :support => after.supports == before.supports + [Support { name, supports: [] }]
+  }
+}
+
+pub spec fn is_renamed(before: Review, after: Review, kind: Kind, row: Size, name: Text) -> Bool {
+  same_other_tables(before, after, kind) and match kind {
+    :hazard => same_other_rows(before.hazards, after.hazards, row)
+      and after.hazards[row] == Hazard { ..before.hazards[row], name }
+    :safeguard => same_other_rows(before.safeguards, after.safeguards, row)
+      and after.safeguards[row] == Safeguard { ..before.safeguards[row], name }
+    :support => same_other_rows(before.supports, after.supports, row)
+      and after.supports[row] == Support { ..before.supports[row], name }
+  }
+}
+
+spec fn differ_only_at(before: [Size], after: [Size], column: Size) -> Bool {
+  every each: Size { (after.has(each) != before.has(each)) == (each == column) }
+}
+
+// One cell changes. If it's a safeguard's, that no longer counts as relying on nothing.
+pub spec fn is_toggled(before: Review, after: Review, kind: Kind, row: Size, column: Size) -> Bool {
+  same_other_tables(before, after, kind) and match kind {
+    :hazard => same_other_rows(before.hazards, after.hazards, row)
+      and after.hazards[row].name == before.hazards[row].name
+      and differ_only_at(before.hazards[row].safeguards, after.hazards[row].safeguards, column)
+    :safeguard => same_other_rows(before.safeguards, after.safeguards, row)
+      and after.safeguards[row].name == before.safeguards[row].name
+      and after.safeguards[row].is_out == before.safeguards[row].is_out
+      and not after.safeguards[row].relies_on_nothing
+      and differ_only_at(before.safeguards[row].supports, after.safeguards[row].supports, column)
+    :support => same_other_rows(before.supports, after.supports, row)
+      and after.supports[row].name == before.supports[row].name
+      and differ_only_at(before.supports[row].supports, after.supports[row].supports, column)
+  }
+}
+
+pub spec fn is_nothing_toggled(before: Review, after: Review, row: Size) -> Bool {
+  same_other_tables(before, after, :safeguard)
+    and same_other_rows(before.safeguards, after.safeguards, row)
+    and after.safeguards[row] == Safeguard {
+      ..before.safeguards[row],
+      relies_on_nothing: not before.safeguards[row].relies_on_nothing,
+    }
+}
+
+pub spec fn is_maintenance_toggled(before: Review, after: Review, row: Size) -> Bool {
+  same_other_tables(before, after, :safeguard)
+    and same_other_rows(before.safeguards, after.safeguards, row)
+    and after.safeguards[row]
+      == Safeguard { ..before.safeguards[row], is_out: not before.safeguards[row].is_out }
+}
+
+// Whether a row has the marks that it had, once a column has gone and the later ones have moved up.
+pub spec fn lost_column(before: [Size], after: [Size], removed: Size) -> Bool {
+  opaque
+
+  every column in 0..Size.largest() {
+    after.has(column) == if column < removed { before.has(column) } else { before.has(column + 1) }
+  }
+}
+
+pub spec fn hazards_lost_column(before: [Hazard], after: [Hazard], removed: Size) -> Bool {
+  after.size == before.size and every row in 0..after.size {
+    after[row].name == before[row].name
+      and lost_column(before[row].safeguards, after[row].safeguards, removed)
+  }
+}
+
+pub spec fn safeguards_lost_column(before: [Safeguard], after: [Safeguard], removed: Size) -> Bool {
+  after.size == before.size and every row in 0..after.size {
+    after[row].name == before[row].name
+      and after[row].relies_on_nothing == before[row].relies_on_nothing
+      and after[row].is_out == before[row].is_out
+      and lost_column(before[row].supports, after[row].supports, removed)
+  }
+}
+
+pub spec fn supports_lost_column(before: [Support], after: [Support], removed: Size) -> Bool {
+  after.size == before.size and every row in 0..after.size {
+    after[row].name == before[row].name
+      and lost_column(before[row].supports, after[row].supports, removed)
+  }
+}
+
+// An entry's row and its columns go, and every other mark stays with its two entries.
+pub spec fn is_removed(before: Review, after: Review, kind: Kind, index: Size) -> Bool {
+  index < before.count(kind) and match kind {
+    :hazard =>
+      after.hazards == before.hazards.without(index) and same_other_tables(before, after, :hazard)
+    :safeguard => after.safeguards == before.safeguards.without(index)
+      and hazards_lost_column(before.hazards, after.hazards, index)
+      and same_table(before, after, :support)
+    :support => supports_lost_column(before.supports.without(index), after.supports, index)
+      and safeguards_lost_column(before.safeguards, after.safeguards, index)
+      and same_table(before, after, :hazard)
+  }
+}
