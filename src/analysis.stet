@@ -2,7 +2,7 @@
 import ./failures
 import ./independence
 import ./reliance { Reliance, relies_on }
-import ./review { Review, positions }
+import ./review { Review, are_below, positions }
 
 // A safeguard earns credit for a hazard if it's marked for it, in service and assessed.
 pub spec fn protects(review: Review, hazard: Size, safeguard: Size) -> Bool {
@@ -12,6 +12,35 @@ pub spec fn protects(review: Review, hazard: Size, safeguard: Size) -> Bool {
     and not review.safeguards[safeguard].is_out
     and (review.safeguards[safeguard].supports.size > 0
       or review.safeguards[safeguard].relies_on_nothing)
+}
+
+// Whether the safeguard is marked for the hazard, but out for maintenance.
+pub spec fn is_out_for(review: Review, hazard: Size, safeguard: Size) -> Bool {
+  hazard < review.hazards.size
+    and safeguard < review.safeguards.size
+    and review.hazards[hazard].safeguards.has(safeguard)
+    and review.safeguards[safeguard].is_out
+}
+
+// Whether it's marked for the hazard and in service, but its dependencies haven't been filled in.
+pub spec fn is_unassessed_for(review: Review, hazard: Size, safeguard: Size) -> Bool {
+  hazard < review.hazards.size
+    and safeguard < review.safeguards.size
+    and review.hazards[hazard].safeguards.has(safeguard)
+    and not review.safeguards[safeguard].is_out
+    and review.safeguards[safeguard].supports.size == 0
+    and not review.safeguards[safeguard].relies_on_nothing
+}
+
+// Whether two of the hazard's protections rely on the support.
+pub spec fn is_shared(review: Review, hazard: Size, support: Size) -> Bool {
+  any one in 0..review.safeguards.size {
+    protects(review, hazard, one)
+      and relies_on(review, one, support)
+      and any other in 0..review.safeguards.size {
+        other != one and protects(review, hazard, other) and relies_on(review, other, support)
+      }
+  }
 }
 
 // Whether anything still protects against the hazard when two supports, or the same one, have
@@ -64,6 +93,21 @@ pub fn Finding.verdict(self) -> Verdict {
 pub spec fn credits_rightly(review: Review, hazard: Size, finding: Finding) -> Bool {
   every safeguard: Size {
     finding.counted.has(safeguard) == protects(review, hazard, safeguard)
+  }
+}
+
+// **Nothing hidden.** Every other safeguard that's marked is listed, as out or as unassessed.
+pub spec fn lists_the_uncounted(review: Review, hazard: Size, finding: Finding) -> Bool {
+  every safeguard: Size {
+    finding.out.has(safeguard) == is_out_for(review, hazard, safeguard)
+      and finding.unassessed.has(safeguard) == is_unassessed_for(review, hazard, safeguard)
+  }
+}
+
+// **Sharing.** The shared supports are exactly those that two or more counted safeguards rely on.
+pub spec fn lists_every_shared(review: Review, hazard: Size, shared: [Size]) -> Bool {
+  are_below(shared, review.supports.size) and every support in 0..review.supports.size {
+    shared.has(support) == is_shared(review, hazard, support)
   }
 }
 
@@ -136,14 +180,22 @@ fn Finding.of(review: Review, reliances: [Reliance], hazard: Size) -> Finding {
   proved require are_traced(review, reliances)
 
   claim credits_rightly(review, hazard, result)
+  claim lists_the_uncounted(review, hazard, result)
+  claim lists_every_shared(review, hazard, result.shared)
   claim lists_every_failure(review, hazard, result)
+  claim result.counted.size + result.out.size + result.unassessed.size
+    == review.hazards[hazard].safeguards.size
   claim counts_no_sharers(review, hazard, result.independent)
   claim counts_enough(review, hazard, result.independent.size)
 
   safeguards = review.safeguards[..]
-  marked = positions(safeguards.size).filter(each => review.hazards[hazard].safeguards.has(each))
+  marked = review.hazards[hazard].safeguards[..]
   in_service = marked.filter(each => not safeguards[each].is_out)
+  out = marked.filter(each => safeguards[each].is_out)
+  prove in_service.size + out.size == marked.size
   counted = in_service.filter(each => safeguards[each].is_assessed())
+  unassessed = in_service.filter(each => not safeguards[each].is_assessed())
+  prove counted.size + unassessed.size == in_service.size
   prove every safeguard: Size {
     counted.has(safeguard) == protects(review, hazard, safeguard)
   }
@@ -175,8 +227,8 @@ fn Finding.of(review: Review, reliances: [Reliance], hazard: Size) -> Finding {
   }
 
   Finding {
-    out: marked.filter(each => safeguards[each].is_out),
-    unassessed: in_service.filter(each => not safeguards[each].is_assessed()),
+    out,
+    unassessed,
     singles: failures.singles(reliances, counted, review.supports.size),
     pairs: failures.pairs(reliances, counted, review.supports.size),
     independent,
@@ -194,6 +246,17 @@ pub type Analysis {
 }
   claim @findings.size == @review.hazards.size and are_traced(@review, @reliances)
   claim every hazard in 0..@findings.size { credits_rightly(@review, hazard, @findings[hazard]) }
+  claim every hazard in 0..@findings.size {
+    lists_the_uncounted(@review, hazard, @findings[hazard])
+  }
+  claim every hazard in 0..@findings.size {
+    lists_every_shared(@review, hazard, @findings[hazard].shared)
+  }
+  claim every hazard in 0..@findings.size {
+    finding = @findings[hazard]
+    finding.counted.size + finding.out.size + finding.unassessed.size
+      == @review.hazards[hazard].safeguards.size
+  }
   claim every hazard in 0..@findings.size {
     lists_every_failure(@review, hazard, @findings[hazard])
   }

@@ -2,7 +2,7 @@
 //
 // A `group` lists safeguards by position, and `reliances` has an item for every safeguard.
 import ./reliance { Reliance }
-import ./review { are_below, positions }
+import ./review { are_ascending, are_below, positions }
 
 // A proposal claims this many separate protections against each hazard.
 pub const claimed = 3
@@ -85,6 +85,16 @@ fn two_apart(reliances: [Reliance], group: [Size]) -> (Size, Size)? {
 
 // The supports that two or more of the group rely on.
 pub fn shared_supports(reliances: [Reliance], group: [Size], support_count: Size) -> List<Size> {
+  proved require are_below(group, reliances.size) and are_ascending(group)
+
+  claim are_below(result, support_count)
+  claim every support in 0..support_count {
+    result.has(support) == any one in group {
+      reliances[one].has(support)
+        and any other in group { other != one and reliances[other].has(support) }
+    }
+  }
+
   positions(support_count)
     .filter(support => group.count(member => reliances[member].has(support)) >= 2)
 }
