@@ -96,7 +96,8 @@ proof fn fewer_rank_no_better(fewer: Analysis, more: Analysis, hazard: Size) {
   }
 }
 
-// **No credit.** Marking an unassessed safeguard, or clearing its mark, never changes the order.
+// **No credit.** Marking an unassessed safeguard, or clearing its mark, never changes the hazard's
+// rank, or the order.
 pub fn unassessed_moves_nothing(review: Review, hazard: Size, safeguard: Size) -> Bool {
   require hazard < review.hazards.size, safeguard < review.safeguards.size
   require not review.safeguards[safeguard].is_assessed()
@@ -112,7 +113,7 @@ pub fn unassessed_moves_nothing(review: Review, hazard: Size, safeguard: Size) -
     fewer_rank_no_better(before, after, each)
   }
 
-  worst_first(after) == worst_first(before)
+  rank(after, hazard) == rank(before, hazard) and worst_first(after) == worst_first(before)
 }
 
 // **No reward.** Taking a safeguard out for maintenance never gives a hazard a better rank.
