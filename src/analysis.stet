@@ -1,7 +1,7 @@
 // What a review's tables imply for each hazard. The claims here are the program's promises.
 import ./failures
 import ./independence
-import ./reliance { Reliance, relies_on }
+import ./reliance { Reliance, are_marked, relies_on }
 import ./review { Review, are_below, positions }
 
 // A safeguard earns credit for a hazard if it's marked for it, in service and assessed.
@@ -245,6 +245,9 @@ pub type Analysis {
   pub readonly findings: List<Finding>,
 }
   claim @findings.size == @review.hazards.size and are_traced(@review, @reliances)
+  claim every safeguard in 0..@reliances.size {
+    are_marked(@review, safeguard, @reliances[safeguard].links)
+  }
   claim every hazard in 0..@findings.size { credits_rightly(@review, hazard, @findings[hazard]) }
   claim every hazard in 0..@findings.size {
     lists_the_uncounted(@review, hazard, @findings[hazard])
@@ -272,6 +275,20 @@ pub fn Analysis.of(take review: Review) -> Analysis {
   reliances = List.filled_by(review.safeguards.size, safeguard => Reliance.of(review, safeguard))
   findings = List.filled_by(review.hazards.size, hazard => Finding.of(review, reliances, hazard))
   Analysis { review, reliances, findings }
+}
+
+// **True explanations.** The chain that explains a dependence starts at a support that's marked for
+// the safeguard, follows only marks that the reviewer made, and ends at the support in question.
+pub proof fn chains_follow_marks(analysis: Analysis, safeguard: Size, support: Size) {
+  require safeguard < analysis.reliances.size, analysis.reliances[safeguard].has(support)
+
+  claim if analysis.reliances[safeguard].chain_to(support) returns chain {
+    analysis.review.safeguards[safeguard].supports.has(chain[0])
+      and chain[chain.size - 1] == support
+      and every i in 1..chain.size {
+        analysis.review.supports[chain[i - 1]].supports.has(chain[i])
+      }
+  }
 }
 
 // **No false comfort.** The worst that the program could do is to pass a hazard that one or two

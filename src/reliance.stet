@@ -27,6 +27,26 @@ pub type Reliance { pub readonly links: List<Link>, pub readonly supports: List<
   claim are_below(@supports, @links.size)
   claim every s in 0..@links.size { (@links[s] is not :unrelated) == @supports.has(s) }
 
+  // A link leads back to a support that was found earlier, so no chain goes round a circle.
+  claim leads_back(@links, @supports)
+
+spec fn leads_back(links: [Link], found: [Size]) -> Bool {
+  every i in 0..found.size {
+    if found[i] < links.size and links[found[i]] is :through(between) { found[..i].has(between) }
+  }
+}
+
+// Whether each link stands for a mark that the reviewer made, in the safeguard's row or a
+// support's.
+pub spec fn are_marked(review: Review, safeguard: Size, links: [Link]) -> Bool {
+  safeguard < review.safeguards.size and every support in 0..links.size {
+    (links[support] is :direct) == review.safeguards[safeguard].supports.has(support)
+      and if links[support] is :through(between) {
+        between < review.supports.size and review.supports[between].supports.has(support)
+      }
+  }
+}
+
 pub fn Reliance.has(self, support: Size) -> Bool {
   support < @links.size and @links[support] is not :unrelated
 }
@@ -35,7 +55,7 @@ pub fn Reliance.has(self, support: Size) -> Bool {
 pub fn Reliance.of(review: Review, safeguard: Size) -> Reliance {
   require safeguard < review.safeguards.size
 
-  claim result.links.size == review.supports.size
+  claim result.links.size == review.supports.size and are_marked(review, safeguard, result.links)
   claim every support in 0..review.supports.size {
     result.has(support) == relies_on(review, safeguard, support)
   }
@@ -48,10 +68,12 @@ pub fn Reliance.of(review: Review, safeguard: Size) -> Reliance {
   var found = copy direct, done: Size = 0
   while done < found.size {
     invariant every s in 0..links.size { (links[s] is not :unrelated) == found.has(s) }
+    invariant are_marked(review, safeguard, links) and leads_back(links, found)
 
     between = found[done]
     for at, support in supports[between].supports {
       invariant every s in found { relies_on(review, safeguard, s) }
+      invariant are_marked(review, safeguard, links) and leads_back(links, found)
 
       // All that the finished supports rely on has been found, so in the end nothing is missed.
       invariant every i in 0..done {
@@ -85,8 +107,21 @@ pub fn Reliance.of(review: Review, safeguard: Size) -> Reliance {
 pub fn Reliance.chain_to(self, support: Size) -> List<Size> {
   require @has(support)
 
+  claim terminates
+  claim result.size > 0 and are_below(result, @links.size)
+  claim @links[result[0]] is :direct and result[result.size - 1] == support
+  claim every i in 1..result.size { @links[result[i]] == :through(result[i - 1]) }
+
   var chain: List<Size> = [support], last = support
   while @links[last] is :through(between) {
+    invariant @has(last)
+      and chain.size > 0
+      and chain[0] == support
+      and chain[chain.size - 1] == last
+    invariant are_below(chain, @links.size)
+    invariant every i in 1..chain.size { @links[chain[i - 1]] == :through(chain[i]) }
+    decreases @supports.find(last) else 0
+
     chain.push(between)
     last = between
   }
