@@ -1,7 +1,8 @@
 // What goes in the cells of the three tables. Color is never the only sign of anything.
 import extra/tui { Frame, Run, Style }
-import ./analysis { Analysis, Verdict }
+import ./analysis { Analysis, Verdict, is_out_for, is_unassessed_for, protects }
 import ./grid { Cursor, Grid }
+import ./reliance { relies_on }
 import ./report
 import ./review { Kind, Review }
 
@@ -41,7 +42,43 @@ fn legend(kind: Kind) -> List<Mark> {
   }
 }
 
+// Whether another of the hazard's protections has a support in common with this safeguard.
+spec fn has_sharer(review: Review, hazard: Size, safeguard: Size) -> Bool {
+  any other in 0..review.safeguards.size {
+    other != safeguard
+      and protects(review, hazard, other)
+      and any support in 0..review.supports.size {
+        relies_on(review, safeguard, support) and relies_on(review, other, support)
+      }
+  }
+}
+
+spec fn is_right_for_hazard(mark: Mark, review: Review, hazard: Size, safeguard: Size) -> Bool {
+  match mark {
+    :empty => not review.hazards[hazard].safeguards.has(safeguard)
+    :out => is_out_for(review, hazard, safeguard)
+    :unassessed => is_unassessed_for(review, hazard, safeguard)
+    :alone => protects(review, hazard, safeguard) and not has_sharer(review, hazard, safeguard)
+    :sharing => protects(review, hazard, safeguard) and has_sharer(review, hazard, safeguard)
+    :itself | :direct | :indirect => false
+  }
+}
+
+spec fn is_right_for_safeguard(mark: Mark, review: Review, safeguard: Size, support: Size) -> Bool {
+  is_marked = review.safeguards[safeguard].supports.has(support)
+  match mark {
+    :empty => not is_marked and not relies_on(review, safeguard, support)
+    :direct => is_marked
+    :indirect => not is_marked and relies_on(review, safeguard, support)
+    :itself | :alone | :sharing | :unassessed | :out => false
+  }
+}
+
 fn hazard_mark(analysis: Analysis, hazard: Size, safeguard: Size) -> Mark {
+  require hazard < analysis.review.hazards.size, safeguard < analysis.review.safeguards.size
+
+  claim is_right_for_hazard(result, analysis.review, hazard, safeguard)
+
   finding = analysis.findings[hazard]
   if finding.out.has(safeguard) { return :out }
   if finding.unassessed.has(safeguard) { return :unassessed }
@@ -51,6 +88,15 @@ fn hazard_mark(analysis: Analysis, hazard: Size, safeguard: Size) -> Mark {
 }
 
 fn mark(analysis: Analysis, kind: Kind, row: Size, column: Size) -> Mark {
+  require row < analysis.review.count(kind), column < analysis.review.count(kind.columns())
+
+  // **The right sign.** Each cell's sign is the one that the tables call for.
+  claim match kind {
+    :hazard => is_right_for_hazard(result, analysis.review, row, column)
+    :safeguard => is_right_for_safeguard(result, analysis.review, row, column)
+    :support => (result is :direct) == analysis.review.supports[row].supports.has(column)
+  }
+
   match kind {
     :hazard => hazard_mark(analysis, row, column)
     :safeguard => match analysis.reliances[row].links[column] {
@@ -91,6 +137,21 @@ fn name_style(is_out: Bool, is_assessed: Bool) -> Style {
 }
 
 fn names(review: Review, kind: Kind) -> List<Run> {
+  claim result.size == review.count(kind)
+
+  // **Shown as unassessed.** Its name says so in both of its tables, marked for a hazard or not.
+  claim if kind is :safeguard {
+    every i, safeguard in review.safeguards {
+      is_blank = safeguard.supports.size == 0 and not safeguard.relies_on_nothing
+      result[i].text == match (safeguard.is_out, is_blank) {
+        (true, true) => "× ? {safeguard.name}"
+        (true, false) => "× {safeguard.name}"
+        (false, true) => "? {safeguard.name}"
+        (false, false) => "{safeguard.name}"
+      }
+    }
+  }
+
   if kind is not :safeguard {
     return List.filled_by(review.count(kind), index => Run { text: review.name(kind, index) })
   }
