@@ -15,24 +15,33 @@ pub type Axis = row | column
 // Whether the file holds the review that's on the screen.
 pub type Saving = saved | pending | failed(Text)
 
-pub data App {
+pub type App {
   // The only copy of the review is the one in here, so no change can skip the analysis.
-  analysis: Frozen<Analysis>,
+  pub readonly analysis: Frozen<Analysis>,
   // The table that's open, by the kind of its rows.
-  rows: Kind = :hazard,
-  // The report, while it's open in place of that table. No key changes the review meanwhile.
-  report: Frozen<Report>? = none,
+  pub readonly rows: Kind = :hazard,
+  // The report, while it's open in place of that table.
+  pub readonly report: Frozen<Report>? = none,
   // A line of the report that the view has yet to scroll to.
-  wanted_line: Size? = none,
+  pub wanted_line: Size? = none,
   // One for each table.
   cursors: [Cursor; 3] = [Cursor {}; 3],
   // The review as it was before each change, the latest last.
   history: List<Frozen<Review>> = [],
-  dialog: Dialog = :closed,
-  saving: Saving = :saved,
+  pub dialog: Dialog = :closed,
+  pub readonly saving: Saving = :saved,
   // What the last key did, or why it did nothing.
-  notice: Text = "",
+  pub notice: Text = "",
 }
+  // **Never behind.** A report that's open is the report on the tables as they stand.
+  claim if @report is some(open) { open.value == Report.of(@analysis.value) }
+
+  // **Saved means saved.** No change leaves the screen saying Saved. Only a save brings that back.
+  claim every method except [note_saved] {
+    if @saving is :saved {
+      old @saving is :saved and @analysis.review == (old @analysis).review
+    }
+  }
 
 pub fn App.new(take review: Review) -> App { App { analysis: Frozen.of(Analysis.of(review)) } }
 
@@ -80,12 +89,20 @@ fn App.change<E>(edit self, apply: fn(edit Review) fails E) {
 }
 
 fn App.load(edit self, take review: Review) {
-  @analysis = Frozen.of(Analysis.of(review))
+  (@analysis, @report) = (Frozen.of(Analysis.of(review)), none)
   if @saving is :saved { @saving = :pending }
   for kind in Kind.all {
     @place(kind, @cursors[Int(kind)].row, @cursors[Int(kind)].column)
   }
 }
+
+pub fn App.note_saved(edit self) {
+  claim @review() == (old self).review()
+
+  @saving = :saved
+}
+
+pub fn App.note_failed_save(edit self, take reason: Text) { @saving = :failed(reason) }
 
 pub fn App.undo(edit self) {
   earlier = @history.pop() else {

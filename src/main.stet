@@ -30,13 +30,13 @@ type State { app: App, file: ReviewFile }
 
 fn save(path: Path, edit state: State) {
   state.file.save(path, state.app.review())
-  state.app.saving = :saved
+  state.app.note_saved()
 }
 
 fn autosave(path: Path, edit state: State) {
   if state.app.saving is :saved or not ui.every("save", save_delay) { return }
   save(path, edit state) catch e {
-    state.app.saving = :failed(
+    state.app.note_failed_save(
       if e.reason is :changed {
         "someone else has changed the file. Quit to keep yours beside it."
       } else {
