@@ -1,8 +1,9 @@
 // The state of the interface, and what the reviewer can do to it. There are no ports here.
 import ./analysis { Analysis }
+import ./edits
 import ./grid { Cursor }
 import ./report { Report }
-import ./review { Kind, Review }
+import ./review { Kind, Review, tidy_spaces }
 
 // A name that's being typed, for a new entry or for the one at `renamed`.
 pub data Naming { kind: Kind, renamed: Size? = none, typed: Text = "", problem: Text = "" }
@@ -40,6 +41,15 @@ pub type App {
   claim every method except [note_saved] {
     if @saving is :saved {
       old @saving is :saved and @analysis.review == (old @analysis).review
+    }
+  }
+
+  // **Undo.** Each change puts the review as it was in the history, and nothing else does.
+  claim every method except [undo, load] {
+    if @analysis.review == (old @analysis).review {
+      @history == old @history
+    } else {
+      @history == old @history + [Frozen.of((old @analysis).review)]
     }
   }
 
@@ -89,6 +99,8 @@ fn App.change<E>(edit self, apply: fn(edit Review) fails E) {
 }
 
 fn App.load(edit self, take review: Review) {
+  claim @review() == review and @history == old @history
+
   (@analysis, @report) = (Frozen.of(Analysis.of(review)), none)
   if @saving is :saved { @saving = :pending }
   for kind in Kind.all {
@@ -105,6 +117,12 @@ pub fn App.note_saved(edit self) {
 pub fn App.note_failed_save(edit self, take reason: Text) { @saving = :failed(reason) }
 
 pub fn App.undo(edit self) {
+  claim if (old @history).last() is some(earlier) {
+    @review() == earlier.value and @history == (old @history)[..(old @history).size - 1]
+  } else {
+    @review() == (old self).review() and @history.is_empty()
+  }
+
   earlier = @history.pop() else {
     @notice = "There's nothing to undo."
     return
@@ -115,6 +133,14 @@ pub fn App.undo(edit self) {
 }
 
 pub fn App.toggle_mark(edit self) {
+  spec before = old self
+  claim if (before.row(), before.column()) is (some(row), some(column))
+      and not (before.rows is :support and row == column) {
+    edits.is_toggled(before.review(), @review(), before.rows, row, column)
+  } else {
+    @review() == before.review()
+  }
+
   (some(row), some(column)) = (@row(), @column()) else return
   kind = @rows
   if kind is :support and row == column {
@@ -135,6 +161,13 @@ fn App.safeguard(self) -> Size? {
 }
 
 pub fn App.toggle_maintenance(edit self) {
+  spec before = old self
+  claim match (before.rows, before.row(), before.column()) {
+    (:hazard, _, some(index)) | (:safeguard, some(index), _) =>
+      edits.is_maintenance_toggled(before.review(), @review(), index)
+    else => @review() == before.review()
+  }
+
   safeguard = @safeguard() else {
     @notice = "Choose a safeguard first, in table 1 or 2."
     return
@@ -147,6 +180,15 @@ pub fn App.toggle_maintenance(edit self) {
 }
 
 pub fn App.toggle_relies_on_nothing(edit self) {
+  spec before = old self
+  claim if before.rows is :safeguard
+      and before.row() is some(row)
+      and before.review().safeguards[row].supports.is_empty() {
+    edits.is_nothing_toggled(before.review(), @review(), row)
+  } else {
+    @review() == before.review()
+  }
+
   (:safeguard, some(safeguard)) = (@rows, @row()) else {
     @notice = "Choose a safeguard first, in table 2."
     return
@@ -179,6 +221,17 @@ pub fn App.begin_renaming(edit self, axis: Axis) {
 
 // Moves to the entry if it's new. A name that's refused stays in its box, to be corrected.
 pub fn App.accept_name(edit self) {
+  spec before = old self
+  claim if before.dialog is :naming(naming) and @dialog is :closed {
+    name = tidy_spaces(naming.typed)
+    match naming.renamed {
+      some(index) => edits.is_renamed(before.review(), @review(), naming.kind, index, name)
+      none => edits.is_added(before.review(), @review(), naming.kind, name)
+    }
+  } else {
+    @review() == before.review()
+  }
+
   :naming(naming) = copy @dialog else return
   added = @review().count(naming.kind)
   @change((edit review) => match naming.renamed {
@@ -203,6 +256,13 @@ pub fn App.begin_removing(edit self, axis: Axis) {
 }
 
 pub fn App.confirm_removal(edit self) {
+  spec before = old self
+  claim if before.dialog is :removing(kind, index) {
+    edits.is_removed(before.review(), @review(), kind, index)
+  } else {
+    @review() == before.review()
+  }
+
   :removing(kind, index) = @dialog else return
   @dialog = :closed
   @notice = "Deleted {@review().name(kind, index)}. Press u to undo that."

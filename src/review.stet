@@ -125,7 +125,7 @@ pub fn Review.marks(self, kind: Kind, row: Size) -> [Size] {
   }
 }
 
-fn tidy_spaces(name: Str) -> Text { unicode.words(name).join(" ") }
+pub fn tidy_spaces(name: Str) -> Text { unicode.words(name).join(" ") }
 
 // Unicode doesn't class its two spaces of no width as whitespace, but pasted text can have them.
 fn is_any_space(char: Char) -> Bool { char.is_space() or char is '\u{200b}' | '\u{feff}' }
