@@ -18,6 +18,20 @@ pub type ReviewFile {
 
 // A folder with no review gives an empty one, and nothing is created until that changes.
 pub fn load(folder: Path) -> (Review, ReviewFile) {
+  claim never uses files except [files.read]
+  claim if succeeds {
+    file_changes.snapshot never failed and saved.decode never failed
+  }
+
+  claim if succeeds {
+    result.1.doubtful is none and any file_changes.snapshot(_, _) returned read_in {
+      result.1.contents == read_in.bytes
+        and if read_in.bytes is some(bytes) {
+          any saved.decode(source) returned review { source == bytes and result.0 == review }
+        }
+    }
+  }
+
   contents = file_changes.snapshot("{folder}/{review_name}").bytes
   review = if contents is some(bytes) { saved.decode(bytes) } else { Review.new() }
   (review, ReviewFile { contents })
@@ -25,6 +39,27 @@ pub fn load(folder: Path) -> (Review, ReviewFile) {
 
 // Fails with `changed`, and leaves the file alone, if anyone else has changed it.
 pub fn ReviewFile.save(edit self, folder: Path, review: Review) {
+  // The file is only replaced if it holds what this program read from it, or tried to write to it.
+  claim never uses files except [files.read, io.make_folders, Snapshot.replace_if_unchanged]
+  claim before Snapshot.replace_if_unchanged(expected, _, _, _) {
+    expected.bytes == old @contents
+      or (old @doubtful is not none and expected.bytes == old @doubtful)
+  }
+
+  // So what someone else wrote is never taken for ours, even after a save has failed.
+  claim if fails {
+    (@contents == old @contents or (old @doubtful is not none and @contents == old @doubtful))
+      and (@doubtful == old @doubtful
+        or (@doubtful is some(tried) and tried == saved.encode(review).bytes))
+  }
+
+  claim if succeeds {
+    @doubtful is none
+      and any Snapshot.replace_if_unchanged(_, _, written, _) returned _ {
+        written == saved.encode(review).bytes and @contents is some(known) and known == written
+      }
+  }
+
   path: Path = "{folder}/{review_name}"
   if @doubtful is not none and file_changes.snapshot(path).bytes == @doubtful {
     @contents = @doubtful
@@ -39,6 +74,11 @@ pub fn ReviewFile.save(edit self, folder: Path, review: Review) {
 
 // Saves a review that couldn't go in its own file under a new name, and returns that name.
 pub fn rescue(folder: Path, review: Review) -> Text {
+  claim never uses files except [io.save_new]
+  claim if succeeds {
+    any io.save_new(_, written) returned _ { written == saved.encode(review).bytes }
+  }
+
   name = "unsaved-{Clock.now().ms()}.json"
   io.save_new("{folder}/{name}", saved.encode(review))
   name

@@ -28,7 +28,15 @@ const save_delay = 250ms
 
 type State { app: App, file: ReviewFile }
 
+// Only these three write files, and only `save` can say that the review is saved.
+claim never uses files except [files.read, ReviewFile.save, folder.rescue, folder.save_report]
+claim never uses App.note_saved except [save]
+
 fn save(path: Path, edit state: State) {
+  claim before App.note_saved(app) {
+    any ReviewFile.save(_, _, written) returned _ { written == app.review() }
+  }
+
   state.file.save(path, state.app.review())
   state.app.note_saved()
 }
@@ -73,6 +81,17 @@ fn run_on_screen(path: Path, edit state: State) -> ui.Ending {
 
 // Returns false if the review couldn't be saved in its own file, and then says where it is.
 fn save_at_exit(path: Path, edit state: State) -> Bool {
+  // **No work is lost.** The review ends up in its file, in a copy, or on the terminal.
+  spec review = (old state).app.review()
+  claim if result {
+    (old state).app.saving is :saved
+      or any ReviewFile.save(_, _, written) returned _ { written == review }
+  } else {
+    Log.line called
+      and (any folder.rescue(_, copied) returned _ { copied == review }
+        or Console.print(saved.encode(review)) called)
+  }
+
   if state.app.saving is :saved { return true }
   save(path, edit state) catch e {
     Log.line("safeguards: can't save the review: {e}")
@@ -90,6 +109,13 @@ fn save_at_exit(path: Path, edit state: State) -> Bool {
 }
 
 fn main() -> u8 {
+  // Nothing is shown or saved unless the review was read, and no way out skips the last save.
+  claim before run_on_screen(_, _) { folder.load returned _ }
+  claim before save_at_exit(_, _) { folder.load returned _ }
+  claim after run_on_screen(_, _) returned _ { save_at_exit called }
+  claim after run_on_screen(_, _) failed _ { save_at_exit called }
+  claim if save_at_exit returned false { result == 1 }
+
   options = cli.read<Options>("safeguards") catch e { return cli.report(e) }
   path = options.folder.path()
   (review, file) = folder.load(path) catch e {
