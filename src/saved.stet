@@ -23,12 +23,48 @@ SavedReview is Json { is_saved = true }
 
 pub data Invalid { reason: Text }
 
+spec fn are_named(review: Review, kind: Kind, row: Size, names: [Text]) -> Bool {
+  names.size == review.marks(kind, row).size and every i in 0..names.size {
+    names[i] == review.name(kind.columns(), review.marks(kind, row)[i])
+  }
+}
+
 fn marked_names(review: Review, kind: Kind, row: Size) -> List<Text> {
+  require row < review.count(kind)
+
+  claim are_named(review, kind, row, result)
+
   review.marks(kind, row).map(column => copy review.name(kind.columns(), column))
 }
 
-pub fn encode(review: Review) -> Text {
-  saved = SavedReview {
+spec fn have_same_rows(saved: SavedReview, review: Review) -> Bool {
+  saved.hazards.size == review.hazards.size
+    and saved.safeguards.size == review.safeguards.size
+    and saved.supports.size == review.supports.size
+    and every row, safeguard in saved.safeguards {
+      safeguard.relies_on_nothing == review.safeguards[row].relies_on_nothing
+        and safeguard.out_for_maintenance == review.safeguards[row].is_out
+    }
+}
+
+fn SavedReview.of(review: Review) -> SavedReview {
+  // **All of it is saved:** every entry, with its states and the name of each of its marks.
+  claim have_same_rows(result, review)
+  claim every row, hazard in result.hazards {
+    hazard.name == review.name(:hazard, row) and are_named(review, :hazard, row, hazard.safeguards)
+  }
+
+  claim every row, safeguard in result.safeguards {
+    safeguard.name == review.name(:safeguard, row)
+      and are_named(review, :safeguard, row, safeguard.relies_on)
+  }
+
+  claim every row, support in result.supports {
+    support.name == review.name(:support, row)
+      and are_named(review, :support, row, support.relies_on)
+  }
+
+  SavedReview {
     hazards: List.filled_by(review.hazards.size, row => SavedHazard {
       name: review.hazards[row].name,
       safeguards: marked_names(review, :hazard, row),
@@ -44,9 +80,9 @@ pub fn encode(review: Review) -> Text {
       relies_on: marked_names(review, :support, row),
     }),
   }
-
-  "{json.pretty(json.encode(saved))}\n"
 }
+
+pub fn encode(review: Review) -> Text { "{json.pretty(json.encode(SavedReview.of(review)))}\n" }
 
 fn add(edit review: Review, kind: Kind, name: Str) {
   review.add(kind, name) catch bad {
