@@ -10,7 +10,7 @@ spec fn same_table(before: Review, after: Review, kind: Kind) -> Bool {
   }
 }
 
-spec fn same_other_tables(before: Review, after: Review, changed: Kind) -> Bool {
+pub spec fn same_other_tables(before: Review, after: Review, changed: Kind) -> Bool {
   (changed is :hazard or same_table(before, after, :hazard))
     and (changed is :safeguard or same_table(before, after, :safeguard))
     and (changed is :support or same_table(before, after, :support))

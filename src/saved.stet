@@ -1,6 +1,7 @@
 // A review as JSON. Marks are saved as names, so that a person can read the file and edit it.
 import json { Json }
-import ./review { Kind, Review, name_key }
+import ./edits
+import ./review { Kind, Review, name_key, tidy_spaces }
 
 data SavedHazard { name: Text, safeguards: List<Text> = [] }
 
@@ -85,40 +86,65 @@ fn SavedReview.of(review: Review) -> SavedReview {
 pub fn encode(review: Review) -> Text { "{json.pretty(json.encode(SavedReview.of(review)))}\n" }
 
 fn add(edit review: Review, kind: Kind, name: Str) {
+  claim if succeeds { edits.is_added(old review, review, kind, tidy_spaces(name)) }
+
   review.add(kind, name) catch bad {
     fail Invalid { reason: "the {kind.name} \"{name}\": {bad.message()}" }
   }
 }
 
-// Fills in one table. `rows` has the names that are marked in each of its rows.
-fn fill(edit review: Review, kind: Kind, rows: [[Text]]) {
-  var columns = Map<Text, Size>()
-  for column in 0..review.count(kind.columns()) {
-    columns[name_key(review.name(kind.columns(), column))] = column
-  }
-
-  for row, names in rows {
-    owner = "the {kind.name} \"{review.name(kind, row)}\""
-    for name in names {
-      column = columns.get(name_key(name)) else fail Invalid {
-        reason: "{owner} names \"{name}\", which isn't a listed {kind.columns().name}",
+// The file's entries and their states, with no marks yet.
+fn SavedReview.entries(self) -> Review {
+  claim if succeeds {
+    have_same_rows(self, result)
+      and have_same_names(self, result)
+      and every hazard in result.hazards { hazard.safeguards.is_empty() }
+      and every safeguard in result.safeguards { safeguard.supports.is_empty() }
+      and every support in result.supports { support.supports.is_empty() }
+      and every safeguard in @safeguards {
+        not safeguard.relies_on_nothing or safeguard.relies_on.is_empty()
       }
-
-      if kind is :support and row == column { fail Invalid { reason: "{owner} relies on itself" } }
-
-      // A name that's given twice mustn't clear its own mark.
-      if not review.marks(kind, row).has(column) { review.toggle_mark(kind, row, column) }
-    }
   }
-}
 
-// A misspelled field or name is refused, since skipping it would drop a dependency.
-pub fn decode(bytes: [u8]) -> Review {
-  saved = json.decode_strict<SavedReview>(bytes) catch e { fail Invalid { reason: "{e}" } }
   var review = Review.new()
-  for hazard in saved.hazards { add(edit review, :hazard, hazard.name) }
-  for support in saved.supports { add(edit review, :support, support.name) }
-  for row, safeguard in saved.safeguards {
+  for row, hazard in @hazards {
+    invariant review.hazards.size == row
+      and review.safeguards.is_empty()
+      and review.supports.is_empty()
+    invariant every i in 0..row {
+      review.hazards[i].name == tidy_spaces(@hazards[i].name)
+        and review.hazards[i].safeguards.is_empty()
+    }
+
+    add(edit review, :hazard, hazard.name)
+  }
+
+  spec hazards = review.hazards
+  for row, support in @supports {
+    invariant review.hazards == hazards
+      and review.safeguards.is_empty()
+      and review.supports.size == row
+    invariant every i in 0..row {
+      review.supports[i].name == tidy_spaces(@supports[i].name)
+        and review.supports[i].supports.is_empty()
+    }
+
+    add(edit review, :support, support.name)
+  }
+
+  spec supports = review.supports
+  for row, safeguard in @safeguards {
+    invariant review.hazards == hazards
+      and review.supports == supports
+      and review.safeguards.size == row
+    invariant every i in 0..row {
+      review.safeguards[i].name == tidy_spaces(@safeguards[i].name)
+        and review.safeguards[i].supports.is_empty()
+        and review.safeguards[i].is_out == @safeguards[i].out_for_maintenance
+        and review.safeguards[i].relies_on_nothing == @safeguards[i].relies_on_nothing
+        and (not @safeguards[i].relies_on_nothing or @safeguards[i].relies_on.is_empty())
+    }
+
     add(edit review, :safeguard, safeguard.name)
     if safeguard.out_for_maintenance { review.toggle_maintenance(row) }
     if not safeguard.relies_on_nothing { continue }
@@ -131,8 +157,152 @@ pub fn decode(bytes: [u8]) -> Review {
     review.toggle_relies_on_nothing(row)
   }
 
-  fill(edit review, :hazard, saved.hazards.map(hazard => hazard.safeguards[..]))
-  fill(edit review, :safeguard, saved.safeguards.map(safeguard => safeguard.relies_on[..]))
-  fill(edit review, :support, saved.supports.map(support => support.relies_on[..]))
   review
+}
+
+spec fn have_same_names(saved: SavedReview, review: Review) -> Bool {
+  have_same_rows(saved, review)
+    and every row, hazard in saved.hazards { review.hazards[row].name == tidy_spaces(hazard.name) }
+    and every row, safeguard in saved.safeguards {
+      review.safeguards[row].name == tidy_spaces(safeguard.name)
+    }
+    and every row, support in saved.supports {
+      review.supports[row].name == tidy_spaces(support.name)
+    }
+}
+
+// Whether a row is marked in just the columns that have these names, in any case and spacing.
+spec fn is_filled_from(review: Review, kind: Kind, row: Size, names: [Text]) -> Bool {
+  opaque
+
+  every name in names {
+    any column in review.marks(kind, row) {
+      name_key(review.name(kind.columns(), column)) == name_key(name)
+    }
+  }
+    and every column in review.marks(kind, row) {
+      any name in names {
+        name_key(review.name(kind.columns(), column)) == name_key(name)
+      }
+    }
+}
+
+spec fn are_keyed(columns: Map<Text, Size>, review: Review, kind: Kind) -> Bool {
+  every key, column in columns {
+    column < review.count(kind) and name_key(review.name(kind, column)) == key
+  }
+}
+
+// Whether the two have the same entries and states, and differ at most in one table's marks.
+spec fn differ_in_marks(before: Review, after: Review, kind: Kind) -> Bool {
+  edits.same_other_tables(before, after, kind)
+    and after.count(kind) == before.count(kind)
+    and every row in 0..after.count(kind) { after.name(kind, row) == before.name(kind, row) }
+    and every row, safeguard in after.safeguards {
+      safeguard.is_out == before.safeguards[row].is_out
+        and safeguard.relies_on_nothing == before.safeguards[row].relies_on_nothing
+    }
+}
+
+fn fill_row(edit review: Review, kind: Kind, row: Size, names: [Text], columns: Map<Text, Size>) {
+  require row < review.count(kind)
+  proved require are_keyed(columns, review, kind.columns()) and review.marks(kind, row).is_empty()
+  proved require if kind is :safeguard and review.safeguards[row].relies_on_nothing {
+    names.is_empty()
+  }
+
+  claim if succeeds {
+    differ_in_marks(old review, review, kind)
+      and is_filled_from(review, kind, row, names)
+      and every other in 0..review.count(kind) {
+        other == row or review.marks(kind, other) == (old review).marks(kind, other)
+      }
+  }
+
+  owner = "the {kind.name} \"{review.name(kind, row)}\""
+  for at, name in names {
+    invariant differ_in_marks(old review, review, kind)
+    invariant every other in 0..review.count(kind) {
+      other == row or review.marks(kind, other) == (old review).marks(kind, other)
+    }
+
+    invariant every done in names[..at] {
+      columns.get(name_key(done)) is some(column) and review.marks(kind, row).has(column)
+    }
+
+    invariant every column in review.marks(kind, row) {
+      any done in names[..at] { columns.get(name_key(done)) == column }
+    }
+
+    column = columns.get(name_key(name)) else fail Invalid {
+      reason: "{owner} names \"{name}\", which isn't a listed {kind.columns().name}",
+    }
+
+    if kind is :support and row == column { fail Invalid { reason: "{owner} relies on itself" } }
+
+    // A name that's given twice mustn't clear its own mark.
+    if not review.marks(kind, row).has(column) { review.toggle_mark(kind, row, column) }
+  }
+}
+
+// Fills in one table. `rows` has the names that are marked in each of its rows.
+fn fill(edit review: Review, kind: Kind, rows: [[Text]]) {
+  proved require rows.size == review.count(kind)
+  proved require every row in 0..rows.size { review.marks(kind, row).is_empty() }
+  proved require if kind is :safeguard {
+    every row in 0..rows.size {
+      not review.safeguards[row].relies_on_nothing or rows[row].is_empty()
+    }
+  }
+
+  claim if succeeds {
+    differ_in_marks(old review, review, kind)
+      and every row in 0..rows.size { is_filled_from(review, kind, row, rows[row]) }
+  }
+
+  var columns = Map<Text, Size>()
+  for column in 0..review.count(kind.columns()) {
+    invariant are_keyed(columns, review, kind.columns())
+
+    columns[name_key(review.name(kind.columns(), column))] = column
+  }
+
+  for row, names in rows {
+    invariant differ_in_marks(old review, review, kind)
+      and are_keyed(columns, review, kind.columns())
+    invariant every done in 0..row { is_filled_from(review, kind, done, rows[done]) }
+    invariant every later in row..rows.size { review.marks(kind, later).is_empty() }
+
+    fill_row(edit review, kind, row, names, columns)
+  }
+}
+
+fn SavedReview.review(self) -> Review {
+  // **All of it is read:** every entry, with its states, and a mark just where the file names one.
+  claim if succeeds { have_same_names(self, result) }
+  claim if succeeds {
+    every row, hazard in @hazards { is_filled_from(result, :hazard, row, hazard.safeguards) }
+  }
+
+  claim if succeeds {
+    every row, safeguard in @safeguards {
+      is_filled_from(result, :safeguard, row, safeguard.relies_on)
+    }
+  }
+
+  claim if succeeds {
+    every row, support in @supports { is_filled_from(result, :support, row, support.relies_on) }
+  }
+
+  var review = @entries()
+  fill(edit review, :hazard, @hazards.map(hazard => hazard.safeguards[..]))
+  fill(edit review, :safeguard, @safeguards.map(safeguard => safeguard.relies_on[..]))
+  fill(edit review, :support, @supports.map(support => support.relies_on[..]))
+  review
+}
+
+// A misspelled field or name is refused, since skipping it would drop a dependency.
+pub fn decode(bytes: [u8]) -> Review {
+  saved = json.decode_strict<SavedReview>(bytes) catch e { fail Invalid { reason: "{e}" } }
+  saved.review()
 }
