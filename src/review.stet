@@ -136,13 +136,22 @@ pub fn name_key(name: Str) -> Text {
   unicode.name_key(unicode.split_where(name, is_any_space).join(""))
 }
 
+// Whether a name can be seen, and no other entry of its kind has it.
+spec fn Review.accepts(self, kind: Kind, name: Str, renamed: Size?) -> Bool {
+  not name_key(name).is_empty()
+    and not name.chars.any(char => char.is_unsafe_to_print())
+    and every other in 0..@count(kind) {
+      renamed == some(other) or name_key(@name(kind, other)) != name_key(name)
+    }
+}
+
 // Returns the name to store for what was typed. An entry that's being `renamed` may keep its own.
 fn Review.checked_name(self, kind: Kind, typed: Str, renamed: Size? = none) -> Text {
   name = tidy_spaces(typed)
-  if name.is_empty() { fail BadName.blank }
+  key = name_key(name)
+  if key.is_empty() { fail BadName.blank }
   if name.chars.any(char => char.is_unsafe_to_print()) { fail BadName.unprintable }
 
-  key = name_key(name)
   for other in 0..@count(kind) {
     if renamed == some(other) { continue }
     if name_key(@name(kind, other)) == key { fail BadName.taken(@name(kind, other)) }
@@ -153,6 +162,7 @@ fn Review.checked_name(self, kind: Kind, typed: Str, renamed: Size? = none) -> T
 
 // Adds an entry after the others of its kind.
 pub fn Review.add(edit self, kind: Kind, typed_name: Str) {
+  claim succeeds == (old self).accepts(kind, tidy_spaces(typed_name), none)
   claim if fails { self == old self }
   claim if succeeds {
     edits.is_added(old self, self, kind, tidy_spaces(typed_name))
@@ -169,6 +179,7 @@ pub fn Review.add(edit self, kind: Kind, typed_name: Str) {
 pub fn Review.rename(edit self, kind: Kind, index: Size, typed_name: Str) {
   require index < @count(kind)
 
+  claim succeeds == (old self).accepts(kind, tidy_spaces(typed_name), index)
   claim if fails { self == old self }
   claim if succeeds {
     edits.is_renamed(old self, self, kind, index, tidy_spaces(typed_name))

@@ -17,7 +17,7 @@ test "a name can't be used twice for one kind of entry, however it's typed" {
 
 test "a name has to be readable" {
   var review = Review.new()
-  expect review.add(:hazard, each("", " \t")) fails BadName.blank
+  expect review.add(:hazard, each("", " \t", "\u{200b}", " \u{feff} \u{200b}")) fails BadName.blank
   expect review.add(:hazard, "Fire\x1b[2J") fails BadName.unprintable
 }
 
