@@ -20,6 +20,7 @@
 - Three independent protections is the bar. A hazard with fewer is flagged even if no pair of failures defeats it.
 - Only listed supports fail. To check a safeguard's own hardware, list that as a support.
 - A name is stored and shown with its spaces, trimmed at the ends and with each run made one. Spaces of every sort are ignored when names are compared, including tabs, no-break spaces and zero-width spaces. A name with nothing else in it is blank, and is refused.
+- Turkish's ı and İ compare as the same letter as i and I, since each is one of those in the other case. So "Yıldız" can't be listed beside "YILDIZ", nor beside "Yildiz".
 - Supports can rely on each other in a circle, and then they all fail together. A support with nothing marked is taken to rely on nothing.
 - A safeguard can't rely on another safeguard, so taking one out for maintenance removes only that one.
 - Clearing a safeguard's last mark, or deleting its last support, makes it unassessed again. It relies on nothing only when the reviewer says so.

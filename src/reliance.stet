@@ -65,6 +65,11 @@ pub fn Reliance.of(review: Review, safeguard: Size) -> Reliance {
   var links: List<Link> = List.filled(supports.size, Link.unrelated)
   for support in direct { links[support] = :direct }
 
+  // A direct support is a chain of no steps.
+  prove every support in direct { relies_on(review, safeguard, support) } by {
+    witness(review, safeguard, support, Steps { count: 0 })
+  }
+
   var found = copy direct, done: Size = 0
   while done < found.size {
     invariant every s in 0..links.size { (links[s] is not :unrelated) == found.has(s) }

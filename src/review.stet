@@ -133,7 +133,12 @@ fn is_any_space(char: Char) -> Bool { char.is_space() or char is '\u{200b}' | '\
 // Two names with the same key are the same name. A support that was entered twice, as "UPS 1" and
 // "ups1", would make the safeguards that share it look independent.
 pub fn name_key(name: Str) -> Text {
-  unicode.name_key(unicode.split_where(name, is_any_space).join(""))
+  joined = unicode.split_where(name, is_any_space).join("")
+  if joined.is_ascii() { return unicode.name_key(joined) }
+
+  // Turkish pairs I with ı and İ with i, and other languages I with i, so all four are one letter.
+  // Unicode's key for İ is an i and a combining dot.
+  unicode.name_key(joined.replace("ı", "i")).replace("i\u{307}", "i")
 }
 
 // Whether a name can be seen, and no other entry of its kind has it.

@@ -21,6 +21,25 @@ test "a name has to be readable" {
   expect review.add(:hazard, "Fire\x1b[2J") fails BadName.unprintable
 }
 
+test "a Turkish name can't be entered again in capitals" {
+  (name, again) = each(("Yıldız", "YILDIZ"), ("İpek", "ipek"), ("I\u{307}pek", "ipek"))
+  var review = Review.new()
+  review.add(:support, name)
+  expect review.add(:support, again) fails BadName.taken(name)
+}
+
+// Unicode has no space, and no letter with a case, above its first two planes.
+test "every letter compares the same in either case, and every space as nothing" {
+  for code in 0..0x20000 {
+    char = Char.of(u32(code)) else continue
+    name = "a{char}b"
+    if char.is_space() { expect name_key(name) == "ab" }
+    for other in [unicode.upper(name), "a{unicode.lower_char(char)}b"] {
+      expect name_key(other) == name_key(name)
+    }
+  }
+}
+
 test "an entry can be respelled, but can't take another's name" {
   var review = Review.new()
   for name in ["mains", "Battery"] { review.add(:support, name) }
