@@ -115,8 +115,9 @@ test "independence and sharing agree with trying every subset of the safeguards"
     })
 
     var most = 0
-    for bits in 0..32 {
-      chosen = standing.filter(safeguard => ((bits >> safeguard) & 1) == 1)
+    for bits in 0..(1 << standing.size) {
+      chosen =
+        positions(standing.size).filter(at => ((bits >> at) & 1) == 1).map(at => standing[at])
       if losses.all(lost => lost.count(each => chosen.has(each)) <= 1) {
         most = max(most, chosen.size)
       }
@@ -125,4 +126,25 @@ test "independence and sharing agree with trying every subset of the safeguards"
     expect finding.independent.size == min(most, 3)
     for support, lost in losses { expect finding.shared.has(support) == (lost.size >= 2) }
   }
+}
+
+// The tests that take a Plan are only as good as the reviews that it draws.
+test "drawn reviews have every verdict, wide rows, long chains and circles" {
+  var verdicts = Map<Verdict, Int>(), widest = 0, longest = 0, has_circle = false
+  for seed in 0..100 {
+    analysis =
+      Analysis.of(Plan { hazards: 8, safeguards: 10, supports: 20, seed: u32(seed) }.review())
+    for finding in analysis.findings { verdicts.increment(finding.verdict()) }
+    for safeguard, reliance in analysis.reliances {
+      widest = max(widest, analysis.review.marks(:safeguard, safeguard).size)
+      for support in reliance.supports {
+        chain = reliance.chain_to(support)
+        longest = max(longest, chain.size)
+        if analysis.review.marks(:support, support).has(chain[0]) { has_circle = true }
+      }
+    }
+  }
+
+  expect Verdict.all.all(verdict => verdicts.get(verdict) is some(count) and count >= 20)
+  expect widest >= 15 and longest >= 6 and has_circle
 }

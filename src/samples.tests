@@ -1,6 +1,7 @@
 // Reviews for the other tests to start from.
+import random { Rng }
 import unicode
-import ./review { Kind, Review }
+import ./review { Kind, Review, positions }
 
 // Returns an entry's position, and adds it if it's new.
 pub fn entry(edit review: Review, kind: Kind, name: Str) -> Size {
@@ -33,42 +34,45 @@ pub fn review_of(hazards: [Str], safeguards: [Str], supports: [Str] = []) -> Rev
   review
 }
 
-// Eight supports are few enough that generated rows often share one, and enough for some
-// hazards to survive every pair of failures.
 pub type Eight = Size where it < 8
+pub type Rows = Size where it <= 12
+pub type Columns = Size where it <= 24
 
-pub data SafeguardPlan { supports: (Eight?, Eight?), relies_on_nothing: Bool, state: Eight }
+// Drawn lists are mostly short, so the marks come from a seed, and only the sizes are drawn.
+pub data Plan { hazards: Rows, safeguards: Rows, supports: Columns, seed: u32 }
 
-pub data Plan {
-  hazards: [[Bool; 5]; 2],
-  safeguards: [SafeguardPlan; 5],
-  supports: [(Eight?, Eight); 5],
+// Marks up to `usual` cells of a row, or now and then any number of them.
+fn scatter(edit review: Review, edit rng: Rng, kind: Kind, row: Size, usual: Size) {
+  columns =
+    positions(review.count(kind.columns())).filter(column => kind is not :support or column != row)
+  most = if rng.below(12) == 0 { columns.size } else { usual }
+  for column in rng.sample(columns, rng.between(0, most)) { review.toggle_mark(kind, row, column) }
 }
 
-// Builds a review of two hazards, five safeguards and eight supports, which may form circles.
+// Builds a review whose supports may form long chains and circles.
 pub fn Plan.review(self) -> Review {
-  var review = Review.new()
-  for index in 0..8 { review.add(:support, "Support {index}") }
-  for (from, to) in @supports {
-    if from is some(row) and row != to { review.toggle_mark(:support, row, to) }
+  var review = Review.new(), rng = random.new(@seed)
+  for index in 0..@supports { review.add(:support, "Support {index}") }
+  for index in 0..@safeguards { review.add(:safeguard, "Safeguard {index}") }
+  for index in 0..@hazards { review.add(:hazard, "Hazard {index}") }
+
+  // The more links a review has, the more of its hazards fall to one failure, so that varies.
+  linked_quarters = rng.between(0, 4)
+  for row in 0..@supports {
+    if rng.below(4) < linked_quarters { scatter(edit review, edit rng, :support, row, 1) }
   }
 
-  for index, plan in @safeguards {
-    review.add(:safeguard, "Safeguard {index}")
-    if plan.relies_on_nothing { review.toggle_relies_on_nothing(index) }
-    if plan.state == 5 { review.toggle_maintenance(index) }
-    for support in [plan.supports.0, plan.supports.1] {
-      if support is some(column) { review.toggle_mark(:safeguard, index, column) }
+  usual_supports = rng.between(1, 4)
+  for row in 0..@safeguards {
+    if rng.below(8) == 0 { review.toggle_maintenance(row) }
+    if rng.below(10) == 0 {
+      review.toggle_relies_on_nothing(row)
+    } else {
+      scatter(edit review, edit rng, :safeguard, row, usual_supports)
     }
   }
 
-  for index, left_out in @hazards {
-    review.add(:hazard, "Hazard {index}")
-    for column in 0..5 {
-      if not left_out[column] { review.toggle_mark(:hazard, index, column) }
-    }
-  }
-
+  for row in 0..@hazards { scatter(edit review, edit rng, :hazard, row, 7) }
   review
 }
 
