@@ -1,3 +1,4 @@
+import ./model { Outcome, safeguards_named }
 import ./samples { Plan, review_of }
 
 fn text_of(review: Review) -> Text {
@@ -104,4 +105,109 @@ test "the report goes by rank, and within a rank by the table's order" (rows: Li
   expect hazards.sorted_by(hazard => starts[hazard]) == ranks.flat_map(
     rank => hazards.filter(hazard => rank.has(analysis.findings[hazard].verdict()))
   )
+}
+
+// The position in a Plan's name, such as "Support 3".
+fn number_in(name: Str) -> Size {
+  Size((name.cut_last(' ').1 else "").to_int() else panic("{name} has no number"))
+}
+
+// Several chains can be the shortest, and several groups independent. This checks such a line
+// against the tables, and returns it without the choice that the program made.
+fn checked_line(review: Review, outcome: Outcome, line: Str) -> Text {
+  if line.contains(" → ") {
+    steps = line.split_text(" → ").map(number_in)
+    for at in 1..steps.size {
+      expect review.marks(if at == 1 { :safeguard } else { :support }, steps[at - 1]).has(steps[at])
+    }
+
+    return "{line.cut_text(" → ").0} to Support {steps[steps.size - 1]} in {steps.size - 1}"
+  }
+
+  (label, some(listed)) = line.cut_text(": ") else return line
+  if not label.starts_with("  Independent") { return line }
+  group = listed.split_text("; ").map(number_in)
+  expect outcome.are_independent(group) and group.size == outcome.independent
+  expect listed == safeguards_named(group)
+  label
+}
+
+fn expected_uncounted(indent: Str, out: [Size], unassessed: [Size]) -> List<Text> {
+  var lines = List<Text>()
+  if out.size > 0 {
+    lines.push("{indent}Out for maintenance: {safeguards_named(out)}")
+  }
+
+  if unassessed.size > 0 {
+    lines.push("{indent}Unassessed, so not counted: {safeguards_named(unassessed)}")
+  }
+
+  lines
+}
+
+fn expected_chains(review: Review, outcome: Outcome, title: Str, supports: [Size]) -> List<Text> {
+  var lines = List<Text>()
+  if supports.size > 0 { lines.push("  {title}:") }
+  for support in supports {
+    lines.push("    Support {support}")
+    for safeguard in outcome.losses[support] {
+      steps = model.distance(review, safeguard, support) else panic("it isn't lost")
+      lines.push("      Safeguard {safeguard} to Support {support} in {steps}")
+    }
+  }
+
+  lines
+}
+
+fn expected_section(review: Review, hazard: Size, outcome: Outcome) -> List<Text> {
+  var lines: List<Text> = ["Hazard {hazard}: {outcome.verdict}"]
+  if review.marks(:hazard, hazard).is_empty() { lines.push("  No safeguard is marked for it.") }
+  if outcome.counted.size > 0 { lines.push("  Independent, {outcome.count()}") }
+  lines += expected_uncounted("  ", outcome.out, outcome.unassessed)
+  lines += expected_chains(
+    review,
+    outcome,
+    "Single failures that remove every counted safeguard",
+    outcome.singles,
+  )
+  if outcome.pairs.size > 0 {
+    lines.push("  Pairs of failures that remove every counted safeguard:")
+  }
+
+  for (a, b) in outcome.pairs { lines.push("    {outcome.loss(a)} + {outcome.loss(b)}") }
+
+  shared = outcome.shared.filter(each => not outcome.singles.has(each))
+  lines += expected_chains(review, outcome, "Shared supports that remove some of them", shared)
+  others = positions(review.supports.size).filter(each => {
+    not outcome.shared.has(each) and outcome.pairs.any(((a, b)) => each == a or each == b)
+  })
+
+  lines + expected_chains(review, outcome, "The other supports in those pairs", others)
+}
+
+test "every line of the saved report is what the plain model gives" (plan: Plan) {
+  review = plan.review()
+  outcomes = model.outcomes(review)
+  text = text_of(review)
+  parts = text.split_text("\n\n").map(part => part.lines())
+
+  safeguards = positions(review.safeguards.size)
+  listed = review.supports.size.with_noun("listed support", "listed supports")
+  summary: List<Text> = [model.total(outcomes), "Checked: every failure of one or two of {listed}."]
+  expect parts[1].map(line => copy line)
+    == summary + expected_uncounted(
+      "",
+      safeguards.filter(each => review.safeguards[each].is_out),
+      safeguards.filter(each => model.is_blank(review, each)),
+    )
+
+  // UNGUARDED and UNASSESSED aren't in this list, so they tie for first.
+  later = ["ONE FAILURE", "TWO FAILURES", "UNDER THREE", "HOLDS"]
+  order = positions(outcomes.size)
+    .sorted_by(hazard => later.find_where(title => title == outcomes[hazard].verdict) else -1)
+  expect parts.size == 2 + order.size
+  for place, hazard in order {
+    expect parts[2 + place].map(line => checked_line(review, outcomes[hazard], line))
+      == expected_section(review, hazard, outcomes[hazard])
+  }
 }

@@ -1,0 +1,135 @@
+// A slow, plain version of the analysis, written from README.md, for tests of what the reviewer
+// sees. It shares no code with the real one, and works forward from each failure.
+import ./review { Review }
+
+// How many marks lie between a safeguard and a support, by the shortest route.
+pub fn distance(review: Review, safeguard: Size, support: Size) -> Size? {
+  var down: List<Size> = [support]
+  for steps in 1..=review.supports.size {
+    if review.safeguards[safeguard].supports.any(needed => down.has(needed)) { return steps }
+    earlier = copy down
+    for index, each in review.supports {
+      if each.supports.any(needed => earlier.has(needed)) { down.push_unique(index) }
+    }
+
+    if down.size == earlier.size { break }
+  }
+
+  none
+}
+
+pub fn is_blank(review: Review, safeguard: Size) -> Bool {
+  review.safeguards[safeguard].supports.is_empty()
+    and not review.safeguards[safeguard].relies_on_nothing
+}
+
+pub data Outcome {
+  verdict: Text,
+  counted: List<Size>,
+  out: List<Size>,
+  unassessed: List<Size>,
+  // For each support, the counted safeguards that go with it.
+  losses: List<List<Size>>,
+  singles: List<Size> = [],
+  pairs: List<(Size, Size)> = [],
+  shared: List<Size> = [],
+  independent: Size = 0,
+}
+
+// Whether no support's failure removes two of these safeguards.
+pub fn Outcome.are_independent(self, group: [Size]) -> Bool {
+  Set.of(group).size == group.size
+    and group.all(each => @counted.has(each))
+    and @losses.all(lost => group.count(each => lost.has(each)) <= 1)
+}
+
+// Such as "2 of 3".
+pub fn Outcome.count(self) -> Text {
+  plus = if @independent == 3 and @counted.size > 3 { "+" } else { "" }
+  "{@independent}{plus} of {(@counted + @out + @unassessed).size}"
+}
+
+fn outcome(review: Review, hazard: Size, removed: [List<Size>]) -> Outcome {
+  marked = review.hazards[hazard].safeguards
+  in_service = marked.filter(each => not review.safeguards[each].is_out)
+  counted = in_service.filter(each => not is_blank(review, each))
+  var found = Outcome {
+    verdict: "",
+    counted,
+    out: marked.filter(each => not in_service.has(each)),
+    unassessed: in_service.filter(each => not counted.has(each)),
+    losses: removed.map(lost => counted.filter(each => lost.has(each))),
+  }
+
+  losses = copy found.losses
+  for support, lost in losses {
+    if lost.size >= 2 { found.shared.push(support) }
+    if lost.size > 0 and lost == counted { found.singles.push(support) }
+    for other in support + 1..losses.size {
+      if lost != counted
+          and losses[other] != counted
+          and Set.of(lost + losses[other]) == Set.of(counted) {
+        found.pairs.push((support, other))
+      }
+    }
+  }
+
+  for a in counted {
+    for b in counted {
+      for c in counted {
+        group = Set.of([a, b, c]).keys()
+        if group.size > found.independent and found.are_independent(group) {
+          found.independent = group.size
+        }
+      }
+    }
+  }
+
+  fitting = [
+    ("UNGUARDED", in_service.is_empty()),
+    ("UNASSESSED", counted.is_empty()),
+    ("ONE FAILURE", found.singles.size > 0),
+    ("TWO FAILURES", found.pairs.size > 0),
+    ("UNDER THREE", found.independent < 3),
+  ].first_where(row => row.1)
+
+  found.verdict = fitting?.0 else "HOLDS"
+  found
+}
+
+// For each support, the safeguards that its failure removes.
+pub fn removals(review: Review) -> List<List<Size>> {
+  safeguards = List.filled_by(review.safeguards.size, each => Size(each))
+  List.filled_by(review.supports.size, support => {
+    safeguards.filter(each => distance(review, each, support) is not none)
+  })
+}
+
+// One for each hazard.
+pub fn outcomes(review: Review) -> List<Outcome> {
+  removed = removals(review)
+  List.filled_by(review.hazards.size, hazard => outcome(review, hazard, removed))
+}
+
+pub fn safeguards_named(indexes: [Size]) -> Text {
+  indexes.map(each => "Safeguard {each}").join("; ")
+}
+
+// Such as "Support 1 (Safeguard 0; Safeguard 2)".
+pub fn Outcome.loss(self, support: Size) -> Text {
+  "Support {support} ({safeguards_named(@losses[support])})"
+}
+
+// The line that totals the verdicts.
+pub fn total(outcomes: [Outcome]) -> Text {
+  if outcomes.is_empty() { return "No hazards are listed." }
+  var parts = List<Text>()
+  for verdict in [
+    "UNGUARDED", "UNASSESSED", "ONE FAILURE", "TWO FAILURES", "UNDER THREE", "HOLDS",
+  ] {
+    count = outcomes.count(each => each.verdict == verdict)
+    if count > 0 { parts.push("{verdict} ({count})") }
+  }
+
+  "{outcomes.size.with_noun("hazard", "hazards")}: {parts.join(", ")}"
+}
