@@ -1,0 +1,83 @@
+import ./model
+import ./samples { Plan }
+
+fn panel(analysis: Analysis, kind: Kind, row: Size) -> List<Text> {
+  lines(analysis, kind, row, none)
+    .map(line => copy line.text)
+    .filter(text => not text.starts_with("Press A"))
+}
+
+// A line for each label that has any items.
+fn expected(listings: [(Text, List<Text>)]) -> List<Text> {
+  listings
+    .filter(((_, items)) => items.size > 0)
+    .map(((label, items)) => "{label}: {items.join("; ")}")
+}
+
+fn named(prefix: Str, indexes: [Size]) -> List<Text> { indexes.map(each => "{prefix} {each}") }
+
+test "a hazard's panel is what the plain model gives" (plan: Plan) {
+  review = plan.review()
+  analysis = Analysis.of(review)
+  for hazard, outcome in model.outcomes(review) {
+    independent = analysis.findings[hazard].independent
+    expect outcome.are_independent(independent) and independent.size == outcome.independent
+
+    pairs = outcome.pairs.first_items(100).map(((a, b)) => "Support {a} + Support {b}")
+    listed = expected([
+      ("Independent, {outcome.count()}", named("Safeguard", independent)),
+      ("Out for maintenance", named("Safeguard", outcome.out)),
+      ("Unassessed, so not counted", named("Safeguard", outcome.unassessed)),
+      ("Single failures ({outcome.singles.size})", named("Support", outcome.singles)),
+      ("Pairs of failures ({outcome.pairs.size})", pairs),
+      ("Shared supports ({outcome.shared.size})", outcome.shared.map(each => outcome.loss(each))),
+    ])
+
+    expect panel(analysis, :hazard, hazard)
+      == if listed.is_empty() { ["No safeguard is marked for it."] } else { listed }
+  }
+}
+
+test "a safeguard's panel is what the plain model gives" (plan: Plan) {
+  review = plan.review()
+  analysis = Analysis.of(review)
+  for safeguard in 0..review.safeguards.size {
+    hazards =
+      positions(review.hazards.size).filter(each => review.hazards[each].safeguards.has(safeguard))
+    indirect = positions(review.supports.size)
+      .filter(each => model.distance(review, safeguard, each) is some(2..))
+
+    // The panel lists these nearest first, and nothing depends on that.
+    shown = panel(analysis, :safeguard, safeguard).map(line => {
+      ("And indirectly on", some(listed)) = line.cut_text(": ") else return copy line
+      "And indirectly on: {listed.split_text("; ").sorted().join("; ")}"
+    })
+
+    advice: List<Text> = ["mark what it relies on, or press n if that's nothing."]
+    expect shown == expected([
+      ("Marked for", named("Hazard", hazards)),
+      ("Relies on", named("Support", review.safeguards[safeguard].supports)),
+      ("And indirectly on", named("Support", indirect).sorted()),
+      ("Unassessed", if model.is_blank(review, safeguard) { advice } else { [] }),
+    ])
+  }
+}
+
+test "a support's panel is what the plain model gives" (plan: Plan) {
+  review = plan.review()
+  analysis = Analysis.of(review)
+  outcomes = model.outcomes(review)
+  hazards = positions(outcomes.size)
+  for support, removed in model.removals(review) {
+    paired = hazards.filter(each => outcomes[each].pairs.any(((a, b)) => [a, b].has(support)))
+    expect panel(analysis, :support, support) == expected([
+      ("Relies on", named("Support", review.supports[support].supports)),
+      ("Its failure removes", named("Safeguard", removed)),
+      (
+        "Leaves unguarded",
+        named("Hazard", hazards.filter(each => outcomes[each].singles.has(support))),
+      ),
+      ("With a second failure", named("Hazard", paired)),
+    ])
+  }
+}
