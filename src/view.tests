@@ -1,6 +1,7 @@
 // A Session runs the view with no terminal.
+import ./app { Axis }
 import ./review { Review }
-import ./samples { review_of }
+import ./samples { Eight, Plan, review_of }
 import ./saved
 
 const down = "\x1b[B"
@@ -174,6 +175,29 @@ test "the example does what README.md says" {
   expect signal.ends_with("1 of 3 ONE FAILURE")
 }
 
+const moves: [(Str, Int, Int); 8] = [
+  ("\x1b[A", -1, 0),
+  (down, 1, 0),
+  ("\x1b[D", 0, -1),
+  (right, 0, 1),
+  ("\x1b[5~", -10, 0),
+  ("\x1b[6~", 10, 0),
+  ("\x1b[H", 0, -99),
+  (end, 0, 99),
+]
+
+test "each key moves the cursor its own way, as far as the table's edge" (choices: List<Eight>) {
+  var app = App.new(Plan { hazards: 12, safeguards: 9, supports: 0, seed: 0 }.review())
+  var session = ui.Session.new((80, 24)), expected = (0, 0)
+  for choice in choices {
+    (keys, rows, columns) = moves[choice]
+    session.send_keys(keys)
+    _ = render(edit session, edit app)
+    expected = ((expected.0 + rows).clamp(0, 11), (expected.1 + columns).clamp(0, 8))
+    expect app.cursor().row == expected.0 and app.cursor().column == expected.1
+  }
+}
+
 test "no keys move a cursor off its table" (choices: List<u8>, starts_empty: Bool, size: (u8, u8)) {
   var app = App.new(if starts_empty { Review.new() } else { crossing() })
   var session = ui.Session.new((Int(size.0), Int(size.1) % 40))
@@ -184,5 +208,107 @@ test "no keys move a cursor off its table" (choices: List<u8>, starts_empty: Boo
     _ = render(edit session, edit app)
     expect (app.row() is none) == (app.review().count(app.rows) == 0)
     expect (app.column() is none) == (app.review().count(app.rows.columns()) == 0)
+  }
+}
+
+type Action =
+  | open(Kind)
+  | go_to(u8, u8)
+  | mark
+  | maintain
+  | say_nothing
+  | add(Axis)
+  | rename(Axis)
+  | delete(Axis, is_confirmed: Bool)
+  | undo
+
+// What the keys should have done. It leans on the edits, which are proved, but not on the app.
+type Expected { review: Review, table: Kind = :hazard, earlier: List<Review> = [] }
+
+// Does the action at this cell, and returns the keys that do it in the app.
+fn Expected.act(edit self, action: Action, row: Size?, column: Size?, name: Str) -> List<Text> {
+  before = copy @review
+  axis = match action {
+    :add(chosen) | :rename(chosen) | :delete(chosen, _) => chosen
+    else => Axis.row
+  }
+
+  (kind, entry) = if axis is :row { (@table, row) } else { (@table.columns(), column) }
+  letters = if axis is :row { ["a", "r", "d"] } else { ["A", "R", "D"] }
+  keys: List<Text> = match action {
+    :open(chosen) => {
+      @table = chosen
+      ["{Int(chosen) + 1}"]
+    }
+    :go_to(downs, rights) => [
+      "\x1b[5~".repeat(9) + "\x1b[H" + down.repeat(downs % 13) + right.repeat(rights % 13),
+    ]
+    :mark => {
+      if (row, column) is (some(r), some(c)) and (@table is not :support or r != c) {
+        @review.toggle_mark(@table, r, c)
+      }
+
+      [" "]
+    }
+    :maintain => {
+      if @table is :hazard and column is some(c) { @review.toggle_maintenance(c) }
+      if @table is :safeguard and row is some(r) { @review.toggle_maintenance(r) }
+      ["m"]
+    }
+    :say_nothing => {
+      if @table is :safeguard and row is some(r) and @review.marks(:safeguard, r).is_empty() {
+        @review.toggle_relies_on_nothing(r)
+      }
+
+      ["n"]
+    }
+    :add(_) => {
+      @review.add(kind, name)
+      ["{letters[0]}{name}\r"]
+    }
+    :rename(_) => {
+      @review.rename(kind, entry else return [letters[1]], name)
+      ["{letters[1]}\x15{name}\r"]
+    }
+    :delete(_, is_confirmed) => {
+      index = entry else return [letters[2]]
+      if is_confirmed { @review.remove(kind, index) }
+      [letters[2], if is_confirmed { "y" } else { escape }]
+    }
+    :undo => {
+      if @earlier.pop() is some(review) { @review = review }
+      return ["u"]
+    }
+  }
+
+  if @review != before { @earlier.push(before) }
+  keys
+}
+
+type Actions = List<Action> where it.size <= 20
+
+test "any keys make just their edits, and the screen is never behind" (
+  plan: Plan,
+  actions: Actions,
+) {
+  set_time_limit(120s)
+  var expected = Expected { review: plan.review() }
+  var app = App.new(expected.review), session = ui.Session.new((80, 24))
+  for number, action in actions {
+    for keys in expected.act(action, app.row(), app.column(), "New {number}") {
+      session.send_keys(keys)
+      _ = render(edit session, edit app)
+    }
+
+    expect app.review() == expected.review and app.rows == expected.table and app.dialog is :closed
+    if not expected.earlier.is_empty() { expect app.saving is :pending }
+
+    // A program that's just been started on these tables has nothing to be behind with.
+    var fresh = App.new(expected.review), fresh_session = ui.Session.new((80, 24))
+    fresh.open_table(app.rows)
+    fresh.move(app.cursor().row, app.cursor().column)
+    fresh.notice = app.notice
+    expect render(edit session, edit app).lines()[1..]
+      == render(edit fresh_session, edit fresh).lines()[1..]
   }
 }
