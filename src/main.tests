@@ -1,8 +1,8 @@
 // These tests run the real main on a simulated machine.
 import extra/tui
 import server/scenarios {
-  HostProcess, becomes_true, power_loss, read_file, run_command, set_disk_fault, start_command,
-  wait, write_file,
+  HostProcess, becomes_true, power_loss, read_file, remove_file, run_command, set_disk_fault,
+  start_command, wait, write_file,
 }
 import ./analysis { Verdict }
 import ./samples { review_of }
@@ -41,6 +41,12 @@ fn quit(process: HostProcess) -> Int? {
 
 fn hazards_in(path: Str) -> List<Text> {
   saved.decode(read_file(path) else return []).hazards.map(hazard => copy hazard.name)
+}
+
+// The copy that a process said it had made, when it couldn't save.
+fn rescued_by(process: HostProcess) -> Text {
+  digits = process.terminal_output().cut_text("unsaved-").1 else panic("it didn't name its copy")
+  "line/unsaved-{digits.cut('.').0}.json"
 }
 
 test "a new review is created at its first change, and opens again" {
@@ -111,9 +117,60 @@ test "of two reviewers who change one review at once, neither loses work" {
     expect screen(loser).contains("someone else has changed the file")
     expect quit(winner) == 0 and quit(loser) == 1
 
-    digits = loser.terminal_output().cut_text("unsaved-").1 else panic("it didn't name its copy")
-    rescued = hazards_in("line/unsaved-{digits.cut('.').0}.json")
+    rescued = hazards_in(rescued_by(loser))
     expect [hazards_in(file), rescued].sorted() == [["Fire", "Flood"], ["Fire", "Gale"]]
+  })
+}
+
+const edited_by_hand = `{"hazards": [{"name": "Gale"}], "safeguards": [], "supports": []}`
+
+test "a file that's changed or removed by hand stays so, even after a save has failed" {
+  on_machine(() => {
+    process = open()
+    has_failed = each(false, true)
+    if has_failed {
+      set_disk_fault(:error_after(each(0, 1, 2)))
+      press(process, "aFlood\r", "NOT SAVED")
+      set_disk_fault(:ok)
+    }
+
+    theirs: Text? = each(some(edited_by_hand), some("half typed"), none)
+    if theirs is some(text) { write_file(file, text) } else { remove_file(file) }
+    press(process, if has_failed { "" } else { "aFlood\r" }, "someone else has changed the file")
+    expect quit(process) == 1 and read_file(file) == theirs
+    expect hazards_in(rescued_by(process)) == ["Fire", "Flood"]
+  })
+}
+
+test "a save that fails after it has replaced the file isn't blamed on someone else" {
+  on_machine(() => {
+    process = open()
+    set_disk_fault(:error_after(2))  // The third sync is the one after the rename.
+    press(process, "aFlood\r", "NOT SAVED")
+    expect hazards_in(file) == ["Fire", "Flood"]
+
+    // Undo returns to what was first read, which the file no longer holds.
+    (keys, expected) = each(("aGale\r", "Fire Flood Gale"), ("u", "Fire"))
+    process.type_text(keys)
+    wait(1s)
+    set_disk_fault(:ok)
+    press(process, "", "Saved")
+    expect quit(process) == 0 and hazards_in(file).join(" ") == expected
+  })
+}
+
+test "every sort of change is saved, and so is its undoing" {
+  on_machine(() => {
+    first = review_of(["Fire: Alarm"], ["Alarm", "Door: Mains"], ["Mains", "Battery"])
+    write_file(file, saved.encode(first))
+    process = open()
+    process.type_text(each(" ", "m", "2n", "2 ", "3\x1b[C ", "rs\r", "dy", "Dy", "3dy", "ANew\r"))
+    wait(1s)
+    expect screen(process).contains("Saved") and saved.decode(read_file(file) else "") != first
+
+    process.type_text("u")
+    wait(1s)
+    expect screen(process).contains("Saved") and saved.decode(read_file(file) else "") == first
   })
 }
 
