@@ -1,7 +1,8 @@
 #!/usr/bin/env python3
 # Opens a large review in the built program, takes a safeguard out, and compares the saved report
-# with the weak spots that are worked out here. To try another size, pass the number of each entry.
-import fcntl, json, os, pty, random, re, select, struct, subprocess, sys, termios, time
+# with the weak spots and verdicts that are worked out here. To try another size, pass the number of
+# each entry.
+import fcntl, itertools, json, os, pty, random, re, select, struct, subprocess, sys, termios, time
 
 size = int(sys.argv[1]) if len(sys.argv) > 1 else 400
 rng = random.Random(1)
@@ -87,5 +88,26 @@ for number, marked in enumerate(hazards):
     assert set(map(int, listed)) == singles, section
     listed = re.findall(r"^    S(\d+) \(.*\) \+ S(\d+) ", section, re.M)
     assert {(int(a), int(b)) for a, b in listed} == pairs, section
+
+    in_service = sorted(marked - {0})
+    unassessed = "; ".join(f"G{each}" for each in in_service if not safeguards[each])
+    assert "".join(re.findall(r"Unassessed, so not counted: (.*)", section)) == unassessed, section
+    assert ("Out for maintenance: G0\n" in section) == (0 in marked), section
+
+    shared = {each for each in others if sum(each in need for need in needs) > 1}
+    block = re.search(r"Shared supports.*\n((?:    .*\n)*)", section)
+    listed = re.findall(r"^    S(\d+)$", block[1] if block else "", re.M)
+    assert set(map(int, listed)) == shared, section
+
+    has_three = any(not (a & b or a & c or b & c) for a, b, c in itertools.combinations(needs, 3))
+    verdict = next(title for title, fits in [
+        ("UNGUARDED", not in_service),
+        ("UNASSESSED", not needs),
+        ("ONE FAILURE", singles),
+        ("TWO FAILURES", pairs),
+        ("UNDER THREE", not has_three),
+        ("HOLDS", True),
+    ] if fits)
+    assert section.startswith(f"H{number}: {verdict}\n"), section
 
 assert "H0: ONE FAILURE" in sections["H0"]
