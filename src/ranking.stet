@@ -1,5 +1,5 @@
 // The order of the hazards in the report, and the claims that no edit moves one the wrong way.
-import ./analysis { Analysis, are_separate, protects, survives }
+import ./analysis { Analysis, Verdict, are_separate, protects, survives }
 import ./reliance { relies_on }
 import ./review { Review, positions }
 
@@ -96,6 +96,26 @@ proof fn fewer_rank_no_better(fewer: Analysis, more: Analysis, hazard: Size) {
   }
 }
 
+// Two lists of every hazard that ascend by the same ranks are the same list.
+proof fn ranks_set_the_order(one: Analysis, other: Analysis, first: [Size], second: [Size]) {
+  require one.findings.size == other.findings.size
+  require every hazard in 0..one.findings.size { rank(one, hazard) == rank(other, hazard) }
+  require first == worst_first(one), second == worst_first(other)
+
+  claim first == second
+
+  same_members_sorted(
+    first,
+    second,
+    (a, b) => (rank_or_last(one, a), a) < (rank_or_last(one, b), b),
+  )
+}
+
+// An order has to compare any two positions, even those past the last hazard.
+spec fn rank_or_last(analysis: Analysis, hazard: Size) -> Int {
+  if hazard < analysis.findings.size { rank(analysis, hazard) } else { Verdict.holds.rank }
+}
+
 // **No credit.** Marking an unassessed safeguard, or clearing its mark, never changes the hazard's
 // rank, or the order.
 pub fn unassessed_moves_nothing(review: Review, hazard: Size, safeguard: Size) -> Bool {
@@ -113,7 +133,9 @@ pub fn unassessed_moves_nothing(review: Review, hazard: Size, safeguard: Size) -
     fewer_rank_no_better(before, after, each)
   }
 
-  rank(after, hazard) == rank(before, hazard) and worst_first(after) == worst_first(before)
+  (order_after, order_before) = (worst_first(after), worst_first(before))
+  proof ranks_set_the_order(after, before, order_after, order_before)
+  rank(after, hazard) == rank(before, hazard) and order_after == order_before
 }
 
 // **No reward.** Taking a safeguard out for maintenance never gives a hazard a better rank.

@@ -152,6 +152,9 @@ spec fn Review.accepts(self, kind: Kind, name: Str, renamed: Size?) -> Bool {
 
 // Returns the name to store for what was typed. An entry that's being `renamed` may keep its own.
 fn Review.checked_name(self, kind: Kind, typed: Str, renamed: Size? = none) -> Text {
+  claim succeeds == @accepts(kind, tidy_spaces(typed), renamed)
+  claim if succeeds { result == tidy_spaces(typed) }
+
   name = tidy_spaces(typed)
   key = name_key(name)
   if key.is_empty() { fail BadName.blank }
