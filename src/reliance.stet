@@ -65,8 +65,8 @@ pub fn Reliance.of(review: Review, safeguard: Size) -> Reliance {
   var links: List<Link> = List.filled(supports.size, Link.unrelated)
   for support in direct { links[support] = :direct }
 
-  // A direct support is a chain of no steps.
   prove every support in direct { relies_on(review, safeguard, support) } by {
+    // A direct support is a chain of no steps.
     witness(review, safeguard, support, Steps { count: 0 })
   }
 
@@ -123,7 +123,6 @@ pub fn Reliance.chain_to(self, support: Size) -> List<Size> {
       and chain.size > 0
       and chain[0] == support
       and chain[chain.size - 1] == last
-    invariant are_below(chain, @links.size)
     invariant every i in 1..chain.size { @links[chain[i - 1]] == :through(chain[i]) }
     decreases @supports.find(last) else 0
 

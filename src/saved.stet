@@ -221,11 +221,6 @@ fn fill_row(edit review: Review, kind: Kind, row: Size, names: [Text], columns: 
 
   owner = "the {kind.name} \"{review.name(kind, row)}\""
   for at, name in names {
-    invariant differ_in_marks(old review, review, kind)
-    invariant every other in 0..review.count(kind) {
-      other == row or review.marks(kind, other) == (old review).marks(kind, other)
-    }
-
     invariant every done in names[..at] {
       columns.get(name_key(done)) is some(column) and review.marks(kind, row).has(column)
     }
@@ -262,8 +257,6 @@ fn fill(edit review: Review, kind: Kind, rows: [[Text]]) {
 
   var columns = Map<Text, Size>()
   for column in 0..review.count(kind.columns()) {
-    invariant are_keyed(columns, review, kind.columns())
-
     columns[name_key(review.name(kind.columns(), column))] = column
   }
 

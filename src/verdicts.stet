@@ -108,7 +108,6 @@ pub proof fn three_always_hold(analysis: Analysis, hazard: Size, a: Size, b: Siz
 
   // Each failure removes at most one of the three, so two leave one.
   prove survives_any_two(analysis.review, hazard)
-  prove has_three_separate(analysis.review, hazard)
 
   follows_the_table(analysis, hazard)
 }
