@@ -42,6 +42,9 @@ fn save(path: Path, edit state: State) {
 }
 
 fn autosave(path: Path, edit state: State) {
+  // Whatever the reason that a save failed, the screen is told.
+  claim if save failed _ { state.app.saving is :failed(_) }
+
   if state.app.saving is :saved or not ui.every("save", save_delay) { return }
   save(path, edit state) catch e {
     state.app.note_failed_save(

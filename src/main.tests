@@ -75,13 +75,14 @@ test "Ctrl-C and signals save the last change" {
     process.type_text("aFlood\r")
     wait(50ms)
     expect screen(process).contains("Saving")
-    match each(0, 1, 2) {
-      0 => process.type_text("\x03")
-      1 => process.signal(:term)
+    code = each(130, 143, 129)
+    match code {
+      130 => process.type_text("\x03")
+      143 => process.signal(:term)
       else => process.signal(:hup)
     }
 
-    expect process.wait_for_exit(10s) is some(code) and code > 128
+    expect process.wait_for_exit(10s) == code
     expect hazards_in(file) == ["Fire", "Flood"]
   })
 }

@@ -96,3 +96,8 @@ test "table 3 is drawn as the plain model gives it" (plan: Plan) {
 
   expect drawn(review, :support) == (support_titles(review), rows)
 }
+
+test "only a hazard that holds is shown in green" {
+  verdict = each(Verdict.all)
+  expect (verdict_style(verdict).color == :green) == (verdict is :holds)
+}

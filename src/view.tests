@@ -68,6 +68,22 @@ test "the panel explains the row under the cursor" {
   expect screen_after(["3{down}"]).contains("With a second failure: Collision")
 }
 
+test "the panel's chain starts at the safeguard under the cursor" {
+  review = review_of([], ["Lights: Relay", "Horn: Pump"], ["Relay: Mains", "Pump: Mains"])
+  expect screen_after(["2{down}{end}"], review).contains("How: Horn → Pump → Mains")
+}
+
+test "the legend says what each sign means" {
+  (keys, entries) = each(
+    ("1", "● shares no support; ◐ shares a support; ? unassessed; × out for maintenance"),
+    ("2", "● relies on it; ○ does so indirectly"),
+    ("3", "● relies on it"),
+  )
+
+  screen = screen_after([keys])
+  for entry in entries.split_text("; ") { expect screen.contains("\n {entry}") }
+}
+
 test "an empty table says how to fill it" {
   screen = screen_after([], Review.new())
   expect screen.contains("Press a to add a hazard.")
@@ -116,6 +132,14 @@ test "deleting asks first, and keeps the other marks in place" {
   expect row(screen_after(["2Dy"]), "? Lights") == "? Lights · · UNASSESSED"
 }
 
+test "deleting names the entry that would go" {
+  (keys, name) = each(("{down}d", "Trespass"), ("{right}D", "Barrier"), ("3{down}{down}d", "Ann"))
+  screen = screen_after([keys])
+  lines = screen.lines()
+  title = lines.find_where(line => line.contains("Delete this")) else panic("it didn't ask")
+  expect lines[title + 1].contains("│ {name} ")
+}
+
 test "u undoes each change in turn, and a name that's refused or unchanged isn't one" {
   changes = [" mDydy", "acollision\r", "atrespass\r", escape, "r\r", "3ANew\r1"]
   expect row(screen_after(changes + ["uuuuu"]), "Collision") != row(screen_after([]), "Collision")
@@ -133,6 +157,12 @@ test "the report opens at its top or at a hazard, and scrolls" {
   expect screen_after(["4", end], review).contains("Lookout → Ann")
   expect screen_after(["\r"], review).contains("Mains (Lights; Barrier) + Ann (Lookout)")
   expect screen_after(["\r", escape], review) == screen_after([], review)
+}
+
+test "a long report scrolls to its last line" {
+  var review = crossing()
+  for number in 0..400 { review.add(:hazard, "Other {number}") }
+  expect screen_after(["4", end], review).contains("Lookout → Ann")
 }
 
 test "Enter opens the report at an unassessed hazard, which is above those with a counted safeguard" {
