@@ -17,6 +17,8 @@
 ## Other rules
 - An unassessed safeguard earns no credit until its dependencies are filled in. The report names it beside the hazard.
 - A safeguard needs everything that's marked for it, so any one of those failures removes it. Enter a duplicated supply as one support.
+- ◐ marks a safeguard that shares a support with another that's counted for that hazard. Sharing only with one that's out for maintenance leaves it ●.
+- A safeguard that's both out and unassessed is listed under a hazard as out. Its name in the tables, and the top of the report, show both.
 - Three independent protections is the bar. A hazard with fewer is flagged even if no pair of failures defeats it.
 - Only listed supports fail. To check a safeguard's own hardware, list that as a support.
 - A name is stored and shown with its spaces, trimmed at the ends and with each run made one. Spaces of every sort are ignored when names are compared, including tabs, no-break spaces and zero-width spaces. A name with nothing else in it is blank, and is refused.

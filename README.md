@@ -60,34 +60,62 @@ The report lists the worst hazards first. UNGUARDED and UNASSESSED share the fir
 "2 of 3" means that three safeguards are marked, and that two of the counted ones, but no more, have no support in common. The count stops at three, so "3+" means that there may be more.
 
 ## What's proved
-For any tables, with chains of supports of any length, and circles:
+These hold for any tables, with chains of supports of any length, and circles.
+
+**The findings**
 - The single failures and pairs that are found for a hazard are exactly those that remove all of its counted safeguards, leaving out a pair if one half is enough.
-- A safeguard is counted just when it's marked for the hazard, in service and assessed.
+- A safeguard is counted just when it's marked for the hazard, in service and assessed. Every other one that's marked is listed as out or, if it's in service, as unassessed.
 - No two safeguards that are counted as independent share a support, even indirectly. If one, two or three independent ones exist, that many are counted.
-- A hazard that HOLDS has three protections that share nothing. One that HOLDS or is UNDER THREE survives every pair of failures, and one that takes TWO FAILURES survives every single failure.
-- The findings always belong to the tables that they're kept with, so they can't fall behind a change.
-- The order that's worked out for the report has every hazard once, by rank and then as in table 1. A hazard with no counted safeguard is never below one that has one.
-- Marking an unassessed safeguard for a hazard never changes that order, and taking a safeguard out for maintenance never gives a hazard a better rank.
-- No edit and no file gives two entries of one kind names that compare as the same. Which names do so is only tested.
+- A hazard's shared supports are exactly those that two or more of its counted safeguards rely on. The chain that explains a dependence follows only marks that you made.
+- Each hazard gets the first verdict in the table above that fits it.
+- A hazard HOLDS just when it has three protections that share nothing. One that HOLDS or is UNDER THREE survives every pair of failures, and one that takes TWO FAILURES survives every single failure.
+- The findings, and a report that's open, always belong to the tables as they stand.
+- The order that's worked out for the report has every hazard once, by the ranks above and then as in table 1. A hazard with no counted safeguard is never below one that has one.
+- Marking an unassessed safeguard for a hazard never changes its rank or that order, and taking a safeguard out for maintenance never gives a hazard a better rank.
+- The sign that's chosen for a cell is the right one: ● or ◐, ? or × in table 1, and direct or indirect in table 2. The name that heads a safeguard's row or column has a ? just when it's unassessed, and a × just when it's out.
+
+These stop at the findings and the signs. Putting them into words, and on the screen, is only tested.
+
+**The edits**
+- Each edit changes only what it's meant to, so no mark, name or state moves to another entry. A name that's refused changes nothing.
+- Each change is added to the history, and undo brings back the review as it was before the latest one there.
+- No edit and no file gives a row the same mark twice, a safeguard both marks and "relies on nothing", or a support a mark for itself.
+- A name is accepted just when it isn't blank, has no control characters, and doesn't compare as the same as another of its kind. So no edit and no file lists one name twice.
+
+Which names compare as the same is only tested. So is which edit each key asks for, and that it picks the entry under the cursor.
+
+**Saving**
+- What's written has every entry, state and mark. A file that's accepted gives every entry and state in it, and a mark just where it names one.
+- A change never leaves the review counted as saved. Only a successful save of the current review brings that back, and a save that fails is recorded for the screen.
+- Nothing is shown or saved if the review's file couldn't be read. That file is only replaced on the condition that it still holds what this program read, or tried to write.
+- At the end, a review that isn't saved goes to its file. If that fails, it goes to a copy or is printed, and `main` returns 1.
+
+These stop at the calls that read and write JSON and files, and don't say which file is named, or how soon a change is saved. Stet's library checks that the file is unchanged just before it replaces it. Two copies of this program take turns, but a save by an editor in that instant could be lost.
+
+The proofs don't rule out a crash, or running out of memory or time.
 
 ## What's only tested
-- The choice among the other verdicts, the list of shared supports, and the chains that explain them.
-- That the screen and the report show the findings, and which safeguards are unassessed or out.
-- That the report prints the hazards in the order that was worked out, and that the four verdicts from ONE FAILURE on each have a rank of their own.
-- That comparing names ignores case and spaces but not punctuation or accents, that a new name is accepted, and that a mark in the file finds its entry.
-- The keys, undo, and that an edit leaves the other marks with their names.
-- Saving and loading, with a full disk, power cuts, signals and two copies of the program on one review.
-- Speed. With 400 each of hazards, safeguards and supports, a change took about 20 ms, and with 2,000 of each about 0.4 s.
+- Every line of the report, the three tables and their panels, against a plain model, on drawn reviews of up to 12 hazards, 12 safeguards and 24 supports. That includes the order that's printed, and that each chain is a shortest one.
+- The verdicts and weak spots that the built program reports on a review with 400 of each, against a second model in Python.
+- That comparing names ignores case and spaces, for every letter, but not punctuation or accents, and that a name is stored with its spacing tidied.
+- The keys, in drawn sessions, and that the screen keeps up with them and says whether the review is saved.
+- That a valid file is accepted, and that a review reads back as it was saved.
+- Saving and loading, with a full disk, half-finished saves, power cuts, signals, edits by hand and two copies of the program on one review.
+- Speed. With 400 each of hazards, safeguards and supports, a change took about 20 ms, and with 2,000 of each about 0.3 s.
 
-Names, and a file that was edited by hand, are checked as they're read.
+## What's checked as it runs
+Names, and a file that was edited by hand, are checked as they're read. Each edit checks that its row and column exist, and that it isn't marking a support for itself.
 
 ## The code
 | In src/ | What it has |
 |-|-|
 | review | The tables, and the edits to them |
+| edits | What each edit may change, for the claims |
 | reliance, failures, independence | Indirect dependence, the search for failures, and the count |
 | analysis | Each hazard's finding and verdict, and the claims about them |
+| verdicts | The table of verdicts as a claim, and its proof |
 | ranking | The order of the hazards in the report, and the claims about it |
 | report, details | The findings in words |
 | app, view, dialogs, tables, grid | The interface |
 | saved, folder, main | The file's format, saving and starting |
+| samples.tests, model.tests | The reviews that tests draw, and the plain model |
