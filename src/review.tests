@@ -21,6 +21,18 @@ test "a name has to be readable" {
   expect review.add(:hazard, "Fire\x1b[2J") fails BadName.unprintable
 }
 
+test "a support can't be entered again with a character that can't be seen" {
+  var review = Review.new()
+  review.add(:support, "Mains feeder")
+  again = each("Mains fee\u{ad}der", "Mains\u{2060} feeder", "Mains feeder\u{200d}")
+  expect review.add(:support, again) fails BadName.taken("Mains feeder")
+}
+
+test "a name of nothing but characters that can't be seen is blank" {
+  var review = Review.new()
+  expect review.add(:hazard, each("\u{2060}", "\u{ad} \u{200c}", "\u{3164}")) fails BadName.blank
+}
+
 test "a Turkish name can't be entered again in capitals" {
   (name, again) = each(("Yıldız", "YILDIZ"), ("İpek", "ipek"), ("I\u{307}pek", "ipek"))
   var review = Review.new()
