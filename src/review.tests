@@ -52,6 +52,23 @@ test "every letter compares the same in either case, and every space as nothing"
   }
 }
 
+// Whether a terminal draws nothing for it, or may not. Braille's blank is a cell with no dots.
+fn can_go_unseen(char: Char) -> Bool {
+  char.is_space()
+    or unicode.is_default_ignorable(char)
+    or (unicode.char_width(char) == 0 and not unicode.is_printable(char))
+    or char == '\u{2800}'
+}
+
+test "a character makes a name, or tells two apart, just when it can be seen" {
+  for code in 0..0x110000 {
+    char = Char.of(u32(code)) else continue
+    if char.is_unsafe_to_print() { continue }  // No name may have one of these.
+    expect name_key("{char}").is_empty() == can_go_unseen(char)
+    expect (name_key("a{char}b") == name_key("ab")) == can_go_unseen(char)
+  }
+}
+
 test "an entry can be respelled, but can't take another's name" {
   var review = Review.new()
   for name in ["mains", "Battery"] { review.add(:support, name) }

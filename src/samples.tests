@@ -79,11 +79,28 @@ pub fn Plan.review(self) -> Review {
 // Each of these is a different name, though some differ only in punctuation or an accent.
 const different_names: [Str; 8] = ["ups1", "ups-1", "ups12", "ups", "1ups", "café", "cafe", "οδος"]
 
-// They include a no-break space, a thin one and two of no width, which come with pasted text.
-const gaps: [Str; 8] = ["", " ", "  ", "\t", "\u{a0}", "\u{2009}", "\u{200b}", "\u{feff}"]
+// What can come between two letters. Most of these arrive with pasted text.
+const gaps: [Str; 12] = [
+  "",
+  " ",
+  "  ",
+  "\t",
+  // A no-break space, a thin one and two of no width.
+  "\u{a0}",
+  "\u{2009}",
+  "\u{200b}",
+  "\u{feff}",
+  // A soft hyphen, two joiners and a variation selector.
+  "\u{ad}",
+  "\u{200d}",
+  "\u{2060}",
+  "\u{fe0f}",
+]
+
+pub type Gap = Size where it < 12
 
 // One way to type a name. Two spellings are the same name just when they have the same `name`.
-pub data Spelling { name: Eight, capitals: [Bool; 5], gaps: [Eight; 6] }
+pub data Spelling { name: Eight, capitals: [Bool; 5], gaps: [Gap; 6] }
 
 pub fn Spelling.typed(self) -> Text {
   var typed = copy gaps[@gaps[0]]
