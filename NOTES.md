@@ -1,7 +1,7 @@
 # Notes
 
 ## Open questions
-- **Should invisible characters that aren't spaces be ignored in names too?** For now they aren't. A soft hyphen or a joiner that comes with pasted text makes a name different, as any other spelling does, though the two may look alike.
+None.
 
 ## Rules that must always hold
 1. Every single failure and every pair of failures that leaves a hazard unguarded is found, however indirect the dependence, and nothing else is called one.
@@ -10,7 +10,7 @@
 4. A safeguard that's out for maintenance protects nothing, and the picture is never behind the tables.
 5. Changing one entry never moves a mark to another.
 6. My work isn't lost: a change is saved or I'm told that it isn't, and a file that can't be read, or that someone else has changed, is never overwritten.
-7. No two entries of one kind have names that differ only in case or spaces, since a support that's entered twice would hide that it's shared.
+7. No two entries of one kind have names that differ only in case, spaces or characters that can't be seen, since a support that's entered twice would hide that it's shared.
 8. Marking an unassessed safeguard for a hazard never changes the order of the hazards in the report.
 9. Taking a safeguard out for maintenance never gives a hazard a better rank.
 
@@ -21,7 +21,7 @@
 - A safeguard that's both out and unassessed is listed under a hazard as out. Its name in the tables, and the top of the report, show both.
 - Three independent protections is the bar. A hazard with fewer is flagged even if no pair of failures defeats it.
 - Only listed supports fail. To check a safeguard's own hardware, list that as a support.
-- A name is stored and shown with its spaces, trimmed at the ends and with each run made one. Spaces of every sort are ignored when names are compared, including tabs, no-break spaces and zero-width spaces. A name with nothing else in it is blank, and is refused.
+- A name is stored and shown with its spaces, trimmed at the ends and with each run made one. Spaces of every sort are ignored when names are compared, including tabs, no-break spaces and zero-width spaces. So are Unicode's other invisible and formatting characters, such as soft hyphens and joiners, which stay in the stored name. A name with nothing else in it is blank, and is refused.
 - Turkish's ı and İ compare as the same letter as i and I, since each is one of those in the other case. So "Yıldız" can't be listed beside "YILDIZ", nor beside "Yildiz".
 - Supports can rely on each other in a circle, and then they all fail together. A support with nothing marked is taken to rely on nothing.
 - A safeguard can't rely on another safeguard, so taking one out for maintenance removes only that one.

@@ -42,7 +42,7 @@ In the example, press Down and then Enter to see how the crossing's three safegu
 | `n` | Says that a safeguard relies on nothing, in table 2 |
 | `u`, `s`, `?`, `q` | Undoes a change, saves the report, shows help, quits |
 
-Two names are the same if they match once case and all spaces are ignored, whether they're typed or read from the file. So "650V feeder" can't be added beside "650 V feeder", and a mark in the file may use either. Punctuation and other spellings make names different, and **the program can't tell when those mean one thing.** If you list both "650 V feeder" and "650-V feeder", it takes them for two supports, and the safeguards on them can look independent.
+Two names are the same if they match once case, all spaces and invisible characters such as soft hyphens are ignored, whether they're typed or read from the file. So "650V feeder" can't be added beside "650 V feeder", and a mark in the file may use either. Punctuation and other spellings make names different, and **the program can't tell when those mean one thing.** If you list both "650 V feeder" and "650-V feeder", it takes them for two supports, and the safeguards on them can look independent.
 
 A safeguard is *counted* only if it's in service and its dependencies are filled in. A hazard gets the first of these verdicts that fits:
 
@@ -97,7 +97,7 @@ The proofs don't rule out a crash, or running out of memory or time.
 ## What's only tested
 - Every line of the report, the three tables and their panels, against a plain model, on drawn reviews of up to 12 hazards, 12 safeguards and 24 supports. That includes the order that's printed, and that each chain is a shortest one.
 - The verdicts and weak spots that the built program reports on a review with 400 of each, against a second model in Python.
-- That comparing names ignores case and spaces, for every letter, but not punctuation or accents, and that a name is stored with its spacing tidied.
+- That comparing names ignores case, spaces and what can't be seen, for every character, but not punctuation or accents, and that a name is stored with its spacing tidied.
 - The keys, in drawn sessions, and that the screen keeps up with them and says whether the review is saved.
 - That a valid file is accepted, and that a review reads back as it was saved.
 - Saving and loading, with a full disk, half-finished saves, power cuts, signals, edits by hand and two copies of the program on one review.

@@ -127,13 +127,20 @@ pub fn Review.marks(self, kind: Kind, row: Size) -> [Size] {
 
 pub fn tidy_spaces(name: Str) -> Text { unicode.words(name).join(" ") }
 
-// Unicode doesn't class its two spaces of no width as whitespace, but pasted text can have them.
-fn is_any_space(char: Char) -> Bool { char.is_space() or char is '\u{200b}' | '\u{feff}' }
+// Pasted text can bring soft hyphens, joiners and spaces of no width. Unicode classes Braille's
+// blank as a symbol, but it looks like a space.
+fn is_invisible(char: Char) -> Bool {
+  if Int(char) < 0x80 { return char.is_space() }
+  char.is_space()
+    or unicode.is_default_ignorable(char)
+    or (unicode.char_width(char) == 0 and unicode.category(char) is :format | :unassigned)
+    or char == '\u{2800}'
+}
 
 // Two names with the same key are the same name. A support that was entered twice, as "UPS 1" and
 // "ups1", would make the safeguards that share it look independent.
 pub fn name_key(name: Str) -> Text {
-  joined = unicode.split_where(name, is_any_space).join("")
+  joined = unicode.split_where(name, is_invisible).join("")
   if joined.is_ascii() { return unicode.name_key(joined) }
 
   // Turkish pairs I with ı and İ with i, and other languages I with i, so all four are one letter.
