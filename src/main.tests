@@ -207,6 +207,22 @@ test "s saves the report as the tables stand, or says that it couldn't" {
   })
 }
 
+test "a copy that's behind the file doesn't replace a newer report with its own" {
+  on_machine(() => {
+    review = review_of(["Fire: Alarm, Door, Hose"], ["Alarm: Mains", "Door: Ann", "Hose: Pump"])
+    write_file(file, saved.encode(review))
+    (ann, bo) = (open(), open())
+    press(ann, "m", "Alarm is out for maintenance.")
+    press(ann, "", "Saved")
+    press(ann, "s", "Saved the report")
+
+    bo.type_text("s")
+    wait(1s)
+    expect headings(read_file("line/weak-spots.txt") else "") == ["Fire: TWO FAILURES"]
+    expect screen(bo).contains("The report was NOT saved: someone else has changed the review.")
+  })
+}
+
 // The hazards' headings in a report, on the screen or in its file.
 fn headings(report: Str) -> List<Text> {
   report.lines()
