@@ -4,7 +4,8 @@ import server/scenarios {
   HostProcess, becomes_true, power_loss, read_file, remove_file, run_command, set_disk_fault,
   start_command, wait, write_file,
 }
-import ./analysis { Verdict }
+import ./analysis { Analysis, Verdict }
+import ./review { Review }
 import ./samples { review_of }
 
 with scenarios
@@ -221,6 +222,56 @@ test "a copy that's behind the file doesn't replace a newer report with its own"
     expect headings(read_file("line/weak-spots.txt") else "") == ["Fire: TWO FAILURES"]
     expect screen(bo).contains("The report was NOT saved: someone else has changed the review.")
   })
+}
+
+type Reviewer = ann | bo
+type Turn = maintain(Reviewer) | ask_for_report(Reviewer) | edit_by_hand | remove_by_hand
+type Turns = List<Turn> where it.size <= 8
+
+test "s writes the report on the review that's in the file, or else nothing" (turns: Turns) {
+  on_machine(() => {
+    first = review_of(["Fire: Alarm, Door, Hose"], ["Alarm: Mains", "Door: Ann", "Hose: Pump"])
+    write_file(file, saved.encode(first))
+    copies = [open(), open()]
+    copies[Int(Reviewer.bo)].type_text("\x1b[C")  // So Ann's m is for Alarm, and Bo's for Door.
+    var shown = [copy first, copy first]
+    for turn in turns {
+      in_file =
+        read_file(file).map(contents => saved.decode(contents) catch e { panic("{e.reason}") })
+      match turn {
+        :maintain(who) => {
+          copies[Int(who)].type_text("m")
+          shown[Int(who)].toggle_maintenance(Int(who))
+        }
+        :ask_for_report(who) => check_saved_report(copies[Int(who)], shown[Int(who)], in_file)
+        :edit_by_hand => {
+          var edited = in_file else copy first
+          edited.toggle_maintenance(2)
+          write_file(file, saved.encode(edited))
+        }
+        :remove_by_hand => if in_file is not none { remove_file(file) }
+      }
+
+      wait(1s)
+    }
+  })
+}
+
+// Presses s in a copy that has `shown` on its screen.
+fn check_saved_report(process: HostProcess, shown: Review, in_file: Review?) {
+  before = (read_file(file), read_file("line/weak-spots.txt"))
+  process.type_text("s")
+  wait(1s)
+  report = read_file("line/weak-spots.txt")
+  if in_file == shown {
+    expected = Report.of(Analysis.of(shown)).to_text(Moment.epoch())
+    expect screen(process).contains("Saved the report")
+    expect (report else "").cut('\n').1 == expected.cut('\n').1  // The first line has the time.
+  } else {
+    expect screen(process).contains("The report was NOT saved") and report == before.1
+  }
+
+  expect read_file(file) == before.0
 }
 
 // The hazards' headings in a report, on the screen or in its file.
