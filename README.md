@@ -88,9 +88,10 @@ Which names compare as the same is only tested. So is which edit each key asks f
 - What's written has every entry, state and mark. A file that's accepted gives every entry and state in it, and a mark just where it names one.
 - A change never leaves the review counted as saved. Only a successful save of the current review brings that back, and a save that fails is recorded for the screen.
 - Nothing is shown or saved if the review's file couldn't be read. That file is only replaced on the condition that it still holds what this program read, or tried to write.
+- The report that `s` saves is on the tables as they stand, and it's only written if the review's file was just found to meet that same condition.
 - At the end, a review that isn't saved goes to its file. If that fails, it goes to a copy or is printed, and `main` returns 1.
 
-These stop at the calls that read and write JSON and files, and don't say which file is named, or how soon a change is saved. Stet's library checks that the file is unchanged just before it replaces it. Two copies of this program take turns, but a save by an editor in that instant could be lost.
+These stop at the calls that read and write JSON and files, and don't say which file is named, or how soon a change is saved. Stet's library checks that the file is unchanged just before it replaces it. Two copies of this program take turns, but a save by an editor in that instant could be lost. The check before a report takes no turn, so it misses a save by anyone in that instant.
 
 The proofs don't rule out a crash, or running out of memory or time.
 

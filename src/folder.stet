@@ -84,7 +84,20 @@ pub fn rescue(folder: Path, review: Review) -> Text {
   name
 }
 
-pub fn save_report(folder: Path, report: Report) {
+// Fails with `changed`, and leaves the old report, if anyone else has changed the review's file.
+// This program's report would then be about other tables than those beside it.
+pub fn ReviewFile.save_report(self, folder: Path, report: Report) {
+  claim never uses files except [files.read, io.make_folders, io.save]
+  claim before io.save(_, _) {
+    last file_changes.snapshot returned found
+      and (found.bytes == @contents or (@doubtful is not none and found.bytes == @doubtful))
+  }
+
+  path: Path = "{folder}/{review_name}"
+  in_file = file_changes.snapshot(path).bytes
+  is_ours = in_file == @contents or (in_file is not none and in_file == @doubtful)
+  if not is_ours { fail io.error(path, :changed) }
+
   io.make_folders(folder)
   io.save("{folder}/{report_name}", report.to_text(Clock.now()))
 }

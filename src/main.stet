@@ -29,7 +29,7 @@ const save_delay = 250ms
 type State { app: App, file: ReviewFile }
 
 // Only these three write files, and only `save` can say that the review is saved.
-claim never uses files except [files.read, ReviewFile.save, folder.rescue, folder.save_report]
+claim never uses files except [files.read, ReviewFile.save, folder.rescue, ReviewFile.save_report]
 claim never uses App.note_saved except [save]
 
 fn save(path: Path, edit state: State) {
@@ -57,13 +57,18 @@ fn autosave(path: Path, edit state: State) {
   }
 }
 
-fn save_report(path: Path, edit app: App) {
-  folder.save_report(path, Report.of(app.analysis.value)) catch e {
-    app.notice = "The report was NOT saved: {e}"
+fn save_report(path: Path, edit state: State) {
+  claim before ReviewFile.save_report(file, _, written) {
+    file == (old state).file and written == Report.of((old state).app.analysis.value)
+  }
+
+  state.file.save_report(path, Report.of(state.app.analysis.value)) catch e {
+    reason = if e.reason is :changed { "someone else has changed the review." } else { "{e}" }
+    state.app.notice = "The report was NOT saved: {reason}"
     return
   }
 
-  app.notice = "Saved the report as {folder.report_name}, beside the review."
+  state.app.notice = "Saved the report as {folder.report_name}, beside the review."
 }
 
 // Takes over the terminal, runs the view until it ends, and then puts the terminal back.
@@ -72,7 +77,7 @@ fn run_on_screen(path: Path, edit state: State) -> ui.Ending {
   (ending, received) = terminal.full_screen(time_to_stop, screen => with ScreenIo = screen.io() {
     ui.run(edit state, options, (edit draft, edit provider) => with ui.View = edit provider {
       view.show(edit draft.app)
-      if ui.is_pressed(:char('s')) { save_report(path, edit draft.app) }
+      if ui.is_pressed(:char('s')) { save_report(path, edit draft) }
       autosave(path, edit draft)
     })
   })

@@ -274,6 +274,16 @@ fn check_saved_report(process: HostProcess, shown: Review, in_file: Review?) {
   expect read_file(file) == before.0
 }
 
+test "a save that failed after it had replaced the file doesn't hold up the report" {
+  on_machine(() => {
+    process = open()
+    set_disk_fault(:error_after(2))  // The third sync is the one after the rename.
+    press(process, "aFlood\r", "NOT SAVED")
+    set_disk_fault(:ok)
+    press(process, "s", "Saved the report")
+  })
+}
+
 // The hazards' headings in a report, on the screen or in its file.
 fn headings(report: Str) -> List<Text> {
   report.lines()
