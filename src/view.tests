@@ -22,8 +22,8 @@ fn render(edit session: ui.Session, edit app: App) -> Text {
 }
 
 // Returns the text on the screen after each group of keys is typed in turn.
-fn screen_after(groups: [Str], take review: Review = crossing()) -> Text {
-  var app = App.new(review), session = ui.Session.new((80, 24))
+fn screen_after(groups: [Str], take review: Review = crossing(), height: Int = 24) -> Text {
+  var app = App.new(review), session = ui.Session.new((80, height))
   for keys in groups {
     session.send_keys(keys)
     _ = render(edit session, edit app)
@@ -186,6 +186,11 @@ test "the help fits on a small terminal, and takes the keys while it's open" {
   screen = screen_after(["?"])
   expect screen.contains("open a table") and screen.contains("assessed and in service.")
   expect screen_after(["?m ", escape]) == screen_after([])
+}
+
+test "a short terminal still shows the table, and what a key did to it" {
+  screen = screen_after([" "], height: each(10, 12, 13))
+  expect row(screen, "Collision").ends_with("2 of 2 TWO FAILURES")
 }
 
 test "the help gives the verdicts in README.md's order" {
