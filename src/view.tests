@@ -246,6 +246,37 @@ test "no keys move a cursor off its table" (choices: List<u8>, starts_empty: Boo
   }
 }
 
+type Width = Int where 60 <= it <= 200
+type Height = Int where 8 <= it <= 50
+
+test "the cell that a key would change is on the screen, with both of its names" (
+  plan: Plan,
+  kind: Kind,
+  place: (u8, u8),
+  size: (Width, Height),
+  has_failed: Bool,
+) {
+  var app = App.new(plan.review()), session = ui.Session.new((size.0, size.1))
+  app.open_table(kind)
+  app.move(Int(place.0) % 24, Int(place.1) % 24)
+  if has_failed {
+    app.note_failed_save("the disk is full, and this reason may well need a second row.")
+  }
+
+  (some(row), some(column)) = (app.row(), app.column()) else return
+
+  frame = session.render((edit provider) => with ui.View = edit provider { show(edit app) })
+
+  // The first line with anything in reverse is the tabs'.
+  line = frame.runs()[1..].first_where(runs => runs.any(run => run.style.reverse))
+    else panic("the cursor isn't shown")
+  expect line.any(run => run.text.ends_with(app.review().name(kind, row)))
+  expect frame.text().lines().any(each => {
+    each.cut_text("┌ ").1 is some(name)
+      and name.trim().ends_with(app.review().name(kind.columns(), column))
+  })
+}
+
 type Action =
   | open(Kind)
   | go_to(u8, u8)
