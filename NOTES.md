@@ -29,6 +29,7 @@ None.
 - A pair isn't listed if one of its two failures is enough alone.
 - The line that totals the verdicts, and the help, give them in the order of README.md's table.
 - The saved report changes only when `s` is pressed, and says when that was, in UTC. If someone else has changed or removed review.json since this program read or wrote it, `s` leaves the old report and says why.
+- On a short terminal the panel shrinks, and then goes, to leave room for the table.
 - Undo goes back as far as the start of the session.
 - If a save fails, the screen says so and the save is tried again. If it still fails at the end, as when someone else has changed the file, the review goes to `unsaved-TIME.json` in the same folder, or failing that is printed, and the exit code is 1.
 - A review file with an unknown field, a name that's listed twice, an unlisted name or a support that relies on itself is refused, with exit code 1. An empty `relies_on` means unassessed, unless `relies_on_nothing` is true.

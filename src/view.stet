@@ -11,8 +11,11 @@ import ./tables
 // How far Page Up and Page Down move in a table.
 const page_rows = 10
 
-// This is fixed, so that the table stays still as the cursor moves.
-const details_height = 8
+// The panel's height doesn't depend on its text, so that the table stays still as the cursor moves.
+// On a short terminal it gives way to the table, and goes once it has no room for a line.
+const max_details_height = 8
+const min_details_height = 3
+const min_table_height = 5
 
 const table_hints = "space mark  a/A add row/column  m maintenance  s save report  ? help  q quit"
 const report_hints = "arrows scroll  esc back  s save report  ? help  q quit"
@@ -60,8 +63,11 @@ fn tab_bar(edit app: App) {
 }
 
 fn table_screen(edit app: App) {
-  ui.canvas((edit frame) => tables.draw(edit frame, app.analysis.value, app.rows, app.cursor()))
-  details_panel(app)
+  ui.with_size((_, height) => {
+    ui.canvas((edit frame) => tables.draw(edit frame, app.analysis.value, app.rows, app.cursor()))
+    spare = min(height - min_table_height, max_details_height)
+    if spare >= min_details_height { details_panel(app, spare) }
+  })
 
   width = app.review().count(app.rows.columns())
   if ui.is_pressed(:up) { app.move(-1, 0) }
@@ -102,9 +108,9 @@ fn report_screen(edit app: App) {
   if ui.is_pressed(:escape) { app.open_table(app.rows) }
 }
 
-fn details_panel(app: App) {
+fn details_panel(app: App, height: Size) {
   title = if app.row() is some(row) { app.review().name(app.rows, row) } else { "Getting started" }
-  ui.panel(title, height: :fixed(details_height), padding: (1, 0), () => {
+  ui.panel(title, height: :fixed(height), padding: (1, 0), () => {
     for line in details.lines(app.analysis.value, app.rows, app.row(), app.column()) {
       ui.text(line.text, style: tone_style(line.tone))
     }
