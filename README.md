@@ -77,7 +77,7 @@ These hold for any tables, with chains of supports of any length, and circles.
 These stop at the findings and the signs. Putting them into words, and on the screen, is only tested.
 
 **The edits**
-- Each edit changes only what it's meant to, so no mark, name or state moves to another entry. A name that's refused changes nothing.
+- Each edit changes only what it's meant to, so no mark, name or state moves to another entry. A name that's refused changes nothing, and neither does moving, or opening a table, the report or a box.
 - Each change is added to the history, and undo brings back the review as it was before the latest one there.
 - No edit and no file gives a row the same mark twice, a safeguard both marks and "relies on nothing", or a support a mark for itself.
 - A name is accepted just when it isn't blank, has no control characters, and doesn't compare as the same as another of its kind. So no edit and no file lists one name twice.
@@ -87,7 +87,7 @@ Which names compare as the same is only tested. So is which edit each key asks f
 **Saving**
 - What's written has every entry, state and mark. A file that's accepted gives every entry and state in it, and a mark just where it names one.
 - A change never leaves the review counted as saved. Only a successful save of the current review brings that back, and a save that fails is recorded for the screen.
-- Nothing is shown or saved if the review's file couldn't be read. That file is only replaced on the condition that it still holds what this program read, or tried to write.
+- The screen starts with the review that was read, and nothing is shown or saved if its file couldn't be read. That file is only replaced on the condition that it still holds what this program read, or tried to write.
 - The report that `s` saves is on the tables as they stand, and it's only written if the review's file was just found to meet that same condition.
 - At the end, a review that isn't saved goes to its file. If that fails, it goes to a copy or is printed, and `main` returns 1.
 

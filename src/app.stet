@@ -53,7 +53,23 @@ pub type App {
     }
   }
 
-pub fn App.new(take review: Review) -> App { App { analysis: Frozen.of(Analysis.of(review)) } }
+  // Only the edits change the review, and each has a claim that says how.
+  claim every method except [
+    change,
+    load,
+    undo,
+    toggle_mark,
+    toggle_maintenance,
+    toggle_relies_on_nothing,
+    accept_name,
+    confirm_removal,
+  ] { @analysis.review == (old @analysis).review }
+
+pub fn App.new(take review: Review) -> App {
+  claim result.analysis.review == review and result.history.is_empty()
+
+  App { analysis: Frozen.of(Analysis.of(review)) }
+}
 
 pub fn App.review(self) -> read Review { @analysis.review }
 
@@ -230,6 +246,11 @@ pub fn App.accept_name(edit self) {
     }
   } else {
     @review() == before.review()
+  }
+
+  claim if before.dialog is :naming(naming) {
+    (@dialog is :closed)
+      == before.review().accepts(naming.kind, tidy_spaces(naming.typed), naming.renamed)
   }
 
   :naming(naming) = copy @dialog else return

@@ -73,6 +73,10 @@ fn save_report(path: Path, edit state: State) {
 
 // Takes over the terminal, runs the view until it ends, and then puts the terminal back.
 fn run_on_screen(path: Path, edit state: State) -> ui.Ending {
+  // Starting afresh would forget an unsaved change, or take someone else's file for ours.
+  claim never uses App.new
+  claim never uses folder.load
+
   options = ui.Options { uses_mouse: false }
   (ending, received) = terminal.full_screen(time_to_stop, screen => with ScreenIo = screen.io() {
     ui.run(edit state, options, (edit draft, edit provider) => with ui.View = edit provider {
@@ -95,7 +99,8 @@ fn save_at_exit(path: Path, edit state: State) -> Bool {
     (old state).app.saving is :saved
       or any ReviewFile.save(_, _, written) returned _ { written == review }
   } else {
-    Log.line called
+    ReviewFile.save failed _
+      and Log.line called
       and (any folder.rescue(_, copied) returned _ { copied == review }
         or Console.print(saved.encode(review)) called)
   }
@@ -118,7 +123,12 @@ fn save_at_exit(path: Path, edit state: State) -> Bool {
 
 fn main() -> u8 {
   // Nothing is shown or saved unless the review was read, and no way out skips the last save.
-  claim before run_on_screen(_, _) { folder.load returned _ }
+  claim before run_on_screen(_, state) {
+    any folder.load(_) returned (review, file) {
+      state.app.review() == review and state.file == file
+    }
+  }
+
   claim before save_at_exit(_, _) { folder.load returned _ }
   claim after run_on_screen(_, _) returned _ { save_at_exit called }
   claim after run_on_screen(_, _) failed _ { save_at_exit called }

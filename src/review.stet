@@ -149,7 +149,7 @@ pub fn name_key(name: Str) -> Text {
 }
 
 // Whether a name can be seen, and no other entry of its kind has it.
-spec fn Review.accepts(self, kind: Kind, name: Str, renamed: Size?) -> Bool {
+pub spec fn Review.accepts(self, kind: Kind, name: Str, renamed: Size?) -> Bool {
   not name_key(name).is_empty()
     and not name.chars.any(char => char.is_unsafe_to_print())
     and every other in 0..@count(kind) {
