@@ -1,7 +1,8 @@
 # Notes
 
 ## Open questions
-None.
+- **Should the program watch review.json while it's open?** For now it looks only when it saves a change or a report. If someone else changes the file, the screen goes on showing the old tables, and "Saved". If they save an older version over yours, and you quit with no further change, your changes are gone and nothing says so. It could look every second and at the end, and then warn, reload or keep a copy.
+- **Should a support whose row in table 3 is empty be unassessed, as a safeguard is?** For now it's taken to rely on nothing, so a hazard can show HOLDS before table 3 has been looked at. The alternative is that each support needs a mark or `n` before the safeguards on it are counted.
 
 ## Rules that must always hold
 1. Every single failure and every pair of failures that leaves a hazard unguarded is found, however indirect the dependence, and nothing else is called one.
@@ -31,5 +32,5 @@ None.
 - The saved report changes only when `s` is pressed, and says when that was, in UTC. If someone else has changed or removed review.json since this program read or wrote it, `s` leaves the old report and says why.
 - On a short terminal the panel shrinks, and then goes, to leave room for the table.
 - Undo goes back as far as the start of the session.
-- If a save fails, the screen says so and the save is tried again. If it still fails at the end, as when someone else has changed the file, the review goes to `unsaved-TIME.json` in the same folder, or failing that is printed, and the exit code is 1.
+- If a save fails, the screen says so and the save is tried again. If it still fails at the end, as when someone else has changed the file, the review goes to `unsaved-TIME.json` in the same folder, or failing that is printed. The exit code is then 1, unless a signal stopped the program, which still ends by that signal.
 - A review file with an unknown field, a name that's listed twice, an unlisted name or a support that relies on itself is refused, with exit code 1. An empty `relies_on` means unassessed, unless `relies_on_nothing` is true.

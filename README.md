@@ -25,7 +25,7 @@ Buffer overrun             ●  ·  ●  ·  ·  ·  ·  ·  3 of 3  HOLDS
     cp -r example tmp/crossing
     tmp/main tmp/crossing
 
-The argument is a folder that holds one review. Name a new folder to start an empty one. Each change is saved to `review.json` there within a moment, and `s` saves the report beside it as `weak-spots.txt`.
+The argument is a folder that holds one review. Name a new folder to start an empty one. Each change is saved to `review.json` there within a moment, and `s` saves the report beside it as `weak-spots.txt`. The program doesn't watch `review.json`, so quit before you edit it by hand.
 
 In the example, press Down and then Enter to see how the crossing's three safeguards all lead back to the mains feeder. Press Esc and then `m` to take the train stop out for maintenance, and the signal drops to ONE FAILURE.
 
@@ -102,7 +102,7 @@ The proofs don't rule out a crash, or running out of memory or time.
 - The keys, in drawn sessions, and that the screen keeps up with them and says whether the review is saved.
 - That a valid file is accepted, and that a review reads back as it was saved.
 - Saving and loading, with a full disk, half-finished saves, power cuts, signals, edits by hand and two copies of the program on one review.
-- Speed. With 400 each of hazards, safeguards and supports, a change took about 20 ms, and with 2,000 of each about 0.3 s.
+- Speed, which is measured by hand. With 400 each of hazards, safeguards and supports, and a few marks in most rows, a change took about 20 ms, and with 2,000 of each about 0.3 s. It grows with the cube of the safeguards that are marked for one hazard: with all 400 marked for every hazard, and two supplies between them, a change took 10 s.
 
 ## What's checked as it runs
 Names, and a file that was edited by hand, are checked as they're read. Each edit checks that its row and column exist, and that it isn't marking a support for itself.
