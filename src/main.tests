@@ -1,8 +1,8 @@
 // These tests run the real main on a simulated machine.
 import extra/tui
 import server/scenarios {
-  HostProcess, becomes_true, power_loss, read_file, remove_file, run_command, set_disk_fault,
-  start_command, wait, write_file,
+  HostProcess, becomes_true, consistently, main_host, power_loss, read_file, remove_file,
+  run_command, set_disk_fault, start_command, wait, write_file,
 }
 import ./analysis { Analysis, Verdict }
 import ./review { Review }
@@ -141,6 +141,96 @@ test "a file that's changed or removed by hand stays so, even after a save has f
     press(process, if has_failed { "" } else { "aFlood\r" }, "someone else has changed the file")
     expect quit(process) == 1 and read_file(file) == theirs
     expect hazards_in(rescued_by(process)) == ["Fire", "Flood"]
+  })
+}
+
+const example: [u8] = embed "../example/review.json"
+
+// Whether Train stop is out for maintenance in this version of the example.
+fn is_train_stop_out(path: Str) -> Bool {
+  saved.decode(read_file(path) else panic("{path} is missing")).safeguards[0].is_out
+}
+
+// Opens the example, and waits until Train stop has been saved as out.
+fn open_with_train_stop_out() -> HostProcess {
+  write_file(file, example)
+  process = open()
+  press(process, "m", "Train stop is out for maintenance.")
+  press(process, "", "Saved")
+  expect is_train_stop_out(file)
+  process
+}
+
+// The names of the copies in the review's folder.
+fn copies_made() -> List<Text> {
+  main_host().edit_disk(disk => disk.files.keys().filter(path => path.contains("unsaved-")))
+}
+
+test "a saved change that someone else has replaced or removed is copied at the end" {
+  on_machine(() => {
+    process = open_with_train_stop_out()
+    theirs: Text? = each(some(example.utf8_lossy()), none)
+    if theirs is some(text) { write_file(file, text) } else { remove_file(file) }
+    wait(each(0s, 2s))
+    code = each(1, 143)
+    if code == 1 { process.type_text("q") } else { process.signal(:term) }
+    expect process.wait_for_exit(10s) == code
+    expect is_train_stop_out(rescued_by(process)) and read_file(file) == theirs
+  })
+}
+
+test "Saved gives way to a warning when someone else replaces or removes the file" {
+  on_machine(() => {
+    process = open_with_train_stop_out()
+    verb = each("changed", "removed")
+    if verb == "changed" { write_file(file, example) } else { remove_file(file) }
+    press(process, "", "OUT OF DATE: someone else has {verb} review.json.")
+    shown = screen(process)
+    expect not shown.contains("Saved") and shown.contains("× Train stop")
+    expect shown.contains("Train stop is out for maintenance.")
+  })
+}
+
+test "a copy that's showing the report is warned of another's change, and loses nothing" {
+  on_machine(() => {
+    write_file(file, example)
+    (ann, bo) = (open(), open())
+    press(bo, "4", "Checked")
+    ann.type_text("m")
+    press(bo, "", "OUT OF DATE")
+    expect screen(bo).contains("Checked") and not screen(bo).contains("Saved")
+
+    wait(5s)
+    expect not ann.terminal_output().contains("DATE")
+    expect quit(ann) == 0 and quit(bo) == 0 and copies_made().is_empty()
+  })
+}
+
+test "a file with the same bytes hasn't changed, and the warning goes if they come back" {
+  on_machine(() => {
+    process = open_with_train_stop_out()
+    ours = read_file(file) else panic("it wasn't saved")
+    write_file(file, ours)
+    wait(5s)
+    expect not process.terminal_output().contains("DATE")
+
+    write_file(file, "\{")
+    press(process, "", "OUT OF DATE")
+    write_file(file, ours)
+    press(process, "", "Saved")
+    expect not screen(process).contains("OUT OF DATE")
+
+    press(process, "m", "Train stop is back in service.")
+    press(process, "", "Saved")
+    expect not is_train_stop_out(file)
+    expect quit(process) == 0 and copies_made().is_empty()
+  })
+}
+
+test "a new folder with no file in it gives no warning" {
+  on_machine(() => {
+    process = open("new")
+    expect consistently(5s, () => screen(process).contains("Saved"))
   })
 }
 
