@@ -234,6 +234,90 @@ test "a new folder with no file in it gives no warning" {
   })
 }
 
+// What others can do to the file. `put_back` picks one of the versions that it has had.
+type Meddling = put_back(u8) | reformat | garble | remove | deny | allow
+type Happening = change | undo | open_report | meddle(Meddling)
+type Happenings = List<Happening> where it.size <= 6
+
+table Exit | code: Int {
+  q        | 0
+  ctrl_c   | 130
+  sigterm  | 143
+}
+
+// What the program could read from the file. That's none if it's missing or denied.
+fn readable() -> Text? {
+  if main_host().edit_disk(disk => disk.denied.is_empty()) { read_file(file) } else { none }
+}
+
+fn meddle(meddling: Meddling, versions: [Text]) {
+  main_host().edit_disk(disk => disk.denied = [])
+  match meddling {
+    :put_back(choice) => write_file(file, versions[choice % versions.size])
+    :reformat => if read_file(file) is some(text) { write_file(file, "{text}\n") }
+    :garble => write_file(file, "\{")
+    :remove => if read_file(file) is not none { remove_file(file) }
+    :deny => main_host().edit_disk(disk => disk.denied = [file])
+    :allow => {}
+  }
+}
+
+test "whatever others do to the file, the screen tells the truth, and no change is lost" (
+  happenings: Happenings,
+  at_last: Meddling?,
+  exit: Exit,
+) {
+  set_time_limit(120s)
+  on_machine(() => {
+    var shown = review_of(["Fire: Alarm"], ["Alarm: Mains"])
+    var versions: List<Text> = [saved.encode(shown)]
+    var undoable = 0, has_changed = false, is_unsaved = false
+    write_file(file, versions[0])
+    process = open()
+    for happening in happenings {
+      if happening is :change or (happening is :undo and undoable > 0) {
+        shown.toggle_maintenance(0)
+        undoable += if happening is :change { 1 } else { -1 }
+        (has_changed, is_unsaved) = (true, true)
+      }
+
+      match happening {
+        :change => process.type_text("1m")
+        :undo => process.type_text("1u")
+        :open_report => process.type_text("4")
+        :meddle(meddling) => meddle(meddling, versions)
+      }
+
+      wait(2s)
+      if readable() is some(text) { versions.push_unique(text) }
+
+      is_in_file = readable() == saved.encode(shown)
+      if is_in_file { is_unsaved = false }
+      said = ["Saved", "NOT SAVED", "OUT OF DATE"].filter(word => screen(process).contains(word))
+      expect said
+        == [if is_in_file { "Saved" } else if is_unsaved { "NOT SAVED" } else { "OUT OF DATE" }]
+    }
+
+    // This leaves no time for a warning.
+    if at_last is some(meddling) { meddle(meddling, versions) }
+    theirs = readable()
+    match exit {
+      :q => process.type_text("q")
+      :ctrl_c => process.type_text("\x03")
+      :sigterm => process.signal(:term)
+    }
+
+    code = process.wait_for_exit(10s)
+    if has_changed and readable() != saved.encode(shown) {
+      expect code == if exit is :sigterm { exit.code } else { 1 }
+      expect read_file(rescued_by(process)) == saved.encode(shown) and readable() == theirs
+    } else {
+      expect code == exit.code and copies_made().is_empty()
+      expect is_unsaved or readable() == theirs
+    }
+  })
+}
+
 test "a save that fails after it has replaced the file isn't blamed on someone else" {
   on_machine(() => {
     process = open()
