@@ -1,7 +1,6 @@
 # Notes
 
 ## Open questions
-- **Should the program watch review.json while it's open?** For now it looks only when it saves a change or a report. If someone else changes the file, the screen goes on showing the old tables, and "Saved". If they save an older version over yours, and you quit with no further change, your changes are gone and nothing says so. It could look every second and at the end, and then warn, reload or keep a copy.
 - **Should a support whose row in table 3 is empty be unassessed, as a safeguard is?** For now it's taken to rely on nothing, so a hazard can show HOLDS before table 3 has been looked at. The alternative is that each support needs a mark or `n` before the safeguards on it are counted.
 
 ## Rules that must always hold
@@ -10,7 +9,7 @@
 3. A safeguard whose dependencies haven't been filled in is shown as unassessed, and never makes a hazard look safer.
 4. A safeguard that's out for maintenance protects nothing, and the picture is never behind the tables.
 5. Changing one entry never moves a mark to another.
-6. My work isn't lost: a change is saved or I'm told that it isn't, and a file that can't be read, or that someone else has changed, is never overwritten.
+6. My work isn't lost: a change is saved or I'm told that it isn't, and when I quit, my changes are in the file or I'm told where they are. A file that can't be read, or that someone else has changed, is never overwritten.
 7. No two entries of one kind have names that differ only in case, spaces or characters that can't be seen, since a support that's entered twice would hide that it's shared.
 8. Marking an unassessed safeguard for a hazard never changes the order of the hazards in the report.
 9. Taking a safeguard out for maintenance never gives a hazard a better rank.
@@ -33,4 +32,6 @@
 - On a short terminal the panel shrinks, and then goes, to leave room for the table.
 - Undo goes back as far as the start of the session.
 - If a save fails, the screen says so and the save is tried again. If it still fails at the end, as when someone else has changed the file, the review goes to `unsaved-TIME.json` in the same folder, or failing that is printed. The exit code is then 1, unless a signal stopped the program, which still ends by that signal.
+- OUT OF DATE stays up while a change is waiting to be saved, and gives way to NOT SAVED if that save fails. A file that appears in a folder that had none counts as changed.
+- For the last look at the file, a change that was undone still counts as a change. If the whole folder has gone, it's made again to hold the copy.
 - A review file with an unknown field, a name that's listed twice, an unlisted name or a support that relies on itself is refused, with exit code 1. An empty `relies_on` means unassessed, unless `relies_on_nothing` is true.

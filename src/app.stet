@@ -13,7 +13,7 @@ pub type Dialog = closed | naming(Naming) | removing(Kind, Size) | help
 // A table's rows are one kind of entry and its columns another, and a key acts on either.
 pub type Axis = row | column
 
-// Whether the file holds the review that's on the screen.
+// Whether the review that's on the screen has been written to its file.
 pub type Saving = saved | pending | failed(Text)
 
 pub type App {
@@ -31,6 +31,10 @@ pub type App {
   history: List<Frozen<Review>> = [],
   pub dialog: Dialog = :closed,
   pub readonly saving: Saving = :saved,
+  // Why the file no longer holds what was read or saved, if the latest look found that.
+  pub readonly out_of_date: Text? = none,
+  // Whether anything has been changed in this session, even if it was then undone.
+  pub readonly has_changed: Bool = false,
   // What the last key did, or why it did nothing.
   pub notice: Text = "",
 }
@@ -43,6 +47,14 @@ pub type App {
       old @saving is :saved and @analysis.review == (old @analysis).review
     }
   }
+
+  // No change is forgotten, since one calls for a last look at the file.
+  claim every method {
+    if old @has_changed or @analysis.review != (old @analysis).review { @has_changed }
+  }
+
+  // No key takes the warning away. Only a look at the file does, or a save.
+  claim every method except [note_look, note_saved] { @out_of_date == old @out_of_date }
 
   // **Undo.** Each change puts the review as it was in the history, and nothing else does.
   claim every method except [undo, load] {
@@ -118,6 +130,7 @@ fn App.load(edit self, take review: Review) {
   claim @review() == review and @history == old @history
 
   (@analysis, @report) = (Frozen.of(Analysis.of(review)), none)
+  @has_changed = true
   if @saving is :saved { @saving = :pending }
   for kind in Kind.all {
     @place(kind, @cursors[Int(kind)].row, @cursors[Int(kind)].column)
@@ -127,8 +140,10 @@ fn App.load(edit self, take review: Review) {
 pub fn App.note_saved(edit self) {
   claim @review() == (old self).review()
 
-  @saving = :saved
+  (@saving, @out_of_date) = (:saved, none)
 }
+
+pub fn App.note_look(edit self, take problem: Text?) { @out_of_date = problem }
 
 pub fn App.note_failed_save(edit self, take reason: Text) { @saving = :failed(reason) }
 

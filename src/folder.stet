@@ -5,7 +5,7 @@ import ./report { Report }
 import ./review { Review }
 import ./saved
 
-const review_name = "review.json"
+pub const review_name = "review.json"
 pub const report_name = "weak-spots.txt"
 
 // What this program knows of the review's file.
@@ -35,6 +35,24 @@ pub fn load(folder: Path) -> (Review, ReviewFile) {
   contents = file_changes.snapshot("{folder}/{review_name}").bytes
   review = if contents is some(bytes) { saved.decode(bytes) } else { Review.new() }
   (review, ReviewFile { contents })
+}
+
+// What has become of the file since this program last read it or wrote to it.
+pub type Found = ours | changed | removed
+
+// Goes by the bytes alone, and fails if they can't be read.
+pub fn ReviewFile.look(self, folder: Path) -> Found {
+  claim never uses files except [files.read]
+  claim if succeeds {
+    last file_changes.snapshot returned found
+      and (result is :ours)
+        == (found.bytes == @contents or (@doubtful is not none and found.bytes == @doubtful))
+  }
+
+  in_file = file_changes.snapshot("{folder}/{review_name}").bytes
+  if in_file == @contents { return :ours }
+  if in_file is none { return :removed }
+  if in_file == @doubtful { :ours } else { :changed }
 }
 
 // Fails with `changed`, and leaves the file alone, if anyone else has changed it.
@@ -93,10 +111,7 @@ pub fn ReviewFile.save_report(self, folder: Path, report: Report) {
       and (found.bytes == @contents or (@doubtful is not none and found.bytes == @doubtful))
   }
 
-  path: Path = "{folder}/{review_name}"
-  in_file = file_changes.snapshot(path).bytes
-  is_ours = in_file == @contents or (in_file is not none and in_file == @doubtful)
-  if not is_ours { fail io.error(path, :changed) }
+  if @look(folder) is not :ours { fail io.error("{folder}/{review_name}", :changed) }
 
   io.make_folders(folder)
   io.save("{folder}/{report_name}", report.to_text(Clock.now()))

@@ -26,11 +26,15 @@ const time_to_stop = 5s
 // Quick changes are saved together, and a save that fails is tried again this often.
 const save_delay = 250ms
 
+// How often the file is read, to see whether someone else has changed it.
+const look_period = 1s
+
 type State { app: App, file: ReviewFile }
 
 // Only these three write files, and only `save` can say that the review is saved.
 claim never uses files except [files.read, ReviewFile.save, folder.rescue, ReviewFile.save_report]
 claim never uses App.note_saved except [save]
+claim never uses App.note_look except [look]
 
 fn save(path: Path, edit state: State) {
   claim before App.note_saved(app) {
@@ -55,6 +59,24 @@ fn autosave(path: Path, edit state: State) {
       }
     )
   }
+}
+
+fn look(path: Path, edit state: State) {
+  // The warning is up unless the file was just read, and held what this program read or wrote.
+  claim (state.app.out_of_date is none) == (ReviewFile.look((old state).file) returned :ours)
+  claim state.app.review() == (old state).app.review()
+
+  name = folder.review_name
+  found = state.file.look(path) catch e {
+    state.app.note_look("{name} can't be read: {e.reason}")
+    return
+  }
+
+  state.app.note_look(match found {
+    :ours => none
+    :changed => "someone else has changed {name}."
+    :removed => "someone else has removed {name}."
+  })
 }
 
 fn save_report(path: Path, edit state: State) {
@@ -82,6 +104,7 @@ fn run_on_screen(path: Path, edit state: State) -> ui.Ending {
     ui.run(edit state, options, (edit draft, edit provider) => with ui.View = edit provider {
       view.show(edit draft.app)
       if ui.is_pressed(:char('s')) { save_report(path, edit draft) }
+      if ui.every("look", look_period) { look(path, edit draft) }
       autosave(path, edit draft)
     })
   })
@@ -95,8 +118,10 @@ fn run_on_screen(path: Path, edit state: State) -> ui.Ending {
 fn save_at_exit(path: Path, edit state: State) -> Bool {
   // **No work is lost.** The review ends up in its file, in a copy, or on the terminal.
   spec review = (old state).app.review()
+  spec was_saved = (old state).app.saving is :saved
   claim if result {
-    (old state).app.saving is :saved
+    (was_saved
+        and (not (old state).app.has_changed or ReviewFile.look((old state).file) returned :ours))
       or any ReviewFile.save(_, _, written) returned _ { written == review }
   } else {
     ReviewFile.save failed _
@@ -105,7 +130,18 @@ fn save_at_exit(path: Path, edit state: State) -> Bool {
         or Console.print(saved.encode(review)) called)
   }
 
-  if state.app.saving is :saved { return true }
+  // Someone who has only been reading leaves nothing behind, whatever has become of the file.
+  claim if was_saved and not (old state).app.has_changed {
+    result and ReviewFile.save never called and folder.rescue never called
+  }
+
+  if state.app.saving is :saved {
+    if not state.app.has_changed { return true }
+    look(path, edit state)
+    if state.app.out_of_date is none { return true }
+  }
+
+  // If someone else has changed the file, this fails as any save would, and leaves it alone.
   save(path, edit state) catch e {
     Log.line("safeguards: can't save the review: {e}")
     name = folder.rescue(path, state.app.review()) catch _ {

@@ -227,6 +227,27 @@ test "a file with the same bytes hasn't changed, and the warning goes if they co
   })
 }
 
+test "a file that can't be read is warned of, even while a name is being typed" {
+  on_machine(() => {
+    process = open()
+    press(process, "aFlo", "New hazard")
+    main_host().edit_disk(disk => disk.denied = [file])
+    press(process, "", "OUT OF DATE: review.json can't be read: access is denied")
+    press(process, "od\r", "NOT SAVED")
+    expect screen(process).contains("Flood") and not screen(process).contains("OUT OF DATE")
+  })
+}
+
+test "a change is copied at the end even if the whole folder has gone" {
+  on_machine(() => {
+    process = open_with_train_stop_out()
+    main_host().run_function(() => io.remove_tree("line") catch e { panic("{e}") })
+    press(process, "", "OUT OF DATE")
+    expect quit(process) == 1 and is_train_stop_out(rescued_by(process))
+    expect read_file(file) is none
+  })
+}
+
 test "a new folder with no file in it gives no warning" {
   on_machine(() => {
     process = open("new")

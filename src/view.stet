@@ -55,11 +55,18 @@ fn tab_bar(edit app: App) {
 
   ui.row(() => {
     ui.styled_text(runs, wraps: false, width: :fill)
-    if app.saving is :saved { ui.label("Saved", style: ui.theme().muted) }
+    if app.saving is :saved and app.out_of_date is none {
+      ui.label("Saved", style: ui.theme().muted)
+    }
+
     if app.saving is :pending { ui.label("Saving…", style: ui.theme().muted) }
   })
 
-  if app.saving is :failed(reason) { ui.text("NOT SAVED: {reason}", style: tables.danger) }
+  if app.saving is :failed(reason) {
+    ui.text("NOT SAVED: {reason}", style: tables.danger)
+  } else if app.out_of_date is some(reason) {
+    ui.text("OUT OF DATE: {reason}", style: tables.danger)
+  }
 }
 
 fn table_screen(edit app: App) {

@@ -255,12 +255,17 @@ test "the cell that a key would change is on the screen, with both of its names"
   place: (u8, u8),
   size: (Width, Height),
   has_failed: Bool,
+  is_out_of_date: Bool,
 ) {
   var app = App.new(plan.review()), session = ui.Session.new((size.0, size.1))
   app.open_table(kind)
   app.move(Int(place.0) % 24, Int(place.1) % 24)
   if has_failed {
     app.note_failed_save("the disk is full, and this reason may well need a second row.")
+  }
+
+  if is_out_of_date {
+    app.note_look("review.json can't be read, and this may need a second row.")
   }
 
   (some(row), some(column)) = (app.row(), app.column()) else return
