@@ -1,7 +1,7 @@
 # Notes
 
 ## Open questions
-- **Should a support whose row in table 3 is empty be unassessed, as a safeguard is?** For now it's taken to rely on nothing, so a hazard can show HOLDS before table 3 has been looked at. The alternative is that each support needs a mark or `n` before the safeguards on it are counted.
+None.
 
 ## Rules that must always hold
 1. Every single failure and every pair of failures that leaves a hazard unguarded is found, however indirect the dependence, and nothing else is called one.
@@ -13,6 +13,8 @@
 7. No two entries of one kind have names that differ only in case, spaces or characters that can't be seen, since a support that's entered twice would hide that it's shared.
 8. Marking an unassessed safeguard for a hazard never changes the order of the hazards in the report.
 9. Taking a safeguard out for maintenance never gives a hazard a better rank.
+10. Filling in an unassessed support's row never changes a verdict that has no ?.
+11. Taking a safeguard out for maintenance never turns a provisional verdict into the same verdict with no ?.
 
 ## Other rules
 - An unassessed safeguard earns no credit until its dependencies are filled in. The report names it beside the hazard.
@@ -23,9 +25,12 @@
 - Only listed supports fail. To check a safeguard's own hardware, list that as a support.
 - A name is stored and shown with its spaces, trimmed at the ends and with each run made one. Spaces of every sort are ignored when names are compared, including tabs, no-break spaces and zero-width spaces. So are Unicode's other invisible and formatting characters, such as soft hyphens and joiners, which stay in the stored name. A name with nothing else in it is blank, and is refused.
 - Turkish's ı and İ compare as the same letter as i and I, since each is one of those in the other case. So "Yıldız" can't be listed beside "YILDIZ", nor beside "Yildiz".
-- Supports can rely on each other in a circle, and then they all fail together. A support with nothing marked is taken to rely on nothing.
+- Supports can rely on each other in a circle, and then they all fail together. Each of them has a mark, so they're all assessed.
+- A support is unassessed until its row has a mark, or the reviewer says that it relies on nothing. It has a ? wherever it heads a row or a column.
+- "Unassessed supports" lists them all at the top of the report, in the table's order. Under a hazard, it lists those that its counted safeguards rely on, directly or not.
+- A safeguard that relies on an unassessed support is still counted. TWO FAILURES, UNDER THREE or HOLDS is provisional if the hazard's rank would be worse with all such safeguards left out. It then has a ?, and the color of what's unassessed, and the total counts it just before the firm one.
 - A safeguard can't rely on another safeguard, so taking one out for maintenance removes only that one.
-- Clearing a safeguard's last mark, or deleting its last support, makes it unassessed again. It relies on nothing only when the reviewer says so.
+- Clearing the last mark of a safeguard or a support, or deleting the last support that it relies on, makes it unassessed again. It relies on nothing only when the reviewer says so.
 - A pair isn't listed if one of its two failures is enough alone.
 - The line that totals the verdicts, and the help, give them in the order of README.md's table.
 - The saved report changes only when `s` is pressed, and says when that was, in UTC. If someone else has changed or removed review.json since this program read or wrote it, `s` leaves the old report and says why.
@@ -34,4 +39,4 @@
 - If a save fails, the screen says so and the save is tried again. If it still fails at the end, as when someone else has changed the file, the review goes to `unsaved-TIME.json` in the same folder, or failing that is printed. The exit code is then 1, unless a signal stopped the program, which still ends by that signal.
 - OUT OF DATE stays up while a change is waiting to be saved, and gives way to NOT SAVED if that save fails. A file that appears in a folder that had none counts as changed.
 - For the last look at the file, a change that was undone still counts as a change. If the whole folder has gone, it's made again to hold the copy.
-- A review file with an unknown field, a name that's listed twice, an unlisted name or a support that relies on itself is refused, with exit code 1. An empty `relies_on` means unassessed, unless `relies_on_nothing` is true.
+- A review file with an unknown field, a name that's listed twice, an unlisted name, a support that relies on itself or a row with both a mark and `relies_on_nothing` is refused, with exit code 1. An empty `relies_on` means unassessed, unless `relies_on_nothing` is true, for a safeguard and a support alike.
