@@ -43,7 +43,7 @@ In the example, press Down and then Enter to see how the crossing's three safegu
 | Space | Marks a cell, or clears it |
 | `a`, `r`, `d` | Adds, renames or deletes a row. The capitals do the same for a column |
 | `m` | Takes a safeguard out for maintenance, or puts it back |
-| `n` | Says that a safeguard relies on nothing, in table 2 |
+| `n` | Says that a safeguard in table 2, or a support in table 3, relies on nothing, or takes that back |
 | `u`, `s`, `?`, `q` | Undoes a change, saves the report, shows help, quits |
 
 Two names are the same if they match once case, all spaces and invisible characters such as soft hyphens are ignored, whether they're typed or read from the file. So "650V feeder" can't be added beside "650 V feeder", and a mark in the file may use either. Punctuation and other spellings make names different, and **the program can't tell when those mean one thing.** If you list both "650 V feeder" and "650-V feeder", it takes them for two supports, and the safeguards on them can look independent.
@@ -83,7 +83,7 @@ These stop at the findings and the signs. Putting them into words, and on the sc
 **The edits**
 - Each edit changes only what it's meant to, so no mark, name or state moves to another entry. A name that's refused changes nothing, and neither does moving, or opening a table, the report or a box.
 - Each change is added to the history, and undo brings back the review as it was before the latest one there.
-- No edit and no file gives a row the same mark twice, a safeguard both marks and "relies on nothing", or a support a mark for itself.
+- No edit and no file gives a row the same mark twice, or both marks and "relies on nothing", or gives a support a mark for itself.
 - A name is accepted just when it isn't blank, has no control characters, and doesn't compare as the same as another of its kind. So no edit and no file lists one name twice.
 
 Which names compare as the same is only tested. So is which edit each key asks for, and that it picks the entry under the cursor.

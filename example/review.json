@@ -18,12 +18,12 @@
     { "name": "Sand drag", "relies_on_nothing": true }
   ],
   "supports": [
-    { "name": "Mains feeder" },
+    { "name": "Mains feeder", "relies_on_nothing": true },
     { "name": "Relay room", "relies_on": ["Mains feeder"] },
     { "name": "Track circuit", "relies_on": ["Relay room"] },
-    { "name": "Train battery" },
-    { "name": "Driver" },
-    { "name": "Signaller" },
-    { "name": "Site controller" }
+    { "name": "Train battery", "relies_on_nothing": true },
+    { "name": "Driver", "relies_on_nothing": true },
+    { "name": "Signaller", "relies_on_nothing": true },
+    { "name": "Site controller", "relies_on_nothing": true }
   ]
 }

@@ -91,7 +91,7 @@ fn verdict_on(hazard: Str) -> Verdict {
   var review = review_of([hazard], ["A: P", "B: Q", "Wall", "Out: R", "New"])
   wall = entry(edit review, :safeguard, "Wall")
   out = entry(edit review, :safeguard, "Out")
-  review.toggle_relies_on_nothing(wall)
+  review.toggle_relies_on_nothing(:safeguard, wall)
   review.toggle_maintenance(out)
   first_finding(review).verdict()
 }

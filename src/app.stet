@@ -212,25 +212,26 @@ pub fn App.toggle_maintenance(edit self) {
 
 pub fn App.toggle_relies_on_nothing(edit self) {
   spec before = old self
-  claim if before.rows is :safeguard
+  claim if before.rows is not :hazard
       and before.row() is some(row)
-      and before.review().safeguards[row].supports.is_empty() {
-    edits.is_nothing_toggled(before.review(), @review(), row)
+      and before.review().marks(before.rows, row).is_empty() {
+    edits.is_nothing_toggled(before.review(), @review(), before.rows, row)
   } else {
     @review() == before.review()
   }
 
-  (:safeguard, some(safeguard)) = (@rows, @row()) else {
-    @notice = "Choose a safeguard first, in table 2."
+  kind = @rows
+  (:safeguard | :support, some(row)) = (kind, @row()) else {
+    @notice = "Choose a safeguard first, in table 2, or a support in table 3."
     return
   }
 
-  if not @review().safeguards[safeguard].supports.is_empty() {
+  if not @review().marks(kind, row).is_empty() {
     @notice = "Clear its marks first."
     return
   }
 
-  @change((edit review) => review.toggle_relies_on_nothing(safeguard))
+  @change((edit review) => review.toggle_relies_on_nothing(kind, row))
 }
 
 fn App.kind_on(self, axis: Axis) -> Kind {

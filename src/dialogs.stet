@@ -14,7 +14,7 @@ const keys: List<(Text, Text)> = [
   ("a r d", "add, rename or delete a row"),
   ("A R D", "add, rename or delete a column"),
   ("m", "take a safeguard out for maintenance, or put it back"),
-  ("n", "say that a safeguard relies on nothing, in table 2"),
+  ("n", "say that a row relies on nothing, in table 2 or 3"),
   ("u", "undo"),
   ("s", "save the report"),
   ("q", "quit"),

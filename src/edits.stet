@@ -22,14 +22,16 @@ spec fn same_other_rows<T: Exact + Equal>(before: [T], after: [T], changed: Size
     and every row in 0..before.size { row == changed or after[row] == before[row] }
 }
 
-// A new entry comes last and has no marks. A new safeguard is in service and unassessed.
+// A new entry comes last and has no marks. A new safeguard is in service, and it or a new
+// support is unassessed.
 pub spec fn is_added(before: Review, after: Review, kind: Kind, name: Text) -> Bool {
   same_other_tables(before, after, kind) and match kind {
     :hazard => after.hazards == before.hazards + [Hazard { name, safeguards: [] }]
     :safeguard => after.safeguards
       == before.safeguards
         + [Safeguard { name, supports: [], relies_on_nothing: false, is_out: false }]
-    :support => after.supports == before.supports + [Support { name, supports: [] }]
+    :support =>
+      after.supports == before.supports + [Support { name, supports: [], relies_on_nothing: false }]
   }
 }
 
@@ -48,7 +50,7 @@ spec fn differ_only_at(before: [Size], after: [Size], column: Size) -> Bool {
   every each: Size { (after.has(each) != before.has(each)) == (each == column) }
 }
 
-// One cell changes. If it's a safeguard's, that no longer counts as relying on nothing.
+// One cell changes. Its row then no longer counts as relying on nothing.
 pub spec fn is_toggled(before: Review, after: Review, kind: Kind, row: Size, column: Size) -> Bool {
   same_other_tables(before, after, kind) and match kind {
     :hazard => same_other_rows(before.hazards, after.hazards, row)
@@ -61,17 +63,25 @@ pub spec fn is_toggled(before: Review, after: Review, kind: Kind, row: Size, col
       and differ_only_at(before.safeguards[row].supports, after.safeguards[row].supports, column)
     :support => same_other_rows(before.supports, after.supports, row)
       and after.supports[row].name == before.supports[row].name
+      and not after.supports[row].relies_on_nothing
       and differ_only_at(before.supports[row].supports, after.supports[row].supports, column)
   }
 }
 
-pub spec fn is_nothing_toggled(before: Review, after: Review, row: Size) -> Bool {
-  same_other_tables(before, after, :safeguard)
-    and same_other_rows(before.safeguards, after.safeguards, row)
-    and after.safeguards[row] == Safeguard {
-      ..before.safeguards[row],
-      relies_on_nothing: not before.safeguards[row].relies_on_nothing,
-    }
+pub spec fn is_nothing_toggled(before: Review, after: Review, kind: Kind, row: Size) -> Bool {
+  same_other_tables(before, after, kind) and match kind {
+    :hazard => false
+    :safeguard => same_other_rows(before.safeguards, after.safeguards, row)
+      and after.safeguards[row] == Safeguard {
+        ..before.safeguards[row],
+        relies_on_nothing: not before.safeguards[row].relies_on_nothing,
+      }
+    :support => same_other_rows(before.supports, after.supports, row)
+      and after.supports[row] == Support {
+        ..before.supports[row],
+        relies_on_nothing: not before.supports[row].relies_on_nothing,
+      }
+  }
 }
 
 pub spec fn is_maintenance_toggled(before: Review, after: Review, row: Size) -> Bool {
@@ -109,6 +119,7 @@ pub spec fn safeguards_lost_column(before: [Safeguard], after: [Safeguard], remo
 pub spec fn supports_lost_column(before: [Support], after: [Support], removed: Size) -> Bool {
   after.size == before.size and every row in 0..after.size {
     after[row].name == before[row].name
+      and after[row].relies_on_nothing == before[row].relies_on_nothing
       and lost_column(before[row].supports, after[row].supports, removed)
   }
 }

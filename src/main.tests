@@ -361,7 +361,9 @@ test "every sort of change is saved, and so is its undoing" {
     first = review_of(["Fire: Alarm"], ["Alarm", "Door: Mains"], ["Mains", "Battery"])
     write_file(file, saved.encode(first))
     process = open()
-    process.type_text(each(" ", "m", "2n", "2 ", "3\x1b[C ", "rs\r", "dy", "Dy", "3dy", "ANew\r"))
+    process.type_text(
+      each(" ", "m", "2n", "3n", "2 ", "3\x1b[C ", "rs\r", "dy", "Dy", "3dy", "ANew\r")
+    )
     wait(1s)
     expect screen(process).contains("Saved") and saved.decode(read_file(file) else "") != first
 
@@ -553,6 +555,22 @@ test "a file that lists one name in two spacings is refused, and left alone" {
     result = run_command("line")
     expect result.exit_code == 1 and result.stderr.contains(reason)
     expect read_file(file) == contents
+  })
+}
+
+test "a file in which a support has both a mark and relies_on_nothing is refused, and left alone" {
+  on_machine(() => {
+    contents = `
+      {"hazards": [], "safeguards": [], "supports": [
+        {"name": "Relay", "relies_on": ["Mains"], "relies_on_nothing": true},
+        {"name": "Mains"}
+      ]}
+      `
+
+    write_file(file, contents)
+    result = run_command("line")
+    expect result.stderr.contains(`the support "Relay" has both relies_on and relies_on_nothing`)
+    expect result.exit_code == 1 and read_file(file) == contents
   })
 }
 

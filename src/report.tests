@@ -91,7 +91,7 @@ const ranks: List<List<Verdict>> = [
 
 test "the report goes by rank, and within a rank by the table's order" (rows: List<[Bool; 4]>) {
   var review = review_of([], ["A: P", "B: Q", "Wall", "New"])
-  review.toggle_relies_on_nothing(2)
+  review.toggle_relies_on_nothing(:safeguard, 2)
   for hazard, marks in rows {
     review.add(:hazard, "Hazard {hazard}")
     for safeguard, is_marked in marks {

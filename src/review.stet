@@ -24,7 +24,12 @@ pub data Safeguard {
   is_out: Bool = false,
 }
 
-pub data Support { name: Text, supports: Marks = [] }
+pub data Support {
+  name: Text,
+  supports: Marks = [],
+  // As for a safeguard.
+  relies_on_nothing: Bool = false,
+}
 
 pub type Review {
   pub readonly hazards: List<Hazard> = [],
@@ -41,9 +46,13 @@ pub type Review {
   claim every safeguard in @safeguards { are_ascending(safeguard.supports) }
   claim every support in @supports { are_ascending(support.supports) }
 
-  // The loader refuses a file that breaks either of these, so no edit may lead to one.
+  // The loader refuses a file that breaks any of these, so no edit may lead to one.
   claim every safeguard in @safeguards {
     if safeguard.relies_on_nothing { safeguard.supports.is_empty() }
+  }
+
+  claim every support in @supports {
+    if support.relies_on_nothing { support.supports.is_empty() }
   }
 
   claim every i in 0..@supports.size { not @supports[i].supports.has(i) }
@@ -80,6 +89,12 @@ pub fn positions(count: Size) -> List<Size> {
 }
 
 pub fn Safeguard.is_assessed(self) -> Bool {
+  claim result == (@relies_on_nothing or @supports.size > 0)
+
+  @relies_on_nothing or not @supports.is_empty()
+}
+
+pub fn Support.is_assessed(self) -> Bool {
   claim result == (@relies_on_nothing or @supports.size > 0)
 
   @relies_on_nothing or not @supports.is_empty()
@@ -230,17 +245,25 @@ pub fn Review.toggle_mark(edit self, kind: Kind, row: Size, column: Size) {
       @safeguards[row].supports = marks
       @safeguards[row].relies_on_nothing = false
     }
-    :support => @supports[row].supports = marks
+    :support => {
+      @supports[row].supports = marks
+      @supports[row].relies_on_nothing = false
+    }
   }
 }
 
-// Says that a safeguard with an empty row really relies on nothing, or takes that back.
-pub fn Review.toggle_relies_on_nothing(edit self, safeguard: Size) {
-  require safeguard < @safeguards.size, @safeguards[safeguard].supports.is_empty()
+// Says that a safeguard or a support with an empty row really relies on nothing, or takes that
+// back.
+pub fn Review.toggle_relies_on_nothing(edit self, kind: Kind, row: Size) {
+  require kind is not :hazard, row < @count(kind), @marks(kind, row).is_empty()
 
-  claim edits.is_nothing_toggled(old self, self, safeguard)
+  claim edits.is_nothing_toggled(old self, self, kind, row)
 
-  @safeguards[safeguard].relies_on_nothing = not @safeguards[safeguard].relies_on_nothing
+  if kind is :safeguard {
+    @safeguards[row].relies_on_nothing = not @safeguards[row].relies_on_nothing
+  } else {
+    @supports[row].relies_on_nothing = not @supports[row].relies_on_nothing
+  }
 }
 
 // Takes a safeguard out for maintenance, or puts it back in service.

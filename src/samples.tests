@@ -66,13 +66,22 @@ pub fn Plan.review(self) -> Review {
   for row in 0..@safeguards {
     if rng.below(8) == 0 { review.toggle_maintenance(row) }
     if rng.below(10) == 0 {
-      review.toggle_relies_on_nothing(row)
+      review.toggle_relies_on_nothing(:safeguard, row)
     } else {
       scatter(edit review, edit rng, :safeguard, row, usual_supports)
     }
   }
 
   for row in 0..@hazards { scatter(edit review, edit rng, :hazard, row, 7) }
+
+  // From none to all of the supports with empty rows have been assessed.
+  assessed_quarters = rng.between(0, 4)
+  for row in 0..@supports {
+    if review.marks(:support, row).is_empty() and rng.below(4) < assessed_quarters {
+      review.toggle_relies_on_nothing(:support, row)
+    }
+  }
+
   review
 }
 

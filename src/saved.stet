@@ -12,7 +12,7 @@ data SavedSafeguard {
   out_for_maintenance: Bool = false,
 }
 
-data SavedSupport { name: Text, relies_on: List<Text> = [] }
+data SavedSupport { name: Text, relies_on: List<Text> = [], relies_on_nothing: Bool = false }
 
 data SavedReview {
   hazards: List<SavedHazard>,
@@ -45,6 +45,9 @@ spec fn have_same_rows(saved: SavedReview, review: Review) -> Bool {
     and every row, safeguard in saved.safeguards {
       safeguard.relies_on_nothing == review.safeguards[row].relies_on_nothing
         and safeguard.out_for_maintenance == review.safeguards[row].is_out
+    }
+    and every row, support in saved.supports {
+      support.relies_on_nothing == review.supports[row].relies_on_nothing
     }
 }
 
@@ -79,6 +82,7 @@ fn SavedReview.of(review: Review) -> SavedReview {
     supports: List.filled_by(review.supports.size, row => SavedSupport {
       name: review.supports[row].name,
       relies_on: marked_names(review, :support, row),
+      relies_on_nothing: review.supports[row].relies_on_nothing,
     }),
   }
 }
@@ -93,6 +97,22 @@ fn add(edit review: Review, kind: Kind, name: Str) {
   }
 }
 
+// Records that a row relies on nothing, unless the file also names what it relies on.
+fn rely_on_nothing(edit review: Review, kind: Kind, row: Size, relies_on: [Text]) {
+  require kind is not :hazard, row < review.count(kind), review.marks(kind, row).is_empty()
+
+  claim if succeeds {
+    relies_on.is_empty() and edits.is_nothing_toggled(old review, review, kind, row)
+  }
+
+  if not relies_on.is_empty() {
+    name = review.name(kind, row)
+    fail Invalid { reason: "the {kind.name} \"{name}\" has both relies_on and relies_on_nothing" }
+  }
+
+  review.toggle_relies_on_nothing(kind, row)
+}
+
 // The file's entries and their states, with no marks yet.
 fn SavedReview.entries(self) -> Review {
   claim if succeeds {
@@ -103,6 +123,9 @@ fn SavedReview.entries(self) -> Review {
       and every support in result.supports { support.supports.is_empty() }
       and every safeguard in @safeguards {
         not safeguard.relies_on_nothing or safeguard.relies_on.is_empty()
+      }
+      and every support in @supports {
+        not support.relies_on_nothing or support.relies_on.is_empty()
       }
   }
 
@@ -127,9 +150,14 @@ fn SavedReview.entries(self) -> Review {
     invariant every i in 0..row {
       review.supports[i].name == tidy_spaces(@supports[i].name)
         and review.supports[i].supports.is_empty()
+        and review.supports[i].relies_on_nothing == @supports[i].relies_on_nothing
+        and (not @supports[i].relies_on_nothing or @supports[i].relies_on.is_empty())
     }
 
     add(edit review, :support, support.name)
+    if support.relies_on_nothing {
+      rely_on_nothing(edit review, :support, row, support.relies_on)
+    }
   }
 
   spec supports = review.supports
@@ -147,14 +175,9 @@ fn SavedReview.entries(self) -> Review {
 
     add(edit review, :safeguard, safeguard.name)
     if safeguard.out_for_maintenance { review.toggle_maintenance(row) }
-    if not safeguard.relies_on_nothing { continue }
-    if not safeguard.relies_on.is_empty() {
-      fail Invalid {
-        reason: "the safeguard \"{safeguard.name}\" has both relies_on and relies_on_nothing",
-      }
+    if safeguard.relies_on_nothing {
+      rely_on_nothing(edit review, :safeguard, row, safeguard.relies_on)
     }
-
-    review.toggle_relies_on_nothing(row)
   }
 
   review
@@ -202,14 +225,23 @@ spec fn differ_in_marks(before: Review, after: Review, kind: Kind) -> Bool {
       safeguard.is_out == before.safeguards[row].is_out
         and safeguard.relies_on_nothing == before.safeguards[row].relies_on_nothing
     }
+    and every row, support in after.supports {
+      support.relies_on_nothing == before.supports[row].relies_on_nothing
+    }
+}
+
+spec fn relies_on_nothing(review: Review, kind: Kind, row: Size) -> Bool {
+  row < review.count(kind) and match kind {
+    :hazard => false
+    :safeguard => review.safeguards[row].relies_on_nothing
+    :support => review.supports[row].relies_on_nothing
+  }
 }
 
 fn fill_row(edit review: Review, kind: Kind, row: Size, names: [Text], columns: Map<Text, Size>) {
   require row < review.count(kind)
   proved require are_keyed(columns, review, kind.columns()) and review.marks(kind, row).is_empty()
-  proved require if kind is :safeguard and review.safeguards[row].relies_on_nothing {
-    names.is_empty()
-  }
+  proved require if relies_on_nothing(review, kind, row) { names.is_empty() }
 
   claim if succeeds {
     differ_in_marks(old review, review, kind)
@@ -244,10 +276,8 @@ fn fill_row(edit review: Review, kind: Kind, row: Size, names: [Text], columns: 
 fn fill(edit review: Review, kind: Kind, rows: [[Text]]) {
   proved require rows.size == review.count(kind)
   proved require every row in 0..rows.size { review.marks(kind, row).is_empty() }
-  proved require if kind is :safeguard {
-    every row in 0..rows.size {
-      not review.safeguards[row].relies_on_nothing or rows[row].is_empty()
-    }
+  proved require every row in 0..rows.size {
+    if relies_on_nothing(review, kind, row) { rows[row].is_empty() }
   }
 
   claim if succeeds {

@@ -18,6 +18,16 @@ test "a safeguard with no dependencies in the file is unassessed" {
   expect not review.safeguards[0].is_assessed()
 }
 
+test "a support with an empty row in the file is unassessed, unless it relies on nothing" {
+  (support, is_assessed) = each(
+    (`{"name": "P"}`, false),
+    (`{"name": "P", "relies_on": []}`, false),
+    (`{"name": "P", "relies_on": [], "relies_on_nothing": true}`, true),
+  )
+
+  expect decode(file_with("", support)).supports[0].is_assessed() == is_assessed
+}
+
 test "a support that's named twice in a row is marked once" {
   review = decode(file_with(`{"name": "A", "relies_on": ["Mains", " mains"]}`))
   expect review.safeguards[0].supports == [0]

@@ -202,6 +202,10 @@ test "the help gives the verdicts in README.md's order" {
 
 const example: [u8] = embed "../example/review.json"
 
+test "the example's supports are all assessed" {
+  expect saved.decode(example).supports.all(support => support.is_assessed())
+}
+
 test "the example does what README.md says" {
   review = saved.decode(example)
   explained = screen_after([down, "\r"], review)
@@ -327,8 +331,8 @@ fn Expected.act(edit self, action: Action, row: Size?, column: Size?, name: Str)
       ["m"]
     }
     :say_nothing => {
-      if @table is :safeguard and row is some(r) and @review.marks(:safeguard, r).is_empty() {
-        @review.toggle_relies_on_nothing(r)
+      if @table is not :hazard and row is some(r) and @review.marks(@table, r).is_empty() {
+        @review.toggle_relies_on_nothing(@table, r)
       }
 
       ["n"]
