@@ -48,6 +48,8 @@ In the example, press Down and then Enter to see how the crossing's three safegu
 
 Two names are the same if they match once case, all spaces and invisible characters such as soft hyphens are ignored, whether they're typed or read from the file. So "650V feeder" can't be added beside "650 V feeder", and a mark in the file may use either. Punctuation and other spellings make names different, and **the program can't tell when those mean one thing.** If you list both "650 V feeder" and "650-V feeder", it takes them for two supports, and the safeguards on them can look independent.
 
+A support is *unassessed* until its row in table 3 has a mark, or you press `n` on it. It has a ? before its name in the tables. The top of the report lists them all, and under each hazard are those that its counted safeguards rely on, directly or not.
+
 A safeguard is *counted* only if it's in service and its dependencies are filled in. A hazard gets the first of these verdicts that fits:
 
 | Verdict | Meaning |

@@ -32,6 +32,13 @@ pub spec fn is_unassessed_for(review: Review, hazard: Size, safeguard: Size) -> 
     and not review.safeguards[safeguard].relies_on_nothing
 }
 
+// Whether the support's own row hasn't been filled in.
+pub spec fn is_unassessed_support(review: Review, support: Size) -> Bool {
+  support < review.supports.size
+    and review.supports[support].supports.size == 0
+    and not review.supports[support].relies_on_nothing
+}
+
 // Whether two of the hazard's protections rely on the support.
 pub spec fn is_shared(review: Review, hazard: Size, support: Size) -> Bool {
   any one in 0..review.safeguards.size {
@@ -66,6 +73,8 @@ pub data Finding {
   independent: List<Size>,
   // The supports that two or more of `counted` rely on.
   shared: List<Size>,
+  // The unassessed supports that any of `counted` relies on.
+  unassessed_supports: List<Size>,
 }
 
 // The total and the help list them in this order. The report goes by rank, where lower is worse.
@@ -108,6 +117,16 @@ pub spec fn lists_the_uncounted(review: Review, hazard: Size, finding: Finding) 
 pub spec fn lists_every_shared(review: Review, hazard: Size, shared: [Size]) -> Bool {
   are_below(shared, review.supports.size) and every support in 0..review.supports.size {
     shared.has(support) == is_shared(review, hazard, support)
+  }
+}
+
+// **Unassessed supports.** They're exactly those that a counted safeguard relies on.
+pub spec fn lists_unassessed_supports(review: Review, hazard: Size, listed: [Size]) -> Bool {
+  are_below(listed, review.supports.size) and every support in 0..review.supports.size {
+    listed.has(support)
+      == (is_unassessed_support(review, support) and any safeguard in 0..review.safeguards.size {
+        protects(review, hazard, safeguard) and relies_on(review, safeguard, support)
+      })
   }
 }
 
@@ -182,6 +201,7 @@ fn Finding.of(review: Review, reliances: [Reliance], hazard: Size) -> Finding {
   claim credits_rightly(review, hazard, result)
   claim lists_the_uncounted(review, hazard, result)
   claim lists_every_shared(review, hazard, result.shared)
+  claim lists_unassessed_supports(review, hazard, result.unassessed_supports)
   claim lists_every_failure(review, hazard, result)
   claim result.counted.size + result.out.size + result.unassessed.size
     == review.hazards[hazard].safeguards.size
@@ -233,6 +253,8 @@ fn Finding.of(review: Review, reliances: [Reliance], hazard: Size) -> Finding {
     pairs: failures.pairs(reliances, counted, review.supports.size),
     independent,
     shared: independence.shared_supports(reliances, counted, review.supports.size),
+    unassessed_supports: review.unassessed_supports()
+      .filter(support => counted.any(each => reliances[each].has(support))),
     counted,
   }
 }
@@ -254,6 +276,9 @@ pub type Analysis {
   }
   claim every hazard in 0..@findings.size {
     lists_every_shared(@review, hazard, @findings[hazard].shared)
+  }
+  claim every hazard in 0..@findings.size {
+    lists_unassessed_supports(@review, hazard, @findings[hazard].unassessed_supports)
   }
   claim every hazard in 0..@findings.size {
     finding = @findings[hazard]

@@ -13,6 +13,12 @@ fn listing(label: Str, items: Str, tone: report.Tone = :plain) -> List<Line> {
   if items.is_empty() { [] } else { [Line { text: "{label}: {items}", tone }] }
 }
 
+// Says how to assess a safeguard or a support, if that's still to do.
+fn advice(is_assessed: Bool) -> List<Line> {
+  if is_assessed { return [] }
+  listing("Unassessed", "mark what it relies on, or press n if that's nothing.", :caution)
+}
+
 fn of_hazard(analysis: Analysis, hazard: Size) -> List<Line> {
   review = analysis.review
   finding = analysis.findings[hazard]
@@ -43,15 +49,7 @@ fn of_safeguard(analysis: Analysis, safeguard: Size, column: Size?) -> List<Line
     lines += listing("How", chain(analysis, safeguard, support))
   }
 
-  if not review.safeguards[safeguard].is_assessed() {
-    lines += listing(
-      "Unassessed",
-      "mark what it relies on, or press n if that's nothing.",
-      :caution,
-    )
-  }
-
-  lines
+  lines + advice(review.safeguards[safeguard].is_assessed())
 }
 
 fn of_support(analysis: Analysis, support: Size) -> List<Line> {
@@ -67,6 +65,7 @@ fn of_support(analysis: Analysis, support: Size) -> List<Line> {
     + listing("Its failure removes", names(review, :safeguard, removed))
     + listing("Leaves unguarded", names(review, :hazard, alone), :verdict(:one_failure))
     + listing("With a second failure", names(review, :hazard, paired), :verdict(:two_failures))
+    + advice(review.supports[support].is_assessed())
 }
 
 table purpose(kind: Kind) -> Str {

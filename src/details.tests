@@ -16,6 +16,8 @@ fn expected(listings: [(Text, List<Text>)]) -> List<Text> {
 
 fn named(prefix: Str, indexes: [Size]) -> List<Text> { indexes.map(each => "{prefix} {each}") }
 
+const how_to: List<Text> = ["mark what it relies on, or press n if that's nothing."]
+
 test "a hazard's panel is what the plain model gives" (plan: Plan) {
   review = plan.review()
   analysis = Analysis.of(review)
@@ -28,6 +30,7 @@ test "a hazard's panel is what the plain model gives" (plan: Plan) {
       ("Independent, {outcome.count()}", named("Safeguard", independent)),
       ("Out for maintenance", named("Safeguard", outcome.out)),
       ("Unassessed, so not counted", named("Safeguard", outcome.unassessed)),
+      ("Unassessed supports", named("Support", outcome.unassessed_supports)),
       ("Single failures ({outcome.singles.size})", named("Support", outcome.singles)),
       ("Pairs of failures ({outcome.pairs.size})", pairs),
       ("Shared supports ({outcome.shared.size})", outcome.shared.map(each => outcome.loss(each))),
@@ -53,12 +56,11 @@ test "a safeguard's panel is what the plain model gives" (plan: Plan) {
       "And indirectly on: {listed.split_text("; ").sorted().join("; ")}"
     })
 
-    advice: List<Text> = ["mark what it relies on, or press n if that's nothing."]
     expect shown == expected([
       ("Marked for", named("Hazard", hazards)),
       ("Relies on", named("Support", review.safeguards[safeguard].supports)),
       ("And indirectly on", named("Support", indirect).sorted()),
-      ("Unassessed", if model.is_blank(review, safeguard) { advice } else { [] }),
+      ("Unassessed", if model.is_blank(review, safeguard) { how_to } else { [] }),
     ])
   }
 }
@@ -78,6 +80,7 @@ test "a support's panel is what the plain model gives" (plan: Plan) {
         named("Hazard", hazards.filter(each => outcomes[each].singles.has(support))),
       ),
       ("With a second failure", named("Hazard", paired)),
+      ("Unassessed", if model.blank_supports(review).has(support) { how_to } else { [] }),
     ])
   }
 }

@@ -23,6 +23,12 @@ pub fn is_blank(review: Review, safeguard: Size) -> Bool {
     and not review.safeguards[safeguard].relies_on_nothing
 }
 
+pub fn blank_supports(review: Review) -> List<Size> {
+  List.filled_by(review.supports.size, each => Size(each)).filter(each => {
+    review.supports[each].supports.is_empty() and not review.supports[each].relies_on_nothing
+  })
+}
+
 pub data Outcome {
   verdict: Text,
   counted: List<Size>,
@@ -33,6 +39,7 @@ pub data Outcome {
   singles: List<Size> = [],
   pairs: List<(Size, Size)> = [],
   shared: List<Size> = [],
+  unassessed_supports: List<Size> = [],
   independent: Size = 0,
 }
 
@@ -62,6 +69,7 @@ fn outcome(review: Review, hazard: Size, removed: [List<Size>]) -> Outcome {
   }
 
   losses = copy found.losses
+  found.unassessed_supports = blank_supports(review).filter(each => losses[each].size > 0)
   for support, lost in losses {
     if lost.size >= 2 { found.shared.push(support) }
     if lost.size > 0 and lost == counted { found.singles.push(support) }

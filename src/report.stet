@@ -51,12 +51,16 @@ pub fn tally(analysis: Analysis) -> Text {
   "{analysis.findings.size.with_noun("hazard", "hazards")}: {parts.join(", ")}"
 }
 
-// The safeguards that earn no credit, and why.
-fn uncounted(review: Review, out: [Size], unassessed: [Size]) -> List<Line> {
+// The safeguards that earn no credit, and why, and then the supports that are unassessed.
+fn cautions(review: Review, out: [Size], unassessed: [Size], supports: [Size]) -> List<Line> {
   var lines = List<Line>()
-  for (label, group) in [("Out for maintenance", out), ("Unassessed, so not counted", unassessed)] {
+  for (label, kind, group) in [
+    ("Out for maintenance", Kind.safeguard, out),
+    ("Unassessed, so not counted", Kind.safeguard, unassessed),
+    ("Unassessed supports", Kind.support, supports),
+  ] {
     if group.is_empty() { continue }
-    lines.push(Line { text: "{label}: {names(review, :safeguard, group)}", tone: :caution })
+    lines.push(Line { text: "{label}: {names(review, kind, group)}", tone: :caution })
   }
 
   lines
@@ -64,7 +68,7 @@ fn uncounted(review: Review, out: [Size], unassessed: [Size]) -> List<Line> {
 
 // How the safeguards that are marked for a hazard were counted.
 pub fn standing(review: Review, finding: Finding) -> List<Line> {
-  others = uncounted(review, finding.out, finding.unassessed)
+  others = cautions(review, finding.out, finding.unassessed, finding.unassessed_supports)
   if finding.counted.is_empty() {
     if others.is_empty() { return [Line { text: "No safeguard is marked for it." }] }
     return others
@@ -135,10 +139,11 @@ pub fn Report.of(analysis: Analysis) -> Report {
     },
   ]
 
-  lines += uncounted(
+  lines += cautions(
     review,
     safeguards.filter(each => review.safeguards[each].is_out),
     safeguards.filter(each => not review.safeguards[each].is_assessed()),
+    review.unassessed_supports(),
   )
 
   var starts = List.filled(review.hazards.size, Size(0))

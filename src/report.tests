@@ -132,7 +132,7 @@ fn checked_line(review: Review, outcome: Outcome, line: Str) -> Text {
   label
 }
 
-fn expected_uncounted(indent: Str, out: [Size], unassessed: [Size]) -> List<Text> {
+fn expected_cautions(indent: Str, out: [Size], unassessed: [Size], supports: [Size]) -> List<Text> {
   var lines = List<Text>()
   if out.size > 0 {
     lines.push("{indent}Out for maintenance: {safeguards_named(out)}")
@@ -140,6 +140,10 @@ fn expected_uncounted(indent: Str, out: [Size], unassessed: [Size]) -> List<Text
 
   if unassessed.size > 0 {
     lines.push("{indent}Unassessed, so not counted: {safeguards_named(unassessed)}")
+  }
+
+  if supports.size > 0 {
+    lines.push("{indent}Unassessed supports: {supports.map(each => "Support {each}").join("; ")}")
   }
 
   lines
@@ -163,7 +167,7 @@ fn expected_section(review: Review, hazard: Size, outcome: Outcome) -> List<Text
   var lines: List<Text> = ["Hazard {hazard}: {outcome.verdict}"]
   if review.marks(:hazard, hazard).is_empty() { lines.push("  No safeguard is marked for it.") }
   if outcome.counted.size > 0 { lines.push("  Independent, {outcome.count()}") }
-  lines += expected_uncounted("  ", outcome.out, outcome.unassessed)
+  lines += expected_cautions("  ", outcome.out, outcome.unassessed, outcome.unassessed_supports)
   lines += expected_chains(
     review,
     outcome,
@@ -195,10 +199,11 @@ test "every line of the saved report is what the plain model gives" (plan: Plan)
   listed = review.supports.size.with_noun("listed support", "listed supports")
   summary: List<Text> = [model.total(outcomes), "Checked: every failure of one or two of {listed}."]
   expect parts[1].map(line => copy line)
-    == summary + expected_uncounted(
+    == summary + expected_cautions(
       "",
       safeguards.filter(each => review.safeguards[each].is_out),
       safeguards.filter(each => model.is_blank(review, each)),
+      model.blank_supports(review),
     )
 
   // UNGUARDED and UNASSESSED aren't in this list, so they tie for first.

@@ -133,7 +133,7 @@ test "a safeguard whose last support goes is unassessed again" {
 }
 
 test "a support whose last mark goes is unassessed again" {
-  var review = review_of([], [], ["Relay", "Mains"])
+  var review = review_of([], [], ["Relay", "Mains"], unassessed: ["Relay", "Mains"])
   expect not review.supports[0].is_assessed()
   review.toggle_relies_on_nothing(:support, 0)
   expect review.supports[0].is_assessed()

@@ -14,7 +14,13 @@ pub fn entry(edit review: Review, kind: Kind, name: Str) -> Size {
 }
 
 // Each row is a name, then a colon and the names that are marked for it, as in "Fire: Alarm, Door".
-pub fn review_of(hazards: [Str], safeguards: [Str], supports: [Str] = []) -> Review {
+// A support with no marks relies on nothing, unless it's listed as `unassessed`.
+pub fn review_of(
+  hazards: [Str],
+  safeguards: [Str],
+  supports: [Str] = [],
+  unassessed: [Str] = [],
+) -> Review {
   var review = Review.new()
   for (kind, rows) in [
     (Kind.hazard, hazards),
@@ -28,6 +34,12 @@ pub fn review_of(hazards: [Str], safeguards: [Str], supports: [Str] = []) -> Rev
         column = entry(edit review, kind.columns(), column_name.trim())
         review.toggle_mark(kind, row, column)
       }
+    }
+  }
+
+  for row in 0..review.count(:support) {
+    if review.marks(:support, row).is_empty() and not unassessed.has(review.name(:support, row)) {
+      review.toggle_relies_on_nothing(:support, row)
     }
   }
 

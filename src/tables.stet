@@ -1,6 +1,8 @@
 // What goes in the cells of the three tables. Color is never the only sign of anything.
 import extra/tui { Frame, Run, Style }
-import ./analysis { Analysis, Verdict, is_out_for, is_unassessed_for, protects }
+import ./analysis {
+  Analysis, Verdict, is_out_for, is_unassessed_for, is_unassessed_support, protects,
+}
 import ./grid { Cursor, Grid }
 import ./reliance { relies_on }
 import ./report
@@ -136,6 +138,12 @@ fn name_style(is_out: Bool, is_assessed: Bool) -> Style {
   if is_out { Mark.out.style } else if is_assessed { Style {} } else { Mark.unassessed.style }
 }
 
+fn heading(name: Str, is_out: Bool, is_assessed: Bool) -> Run {
+  out = if is_out { "× " } else { "" }
+  unassessed = if is_assessed { "" } else { "? " }
+  Run { text: "{out}{unassessed}{name}", style: name_style(is_out, is_assessed) }
+}
+
 fn names(review: Review, kind: Kind) -> List<Run> {
   claim result.size == review.count(kind)
 
@@ -152,16 +160,18 @@ fn names(review: Review, kind: Kind) -> List<Run> {
     }
   }
 
-  if kind is not :safeguard {
-    return List.filled_by(review.count(kind), index => Run { text: review.name(kind, index) })
+  claim if kind is :support {
+    every i, support in review.supports {
+      result[i].text
+        == if is_unassessed_support(review, i) { "? {support.name}" } else { "{support.name}" }
+    }
   }
 
-  review.safeguards.map(safeguard => {
-    out = if safeguard.is_out { "× " } else { "" }
-    unassessed = if safeguard.is_assessed() { "" } else { "? " }
-    style = name_style(safeguard.is_out, safeguard.is_assessed())
-    Run { text: "{out}{unassessed}{safeguard.name}", style }
-  })
+  match kind {
+    :hazard => review.hazards.map(hazard => Run { text: hazard.name })
+    :safeguard => review.safeguards.map(each => heading(each.name, each.is_out, each.is_assessed()))
+    :support => review.supports.map(each => heading(each.name, false, each.is_assessed()))
+  }
 }
 
 // Draws the table whose rows are of this kind.

@@ -24,7 +24,11 @@ fn safeguard_titles(review: Review) -> List<Text> {
 }
 
 fn support_titles(review: Review) -> List<Text> {
-  List.filled_by(review.supports.size, each => "Support {each}")
+  blank = model.blank_supports(review)
+  List.filled_by(
+    review.supports.size,
+    each => "{if blank.has(each) { "? " } else { "" }}Support {each}",
+  )
 }
 
 fn expected_row(title: Str, signs: [Str], note: Str) -> Text {

@@ -103,6 +103,17 @@ test "n assesses a safeguard that relies on nothing, and leaves marks alone" {
   expect not screen_after(["2n", end]).contains("Clear its marks first.")
 }
 
+test "an unassessed support has a ? wherever it heads a row or a column, until n is pressed" {
+  review = review_of(["Fire: Alarm"], ["Alarm: Relay"], ["Relay: Mains"], unassessed: ["Mains"])
+  expect screen_after([each("2", "3")], review).contains("┌ ? Mains")
+  expect row(screen_after(["3"], review), "? Mains") == "? Mains · 1 hazard unguarded"
+  expect screen_after([], review).contains("Unassessed supports: Mains")
+
+  expect not screen_after(["3{down}n", each("1", "2", "3", "4")], review).contains("? Mains")
+  expect not screen_after(["3{down}n", each("1", "4")], review).contains("Unassessed supports")
+  expect screen_after(["3{down}n", each("n", "u")], review).contains("┌ ? Mains")
+}
+
 test "a support can't be marked as relying on itself" {
   expect screen_after(["3 "]).contains("A support can't rely on itself.")
 }
