@@ -61,6 +61,8 @@ A safeguard is *counted* only if it's in service and its dependencies are filled
 | UNDER THREE | No pair does, but fewer than three safeguards are independent |
 | HOLDS | No pair does, and at least three are independent |
 
+A safeguard that relies on an unassessed support is still counted, so that no known weak spot is hidden. But TWO FAILURES, UNDER THREE or HOLDS is *provisional* if the hazard's rank would be worse with all such safeguards left out. It's then written with a ?, as in "HOLDS?", and the total counts it separately. It keeps its rank. The other verdicts can't get worse, and never take a ?.
+
 The report lists the worst hazards first. UNGUARDED and UNASSESSED share the first rank, since neither has a counted safeguard, and the other verdicts follow in the order above. Within a rank, hazards keep their order from table 1.
 
 "2 of 3" means that three safeguards are marked, and that two of the counted ones, but no more, have no support in common. The count stops at three, so "3+" means that there may be more.

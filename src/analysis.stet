@@ -1,6 +1,7 @@
 // What a review's tables imply for each hazard. The claims here are the program's promises.
 import ./failures
 import ./independence
+import ./provisional
 import ./reliance { Reliance, are_marked, relies_on }
 import ./review { Review, are_below, positions }
 
@@ -75,6 +76,8 @@ pub data Finding {
   shared: List<Size>,
   // The unassessed supports that any of `counted` relies on.
   unassessed_supports: List<Size>,
+  // Whether the verdict could get worse once those are assessed.
+  is_provisional: Bool = false,
 }
 
 // The total and the help list them in this order. The report goes by rank, where lower is worse.
@@ -246,7 +249,7 @@ fn Finding.of(review: Review, reliances: [Reliance], hazard: Size) -> Finding {
     }
   }
 
-  Finding {
+  var finding = Finding {
     out,
     unassessed,
     singles: failures.singles(reliances, counted, review.supports.size),
@@ -257,6 +260,9 @@ fn Finding.of(review: Review, reliances: [Reliance], hazard: Size) -> Finding {
       .filter(support => counted.any(each => reliances[each].has(support))),
     counted,
   }
+
+  finding.is_provisional = provisional.is_provisional(reliances, finding, review.supports.size)
+  finding
 }
 
 // A review with its findings. The review can't be changed in here, so the findings are never behind

@@ -105,6 +105,19 @@ test "each verdict" {
   expect verdict_on("Fire: A, B, Wall, New") == :holds
 }
 
+test "UNDER THREE is provisional if a pair would do without the doubtful safeguard" {
+  (unassessed, is_provisional) = each(("S", true), ("T", false))
+  finding = first_finding(
+    review_of(
+      ["Fire: A, B, C, D, E"],
+      ["A: P, Q", "B: Q, R", "C: R, P", "D: S", "E: P, Q, T"],
+      unassessed: [unassessed],
+    )
+  )
+
+  expect finding.verdict() == :too_few and finding.is_provisional == is_provisional
+}
+
 test "independence and sharing agree with trying every subset of the safeguards" (plan: Plan) {
   review = plan.review()
   for hazard, finding in Analysis.of(review).findings {
@@ -147,4 +160,19 @@ test "drawn reviews have every verdict, wide rows, long chains and circles" {
 
   expect Verdict.all.all(verdict => verdicts.get(verdict) is some(count) and count >= 20)
   expect widest >= 15 and longest >= 6 and has_circle
+}
+
+test "drawn reviews have each verdict that can be provisional, with and without its ?" {
+  var doubted = Map<(Verdict, Bool), Int>()
+  for seed in 0..400 {
+    review = Plan { hazards: 8, safeguards: 10, supports: 20, seed: u32(seed) }.review()
+    for finding in Analysis.of(review).findings {
+      if finding.unassessed_supports.is_empty() { continue }
+      doubted.increment((finding.verdict(), finding.is_provisional))
+    }
+  }
+
+  for verdict in [Verdict.two_failures, Verdict.too_few, Verdict.holds] {
+    expect [true, false].all(is_provisional => doubted.get((verdict, is_provisional)) is some(10..))
+  }
 }

@@ -76,6 +76,8 @@ fn help_box(edit app: App) {
       help_row(verdict.title, tables.verdict_style(verdict), meaning(verdict))
     }
 
+    help_row("HOLDS? etc.", tables.doubt, "provisional: it would be worse without the safeguards")
+    help_row("", Style {}, "that rely on an unassessed support, marked ? in table 3")
     ui.text("A safeguard is counted only if it's assessed and in service.")
     if ui.is_pressed(:escape) or ui.is_pressed(:char('?')) or ui.is_pressed(:char('q')) {
       app.dialog = :closed

@@ -485,7 +485,9 @@ test "a save that failed after it had replaced the file doesn't hold up the repo
 fn headings(report: Str) -> List<Text> {
   report.lines()
     .map(line => copy line.trim())
-    .filter(line => Verdict.all.any(verdict => line.ends_with(": {verdict.title}")))
+    .filter(
+      line => Verdict.all.any(verdict => line.trim_suffix("?").ends_with(": {verdict.title}"))
+    )
 }
 
 // Opens the report and saves it, checks both, and goes back to the first table.
@@ -588,7 +590,7 @@ test "a mark in the file finds its support in another spacing" {
 
     write_file(file, contents)
     shown = screen(open())
-    expect shown.contains("2 of 3  TWO FAILURES")
+    expect shown.contains("2 of 3  TWO FAILURES?")
     expect shown.contains("Pairs of failures (1): UPS 1 + Ann")
   })
 }

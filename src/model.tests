@@ -30,6 +30,7 @@ pub fn blank_supports(review: Review) -> List<Size> {
 }
 
 pub data Outcome {
+  // With its ?, if it's provisional.
   verdict: Text,
   counted: List<Size>,
   out: List<Size>,
@@ -56,8 +57,8 @@ pub fn Outcome.count(self) -> Text {
   "{@independent}{plus} of {(@counted + @out + @unassessed).size}"
 }
 
-fn outcome(review: Review, hazard: Size, removed: [List<Size>]) -> Outcome {
-  marked = review.hazards[hazard].safeguards
+// The outcome of marking just these safeguards, with no ? yet.
+fn plain_outcome(review: Review, marked: [Size], removed: [List<Size>]) -> Outcome {
   in_service = marked.filter(each => not review.safeguards[each].is_out)
   counted = in_service.filter(each => not is_blank(review, each))
   var found = Outcome {
@@ -105,6 +106,21 @@ fn outcome(review: Review, hazard: Size, removed: [List<Size>]) -> Outcome {
   found
 }
 
+// UNGUARDED and UNASSESSED aren't in this list, so they tie for the worst.
+pub fn Outcome.rank(self) -> Int {
+  later = ["ONE FAILURE", "TWO FAILURES", "UNDER THREE", "HOLDS"]
+  later.find_where(title => @verdict.starts_with(title)) else -1
+}
+
+fn outcome(review: Review, hazard: Size, removed: [List<Size>]) -> Outcome {
+  marked = review.hazards[hazard].safeguards
+  var found = plain_outcome(review, marked, removed)
+  doubted = blank_supports(review).flat_map(support => removed[support])
+  without = plain_outcome(review, marked.filter(each => not doubted.has(each)), removed)
+  if found.verdict != "ONE FAILURE" and without.rank() < found.rank() { found.verdict.add("?") }
+  found
+}
+
 // For each support, the safeguards that its failure removes.
 pub fn removals(review: Review) -> List<List<Size>> {
   safeguards = List.filled_by(review.safeguards.size, each => Size(each))
@@ -133,7 +149,8 @@ pub fn total(outcomes: [Outcome]) -> Text {
   if outcomes.is_empty() { return "No hazards are listed." }
   var parts = List<Text>()
   for verdict in [
-    "UNGUARDED", "UNASSESSED", "ONE FAILURE", "TWO FAILURES", "UNDER THREE", "HOLDS",
+    "UNGUARDED", "UNASSESSED", "ONE FAILURE", "TWO FAILURES?", "TWO FAILURES", "UNDER THREE?",
+    "UNDER THREE", "HOLDS?", "HOLDS",
   ] {
     count = outcomes.count(each => each.verdict == verdict)
     if count > 0 { parts.push("{verdict} ({count})") }

@@ -7,7 +7,7 @@ import ./ranking
 import ./review { Kind, Review, positions }
 
 // How a line is colored on the screen.
-pub type Tone = plain | heading | caution | verdict(Verdict)
+pub type Tone = plain | heading | caution | verdict(Verdict) | provisional
 
 pub data Line { text: Text, depth: Size = 0, tone: Tone = :plain }
 
@@ -40,13 +40,26 @@ pub fn independent_count(finding: Finding) -> Text {
   "{found}{if may_be_more { "+" } else { "" }} of {marked}"
 }
 
-// Such as "3 hazards: ONE FAILURE (1), HOLDS (2)".
+// Such as "HOLDS", or "HOLDS?" if it's provisional.
+pub fn verdict_title(verdict: Verdict, is_provisional: Bool) -> Text {
+  "{verdict.title}{if is_provisional { "?" } else { "" }}"
+}
+
+// Such as "4 hazards: ONE FAILURE (1), HOLDS? (1), HOLDS (2)".
 pub fn tally(analysis: Analysis) -> Text {
   if analysis.findings.is_empty() { return "No hazards are listed." }
-  parts = Verdict.all.filter_map(verdict => {
-    count = analysis.findings.count(finding => finding.verdict() == verdict)
-    if count > 0 { some("{verdict.title} ({count})") } else { none }
-  })
+  var parts = List<Text>()
+  for verdict in Verdict.all {
+    for is_provisional in [true, false] {
+      count = analysis.findings.count(finding => {
+        finding.verdict() == verdict and finding.is_provisional == is_provisional
+      })
+
+      if count > 0 {
+        parts.push("{verdict_title(verdict, is_provisional)} ({count})")
+      }
+    }
+  }
 
   "{analysis.findings.size.with_noun("hazard", "hazards")}: {parts.join(", ")}"
 }
@@ -95,8 +108,10 @@ fn explain(analysis: Analysis, finding: Finding, title: Str, supports: [Size]) -
 fn section(analysis: Analysis, hazard: Size) -> List<Line> {
   finding = analysis.findings[hazard]
   verdict = finding.verdict()
-  title = "{analysis.review.name(:hazard, hazard)}: {verdict.title}"
-  var lines: List<Line> = [Line { text: title, tone: :verdict(verdict) }]
+  title =
+    "{analysis.review.name(:hazard, hazard)}: {verdict_title(verdict, finding.is_provisional)}"
+  tone: Tone = if finding.is_provisional { :provisional } else { :verdict(verdict) }
+  var lines: List<Line> = [Line { text: title, tone }]
   lines += standing(analysis.review, finding).map(line => Line { ..line, depth: 1 })
   lines += explain(
     analysis,

@@ -62,7 +62,8 @@ test "each weak spot and shared support is under its own hazard" (plan: Plan) {
   for hazard, finding in analysis.findings {
     rest = report.lines[report.starts[hazard]..]
     lines = rest[..rest.find_where(line => line.text.is_empty()) else rest.size]
-    expect lines[0].text == "Hazard {hazard}: {finding.verdict().title}"
+    doubt = if finding.is_provisional { "?" } else { "" }
+    expect lines[0].text == "Hazard {hazard}: {finding.verdict().title}{doubt}"
     expect lines.count(line => line.text.contains(") + ")) == finding.pairs.size
 
     var involved = finding.singles + finding.shared
@@ -206,10 +207,7 @@ test "every line of the saved report is what the plain model gives" (plan: Plan)
       model.blank_supports(review),
     )
 
-  // UNGUARDED and UNASSESSED aren't in this list, so they tie for first.
-  later = ["ONE FAILURE", "TWO FAILURES", "UNDER THREE", "HOLDS"]
-  order = positions(outcomes.size)
-    .sorted_by(hazard => later.find_where(title => title == outcomes[hazard].verdict) else -1)
+  order = positions(outcomes.size).sorted_by(hazard => outcomes[hazard].rank())
   expect parts.size == 2 + order.size
   for place, hazard in order {
     expect parts[2 + place].map(line => checked_line(review, outcomes[hazard], line))

@@ -74,17 +74,24 @@ pub fn Plan.review(self) -> Review {
     if rng.below(4) < linked_quarters { scatter(edit review, edit rng, :support, row, 1) }
   }
 
+  // Safeguards that each rely on two of a few supports overlap in rings, which can survive any pair
+  // of failures with fewer than three that are independent.
+  has_rings = @supports >= 5 and rng.below(5) == 0
   usual_supports = rng.between(1, 4)
   for row in 0..@safeguards {
     if rng.below(8) == 0 { review.toggle_maintenance(row) }
     if rng.below(10) == 0 {
       review.toggle_relies_on_nothing(:safeguard, row)
+    } else if has_rings {
+      for column in rng.sample(positions(5), 2) { review.toggle_mark(:safeguard, row, column) }
     } else {
       scatter(edit review, edit rng, :safeguard, row, usual_supports)
     }
   }
 
-  for row in 0..@hazards { scatter(edit review, edit rng, :hazard, row, 7) }
+  for row in 0..@hazards {
+    scatter(edit review, edit rng, :hazard, row, if has_rings { 12 } else { 7 })
+  }
 
   // From none to all of the supports with empty rows have been assessed.
   assessed_quarters = rng.between(0, 4)

@@ -10,11 +10,14 @@ import ./review { Kind, Review }
 
 pub const caution = Style { color: :yellow }
 pub const danger = Style { color: :red, bold: true }
+
+// For what's unassessed, and for a verdict that's provisional.
+pub const doubt = Style { color: :magenta, bold: true }
 const muted = Style { dim: true }
 
 pub table verdict_style(verdict: Verdict) -> Style {
   :unguarded or :one_failure => danger
-  :unassessed                => Style { color: :magenta, bold: true }
+  :unassessed                => doubt
   :two_failures or :too_few  => Style { color: :yellow, bold: true }
   :holds                     => Style { color: :green, bold: true }
 }
@@ -24,7 +27,7 @@ table Mark   | glyph: Str | meaning: Str          | style: Style {
   itself     | " "        | ""                    | muted
   alone      | "●"        | "shares no support"   | Style { color: :green }
   sharing    | "◐"        | "shares a support"    | caution
-  unassessed | "?"        | "unassessed"          | Style { color: :magenta, bold: true }
+  unassessed | "?"        | "unassessed"          | doubt
   out        | "×"        | "out for maintenance" | danger
   direct     | "●"        | "relies on it"        | Style {}
   indirect   | "○"        | "does so indirectly"  | Style { color: :cyan }
@@ -116,7 +119,10 @@ fn note(analysis: Analysis, kind: Kind, row: Size) -> Run {
     :hazard => {
       finding = analysis.findings[row]
       count = report.independent_count(finding).pad_end(7)
-      Run { text: "{count} {finding.verdict().title}", style: verdict_style(finding.verdict()) }
+      Run {
+        text: "{count} {report.verdict_title(finding.verdict(), finding.is_provisional)}",
+        style: if finding.is_provisional { doubt } else { verdict_style(finding.verdict()) },
+      }
     }
     :safeguard => {
       safeguard = analysis.review.safeguards[row]

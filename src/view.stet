@@ -130,6 +130,7 @@ fn tone_style(tone: Tone) -> Style {
     :heading => Style { bold: true }
     :caution => tables.caution
     :verdict(verdict) => tables.verdict_style(verdict)
+    :provisional => tables.doubt
   }
 }
 

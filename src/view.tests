@@ -92,7 +92,9 @@ test "an empty table says how to fill it" {
 
 test "a review can be entered from nothing" {
   steps = ["aFire\r", "AAlarm\r ", "ADoor\r ", "2AMains\r ", "{down}ABattery\r ", "1"]
-  expect row(screen_after(steps, Review.new()), "Fire") == "Fire ● ● 2 of 2 TWO FAILURES"
+  expect row(screen_after(steps, Review.new()), "Fire") == "Fire ● ● 2 of 2 TWO FAILURES?"
+  assessed = screen_after(steps + ["3n{down}n1"], Review.new())
+  expect row(assessed, "Fire") == "Fire ● ● 2 of 2 TWO FAILURES"
   linked = screen_after(steps + ["3{down} 1"], Review.new())
   expect row(linked, "Fire") == "Fire ◐ ◐ 1 of 2 ONE FAILURE"
 }
@@ -209,6 +211,25 @@ test "the help gives the verdicts in README.md's order" {
   titles = ["UNGUARDED", "UNASSESSED", "ONE FAILURE", "TWO FAILURES", "UNDER THREE", "HOLDS"]
   rows = titles.filter_map(title => screen.lines().find_where(line => line.contains(title)))
   expect rows.size == titles.size and rows.is_sorted()
+}
+
+test "the help explains the ?" {
+  screen = screen_after(["?"])
+  expect screen.contains("provisional: it would be worse without the safeguards")
+  expect screen.contains("that rely on an unassessed support, marked ? in table 3")
+}
+
+test "HOLDS? hasn't the color of HOLDS, in the table or in the report" {
+  is_provisional = each(true, false)
+  unassessed: List<Str> = if is_provisional { ["P"] } else { [] }
+  var app = App.new(review_of(["Fire: A, B, C"], ["A: P", "B: Q", "C: R"], unassessed: unassessed))
+  var session = ui.Session.new((80, 24))
+  session.send_keys(each("1", "4"))
+  frame = session.render((edit provider) => with ui.View = edit provider { show(edit app) })
+
+  verdicts = frame.runs().flat_map(runs => runs.filter(run => run.text.contains("HOLDS")))
+  expect verdicts.all(run => run.text.contains("HOLDS?") == is_provisional)
+  expect verdicts.any(run => run.style.color == :green) == not is_provisional
 }
 
 const example: [u8] = embed "../example/review.json"

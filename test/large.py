@@ -18,6 +18,10 @@ hazards[0] = {0, 1}
 hazards[1] = set(range(size))
 safeguards[0], safeguards[1] = {0}, {1}
 
+# Every fourth support with an empty row is unassessed, and the others rely on nothing.
+empty = [each for each in range(size) if not supports[each]]
+blank = set(empty[::4])
+
 
 def entries(prefix, field, column_prefix, rows):
     return [
@@ -26,12 +30,16 @@ def entries(prefix, field, column_prefix, rows):
     ]
 
 
+support_entries = entries("S", "relies_on", "S", supports)
+for each in set(empty) - blank:
+    support_entries[each]["relies_on_nothing"] = True
+
 os.mkdir("large")
 with open("large/review.json", "w") as file:
     json.dump({
         "hazards": entries("H", "safeguards", "G", hazards),
         "safeguards": entries("G", "relies_on", "S", safeguards),
-        "supports": entries("S", "relies_on", "S", supports),
+        "supports": support_entries,
     }, file)
 
 terminal, child = pty.openpty()
@@ -70,17 +78,29 @@ def behind(direct):
     return found
 
 
+def weak_spots(needs):
+    singles = set.intersection(*needs) if needs else set()
+    others = sorted(set().union(*needs) - singles)
+    return singles, {
+        (a, b) for a in others for b in others
+        if a < b and all(a in each or b in each for each in needs)
+    }
+
+
+# From 0, with no safeguard, to 4 for HOLDS.
+def rank(needs):
+    singles, pairs = weak_spots(needs)
+    has_three = any(not (a & b or a & c or b & c) for a, b, c in itertools.combinations(needs, 3))
+    return [not needs, bool(singles), bool(pairs), not has_three, True].index(True)
+
+
 with open("large/weak-spots.txt", encoding="utf-8") as file:
     sections = {part.split(":")[0]: part for part in file.read().split("\n\n")}
 
 for number, marked in enumerate(hazards):
     needs = [behind(safeguards[each]) for each in marked if each != 0 and safeguards[each]]
-    singles = set.intersection(*needs) if needs else set()
-    others = sorted(set().union(*needs) - singles)
-    pairs = {
-        (a, b) for a in others for b in others
-        if a < b and all(a in each or b in each for each in needs)
-    }
+    singles, pairs = weak_spots(needs)
+    relied_on = set().union(*needs)
 
     section = sections[f"H{number}"] + "\n"
     block = re.search(r"Single failures.*\n((?:    .*\n)*)", section)
@@ -94,20 +114,19 @@ for number, marked in enumerate(hazards):
     assert "".join(re.findall(r"Unassessed, so not counted: (.*)", section)) == unassessed, section
     assert ("Out for maintenance: G0\n" in section) == (0 in marked), section
 
-    shared = {each for each in others if sum(each in need for need in needs) > 1}
+    doubted = "; ".join(f"S{each}" for each in sorted(relied_on & blank))
+    assert "".join(re.findall(r"Unassessed supports: (.*)", section)) == doubted, section
+
+    shared = {each for each in relied_on - singles if sum(each in need for need in needs) > 1}
     block = re.search(r"Shared supports.*\n((?:    .*\n)*)", section)
     listed = re.findall(r"^    S(\d+)$", block[1] if block else "", re.M)
     assert set(map(int, listed)) == shared, section
 
-    has_three = any(not (a & b or a & c or b & c) for a, b, c in itertools.combinations(needs, 3))
-    verdict = next(title for title, fits in [
-        ("UNGUARDED", not in_service),
-        ("UNASSESSED", not needs),
-        ("ONE FAILURE", singles),
-        ("TWO FAILURES", pairs),
-        ("UNDER THREE", not has_three),
-        ("HOLDS", True),
-    ] if fits)
+    titles = ["UNASSESSED", "ONE FAILURE", "TWO FAILURES", "UNDER THREE", "HOLDS"]
+    place = rank(needs)
+    verdict = titles[place] if in_service else "UNGUARDED"
+    if place >= 2 and rank([each for each in needs if not each & blank]) < place:
+        verdict += "?"
     assert section.startswith(f"H{number}: {verdict}\n"), section
 
 assert "H0: ONE FAILURE" in sections["H0"]
