@@ -77,10 +77,12 @@ These hold for any tables, with chains of supports of any length, and circles.
 - A hazard's shared supports are exactly those that two or more of its counted safeguards rely on. The chain that explains a dependence follows only marks that you made.
 - Each hazard gets the first verdict in the table above that fits it.
 - A hazard HOLDS just when it has three protections that share nothing. One that HOLDS or is UNDER THREE survives every pair of failures, and one that takes TWO FAILURES survives every single failure.
+- The unassessed supports that are found for a hazard are exactly those that its counted safeguards rely on.
+- A verdict is provisional just when it's TWO FAILURES, UNDER THREE or HOLDS, and the rank would be worse without the safeguards that rely on an unassessed support.
 - The findings, and a report that's open, always belong to the tables as they stand.
 - The order that's worked out for the report has every hazard once, by the ranks above and then as in table 1. A hazard with no counted safeguard is never below one that has one.
 - Marking an unassessed safeguard for a hazard never changes its rank or that order, and taking a safeguard out for maintenance never gives a hazard a better rank.
-- The sign that's chosen for a cell is the right one: ● or ◐, ? or × in table 1, and direct or indirect in table 2. The name that heads a safeguard's row or column has a ? just when it's unassessed, and a × just when it's out.
+- The sign that's chosen for a cell is the right one: ● or ◐, ? or × in table 1, and direct or indirect in table 2. The name that heads a safeguard's row or column has a ? just when it's unassessed, and a × just when it's out. A support's has a ? just when it's unassessed.
 
 These stop at the findings and the signs. Putting them into words, and on the screen, is only tested.
 
@@ -125,6 +127,7 @@ Names, and a file that was edited by hand, are checked as they're read. Each edi
 | reliance, failures, independence | Indirect dependence, the search for failures, and the count |
 | analysis | Each hazard's finding and verdict, and the claims about them |
 | verdicts | The table of verdicts as a claim, and its proof |
+| provisional | Which verdicts take a ?, and the claims about it |
 | ranking | The order of the hazards in the report, and the claims about it |
 | report, details | The findings in words |
 | app, view, dialogs, tables, grid | The interface |

@@ -188,7 +188,7 @@ pub spec fn counts_enough(review: Review, hazard: Size, count: Int) -> Bool {
   }
 }
 
-spec fn are_traced(review: Review, reliances: [Reliance]) -> Bool {
+pub spec fn are_traced(review: Review, reliances: [Reliance]) -> Bool {
   reliances.size == review.safeguards.size and every safeguard in 0..reliances.size {
     reliances[safeguard].links.size == review.supports.size
       and every support in 0..review.supports.size {
@@ -205,6 +205,7 @@ fn Finding.of(review: Review, reliances: [Reliance], hazard: Size) -> Finding {
   claim lists_the_uncounted(review, hazard, result)
   claim lists_every_shared(review, hazard, result.shared)
   claim lists_unassessed_supports(review, hazard, result.unassessed_supports)
+  claim provisional.doubts_rightly(review, hazard, result)
   claim lists_every_failure(review, hazard, result)
   claim result.counted.size + result.out.size + result.unassessed.size
     == review.hazards[hazard].safeguards.size
@@ -261,7 +262,7 @@ fn Finding.of(review: Review, reliances: [Reliance], hazard: Size) -> Finding {
     counted,
   }
 
-  finding.is_provisional = provisional.is_provisional(reliances, finding, review.supports.size)
+  finding.is_provisional = provisional.is_provisional(review, reliances, hazard, finding)
   finding
 }
 
@@ -285,6 +286,7 @@ pub type Analysis {
   }
   claim every hazard in 0..@findings.size {
     lists_unassessed_supports(@review, hazard, @findings[hazard].unassessed_supports)
+      and provisional.doubts_rightly(@review, hazard, @findings[hazard])
   }
   claim every hazard in 0..@findings.size {
     finding = @findings[hazard]

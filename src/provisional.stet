@@ -1,12 +1,95 @@
-// Whether a verdict leans on safeguards whose supports haven't all been assessed.
-import ./analysis { Finding }
+// Whether a verdict leans on safeguards whose supports haven't all been assessed, and the claims
+// that one with no ? can be trusted.
+import ./analysis {
+  Analysis, Finding, Verdict, are_separate, are_traced, credits_rightly, is_unassessed_support,
+  lists_unassessed_supports, protects, survives,
+}
 import ./failures
 import ./independence
-import ./reliance { Reliance }
+import ./reliance { Reliance, relies_on }
+import ./review { Review }
+import ./verdicts
+
+// Whether the safeguard is counted for the hazard, and relies on no unassessed support.
+spec fn is_firm(review: Review, hazard: Size, safeguard: Size) -> Bool {
+  protects(review, hazard, safeguard) and every support in 0..review.supports.size {
+    not (is_unassessed_support(review, support) and relies_on(review, safeguard, support))
+  }
+}
+
+spec fn has_firm(review: Review, hazard: Size) -> Bool {
+  any safeguard in 0..review.safeguards.size { is_firm(review, hazard, safeguard) }
+}
+
+spec fn firm_survives(review: Review, hazard: Size, first: Size, second: Size) -> Bool {
+  any safeguard in 0..review.safeguards.size {
+    is_firm(review, hazard, safeguard)
+      and not relies_on(review, safeguard, first)
+      and not relies_on(review, safeguard, second)
+  }
+}
+
+spec fn firm_survives_any_one(review: Review, hazard: Size) -> Bool {
+  every support in 0..review.supports.size { firm_survives(review, hazard, support, support) }
+}
+
+spec fn firm_survives_any_two(review: Review, hazard: Size) -> Bool {
+  every first in 0..review.supports.size {
+    every second in 0..review.supports.size { firm_survives(review, hazard, first, second) }
+  }
+}
+
+spec fn are_three_firm(review: Review, hazard: Size, a: Size, b: Size, c: Size) -> Bool {
+  is_firm(review, hazard, a)
+    and is_firm(review, hazard, b)
+    and is_firm(review, hazard, c)
+    and verdicts.are_three_separate(review, hazard, a, b, c)
+}
+
+spec fn has_three_firm(review: Review, hazard: Size) -> Bool {
+  any a in 0..review.safeguards.size {
+    any b in 0..review.safeguards.size {
+      any c in 0..review.safeguards.size { are_three_firm(review, hazard, a, b, c) }
+    }
+  }
+}
+
+// The hazard's rank with just its firm safeguards, by README.md's table of verdicts.
+spec fn firm_rank(review: Review, hazard: Size) -> Int {
+  if not has_firm(review, hazard) { return Verdict.unguarded.rank }
+  if not firm_survives_any_one(review, hazard) { return Verdict.one_failure.rank }
+  if not firm_survives_any_two(review, hazard) { return Verdict.two_failures.rank }
+  if not has_three_firm(review, hazard) { return Verdict.too_few.rank }
+  Verdict.holds.rank
+}
+
+// README.md's rule for the ?.
+spec fn calls_for_doubt(review: Review, hazard: Size, verdict: Verdict) -> Bool {
+  verdict is :two_failures | :too_few | :holds and firm_rank(review, hazard) < verdict.rank
+}
+
+// A hazard with no unassessed support isn't searched again. `follows_the_rule` shows that it
+// needn't be.
+pub spec fn doubts_rightly(review: Review, hazard: Size, finding: Finding) -> Bool {
+  opaque
+
+  finding.is_provisional
+    == (finding.unassessed_supports.size > 0 and calls_for_doubt(review, hazard, finding.verdict()))
+}
 
 // Whether the hazard's rank would be worse without the safeguards that rely on an unassessed
 // support. It only searches as far as the verdict calls for.
-pub fn is_provisional(reliances: [Reliance], finding: Finding, support_count: Size) -> Bool {
+pub fn is_provisional(
+  review: Review,
+  reliances: [Reliance],
+  hazard: Size,
+  finding: Finding,
+) -> Bool {
+  proved require are_traced(review, reliances) and credits_rightly(review, hazard, finding)
+  proved require lists_unassessed_supports(review, hazard, finding.unassessed_supports)
+
+  claim doubts_rightly(review, hazard, Finding { ..finding, is_provisional: result })
+
   verdict = finding.verdict()
   if verdict is :unguarded | :unassessed | :one_failure { return false }
   if finding.unassessed_supports.is_empty() { return false }
@@ -15,11 +98,70 @@ pub fn is_provisional(reliances: [Reliance], finding: Finding, support_count: Si
     not finding.unassessed_supports.any(support => reliances[safeguard].has(support))
   })
 
-  if firm.is_empty() or not failures.singles(reliances, firm, support_count).is_empty() {
-    return true
+  prove every safeguard: Size { firm.has(safeguard) == is_firm(review, hazard, safeguard) }
+  prove every first in 0..review.supports.size {
+    every second in 0..review.supports.size {
+      failures.all_rely_on(reliances, firm, first, second)
+        == not firm_survives(review, hazard, first, second)
+    }
   }
 
+  if firm.is_empty() { return true }
+  prove is_firm(review, hazard, firm[0])
+
+  singles = failures.singles(reliances, firm, review.supports.size)
+  prove if singles.size > 0 { singles.has(singles[0]) }
+  prove singles.is_empty() == firm_survives_any_one(review, hazard)
+  if not singles.is_empty() { return true }
   if verdict is :two_failures { return false }
-  if not failures.pairs(reliances, firm, support_count).is_empty() { return true }
-  verdict is :holds and independence.independent(reliances, firm).size < independence.claimed
+
+  pairs = failures.pairs(reliances, firm, review.supports.size)
+  prove if pairs.size > 0 { not firm_survives(review, hazard, pairs[0].0, pairs[0].1) }
+  prove pairs.is_empty() == firm_survives_any_two(review, hazard)
+  if not pairs.is_empty() { return true }
+  verdict is :holds and not has_three(review, reliances, hazard, firm)
+}
+
+// Whether three of the firm safeguards have no support in common.
+fn has_three(review: Review, reliances: [Reliance], hazard: Size, firm: [Size]) -> Bool {
+  proved require are_traced(review, reliances)
+  proved require every safeguard: Size { firm.has(safeguard) == is_firm(review, hazard, safeguard) }
+
+  claim result == has_three_firm(review, hazard)
+
+  prove every a in firm {
+    every b in firm {
+      independence.stand_apart(reliances, a, b) == are_separate(review, hazard, a, b)
+    }
+  }
+
+  apart = independence.independent(reliances, firm)
+  prove if apart.size == 3 { are_three_firm(review, hazard, apart[0], apart[1], apart[2]) }
+  apart.size == independence.claimed
+}
+
+// **The right ?.** A verdict has a ? just when README.md's rule calls for one.
+pub proof fn follows_the_rule(analysis: Analysis, hazard: Size) {
+  require hazard < analysis.findings.size
+
+  claim analysis.findings[hazard].is_provisional
+    == calls_for_doubt(analysis.review, hazard, analysis.findings[hazard].verdict())
+
+  review = analysis.review
+  prove doubts_rightly(review, hazard, analysis.findings[hazard])
+  if analysis.findings[hazard].unassessed_supports.size > 0 { return }
+
+  // Every counted safeguard is firm, so leaving out the others changes nothing.
+  prove every safeguard: Size {
+    is_firm(review, hazard, safeguard) == protects(review, hazard, safeguard)
+  }
+
+  prove every a: Size {
+    every b: Size {
+      firm_survives(review, hazard, a, b) == survives(review, hazard, a, b)
+    }
+  }
+
+  prove has_three_firm(review, hazard) == verdicts.has_three_separate(review, hazard)
+  verdicts.follows_the_table(analysis, hazard)
 }

@@ -25,13 +25,13 @@ spec fn survives_any_two(review: Review, hazard: Size) -> Bool {
   }
 }
 
-spec fn are_three_separate(review: Review, hazard: Size, a: Size, b: Size, c: Size) -> Bool {
+pub spec fn are_three_separate(review: Review, hazard: Size, a: Size, b: Size, c: Size) -> Bool {
   are_separate(review, hazard, a, b)
     and are_separate(review, hazard, a, c)
     and are_separate(review, hazard, b, c)
 }
 
-spec fn has_three_separate(review: Review, hazard: Size) -> Bool {
+pub spec fn has_three_separate(review: Review, hazard: Size) -> Bool {
   any a in 0..review.safeguards.size {
     any b in 0..review.safeguards.size {
       any c in 0..review.safeguards.size { are_three_separate(review, hazard, a, b, c) }
