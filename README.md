@@ -79,6 +79,8 @@ These hold for any tables, with chains of supports of any length, and circles.
 - A hazard HOLDS just when it has three protections that share nothing. One that HOLDS or is UNDER THREE survives every pair of failures, and one that takes TWO FAILURES survives every single failure.
 - The unassessed supports that are found for a hazard are exactly those that its counted safeguards rely on.
 - A verdict is provisional just when it's TWO FAILURES, UNDER THREE or HOLDS, and the rank would be worse without the safeguards that rely on an unassessed support.
+- Filling in the rows of unassessed supports, in any way, never changes a verdict that has no ?, nor gives it one.
+- Taking a safeguard out for maintenance never turns a provisional verdict into the same verdict with no ?.
 - The findings, and a report that's open, always belong to the tables as they stand.
 - The order that's worked out for the report has every hazard once, by the ranks above and then as in table 1. A hazard with no counted safeguard is never below one that has one.
 - Marking an unassessed safeguard for a hazard never changes its rank or that order, and taking a safeguard out for maintenance never gives a hazard a better rank.

@@ -4,8 +4,10 @@ import ./analysis {
   Analysis, Finding, Verdict, are_separate, are_traced, credits_rightly, is_unassessed_support,
   lists_unassessed_supports, protects, survives,
 }
+import ./edits
 import ./failures
 import ./independence
+import ./ranking
 import ./reliance { Reliance, relies_on }
 import ./review { Review }
 import ./verdicts
@@ -164,4 +166,149 @@ pub proof fn follows_the_rule(analysis: Analysis, hazard: Size) {
 
   prove has_three_firm(review, hazard) == verdicts.has_three_separate(review, hazard)
   verdicts.follows_the_table(analysis, hazard)
+}
+
+// Whether each firm safeguard of `one` is firm in `other`, and relies on the same supports there.
+spec fn keeps_the_firm(one: Review, other: Review, hazard: Size) -> Bool {
+  one.safeguards.size == other.safeguards.size
+    and one.supports.size == other.supports.size
+    and every safeguard in 0..one.safeguards.size {
+      if is_firm(one, hazard, safeguard) {
+        is_firm(other, hazard, safeguard) and every support in 0..one.supports.size {
+          relies_on(one, safeguard, support) == relies_on(other, safeguard, support)
+        }
+      }
+    }
+}
+
+proof fn more_firm_rank_no_worse(one: Review, other: Review, hazard: Size) {
+  require keeps_the_firm(one, other, hazard)
+
+  claim firm_rank(one, hazard) <= firm_rank(other, hazard)
+
+  prove if has_firm(one, hazard) { has_firm(other, hazard) }
+  prove every first in 0..one.supports.size {
+    every second in 0..one.supports.size {
+      if firm_survives(one, hazard, first, second) { firm_survives(other, hazard, first, second) }
+    }
+  }
+
+  prove every a: Size {
+    every b: Size {
+      if is_firm(one, hazard, a) and is_firm(one, hazard, b) and are_separate(one, hazard, a, b) {
+        are_separate(other, hazard, a, b)
+      }
+    }
+  }
+
+  prove every a: Size {
+    every b: Size {
+      every c: Size {
+        if are_three_firm(one, hazard, a, b, c) { are_three_firm(other, hazard, a, b, c) }
+      }
+    }
+  }
+
+  prove if has_three_firm(one, hazard) { has_three_firm(other, hazard) }
+}
+
+// Leaving safeguards out never gives a better rank.
+proof fn firm_rank_is_no_better(analysis: Analysis, hazard: Size) {
+  require hazard < analysis.findings.size
+
+  claim firm_rank(analysis.review, hazard) <= analysis.findings[hazard].verdict().rank
+
+  review = analysis.review
+  verdicts.follows_the_table(analysis, hazard)
+  prove every first: Size {
+    every second: Size {
+      if firm_survives(review, hazard, first, second) { survives(review, hazard, first, second) }
+    }
+  }
+
+  prove if has_three_firm(review, hazard) { verdicts.has_three_separate(review, hazard) }
+}
+
+// Whether the reviews differ only in the rows of supports that were unassessed.
+spec fn only_fills_in(before: Review, after: Review) -> Bool {
+  after.hazards == before.hazards
+    and after.safeguards == before.safeguards
+    and after.supports.size == before.supports.size
+    and every support in 0..before.supports.size {
+      is_unassessed_support(before, support) or after.supports[support] == before.supports[support]
+    }
+}
+
+// **No surprise.** However the unassessed supports' rows are filled in, a verdict with no ? stays
+// as it is.
+pub proof fn filling_in_keeps_a_firm_verdict(before: Analysis, after: Analysis, hazard: Size) {
+  require only_fills_in(before.review, after.review)
+  require hazard < before.findings.size, not before.findings[hazard].is_provisional
+
+  claim after.findings[hazard].verdict() == before.findings[hazard].verdict()
+  claim not after.findings[hazard].is_provisional
+
+  // Every safeguard relies on at least what it did, so the rank is no better.
+  prove every safeguard in 0..before.review.safeguards.size {
+    every support: Size {
+      if relies_on(before.review, safeguard, support) {
+        relies_on(after.review, safeguard, support)
+      }
+    }
+  } by {
+    reliance.keeps_every_chain(before.review, after.review, safeguard)
+  }
+
+  prove every safeguard: Size {
+    protects(after.review, hazard, safeguard) == protects(before.review, hazard, safeguard)
+  }
+
+  ranking.fewer_rank_no_better(after, before, hazard)
+
+  // The firm ones rely on nothing new, and they were enough for that rank.
+  prove every safeguard in 0..before.review.safeguards.size {
+    if is_firm(before.review, hazard, safeguard) {
+      every support: Size {
+        if relies_on(after.review, safeguard, support) {
+          relies_on(before.review, safeguard, support)
+        }
+      }
+    }
+  } by {
+    if is_firm(before.review, hazard, safeguard) {
+      reliance.keeps_every_chain(after.review, before.review, safeguard)
+    }
+  }
+
+  more_firm_rank_no_worse(before.review, after.review, hazard)
+  firm_rank_is_no_better(after, hazard)
+  follows_the_rule(before, hazard)
+  follows_the_rule(after, hazard)
+  verdicts.follows_the_table(before, hazard)
+  verdicts.follows_the_table(after, hazard)
+}
+
+// **No reward.** Taking a safeguard out for maintenance never just takes the ? off a verdict.
+pub proof fn maintenance_keeps_the_doubt(
+  before: Analysis,
+  after: Analysis,
+  hazard: Size,
+  safeguard: Size,
+) {
+  require edits.is_maintenance_toggled(before.review, after.review, safeguard)
+  require after.review.safeguards[safeguard].is_out
+  require hazard < before.findings.size, before.findings[hazard].is_provisional
+
+  claim after.findings[hazard].is_provisional
+    or after.findings[hazard].verdict() != before.findings[hazard].verdict()
+
+  prove every each: Size {
+    every support: Size {
+      relies_on(after.review, each, support) == relies_on(before.review, each, support)
+    }
+  }
+
+  more_firm_rank_no_worse(after.review, before.review, hazard)
+  follows_the_rule(before, hazard)
+  follows_the_rule(after, hazard)
 }

@@ -30,19 +30,23 @@ pub fn worst_first(analysis: Analysis) -> List<Size> {
   positions(analysis.findings.size).sorted_by(hazard => rank(analysis, hazard))
 }
 
-// Whether the two reviews have the same safeguards and supports, which rely on the same things.
-spec fn have_same_dependencies(one: Review, other: Review) -> Bool {
-  one.supports == other.supports
+// Whether the two reviews have the same safeguards and supports, and each safeguard relies in `one`
+// on all that it does in `other`.
+spec fn relies_on_as_much(one: Review, other: Review) -> Bool {
+  one.supports.size == other.supports.size
     and one.safeguards.size == other.safeguards.size
     and every safeguard in 0..one.safeguards.size {
-      one.safeguards[safeguard].supports == other.safeguards[safeguard].supports
+      every support: Size {
+        if relies_on(other, safeguard, support) { relies_on(one, safeguard, support) }
+      }
     }
 }
 
-// A hazard that gains no counted safeguard gains no rank, whatever else is marked or out.
-proof fn fewer_rank_no_better(fewer: Analysis, more: Analysis, hazard: Size) {
+// A hazard that gains no counted safeguard, and sheds no dependency, gains no rank, whatever else
+// is marked or out.
+pub proof fn fewer_rank_no_better(fewer: Analysis, more: Analysis, hazard: Size) {
   require hazard < fewer.findings.size, hazard < more.findings.size
-  require have_same_dependencies(fewer.review, more.review)
+  require relies_on_as_much(fewer.review, more.review)
   require every safeguard: Size {
     if protects(fewer.review, hazard, safeguard) { protects(more.review, hazard, safeguard) }
   }
@@ -50,12 +54,6 @@ proof fn fewer_rank_no_better(fewer: Analysis, more: Analysis, hazard: Size) {
   claim rank(fewer, hazard) <= rank(more, hazard)
 
   // What can be survived with fewer can be with more, and what's separate stays so.
-  prove every safeguard: Size {
-    every support: Size {
-      relies_on(fewer.review, safeguard, support) == relies_on(more.review, safeguard, support)
-    }
-  }
-
   prove every first: Size {
     every second: Size {
       if survives(fewer.review, hazard, first, second) {

@@ -190,3 +190,66 @@ proof fn stays_inside_for(supports: [Support], direct: [Size], found: [Size], st
 
   if steps > 0 { stays_inside_for(supports, direct, found, steps - 1) }
 }
+
+// Whether each mark that `one` has in the row of a support is in `other` too, where the safeguard
+// relies on that support in `other`.
+pub spec fn stays_within(one: Review, other: Review, safeguard: Size) -> Bool {
+  safeguard < one.safeguards.size
+    and one.safeguards == other.safeguards
+    and one.supports.size == other.supports.size
+    and every between in 0..one.supports.size {
+      if relies_on(other, safeguard, between) {
+        every support in one.supports[between].supports {
+          other.supports[between].supports.has(support)
+        }
+      }
+    }
+}
+
+// Each chain in `one` is then in `other` too.
+pub proof fn keeps_every_chain(one: Review, other: Review, safeguard: Size) {
+  require stays_within(one, other, safeguard)
+
+  claim every support: Size {
+    if relies_on(one, safeguard, support) { relies_on(other, safeguard, support) }
+  }
+
+  prove every steps: Steps {
+    every support: Size {
+      if leads_to(one.supports, one.safeguards[safeguard].supports, support, steps.count) {
+        relies_on(other, safeguard, support)
+      }
+    }
+  } by {
+    keeps_chains_of(one, other, safeguard, steps.count)
+  }
+}
+
+proof fn keeps_chains_of(one: Review, other: Review, safeguard: Size, steps: Int) {
+  require stays_within(one, other, safeguard)
+
+  claim every support: Size {
+    if leads_to(one.supports, one.safeguards[safeguard].supports, support, steps) {
+      relies_on(other, safeguard, support)
+    }
+  }
+
+  if steps <= 0 {
+    prove every support in one.safeguards[safeguard].supports {
+      relies_on(other, safeguard, support)
+    } by {
+      witness(other, safeguard, support, Steps { count: 0 })
+    }
+
+    return
+  }
+
+  keeps_chains_of(one, other, safeguard, steps - 1)
+  prove every between in 0..other.supports.size {
+    every support in other.supports[between].supports {
+      if relies_on(other, safeguard, between) { relies_on(other, safeguard, support) }
+    }
+  } by {
+    if relies_on(other, safeguard, between) { extends(other, safeguard, between, support) }
+  }
+}
