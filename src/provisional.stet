@@ -109,7 +109,6 @@ pub fn is_provisional(
   }
 
   if firm.is_empty() { return true }
-  prove is_firm(review, hazard, firm[0])
 
   singles = failures.singles(reliances, firm, review.supports.size)
   prove if singles.size > 0 { singles.has(singles[0]) }
@@ -150,7 +149,6 @@ pub proof fn follows_the_rule(analysis: Analysis, hazard: Size) {
     == calls_for_doubt(analysis.review, hazard, analysis.findings[hazard].verdict())
 
   review = analysis.review
-  prove doubts_rightly(review, hazard, analysis.findings[hazard])
   if analysis.findings[hazard].unassessed_supports.size > 0 { return }
 
   // Every counted safeguard is firm, so leaving out the others changes nothing.
@@ -208,8 +206,6 @@ proof fn more_firm_rank_no_worse(one: Review, other: Review, hazard: Size) {
       }
     }
   }
-
-  prove if has_three_firm(one, hazard) { has_three_firm(other, hazard) }
 }
 
 // Leaving safeguards out never gives a better rank.
@@ -225,8 +221,6 @@ proof fn firm_rank_is_no_better(analysis: Analysis, hazard: Size) {
       if firm_survives(review, hazard, first, second) { survives(review, hazard, first, second) }
     }
   }
-
-  prove if has_three_firm(review, hazard) { verdicts.has_three_separate(review, hazard) }
 }
 
 // Whether the reviews differ only in the rows of supports that were unassessed.
@@ -259,10 +253,6 @@ pub proof fn filling_in_keeps_a_firm_verdict(before: Analysis, after: Analysis, 
     reliance.keeps_every_chain(before.review, after.review, safeguard)
   }
 
-  prove every safeguard: Size {
-    protects(after.review, hazard, safeguard) == protects(before.review, hazard, safeguard)
-  }
-
   ranking.fewer_rank_no_better(after, before, hazard)
 
   // The firm ones rely on nothing new, and they were enough for that rank.
@@ -283,7 +273,6 @@ pub proof fn filling_in_keeps_a_firm_verdict(before: Analysis, after: Analysis, 
   more_firm_rank_no_worse(before.review, after.review, hazard)
   firm_rank_is_no_better(after, hazard)
   follows_the_rule(before, hazard)
-  follows_the_rule(after, hazard)
   verdicts.follows_the_table(before, hazard)
   verdicts.follows_the_table(after, hazard)
 }
@@ -302,13 +291,7 @@ pub proof fn maintenance_keeps_the_doubt(
   claim after.findings[hazard].is_provisional
     or after.findings[hazard].verdict() != before.findings[hazard].verdict()
 
-  prove every each: Size {
-    every support: Size {
-      relies_on(after.review, each, support) == relies_on(before.review, each, support)
-    }
-  }
-
+  // The firm safeguards fell short of this rank before, and there are no more of them now.
   more_firm_rank_no_worse(after.review, before.review, hazard)
-  follows_the_rule(before, hazard)
   follows_the_rule(after, hazard)
 }
