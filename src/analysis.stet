@@ -197,6 +197,30 @@ pub spec fn are_traced(review: Review, reliances: [Reliance]) -> Bool {
   }
 }
 
+// The unassessed supports that the counted safeguards rely on, in the table's order.
+fn unassessed_behind(
+  review: Review,
+  reliances: [Reliance],
+  hazard: Size,
+  counted: [Size],
+) -> List<Size> {
+  proved require are_traced(review, reliances)
+  proved require every safeguard: Size {
+    counted.has(safeguard) == protects(review, hazard, safeguard)
+  }
+
+  claim lists_unassessed_supports(review, hazard, result)
+
+  behind = reliance.supports_behind(reliances, counted)
+  prove every support in 0..review.supports.size {
+    behind.has(support) == any safeguard in 0..review.safeguards.size {
+      protects(review, hazard, safeguard) and relies_on(review, safeguard, support)
+    }
+  }
+
+  behind.filter(support => not review.supports[support].is_assessed())
+}
+
 fn Finding.of(review: Review, reliances: [Reliance], hazard: Size) -> Finding {
   require hazard < review.hazards.size
   proved require are_traced(review, reliances)
@@ -257,8 +281,7 @@ fn Finding.of(review: Review, reliances: [Reliance], hazard: Size) -> Finding {
     pairs: failures.pairs(reliances, counted, review.supports.size),
     independent,
     shared: independence.shared_supports(reliances, counted, review.supports.size),
-    unassessed_supports: review.unassessed_supports()
-      .filter(support => counted.any(each => reliances[each].has(support))),
+    unassessed_supports: unassessed_behind(review, reliances, hazard, counted),
     counted,
   }
 

@@ -2,7 +2,7 @@
 // that one with no ? can be trusted.
 import ./analysis {
   Analysis, Finding, Verdict, are_separate, are_traced, credits_rightly, is_unassessed_support,
-  lists_unassessed_supports, protects, survives,
+  protects, survives,
 }
 import ./edits
 import ./failures
@@ -88,7 +88,6 @@ pub fn is_provisional(
   finding: Finding,
 ) -> Bool {
   proved require are_traced(review, reliances) and credits_rightly(review, hazard, finding)
-  proved require lists_unassessed_supports(review, hazard, finding.unassessed_supports)
 
   claim doubts_rightly(review, hazard, Finding { ..finding, is_provisional: result })
 
@@ -97,7 +96,7 @@ pub fn is_provisional(
   if finding.unassessed_supports.is_empty() { return false }
 
   firm = finding.counted.filter(safeguard => {
-    not finding.unassessed_supports.any(support => reliances[safeguard].has(support))
+    reliances[safeguard].supports.all(support => review.supports[support].is_assessed())
   })
 
   prove every safeguard: Size { firm.has(safeguard) == is_firm(review, hazard, safeguard) }

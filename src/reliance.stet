@@ -133,6 +133,26 @@ pub fn Reliance.chain_to(self, support: Size) -> List<Size> {
   chain.reversed()
 }
 
+// The supports that any of a group of safeguards relies on, in the table's order.
+pub fn supports_behind(reliances: [Reliance], group: [Size]) -> List<Size> {
+  proved require are_below(group, reliances.size)
+
+  claim every support: Size {
+    result.has(support) == any member in group { reliances[member].has(support) }
+  }
+
+  var found = Set<Size>()
+  for at, member in group {
+    invariant every support: Size {
+      found.has(support) == any done in group[..at] { reliances[done].has(support) }
+    }
+
+    found.extend(reliances[member].supports)
+  }
+
+  found.keys().sorted()
+}
+
 proof fn extends(review: Review, safeguard: Size, between: Size, support: Size) {
   require relies_on(review, safeguard, between), between < review.supports.size
   require review.supports[between].supports.has(support)

@@ -158,7 +158,7 @@ pub fn Report.of(analysis: Analysis) -> Report {
     review,
     safeguards.filter(each => review.safeguards[each].is_out),
     safeguards.filter(each => not review.safeguards[each].is_assessed()),
-    review.unassessed_supports(),
+    positions(review.supports.size).filter(each => not review.supports[each].is_assessed()),
   )
 
   var starts = List.filled(review.hazards.size, Size(0))

@@ -140,15 +140,6 @@ pub fn Review.marks(self, kind: Kind, row: Size) -> [Size] {
   }
 }
 
-// In the table's order.
-pub fn Review.unassessed_supports(self) -> List<Size> {
-  claim every support: Size {
-    result.has(support) == (support < @supports.size and not @supports[support].is_assessed())
-  }
-
-  positions(@supports.size).filter(support => not @supports[support].is_assessed())
-}
-
 pub fn tidy_spaces(name: Str) -> Text { unicode.words(name).join(" ") }
 
 // Pasted text can bring soft hyphens, joiners and spaces of no width. Unicode classes Braille's
