@@ -96,7 +96,13 @@ pub fn draw(
       frame.put(left + (column - columns.first) * cell_width, y, " {mark.text} ", style)
     }
 
+    // A note that's cut short has to say so, or HOLDS? could read as HOLDS.
     remark = note(row)
-    frame.put(notes_at, y, remark.text, remark.style)
+    frame.put(
+      notes_at,
+      y,
+      tui.truncate(remark.text, max(frame.columns - notes_at, 0)),
+      remark.style,
+    )
   }
 }

@@ -232,6 +232,13 @@ test "HOLDS? hasn't the color of HOLDS, in the table or in the report" {
   expect verdicts.any(run => run.style.color == :green) == not is_provisional
 }
 
+test "a narrow terminal doesn't cut off a verdict's ? without saying so" {
+  var app = App.new(review_of(["Fire: A, B, C"], ["A: P", "B: Q", "C: R"], unassessed: ["P"]))
+  var session = ui.Session.new((each(20..40), 24))
+  screen = render(edit session, edit app)
+  expect not screen.lines().any(line => line.trim().ends_with("HOLDS"))
+}
+
 const example: [u8] = embed "../example/review.json"
 
 test "the example's supports are all assessed" {
