@@ -26,13 +26,12 @@ None.
 - A name is stored and shown with its spaces, trimmed at the ends and with each run made one. Spaces of every sort are ignored when names are compared, including tabs, no-break spaces and zero-width spaces. So are Unicode's other invisible and formatting characters, such as soft hyphens and joiners, which stay in the stored name. A name with nothing else in it is blank, and is refused.
 - Turkish's ı and İ compare as the same letter as i and I, since each is one of those in the other case. So "Yıldız" can't be listed beside "YILDIZ", nor beside "Yildiz".
 - Supports can rely on each other in a circle, and then they all fail together. Each of them has a mark, so they're all assessed.
-- A support is unassessed until its row has a mark, or the reviewer says that it relies on nothing. It has a ? wherever it heads a row or a column.
-- "Unassessed supports" lists them all at the top of the report, in the table's order. Under a hazard, it lists those that its counted safeguards rely on, directly or not.
-- A safeguard that relies on an unassessed support is still counted. TWO FAILURES, UNDER THREE or HOLDS is provisional if the hazard's rank would be worse with all such safeguards left out. It then has a ?, and the color of what's unassessed, and the total counts it just before the firm one.
+- The line "Unassessed supports" goes in the table's order, after the safeguards that aren't counted, and is left out if there are none. An unassessed support's panel says how to assess it.
+- A provisional verdict has the color of what's unassessed. A verdict that doesn't fit its row ends in an ellipsis, so a ? is never cut off unseen.
 - A safeguard can't rely on another safeguard, so taking one out for maintenance removes only that one.
 - Clearing the last mark of a safeguard or a support, or deleting the last support that it relies on, makes it unassessed again. It relies on nothing only when the reviewer says so.
 - A pair isn't listed if one of its two failures is enough alone.
-- The line that totals the verdicts, and the help, give them in the order of README.md's table.
+- The line that totals the verdicts, and the help, give them in the order of README.md's table. The total has a provisional verdict just before the firm one.
 - The saved report changes only when `s` is pressed, and says when that was, in UTC. If someone else has changed or removed review.json since this program read or wrote it, `s` leaves the old report and says why.
 - On a short terminal the panel shrinks, and then goes, to leave room for the table.
 - Undo goes back as far as the start of the session.

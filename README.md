@@ -29,7 +29,7 @@ The argument is a folder that holds one review. Name a new folder to start an em
 
 If someone else changes or removes `review.json`, or it can't be read, "Saved" gives way to OUT OF DATE within two seconds. Nothing is reloaded or merged, and their file is left alone, so quit and start again to see it. The warning goes if the same bytes come back. While a change of yours can't be saved, NOT SAVED shows instead.
 
-The program looks once more as it ends. If you changed anything, and the file no longer holds what was saved, your version goes to `unsaved-TIME.json` in the same folder, a message names it, and the exit code is 1. **It can't tell whether their version includes your changes, so it makes the copy even then.** If you changed nothing, it makes no copy.
+The program looks once more as it ends, after a signal too. If you changed anything, and the file no longer holds what was saved, your version goes to `unsaved-TIME.json` in the same folder, a message names it, and the exit code is 1, or the signal's. **It can't tell whether their version includes your changes, so it makes the copy even then.** If you changed nothing, it makes no copy.
 
 In the example, press Down and then Enter to see how the crossing's three safeguards all lead back to the mains feeder. Press Esc and then `m` to take the train stop out for maintenance, and the signal drops to ONE FAILURE.
 
@@ -101,10 +101,10 @@ Which names compare as the same is only tested. So is which edit each key asks f
 - A change never leaves the review counted as saved. Only a successful save of the current review brings that back, and a save that fails is recorded for the screen.
 - The screen starts with the review that was read, and nothing is shown or saved if its file couldn't be read. That file is only replaced on the condition that it still holds what this program read, or tried to write.
 - The report that `s` saves is on the tables as they stand, and it's only written if the review's file was just found to meet that same condition.
-- Each look at the file leaves the warning up, unless the file meets that condition. No key takes the warning away.
+- Each look at the file leaves the warning up, unless the file meets that condition. Only such a look, or a successful save, takes it away.
 - At the end, a review that was changed in this session goes to its file, unless it's saved and one more look finds that the file meets that condition. If that save fails, the review goes to a copy or is printed, and `main` returns 1.
 
-These stop at the calls that read and write JSON and files, and don't say which file is named, or how soon a change is saved or the file is looked at. Stet's library checks that the file is unchanged just before it replaces it. Two copies of this program take turns, but a save by an editor in that instant could be lost. The check before a report takes no turn, so it misses a save by anyone in that instant.
+These stop at the calls that read and write JSON and files, and don't say which file is named, or how soon a change is saved or the file is looked at. Showing the warning is only tested. Stet's library checks that the file is unchanged just before it replaces it. Two copies of this program take turns, but a save by an editor in that instant could be lost. The check before a report takes no turn, so it misses a save by anyone in that instant.
 
 The proofs don't rule out a crash, or running out of memory or time.
 
@@ -116,7 +116,7 @@ The proofs don't rule out a crash, or running out of memory or time.
 - That a valid file is accepted, and that a review reads back as it was saved.
 - That OUT OF DATE comes and goes within two seconds, and that "Saved" shows just when the file holds what's on the screen, in drawn sessions in which others replace, garble or remove the file, or make it unreadable.
 - Saving and loading, with a full disk, half-finished saves, power cuts, signals, edits by hand and two copies of the program on one review.
-- Speed, which is measured by hand. With 400 each of hazards, safeguards and supports, and a few marks in most rows, a change took about 20 ms, and with 2,000 of each about 0.3 s. It grows with the cube of the safeguards that are marked for one hazard: with all 400 marked for every hazard, and two supplies between them, a change took 10 s.
+- Speed, which is measured by hand. With 400 each of hazards, safeguards and supports, and a few marks in most rows, a change took about 20 ms, and with 2,000 of each about 0.3 s. It grows with the cube of the safeguards that are marked for one hazard: with all 400 marked for every hazard, and two supplies between them, a change took 10 s. Unassessed supports can call for a second search, which added 20% to the sparse tables and up to 70% to dense ones.
 
 ## What's checked as it runs
 Names, and a file that was edited by hand, are checked as they're read. Each edit checks that its row and column exist, and that it isn't marking a support for itself.
