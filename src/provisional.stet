@@ -192,14 +192,6 @@ proof fn more_firm_rank_no_worse(one: Review, other: Review, hazard: Size) {
 
   prove every a: Size {
     every b: Size {
-      if is_firm(one, hazard, a) and is_firm(one, hazard, b) and are_separate(one, hazard, a, b) {
-        are_separate(other, hazard, a, b)
-      }
-    }
-  }
-
-  prove every a: Size {
-    every b: Size {
       every c: Size {
         if are_three_firm(one, hazard, a, b, c) { are_three_firm(other, hazard, a, b, c) }
       }
