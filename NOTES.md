@@ -15,10 +15,17 @@ None.
 9. Taking a safeguard out for maintenance never gives a hazard a better rank.
 10. Filling in an unassessed support's row never changes a verdict that has no ?.
 11. Taking a safeguard out for maintenance never turns a provisional verdict into the same verdict with no ?.
+12. Sets never change the independent count, or rank a hazard worse than plain marks would.
+13. Two supplies never hold each other up: a set on a circle isn't counted.
+14. A review without sets has the report that it had before there were sets.
 
 ## Other rules
 - An unassessed safeguard earns no credit until its dependencies are filled in. The report names it beside the hazard.
-- A safeguard needs everything that's marked for it, so any one of those failures removes it. Enter a duplicated supply as one support.
+- A member of a set is a mark like any other for assessment, `n`, undo, renaming and deleting. In table 1, and in a support's own column, `b` only says why it did nothing.
+- The panel lists a row's plain marks and then its sets by letter, counted or not. A set's members go in the table's order.
+- The report's two lists of backups take table 2's rows and then table 3's, and a row's sets by letter. They include safeguards that are out, or marked for no hazard.
+- A pair's brackets have what each half removes alone. The brackets of a shared support in the panel have every counted safeguard that relies on it.
+- If a support's failure alone removes a safeguard, its chain is a shortest one in which each step goes to something lost, by a plain mark or a wholly lost set. Otherwise it's a shortest one by any marks.
 - ◐ marks a safeguard that shares a support with another that's counted for that hazard. Sharing only with one that's out for maintenance leaves it ●.
 - A safeguard that's both out and unassessed is listed under a hazard as out. Its name in the tables, and the top of the report, show both.
 - Three independent protections is the bar. A hazard with fewer is flagged even if no pair of failures defeats it.
@@ -39,3 +46,4 @@ None.
 - OUT OF DATE stays up while a change is waiting to be saved, and gives way to NOT SAVED if that save fails. A file that appears in a folder that had none counts as changed.
 - For the last look at the file, a change that was undone still counts as a change. If the whole folder has gone, it's made again to hold the copy.
 - A review file with an unknown field, a name that's listed twice, an unlisted name, a support that relies on itself or a row with both a mark and `relies_on_nothing` is refused, with exit code 1. An empty `relies_on` means unassessed, unless `relies_on_nothing` is true, for a safeguard and a support alike.
+- A file is also refused for a fourth list in `one_of`, even an empty one, or for a support in two of a row's lists, counting `relies_on` as one. A name that's repeated within one list counts once, so it can't back itself up. A row with no set is saved without `one_of`.
