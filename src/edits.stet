@@ -1,6 +1,7 @@
 // What each edit does to a review, for claims to use. Each says all that changes, so an edit that's
 // proved to meet one can't move a mark, a name or a state to another entry.
 import ./review { Hazard, Kind, Review, Safeguard, Support }
+import ./sets { Letter, Sets, set_count }
 
 spec fn same_table(before: Review, after: Review, kind: Kind) -> Bool {
   match kind {
@@ -28,10 +29,12 @@ pub spec fn is_added(before: Review, after: Review, kind: Kind, name: Text) -> B
   same_other_tables(before, after, kind) and match kind {
     :hazard => after.hazards == before.hazards + [Hazard { name, safeguards: [] }]
     :safeguard => after.safeguards
-      == before.safeguards
-        + [Safeguard { name, supports: [], relies_on_nothing: false, is_out: false }]
-    :support =>
-      after.supports == before.supports + [Support { name, supports: [], relies_on_nothing: false }]
+      == before.safeguards + [
+        Safeguard { name, supports: [], sets: Sets.new(), relies_on_nothing: false, is_out: false },
+      ]
+    :support => after.supports
+      == before.supports
+        + [Support { name, supports: [], sets: Sets.new(), relies_on_nothing: false }]
   }
 }
 
@@ -50,7 +53,17 @@ spec fn differ_only_at(before: [Size], after: [Size], column: Size) -> Bool {
   every each: Size { (after.has(each) != before.has(each)) == (each == column) }
 }
 
-// One cell changes. Its row then no longer counts as relying on nothing.
+// The column is in just the set that it was moved to, if any, and no other column has moved.
+pub spec fn is_moved(before: Sets, after: Sets, column: Size, to: Letter?) -> Bool {
+  every letter: Letter {
+    every each: Size {
+      after.members[letter].has(each)
+        == if each == column { to == some(letter) } else { before.members[letter].has(each) }
+    }
+  }
+}
+
+// One cell changes, and is in no set. Its row then no longer counts as relying on nothing.
 pub spec fn is_toggled(before: Review, after: Review, kind: Kind, row: Size, column: Size) -> Bool {
   same_other_tables(before, after, kind) and match kind {
     :hazard => same_other_rows(before.hazards, after.hazards, row)
@@ -61,10 +74,41 @@ pub spec fn is_toggled(before: Review, after: Review, kind: Kind, row: Size, col
       and after.safeguards[row].is_out == before.safeguards[row].is_out
       and not after.safeguards[row].relies_on_nothing
       and differ_only_at(before.safeguards[row].supports, after.safeguards[row].supports, column)
+      and is_moved(before.safeguards[row].sets, after.safeguards[row].sets, column, none)
     :support => same_other_rows(before.supports, after.supports, row)
       and after.supports[row].name == before.supports[row].name
       and not after.supports[row].relies_on_nothing
       and differ_only_at(before.supports[row].supports, after.supports[row].supports, column)
+      and is_moved(before.supports[row].sets, after.supports[row].sets, column, none)
+  }
+}
+
+spec fn gains_only(before: [Size], after: [Size], column: Size) -> Bool {
+  every each: Size { after.has(each) == (before.has(each) or each == column) }
+}
+
+// One cell is marked, whether or not it was, and has this letter or none.
+pub spec fn is_put(
+  before: Review,
+  after: Review,
+  kind: Kind,
+  row: Size,
+  column: Size,
+  letter: Letter?,
+) -> Bool {
+  same_other_tables(before, after, kind) and match kind {
+    :hazard => false
+    :safeguard => same_other_rows(before.safeguards, after.safeguards, row)
+      and after.safeguards[row].name == before.safeguards[row].name
+      and after.safeguards[row].is_out == before.safeguards[row].is_out
+      and not after.safeguards[row].relies_on_nothing
+      and gains_only(before.safeguards[row].supports, after.safeguards[row].supports, column)
+      and is_moved(before.safeguards[row].sets, after.safeguards[row].sets, column, letter)
+    :support => same_other_rows(before.supports, after.supports, row)
+      and after.supports[row].name == before.supports[row].name
+      and not after.supports[row].relies_on_nothing
+      and gains_only(before.supports[row].supports, after.supports[row].supports, column)
+      and is_moved(before.supports[row].sets, after.supports[row].sets, column, letter)
   }
 }
 
@@ -100,6 +144,12 @@ pub spec fn lost_column(before: [Size], after: [Size], removed: Size) -> Bool {
   }
 }
 
+pub spec fn sets_lost_column(before: Sets, after: Sets, removed: Size) -> Bool {
+  every letter in 0..set_count {
+    lost_column(before.members[letter], after.members[letter], removed)
+  }
+}
+
 pub spec fn hazards_lost_column(before: [Hazard], after: [Hazard], removed: Size) -> Bool {
   after.size == before.size and every row in 0..after.size {
     after[row].name == before[row].name
@@ -113,6 +163,7 @@ pub spec fn safeguards_lost_column(before: [Safeguard], after: [Safeguard], remo
       and after[row].relies_on_nothing == before[row].relies_on_nothing
       and after[row].is_out == before[row].is_out
       and lost_column(before[row].supports, after[row].supports, removed)
+      and sets_lost_column(before[row].sets, after[row].sets, removed)
   }
 }
 
@@ -121,10 +172,12 @@ pub spec fn supports_lost_column(before: [Support], after: [Support], removed: S
     after[row].name == before[row].name
       and after[row].relies_on_nothing == before[row].relies_on_nothing
       and lost_column(before[row].supports, after[row].supports, removed)
+      and sets_lost_column(before[row].sets, after[row].sets, removed)
   }
 }
 
-// An entry's row and its columns go, and every other mark stays with its two entries.
+// An entry's row and its columns go, and every other mark stays with its two entries and in its
+// set.
 pub spec fn is_removed(before: Review, after: Review, kind: Kind, index: Size) -> Bool {
   index < before.count(kind) and match kind {
     :hazard =>

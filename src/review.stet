@@ -1,6 +1,7 @@
 // What the reviewer has entered: hazards, safeguards, supports, and the marks between them.
 import unicode
 import ./edits
+import ./sets { Letter, Sets, set_count }
 
 // Each kind of entry is the rows of one table.
 pub type Kind = hazard | safeguard | support
@@ -18,7 +19,9 @@ pub data Hazard { name: Text, safeguards: Marks = [] }
 
 pub data Safeguard {
   name: Text,
+  // Every mark in its row, whether it's plain or in one of the `sets`.
   supports: Marks = [],
+  sets: Sets = Sets.new(),
   // The reviewer has said so. Without this, an empty row is one that hasn't been filled in.
   relies_on_nothing: Bool = false,
   is_out: Bool = false,
@@ -26,8 +29,9 @@ pub data Safeguard {
 
 pub data Support {
   name: Text,
+  // These are as for a safeguard.
   supports: Marks = [],
-  // As for a safeguard.
+  sets: Sets = Sets.new(),
   relies_on_nothing: Bool = false,
 }
 
@@ -45,6 +49,10 @@ pub type Review {
   claim every hazard in @hazards { are_ascending(hazard.safeguards) }
   claim every safeguard in @safeguards { are_ascending(safeguard.supports) }
   claim every support in @supports { are_ascending(support.supports) }
+
+  // A member of a set is one of its row's marks.
+  claim every safeguard in @safeguards { are_among(safeguard.sets, safeguard.supports) }
+  claim every support in @supports { are_among(support.sets, support.supports) }
 
   // The loader refuses a file that breaks any of these, so no edit may lead to one.
   claim every safeguard in @safeguards {
@@ -79,6 +87,12 @@ pub spec fn are_below(marks: [Size], count: Int) -> Bool {
 pub spec fn are_ascending(marks: [Size]) -> Bool {
   every i in 0..marks.size {
     every j in 0..i { marks[j] < marks[i] }
+  }
+}
+
+pub spec fn are_among(row_sets: Sets, marks: [Size]) -> Bool {
+  every letter in 0..set_count {
+    every member in row_sets.members[letter] { marks.has(member) }
   }
 }
 
@@ -138,6 +152,12 @@ pub fn Review.marks(self, kind: Kind, row: Size) -> [Size] {
     :safeguard => @safeguards[row].supports
     :support => @supports[row].supports
   }
+}
+
+pub fn Review.sets(self, kind: Kind, row: Size) -> read Sets {
+  require kind is not :hazard, row < @count(kind)
+
+  if kind is :safeguard { @safeguards[row].sets } else { @supports[row].sets }
 }
 
 pub fn tidy_spaces(name: Str) -> Text { unicode.words(name).join(" ") }
@@ -223,7 +243,7 @@ pub fn Review.rename(edit self, kind: Kind, index: Size, typed_name: Str) {
   }
 }
 
-fn toggled(marks: [Size], column: Size) -> Marks {
+pub fn toggled(marks: [Size], column: Size) -> Marks {
   claim result.has(column) == not marks.has(column)
   claim every other: Size { other == column or result.has(other) == marks.has(other) }
   claim if are_ascending(marks) { are_ascending(result) }
@@ -231,7 +251,7 @@ fn toggled(marks: [Size], column: Size) -> Marks {
   if marks.has(column) { marks.filter(mark => mark != column) } else { (marks + [column]).sorted() }
 }
 
-// Marks a cell of a table, or clears its mark.
+// Gives an empty cell a plain mark, or clears a mark of any sort.
 pub fn Review.toggle_mark(edit self, kind: Kind, row: Size, column: Size) {
   require row < @count(kind), column < @count(kind.columns())
   require kind is not :support or row != column
@@ -243,12 +263,29 @@ pub fn Review.toggle_mark(edit self, kind: Kind, row: Size, column: Size) {
     :hazard => @hazards[row].safeguards = marks
     :safeguard => {
       @safeguards[row].supports = marks
+      @safeguards[row].sets = @safeguards[row].sets.moved(column, none)
       @safeguards[row].relies_on_nothing = false
     }
     :support => {
       @supports[row].supports = marks
+      @supports[row].sets = @supports[row].sets.moved(column, none)
       @supports[row].relies_on_nothing = false
     }
+  }
+}
+
+// Marks a cell of table 2 or 3 as a member of a set or, with no `letter`, with a plain mark.
+pub fn Review.put_mark(edit self, kind: Kind, row: Size, column: Size, letter: Letter?) {
+  require kind is not :hazard, row < @count(kind), column < @supports.size
+  require kind is not :support or row != column
+
+  claim edits.is_put(old self, self, kind, row, column, letter)
+
+  if not @marks(kind, row).has(column) { @toggle_mark(kind, row, column) }
+  if kind is :safeguard {
+    @safeguards[row].sets = @safeguards[row].sets.moved(column, letter)
+  } else {
+    @supports[row].sets = @supports[row].sets.moved(column, letter)
   }
 }
 
@@ -276,7 +313,7 @@ pub fn Review.toggle_maintenance(edit self, safeguard: Size) {
 }
 
 // A row's marks once a column has gone, and those to its right have moved left.
-fn without_column(marks: [Size], removed: Size) -> Marks {
+pub fn without_column(marks: [Size], removed: Size) -> Marks {
   claim edits.lost_column(marks, result, removed)
   claim if are_ascending(marks) { are_ascending(result) }
 
@@ -299,9 +336,17 @@ pub fn Review.remove(edit self, kind: Kind, index: Size) {
     :support => {
       _ = @supports.remove(index)
       spec kept = @supports
-      for edit row in @safeguards { row.supports = without_column(row.supports, index) }
+      for edit row in @safeguards {
+        row.supports = without_column(row.supports, index)
+        row.sets = row.sets.without_column(index)
+      }
+
       prove edits.safeguards_lost_column(old @safeguards, @safeguards, index)
-      for edit row in @supports { row.supports = without_column(row.supports, index) }
+      for edit row in @supports {
+        row.supports = without_column(row.supports, index)
+        row.sets = row.sets.without_column(index)
+      }
+
       prove edits.supports_lost_column(kept, @supports, index)
     }
   }

@@ -148,15 +148,30 @@ test "two supports that rely only on each other are both assessed" {
   expect review_of([], [], ["A: B", "B: A"]).supports.all(support => support.is_assessed())
 }
 
-type Step = add(Kind) | rename(Kind, u8) | remove(Kind, u8) | toggle(Kind, u8, u8)
+test "a member of a set is a mark, which assesses its row until it's cleared" {
+  var review = review_of([], ["Lights"], ["Relay", "Mains"], unassessed: ["Relay"])
+  kind = each(Kind.safeguard, Kind.support)
+  review.toggle_relies_on_nothing(kind, 0)
+  before = copy review
+  review.put_mark(kind, 0, 1, 2)
+  expect review.marks(kind, 0) == [1] and review.sets(kind, 0).letter(1) == 2
 
-// Each marked cell, as the names of its row and its column.
-fn named_marks(review: Review) -> Set<(Text, Text)> {
-  var cells = Set<(Text, Text)>()
+  review.toggle_mark(kind, 0, 1)
+  review.toggle_relies_on_nothing(kind, 0)
+  expect review == before
+}
+
+type Step = add(Kind) | rename(Kind, u8) | remove(Kind, u8) | mark(Kind, u8, u8, Marking)
+type Marking = toggle | put(Letter?)
+
+// Each marked cell, as the names of its row and its column, with its letter.
+fn named_marks(review: Review) -> Map<(Text, Text), Letter?> {
+  var cells = Map<(Text, Text), Letter?>()
   for kind in Kind.all {
     for row in 0..review.count(kind) {
       for column in review.marks(kind, row) {
-        cells.add((review.name(kind, row), review.name(kind.columns(), column)))
+        letter = if kind is :hazard { none } else { review.sets(kind, row).letter(column) }
+        cells.put((review.name(kind, row), review.name(kind.columns(), column)), letter)
       }
     }
   }
@@ -164,8 +179,8 @@ fn named_marks(review: Review) -> Set<(Text, Text)> {
   cells
 }
 
-test "marks stay with their names through any edits" (steps: List<Step>) {
-  var review = Review.new(), model = Set<(Text, Text)>()
+test "marks stay with their names, and in their sets, through any edits" (steps: List<Step>) {
+  var review = Review.new(), model = Map<(Text, Text), Letter?>()
   for kind in Kind.all {
     for number in 0..3 { review.add(kind, "{kind.name} {number}") }
   }
@@ -178,29 +193,35 @@ test "marks stay with their names through any edits" (steps: List<Step>) {
         index = Int(choice) % review.count(kind)
         former = copy review.name(kind, index)
         review.rename(kind, index, fresh)
-        model = Set.of(
-          model.map(
-            ((row, column)) => (
-              if row == former { copy fresh } else { copy row },
-              if column == former { copy fresh } else { copy column },
-            )
-          )
-        )
+        model = Map.of_pairs(model.map(((row, column), letter) => {
+          new_row = if row == former { copy fresh } else { copy row }
+          new_column = if column == former { copy fresh } else { copy column }
+          ((new_row, new_column), letter)
+        }))
       }
       :remove(kind, choice) if review.count(kind) > 0 => {
         index = Int(choice) % review.count(kind)
         gone = copy review.name(kind, index)
         review.remove(kind, index)
-        model.retain(((row, column)) => row != gone and column != gone)
+        model.retain(((row, column), _) => row != gone and column != gone)
       }
-      :toggle(kind, down, across)
+      :mark(kind, down, across, marking)
           if review.count(kind) > 0 and review.count(kind.columns()) > 0 => {
         row = Int(down) % review.count(kind)
         column = Int(across) % review.count(kind.columns())
         if kind is :support and row == column { continue }  // The app and the loader refuse this.
         cell = (copy review.name(kind, row), copy review.name(kind.columns(), column))
-        review.toggle_mark(kind, row, column)
-        if model.has(cell) { model.retain(other => other != cell) } else { model.add(cell) }
+        if marking is :put(letter) and kind is not :hazard {
+          review.put_mark(kind, row, column, letter)
+          model.put(cell, letter)
+        } else {
+          review.toggle_mark(kind, row, column)
+          if model.has(cell) {
+            model.retain((other, _) => other != cell)
+          } else {
+            model.put(cell, none)
+          }
+        }
       }
       else => {}
     }
