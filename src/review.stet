@@ -160,6 +160,24 @@ pub fn Review.sets(self, kind: Kind, row: Size) -> read Sets {
   if kind is :safeguard { @safeguards[row].sets } else { @supports[row].sets }
 }
 
+// The set that a cell's mark is in.
+pub fn Review.letter(self, kind: Kind, row: Size, column: Size) -> Letter? {
+  require row < @count(kind)
+
+  if kind is :hazard { none } else { @sets(kind, row).letter(column) }
+}
+
+// The marks of a row that are in no set.
+pub fn Review.plain_marks(self, kind: Kind, row: Size) -> Marks {
+  require row < @count(kind)
+
+  claim every column: Size {
+    result.has(column) == (@marks(kind, row).has(column) and @letter(kind, row, column) is none)
+  }
+
+  @marks(kind, row).filter(column => @letter(kind, row, column) is none)
+}
+
 pub fn tidy_spaces(name: Str) -> Text { unicode.words(name).join(" ") }
 
 // Pasted text can bring soft hyphens, joiners and spaces of no width. Unicode classes Braille's

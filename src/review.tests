@@ -170,7 +170,7 @@ fn named_marks(review: Review) -> Map<(Text, Text), Letter?> {
   for kind in Kind.all {
     for row in 0..review.count(kind) {
       for column in review.marks(kind, row) {
-        letter = if kind is :hazard { none } else { review.sets(kind, row).letter(column) }
+        letter = review.letter(kind, row, column)
         cells.put((review.name(kind, row), review.name(kind.columns(), column)), letter)
       }
     }

@@ -2,6 +2,7 @@
 import random { Rng }
 import unicode
 import ./review { Kind, Review, positions }
+import ./sets { Letter }
 
 // Returns an entry's position, and adds it if it's new.
 pub fn entry(edit review: Review, kind: Kind, name: Str) -> Size {
@@ -13,7 +14,21 @@ pub fn entry(edit review: Review, kind: Kind, name: Str) -> Size {
   review.count(kind) - 1
 }
 
+fn mark_row(edit review: Review, kind: Kind, row: Size, marked: Str) {
+  var set_count = 0
+  for item in marked.split(',') {
+    columns = item.split_text(" or ").map(name => entry(edit review, kind.columns(), name.trim()))
+    if columns is [column] {
+      review.toggle_mark(kind, row, column)
+    } else {
+      for column in columns { review.put_mark(kind, row, column, Letter(set_count)) }
+      set_count += 1
+    }
+  }
+}
+
 // Each row is a name, then a colon and the names that are marked for it, as in "Fire: Alarm, Door".
+// "Mains or Battery" is a set, and a row's first set is A.
 // A support with no marks relies on nothing, unless it's listed as `unassessed`.
 pub fn review_of(
   hazards: [Str],
@@ -30,10 +45,7 @@ pub fn review_of(
     for line in rows {
       (name, marked) = line.cut(':')
       row = entry(edit review, kind, name)
-      for column_name in (marked else continue).split(',') {
-        column = entry(edit review, kind.columns(), column_name.trim())
-        review.toggle_mark(kind, row, column)
-      }
+      mark_row(edit review, kind, row, marked else continue)
     }
   }
 

@@ -1,4 +1,4 @@
-import ./samples { Plan, Spelling }
+import ./samples { Plan, Spelling, review_of }
 
 test "a review reads back as it was saved" (plan: Plan, names: List<Text>) {
   var review = plan.review()
@@ -51,6 +51,65 @@ test "a mistake in the file is refused, and named" {
   expect refusal(file_with(`{"name": "A", "relies_on": ["Mains"], "relies_on": []}`))
     .contains("relies_on")
   expect refusal(each("", "\{}", "[]")) != "accepted"
+}
+
+test "sets read back with their letters, and members aren't saved in relies_on" {
+  var review = review_of([], ["Lights: Relay, Mains or Battery"], ["Relay: Mains or Battery"])
+  review.put_mark(:support, 0, 2, 2)
+  expect decode(encode(review)) == review
+
+  file = SavedReview.of(review)
+  expect file.safeguards[0].relies_on == ["Relay"] and file.supports[0].relies_on.is_empty()
+  expect json.encode(file).contains(`"one_of":[["Mains"],[],["Battery"]]`)
+}
+
+test "a review with no sets is saved without one_of" {
+  expect not encode(review_of([], ["Lights: Relay"], ["Relay: Mains"])).contains("one_of")
+}
+
+const supplies = `{"name": "Mains"}, {"name": "Battery"}`
+
+test "a set's members are found in any case and order, and a repeated one counts once" {
+  row = each(
+    `{"name": "Lights", "one_of": [[], ["battery", "Mains"]]}`,
+    `{"name": "Lights", "one_of": [[], ["Mains", "Battery", "mains"], []]}`,
+  )
+
+  lights = decode(file_with(row, supplies)).safeguards[0]
+  expect lights.supports == [0, 1] and lights.sets.members == [[], [0, 1], []]
+}
+
+test "empty lists leave a row unassessed, or relying on nothing" {
+  expect not decode(file_with(`{"name": "A", "one_of": [[], []]}`)).safeguards[0].is_assessed()
+  expect decode(
+    file_with(`{"name": "A", "one_of": [[]], "relies_on_nothing": true}`)
+  ).safeguards[0].relies_on_nothing
+}
+
+test "a mistake in a row's sets is refused, and named" {
+  (fields, reason) = each(
+    (`"one_of": [["Mains", "Battery"], [], [], []]`, "has more than three lists in one_of"),
+    (`"one_of": [["Mains", "Battery"], ["mains"]]`, `names "mains" in two lists`),
+    (`"one_of": [["Mains", "Battery"]], "relies_on": ["Mains"]`, `names "Mains" in two lists`),
+    (`"one_of": [["Mains", "Cell"]]`, `names "Cell", which isn't a listed support`),
+    (
+      `"one_of": [[], [], ["Mains"]], "relies_on_nothing": true`,
+      "has both one_of and relies_on_nothing",
+    ),
+  )
+
+  row = `{"name": "P", ` + fields + "}"
+  expect refusal(file_with(row, supplies)) == `the safeguard "P" ` + reason
+  expect refusal(file_with("", "{supplies}, {row}")) == `the support "P" ` + reason
+}
+
+test "one_of is held to the same form as relies_on" {
+  expect refusal(file_with("", `{"name": "P", "one_of": [["P", "Mains"]]}, ` + supplies))
+    == `the support "P" relies on itself`
+
+  row = `{"name": "P", "one_of": ` + each("null", "[null]", `["Mains"]`) + "}"
+  expect refusal(file_with(row)).contains("one_of")
+    and refusal(file_with("", row)).contains("one_of")
 }
 
 // A file that lists these names as one kind of entry, and nothing else.
