@@ -4,6 +4,7 @@ import ./edits
 import ./grid { Cursor }
 import ./report { Report }
 import ./review { Kind, Review, tidy_spaces }
+import ./sets
 
 // A name that's being typed, for a new entry or for the one at `renamed`.
 pub data Naming { kind: Kind, renamed: Size? = none, typed: Text = "", problem: Text = "" }
@@ -71,6 +72,7 @@ pub type App {
     load,
     undo,
     toggle_mark,
+    move_to_next_set,
     toggle_maintenance,
     toggle_relies_on_nothing,
     accept_name,
@@ -180,6 +182,33 @@ pub fn App.toggle_mark(edit self) {
   }
 
   @change((edit review) => review.toggle_mark(kind, row, column))
+}
+
+pub fn App.move_to_next_set(edit self) {
+  spec before = old self
+  claim if (before.row(), before.column()) is (some(row), some(column))
+      and before.rows is not :hazard
+      and not (before.rows is :support and row == column) {
+    letter = sets.next_letter(before.review().letter(before.rows, row, column))
+    edits.is_put(before.review(), @review(), before.rows, row, column, letter)
+  } else {
+    @review() == before.review()
+  }
+
+  kind = @rows
+  if kind is :hazard {
+    @notice = "Sets of backups are entered in tables 2 and 3."
+    return
+  }
+
+  (some(row), some(column)) = (@row(), @column()) else return
+  if kind is :support and row == column {
+    @notice = "A support can't rely on itself."
+    return
+  }
+
+  letter = sets.next_letter(@review().letter(kind, row, column))
+  @change((edit review) => review.put_mark(kind, row, column, letter))
 }
 
 // The safeguard under the cursor, which is a column in one table and a row in another.

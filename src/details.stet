@@ -2,8 +2,8 @@
 // and the report has the rest.
 import ./analysis { Analysis }
 import ./failures
-import ./report { Line, chain, loss, names }
-import ./review { Kind, positions }
+import ./report { Line, alternatives, chain, loss, names }
+import ./review { Kind, Review, positions }
 
 // The panel has no room for more, and a hazard can have many thousands of pairs.
 const max_items = 100
@@ -17,6 +17,13 @@ fn listing(label: Str, items: Str, tone: report.Tone = :plain) -> List<Line> {
 fn advice(is_assessed: Bool) -> List<Line> {
   if is_assessed { return [] }
   listing("Unassessed", "mark what it relies on, or press n if that's nothing.", :caution)
+}
+
+// Such as "Controller; Mains or Battery": the plain marks, and then each set.
+fn marks_in_words(review: Review, kind: Kind, row: Size) -> Text {
+  plain = review.plain_marks(kind, row).map(support => copy review.name(:support, support))
+  row_sets = review.sets(kind, row).members.filter(members => not members.is_empty())
+  (plain + row_sets.map(members => alternatives(review, members))).join("; ")
 }
 
 fn of_hazard(analysis: Analysis, hazard: Size) -> List<Line> {
@@ -42,7 +49,7 @@ fn of_safeguard(analysis: Analysis, safeguard: Size, column: Size?) -> List<Line
   indirect = reliance.supports.filter(support => reliance.links[support] is :through(_))
 
   var lines = listing("Marked for", names(review, :hazard, hazards))
-    + listing("Relies on", names(review, :support, review.marks(:safeguard, safeguard)))
+    + listing("Relies on", marks_in_words(review, :safeguard, safeguard))
     + listing("And indirectly on", names(review, :support, indirect))
 
   if column is some(support) and indirect.has(support) {
@@ -61,7 +68,7 @@ fn of_support(analysis: Analysis, support: Size) -> List<Line> {
     analysis.findings[each].pairs.any(((first, second)) => first == support or second == support)
   })
 
-  listing("Relies on", names(review, :support, review.marks(:support, support)))
+  listing("Relies on", marks_in_words(review, :support, support))
     + listing("Its failure removes", names(review, :safeguard, removed))
     + listing("Leaves unguarded", names(review, :hazard, alone), :verdict(:one_failure))
     + listing("With a second failure", names(review, :hazard, paired), :verdict(:two_failures))

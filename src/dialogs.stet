@@ -11,8 +11,9 @@ const keys: List<(Text, Text)> = [
   ("enter", "open the report at this hazard, from table 1"),
   ("arrows", "move, as do Page Up, Page Down, Home and End"),
   ("space", "mark the cell, or clear its mark"),
-  ("a r d", "add, rename or delete a row"),
-  ("A R D", "add, rename or delete a column"),
+  ("b", "put a support in set A, B, C or none, in table 2 or 3."),
+  ("", "A set is backups: the row needs any one of its members"),
+  ("a r d, A R D", "add, rename or delete a row, or in capitals a column"),
   ("m", "take a safeguard out for maintenance, or put it back"),
   ("n", "say that a row relies on nothing, in table 2 or 3"),
   ("u", "undo"),

@@ -362,7 +362,21 @@ test "every sort of change is saved, and so is its undoing" {
     write_file(file, saved.encode(first))
     process = open()
     process.type_text(
-      each(" ", "m", "2n", "3n", "2 ", "3\x1b[C ", "rs\r", "dy", "Dy", "3dy", "ANew\r")
+      each(
+        " ",
+        "m",
+        "2n",
+        "3n",
+        "2 ",
+        "2b",
+        "3\x1b[C ",
+        "3\x1b[Cb",
+        "rs\r",
+        "dy",
+        "Dy",
+        "3dy",
+        "ANew\r",
+      )
     )
     wait(1s)
     expect screen(process).contains("Saved") and saved.decode(read_file(file) else "") != first

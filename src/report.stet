@@ -19,6 +19,11 @@ pub fn names(review: Review, kind: Kind, indexes: [Size]) -> Text {
   indexes.map(index => review.name(kind, index)).join("; ")
 }
 
+// A set, such as "Mains or Battery".
+pub fn alternatives(review: Review, members: [Size]) -> Text {
+  members.map(member => review.name(:support, member)).join(" or ")
+}
+
 // Such as "Lights → Relay room → Mains".
 pub fn chain(analysis: Analysis, safeguard: Size, support: Size) -> Text {
   steps = analysis.reliances[safeguard].chain_to(support)

@@ -9,6 +9,14 @@ pub type Letter = Size where it < set_count
 
 pub const letters: [Letter; 3] = [0, 1, 2]
 
+// Where `b` takes a cell. No letter is a plain mark, or before the first press an empty cell.
+pub table next_letter(letter: Letter?) -> Letter? {
+  none    => 0
+  some(0) => 1
+  some(1) => 2
+  some(_) => none
+}
+
 // The columns that are in each set.
 pub type Sets { pub readonly members: [Marks; 3] = [[], [], []] }
   claim every letter in 0..set_count { are_ascending(@members[letter]) }

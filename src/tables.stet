@@ -7,6 +7,7 @@ import ./grid { Cursor, Grid }
 import ./reliance { relies_on }
 import ./report
 import ./review { Kind, Review }
+import ./sets { Letter }
 
 pub const caution = Style { color: :yellow }
 pub const danger = Style { color: :red, bold: true }
@@ -14,6 +15,7 @@ pub const danger = Style { color: :red, bold: true }
 // For what's unassessed, and for a verdict that's provisional.
 pub const doubt = Style { color: :magenta, bold: true }
 const muted = Style { dim: true }
+const member_style = Style { bold: true }
 
 pub table verdict_style(verdict: Verdict) -> Style {
   :unguarded or :one_failure => danger
@@ -31,6 +33,15 @@ table Mark   | glyph: Str | meaning: Str          | style: Style {
   out        | "×"        | "out for maintenance" | danger
   direct     | "●"        | "relies on it"        | Style {}
   indirect   | "○"        | "does so indirectly"  | Style { color: :cyan }
+  in_a       | "A"        | ""                    | member_style
+  in_b       | "B"        | ""                    | member_style
+  in_c       | "C"        | ""                    | member_style
+}
+
+table member_mark(letter: Letter) -> Mark {
+  0 => :in_a
+  1 => :in_b
+  2 => :in_c
 }
 
 table titles(kind: Kind) -> (Str, Str) {
@@ -39,12 +50,16 @@ table titles(kind: Kind) -> (Str, Str) {
   :support   => ("Supports", "If it fails alone")
 }
 
-fn legend(kind: Kind) -> List<Mark> {
-  match kind {
+fn legend(kind: Kind) -> List<Run> {
+  marks: List<Mark> = match kind {
     :hazard => [:alone, :sharing, :unassessed, :out]
     :safeguard => [:direct, :indirect]
     :support => [:direct]
   }
+
+  entries = marks.map(each => Run { text: " {each.glyph} {each.meaning}", style: each.style })
+  if kind is :hazard { return entries }
+  entries + [Run { text: " A B C set: one is enough", style: member_style }]
 }
 
 // Whether another of the hazard's protections has a support in common with this safeguard.
@@ -65,15 +80,25 @@ spec fn is_right_for_hazard(mark: Mark, review: Review, hazard: Size, safeguard:
     :unassessed => is_unassessed_for(review, hazard, safeguard)
     :alone => protects(review, hazard, safeguard) and not has_sharer(review, hazard, safeguard)
     :sharing => protects(review, hazard, safeguard) and has_sharer(review, hazard, safeguard)
-    :itself | :direct | :indirect => false
+    :itself | :direct | :indirect | :in_a | :in_b | :in_c => false
   }
+}
+
+// Whether the cell has a letter just when it's in that set, and ● just when it has a plain mark.
+spec fn shows_its_mark(mark: Mark, review: Review, kind: Kind, row: Size, column: Size) -> Bool {
+  kind is not :hazard
+    and row < review.count(kind)
+    and (mark is :direct) == review.plain_marks(kind, row).has(column)
+    and (mark is :in_a) == review.sets(kind, row).members[0].has(column)
+    and (mark is :in_b) == review.sets(kind, row).members[1].has(column)
+    and (mark is :in_c) == review.sets(kind, row).members[2].has(column)
 }
 
 spec fn is_right_for_safeguard(mark: Mark, review: Review, safeguard: Size, support: Size) -> Bool {
   is_marked = review.safeguards[safeguard].supports.has(support)
   match mark {
     :empty => not is_marked and not relies_on(review, safeguard, support)
-    :direct => is_marked
+    :direct | :in_a | :in_b | :in_c => is_marked
     :indirect => not is_marked and relies_on(review, safeguard, support)
     :itself | :alone | :sharing | :unassessed | :out => false
   }
@@ -99,9 +124,11 @@ fn mark(analysis: Analysis, kind: Kind, row: Size, column: Size) -> Mark {
   claim match kind {
     :hazard => is_right_for_hazard(result, analysis.review, row, column)
     :safeguard => is_right_for_safeguard(result, analysis.review, row, column)
-    :support => (result is :direct) == analysis.review.supports[row].supports.has(column)
+      and shows_its_mark(result, analysis.review, kind, row, column)
+    :support => shows_its_mark(result, analysis.review, kind, row, column)
   }
 
+  if analysis.review.letter(kind, row, column) is some(letter) { return member_mark(letter) }
   match kind {
     :hazard => hazard_mark(analysis, row, column)
     :safeguard => match analysis.reliances[row].links[column] {
@@ -189,8 +216,7 @@ pub fn draw(edit frame: Frame, analysis: Analysis, kind: Kind, cursor: Cursor) {
     note_title,
     rows: names(analysis.review, kind),
     columns: names(analysis.review, kind.columns()),
-    legend: legend(kind)
-      .map(each => Run { text: " {each.glyph} {each.meaning}", style: each.style }),
+    legend: legend(kind),
   }
 
   grid.draw(

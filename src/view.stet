@@ -87,6 +87,7 @@ fn table_screen(edit app: App) {
   if ui.is_pressed(:end) { app.move(0, width) }
 
   if ui.is_pressed(:char(' ')) { app.toggle_mark() }
+  if ui.is_pressed(:char('b')) { app.move_to_next_set() }
   if ui.is_pressed(:char('m')) { app.toggle_maintenance() }
   if ui.is_pressed(:char('n')) { app.toggle_relies_on_nothing() }
   if ui.is_pressed(:char('a')) { app.begin_adding(:row) }

@@ -3,6 +3,7 @@ import ./app { Axis }
 import ./review { Review }
 import ./samples { Eight, Plan, review_of }
 import ./saved
+import ./sets { Letter }
 
 const down = "\x1b[B"
 const right = "\x1b[C"
@@ -76,8 +77,8 @@ test "the panel's chain starts at the safeguard under the cursor" {
 test "the legend says what each sign means" {
   (keys, entries) = each(
     ("1", "● shares no support; ◐ shares a support; ? unassessed; × out for maintenance"),
-    ("2", "● relies on it; ○ does so indirectly"),
-    ("3", "● relies on it"),
+    ("2", "● relies on it; ○ does so indirectly; A B C set: one is enough"),
+    ("3", "● relies on it; A B C set: one is enough"),
   )
 
   screen = screen_after([keys])
@@ -118,6 +119,32 @@ test "an unassessed support has a ? wherever it heads a row or a column, until n
 
 test "a support can't be marked as relying on itself" {
   expect screen_after(["3 "]).contains("A support can't rely on itself.")
+}
+
+test "b moves a cell through the three sets to a plain mark, and Space clears it" {
+  (presses, sign) = each((1, "A"), (2, "B"), (3, "C"), (4, "●"), (5, "A"))
+  keys = "b".repeat(presses)
+  expect row(screen_after(["2", keys]), "Lights") == "Lights {sign} ○ ·"
+  expect row(screen_after(["2{right}", keys]), "Lights") == "Lights ● {sign} ·"
+  expect row(screen_after(["3{end}", keys]), "Relay") == "Relay ● {sign}"
+  expect row(screen_after(["2{right}", keys, " "]), "Lights") == "Lights ● ○ ·"
+}
+
+test "b changes nothing in table 1, or in a support's own column" {
+  (keys, notice) = each(("1", "entered in tables 2 and 3."), ("3", "can't rely on itself."))
+  expect screen_after([keys, "b"]).contains(notice)
+  expect screen_after([keys, "b", keys]) == screen_after([keys])
+}
+
+test "the panel lists the plain marks and then each set, in the table's order" {
+  review = review_of(
+    [],
+    ["Lights: Fibre or Radio, Controller, Mains or Cell"],
+    ["Fibre: Mains or Radio, Controller"],
+  )
+  expect screen_after(["2"], review)
+    .contains("Relies on: Controller; Fibre or Radio; Mains or Cell")
+  expect screen_after(["3"], review).contains("Relies on: Controller; Radio or Mains ")
 }
 
 test "a name that's refused stays in its box, until Escape" {
@@ -211,6 +238,12 @@ test "the help gives the verdicts in README.md's order" {
   titles = ["UNGUARDED", "UNASSESSED", "ONE FAILURE", "TWO FAILURES", "UNDER THREE", "HOLDS"]
   rows = titles.filter_map(title => screen.lines().find_where(line => line.contains(title)))
   expect rows.size == titles.size and rows.is_sorted()
+}
+
+test "the help explains sets" {
+  screen = screen_after(["?"])
+  expect screen.contains("put a support in set A, B, C or none, in table 2 or 3.")
+  expect screen.contains("A set is backups: the row needs any one of its members")
 }
 
 test "the help explains the ?" {
@@ -339,6 +372,7 @@ type Action =
   | open(Kind)
   | go_to(u8, u8)
   | mark
+  | back_up
   | maintain
   | say_nothing
   | add(Axis)
@@ -373,6 +407,17 @@ fn Expected.act(edit self, action: Action, row: Size?, column: Size?, name: Str)
       }
 
       [" "]
+    }
+    :back_up => {
+      if (row, column) is (some(r), some(c))
+          and @table is not :hazard
+          and (@table is not :support or r != c) {
+        order: List<Letter?> = [0, 1, 2, none]
+        at = order.find(@review.letter(@table, r, c)) else panic("it has no such letter")
+        @review.put_mark(@table, r, c, order[(at + 1) % 4])
+      }
+
+      ["b"]
     }
     :maintain => {
       if @table is :hazard and column is some(c) { @review.toggle_maintenance(c) }
