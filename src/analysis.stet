@@ -1,6 +1,7 @@
 // What a review's tables imply for each hazard. The claims here are the program's promises.
 import ./failures
 import ./independence
+import ./needs { Needs, are_the_needs }
 import ./provisional
 import ./reliance { Reliance, are_marked, relies_on }
 import ./review { Review, are_below, positions }
@@ -294,11 +295,17 @@ fn Finding.of(review: Review, reliances: [Reliance], hazard: Size) -> Finding {
 pub type Analysis {
   pub readonly review: Review,
   pub readonly reliances: List<Reliance>,
+  pub readonly needs: Needs,
   pub readonly findings: List<Finding>,
 }
   claim @findings.size == @review.hazards.size and are_traced(@review, @reliances)
+  claim are_the_needs(@review, @needs)
   claim every safeguard in 0..@reliances.size {
-    are_marked(@review, safeguard, @reliances[safeguard].links)
+    are_marked(
+      @review.supports,
+      @review.safeguards[safeguard].supports,
+      @reliances[safeguard].links,
+    )
   }
   claim every hazard in 0..@findings.size { credits_rightly(@review, hazard, @findings[hazard]) }
   claim every hazard in 0..@findings.size {
@@ -329,8 +336,9 @@ pub fn Analysis.of(take review: Review) -> Analysis {
   claim result.review == review
 
   reliances = List.filled_by(review.safeguards.size, safeguard => Reliance.of(review, safeguard))
+  needs = Needs.of(review)
   findings = List.filled_by(review.hazards.size, hazard => Finding.of(review, reliances, hazard))
-  Analysis { review, reliances, findings }
+  Analysis { review, reliances, needs, findings }
 }
 
 // **True explanations.** The chain that explains a dependence starts at a support that's marked for

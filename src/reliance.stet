@@ -12,11 +12,15 @@ pub spec fn leads_to(supports: [Support], direct: [Size], target: Size, steps: I
   }
 }
 
-// Whether a chain of marks of any length leads from the safeguard to the support.
+// Whether a chain of marks of any length does.
+pub spec fn reaches(supports: [Support], direct: [Size], target: Size) -> Bool {
+  any steps: Steps { leads_to(supports, direct, target, steps.count) }
+}
+
+// Whether marks of any sort lead from the safeguard to the support.
 pub spec fn relies_on(review: Review, safeguard: Size, support: Size) -> Bool {
-  safeguard < review.safeguards.size and any steps: Steps {
-    leads_to(review.supports, review.safeguards[safeguard].supports, support, steps.count)
-  }
+  safeguard < review.safeguards.size
+    and reaches(review.supports, review.safeguards[safeguard].supports, support)
 }
 
 // How a safeguard depends on one support.
@@ -36,13 +40,12 @@ spec fn leads_back(links: [Link], found: [Size]) -> Bool {
   }
 }
 
-// Whether each link stands for a mark that the reviewer made, in the safeguard's row or a
-// support's.
-pub spec fn are_marked(review: Review, safeguard: Size, links: [Link]) -> Bool {
-  safeguard < review.safeguards.size and every support in 0..links.size {
-    (links[support] is :direct) == review.safeguards[safeguard].supports.has(support)
+// Whether each link stands for one of the `direct` marks, or for a mark in a support's row.
+pub spec fn are_marked(supports: [Support], direct: [Size], links: [Link]) -> Bool {
+  every support in 0..links.size {
+    (links[support] is :direct) == direct.has(support)
       and if links[support] is :through(between) {
-        between < review.supports.size and review.supports[between].supports.has(support)
+        between < supports.size and supports[between].supports.has(support)
       }
   }
 }
@@ -51,34 +54,46 @@ pub fn Reliance.has(self, support: Size) -> Bool {
   support < @links.size and @links[support] is not :unrelated
 }
 
-// The search is breadth first, so that each link is on a shortest chain.
 pub fn Reliance.of(review: Review, safeguard: Size) -> Reliance {
   require safeguard < review.safeguards.size
 
-  claim result.links.size == review.supports.size and are_marked(review, safeguard, result.links)
+  claim result.links.size == review.supports.size
+  claim are_marked(review.supports, review.safeguards[safeguard].supports, result.links)
   claim every support in 0..review.supports.size {
     result.has(support) == relies_on(review, safeguard, support)
   }
 
-  supports = review.supports[..]
-  direct = review.safeguards[safeguard].supports[..]
+  Reliance.search(review.supports, review.safeguards[safeguard].supports)
+}
+
+// The `direct` supports, and all that they rely on. The search is breadth first, so that each link
+// is on a shortest chain.
+pub fn Reliance.search(supports: [Support], direct: [Size]) -> Reliance {
+  proved require are_below(direct, supports.size)
+  proved require every support in supports { are_below(support.supports, supports.size) }
+
+  claim result.links.size == supports.size and are_marked(supports, direct, result.links)
+  claim every support in 0..supports.size {
+    result.has(support) == reaches(supports, direct, support)
+  }
+
   var links: List<Link> = List.filled(supports.size, Link.unrelated)
   for support in direct { links[support] = :direct }
 
-  prove every support in direct { relies_on(review, safeguard, support) } by {
+  prove every support in direct { reaches(supports, direct, support) } by {
     // A direct support is a chain of no steps.
-    witness(review, safeguard, support, Steps { count: 0 })
+    witness(supports, direct, support, Steps { count: 0 })
   }
 
   var found = copy direct, done: Size = 0
   while done < found.size {
     invariant every s in 0..links.size { (links[s] is not :unrelated) == found.has(s) }
-    invariant are_marked(review, safeguard, links) and leads_back(links, found)
+    invariant are_marked(supports, direct, links) and leads_back(links, found)
 
     between = found[done]
     for at, support in supports[between].supports {
-      invariant every s in found { relies_on(review, safeguard, s) }
-      invariant are_marked(review, safeguard, links) and leads_back(links, found)
+      invariant every s in found { reaches(supports, direct, s) }
+      invariant are_marked(supports, direct, links) and leads_back(links, found)
 
       // All that the finished supports rely on has been found, so in the end nothing is missed.
       invariant every i in 0..done {
@@ -88,7 +103,7 @@ pub fn Reliance.of(review: Review, safeguard: Size) -> Reliance {
       invariant every s in supports[between].supports[..at] { found.has(s) }
 
       if links[support] is :unrelated {
-        proof extends(review, safeguard, between, support)
+        proof extends(supports, direct, between, support)
         links[support] = :through(between)
         found.push(support)
       }
@@ -153,25 +168,21 @@ pub fn supports_behind(reliances: [Reliance], group: [Size]) -> List<Size> {
   found.keys().sorted()
 }
 
-proof fn extends(review: Review, safeguard: Size, between: Size, support: Size) {
-  require relies_on(review, safeguard, between), between < review.supports.size
-  require review.supports[between].supports.has(support)
-  claim relies_on(review, safeguard, support)
+pub proof fn extends(supports: [Support], direct: [Size], between: Size, support: Size) {
+  require reaches(supports, direct, between), between < supports.size
+  require supports[between].supports.has(support)
+  claim reaches(supports, direct, support)
 
-  direct = review.safeguards[safeguard].supports
   prove every steps: Steps {
-    if leads_to(review.supports, direct, between, steps.count) {
-      relies_on(review, safeguard, support)
-    }
+    if leads_to(supports, direct, between, steps.count) { reaches(supports, direct, support) }
   } by {
-    witness(review, safeguard, support, Steps { count: max(steps.count, 0) + 1 })
+    witness(supports, direct, support, Steps { count: max(steps.count, 0) + 1 })
   }
 }
 
-proof fn witness(review: Review, safeguard: Size, support: Size, steps: Steps) {
-  require safeguard < review.safeguards.size
-  require leads_to(review.supports, review.safeguards[safeguard].supports, support, steps.count)
-  claim relies_on(review, safeguard, support)
+proof fn witness(supports: [Support], direct: [Size], support: Size, steps: Steps) {
+  require leads_to(supports, direct, support, steps.count)
+  claim reaches(supports, direct, support)
 }
 
 // No chain leaves a set of supports that has all that its members rely on.
@@ -258,7 +269,7 @@ proof fn keeps_chains_of(one: Review, other: Review, safeguard: Size, steps: Int
     prove every support in one.safeguards[safeguard].supports {
       relies_on(other, safeguard, support)
     } by {
-      witness(other, safeguard, support, Steps { count: 0 })
+      witness(other.supports, other.safeguards[safeguard].supports, support, Steps { count: 0 })
     }
 
     return
@@ -270,6 +281,8 @@ proof fn keeps_chains_of(one: Review, other: Review, safeguard: Size, steps: Int
       if relies_on(other, safeguard, between) { relies_on(other, safeguard, support) }
     }
   } by {
-    if relies_on(other, safeguard, between) { extends(other, safeguard, between, support) }
+    if relies_on(other, safeguard, between) {
+      extends(other.supports, other.safeguards[safeguard].supports, between, support)
+    }
   }
 }

@@ -148,6 +148,28 @@ fn section(analysis: Analysis, hazard: Size) -> List<Line> {
   lines
 }
 
+// What's wrong with the sets of backups, in table 2's rows and then table 3's.
+fn weak_backups(analysis: Analysis) -> List<Line> {
+  review = analysis.review
+  var uncounted = List<Text>()
+  for kind in [Kind.safeguard, Kind.support] {
+    for row in 0..review.count(kind) {
+      for letter, members in review.sets(kind, row).members {
+        if members.is_empty() { continue }
+        title = "{review.name(kind, row)} ({alternatives(review, members)})"
+        if analysis.needs.row(kind, row).sets[letter].is_empty() { uncounted.push(title) }
+      }
+    }
+  }
+
+  var lines = List<Line>()
+  if not uncounted.is_empty() {
+    lines.push(Line { text: "Backups not counted: {uncounted.join("; ")}", tone: :caution })
+  }
+
+  lines
+}
+
 // The worst hazards come first.
 pub fn Report.of(analysis: Analysis) -> Report {
   review = analysis.review
@@ -165,6 +187,8 @@ pub fn Report.of(analysis: Analysis) -> Report {
     safeguards.filter(each => not review.safeguards[each].is_assessed()),
     positions(review.supports.size).filter(each => not review.supports[each].is_assessed()),
   )
+
+  lines += weak_backups(analysis)
 
   var starts = List.filled(review.hazards.size, Size(0))
   for hazard in ranking.worst_first(analysis) {

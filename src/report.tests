@@ -47,6 +47,15 @@ test "a whole report, with the worst hazard first" {
     """
 }
 
+test "the top ends with the sets that aren't counted, from table 2 and then table 3" {
+  var review = review_of([], ["Lights: East, Mains or Cell"], ["East: West or Grid", "West: East"])
+  expect text_of(review).ends_with("supports.\nBackups not counted: East (West or Grid)\n")
+
+  review.put_mark(:safeguard, 0, 1, 2)
+  expect text_of(review)
+    .ends_with("not counted: Lights (Cell); Lights (Mains); East (West or Grid)\n")
+}
+
 test "an empty review isn't reported as safe" {
   expect text_of(Review.new()).contains("No hazards are listed.")
 }

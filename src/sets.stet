@@ -7,8 +7,6 @@ pub const set_count = 3
 // Which of a row's sets: 0 for A, 1 for B or 2 for C.
 pub type Letter = Size where it < set_count
 
-pub const letters: [Letter; 3] = [0, 1, 2]
-
 // Where `b` takes a cell. No letter is a plain mark, or before the first press an empty cell.
 pub table next_letter(letter: Letter?) -> Letter? {
   none    => 0
