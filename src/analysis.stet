@@ -2,6 +2,7 @@
 import ./failures
 import ./independence
 import ./needs { Needs, are_the_needs }
+import ./outages { Outages, are_the_outages, removes }
 import ./provisional
 import ./reliance { Reliance, are_marked, relies_on }
 import ./review { Review, are_below, positions }
@@ -56,9 +57,7 @@ pub spec fn is_shared(review: Review, hazard: Size, support: Size) -> Bool {
 // failed.
 pub spec fn survives(review: Review, hazard: Size, first: Size, second: Size) -> Bool {
   any safeguard in 0..review.safeguards.size {
-    protects(review, hazard, safeguard)
-      and not relies_on(review, safeguard, first)
-      and not relies_on(review, safeguard, second)
+    protects(review, hazard, safeguard) and not removes(review, first, second, safeguard)
   }
 }
 
@@ -222,9 +221,9 @@ fn unassessed_behind(
   behind.filter(support => not review.supports[support].is_assessed())
 }
 
-fn Finding.of(review: Review, reliances: [Reliance], hazard: Size) -> Finding {
+fn Finding.of(review: Review, reliances: [Reliance], losses: Outages, hazard: Size) -> Finding {
   require hazard < review.hazards.size
-  proved require are_traced(review, reliances)
+  proved require are_traced(review, reliances) and are_the_outages(review, losses)
 
   claim credits_rightly(review, hazard, result)
   claim lists_the_uncounted(review, hazard, result)
@@ -251,7 +250,7 @@ fn Finding.of(review: Review, reliances: [Reliance], hazard: Size) -> Finding {
 
   prove every first in 0..review.supports.size {
     every second in 0..review.supports.size {
-      failures.all_rely_on(reliances, counted, first, second)
+      failures.remove_all(review, counted, first, second)
         == not survives(review, hazard, first, second)
     }
   }
@@ -278,15 +277,15 @@ fn Finding.of(review: Review, reliances: [Reliance], hazard: Size) -> Finding {
   var finding = Finding {
     out,
     unassessed,
-    singles: failures.singles(reliances, counted, review.supports.size),
-    pairs: failures.pairs(reliances, counted, review.supports.size),
+    singles: failures.singles(review, losses, counted),
+    pairs: failures.pairs(review, reliances, losses, counted),
     independent,
     shared: independence.shared_supports(reliances, counted, review.supports.size),
     unassessed_supports: unassessed_behind(review, reliances, hazard, counted),
     counted,
   }
 
-  finding.is_provisional = provisional.is_provisional(review, reliances, hazard, finding)
+  finding.is_provisional = provisional.is_provisional(review, reliances, losses, hazard, finding)
   finding
 }
 
@@ -296,10 +295,11 @@ pub type Analysis {
   pub readonly review: Review,
   pub readonly reliances: List<Reliance>,
   pub readonly needs: Needs,
+  pub readonly losses: Outages,
   pub readonly findings: List<Finding>,
 }
   claim @findings.size == @review.hazards.size and are_traced(@review, @reliances)
-  claim are_the_needs(@review, @needs)
+  claim are_the_needs(@review, @needs) and are_the_outages(@review, @losses)
   claim every safeguard in 0..@reliances.size {
     are_marked(
       @review.supports,
@@ -337,8 +337,10 @@ pub fn Analysis.of(take review: Review) -> Analysis {
 
   reliances = List.filled_by(review.safeguards.size, safeguard => Reliance.of(review, safeguard))
   needs = Needs.of(review)
-  findings = List.filled_by(review.hazards.size, hazard => Finding.of(review, reliances, hazard))
-  Analysis { review, reliances, needs, findings }
+  losses = Outages.of(review, reliances, needs)
+  findings =
+    List.filled_by(review.hazards.size, hazard => Finding.of(review, reliances, losses, hazard))
+  Analysis { review, reliances, needs, losses, findings }
 }
 
 // **True explanations.** The chain that explains a dependence starts at a support that's marked for

@@ -1,4 +1,5 @@
-import ./samples { Plan, entry, review_of }
+import ./model { Groups }
+import ./samples { Plan, all_plain, entry, review_of }
 
 // The first hazard's single failures and then its pairs, by name.
 fn weak_spots(review: Review) -> List<Text> {
@@ -35,36 +36,50 @@ test "a hazard that has nothing to lose has no failures listed" {
   expect weak_spots(review_of([each("Fire", "Fire: B")], ["A: P, Q"])).is_empty()
 }
 
-// The model works forward from the failures, where the code works back from the safeguards. It lets
-// them spread, and returns the hazard's safeguards that are known to be left.
-fn left_standing(review: Review, hazard: Size, failed: [Size]) -> List<Size> {
-  var down = Set.of(failed)
-  for _ in review.supports {
-    for index, support in review.supports {
-      if support.supports.any(needed => down.has(needed)) { down.add(index) }
-    }
-  }
+test "a set is only lost with all of its members, however each of them is lost" {
+  expect weak_spots(review_of(["Fire: A"], ["A: P or Q"])) == ["P + Q"]
+  expect weak_spots(review_of(["Fire: A"], ["A: P or Q or R"])).is_empty()
+  expect weak_spots(review_of(["Fire: A"], ["A: P or Q"], ["P: Duct", "Q: Duct"]))
+    == ["Duct", "P + Q"]
+  expect weak_spots(review_of(["Fire: A"], ["A: P or Q or R"], ["R: Q"])) == ["P + Q"]
+}
 
+test "a pair can take one set by way of another" {
+  review = review_of(["Fire: A"], ["A: P or Room"], ["Room: Q or R", "R: P"])
+  expect weak_spots(review) == ["P + Room", "P + Q"]
+}
+
+test "two supplies can't hold each other up" {
+  review = review_of(["Fire: A"], ["A: East"], ["East: West or P", "West: East or Q"])
+  expect weak_spots(review) == ["East", "West", "P", "Q"]
+}
+
+// Lets the failures spread, and returns the hazard's safeguards that are known to be left.
+fn left_standing(review: Review, groups: Groups, hazard: Size, failed: [Size]) -> List<Size> {
+  removed = groups.removed(failed)
   review.hazards[hazard].safeguards.filter(index => {
     safeguard = review.safeguards[index]
     is_filled_in = safeguard.relies_on_nothing or safeguard.supports.size > 0
-    is_filled_in and not safeguard.is_out and not safeguard.supports.any(needed => down.has(needed))
+    is_filled_in and not safeguard.is_out and not removed.has(index)
   })
 }
 
 test "the weak spots are those that failing every support and every pair finds" (plan: Plan) {
-  review = plan.review()
+  review = plan.each_review()
+  groups = Groups.of(review)
   for hazard, finding in Analysis.of(review).findings {
     var singles = List<Size>(), pairs = List<(Size, Size)>()
-    standing = left_standing(review, hazard, [])
+    standing = left_standing(review, groups, hazard, [])
     for a in 0..review.supports.size {
-      if standing.size > 0 and left_standing(review, hazard, [a]).is_empty() { singles.push(a) }
+      if standing.size > 0 and left_standing(review, groups, hazard, [a]).is_empty() {
+        singles.push(a)
+      }
     }
 
     for a in 0..review.supports.size {
       for b in a + 1..review.supports.size {
         if standing.is_empty() or singles.has(a) or singles.has(b) { continue }
-        if left_standing(review, hazard, [a, b]).is_empty() { pairs.push((a, b)) }
+        if left_standing(review, groups, hazard, [a, b]).is_empty() { pairs.push((a, b)) }
       }
     }
 
@@ -119,11 +134,12 @@ test "UNDER THREE is provisional if a pair would do without the doubtful safegua
 }
 
 test "independence and sharing agree with trying every subset of the safeguards" (plan: Plan) {
-  review = plan.review()
+  review = plan.each_review()
+  groups = Groups.of(all_plain(review))
   for hazard, finding in Analysis.of(review).findings {
-    standing = left_standing(review, hazard, [])
+    standing = left_standing(review, groups, hazard, [])
     losses = List.filled_by(review.supports.size, support => {
-      left = left_standing(review, hazard, [support])
+      left = left_standing(review, groups, hazard, [support])
       standing.filter(safeguard => not left.has(safeguard))
     })
 
@@ -138,6 +154,15 @@ test "independence and sharing agree with trying every subset of the safeguards"
 
     expect finding.independent.size == min(most, 3)
     for support, lost in losses { expect finding.shared.has(support) == (lost.size >= 2) }
+  }
+}
+
+test "sets don't change the count, or make a rank worse" (plan: Plan) {
+  review = plan.review_with_sets()
+  plain = Analysis.of(all_plain(review))
+  for hazard, finding in Analysis.of(review).findings {
+    expect finding.independent == plain.findings[hazard].independent
+    expect finding.verdict().rank >= plain.findings[hazard].verdict().rank
   }
 }
 
@@ -175,4 +200,26 @@ test "drawn reviews have each verdict that can be provisional, with and without 
   for verdict in [Verdict.two_failures, Verdict.too_few, Verdict.holds] {
     expect [true, false].all(is_provisional => doubted.get((verdict, is_provisional)) is some(10..))
   }
+}
+
+test "drawn reviews have sets that better a verdict, sets behind sets, and sets on circles" {
+  var bettered = 0, nested = 0, circular = 0
+  for seed in 0..100 {
+    review = Plan { hazards: 8, safeguards: 10, supports: 20, seed: u32(seed) }.review_with_sets()
+    (analysis, plain) = (Analysis.of(review), Analysis.of(all_plain(review)))
+    bettered += positions(8)
+      .count(each => analysis.findings[each].verdict() != plain.findings[each].verdict())
+    for support, needed in analysis.needs.supports {
+      members = needed.sets.flat_map(each => each)
+      if members.any(each => analysis.needs.supports[each].sets.any(set => set.size > 0)) {
+        nested += 1
+      }
+
+      if members.is_empty() and review.supports[support].sets.members.any(set => set.size > 1) {
+        circular += 1
+      }
+    }
+  }
+
+  expect bettered >= 50 and nested >= 50 and circular >= 50
 }

@@ -2,7 +2,7 @@
 // and the report has the rest.
 import ./analysis { Analysis }
 import ./failures
-import ./report { Line, alternatives, chain, loss, names }
+import ./report { Line, alternatives, chain, names }
 import ./review { Kind, Review, positions }
 
 // The panel has no room for more, and a hazard can have many thousands of pairs.
@@ -34,7 +34,10 @@ fn of_hazard(analysis: Analysis, hazard: Size) -> List<Line> {
     "{review.name(:support, first)} + {review.name(:support, second)}"
   })
 
-  shared = finding.shared.first_items(max_items).map(support => loss(analysis, finding, support))
+  shared = finding.shared.first_items(max_items).map(support => {
+    report.with_safeguards(review, support, report.relying_on(analysis, finding, support))
+  })
+
   report.standing(review, finding)
     + listing("Single failures ({finding.singles.size})", singles, :verdict(:one_failure))
     + listing("Pairs of failures ({finding.pairs.size})", pairs.join("; "), :verdict(:two_failures))
@@ -61,7 +64,7 @@ fn of_safeguard(analysis: Analysis, safeguard: Size, column: Size?) -> List<Line
 
 fn of_support(analysis: Analysis, support: Size) -> List<Line> {
   review = analysis.review
-  removed = failures.removed_by(analysis.reliances, positions(review.safeguards.size), support)
+  removed = failures.removed_by(analysis.losses, positions(review.safeguards.size), support)
   hazards = positions(review.hazards.size)
   alone = hazards.filter(each => analysis.findings[each].singles.has(support))
   paired = hazards.filter(each => {

@@ -1,90 +1,99 @@
 // The failures of one support, or of two, that remove all of a group of safeguards.
 //
 // A `group` lists safeguards by position, and `reliances` has an item for every safeguard.
+import ./analysis { are_traced }
+import ./outages { Outages, are_the_outages, removes }
 import ./reliance { Reliance }
-import ./review { are_below, positions }
+import ./review { Review, are_below, positions }
 
-// Whether each of the group relies on one of the two supports, which may be the same one.
-pub spec fn all_rely_on(reliances: [Reliance], group: [Size], first: Size, second: Size) -> Bool {
-  every member in group {
-    member < reliances.size and (reliances[member].has(first) or reliances[member].has(second))
-  }
+// Whether the two failures, which may be the same one, remove each of the group.
+pub spec fn remove_all(review: Review, group: [Size], first: Size, second: Size) -> Bool {
+  every member in group { removes(review, first, second, member) }
 }
 
 // Whether it takes both failures to remove the group.
-pub spec fn is_weak_pair(reliances: [Reliance], group: [Size], first: Size, second: Size) -> Bool {
-  all_rely_on(reliances, group, first, second)
-    and not all_rely_on(reliances, group, first, first)
-    and not all_rely_on(reliances, group, second, second)
+pub spec fn is_weak_pair(review: Review, group: [Size], first: Size, second: Size) -> Bool {
+  remove_all(review, group, first, second)
+    and not remove_all(review, group, first, first)
+    and not remove_all(review, group, second, second)
 }
 
-// The members of the group that a support's failure removes.
-pub fn removed_by(reliances: [Reliance], group: [Size], support: Size) -> List<Size> {
-  group.filter(member => reliances[member].has(support))
+// The members of the group that a support's failure removes alone.
+pub fn removed_by(losses: Outages, group: [Size], support: Size) -> List<Size> {
+  group.filter(member => losses.removers[member][support])
 }
 
 // An empty group has none, since there's nothing left to remove.
-pub fn singles(reliances: [Reliance], group: [Size], support_count: Size) -> List<Size> {
-  proved require are_below(group, reliances.size)
+pub fn singles(review: Review, losses: Outages, group: [Size]) -> List<Size> {
+  proved require are_the_outages(review, losses) and are_below(group, review.safeguards.size)
 
-  claim are_below(result, support_count)
-  claim every support in 0..support_count {
-    result.has(support) == (group.size > 0 and all_rely_on(reliances, group, support, support))
+  claim are_below(result, review.supports.size)
+  claim every support in 0..review.supports.size {
+    result.has(support) == (group.size > 0 and remove_all(review, group, support, support))
   }
 
   if group.is_empty() { return [] }
-  positions(support_count).filter(support => group.all(member => reliances[member].has(support)))
+  positions(review.supports.size)
+    .filter(support => group.all(member => losses.removers[member][support]))
 }
 
 // Each pair has its earlier support first.
-pub fn pairs(reliances: [Reliance], group: [Size], support_count: Size) -> List<(Size, Size)> {
-  proved require are_below(group, reliances.size)
+pub fn pairs(
+  review: Review,
+  reliances: [Reliance],
+  losses: Outages,
+  group: [Size],
+) -> List<(Size, Size)> {
+  proved require are_traced(review, reliances) and are_the_outages(review, losses)
+  proved require are_below(group, review.safeguards.size)
 
   claim every pair in result {
-    pair.0 < pair.1 < support_count and is_weak_pair(reliances, group, pair.0, pair.1)
+    pair.0 < pair.1 < review.supports.size and is_weak_pair(review, group, pair.0, pair.1)
   }
 
-  claim every first in 0..support_count {
-    every second in first + 1..support_count {
-      if is_weak_pair(reliances, group, first, second) { result.has((first, second)) }
+  claim every first in 0..review.supports.size {
+    every second in first + 1..review.supports.size {
+      if is_weak_pair(review, group, first, second) { result.has((first, second)) }
     }
   }
 
-  // Each half of a pair removes some of the group but not all, which rules out most supports.
-  halves = positions(support_count).filter(support => {
+  // Some of the group rely on each half of a pair, but neither removes them all, which rules out
+  // most supports.
+  halves = positions(review.supports.size).filter(support => {
     group.any(member => reliances[member].has(support))
-      and not group.all(member => reliances[member].has(support))
+      and not group.all(member => losses.removers[member][support])
   })
 
   var found = List<(Size, Size)>()
   for at, first in halves {
     invariant every pair in found {
-      pair.0 < pair.1 < support_count and is_weak_pair(reliances, group, pair.0, pair.1)
+      pair.0 < pair.1 < review.supports.size and is_weak_pair(review, group, pair.0, pair.1)
     }
 
     invariant every a in halves[..at] {
       every b in halves {
-        if a < b and all_rely_on(reliances, group, a, b) { found.has((a, b)) }
+        if a < b and remove_all(review, group, a, b) { found.has((a, b)) }
       }
     }
 
-    survivors = group.filter(member => not reliances[member].has(first))
+    survivors = group.filter(member => not losses.removers[member][first])
+    threats = survivors.map(member => losses.removers_after(first, member))
     for next, second in halves {
       invariant every pair in found {
-        pair.0 < pair.1 < support_count and is_weak_pair(reliances, group, pair.0, pair.1)
+        pair.0 < pair.1 < review.supports.size and is_weak_pair(review, group, pair.0, pair.1)
       }
 
       invariant every a in halves[..at] {
         every b in halves {
-          if a < b and all_rely_on(reliances, group, a, b) { found.has((a, b)) }
+          if a < b and remove_all(review, group, a, b) { found.has((a, b)) }
         }
       }
 
       invariant every b in halves[..next] {
-        if first < b and all_rely_on(reliances, group, first, b) { found.has((first, b)) }
+        if first < b and remove_all(review, group, first, b) { found.has((first, b)) }
       }
 
-      if first < second and survivors.all(member => reliances[member].has(second)) {
+      if first < second and threats.all(removers => removers[second - first]) {
         found.push((first, second))
       }
     }

@@ -1,6 +1,6 @@
 // A slow, plain version of the analysis, written from README.md, for tests of what the reviewer
 // sees. It shares no code with the real one, and works forward from each failure.
-import ./review { Review }
+import ./review { Kind, Review }
 
 // How many marks lie between a safeguard and a support, by the shortest route.
 pub fn distance(review: Review, safeguard: Size, support: Size) -> Size? {
@@ -16,6 +16,58 @@ pub fn distance(review: Review, safeguard: Size, support: Size) -> Size? {
   }
 
   none
+}
+
+// Whether marks of any sort lead from these supports to the target.
+fn lead_to(review: Review, from: [Size], target: Size) -> Bool {
+  var found = Set.of(from)
+  for _ in review.supports {
+    for support in found.keys() { found.extend(review.supports[support].supports) }
+  }
+
+  found.has(target)
+}
+
+// A row's marks in groups. The row is lost when all of any one group is. A counted set is a group,
+// and every other mark is a group of one.
+fn groups_in(review: Review, kind: Kind, row: Size) -> List<List<Size>> {
+  counted = review.sets(kind, row).members.filter(members => {
+    members.size > 1 and (kind is :safeguard or not lead_to(review, members, row))
+  })
+
+  alone = review.marks(kind, row).filter(mark => not counted.any(members => members.has(mark)))
+  counted + alone.map(mark => List.filled(1, mark))
+}
+
+// The groups of each row of tables 2 and 3.
+pub data Groups { safeguards: List<List<List<Size>>>, supports: List<List<List<Size>>> }
+
+pub fn Groups.of(review: Review) -> Groups {
+  Groups {
+    safeguards: List.filled_by(review.safeguards.size, row => groups_in(review, :safeguard, row)),
+    supports: List.filled_by(review.supports.size, row => groups_in(review, :support, row)),
+  }
+}
+
+// The supports that are lost when these fail.
+pub fn Groups.down(self, failed: [Size]) -> List<Size> {
+  var down = copy failed
+  loop {
+    earlier = down.size
+    for support, groups in @supports {
+      if groups.any(group => group.all(each => down.has(each))) { down.push_unique(support) }
+    }
+
+    if down.size == earlier { return down }
+  }
+}
+
+// The safeguards that are.
+pub fn Groups.removed(self, failed: [Size]) -> List<Size> {
+  down = @down(failed)
+  List.filled_by(@safeguards.size, each => Size(each)).filter(safeguard => {
+    @safeguards[safeguard].any(group => group.all(each => down.has(each)))
+  })
 }
 
 pub fn is_blank(review: Review, safeguard: Size) -> Bool {

@@ -7,6 +7,7 @@ import ./analysis {
 import ./edits
 import ./failures
 import ./independence
+import ./outages { Outages, are_the_outages, removes }
 import ./ranking
 import ./reliance { Reliance, relies_on }
 import ./review { Review }
@@ -25,9 +26,7 @@ spec fn has_firm(review: Review, hazard: Size) -> Bool {
 
 spec fn firm_survives(review: Review, hazard: Size, first: Size, second: Size) -> Bool {
   any safeguard in 0..review.safeguards.size {
-    is_firm(review, hazard, safeguard)
-      and not relies_on(review, safeguard, first)
-      and not relies_on(review, safeguard, second)
+    is_firm(review, hazard, safeguard) and not removes(review, first, second, safeguard)
   }
 }
 
@@ -84,10 +83,12 @@ pub spec fn doubts_rightly(review: Review, hazard: Size, finding: Finding) -> Bo
 pub fn is_provisional(
   review: Review,
   reliances: [Reliance],
+  losses: Outages,
   hazard: Size,
   finding: Finding,
 ) -> Bool {
-  proved require are_traced(review, reliances) and credits_rightly(review, hazard, finding)
+  proved require are_traced(review, reliances) and are_the_outages(review, losses)
+  proved require credits_rightly(review, hazard, finding)
 
   claim doubts_rightly(review, hazard, Finding { ..finding, is_provisional: result })
 
@@ -102,20 +103,20 @@ pub fn is_provisional(
   prove every safeguard: Size { firm.has(safeguard) == is_firm(review, hazard, safeguard) }
   prove every first in 0..review.supports.size {
     every second in 0..review.supports.size {
-      failures.all_rely_on(reliances, firm, first, second)
+      failures.remove_all(review, firm, first, second)
         == not firm_survives(review, hazard, first, second)
     }
   }
 
   if firm.is_empty() { return true }
 
-  singles = failures.singles(reliances, firm, review.supports.size)
+  singles = failures.singles(review, losses, firm)
   prove if singles.size > 0 { singles.has(singles[0]) }
   prove singles.is_empty() == firm_survives_any_one(review, hazard)
   if not singles.is_empty() { return true }
   if verdict is :two_failures { return false }
 
-  pairs = failures.pairs(reliances, firm, review.supports.size)
+  pairs = failures.pairs(review, reliances, losses, firm)
   prove if pairs.size > 0 { not firm_survives(review, hazard, pairs[0].0, pairs[0].1) }
   prove pairs.is_empty() == firm_survives_any_two(review, hazard)
   if not pairs.is_empty() { return true }

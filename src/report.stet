@@ -31,10 +31,31 @@ pub fn chain(analysis: Analysis, safeguard: Size, support: Size) -> Text {
   "{analysis.review.name(:safeguard, safeguard)} → {route}"
 }
 
-// A support, with those of a hazard's safeguards that its failure removes.
-pub fn loss(analysis: Analysis, finding: Finding, support: Size) -> Text {
-  removed = failures.removed_by(analysis.reliances, finding.counted, support)
-  "{analysis.review.name(:support, support)} ({names(analysis.review, :safeguard, removed)})"
+// A support, with some safeguards in brackets if there are any.
+pub fn with_safeguards(review: Review, support: Size, safeguards: [Size]) -> Text {
+  name = review.name(:support, support)
+  if safeguards.is_empty() { name } else { "{name} ({names(review, :safeguard, safeguards)})" }
+}
+
+// The counted safeguards that rely on a support, by marks of any sort.
+pub fn relying_on(analysis: Analysis, finding: Finding, support: Size) -> List<Size> {
+  finding.counted.filter(safeguard => analysis.reliances[safeguard].has(support))
+}
+
+// Such as "Mains (Horn) + Battery, together removing Lights".
+fn pair_in_words(analysis: Analysis, finding: Finding, first: Size, second: Size) -> Text {
+  review = analysis.review
+  by_first = failures.removed_by(analysis.losses, finding.counted, first)
+  by_second = failures.removed_by(analysis.losses, finding.counted, second)
+  by_both = finding.counted.filter(safeguard => {
+    not analysis.losses.removers[safeguard][first]
+      and not analysis.losses.removers[safeguard][second]
+  })
+
+  halves =
+    "{with_safeguards(review, first, by_first)} + {with_safeguards(review, second, by_second)}"
+  if by_both.is_empty() { return halves }
+  "{halves}, together removing {names(review, :safeguard, by_both)}"
 }
 
 // Such as "1 of 3". The search stops at three, so "3+ of 5" says that there may be more.
@@ -102,7 +123,7 @@ fn explain(analysis: Analysis, finding: Finding, title: Str, supports: [Size]) -
   var lines: List<Line> = [Line { text: title, depth: 1, tone: :heading }]
   for support in supports {
     lines.push(Line { text: analysis.review.name(:support, support), depth: 2 })
-    for safeguard in failures.removed_by(analysis.reliances, finding.counted, support) {
+    for safeguard in relying_on(analysis, finding, support) {
       lines.push(Line { text: chain(analysis, safeguard, support), depth: 3 })
     }
   }
@@ -135,8 +156,7 @@ fn section(analysis: Analysis, hazard: Size) -> List<Line> {
 
   var halves = Set<Size>()
   for (first, second) in finding.pairs {
-    text = "{loss(analysis, finding, first)} + {loss(analysis, finding, second)}"
-    lines.push(Line { text, depth: 2 })
+    lines.push(Line { text: pair_in_words(analysis, finding, first, second), depth: 2 })
     halves.extend([first, second])
   }
 

@@ -56,6 +56,11 @@ test "the top ends with the sets that aren't counted, from table 2 and then tabl
     .ends_with("not counted: Lights (Cell); Lights (Mains); East (West or Grid)\n")
 }
 
+test "a pair says what each half removes alone, and what takes both" {
+  review = review_of(["Fire: Lights, Horn"], ["Lights: Mains or Battery", "Horn: Mains"])
+  expect text_of(review).contains("\n    Mains (Horn) + Battery, together removing Lights\n")
+}
+
 test "an empty review isn't reported as safe" {
   expect text_of(Review.new()).contains("No hazards are listed.")
 }

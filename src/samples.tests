@@ -58,6 +58,17 @@ pub fn review_of(
   review
 }
 
+// The same marks, with none of them in a set.
+pub fn all_plain(take review: Review) -> Review {
+  for kind in [Kind.safeguard, Kind.support] {
+    for row in 0..review.count(kind) {
+      for column in copy review.marks(kind, row) { review.put_mark(kind, row, column, none) }
+    }
+  }
+
+  review
+}
+
 pub type Eight = Size where it < 8
 pub type Rows = Size where it <= 12
 pub type Columns = Size where it <= 24
@@ -114,6 +125,38 @@ pub fn Plan.review(self) -> Review {
   }
 
   review
+}
+
+// The same review, with more marks in some rows of tables 2 and 3, and some of them in sets.
+pub fn Plan.review_with_sets(self) -> Review {
+  var review = @review(), rng = random.new(@seed +% 1)
+  sixths = rng.between(1, 5)
+  for kind in [Kind.safeguard, Kind.support] {
+    for row in 0..review.count(kind) {
+      if rng.below(6) >= sixths { continue }
+
+      // A support's new marks are for later ones, or nearly every set would be on a circle.
+      columns = positions(@supports).filter(column => kind is :safeguard or column > row)
+      members = review.marks(kind, row) + rng.sample(columns, min(rng.between(0, 3), columns.size))
+      usual = Letter(rng.below(3))
+      for column in members {
+        letter: Letter? = match rng.below(8) {
+          0 => none
+          1 => Letter(rng.below(3))
+          else => usual
+        }
+
+        review.put_mark(kind, row, column, letter)
+      }
+    }
+  }
+
+  review
+}
+
+// Has a test run twice: with plain marks, and with sets.
+pub fn Plan.each_review(self) -> Review {
+  if each(false, true) { @review_with_sets() } else { @review() }
 }
 
 // Each of these is a different name, though some differ only in punctuation or an accent.
