@@ -343,20 +343,6 @@ pub fn Analysis.of(take review: Review) -> Analysis {
   Analysis { review, reliances, needs, losses, findings }
 }
 
-// **True explanations.** The chain that explains a dependence starts at a support that's marked for
-// the safeguard, follows only marks that the reviewer made, and ends at the support in question.
-pub proof fn chains_follow_marks(analysis: Analysis, safeguard: Size, support: Size) {
-  require safeguard < analysis.reliances.size, analysis.reliances[safeguard].has(support)
-
-  claim if analysis.reliances[safeguard].chain_to(support) returns chain {
-    analysis.review.safeguards[safeguard].supports.has(chain[0])
-      and chain[chain.size - 1] == support
-      and every i in 1..chain.size {
-        analysis.review.supports[chain[i - 1]].supports.has(chain[i])
-      }
-  }
-}
-
 // **No false comfort.** The worst that the program could do is to pass a hazard that one or two
 // failures would leave unguarded, or to say that it takes two when one would do.
 pub proof fn gives_no_false_comfort(analysis: Analysis, hazard: Size, first: Size, second: Size) {

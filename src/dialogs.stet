@@ -13,12 +13,11 @@ const keys: List<(Text, Text)> = [
   ("space", "mark the cell, or clear its mark"),
   ("b", "put a support in set A, B, C or none, in table 2 or 3."),
   ("", "A set is backups: the row needs any one of its members"),
+  ("", "(⇢ in a chain), unless the report says it's not counted"),
   ("a r d, A R D", "add, rename or delete a row, or in capitals a column"),
   ("m", "take a safeguard out for maintenance, or put it back"),
   ("n", "say that a row relies on nothing, in table 2 or 3"),
-  ("u", "undo"),
-  ("s", "save the report"),
-  ("q", "quit"),
+  ("u s q", "undo, save the report, or quit"),
 ]
 
 table meaning(verdict: Verdict) -> Str {

@@ -1,6 +1,7 @@
 // The findings in words: the weak spots of each hazard, and the dependencies behind them.
 import time
 import ./analysis { Analysis, Finding, Verdict }
+import ./chains
 import ./failures
 import ./independence
 import ./ranking
@@ -24,11 +25,18 @@ pub fn alternatives(review: Review, members: [Size]) -> Text {
   members.map(member => review.name(:support, member)).join(" or ")
 }
 
-// Such as "Lights → Relay room → Mains".
+// Such as "Lights → Relay room → Mains", or "Lights ⇢ Mains (backed up)" through a counted set.
 pub fn chain(analysis: Analysis, safeguard: Size, support: Size) -> Text {
-  steps = analysis.reliances[safeguard].chain_to(support)
-  route = steps.map(step => analysis.review.name(:support, step)).join(" → ")
-  "{analysis.review.name(:safeguard, safeguard)} → {route}"
+  steps = chains.explaining(analysis, safeguard, support)
+  var text = copy analysis.review.name(:safeguard, safeguard)
+  for at, step in steps {
+    counted_sets = chains.needs_before(analysis, safeguard, steps, at).sets
+    text.add(if counted_sets.any(members => members.has(step)) { " ⇢ " } else { " → " })
+    text.add(analysis.review.name(:support, step))
+  }
+
+  if not analysis.losses.removers[safeguard][support] { text.add(" (backed up)") }
+  text
 }
 
 // A support, with some safeguards in brackets if there are any.

@@ -1,5 +1,5 @@
 import ./model { Outcome, safeguards_named }
-import ./samples { Plan, review_of }
+import ./samples { Plan, entry, review_of }
 
 fn text_of(review: Review) -> Text {
   Report.of(Analysis.of(review)).to_text(Moment.epoch() + 9h + 5m)
@@ -59,6 +59,30 @@ test "the top ends with the sets that aren't counted, from table 2 and then tabl
 test "a pair says what each half removes alone, and what takes both" {
   review = review_of(["Fire: Lights, Horn"], ["Lights: Mains or Battery", "Horn: Mains"])
   expect text_of(review).contains("\n    Mains (Horn) + Battery, together removing Lights\n")
+}
+
+// The chain from the first safeguard to the support with this name.
+fn chain_to(name: Str, take review: Review) -> Text {
+  support = entry(edit review, :support, name)
+  chain(Analysis.of(review), 0, support)
+}
+
+test "a chain shows each step through a counted set, and says if the safeguard is backed up" {
+  review =
+    review_of([], ["Lights: Room"], ["Room: Mains or Cell", "Mains: Duct, Grid", "Cell: Duct"])
+  expect chain_to("Duct", review) == "Lights → Room ⇢ Mains → Duct"
+  expect chain_to("Grid", review) == "Lights → Room ⇢ Mains → Grid (backed up)"
+}
+
+test "a chain to a failure that removes the safeguard shows how, though another is shorter" {
+  rows = ["Relay: Mains or Cell, Pump", "Pump: Mains"]
+  expect chain_to("Mains", review_of([], ["Lights: Mains or Cell, Relay"], rows))
+    == "Lights → Relay → Pump → Mains"
+}
+
+test "a member of a set that isn't counted is a plain step" {
+  review = review_of([], ["Lights: East"], ["East: West or Grid", "West: East"])
+  expect chain_to("Grid", review) == "Lights → East → Grid"
 }
 
 test "an empty review isn't reported as safe" {

@@ -74,6 +74,11 @@ test "the panel's chain starts at the safeguard under the cursor" {
   expect screen_after(["2{down}{end}"], review).contains("How: Horn → Pump → Mains")
 }
 
+test "the panel's chain shows a step through a set" {
+  review = review_of([], ["Lights: Room"], ["Room: Mains or Cell"])
+  expect screen_after(["2{end}"], review).contains("How: Lights → Room ⇢ Cell (backed up)")
+}
+
 test "the legend says what each sign means" {
   (keys, entries) = each(
     ("1", "● shares no support; ◐ shares a support; ? unassessed; × out for maintenance"),
@@ -244,6 +249,7 @@ test "the help explains sets" {
   screen = screen_after(["?"])
   expect screen.contains("put a support in set A, B, C or none, in table 2 or 3.")
   expect screen.contains("A set is backups: the row needs any one of its members")
+  expect screen.contains("(⇢ in a chain), unless the report says it's not counted")
 }
 
 test "the help explains the ?" {
