@@ -4,7 +4,7 @@
 import ./analysis { are_traced }
 import ./needs { Needs, RowNeeds, acts_as_plain, are_the_needs, is_counted }
 import ./reliance { Reliance }
-import ./review { Kind, Review }
+import ./review { Kind, Review, are_below, positions }
 import ./sets { set_count }
 
 pub spec fn are_all_lost(members: [Size], lost: [Bool]) -> Bool {
@@ -182,4 +182,16 @@ pub fn Outages.removers_after(self, first: Size, safeguard: Size) -> [Bool] {
   } else {
     @removers[safeguard][first..]
   }
+}
+
+// The supports whose failure alone takes every member of a set, in the table's order.
+pub fn defeaters(review: Review, losses: Outages, members: [Size]) -> List<Size> {
+  proved require are_the_outages(review, losses) and are_below(members, review.supports.size)
+
+  claim every failed in 0..review.supports.size {
+    result.has(failed) == every member in members { takes(review, failed, failed, member) }
+  }
+
+  positions(review.supports.size)
+    .filter(failed => members.all(member => losses.taken[failed][member]))
 }

@@ -4,6 +4,7 @@ import ./analysis { Analysis, Finding, Verdict }
 import ./chains
 import ./failures
 import ./independence
+import ./outages
 import ./ranking
 import ./review { Kind, Review, positions }
 
@@ -168,8 +169,14 @@ fn section(analysis: Analysis, hazard: Size) -> List<Line> {
     halves.extend([first, second])
   }
 
-  partly_shared = finding.shared.filter(support => not finding.singles.has(support))
-  lines += explain(analysis, finding, "Shared supports that remove some of them:", partly_shared)
+  var partial = List<Size>(), backed_up = List<Size>()
+  for support in finding.shared.filter(support => not finding.singles.has(support)) {
+    removes_some = finding.counted.any(safeguard => analysis.losses.removers[safeguard][support])
+    if removes_some { partial.push(support) } else { backed_up.push(support) }
+  }
+
+  lines += explain(analysis, finding, "Shared supports that remove some of them:", partial)
+  lines += explain(analysis, finding, "Shared supports that remove none of them alone:", backed_up)
 
   unshared = halves.keys().filter(support => not finding.shared.has(support)).sorted()
   lines += explain(analysis, finding, "The other supports in those pairs:", unshared)
@@ -179,13 +186,20 @@ fn section(analysis: Analysis, hazard: Size) -> List<Line> {
 // What's wrong with the sets of backups, in table 2's rows and then table 3's.
 fn weak_backups(analysis: Analysis) -> List<Line> {
   review = analysis.review
-  var uncounted = List<Text>()
+  var uncounted = List<Text>(), defeated = List<Line>()
   for kind in [Kind.safeguard, Kind.support] {
     for row in 0..review.count(kind) {
       for letter, members in review.sets(kind, row).members {
         if members.is_empty() { continue }
         title = "{review.name(kind, row)} ({alternatives(review, members)})"
-        if analysis.needs.row(kind, row).sets[letter].is_empty() { uncounted.push(title) }
+        if analysis.needs.row(kind, row).sets[letter].is_empty() {
+          uncounted.push(title)
+          continue
+        }
+
+        defeaters = outages.defeaters(review, analysis.losses, members)
+        if defeaters.is_empty() { continue }
+        defeated.push(Line { text: "{title}: {names(review, :support, defeaters)}", depth: 1 })
       }
     }
   }
@@ -195,7 +209,11 @@ fn weak_backups(analysis: Analysis) -> List<Line> {
     lines.push(Line { text: "Backups not counted: {uncounted.join("; ")}", tone: :caution })
   }
 
-  lines
+  if not defeated.is_empty() {
+    lines.push(Line { text: "Backups that one failure defeats:", tone: :caution })
+  }
+
+  lines + defeated
 }
 
 // The worst hazards come first.

@@ -85,6 +85,43 @@ test "a member of a set that isn't counted is a plain step" {
   expect chain_to("Grid", review) == "Lights → East → Grid"
 }
 
+test "a report on backups that share a duct" {
+  review = review_of(
+    ["Collision: Lights, Barrier, Horn"],
+    ["Lights: Room", "Barrier: Room", "Horn: Cell"],
+    ["Room: Mains or Generator", "Mains: Duct", "Generator: Duct"],
+  )
+
+  expect text_of(review).cut_text("supports.\n").1 == """
+    Backups that one failure defeats:
+      Room (Mains or Generator): Duct
+
+    Collision: TWO FAILURES
+      Independent, 2 of 3: Lights; Horn
+      Pairs of failures that remove every counted safeguard:
+        Room (Lights; Barrier) + Cell (Horn)
+        Cell (Horn) + Duct (Lights; Barrier)
+      Shared supports that remove some of them:
+        Room
+          Lights → Room
+          Barrier → Room
+        Duct
+          Lights → Room ⇢ Mains → Duct
+          Barrier → Room ⇢ Mains → Duct
+      Shared supports that remove none of them alone:
+        Mains
+          Lights → Room ⇢ Mains (backed up)
+          Barrier → Room ⇢ Mains (backed up)
+        Generator
+          Lights → Room ⇢ Generator (backed up)
+          Barrier → Room ⇢ Generator (backed up)
+      The other supports in those pairs:
+        Cell
+          Horn → Cell
+
+    """
+}
+
 test "an empty review isn't reported as safe" {
   expect text_of(Review.new()).contains("No hazards are listed.")
 }
