@@ -16,10 +16,19 @@ fn expected(listings: [(Text, List<Text>)]) -> List<Text> {
 
 fn named(prefix: Str, indexes: [Size]) -> List<Text> { indexes.map(each => "{prefix} {each}") }
 
+fn marks_named(review: Review, kind: Kind, row: Size) -> List<Text> {
+  marks = review.marks(kind, row)
+  in_sets = ["A", "B", "C"].map(
+    letter => model.set_named(marks.filter(each => model.letter(review, kind, row, each) == letter))
+  )
+  named("Support", marks.filter(each => model.letter(review, kind, row, each) is none))
+    + in_sets.filter(text => not text.is_empty())
+}
+
 const how_to: List<Text> = ["mark what it relies on, or press n if that's nothing."]
 
 test "a hazard's panel is what the plain model gives" (plan: Plan) {
-  review = plan.review()
+  review = plan.each_review()
   analysis = Analysis.of(review)
   for hazard, outcome in model.outcomes(review) {
     independent = analysis.findings[hazard].independent
@@ -33,7 +42,10 @@ test "a hazard's panel is what the plain model gives" (plan: Plan) {
       ("Unassessed supports", named("Support", outcome.unassessed_supports)),
       ("Single failures ({outcome.singles.size})", named("Support", outcome.singles)),
       ("Pairs of failures ({outcome.pairs.size})", pairs),
-      ("Shared supports ({outcome.shared.size})", outcome.shared.map(each => outcome.loss(each))),
+      (
+        "Shared supports ({outcome.shared.size})",
+        outcome.shared.map(each => model.bracketed(each, outcome.reliant[each])),
+      ),
     ])
 
     expect panel(analysis, :hazard, hazard)
@@ -42,7 +54,7 @@ test "a hazard's panel is what the plain model gives" (plan: Plan) {
 }
 
 test "a safeguard's panel is what the plain model gives" (plan: Plan) {
-  review = plan.review()
+  review = plan.each_review()
   analysis = Analysis.of(review)
   for safeguard in 0..review.safeguards.size {
     hazards =
@@ -58,7 +70,7 @@ test "a safeguard's panel is what the plain model gives" (plan: Plan) {
 
     expect shown == expected([
       ("Marked for", named("Hazard", hazards)),
-      ("Relies on", named("Support", review.safeguards[safeguard].supports)),
+      ("Relies on", marks_named(review, :safeguard, safeguard)),
       ("And indirectly on", named("Support", indirect).sorted()),
       ("Unassessed", if model.is_blank(review, safeguard) { how_to } else { [] }),
     ])
@@ -66,14 +78,14 @@ test "a safeguard's panel is what the plain model gives" (plan: Plan) {
 }
 
 test "a support's panel is what the plain model gives" (plan: Plan) {
-  review = plan.review()
+  review = plan.each_review()
   analysis = Analysis.of(review)
   outcomes = model.outcomes(review)
   hazards = positions(outcomes.size)
   for support, removed in model.removals(review) {
     paired = hazards.filter(each => outcomes[each].pairs.any(((a, b)) => [a, b].has(support)))
     expect panel(analysis, :support, support) == expected([
-      ("Relies on", named("Support", review.supports[support].supports)),
+      ("Relies on", marks_named(review, :support, support)),
       ("Its failure removes", named("Safeguard", removed)),
       (
         "Leaves unguarded",

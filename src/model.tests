@@ -49,6 +49,10 @@ pub fn Groups.of(review: Review) -> Groups {
   }
 }
 
+pub fn Groups.row(self, kind: Kind, row: Size) -> [List<Size>] {
+  if kind is :safeguard { @safeguards[row] } else { @supports[row] }
+}
+
 // The supports that are lost when these fail.
 pub fn Groups.down(self, failed: [Size]) -> List<Size> {
   var down = copy failed
@@ -70,6 +74,23 @@ pub fn Groups.removed(self, failed: [Size]) -> List<Size> {
   })
 }
 
+// The members of a row's groups that are wholly down. A chain that shows a loss steps to these.
+pub fn Groups.causes(self, kind: Kind, row: Size, down: [Size]) -> List<Size> {
+  @row(kind, row).filter(group => group.all(each => down.has(each))).flat_map(group => group)
+}
+
+// How many such steps lie between a safeguard and a failed support, if that removes it.
+pub fn Groups.loss_distance(self, safeguard: Size, failed: Size) -> Size? {
+  down = @down([failed])
+  var reached = @causes(:safeguard, safeguard, down)
+  for steps in 1..=@supports.size {
+    if reached.has(failed) { return steps }
+    reached = Set.of(reached.flat_map(each => @causes(:support, each, down))).keys()
+  }
+
+  none
+}
+
 pub fn is_blank(review: Review, safeguard: Size) -> Bool {
   review.safeguards[safeguard].supports.is_empty()
     and not review.safeguards[safeguard].relies_on_nothing
@@ -87,7 +108,8 @@ pub data Outcome {
   counted: List<Size>,
   out: List<Size>,
   unassessed: List<Size>,
-  // For each support, the counted safeguards that go with it.
+  // For each support, the counted safeguards that rely on it, and those that go with it.
+  reliant: List<List<Size>>,
   losses: List<List<Size>>,
   singles: List<Size> = [],
   pairs: List<(Size, Size)> = [],
@@ -96,11 +118,11 @@ pub data Outcome {
   independent: Size = 0,
 }
 
-// Whether no support's failure removes two of these safeguards.
+// Whether no two of these safeguards rely on one support.
 pub fn Outcome.are_independent(self, group: [Size]) -> Bool {
   Set.of(group).size == group.size
     and group.all(each => @counted.has(each))
-    and @losses.all(lost => group.count(each => lost.has(each)) <= 1)
+    and @reliant.all(users => group.count(each => users.has(each)) <= 1)
 }
 
 // Such as "2 of 3".
@@ -109,8 +131,23 @@ pub fn Outcome.count(self) -> Text {
   "{@independent}{plus} of {(@counted + @out + @unassessed).size}"
 }
 
+// For each support, the safeguards that rely on it, and those that it removes with each other one.
+data Effects { reliant: List<List<Size>>, removed: List<List<List<Size>>> }
+
+fn Effects.of(review: Review) -> Effects {
+  safeguards = List.filled_by(review.safeguards.size, each => Size(each))
+  groups = Groups.of(review)
+  count = review.supports.size
+  Effects {
+    reliant: List.filled_by(count, support => {
+      safeguards.filter(each => distance(review, each, support) is not none)
+    }),
+    removed: List.filled_by(count, a => List.filled_by(count, b => groups.removed([a, b]))),
+  }
+}
+
 // The outcome of marking just these safeguards, with no ? yet.
-fn plain_outcome(review: Review, marked: [Size], removed: [List<Size>]) -> Outcome {
+fn plain_outcome(review: Review, marked: [Size], effects: Effects) -> Outcome {
   in_service = marked.filter(each => not review.safeguards[each].is_out)
   counted = in_service.filter(each => not is_blank(review, each))
   var found = Outcome {
@@ -118,18 +155,21 @@ fn plain_outcome(review: Review, marked: [Size], removed: [List<Size>]) -> Outco
     counted,
     out: marked.filter(each => not in_service.has(each)),
     unassessed: in_service.filter(each => not counted.has(each)),
-    losses: removed.map(lost => counted.filter(each => lost.has(each))),
+    reliant: effects.reliant.map(users => counted.filter(each => users.has(each))),
+    losses: List.filled_by(review.supports.size, support => {
+      counted.filter(each => effects.removed[support][support].has(each))
+    }),
   }
 
   losses = copy found.losses
-  found.unassessed_supports = blank_supports(review).filter(each => losses[each].size > 0)
+  found.unassessed_supports = blank_supports(review).filter(each => found.reliant[each].size > 0)
   for support, lost in losses {
-    if lost.size >= 2 { found.shared.push(support) }
+    if found.reliant[support].size >= 2 { found.shared.push(support) }
     if lost.size > 0 and lost == counted { found.singles.push(support) }
     for other in support + 1..losses.size {
       if lost != counted
           and losses[other] != counted
-          and Set.of(lost + losses[other]) == Set.of(counted) {
+          and counted.all(each => effects.removed[support][other].has(each)) {
         found.pairs.push((support, other))
       }
     }
@@ -164,27 +204,25 @@ pub fn Outcome.rank(self) -> Int {
   later.find_where(title => @verdict.starts_with(title)) else -1
 }
 
-fn outcome(review: Review, hazard: Size, removed: [List<Size>]) -> Outcome {
+fn outcome(review: Review, hazard: Size, effects: Effects) -> Outcome {
   marked = review.hazards[hazard].safeguards
-  var found = plain_outcome(review, marked, removed)
-  doubted = blank_supports(review).flat_map(support => removed[support])
-  without = plain_outcome(review, marked.filter(each => not doubted.has(each)), removed)
+  var found = plain_outcome(review, marked, effects)
+  doubted = blank_supports(review).flat_map(support => effects.reliant[support])
+  without = plain_outcome(review, marked.filter(each => not doubted.has(each)), effects)
   if found.verdict != "ONE FAILURE" and without.rank() < found.rank() { found.verdict.add("?") }
   found
 }
 
 // For each support, the safeguards that its failure removes.
 pub fn removals(review: Review) -> List<List<Size>> {
-  safeguards = List.filled_by(review.safeguards.size, each => Size(each))
-  List.filled_by(review.supports.size, support => {
-    safeguards.filter(each => distance(review, each, support) is not none)
-  })
+  groups = Groups.of(review)
+  List.filled_by(review.supports.size, support => groups.removed([support]))
 }
 
 // One for each hazard.
 pub fn outcomes(review: Review) -> List<Outcome> {
-  removed = removals(review)
-  List.filled_by(review.hazards.size, hazard => outcome(review, hazard, removed))
+  effects = Effects.of(review)
+  List.filled_by(review.hazards.size, hazard => outcome(review, hazard, effects))
 }
 
 pub fn safeguards_named(indexes: [Size]) -> Text {
@@ -192,8 +230,19 @@ pub fn safeguards_named(indexes: [Size]) -> Text {
 }
 
 // Such as "Support 1 (Safeguard 0; Safeguard 2)".
-pub fn Outcome.loss(self, support: Size) -> Text {
-  "Support {support} ({safeguards_named(@losses[support])})"
+pub fn bracketed(support: Size, safeguards: [Size]) -> Text {
+  brackets = if safeguards.is_empty() { "" } else { " ({safeguards_named(safeguards)})" }
+  "Support {support}{brackets}"
+}
+
+// Such as "Support 1 or Support 2".
+pub fn set_named(members: [Size]) -> Text {
+  members.sorted().map(each => "Support {each}").join(" or ")
+}
+
+// The letter of the set that a cell is in.
+pub fn letter(review: Review, kind: Kind, row: Size, column: Size) -> Str? {
+  review.sets(kind, row).members.find_where(set => set.has(column)).map(at => ["A", "B", "C"][at])
 }
 
 // The line that totals the verdicts.

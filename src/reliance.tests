@@ -16,7 +16,7 @@ test "supports may rely on each other, and the shortest chain is the one shown" 
 }
 
 test "each step of a chain is a mark that the reviewer made" (plan: Plan) {
-  review = plan.review()
+  review = plan.each_review()
   for safeguard in 0..review.safeguards.size {
     reliance = Reliance.of(review, safeguard)
     for support in 0..review.supports.size {

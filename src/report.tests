@@ -1,4 +1,4 @@
-import ./model { Outcome, safeguards_named }
+import ./model { Groups, Outcome, bracketed, safeguards_named }
 import ./samples { Plan, entry, review_of }
 
 fn text_of(review: Review) -> Text {
@@ -188,17 +188,29 @@ fn number_in(name: Str) -> Size {
   Size((name.cut_last(' ').1 else "").to_int() else panic("{name} has no number"))
 }
 
+// Checks each step of a chain against the tables, and returns just its ends and its length.
+fn checked_chain(review: Review, groups: Groups, line: Str) -> Text {
+  route = line.trim_suffix(" (backed up)")
+  plain_route = route.replace(" ⇢ ", " → ")
+  steps = plain_route.split_text(" → ").map(number_in)
+  arrows = route.words().filter(word => word == "→" or word == "⇢")
+  failed = steps[steps.size - 1]
+  down = groups.down([failed])
+  for at, arrow in arrows {
+    (kind, row, step) =
+      (if at == 0 { Kind.safeguard } else { Kind.support }, steps[at], steps[at + 1])
+    expect review.marks(kind, row).has(step)
+    expect (arrow == "⇢") == groups.row(kind, row).any(group => group.size > 1 and group.has(step))
+    if route == line { expect groups.causes(kind, row, down).has(step) }
+  }
+
+  "{plain_route.cut_text(" → ").0} to Support {failed} in {arrows.size}{line[route.size..]}"
+}
+
 // Several chains can be the shortest, and several groups independent. This checks such a line
 // against the tables, and returns it without the choice that the program made.
-fn checked_line(review: Review, outcome: Outcome, line: Str) -> Text {
-  if line.contains(" → ") {
-    steps = line.split_text(" → ").map(number_in)
-    for at in 1..steps.size {
-      expect review.marks(if at == 1 { :safeguard } else { :support }, steps[at - 1]).has(steps[at])
-    }
-
-    return "{line.cut_text(" → ").0} to Support {steps[steps.size - 1]} in {steps.size - 1}"
-  }
+fn checked_line(review: Review, groups: Groups, outcome: Outcome, line: Str) -> Text {
+  if line.contains(" → ") or line.contains(" ⇢ ") { return checked_chain(review, groups, line) }
 
   (label, some(listed)) = line.cut_text(": ") else return line
   if not label.starts_with("  Independent") { return line }
@@ -225,27 +237,63 @@ fn expected_cautions(indent: Str, out: [Size], unassessed: [Size], supports: [Si
   lines
 }
 
-fn expected_chains(review: Review, outcome: Outcome, title: Str, supports: [Size]) -> List<Text> {
+fn expected_backups(review: Review, groups: Groups) -> List<Text> {
+  var uncounted = List<Text>(), defeated = List<Text>()
+  for (kind, prefix) in [(Kind.safeguard, "Safeguard"), (Kind.support, "Support")] {
+    for row in 0..review.count(kind) {
+      for members in review.sets(kind, row).members.filter(members => members.size > 0) {
+        title = "{prefix} {row} ({model.set_named(members)})"
+        causes = positions(review.supports.size)
+          .filter(failed => Set.of(groups.down([failed])).has_all(Set.of(members)))
+        if members.size == 1 or not groups.row(kind, row).has(members) {
+          uncounted.push(title)
+        } else if causes.size > 0 {
+          defeated.push("  {title}: {causes.map(each => "Support {each}").join("; ")}")
+        }
+      }
+    }
+  }
+
+  var lines = List<Text>()
+  if uncounted.size > 0 { lines.push("Backups not counted: {uncounted.join("; ")}") }
+  if defeated.size > 0 { lines.push("Backups that one failure defeats:") }
+  lines + defeated
+}
+
+fn expected_chains(
+  review: Review,
+  groups: Groups,
+  outcome: Outcome,
+  title: Str,
+  supports: [Size],
+) -> List<Text> {
   var lines = List<Text>()
   if supports.size > 0 { lines.push("  {title}:") }
   for support in supports {
     lines.push("    Support {support}")
-    for safeguard in outcome.losses[support] {
-      steps = model.distance(review, safeguard, support) else panic("it isn't lost")
-      lines.push("      Safeguard {safeguard} to Support {support} in {steps}")
+    for safeguard in outcome.reliant[support] {
+      (distance, ending) = if outcome.losses[support].has(safeguard) {
+        (groups.loss_distance(safeguard, support), "")
+      } else {
+        (model.distance(review, safeguard, support), " (backed up)")
+      }
+
+      steps = distance else panic("it has no chain")
+      lines.push("      Safeguard {safeguard} to Support {support} in {steps}{ending}")
     }
   }
 
   lines
 }
 
-fn expected_section(review: Review, hazard: Size, outcome: Outcome) -> List<Text> {
+fn expected_section(review: Review, groups: Groups, hazard: Size, outcome: Outcome) -> List<Text> {
   var lines: List<Text> = ["Hazard {hazard}: {outcome.verdict}"]
   if review.marks(:hazard, hazard).is_empty() { lines.push("  No safeguard is marked for it.") }
   if outcome.counted.size > 0 { lines.push("  Independent, {outcome.count()}") }
   lines += expected_cautions("  ", outcome.out, outcome.unassessed, outcome.unassessed_supports)
   lines += expected_chains(
     review,
+    groups,
     outcome,
     "Single failures that remove every counted safeguard",
     outcome.singles,
@@ -254,19 +302,38 @@ fn expected_section(review: Review, hazard: Size, outcome: Outcome) -> List<Text
     lines.push("  Pairs of failures that remove every counted safeguard:")
   }
 
-  for (a, b) in outcome.pairs { lines.push("    {outcome.loss(a)} + {outcome.loss(b)}") }
+  for (a, b) in outcome.pairs {
+    rest = outcome.counted.filter(each => not (outcome.losses[a] + outcome.losses[b]).has(each))
+    together = if rest.is_empty() { "" } else { ", together removing {safeguards_named(rest)}" }
+    lines.push(
+      "    {bracketed(a, outcome.losses[a])} + {bracketed(b, outcome.losses[b])}{together}"
+    )
+  }
 
-  shared = outcome.shared.filter(each => not outcome.singles.has(each))
-  lines += expected_chains(review, outcome, "Shared supports that remove some of them", shared)
+  for (amount, removes_any) in [("some of them", true), ("none of them alone", false)] {
+    shared = outcome.shared.filter(each => {
+      not outcome.singles.has(each) and (outcome.losses[each].size > 0) == removes_any
+    })
+
+    lines += expected_chains(
+      review,
+      groups,
+      outcome,
+      "Shared supports that remove {amount}",
+      shared,
+    )
+  }
+
   others = positions(review.supports.size).filter(each => {
     not outcome.shared.has(each) and outcome.pairs.any(((a, b)) => each == a or each == b)
   })
 
-  lines + expected_chains(review, outcome, "The other supports in those pairs", others)
+  lines + expected_chains(review, groups, outcome, "The other supports in those pairs", others)
 }
 
 test "every line of the saved report is what the plain model gives" (plan: Plan) {
-  review = plan.review()
+  review = plan.each_review()
+  groups = Groups.of(review)
   outcomes = model.outcomes(review)
   text = text_of(review)
   parts = text.split_text("\n\n").map(part => part.lines())
@@ -275,17 +342,19 @@ test "every line of the saved report is what the plain model gives" (plan: Plan)
   listed = review.supports.size.with_noun("listed support", "listed supports")
   summary: List<Text> = [model.total(outcomes), "Checked: every failure of one or two of {listed}."]
   expect parts[1].map(line => copy line)
-    == summary + expected_cautions(
-      "",
-      safeguards.filter(each => review.safeguards[each].is_out),
-      safeguards.filter(each => model.is_blank(review, each)),
-      model.blank_supports(review),
-    )
+    == summary
+      + expected_cautions(
+        "",
+        safeguards.filter(each => review.safeguards[each].is_out),
+        safeguards.filter(each => model.is_blank(review, each)),
+        model.blank_supports(review),
+      )
+      + expected_backups(review, groups)
 
   order = positions(outcomes.size).sorted_by(hazard => outcomes[hazard].rank())
   expect parts.size == 2 + order.size
   for place, hazard in order {
-    expect parts[2 + place].map(line => checked_line(review, outcomes[hazard], line))
-      == expected_section(review, hazard, outcomes[hazard])
+    expect parts[2 + place].map(line => checked_line(review, groups, outcomes[hazard], line))
+      == expected_section(review, groups, hazard, outcomes[hazard])
   }
 }

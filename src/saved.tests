@@ -1,7 +1,7 @@
 import ./samples { Plan, Spelling, review_of }
 
 test "a review reads back as it was saved" (plan: Plan, names: List<Text>) {
-  var review = plan.review()
+  var review = plan.each_review()
   for index, name in names.first_items(review.supports.size) {
     review.rename(:support, index, name) catch _ {}  // A name that's refused leaves the old one.
   }

@@ -39,11 +39,11 @@ fn sign(outcome: Outcome, safeguard: Size) -> Str {
   if outcome.out.has(safeguard) { return "×" }
   if outcome.unassessed.has(safeguard) { return "?" }
   if not outcome.counted.has(safeguard) { return "·" }
-  if outcome.losses.any(lost => lost.has(safeguard) and lost.size > 1) { "◐" } else { "●" }
+  if outcome.reliant.any(users => users.has(safeguard) and users.size > 1) { "◐" } else { "●" }
 }
 
 test "table 1 is drawn as the plain model gives it" (plan: Plan) {
-  review = plan.review()
+  review = plan.each_review()
   var rows = List<Text>()
   for hazard, outcome in model.outcomes(review) {
     signs = List.filled_by(review.safeguards.size, each => sign(outcome, each))
@@ -54,14 +54,14 @@ test "table 1 is drawn as the plain model gives it" (plan: Plan) {
 }
 
 test "table 2 is drawn as the plain model gives it" (plan: Plan) {
-  review = plan.review()
+  review = plan.each_review()
   var rows = List<Text>()
   for safeguard, title in safeguard_titles(review) {
     signs = List.filled_by(
       review.supports.size,
       each => match model.distance(review, safeguard, each) {
         none => "·"
-        some(1) => "●"
+        some(1) => model.letter(review, :safeguard, safeguard, each) else "●"
         some(_) => "○"
       },
     )
@@ -79,7 +79,7 @@ test "table 2 is drawn as the plain model gives it" (plan: Plan) {
 }
 
 test "table 3 is drawn as the plain model gives it" (plan: Plan) {
-  review = plan.review()
+  review = plan.each_review()
   outcomes = model.outcomes(review)
   var rows = List<Text>()
   for support, title in support_titles(review) {
@@ -87,7 +87,7 @@ test "table 3 is drawn as the plain model gives it" (plan: Plan) {
       if each == support {
         ""
       } else if review.supports[support].supports.has(each) {
-        "●"
+        model.letter(review, :support, support, each) else "●"
       } else {
         "·"
       }

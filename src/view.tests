@@ -464,10 +464,11 @@ type Actions = List<Action> where it.size <= 20
 
 test "any keys make just their edits, and the screen is never behind" (
   plan: Plan,
+  has_sets: Bool,
   actions: Actions,
 ) {
   set_time_limit(120s)
-  var expected = Expected { review: plan.review() }
+  var expected = Expected { review: if has_sets { plan.review_with_sets() } else { plan.review() } }
   var app = App.new(expected.review), session = ui.Session.new((80, 24))
   for number, action in actions {
     for keys in expected.act(action, app.row(), app.column(), "New {number}") {
