@@ -655,6 +655,224 @@ test "a verdict only has a ? if it needs a safeguard on an unassessed support" {
   })
 }
 
+// Opens a review with these supports, in order, and one hazard that's marked for every safeguard.
+fn open_collision(
+  order: Str,
+  safeguards: [Str],
+  supports: [Str] = [],
+  unassessed: [Str] = [],
+) -> HostProcess {
+  marked = safeguards.map(row => row.cut(':').0).join(", ")
+  review =
+    review_of(["Collision: {marked}"], safeguards, supports, unassessed, order.split_text(", "))
+  write_file(file, saved.encode(review))
+  open()
+}
+
+// Types the keys, and waits for a table's row to read so, with single spaces between its parts.
+fn press_for_row(process: HostProcess, keys: Str, row: Str) {
+  process.type_text(keys)
+  expect becomes_true(
+    2s,
+    () => screen(process).lines().any(line => line.words().list().join(" ") == row),
+  )
+}
+
+// The lines under a heading of a report, down to this many levels below it.
+fn under(report: Str, heading: Str, levels: Int = 1) -> List<Text> {
+  lines = report.lines()
+  start = lines.find_where(line => line.trim().starts_with(heading)) else return []
+  depths = lines.map(line => (line.size - line.trim_start().size) / 2)
+  var found = List<Text>()
+  for at in start + 1..lines.size {
+    if depths[at] <= depths[start] { break }
+    if depths[at] <= depths[start] + levels { found.push(lines[at].trim()) }
+  }
+
+  found
+}
+
+test "two marks become a set, and come apart again" {
+  on_machine(() => {
+    process = open_collision("Mains, Battery", ["Lights: Mains, Battery", "Horn: Mains"])
+    press(process, "", "1 of 2  ONE FAILURE")
+    press_for_row(process, "2b", "Lights A ●")
+    press(process, "1", "1 of 2  ONE FAILURE")
+    expect saved_report(process).contains("\nBackups not counted: Lights (Mains)\n\n")
+
+    press_for_row(process, "2{right}b1", "Collision ◐ ◐ 1 of 2 TWO FAILURES")
+    report = saved_report(process)
+    expect not report.contains("Backups")
+    expect under(report, "Pairs") == ["Mains (Horn) + Battery, together removing Lights"]
+    expect under(report, "Shared supports that remove some of them:", 2)
+      == ["Mains", "Lights ⇢ Mains (backed up)", "Horn → Mains"]
+    expect under(report, "The other supports in those pairs:", 2)
+      == ["Battery", "Lights ⇢ Battery (backed up)"]
+
+    press_for_row(process, "2b", "Lights A B")
+    press(process, "1", "1 of 2  ONE FAILURE")
+    expect saved_report(process)
+      .contains("\nBackups not counted: Lights (Mains); Lights (Battery)\n")
+    expect quit(process) == 0
+    press_for_row(open(), "2", "Lights A B")
+  })
+}
+
+test "a duct that both supplies run through defeats the backup" {
+  on_machine(() => {
+    process = open_collision(
+      "Room, Mains, Generator, Duct",
+      ["Lights: Room", "Barriers: Room"],
+      ["Room: Mains or Generator", "Mains: Duct", "Generator: Duct"],
+    )
+
+    press(process, "", "1 of 2  ONE FAILURE")
+    report = saved_report(process)
+    expect under(report, "Single") == ["Room", "Duct"]
+    expect under(report, "Duct")[0] == "Lights → Room ⇢ Mains → Duct"
+    expect under(report, "Pairs") == ["Mains + Generator, together removing Lights; Barriers"]
+    expect under(report, "Shared supports that remove none of them alone:")
+      == ["Mains", "Generator"]
+    expect under(report, "Backups that one failure defeats:") == ["Room (Mains or Generator): Duct"]
+
+    press_for_row(process, "3", "Room A A · 1 hazard unguarded")
+    for row in ["Mains · · ●", "Generator · · ●", "Duct · · · 1 hazard unguarded"] {
+      press_for_row(process, "", row)
+    }
+
+    press(process, down, "Relies on: Duct")
+    expect not screen(process).contains("Its failure removes")
+  })
+}
+
+test "safeguards that share the mains aren't independent, though each has its own cell" {
+  on_machine(() => {
+    process = open_collision("Mains, Cell 1, Cell 2, Cell 3", [
+      "Lights: Mains or Cell 1",
+      "Barriers: Mains or Cell 2",
+      "Radar: Mains or Cell 3",
+    ])
+
+    press_for_row(process, "", "Collision ◐ ◐ ◐ 1 of 3 UNDER THREE")
+    press(process, "", "Shared supports (1): Mains (Lights; Barriers; Radar)")
+    expect not saved_report(process).contains("Pairs")
+
+    press(process, "{right}m{right}m", "1 of 3  TWO FAILURES")
+    expect under(saved_report(process), "Pairs") == ["Mains + Cell 1, together removing Lights"]
+  })
+}
+
+test "a backup doesn't help a safeguard whose controller needs the mains" {
+  on_machine(() => {
+    process = open_collision(
+      "Controller, Mains, Battery, Fibre, Radio",
+      ["Lights: Controller, Mains or Battery"],
+      ["Controller: Mains"],
+    )
+
+    press_for_row(process, "2{right.repeat(3)}bbb{right}bbb", "Lights ● A A C C")
+    press(process, "", "Relies on: Controller; Mains or Battery; Fibre or Radio")
+    report = saved_report(process)
+    expect under(report, "Single", 2)
+      == ["Controller", "Lights → Controller", "Mains", "Lights → Controller → Mains"]
+    expect under(report, "Pairs") == ["Fibre + Radio, together removing Lights"]
+    expect not report.contains("Backups")
+  })
+}
+
+test "two supplies that back each other up aren't counted as doing so" {
+  on_machine(() => {
+    process = open_collision(
+      "East, West, Grid 1, Grid 2",
+      ["Lights: East"],
+      ["East: West or Grid 1", "West: East or Grid 2"],
+    )
+
+    var report = saved_report(process)
+    expect report.contains("\nBackups not counted: East (West or Grid 1); West (East or Grid 2)\n")
+    expect under(report, "Single") == ["East", "West", "Grid 1", "Grid 2"]
+    expect under(report, "Grid 2") == ["Lights → East → West → Grid 2"]
+
+    press_for_row(process, "3{down} ", "West · · A")
+    report = saved_report(process)
+    expect report.contains("\nBackups not counted: West (Grid 2)\n")
+    expect under(report, "Single") == ["East"]
+    expect under(report, "Pairs")
+      == ["West + Grid 1, together removing Lights", "Grid 1 + Grid 2, together removing Lights"]
+  })
+}
+
+test "an unassessed backup gives a ?, and may turn out to be none" {
+  on_machine(() => {
+    process =
+      open_collision("Mains, Battery", ["Lights: Mains or Battery"], unassessed: ["Battery"])
+    press(process, "", "1 of 1  TWO FAILURES?")
+    press(process, "", "Unassessed supports: Battery")
+
+    press(process, "3{down} 1", "1 of 1  ONE FAILURE")
+    report = saved_report(process)
+    expect under(report, "Single") == ["Mains"]
+    expect under(report, "Backups that one failure defeats:")
+      == ["Lights (Mains or Battery): Mains"]
+  })
+}
+
+test "a set shrinks as its members are deleted, and undo brings them back" {
+  on_machine(() => {
+    process = open_collision("Spare, Mains, Battery, Generator", ["Lights"])
+    press_for_row(process, "2{right}bb{right}bb{right}bb", "Lights · B B B")
+    press(process, "n", "Clear its marks first.")
+    press(process, "1", "1 of 1  UNDER THREE")
+
+    press_for_row(process, "3dy2", "Lights B B B")
+    press(process, "Dy1", "1 of 1  TWO FAILURES")
+    press(process, "2Dy1", "1 of 1  ONE FAILURE")
+    expect saved_report(process).contains("\nBackups not counted: Lights (Mains)\n")
+    press_for_row(process, "2Dy", "? Lights UNASSESSED")
+
+    press_for_row(process, "uuu", "Lights B B B")
+    press(process, "1", "1 of 1  UNDER THREE")
+    press(process, "", "Saved")
+    before = read_file(file)
+    press(process, "b3b", "A support can't rely on itself.")
+    expect quit(process) == 0 and read_file(file) == before
+  })
+}
+
+// A file in which Lights' row and Mains' have these fields, each after a comma.
+fn file_with_sets(lights: Str, mains: Str = "") -> Text {
+  `{"hazards": [], "safeguards": [{"name": "Lights"`
+    + lights
+    + `}], "supports": [{"name": "Mains"`
+    + mains
+    + `}, {"name": "Battery"}]}`
+}
+
+test "a file's second list is set B" {
+  on_machine(() => {
+    write_file(file, file_with_sets(`, "one_of": [[], ["battery", "Mains"]]`))
+    press_for_row(open(), "2", "Lights B B")
+  })
+}
+
+test "a file with a mistake in its sets is refused, and left alone" {
+  on_machine(() => {
+    contents = each(
+      file_with_sets(`, "one_of": [["Mains", "Battery"], [], [], []]`),
+      file_with_sets(`, "one_of": [["Mains", "Battery"], ["Mains"]]`),
+      file_with_sets(`, "one_of": [["Mains", "Battery"]], "relies_on": ["Mains"]`),
+      file_with_sets(`, "one_of": [["Mains", "Cell"]]`),
+      file_with_sets("", `, "one_of": [["Mains", "Battery"]]`),
+      file_with_sets(`, "one_of": [["Mains"]], "relies_on_nothing": true`),
+    )
+
+    write_file(file, contents)
+    result = run_command("line")
+    expect result.exit_code == 1 and result.stderr.contains(`review.json isn't valid: the `)
+    expect read_file(file) == contents
+  })
+}
+
 test "a file that isn't a review is left alone" {
   on_machine(() => {
     write_file(file, "shopping list")

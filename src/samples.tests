@@ -30,13 +30,16 @@ fn mark_row(edit review: Review, kind: Kind, row: Size, marked: Str) {
 // Each row is a name, then a colon and the names that are marked for it, as in "Fire: Alarm, Door".
 // "Mains or Battery" is a set, and a row's first set is A.
 // A support with no marks relies on nothing, unless it's listed as `unassessed`.
+// Entries are in the order of their first mention, after any `first_supports`.
 pub fn review_of(
   hazards: [Str],
   safeguards: [Str],
   supports: [Str] = [],
   unassessed: [Str] = [],
+  first_supports: [Str] = [],
 ) -> Review {
   var review = Review.new()
+  for name in first_supports { review.add(:support, name) }
   for (kind, rows) in [
     (Kind.hazard, hazards),
     (Kind.safeguard, safeguards),
