@@ -2,7 +2,8 @@
 # Opens a large review in the built program, takes a safeguard out, and compares the saved report
 # with the weak spots and verdicts that are worked out here. To try another size, pass the number of
 # each entry.
-import fcntl, itertools, json, os, pty, random, re, select, struct, subprocess, sys, termios, time
+import itertools, random, re, sys
+from driver import report_without_first_safeguard
 
 size = int(sys.argv[1]) if len(sys.argv) > 1 else 400
 rng = random.Random(1)
@@ -34,41 +35,11 @@ support_entries = entries("S", "relies_on", "S", supports)
 for each in set(empty) - blank:
     support_entries[each]["relies_on_nothing"] = True
 
-os.mkdir("large")
-with open("large/review.json", "w") as file:
-    json.dump({
-        "hazards": entries("H", "safeguards", "G", hazards),
-        "safeguards": entries("G", "relies_on", "S", safeguards),
-        "supports": support_entries,
-    }, file)
-
-terminal, child = pty.openpty()
-fcntl.ioctl(child, termios.TIOCSWINSZ, struct.pack("HHHH", 40, 120, 0, 0))
-program = subprocess.Popen([os.environ["PROGRAM"], "large"], stdin=child, stdout=child, stderr=child)
-
-
-def press(keys, word):
-    start, seen = time.monotonic(), b""
-    os.write(terminal, keys)
-    while word not in seen:
-        assert select.select([terminal], [], [], 30)[0], f"it didn't show {word}: {seen[-500:]}"
-        seen += os.read(terminal, 65536)
-    print(f"{keys}: {time.monotonic() - start:.3f} s")
-
-
-try:
-    press(b"", b"quit")
-    press(b"m", b"maintenance.")
-    press(b"4", b"Checked")
-    press(b"s", b"weak-spots.txt")
-    os.write(terminal, b"q")
-    deadline = time.monotonic() + 30
-    while program.poll() is None and time.monotonic() < deadline:
-        if select.select([terminal], [], [], 0.05)[0]:
-            os.read(terminal, 65536)
-    assert program.poll() == 0
-finally:
-    program.kill()
+report, _ = report_without_first_safeguard("large", {
+    "hazards": entries("H", "safeguards", "G", hazards),
+    "safeguards": entries("G", "relies_on", "S", safeguards),
+    "supports": support_entries,
+})
 
 
 def behind(direct):
@@ -94,8 +65,7 @@ def rank(needs):
     return [not needs, bool(singles), bool(pairs), not has_three, True].index(True)
 
 
-with open("large/weak-spots.txt", encoding="utf-8") as file:
-    sections = {part.split(":")[0]: part for part in file.read().split("\n\n")}
+sections = {part.split(":")[0]: part for part in report.split("\n\n")}
 
 for number, marked in enumerate(hazards):
     needs = [behind(safeguards[each]) for each in marked if each != 0 and safeguards[each]]
