@@ -149,7 +149,7 @@ pub spec fn lists_every_failure(review: Review, hazard: Size, finding: Finding) 
     }
 }
 
-// Whether these are two protections against the hazard that no one support can remove together.
+// Whether these are two protections against the hazard with no support in common, backed up or not.
 pub spec fn are_separate(review: Review, hazard: Size, one: Size, other: Size) -> Bool {
   opaque
 
@@ -356,6 +356,8 @@ pub proof fn gives_no_false_comfort(analysis: Analysis, hazard: Size, first: Siz
   claim if analysis.findings[hazard].verdict() is :two_failures {
     survives(analysis.review, hazard, first, first)
   }
+
+  outages.order_is_ignored(analysis.review, first, second)
 }
 
 // **Three means three.** A hazard only holds if it has three protections that share nothing.

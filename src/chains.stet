@@ -2,7 +2,7 @@
 //
 // A chain lists supports. The first is marked for the safeguard, and each other for the one before.
 import ./analysis { Analysis }
-import ./needs { RowNeeds, acts_as_plain, is_counted }
+import ./needs { acts_as_plain, are_its_needs, is_counted }
 import ./outages { is_defeated, removes, takes }
 import ./review { Kind, Review }
 import ./sets { set_count }
@@ -18,6 +18,8 @@ spec fn follows_marks(review: Review, safeguard: Size, chain: [Size]) -> Bool {
 // Whether a step from a row goes to something that the failure takes, by a plain mark or by a set
 // that it wholly takes.
 spec fn is_telling(review: Review, failed: Size, kind: Kind, row: Size, step: Size) -> Bool {
+  opaque
+
   (acts_as_plain(review, kind, row, step) and takes(review, failed, failed, step))
     or any letter in 0..set_count {
       is_counted(review, kind, row, letter)
@@ -34,34 +36,61 @@ spec fn shows_how(review: Review, failed: Size, safeguard: Size, chain: [Size]) 
     and every i in 1..chain.size { is_telling(review, failed, :support, chain[i - 1], chain[i]) }
 }
 
-// What's needed by the row that a chain's step is taken from.
-pub fn needs_before(analysis: Analysis, safeguard: Size, chain: [Size], at: Size) -> read RowNeeds {
-  if at == 0 {
-    analysis.needs.safeguards[safeguard]
-  } else {
-    analysis.needs.supports[chain[at - 1]]
-  }
+// The row that a chain's step is taken from.
+pub fn row_before(safeguard: Size, chain: [Size], at: Size) -> (Kind, Size) {
+  if at == 0 { (:safeguard, safeguard) } else { (:support, chain[at - 1]) }
 }
 
-// Whether one of a row's marks is lost, with no backup left.
-fn passes_on_loss(needed: RowNeeds, mark: Size, lost: [Bool]) -> Bool {
-  lost[mark] and needed.sets.all(members => not members.has(mark) or is_defeated(members, lost))
+// Whether the failure takes one of a row's marks, and leaves no backup for it.
+fn passes_on_loss(analysis: Analysis, failed: Size, kind: Kind, row: Size, mark: Size) -> Bool {
+  proved require kind is not :hazard and row < analysis.review.count(kind)
+  proved require analysis.review.marks(kind, row).has(mark)
+    and failed < analysis.review.supports.size
+
+  claim result == is_telling(analysis.review, failed, kind, row, mark)
+
+  lost = analysis.losses.taken[failed][..]
+  prove every support in 0..lost.size {
+    lost[support] == takes(analysis.review, failed, failed, support)
+  }
+
+  prove are_its_needs(analysis.review, kind, row, analysis.needs.row(kind, row))
+  counted_sets = analysis.needs.row(kind, row).sets
+  for members in counted_sets {
+    if members.has(mark) { return is_defeated(members, lost) }
+  }
+
+  lost[mark]
 }
 
 // A shortest chain that shows how the failure removes the safeguard. The search is breadth first.
 fn search(analysis: Analysis, safeguard: Size, failed: Size) -> List<Size> {
-  lost = analysis.losses.taken[failed][..]
-  var chains = analysis.review.safeguards[safeguard].supports
-    .filter(mark => passes_on_loss(analysis.needs.safeguards[safeguard], mark, lost))
+  proved require safeguard < analysis.review.safeguards.size
+    and failed < analysis.review.supports.size
+
+  claim follows_marks(analysis.review, safeguard, result) and result[result.size - 1] == failed
+  claim shows_how(analysis.review, failed, safeguard, result)
+
+  review = analysis.review
+  var chains = review.safeguards[safeguard].supports
+    .filter(mark => passes_on_loss(analysis, failed, :safeguard, safeguard, mark))
     .map(mark => List.filled(1, mark))
 
-  var is_reached = List.filled(lost.size, false), done: Size = 0
+  var is_reached = List.filled(review.supports.size, false), done: Size = 0
   while done < chains.size {
+    invariant every each in chains {
+      follows_marks(review, safeguard, each) and shows_how(review, failed, safeguard, each)
+    }
+
     chain = copy chains[done]
     last = chain[chain.size - 1]
     if last == failed { return chain }
-    for mark in analysis.review.supports[last].supports {
-      if not is_reached[mark] and passes_on_loss(analysis.needs.supports[last], mark, lost) {
+    for mark in review.supports[last].supports {
+      invariant every each in chains {
+        follows_marks(review, safeguard, each) and shows_how(review, failed, safeguard, each)
+      }
+
+      if not is_reached[mark] and passes_on_loss(analysis, failed, :support, last, mark) {
         is_reached[mark] = true
         chains.push(chain + [mark])
       }
@@ -88,11 +117,13 @@ pub fn explaining(analysis: Analysis, safeguard: Size, support: Size) -> List<Si
   shortest = analysis.reliances[safeguard].chain_to(support)
   if not analysis.losses.removers[safeguard][support] { return shortest }
   for at, step in shortest {
-    if not passes_on_loss(
-      needs_before(analysis, safeguard, shortest, at),
-      step,
-      analysis.losses.taken[support],
-    ) {
+    invariant at == 0 or is_telling(analysis.review, support, :safeguard, safeguard, shortest[0])
+    invariant every i in 1..at {
+      is_telling(analysis.review, support, :support, shortest[i - 1], shortest[i])
+    }
+
+    (kind, row) = row_before(safeguard, shortest, at)
+    if not passes_on_loss(analysis, support, kind, row, step) {
       return search(analysis, safeguard, support)
     }
   }

@@ -5,6 +5,14 @@ import ./sets { Letter, set_count }
 
 // A set is counted if it has two or more members, and none of them relies on the set's own row.
 pub spec fn is_counted(review: Review, kind: Kind, row: Size, letter: Letter) -> Bool {
+  opaque
+
+  claim if result {
+    kind is not :hazard
+      and row < review.count(kind)
+      and review.sets(kind, row).members[letter].size >= 2
+  }
+
   kind is not :hazard
     and row < review.count(kind)
     and review.sets(kind, row).members[letter].size >= 2
@@ -14,6 +22,12 @@ pub spec fn is_counted(review: Review, kind: Kind, row: Size, letter: Letter) ->
 
 // Whether the row has a plain mark for the support, or has it in a set that isn't counted.
 pub spec fn acts_as_plain(review: Review, kind: Kind, row: Size, support: Size) -> Bool {
+  opaque
+
+  claim if result {
+    kind is not :hazard and row < review.count(kind) and review.marks(kind, row).has(support)
+  }
+
   kind is not :hazard
     and row < review.count(kind)
     and review.marks(kind, row).has(support)

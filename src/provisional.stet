@@ -7,7 +7,7 @@ import ./analysis {
 import ./edits
 import ./failures
 import ./independence
-import ./outages { Outages, are_the_outages, removes }
+import ./outages { Outages, are_the_outages, is_as_exposed, removes }
 import ./ranking
 import ./reliance { Reliance, relies_on }
 import ./review { Review }
@@ -118,6 +118,14 @@ pub fn is_provisional(
 
   pairs = failures.pairs(review, reliances, losses, firm)
   prove if pairs.size > 0 { not firm_survives(review, hazard, pairs[0].0, pairs[0].1) }
+  prove every first: Size {
+    every second: Size {
+      firm_survives(review, hazard, first, second) == firm_survives(review, hazard, second, first)
+    }
+  } by {
+    outages.order_is_ignored(review, first, second)
+  }
+
   prove pairs.is_empty() == firm_survives_any_two(review, hazard)
   if not pairs.is_empty() { return true }
   verdict is :holds and not has_three(review, reliances, hazard, firm)
@@ -166,15 +174,13 @@ pub proof fn follows_the_rule(analysis: Analysis, hazard: Size) {
   verdicts.follows_the_table(analysis, hazard)
 }
 
-// Whether each firm safeguard of `one` is firm in `other`, and relies on the same supports there.
+// Whether each firm safeguard of `one` is firm in `other`, and is no more exposed there.
 spec fn keeps_the_firm(one: Review, other: Review, hazard: Size) -> Bool {
   one.safeguards.size == other.safeguards.size
     and one.supports.size == other.supports.size
     and every safeguard in 0..one.safeguards.size {
       if is_firm(one, hazard, safeguard) {
-        is_firm(other, hazard, safeguard) and every support in 0..one.supports.size {
-          relies_on(one, safeguard, support) == relies_on(other, safeguard, support)
-        }
+        is_firm(other, hazard, safeguard) and is_as_exposed(one, other, safeguard)
       }
     }
 }
@@ -234,15 +240,11 @@ pub proof fn filling_in_keeps_a_firm_verdict(before: Analysis, after: Analysis, 
   claim after.findings[hazard].verdict() == before.findings[hazard].verdict()
   claim not after.findings[hazard].is_provisional
 
-  // Every safeguard relies on at least what it did, so the rank is no better.
+  // Every safeguard is at least as exposed as it was, so the rank is no better.
   prove every safeguard in 0..before.review.safeguards.size {
-    every support: Size {
-      if relies_on(before.review, safeguard, support) {
-        relies_on(after.review, safeguard, support)
-      }
-    }
+    is_as_exposed(after.review, before.review, safeguard)
   } by {
-    reliance.keeps_every_chain(before.review, after.review, safeguard)
+    outages.is_no_safer(before.review, after.review, safeguard)
   }
 
   ranking.fewer_rank_no_better(after, before, hazard)
@@ -250,16 +252,10 @@ pub proof fn filling_in_keeps_a_firm_verdict(before: Analysis, after: Analysis, 
   // The firm ones rely on nothing new, and they were enough for that rank.
   prove every safeguard in 0..before.review.safeguards.size {
     if is_firm(before.review, hazard, safeguard) {
-      every support: Size {
-        if relies_on(after.review, safeguard, support) {
-          relies_on(before.review, safeguard, support)
-        }
-      }
+      is_as_exposed(before.review, after.review, safeguard)
     }
   } by {
-    if is_firm(before.review, hazard, safeguard) {
-      reliance.keeps_every_chain(after.review, before.review, safeguard)
-    }
+    outages.is_no_safer(after.review, before.review, safeguard)
   }
 
   more_firm_rank_no_worse(before.review, after.review, hazard)
@@ -284,6 +280,7 @@ pub proof fn maintenance_keeps_the_doubt(
     or after.findings[hazard].verdict() != before.findings[hazard].verdict()
 
   // The firm safeguards fell short of this rank before, and there are no more of them now.
+  ranking.only_dependencies_expose(before.review, after.review)
   more_firm_rank_no_worse(after.review, before.review, hazard)
   follows_the_rule(after, hazard)
 }

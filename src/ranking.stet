@@ -1,6 +1,6 @@
 // The order of the hazards in the report, and the claims that no edit moves one the wrong way.
 import ./analysis { Analysis, Verdict, are_separate, protects, survives }
-import ./reliance { relies_on }
+import ./outages { is_as_exposed, is_no_safer }
 import ./review { Review, positions }
 
 fn rank(analysis: Analysis, hazard: Size) -> Int {
@@ -30,16 +30,34 @@ pub fn worst_first(analysis: Analysis) -> List<Size> {
   positions(analysis.findings.size).sorted_by(hazard => rank(analysis, hazard))
 }
 
-// Whether the two reviews have the same safeguards and supports, and each safeguard relies in `one`
-// on all that it does in `other`.
+// Whether the two reviews have the same safeguards and supports, and each safeguard is as exposed
+// in `one` as it is in `other`.
 spec fn relies_on_as_much(one: Review, other: Review) -> Bool {
   one.supports.size == other.supports.size
     and one.safeguards.size == other.safeguards.size
-    and every safeguard in 0..one.safeguards.size {
-      every support: Size {
-        if relies_on(other, safeguard, support) { relies_on(one, safeguard, support) }
-      }
+    and every safeguard in 0..one.safeguards.size { is_as_exposed(one, other, safeguard) }
+}
+
+// Whether tables 2 and 3 have the same marks and sets in both.
+pub spec fn have_the_same_dependencies(one: Review, other: Review) -> Bool {
+  one.supports == other.supports
+    and one.safeguards.size == other.safeguards.size
+    and every row in 0..one.safeguards.size {
+      one.safeguards[row].supports == other.safeguards[row].supports
+        and one.safeguards[row].sets == other.safeguards[row].sets
     }
+}
+
+// Nothing else bears on what removes a safeguard.
+pub proof fn only_dependencies_expose(one: Review, other: Review) {
+  require have_the_same_dependencies(one, other)
+
+  claim every safeguard in 0..one.safeguards.size {
+    is_as_exposed(one, other, safeguard) and is_as_exposed(other, one, safeguard)
+  } by {
+    is_no_safer(one, other, safeguard)
+    is_no_safer(other, one, safeguard)
+  }
 }
 
 // A hazard that gains no counted safeguard, and sheds no dependency, gains no rank, whatever else
@@ -126,6 +144,7 @@ pub fn unassessed_moves_nothing(review: Review, hazard: Size, safeguard: Size) -
   changed.toggle_mark(:hazard, hazard, safeguard)
   before = Analysis.of(review)
   after = Analysis.of(changed)
+  proof only_dependencies_expose(before.review, after.review)
   prove every each in 0..review.hazards.size { rank(after, each) == rank(before, each) } by {
     fewer_rank_no_better(after, before, each)
     fewer_rank_no_better(before, after, each)
@@ -147,6 +166,7 @@ pub fn maintenance_never_helps(review: Review, hazard: Size, safeguard: Size) ->
   changed.toggle_maintenance(safeguard)
   before = Analysis.of(review)
   after = Analysis.of(changed)
+  proof only_dependencies_expose(before.review, after.review)
   proof fewer_rank_no_better(after, before, hazard)
   rank(after, hazard) <= rank(before, hazard)
 }

@@ -180,7 +180,7 @@ pub proof fn extends(supports: [Support], direct: [Size], between: Size, support
   }
 }
 
-proof fn witness(supports: [Support], direct: [Size], support: Size, steps: Steps) {
+pub proof fn witness(supports: [Support], direct: [Size], support: Size, steps: Steps) {
   require leads_to(supports, direct, support, steps.count)
   claim reaches(supports, direct, support)
 }
@@ -222,11 +222,11 @@ proof fn stays_inside_for(supports: [Support], direct: [Size], found: [Size], st
   if steps > 0 { stays_inside_for(supports, direct, found, steps - 1) }
 }
 
-// Whether each mark that `one` has in the row of a support is in `other` too, where the safeguard
-// relies on that support in `other`.
+// Whether the safeguard has the same marks in both reviews, and each mark that `one` has in the row
+// of a support is in `other` too, where the safeguard relies on that support in `other`.
 pub spec fn stays_within(one: Review, other: Review, safeguard: Size) -> Bool {
-  safeguard < one.safeguards.size
-    and one.safeguards == other.safeguards
+  safeguard < one.safeguards.size == other.safeguards.size
+    and one.safeguards[safeguard].supports == other.safeguards[safeguard].supports
     and one.supports.size == other.supports.size
     and every between in 0..one.supports.size {
       if relies_on(other, safeguard, between) {
@@ -245,44 +245,95 @@ pub proof fn keeps_every_chain(one: Review, other: Review, safeguard: Size) {
     if relies_on(one, safeguard, support) { relies_on(other, safeguard, support) }
   }
 
+  relies_on_every_mark(other, safeguard)
+  keeps_chains_from(one, other, safeguard, one.safeguards[safeguard].supports)
+}
+
+// So is each chain that begins at supports that the safeguard relies on.
+pub proof fn keeps_chains_from(one: Review, other: Review, safeguard: Size, from: [Size]) {
+  require stays_within(one, other, safeguard)
+  require every support in from { relies_on(other, safeguard, support) }
+
+  claim every support: Size {
+    if reaches(one.supports, from, support) { reaches(other.supports, from, support) }
+  }
+
   prove every steps: Steps {
     every support: Size {
-      if leads_to(one.supports, one.safeguards[safeguard].supports, support, steps.count) {
-        relies_on(other, safeguard, support)
+      if leads_to(one.supports, from, support, steps.count) {
+        reaches(other.supports, from, support)
       }
     }
   } by {
-    keeps_chains_of(one, other, safeguard, steps.count)
+    keeps_chains_of(one, other, safeguard, from, steps.count)
   }
 }
 
-proof fn keeps_chains_of(one: Review, other: Review, safeguard: Size, steps: Int) {
+proof fn keeps_chains_of(one: Review, other: Review, safeguard: Size, from: [Size], steps: Int) {
   require stays_within(one, other, safeguard)
+  require every support in from { relies_on(other, safeguard, support) }
 
   claim every support: Size {
-    if leads_to(one.supports, one.safeguards[safeguard].supports, support, steps) {
-      relies_on(other, safeguard, support)
+    if leads_to(one.supports, from, support, steps) {
+      leads_to(other.supports, from, support, steps) and relies_on(other, safeguard, support)
     }
   }
 
-  if steps <= 0 {
-    prove every support in one.safeguards[safeguard].supports {
-      relies_on(other, safeguard, support)
-    } by {
-      witness(other.supports, other.safeguards[safeguard].supports, support, Steps { count: 0 })
-    }
+  relies_on_every_mark(other, safeguard)
+  if steps > 0 { keeps_chains_of(one, other, safeguard, from, steps - 1) }
+}
 
-    return
+// A safeguard relies on its own marks, and on the marks of whatever it relies on.
+pub proof fn relies_on_every_mark(review: Review, safeguard: Size) {
+  require safeguard < review.safeguards.size
+
+  claim every mark in review.safeguards[safeguard].supports {
+    relies_on(review, safeguard, mark)
+  } by {
+    witness(review.supports, review.safeguards[safeguard].supports, mark, Steps { count: 0 })
   }
 
-  keeps_chains_of(one, other, safeguard, steps - 1)
-  prove every between in 0..other.supports.size {
-    every support in other.supports[between].supports {
-      if relies_on(other, safeguard, between) { relies_on(other, safeguard, support) }
+  claim every between in 0..review.supports.size {
+    every mark in review.supports[between].supports {
+      if relies_on(review, safeguard, between) { relies_on(review, safeguard, mark) }
     }
   } by {
-    if relies_on(other, safeguard, between) {
-      extends(other.supports, other.safeguards[safeguard].supports, between, support)
+    extends(review.supports, review.safeguards[safeguard].supports, between, mark)
+  }
+}
+
+// A chain to a support, and a chain on from it, make one chain.
+pub proof fn joins(supports: [Support], direct: [Size], between: Size, target: Size) {
+  require between < supports.size, reaches(supports, direct, between)
+  require reaches(supports, supports[between].supports, target)
+
+  claim reaches(supports, direct, target)
+
+  prove every steps: Steps {
+    if leads_to(supports, supports[between].supports, target, steps.count) {
+      reaches(supports, direct, target)
+    }
+  } by {
+    joins_chains_of(supports, direct, between, steps.count)
+  }
+}
+
+proof fn joins_chains_of(supports: [Support], direct: [Size], between: Size, steps: Int) {
+  require between < supports.size, reaches(supports, direct, between)
+
+  claim every target: Size {
+    if leads_to(supports, supports[between].supports, target, steps) {
+      reaches(supports, direct, target)
     }
   }
+
+  prove every row in 0..supports.size {
+    every mark in supports[row].supports {
+      if reaches(supports, direct, row) { reaches(supports, direct, mark) }
+    }
+  } by {
+    extends(supports, direct, row, mark)
+  }
+
+  if steps > 0 { joins_chains_of(supports, direct, between, steps - 1) }
 }

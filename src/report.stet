@@ -31,8 +31,9 @@ pub fn chain(analysis: Analysis, safeguard: Size, support: Size) -> Text {
   steps = chains.explaining(analysis, safeguard, support)
   var text = copy analysis.review.name(:safeguard, safeguard)
   for at, step in steps {
-    counted_sets = chains.needs_before(analysis, safeguard, steps, at).sets
-    text.add(if counted_sets.any(members => members.has(step)) { " ⇢ " } else { " → " })
+    (kind, row) = chains.row_before(safeguard, steps, at)
+    is_in_set = analysis.needs.row(kind, row).sets.any(members => members.has(step))
+    text.add(if is_in_set { " ⇢ " } else { " → " })
     text.add(analysis.review.name(:support, step))
   }
 

@@ -3,6 +3,7 @@
 import ./analysis {
   Analysis, Verdict, are_separate, gives_no_false_comfort, is_unassessed_for, protects, survives,
 }
+import ./outages
 import ./review { Review }
 
 spec fn has_protection(review: Review, hazard: Size) -> Bool {
@@ -106,8 +107,16 @@ pub proof fn three_always_hold(analysis: Analysis, hazard: Size, a: Size, b: Siz
 
   claim analysis.findings[hazard].verdict() is :holds
 
-  // Each failure removes at most one of the three, so two leave one.
-  prove survives_any_two(analysis.review, hazard)
+  // Each failure bears on at most one of the three, so two leave one.
+  prove every first in 0..analysis.review.supports.size {
+    every second in 0..analysis.review.supports.size {
+      survives(analysis.review, hazard, first, second)
+    }
+  } by {
+    outages.only_removes_what_relies(analysis.review, first, second, a)
+    outages.only_removes_what_relies(analysis.review, first, second, b)
+    outages.only_removes_what_relies(analysis.review, first, second, c)
+  }
 
   follows_the_table(analysis, hazard)
 }
