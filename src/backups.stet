@@ -55,10 +55,6 @@ proof fn loss_runs_back(
     }
   }
 
-  prove every mark in review.safeguards[safeguard].supports {
-    acts_as_plain(review, :safeguard, safeguard, mark)
-  }
-
   prove every row in 0..lost.size {
     every mark in review.supports[row].supports {
       acts_as_plain(review, :support, row, mark)
@@ -121,7 +117,6 @@ proof fn counts_as_many(one: Analysis, other: Analysis, hazard: Size) {
   }
 
   found = one.findings[hazard].independent
-  prove if found.size >= 1 { protects(other.review, hazard, found[0]) }
   prove if found.size >= 2 { are_separate(one.review, hazard, found[0], found[1]) }
   prove if found.size >= 3 {
     are_separate(one.review, hazard, found[0], found[2])
@@ -204,14 +199,11 @@ proof fn loss_runs_round(
       lost[start]
     }
   } by {
-    reliance.witness(review.supports, review.supports[start].supports, between, Steps {
-      count: steps - 1,
-    })
-
     reliance.joins(review.supports, review.supports[end].supports, start, between)
+
+    // The last mark is on the circle, so the support before it is lost too, and leads back as well.
     circle_has_no_backup(review, between, end, lost)
     reliance.witness(review.supports, review.supports[between].supports, end, Steps { count: 0 })
-    reliance.joins(review.supports, review.supports[between].supports, end, start)
     loss_runs_round(review, failed, lost, start, between, steps - 1)
   }
 }
@@ -227,12 +219,6 @@ proof fn circle_has_no_backup(review: Review, row: Size, mark: Size, lost: [Bool
       not is_counted(review, :support, row, letter)
     }
   } by {
-    reliance.witness(review.supports, review.supports[row].sets.members[letter], mark, Steps {
-      count: 0,
-    })
-
     reliance.joins(review.supports, review.supports[row].sets.members[letter], mark, row)
   }
-
-  prove acts_as_plain(review, :support, row, mark)
 }

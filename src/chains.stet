@@ -86,10 +86,6 @@ fn search(analysis: Analysis, safeguard: Size, failed: Size) -> List<Size> {
     last = chain[chain.size - 1]
     if last == failed { return chain }
     for mark in review.supports[last].supports {
-      invariant every each in chains {
-        follows_marks(review, safeguard, each) and shows_how(review, failed, safeguard, each)
-      }
-
       if not is_reached[mark] and passes_on_loss(analysis, failed, :support, last, mark) {
         is_reached[mark] = true
         chains.push(chain + [mark])

@@ -87,7 +87,6 @@ proof fn each_half_is_relied_on(review: Review, group: [Size], first: Size, seco
   } by {
     outages.two_remove_more(review, first, second, member)
     outages.unrelated_changes_nothing(review, first, second, member)
-    outages.unrelated_changes_nothing(review, second, first, member)
   }
 }
 

@@ -10,23 +10,6 @@ proof fn has_a_lost_mark(review: Review, kind: Kind, row: Size, lost: [Bool]) {
       and row < review.count(kind)
       and any mark in review.marks(kind, row) { has_lost(lost, mark) }
   }
-
-  prove every letter in 0..set_count {
-    if is_counted(review, kind, row, letter) {
-      review.marks(kind, row).has(review.sets(kind, row).members[letter][0])
-    }
-  }
-}
-
-// A row that gives way still does so, wherever as many of its marks are lost.
-proof fn still_gives_way(review: Review, kind: Kind, row: Size, less: [Bool], more: [Bool]) {
-  require kind is not :hazard, row < review.count(kind)
-
-  claim if gives_way(review, kind, row, less) and every mark in review.marks(kind, row) {
-    if has_lost(less, mark) { has_lost(more, mark) }
-  } {
-    gives_way(review, kind, row, more)
-  }
 }
 
 // When one more support is lost, only the rows that have it marked can be the worse for it.
@@ -37,8 +20,6 @@ proof fn only_users_notice(review: Review, before: [Bool], after: [Bool], added:
     if gives_way(review, :support, row, after) {
       gives_way(review, :support, row, before) or review.supports[row].supports.has(added)
     }
-  } by {
-    still_gives_way(review, :support, row, after, before)
   }
 }
 
@@ -50,20 +31,6 @@ proof fn takes_what_gives_way(review: Review, first: Size, second: Size, lost: [
 
   prove every other: List<Bool> {
     if is_settled(review, first, second, other) { other[row] }
-  } by {
-    still_gives_way(review, :support, row, lost, other)
-  }
-}
-
-proof fn two_take_more(review: Review, first: Size, second: Size, support: Size) {
-  require support < review.supports.size
-
-  claim if support == second or takes(review, first, first, support) {
-    takes(review, first, second, support)
-  }
-
-  prove every lost: List<Bool> {
-    if is_settled(review, first, second, lost) { is_settled(review, first, first, lost) }
   }
 }
 
@@ -78,14 +45,6 @@ proof fn outage_decides(
   require is_outage(review, first, second, lost), safeguard < review.safeguards.size
 
   claim removes(review, first, second, safeguard) == gives_way(review, :safeguard, safeguard, lost)
-
-  prove every other: List<Bool> {
-    if is_settled(review, first, second, other) and gives_way(review, :safeguard, safeguard, lost) {
-      gives_way(review, :safeguard, safeguard, other)
-    }
-  } by {
-    still_gives_way(review, :safeguard, safeguard, lost, other)
-  }
 }
 
 // The order of two failures makes no difference, and both remove all that either does.
@@ -94,20 +53,11 @@ pub proof fn two_remove_more(review: Review, first: Size, second: Size, safeguar
   claim if removes(review, first, first, safeguard) or removes(review, second, second, safeguard) {
     removes(review, first, second, safeguard)
   }
-
-  prove every lost: List<Bool> {
-    is_settled(review, first, second, lost) == is_settled(review, second, first, lost)
-      and if is_settled(review, first, second, lost) {
-        is_settled(review, first, first, lost) and is_settled(review, second, second, lost)
-      }
-  }
 }
 
 pub proof fn order_is_ignored(review: Review, first: Size, second: Size) {
   claim every safeguard: Size {
     removes(review, first, second, safeguard) == removes(review, second, first, safeguard)
-  } by {
-    two_remove_more(review, first, second, safeguard)
   }
 }
 
@@ -137,13 +87,9 @@ proof fn unrelated_are_harmless(review: Review, safeguard: Size, lost: [Bool]) {
     if relies_on(review, safeguard, row) and gives_way(review, :support, row, wider) {
       gives_way(review, :support, row, lost)
     }
-  } by {
-    reliance.relies_on_every_mark(review, safeguard)
-    still_gives_way(review, :support, row, wider, lost)
   }
 
   reliance.relies_on_every_mark(review, safeguard)
-  still_gives_way(review, :safeguard, safeguard, wider, lost)
 }
 
 // A safeguard is only removed by a failure of something that it relies on.
@@ -161,14 +107,8 @@ pub proof fn only_removes_what_relies(review: Review, first: Size, second: Size,
     has_a_lost_mark(review, :support, row, [])
   }
 
-  is_left(review, first, second, safeguard, with_the_unrelated(review, safeguard, []))
-}
-
-proof fn is_left(review: Review, first: Size, second: Size, safeguard: Size, lost: List<Bool>) {
-  require is_settled(review, first, second, lost),
-    not gives_way(review, :safeguard, safeguard, lost)
-
-  claim not removes(review, first, second, safeguard)
+  // So the loss can settle on just the unrelated supports, which leaves the safeguard standing.
+  prove is_settled(review, first, second, with_the_unrelated(review, safeguard, []))
 }
 
 // A failure of something that a safeguard doesn't rely on adds nothing to another.
@@ -179,7 +119,6 @@ pub proof fn unrelated_changes_nothing(review: Review, first: Size, second: Size
     removes(review, first, second, safeguard) == removes(review, second, second, safeguard)
   }
 
-  two_remove_more(review, first, second, safeguard)
   if relies_on(review, safeguard, first) { return }
   prove every lost: List<Bool> {
     if is_settled(review, second, second, lost)
@@ -188,7 +127,6 @@ pub proof fn unrelated_changes_nothing(review: Review, first: Size, second: Size
     }
   } by {
     unrelated_are_harmless(review, safeguard, lost)
-    is_left(review, first, second, safeguard, with_the_unrelated(review, safeguard, lost))
   }
 }
 
@@ -299,6 +237,5 @@ proof fn is_still_removed(one: Review, other: Review, first: Size, second: Size,
     }
 
     fewer_sets_give_way(one, other, :safeguard, safeguard, wider)
-    is_left(one, first, second, safeguard, wider)
   }
 }

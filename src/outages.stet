@@ -76,7 +76,6 @@ fn is_lost(review: Review, needed: Needs, kind: Kind, row: Size, lost: [Bool]) -
   claim result == gives_way(review, kind, row, lost)
 
   row_needs = needed.row(kind, row)
-  prove are_its_needs(review, kind, row, row_needs)
   row_needs.plain.any(support => lost[support])
     or is_defeated(row_needs.sets[0], lost)
     or is_defeated(row_needs.sets[1], lost)
@@ -97,12 +96,6 @@ fn users_of(review: Review) -> List<List<Size>> {
 
   var users = List.filled(review.supports.size, List<Size>())
   for user, support in review.supports {
-    invariant users.size == review.supports.size and every each in 0..users.size {
-      every row: Size {
-        users[each].has(row) == (row < user and review.supports[row].supports.has(each))
-      }
-    }
-
     for at, used in support.supports {
       invariant users.size == review.supports.size and every each in 0..users.size {
         every row: Size {
@@ -153,20 +146,16 @@ fn spread(
 
   prove every support in 0..earlier.size {
     if earlier[support] or support == second { takes(review, first, second, support) }
-  } by {
-    two_take_more(review, first, second, support)
   }
 
   var lost = copy earlier, news: List<Size> = [second]
   lost[second] = true
-  proof only_users_notice(review, earlier, lost, second)
   while news.pop() is some(support) {
     invariant misses_none(review, lost, news, []) and are_below(news, lost.size)
     invariant lost[first] and lost[second] and are_all_taken(review, first, second, lost)
 
     for at, user in users[support] {
       invariant misses_none(review, lost, news, users[support][at..]) and are_below(news, lost.size)
-      invariant lost[first] and lost[second] and are_all_taken(review, first, second, lost)
 
       if not lost[user] and is_lost(review, needed, :support, user, lost) {
         proof takes_what_gives_way(review, first, second, lost, user)
@@ -403,12 +392,6 @@ pub fn defeaters(review: Review, losses: Outages, members: [Size]) -> List<Size>
 
   claim every failed in 0..review.supports.size {
     result.has(failed) == every member in members { takes(review, failed, failed, member) }
-  }
-
-  prove every failed in 0..review.supports.size {
-    every member in members {
-      losses.taken[failed][member] == takes(review, failed, failed, member)
-    }
   }
 
   positions(review.supports.size)

@@ -56,7 +56,6 @@ pub proof fn only_dependencies_expose(one: Review, other: Review) {
     is_as_exposed(one, other, safeguard) and is_as_exposed(other, one, safeguard)
   } by {
     is_no_safer(one, other, safeguard)
-    is_no_safer(other, one, safeguard)
   }
 }
 

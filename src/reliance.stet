@@ -93,7 +93,6 @@ pub fn Reliance.search(supports: [Support], direct: [Size]) -> Reliance {
     between = found[done]
     for at, support in supports[between].supports {
       invariant every s in found { reaches(supports, direct, s) }
-      invariant are_marked(supports, direct, links) and leads_back(links, found)
 
       // All that the finished supports rely on has been found, so in the end nothing is missed.
       invariant every i in 0..done {
@@ -245,7 +244,6 @@ pub proof fn keeps_every_chain(one: Review, other: Review, safeguard: Size) {
     if relies_on(one, safeguard, support) { relies_on(other, safeguard, support) }
   }
 
-  relies_on_every_mark(other, safeguard)
   keeps_chains_from(one, other, safeguard, one.safeguards[safeguard].supports)
 }
 
@@ -287,11 +285,7 @@ proof fn keeps_chains_of(one: Review, other: Review, safeguard: Size, from: [Siz
 pub proof fn relies_on_every_mark(review: Review, safeguard: Size) {
   require safeguard < review.safeguards.size
 
-  claim every mark in review.safeguards[safeguard].supports {
-    relies_on(review, safeguard, mark)
-  } by {
-    witness(review.supports, review.safeguards[safeguard].supports, mark, Steps { count: 0 })
-  }
+  claim every mark in review.safeguards[safeguard].supports { relies_on(review, safeguard, mark) }
 
   claim every between in 0..review.supports.size {
     every mark in review.supports[between].supports {

@@ -366,6 +366,13 @@ pub fn Review.remove(edit self, kind: Kind, index: Size) {
       }
 
       prove edits.supports_lost_column(kept, @supports, index)
+
+      // A member moves left along with its mark.
+      prove every row in 0..@supports.size {
+        are_among(@supports[row].sets, @supports[row].supports)
+      } by {
+        prove are_among(kept[row].sets, kept[row].supports)
+      }
     }
   }
 }
