@@ -41,12 +41,19 @@ In the example, press Down and then Enter to see how the crossing's three safegu
 | `4`, Enter | Opens the report, at its top or at the hazard under the cursor |
 | Arrows, Page Up, Page Down, Home, End | Move |
 | Space | Marks a cell, or clears it |
+| `b` | Puts a support in set A of its row, in table 2 or 3. Further presses move it to B, to C and to a plain mark |
 | `a`, `r`, `d` | Adds, renames or deletes a row. The capitals do the same for a column |
 | `m` | Takes a safeguard out for maintenance, or puts it back |
 | `n` | Says that a safeguard in table 2, or a support in table 3, relies on nothing, or takes that back |
 | `u`, `s`, `?`, `q` | Undoes a change, saves the report, shows help, quits |
 
 Two names are the same if they match once case, all spaces and invisible characters such as soft hyphens are ignored, whether they're typed or read from the file. So "650V feeder" can't be added beside "650 V feeder", and a mark in the file may use either. Punctuation and other spellings make names different, and **the program can't tell when those mean one thing.** If you list both "650 V feeder" and "650-V feeder", it takes them for two supports, and the safeguards on them can look independent.
+
+A row of table 2 or 3 can have three *sets* of backups, A, B and C. For "Mains or Battery", press `b` on both. A safeguard or a support is lost when any plain mark in its row is lost, or every member of any one set. In `review.json` the sets are a row's `one_of`, as in `"one_of": [["Mains", "Battery"], [], []]`, and their members aren't in `relies_on`.
+
+**A set isn't counted if it has only one member, or if a member relies on the set's own row,** directly or not, by marks of any sort. It keeps its letter, but its members act as plain marks. So two supplies can never hold each other up, even if each really could feed the other, and the report then shows more weak spots than there may be. The top of the report lists the sets that aren't counted, and the counted ones that one failure defeats.
+
+A member is still relied on. So the independent count, ◐, ○, the shared supports and the unassessed ones all go as if every mark were plain, and three safeguards that each have "Mains or its own cell" count as one. In a chain, ⇢ is a step through a counted set, and "(backed up)" means that the support's failure alone doesn't remove the safeguard.
 
 A support is *unassessed* until its row in table 3 has a mark, or you press `n` on it. It has a ? before its name in the tables. The top of the report lists them all, and under each hazard are those that its counted safeguards rely on, directly or not.
 
@@ -68,13 +75,18 @@ The report lists the worst hazards first. UNGUARDED and UNASSESSED share the fir
 "2 of 3" means that three safeguards are marked, and that two of the counted ones, but no more, have no support in common. The count stops at three, so "3+" means that there may be more.
 
 ## What's proved
-These hold for any tables, with chains of supports of any length, and circles.
+These hold for any tables, with chains of supports of any length, circles and sets.
 
 **The findings**
-- The single failures and pairs that are found for a hazard are exactly those that remove all of its counted safeguards, leaving out a pair if one half is enough.
+- The single failures and pairs that are found for a hazard are exactly those that remove all of its counted safeguards, leaving out a pair if one half is enough. What they remove follows the rules for sets above, including which sets are counted.
+- Sets never change the independent count, or rank a hazard worse than plain marks would.
+- If two supports rely on each other, by marks of any sort, the failure of either takes both.
+- With no sets, a failure or a pair removes just the safeguards that rely on it.
+- The supports that are found to defeat a set are exactly those whose failure alone takes all of its members.
 - A safeguard is counted just when it's marked for the hazard, in service and assessed. Every other one that's marked is listed as out or, if it's in service, as unassessed.
 - No two safeguards that are counted as independent share a support, even indirectly. If one, two or three independent ones exist, that many are counted.
-- A hazard's shared supports are exactly those that two or more of its counted safeguards rely on. The chain that explains a dependence follows only marks that you made.
+- A hazard's shared supports are exactly those that two or more of its counted safeguards rely on.
+- The chain that explains a dependence follows only marks that you made. If the support's failure alone removes the safeguard, each step goes to something lost, by a plain mark or a wholly lost set.
 - Each hazard gets the first verdict in the table above that fits it.
 - A hazard HOLDS just when it has three protections that share nothing. One that HOLDS or is UNDER THREE survives every pair of failures, and one that takes TWO FAILURES survives every single failure.
 - The unassessed supports that are found for a hazard are exactly those that its counted safeguards rely on.
@@ -84,20 +96,20 @@ These hold for any tables, with chains of supports of any length, and circles.
 - The findings, and a report that's open, always belong to the tables as they stand.
 - The order that's worked out for the report has every hazard once, by the ranks above and then as in table 1. A hazard with no counted safeguard is never below one that has one.
 - Marking an unassessed safeguard for a hazard never changes its rank or that order, and taking a safeguard out for maintenance never gives a hazard a better rank.
-- The sign that's chosen for a cell is the right one: ● or ◐, ? or × in table 1, and direct or indirect in table 2. The name that heads a safeguard's row or column has a ? just when it's unassessed, and a × just when it's out. A support's has a ? just when it's unassessed.
+- The sign that's chosen for a cell is the right one: ● or ◐, ? or × in table 1, direct or indirect in table 2, and in tables 2 and 3 a set's letter just for its members. The name that heads a safeguard's row or column has a ? just when it's unassessed, and a × just when it's out. A support's has a ? just when it's unassessed.
 
 These stop at the findings and the signs. Putting them into words, and on the screen, is only tested.
 
 **The edits**
-- Each edit changes only what it's meant to, so no mark, name or state moves to another entry. A name that's refused changes nothing, and neither does moving, or opening a table, the report or a box.
+- Each edit changes only what it's meant to, so no mark, name or state moves to another entry, and no other mark changes its set. A name that's refused changes nothing, and neither does moving, or opening a table, the report or a box.
 - Each change is added to the history, and undo brings back the review as it was before the latest one there.
-- No edit and no file gives a row the same mark twice, or both marks and "relies on nothing", or gives a support a mark for itself.
+- No edit and no file gives a row the same mark twice, or one support in two sets, or both marks and "relies on nothing", or gives a support a mark for itself.
 - A name is accepted just when it isn't blank, has no control characters, and doesn't compare as the same as another of its kind. So no edit and no file lists one name twice.
 
 Which names compare as the same is only tested. So is which edit each key asks for, and that it picks the entry under the cursor.
 
 **Saving**
-- What's written has every entry, state and mark. A file that's accepted gives every entry and state in it, and a mark just where it names one.
+- What's written has every entry, state and mark, with each member in its set. A file that's accepted has no fourth set, and gives every entry and state in it, and a mark just where it names one, in the set that names it.
 - A change never leaves the review counted as saved. Only a successful save of the current review brings that back, and a save that fails is recorded for the screen.
 - The screen starts with the review that was read, and nothing is shown or saved if its file couldn't be read. That file is only replaced on the condition that it still holds what this program read, or tried to write.
 - The report that `s` saves is on the tables as they stand, and it's only written if the review's file was just found to meet that same condition.
@@ -109,28 +121,34 @@ These stop at the calls that read and write JSON and files, and don't say which 
 The proofs don't rule out a crash, or running out of memory or time.
 
 ## What's only tested
-- Every line of the report, the three tables and their panels, against a plain model, on drawn reviews of up to 12 hazards, 12 safeguards and 24 supports. That includes the order that's printed, and that each chain is a shortest one.
-- The verdicts and weak spots that the built program reports on a review with 400 of each, against a second model in Python.
+- Every line of the report, the three tables and their panels, against a plain model, on drawn reviews of up to 12 hazards, 12 safeguards and 24 supports, with and without sets. That includes the order that's printed, the two lists of backups, each ⇢ and "(backed up)", and that each chain is a shortest one.
+- The verdicts and weak spots that the built program reports on a review with 400 of each, against a second model in Python. Also its weak spots with a set in a quarter of the rows, and that a change then takes under a second.
 - That comparing names ignores case, spaces and what can't be seen, for every character, but not punctuation or accents, and that a name is stored with its spacing tidied.
 - The keys, in drawn sessions, and that the screen keeps up with them and says whether the review is saved.
 - That a valid file is accepted, and that a review reads back as it was saved.
 - That OUT OF DATE comes and goes within two seconds, and that "Saved" shows just when the file holds what's on the screen, in drawn sessions in which others replace, garble or remove the file, or make it unreadable.
 - Saving and loading, with a full disk, half-finished saves, power cuts, signals, edits by hand and two copies of the program on one review.
-- Speed, which is measured by hand. With 400 each of hazards, safeguards and supports, and a few marks in most rows, a change took about 20 ms, and with 2,000 of each about 0.3 s. It grows with the cube of the safeguards that are marked for one hazard: with all 400 marked for every hazard, and two supplies between them, a change took 10 s. Unassessed supports can call for a second search, which added 20% to the sparse tables and up to 70% to dense ones.
+- Speed, which is otherwise measured by hand. With 400 each of hazards, safeguards and supports, and a few marks in most rows, a change took about 20 ms, and with 2,000 of each about 0.3 s. It grows with the cube of the safeguards that are marked for one hazard: with all 400 marked for every hazard, and two supplies between them, a change took 10 s. Unassessed supports can call for a second search, which added 20% to the sparse tables and up to 70% to dense ones.
+- With 400 of each and a set in a quarter of the rows, a change took 15 to 90 ms, and up to 0.8 s in a review built to have 16 million pairs. The cost of sets grows with the cube of the entries: with 2,000 of each, a change took 0.7 s and 0.5 GB where most supports had one mark, and 3.5 s and 1.8 GB where they had three.
 
 ## What's checked as it runs
-Names, and a file that was edited by hand, are checked as they're read. Each edit checks that its row and column exist, and that it isn't marking a support for itself.
+Names, and a file that was edited by hand, are checked as they're read. Each edit checks that its row and column exist, and that it isn't marking a support for itself. That a removed safeguard has a chain to show how is checked each time one is shown.
 
 ## The code
 | In src/ | What it has |
 |-|-|
-| review | The tables, and the edits to them |
+| review, sets | The tables, a row's sets, and the edits to them |
 | edits | What each edit may change, for the claims |
-| reliance, failures, independence | Indirect dependence, the search for failures, and the count |
+| reliance, independence | Indirect dependence, and the count |
+| needs | Which sets are counted |
+| outages, outage_lemmas | What one failure or two take and remove, and the facts about that for the proofs |
+| failures | The search for a hazard's single failures and pairs |
 | analysis | Each hazard's finding and verdict, and the claims about them |
 | verdicts | The table of verdicts as a claim, and its proof |
 | provisional | Which verdicts take a ?, and the claims about it |
 | ranking | The order of the hazards in the report, and the claims about it |
+| backups | The claims that sets do no harm |
+| chains | The chain that explains each dependence |
 | report, details | The findings in words |
 | app, view, dialogs, tables, grid | The interface |
 | saved, folder, main | The file's format, saving and starting |
