@@ -1,7 +1,7 @@
 # Notes
 
 ## Open questions
-None.
+- Is a copy wanted when `l` replaces a review that I've changed? The ticket doesn't say, and dropping those changes would break rule 6. So `l` first puts my version in `unsaved-TIME.json`, as quitting would, and loads nothing if it can't. It does so even if my changes had been saved, since it can't tell whether the new version includes them.
 
 ## Rules that must always hold
 1. Every single failure and every pair of failures that leaves a hazard unguarded is found, however indirect the dependence, and nothing else is called one.
@@ -18,6 +18,9 @@ None.
 12. Sets never change the independent count, or rank a hazard worse than plain marks would.
 13. Two supplies never hold each other up: a set on a circle isn't counted.
 14. A review without sets has the report that it had before there were sets.
+15. After a load, the tables and the report hold just what a fresh start on that file would give.
+16. Loading never changes the file that it reads.
+17. A file that's refused is never loaded, even in part.
 
 ## Other rules
 - An unassessed safeguard earns no credit until its dependencies are filled in. The report names it beside the hazard.
@@ -41,9 +44,14 @@ None.
 - The line that totals the verdicts, and the help, give them in the order of README.md's table. The total has a provisional verdict just before the firm one.
 - The saved report changes only when `s` is pressed, and says when that was, in UTC. If someone else has changed or removed review.json since this program read or wrote it, `s` leaves the old report and says why.
 - On a short terminal the panel shrinks, and then goes, to leave room for the table.
-- Undo goes back as far as the start of the session.
+- Undo goes back as far as the latest load, or else the start of the session.
+- `l` works in the tables and the report, but not while a box is open. The same table stays open, and an open report goes to its top.
+- After a load, each table's cursor is on the row and the column with the same names, compared as names always are. Where a name has gone, it keeps its position, or takes the last one if there are too few.
+- `l` goes by the file's bytes at that moment, and brings the warning up to date too. If nobody else has changed them it says "Already up to date.", and a change that's waiting is still saved. It says the same in a folder that has never had a file.
+- The reason after "Not loaded: " may take three lines, where other notices are cut off at one.
+- Only the OUT OF DATE for a changed file ends "Press l to load it.", even if that file would be refused. `l` also works while NOT SAVED shows.
 - If a save fails, the screen says so and the save is tried again. If it still fails at the end, as when someone else has changed the file, the review goes to `unsaved-TIME.json` in the same folder, or failing that is printed. The exit code is then 1, unless a signal stopped the program, which still ends by that signal.
 - OUT OF DATE stays up while a change is waiting to be saved, and gives way to NOT SAVED if that save fails. A file that appears in a folder that had none counts as changed.
-- For the last look at the file, a change that was undone still counts as a change. If the whole folder has gone, it's made again to hold the copy.
+- For the last look at the file, and for the copy before a load, a change that was undone still counts as a change, and one from before the latest load doesn't. If the whole folder has gone, it's made again to hold the copy.
 - A review file with an unknown field, a name that's listed twice, an unlisted name, a support that relies on itself or a row with both a mark and `relies_on_nothing` is refused, with exit code 1. An empty `relies_on` means unassessed, unless `relies_on_nothing` is true, for a safeguard and a support alike.
 - A file is also refused for a fourth list in `one_of`, even an empty one, or for a support in two of a row's lists, counting `relies_on` as one. A name that's repeated within one list counts once, so it can't back itself up. A row with no set is saved without `one_of`.
