@@ -34,7 +34,7 @@ pub type App {
   pub readonly saving: Saving = :saved,
   // Why the file no longer holds what was read or saved, if the latest look found that.
   pub readonly out_of_date: Text? = none,
-  // Whether anything has been changed in this session, even if it was then undone.
+  // Whether anything has been changed since the review was read, even if it was then undone.
   pub readonly has_changed: Bool = false,
   // What the last key did, or why it did nothing.
   pub notice: Text = "",
@@ -137,6 +137,27 @@ fn App.load(edit self, take review: Review) {
   for kind in Kind.all {
     @place(kind, @cursors[Int(kind)].row, @cursors[Int(kind)].column)
   }
+}
+
+// Where the entry at `index` is in another version of the review, or `index` if it has gone.
+fn followed(before: Review, after: Review, kind: Kind, index: Size) -> Size {
+  if index >= before.count(kind) { return index }  // There were no entries of this kind.
+  after.find(kind, before.name(kind, index)) else index
+}
+
+// Starts afresh on a review that has just been read, and keeps only the reviewer's place.
+pub fn App.start_over(edit self, take review: Review) {
+  var fresh = App.new(review)
+  for kind in Kind.all {
+    cursor = @cursors[Int(kind)]
+    row = followed(@review(), fresh.review(), kind, cursor.row)
+    column = followed(@review(), fresh.review(), kind.columns(), cursor.column)
+    fresh.place(kind, row, column)
+  }
+
+  fresh.open_table(@rows)
+  if @report is not none { fresh.open_report() }
+  self = fresh
 }
 
 pub fn App.note_saved(edit self) {

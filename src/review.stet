@@ -201,6 +201,16 @@ pub fn name_key(name: Str) -> Text {
   unicode.name_key(joined.replace("ı", "i")).replace("i\u{307}", "i")
 }
 
+// The position of the entry that has this name, in any case and spacing.
+pub fn Review.find(self, kind: Kind, name: Str) -> Size? {
+  key = name_key(name)
+  for index in 0..@count(kind) {
+    if name_key(@name(kind, index)) == key { return index }
+  }
+
+  none
+}
+
 // Whether a name can be seen, and no other entry of its kind has it.
 pub spec fn Review.accepts(self, kind: Kind, name: Str, renamed: Size?) -> Bool {
   not name_key(name).is_empty()

@@ -338,6 +338,82 @@ test "no keys move a cursor off its table" (choices: List<u8>, starts_empty: Boo
   }
 }
 
+// Some of the numbers below 8, in any order. Each stands for a name.
+type Names = List<Eight> where it.size <= 8
+
+fn without_repeats(names: [Eight]) -> List<Eight> { Set.of(names).keys() }
+
+fn review_named(names: [Names; 3], prefix: Str) -> Review {
+  var review = Review.new()
+  for kind in Kind.all {
+    for name in without_repeats(names[Int(kind)]) { review.add(kind, "{prefix}{name}") }
+  }
+
+  review
+}
+
+// Where the ticket puts a cursor that was at this position among the names `before`.
+fn position_after(before: [Eight], after: [Eight], position: Size) -> Int {
+  names = without_repeats(after)
+  if without_repeats(before).get(position) is some(name) and names.find(name) is some(found) {
+    return found
+  }
+
+  if position < names.size { position } else if names.is_empty() { 0 } else { names.size - 1 }
+}
+
+test "starting over keeps each table's cursor on its names, or else in its position" (
+  before: [Names; 3],
+  after: [Names; 3],
+  places: [(Eight, Eight); 3],
+  open: Kind,
+) {
+  var app = App.new(review_named(before, "Entry ")), expected = List<(Int, Int)>()
+  for kind in Kind.all {
+    (rows, columns) = (Int(kind), Int(kind.columns()))
+    app.open_table(kind)
+    app.move(places[rows].0, places[rows].1)
+    expected.push(
+      (
+        position_after(before[rows], after[rows], app.cursor().row),
+        position_after(before[columns], after[columns], app.cursor().column),
+      )
+    )
+  }
+
+  app.open_table(open)
+  app.start_over(review_named(after, each("Entry ", "ENTRY")))
+  expect app.rows == open and app.report is none
+  for kind in Kind.all {
+    app.open_table(kind)
+    expect app.cursor().row == expected[Int(kind)].0
+    expect app.cursor().column == expected[Int(kind)].1
+  }
+}
+
+test "after starting over, the screen is that of a fresh start, with nothing to undo" (
+  before: Plan,
+  after: Plan,
+  open: Eight,
+) {
+  var app = App.new(before.review_with_sets()), session = ui.Session.new((80, 24))
+  keys = "{open % 4 + 1}"
+  session.send_keys("aExtra\r{keys}{end}")
+  _ = render(edit session, edit app)
+  app.note_failed_save("the disk is full")
+  app.note_look("it has changed")
+
+  app.start_over(after.review_with_sets())
+  var fresh = App.new(after.review_with_sets()), fresh_session = ui.Session.new((80, 24))
+  fresh_session.send_keys(keys)
+  _ = render(edit fresh_session, edit fresh)
+  fresh.move(app.cursor().row, app.cursor().column)
+  expect render(edit session, edit app) == render(edit fresh_session, edit fresh)
+
+  session.send_keys("1u")
+  expect render(edit session, edit app).contains("There's nothing to undo.")
+}
+
 type Width = Int where 60 <= it <= 200
 type Height = Int where 8 <= it <= 50
 
