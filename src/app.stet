@@ -38,6 +38,8 @@ pub type App {
   pub readonly has_changed: Bool = false,
   // What the last key did, or why it did nothing.
   pub notice: Text = "",
+  // Whether that's a reason which would be no use if it were cut off at one line.
+  pub notice_wraps: Bool = false,
 }
   // **Never behind.** A report that's open is the report on the tables as they stand.
   claim if @report is some(open) { open.value == Report.of(@analysis.value) }
@@ -167,6 +169,10 @@ pub fn App.note_saved(edit self) {
 }
 
 pub fn App.note_look(edit self, take problem: Text?) { @out_of_date = problem }
+
+pub fn App.note_failed_load(edit self, reason: Str) {
+  (@notice, @notice_wraps) = ("Not loaded: {reason}", true)
+}
 
 pub fn App.note_failed_save(edit self, take reason: Text) { @saving = :failed(reason) }
 

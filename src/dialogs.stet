@@ -17,7 +17,7 @@ const keys: List<(Text, Text)> = [
   ("a r d, A R D", "add, rename or delete a row, or in capitals a column"),
   ("m", "take a safeguard out for maintenance, or put it back"),
   ("n", "say that a row relies on nothing, in table 2 or 3"),
-  ("u s q", "undo, save the report, or quit"),
+  ("u s l q", "undo, save the report, load the latest version, or quit"),
 ]
 
 table meaning(verdict: Verdict) -> Str {

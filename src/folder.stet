@@ -37,6 +37,8 @@ pub fn load(folder: Path) -> (Review, ReviewFile) {
   (review, ReviewFile { contents })
 }
 
+pub fn ReviewFile.is_missing(self) -> Bool { @contents is none }
+
 // What has become of the file since this program last read it or wrote to it.
 pub type Found = ours | changed | removed
 

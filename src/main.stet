@@ -74,9 +74,39 @@ fn look(path: Path, edit state: State) {
 
   state.app.note_look(match found {
     :ours => none
-    :changed => "someone else has changed {name}."
+    :changed => "someone else has changed {name}. Press l to load it."
     :removed => "someone else has removed {name}."
   })
+}
+
+// Shows what the file now holds, if someone else has changed it, or else says why not.
+fn load_latest(path: Path, edit state: State) {
+  look(path, edit state)
+  if state.app.out_of_date is none {
+    state.app.notice = "Already up to date."
+    return
+  }
+
+  name = folder.review_name
+  (review, file) = folder.load(path) catch e {
+    return state.app.note_failed_load(match e {
+      io.Error(problem) => "{name} can't be read: {problem.reason}"
+      saved.Invalid(invalid) => "{name} isn't valid: {invalid.reason}"
+    })
+  }
+
+  // At the start, a folder with no file is a new review. Here that would empty the tables.
+  if file.is_missing() {
+    return state.app.note_failed_load("someone else has removed {name}.")
+  }
+
+  if state.app.has_changed {
+    return state.app.note_failed_load("it would drop your changes.")
+  }
+
+  state.app.start_over(review)
+  state.file = file
+  state.app.notice = "Loaded the latest version."
 }
 
 fn save_report(path: Path, edit state: State) {
@@ -96,14 +126,15 @@ fn save_report(path: Path, edit state: State) {
 // Takes over the terminal, runs the view until it ends, and then puts the terminal back.
 fn run_on_screen(path: Path, edit state: State) -> ui.Ending {
   // Starting afresh would forget an unsaved change, or take someone else's file for ours.
-  claim never uses App.new
-  claim never uses folder.load
+  claim never uses App.new except [load_latest]
+  claim never uses folder.load except [load_latest]
 
   options = ui.Options { uses_mouse: false }
   (ending, received) = terminal.full_screen(time_to_stop, screen => with ScreenIo = screen.io() {
     ui.run(edit state, options, (edit draft, edit provider) => with ui.View = edit provider {
       view.show(edit draft.app)
       if ui.is_pressed(:char('s')) { save_report(path, edit draft) }
+      if ui.is_pressed(:char('l')) { load_latest(path, edit draft) }
       if ui.every("look", look_period) { look(path, edit draft) }
       autosave(path, edit draft)
     })

@@ -945,3 +945,236 @@ test "it says so if there's no terminal, or no folder" {
     expect run_command(file).stderr.contains("can't read the review")
   })
 }
+
+const warning = "OUT OF DATE: someone else has changed review.json. Press l to load it."
+const loaded = "Loaded the latest version."
+
+fn open_example() -> HostProcess {
+  write_file(file, example)
+  open()
+}
+
+fn files_in_folder() -> List<Text> {
+  main_host().edit_disk(disk => disk.files.keys().filter(path => path.starts_with("line/")))
+}
+
+// Replaces the one place in the file that has this text, as someone might in an editor.
+fn edit_file(found: Str, replacement: Str) {
+  text = read_file(file) else panic("it's missing")
+  expect text.count(found) == 1
+  write_file(file, text.replace(found, replacement))
+}
+
+// Whether a line of the screen starts and ends so, with single spaces between its parts.
+fn has_row(process: HostProcess, start: Str, ending: Str) -> Bool {
+  screen(process).lines().any(line => {
+    line.starts_with(start) and line.words().list().join(" ").ends_with(ending)
+  })
+}
+
+// The names of the cursor's column and row, which are underlined.
+fn names_at_cursor(process: HostProcess) -> List<Text> {
+  var pane = tui.Pane.new(80, 24, 0)
+  _ = pane.push(process.terminal_output().bytes)
+  pane.frame(0)
+    .runs()
+    .flat_map(runs => runs.filter(run => run.style.underline))
+    .map(run => copy run.text)
+}
+
+test "l loads what another copy has saved, and leaves nothing to undo" {
+  on_machine(() => {
+    (ann, bo) = (open_example(), open())
+    ann.type_text("m")
+    press(bo, "", warning)
+    theirs = read_file(file)
+
+    press(bo, "l", loaded)
+    expect screen(bo).contains("Saved") and not screen(bo).contains("OUT OF DATE")
+    expect has_row(bo, "Signal passed at danger", "1 of 3 ONE FAILURE")
+    expect has_row(bo, "Buffer overrun", "2 of 3 UNDER THREE")
+    press(bo, "u", "There's nothing to undo.")
+    expect quit(ann) == 0 and quit(bo) == 0
+    expect files_in_folder() == [file] and read_file(file) == theirs
+  })
+}
+
+test "after l an open report is at its top, and s saves it" {
+  on_machine(() => {
+    (ann, bo) = (open_example(), open())
+    press(bo, "4", "Checked")
+    bo.type_text("\x1b[F")
+    ann.type_text("m")
+    press(bo, "", warning)
+    expect not screen(bo).contains("Checked")
+
+    press(bo, "l", loaded)
+    expect screen(bo).contains("Checked")
+    press(bo, "s", "Saved the report")
+    for report in [screen(bo), read_file("line/weak-spots.txt") else ""] {
+      expect report.contains("4 hazards: ONE FAILURE (2), TWO FAILURES (1), UNDER THREE (1)")
+      expect report.contains("Out for maintenance: Train stop")
+    }
+  })
+}
+
+test "a change after l is saved as usual" {
+  on_machine(() => {
+    (ann, bo) = (open_example(), open())
+    ann.type_text("m")
+    press(bo, "", warning)
+    press(bo, "l", loaded)
+    expect quit(ann) == 0
+
+    press(bo, "m", "Train stop is back in service.")
+    expect consistently(3s, () => not screen(bo).contains("someone else"))
+    expect screen(bo).contains("Saved") and not is_train_stop_out(file)
+    expect quit(bo) == 0 and files_in_folder() == [file]
+  })
+}
+
+test "l needs no warning first, and the cursor follows its names" {
+  on_machine(() => {
+    process = open_example()
+    press(process, "2{down.repeat(4)}{right}", "Relies on: Mains feeder")
+    expect names_at_cursor(process) == ["Relay room", "Barriers"]
+
+    edit_file("\"safeguards\": [\n", `"safeguards": [{"name": "Horn"},`)
+    edit_file(`"supports": [`, `"supports": [{"name": "Battery", "relies_on_nothing": true},`)
+    edit_file(
+      `"Barriers", "relies_on": ["Mains feeder"]`,
+      `"Barriers", "one_of": [["Battery", "Mains feeder"]]`,
+    )
+
+    press(process, "l", loaded)
+    expect not process.terminal_output().contains("DATE")
+    expect names_at_cursor(process) == ["Relay room", "Barriers"]
+    expect has_row(process, "Barriers", "Barriers A A · · · ·")
+    expect has_row(process, "? Horn", "UNASSESSED")
+    press(process, "1", "Independent, verdict")
+    expect has_row(process, "Crossing collision", "1 of 3 TWO FAILURES")
+  })
+}
+
+fn remove_hazard_by_hand(index: Size) {
+  var review = saved.decode(read_file(file) else panic("it's missing"))
+  review.remove(:hazard, index)
+  write_file(file, saved.encode(review))
+}
+
+test "if the cursor's hazard has gone, it keeps its position, or takes the last one" {
+  on_machine(() => {
+    process = open_example()
+    press(process, down, "Single failures")
+    expect names_at_cursor(process) == ["Train stop", "Crossing collision"]
+    remove_hazard_by_hand(1)
+    press(process, "l", loaded)
+    expect names_at_cursor(process) == ["Train stop", "Track worker struck"]
+
+    process.type_text(down)
+    remove_hazard_by_hand(2)
+    press(process, "", warning)
+    expect names_at_cursor(process) == ["Train stop", "Buffer overrun"]
+    press(process, "l", loaded)
+    expect names_at_cursor(process) == ["Train stop", "Track worker struck"]
+  })
+}
+
+// The rows of all three tables, without the lines about the file or the status line.
+fn tables_of(process: HostProcess) -> List<Text> {
+  var rows = List<Text>()
+  for key in ["2", "3", "1"] {
+    process.type_text(key)
+    wait(50ms)
+    rows.append(screen(process).lines().filter(line => line.contains(" · ")).map(line => copy line))
+  }
+
+  rows
+}
+
+test "l says why it can't load a file, and leaves the tables and the file alone" {
+  on_machine(() => {
+    process = open_example()
+    write_file(file, "\{")
+    press(process, "", warning)  // It takes a row from the tables.
+    before = tables_of(process)
+    unlisted = example.utf8_lossy().replace(
+      `"Barriers", "relies_on": ["Mains feeder"]`,
+      `"Barriers", "relies_on": ["Generator"]`,
+    )
+    versions: List<(Text?, Text)> = [
+      ("\{", "review.json isn't valid: "),
+      (unlisted, `the safeguard "Barriers" names "Generator", which isn't a listed support`),
+      (none, "Not loaded: someone else has removed review.json."),
+    ]
+
+    for (theirs, reason) in versions {
+      if theirs is some(text) { write_file(file, text) } else { remove_file(file) }
+      press(process, "l", "Not loaded: ")
+      expect screen(process).words().list().join(" ").contains(reason)
+      expect tables_of(process) == before and screen(process).contains("OUT OF DATE")
+      expect read_file(file) == theirs
+    }
+
+    expect not screen(process).contains("Press l")
+    write_file(file, example)
+    press(process, "", "Saved")
+    expect not screen(process).contains("OUT OF DATE")
+    expect quit(process) == 0 and files_in_folder() == [file]
+  })
+}
+
+test "l goes by the file at that moment, and brings the warning up to date" {
+  on_machine(() => {
+    process = open_example()
+    main_host().edit_disk(disk => disk.denied = [file])
+    process.type_text("l")
+    wait(50ms)
+    expect screen(process).contains("Not loaded: review.json can't be read: access is denied")
+    expect screen(process).contains("OUT OF DATE")
+
+    main_host().edit_disk(disk => disk.denied = [])
+    process.type_text("l")
+    wait(50ms)
+    expect screen(process).contains("Already up to date.") and screen(process).contains("Saved")
+  })
+}
+
+test "with nobody else at work, l keeps a change and its undoing, saved yet or not" {
+  on_machine(() => {
+    process = open_example()
+    process.type_text("m")
+    wait(each(50ms, 1s))
+    press(process, "l", "Already up to date.")
+    press(process, "", "Saved")
+    expect screen(process).contains("× Train stop") and is_train_stop_out(file)
+
+    press(process, "u", "Undid the last change.")
+    expect not screen(process).contains("× Train stop")
+    expect quit(process) == 0 and files_in_folder() == [file]
+  })
+}
+
+test "l loads nothing while a box is open" {
+  on_machine(() => {
+    process = open_example()
+    (keys, shown) = each(("aGal", "│ Gal"), ("dl", "Delete this hazard?"), ("?l", "Help"))
+    remove_hazard_by_hand(0)
+    press(process, keys, shown)
+    expect consistently(2s, () => screen(process).contains(shown))
+    press(process, "\x1b", warning)
+    expect screen(process).contains("4 hazards")
+  })
+}
+
+test "in a new folder, l has nothing to load until a file appears" {
+  on_machine(() => {
+    process = open("new")
+    press(process, "l", "Already up to date.")
+    other = open("new")
+    other.type_text("aFlood\r")
+    expect quit(other) == 0
+    press(process, "l", loaded)
+    expect screen(process).contains("Flood")
+  })
+}

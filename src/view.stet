@@ -17,6 +17,8 @@ const max_details_height = 8
 const min_details_height = 3
 const min_table_height = 5
 
+const max_notice_height = 3
+
 const table_hints = "space mark  a/A add row/column  m maintenance  s save report  ? help  q quit"
 const report_hints = "arrows scroll  esc back  s save report  ? help  q quit"
 
@@ -29,7 +31,7 @@ const table_tabs: [(Char, Str, Kind); 3] = [
 pub fn show(edit app: App) {
   // A notice lasts until the next key, which then goes on to its own handler.
   ui.intercept_keys(_ => {
-    app.notice.clear()
+    (app.notice, app.notice_wraps) = ("", false)
     false
   })
 
@@ -137,5 +139,6 @@ fn tone_style(tone: Tone) -> Style {
 
 fn status_line(app: App) {
   if app.notice.is_empty() { return ui.label(report.tally(app.analysis.value)) }
-  ui.label(app.notice, style: tables.caution)
+  if not app.notice_wraps { return ui.label(app.notice, style: tables.caution) }
+  ui.column(height: :at_most(max_notice_height), () => ui.text(app.notice, style: tables.caution))
 }

@@ -245,6 +245,11 @@ test "the help gives the verdicts in README.md's order" {
   expect rows.size == titles.size and rows.is_sorted()
 }
 
+test "the help lists l" {
+  expect screen_after(["?"])
+    .contains("u s l q       undo, save the report, load the latest version, or quit")
+}
+
 test "the help explains sets" {
   screen = screen_after(["?"])
   expect screen.contains("put a support in set A, B, C or none, in table 2 or 3.")
@@ -412,6 +417,15 @@ test "after starting over, the screen is that of a fresh start, with nothing to 
 
   session.send_keys("1u")
   expect render(edit session, edit app).contains("There's nothing to undo.")
+}
+
+test "a long reason for not loading leaves room for the table, and goes at the next key" {
+  var app = App.new(crossing()), session = ui.Session.new((80, 24))
+  app.note_failed_load("a name\n\x1b[2J".repeat(500))
+  screen = render(edit session, edit app)
+  expect screen.contains("Not loaded: a name") and row(screen, "Trespass") != ""
+  session.send_keys("1")
+  expect render(edit session, edit app) == screen_after([])
 }
 
 type Width = Int where 60 <= it <= 200
