@@ -29,7 +29,12 @@ const save_delay = 250ms
 // How often the file is read, to see whether someone else has changed it.
 const look_period = 1s
 
-type State { app: App, file: ReviewFile }
+type State {
+  app: App,
+  file: ReviewFile,
+  // The files that the reviewer's own versions went to, when others were loaded in their place.
+  copies: List<Text> = [],
+}
 
 // Only these three write files, and only `save` can say that the review is saved.
 claim never uses files except [files.read, ReviewFile.save, folder.rescue, ReviewFile.save_report]
@@ -100,13 +105,20 @@ fn load_latest(path: Path, edit state: State) {
     return state.app.note_failed_load("someone else has removed {name}.")
   }
 
+  // Their version may lack the reviewer's changes, even those that were saved.
+  var notice = "Loaded the latest version."
   if state.app.has_changed {
-    return state.app.note_failed_load("it would drop your changes.")
+    copy_name = folder.rescue(path, state.app.review()) catch e {
+      return state.app.note_failed_load("your version couldn't be copied first: {e.reason}")
+    }
+
+    notice.add(" Yours is in {copy_name}.")
+    state.copies.push(copy_name)
   }
 
   state.app.start_over(review)
   state.file = file
-  state.app.notice = "Loaded the latest version."
+  state.app.notice = notice
 }
 
 fn save_report(path: Path, edit state: State) {
@@ -188,6 +200,13 @@ fn save_at_exit(path: Path, edit state: State) -> Bool {
   true
 }
 
+// The notice of a copy goes at the next key, so it's named again once the screen has closed.
+fn name_copies(copies: [Text]) {
+  for name in copies {
+    Log.line("safeguards: your version from before a load is in the review's folder, as {name}")
+  }
+}
+
 fn main() -> u8 {
   // Nothing is shown or saved unless the review was read, and no way out skips the last save.
   claim before run_on_screen(_, state) {
@@ -214,10 +233,13 @@ fn main() -> u8 {
   var state = State { app: App.new(review), file }
   ending = run_on_screen(path, edit state) catch e {
     _ = save_at_exit(path, edit state)
+    name_copies(state.copies)
     return io.report(1, "safeguards: can't use the terminal: {e}")
   }
 
-  if not save_at_exit(path, edit state) { return 1 }
+  is_saved = save_at_exit(path, edit state)
+  name_copies(state.copies)
+  if not is_saved { return 1 }
   match ending {
     :quit => 0
     :interrupted => 130  // as a shell reports Ctrl-C

@@ -1178,3 +1178,79 @@ test "in a new folder, l has nothing to load until a file appears" {
     expect screen(process).contains("Flood")
   })
 }
+
+// The copies that a process named as it ended, after it had given back the screen.
+fn named_at_exit(process: HostProcess) -> List<Text> {
+  printed = process.terminal_output().split_text("\x1b[?1049l").last() else panic("it's empty")
+  printed.split_text("unsaved-")[1..].map(rest => "line/unsaved-{rest.cut('.').0}.json")
+}
+
+test "l copies a version that has my changes, saved or not, and says where, then and at the end" {
+  on_machine(() => {
+    process = open()
+    process.type_text("aFlood\r")
+    wait(50ms)
+    state = each("Saved", "Saving", "NOT SAVED")
+    if state == "Saved" { press(process, "", state) }
+    write_file(file, edited_by_hand)
+    if state == "NOT SAVED" { wait(1s) }
+    expect screen(process).contains(state)
+
+    press(process, "l", "{loaded} Yours is in unsaved-")
+    expect screen(process).contains("Saved") and screen(process).contains("Gale")
+    kept = rescued_by(process)
+    expect hazards_in(kept) == ["Fire", "Flood"]
+    press(process, "u", "There's nothing to undo.")
+
+    // There's nothing more of mine to keep.
+    wait(1s)
+    expect read_file(file) == edited_by_hand
+    write_file(file, fire)
+    press(process, "l", loaded)
+    code = each(0, 143)
+    if code == 0 { process.type_text("q") } else { process.signal(:term) }
+    expect process.wait_for_exit(10s) == code and read_file(file) == fire
+    expect copies_made() == [kept] and named_at_exit(process) == [kept]
+  })
+}
+
+test "l loads nothing if my changes can't be copied" {
+  on_machine(() => {
+    process = open()
+    press(process, "aFlood\r", "Flood")
+    write_file(file, edited_by_hand)
+    set_disk_fault(:full)
+    press(process, "l", "Not loaded: your version couldn't be copied first")
+    expect screen(process).contains("Flood") and not screen(process).contains("Gale")
+
+    set_disk_fault(:ok)
+    expect quit(process) == 1 and hazards_in(rescued_by(process)) == ["Fire", "Flood"]
+    expect read_file(file) == edited_by_hand
+  })
+}
+
+test "l doesn't take my own half-finished save for someone else's" {
+  on_machine(() => {
+    process = open()
+    set_disk_fault(:error_after(2))  // The third sync is the one after the rename.
+    press(process, "aFlood\r", "NOT SAVED")
+    press(process, "aGale\rl", "Already up to date.")
+    set_disk_fault(:ok)
+    expect quit(process) == 0 and hazards_in(file) == ["Fire", "Flood", "Gale"]
+  })
+}
+
+test "of two reviewers who change one review and load it at once, neither loses work" {
+  on_machine(() => {
+    (ann, bo) = (open(), open())
+    ann.type_text("aFlood\r")
+    bo.type_text("aGale\r")
+    wait(each(0ms, 250ms, 1s))
+    ann.type_text("l")
+    bo.type_text("l")
+    wait(1s)
+    _ = (quit(ann), quit(bo))
+    kept = ["line/review.json"] + named_at_exit(ann) + named_at_exit(bo)
+    expect kept.map(path => hazards_in(path)).sorted() == [["Fire", "Flood"], ["Fire", "Gale"]]
+  })
+}
