@@ -1254,3 +1254,111 @@ test "of two reviewers who change one review and load it at once, neither loses 
     expect kept.map(path => hazards_in(path)).sorted() == [["Fire", "Flood"], ["Fire", "Gale"]]
   })
 }
+
+type Step = change | undo | edit_by_hand | meddle(Meddling)
+
+// Each step may be followed by l.
+type Steps = List<(Step, Bool)> where it.size <= 6
+
+// What the program should know, by the ticket's words.
+type Reviewing {
+  shown: Review,
+  // What the file held when it was last read or saved.
+  known: Text,
+  earlier: List<Review> = [],
+  has_changed: Bool = false,
+  is_unsaved: Bool = false,
+  // The versions of mine that a load has replaced.
+  replaced: List<Text> = [],
+}
+
+// Returns what the status line should say.
+fn Reviewing.load(edit self, in_file: Text?) -> Str {
+  if in_file == @known { return "Already up to date." }
+  text = in_file else return "Not loaded: "
+  theirs = saved.decode(text) catch _ { return "Not loaded: " }
+  if @has_changed { @replaced.push(saved.encode(@shown)) }
+  self = Reviewing { shown: theirs, known: text, replaced: @replaced }
+  loaded
+}
+
+test "whenever l is pressed, it shows the file or says why not, and no change is lost" (
+  steps: Steps,
+) {
+  set_time_limit(120s)
+  on_machine(() => {
+    first = review_of(["Fire: Alarm"], ["Alarm: Mains"])
+    var model = Reviewing { shown: first, known: saved.encode(first) }
+    var versions: List<Text> = [model.known]
+    write_file(file, model.known)
+    process = open()
+    for number, (step, then_loads) in steps {
+      match step {
+        :change => {
+          process.type_text("m")
+          model.earlier.push(model.shown)
+          model.shown.toggle_maintenance(0)
+          (model.has_changed, model.is_unsaved) = (true, true)
+        }
+        :undo => {
+          process.type_text("u")
+          if model.earlier.pop() is some(review) {
+            (model.shown, model.is_unsaved) = (review, true)
+          }
+        }
+        :edit_by_hand => {
+          var theirs = copy first
+          theirs.add(:hazard, "Gale {number}")
+          meddle(:put_back(0), [saved.encode(theirs)])
+        }
+        :meddle(meddling) => meddle(meddling, versions)
+      }
+
+      wait(2s)
+      in_file = readable()
+      if in_file is some(text) { versions.push_unique(text) }
+      if model.is_unsaved and in_file == saved.encode(model.shown) {
+        (model.known, model.is_unsaved) = (saved.encode(model.shown), false)
+      }
+
+      if then_loads {
+        process.type_text("l")
+        wait(1s)
+        expect screen(process).contains(model.load(in_file)) and readable() == in_file
+      }
+
+      shown = screen(process)
+      said = ["Saved", "NOT SAVED", "OUT OF DATE"].filter(word => shown.contains(word))
+      behind = if model.is_unsaved { "NOT SAVED" } else { "OUT OF DATE" }
+      expect said == [if in_file == model.known { "Saved" } else { behind }]
+      expect shown.contains("× Alarm") == model.shown.safeguards[0].is_out
+      expect shown.count("\nGale") == model.shown.hazards.size - 1
+      expect model.shown.hazards.all(hazard => shown.contains("\n{hazard.name}"))
+    }
+
+    is_behind = model.has_changed and readable() != model.known
+    if is_behind { model.replaced.push(saved.encode(model.shown)) }
+    expect quit(process) == if is_behind { 1 } else { 0 }
+    named = named_at_exit(process).sorted()
+    expect named == copies_made().sorted()
+    expect named.filter_map(path => read_file(path)) == model.replaced
+  })
+}
+
+test "whatever fails during a load, the file is left alone, and a loaded screen means a copy" {
+  on_machine(() => {
+    process = open()
+    press(process, "aFlood\r", "Flood")
+    press(process, "", "Saved")
+    write_file(file, edited_by_hand)
+    simulate(() => {
+      process.type_text("l")
+      wait(1s)
+    })
+
+    expect read_file(file) == edited_by_hand
+    if process.terminal_output().contains("Gale") {
+      expect hazards_in(rescued_by(process)) == ["Fire", "Flood"]
+    }
+  })
+}
