@@ -3,11 +3,15 @@ import fcntl, json, os, pty, select, struct, subprocess, termios, time
 
 
 # Opens the review in a new folder, takes its first safeguard out, and saves the report. Returns the
-# report, and how many seconds the change took.
-def report_without_first_safeguard(folder, review):
+# report, and how many seconds the change took. With `opened_on`, it starts on that review, and gets
+# to the other one by l.
+def report_without_first_safeguard(folder, review, opened_on=None):
+    def write(contents):
+        with open(f"{folder}/review.json", "w") as file:
+            json.dump(contents, file)
+
     os.mkdir(folder)
-    with open(f"{folder}/review.json", "w") as file:
-        json.dump(review, file)
+    write(opened_on or review)
 
     terminal, child = pty.openpty()
     fcntl.ioctl(child, termios.TIOCSWINSZ, struct.pack("HHHH", 40, 120, 0, 0))
@@ -25,6 +29,10 @@ def report_without_first_safeguard(folder, review):
 
     try:
         press(b"", b"quit")
+        if opened_on:
+            write(review)
+            press(b"l", b"latest version.")
+            press(b"1", b"hazards:")  # Clears the notice, or the next would be drawn only in part.
         seconds = press(b"m", b"maintenance.")
         press(b"4", b"Checked")
         press(b"s", b"weak-spots.txt")

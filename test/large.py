@@ -35,11 +35,17 @@ support_entries = entries("S", "relies_on", "S", supports)
 for each in set(empty) - blank:
     support_entries[each]["relies_on_nothing"] = True
 
-report, _ = report_without_first_safeguard("large", {
+review = {
     "hazards": entries("H", "safeguards", "G", hazards),
     "safeguards": entries("G", "relies_on", "S", safeguards),
     "supports": support_entries,
-})
+}
+report, _ = report_without_first_safeguard("large", review)
+
+# Loading it in place of another gives the same report, apart from the time in its first line.
+other = {**review, "hazards": review["hazards"][:0:-1], "supports": support_entries[::-1]}
+after_load, _ = report_without_first_safeguard("large_loaded", review, opened_on=other)
+assert after_load.split("\n", 1)[1] == report.split("\n", 1)[1]
 
 
 def behind(direct):
