@@ -1,9 +1,10 @@
 // The state of the interface, and what the reviewer can do to it. There are no ports here.
+import arrays
 import ./analysis { Analysis }
 import ./edits
 import ./grid { Cursor }
 import ./report { Report }
-import ./review { Kind, Review, tidy_spaces }
+import ./review { Kind, Review, name_key, tidy_spaces }
 import ./sets
 
 // A name that's being typed, for a new entry or for the one at `renamed`.
@@ -44,23 +45,24 @@ pub type App {
   // **Never behind.** A report that's open is the report on the tables as they stand.
   claim if @report is some(open) { open.value == Report.of(@analysis.value) }
 
-  // **Saved means saved.** No change leaves the screen saying Saved. Only a save brings that back.
-  claim every method except [note_saved] {
+  // **Saved means saved.** No change leaves the screen saying Saved. Only a save brings that back,
+  // or a load.
+  claim every method except [note_saved, start_over] {
     if @saving is :saved {
       old @saving is :saved and @analysis.review == (old @analysis).review
     }
   }
 
-  // No change is forgotten, since one calls for a last look at the file.
-  claim every method {
+  // No change is forgotten, since one calls for a last look at the file, or a copy before a load.
+  claim every method except [start_over] {
     if old @has_changed or @analysis.review != (old @analysis).review { @has_changed }
   }
 
-  // No key takes the warning away. Only a look at the file does, or a save.
-  claim every method except [note_look, note_saved] { @out_of_date == old @out_of_date }
+  // No edit takes the warning away. Only a look at the file does, or a save or a load.
+  claim every method except [note_look, note_saved, start_over] { @out_of_date == old @out_of_date }
 
   // **Undo.** Each change puts the review as it was in the history, and nothing else does.
-  claim every method except [undo, load] {
+  claim every method except [undo, load, start_over] {
     if @analysis.review == (old @analysis).review {
       @history == old @history
     } else {
@@ -68,10 +70,11 @@ pub type App {
     }
   }
 
-  // Only the edits change the review, and each has a claim that says how.
+  // Only the edits and a load change the review, and each has a claim that says how.
   claim every method except [
     change,
     load,
+    start_over,
     undo,
     toggle_mark,
     move_to_next_set,
@@ -141,25 +144,51 @@ fn App.load(edit self, take review: Review) {
   }
 }
 
-// Where the entry at `index` is in another version of the review, or `index` if it has gone.
+// Whether a cursor that was at `from` is on the same name at `to`. If that name has gone, it has to
+// keep its position, or take the last one if there are too few.
+spec fn keeps_its_place(before: Review, after: Review, kind: Kind, from: Size, to: Size) -> Bool {
+  if from < before.count(kind) and any index in 0..after.count(kind) {
+    name_key(after.name(kind, index)) == name_key(before.name(kind, from))
+  } {
+    to < after.count(kind) and name_key(after.name(kind, to)) == name_key(before.name(kind, from))
+  } else {
+    to == if from < after.count(kind) { from } else { max(after.count(kind) - 1, 0) }
+  }
+}
+
+// Where a cursor's row or column goes in another version of the review.
 fn followed(before: Review, after: Review, kind: Kind, index: Size) -> Size {
-  if index >= before.count(kind) { return index }  // There were no entries of this kind.
-  after.find(kind, before.name(kind, index)) else index
+  claim keeps_its_place(before, after, kind, index, result)
+
+  if index < before.count(kind) and after.find(kind, before.name(kind, index)) is some(found) {
+    return found
+  }
+
+  max(min(index, after.count(kind) - 1), 0)
 }
 
 // Starts afresh on a review that has just been read, and keeps only the reviewer's place.
 pub fn App.start_over(edit self, take review: Review) {
-  var fresh = App.new(review)
-  for kind in Kind.all {
-    cursor = @cursors[Int(kind)]
-    row = followed(@review(), fresh.review(), kind, cursor.row)
-    column = followed(@review(), fresh.review(), kind.columns(), cursor.column)
-    fresh.place(kind, row, column)
+  // **As if just started.** The findings are those of a fresh start, and there's nothing to undo.
+  claim @review() == review and @analysis.value == App.new(review).analysis.value
+  claim @history.is_empty() and not @has_changed and @saving is :saved and @out_of_date is none
+
+  claim @rows == old @rows and (@report is none) == (old @report is none)
+  claim if @report is not none { @wanted_line == 0 }
+  claim every kind: Kind {
+    (from, to) = ((old @cursors)[Int(kind)], @cursors[Int(kind)])
+    keeps_its_place((old self).review(), review, kind, from.row, to.row)
+      and keeps_its_place((old self).review(), review, kind.columns(), from.column, to.column)
   }
 
-  fresh.open_table(@rows)
-  if @report is not none { fresh.open_report() }
-  self = fresh
+  cursors = arrays.map(Kind.all, kind => Cursor {
+    row: followed(@review(), review, kind, @cursors[Int(kind)].row),
+    column: followed(@review(), review, kind.columns(), @cursors[Int(kind)].column),
+  })
+
+  had_report = @report is not none
+  self = App { ..App.new(review), rows: @rows, cursors }
+  if had_report { @open_report() }
 }
 
 pub fn App.note_saved(edit self) {

@@ -36,9 +36,10 @@ type State {
   copies: List<Text> = [],
 }
 
-// Only these three write files, and only `save` can say that the review is saved.
+// Only these three write files, and only a save or a load can say that the review is saved.
 claim never uses files except [files.read, ReviewFile.save, folder.rescue, ReviewFile.save_report]
 claim never uses App.note_saved except [save]
+claim never uses App.start_over except [load_latest]
 claim never uses App.note_look except [look]
 
 fn save(path: Path, edit state: State) {
@@ -86,6 +87,38 @@ fn look(path: Path, edit state: State) {
 
 // Shows what the file now holds, if someone else has changed it, or else says why not.
 fn load_latest(path: Path, edit state: State) {
+  // **Loading never changes the file.** All that it can write is a copy, under a name that's free.
+  claim never uses files except [files.read, folder.rescue]
+
+  // **All or nothing.** The screen takes a whole file that the start would accept, and the next
+  // save goes by that file's bytes. Otherwise the review stays, and so does what's known of it.
+  spec before = old state
+  claim App.start_over never called or any folder.load(_) returned (review, file) {
+    not file.is_missing() and state.app.review() == review and state.file == file
+  }
+
+  claim App.start_over called
+    or (state.app.review() == before.app.review()
+      and state.app.saving == before.app.saving
+      and state.app.has_changed == before.app.has_changed
+      and state.file == before.file
+      and state.copies == before.copies)
+
+  // It loads just when the file isn't ours, and nothing stands in the way.
+  claim (App.start_over called)
+    == (not ReviewFile.look(before.file) returned :ours
+      and any folder.load(_) returned (_, file) { not file.is_missing() }
+      and folder.rescue never failed)
+
+  // **No work is lost.** A review that was changed is copied first, and the copy's name is kept.
+  claim before App.start_over(_, _) {
+    not before.app.has_changed
+      or any folder.rescue(_, copied) returned _ { copied == before.app.review() }
+  }
+
+  claim every folder.rescue(_, _) returned name { state.copies == before.copies + [name] }
+  claim if not before.app.has_changed { folder.rescue never called }
+
   look(path, edit state)
   if state.app.out_of_date is none {
     state.app.notice = "Already up to date."
@@ -218,6 +251,7 @@ fn main() -> u8 {
   claim before save_at_exit(_, _) { folder.load returned _ }
   claim after run_on_screen(_, _) returned _ { save_at_exit called }
   claim after run_on_screen(_, _) failed _ { save_at_exit called }
+  claim after save_at_exit(_, _) returned _ { name_copies called }
   claim if save_at_exit returned false { result == 1 }
 
   options = cli.read<Options>("safeguards") catch e { return cli.report(e) }

@@ -203,6 +203,11 @@ pub fn name_key(name: Str) -> Text {
 
 // The position of the entry that has this name, in any case and spacing.
 pub fn Review.find(self, kind: Kind, name: Str) -> Size? {
+  claim if result is some(found) { found < @count(kind) }
+  claim every index in 0..@count(kind) {
+    (result == some(index)) == (name_key(@name(kind, index)) == name_key(name))
+  }
+
   key = name_key(name)
   for index in 0..@count(kind) {
     if name_key(@name(kind, index)) == key { return index }
