@@ -27,9 +27,13 @@ Buffer overrun             ●  ·  ●  ·  ·  ·  ·  ·  3 of 3  HOLDS
 
 The argument is a folder that holds one review. Name a new folder to start an empty one. Each change is saved to `review.json` there within a moment, and `s` saves the report beside it as `weak-spots.txt`.
 
-If someone else changes or removes `review.json`, or it can't be read, "Saved" gives way to OUT OF DATE within two seconds. Nothing is reloaded or merged, and their file is left alone, so quit and start again to see it. The warning goes if the same bytes come back. While a change of yours can't be saved, NOT SAVED shows instead.
+If someone else changes or removes `review.json`, or it can't be read, "Saved" gives way to OUT OF DATE within two seconds. Their file is left alone. The warning goes if the same bytes come back. While a change of yours can't be saved, NOT SAVED shows instead.
 
-The program looks once more as it ends, after a signal too. If you changed anything, and the file no longer holds what was saved, your version goes to `unsaved-TIME.json` in the same folder, a message names it, and the exit code is 1, or the signal's. **It can't tell whether their version includes your changes, so it makes the copy even then.** If you changed nothing, it makes no copy.
+Press `l` to load what the file now holds, in place of what's on the screen. Nothing is merged, nothing loads without the key, and undo goes back no further. If the file has been removed, can't be read or would be refused at the start, `l` says why, and the tables stay as they were.
+
+If you've changed anything since the start or the last load, `l` first copies your version to `unsaved-TIME.json` in the same folder, and loads nothing if it can't. The status line names the copy, and so does a message when the program ends. That alone doesn't change the exit code.
+
+The program looks once more as it ends, after a signal too. If you changed anything since the start or the last load, and the file no longer holds what was saved, your version goes to `unsaved-TIME.json` in the same folder, a message names it, and the exit code is 1, or the signal's. **It can't tell whether their version includes your changes, so it makes the copy even then, here and before a load.** If you changed nothing, it makes no copy.
 
 In the example, press Down and then Enter to see how the crossing's three safeguards all lead back to the mains feeder. Press Esc and then `m` to take the train stop out for maintenance, and the signal drops to ONE FAILURE.
 
@@ -45,6 +49,7 @@ In the example, press Down and then Enter to see how the crossing's three safegu
 | `a`, `r`, `d` | Adds, renames or deletes a row. The capitals do the same for a column |
 | `m` | Takes a safeguard out for maintenance, or puts it back |
 | `n` | Says that a safeguard in table 2, or a support in table 3, relies on nothing, or takes that back |
+| `l` | Loads the latest version of the file, in a table or the report |
 | `u`, `s`, `?`, `q` | Undoes a change, saves the report, shows help, quits |
 
 Two names are the same if they match once case, all spaces and invisible characters such as soft hyphens are ignored, whether they're typed or read from the file. So "650V feeder" can't be added beside "650 V feeder", and a mark in the file may use either. Punctuation and other spellings make names different, and **the program can't tell when those mean one thing.** If you list both "650 V feeder" and "650-V feeder", it takes them for two supports, and the safeguards on them can look independent.
@@ -110,13 +115,21 @@ Which names compare as the same is only tested. So is which edit each key asks f
 
 **Saving**
 - What's written has every entry, state and mark, with each member in its set. A file that's accepted has no fourth set, and gives every entry and state in it, and a mark just where it names one, in the set that names it.
-- A change never leaves the review counted as saved. Only a successful save of the current review brings that back, and a save that fails is recorded for the screen.
+- A change never leaves the review counted as saved. Only a successful save of the current review, or a load, brings that back, and a save that fails is recorded for the screen.
 - The screen starts with the review that was read, and nothing is shown or saved if its file couldn't be read. That file is only replaced on the condition that it still holds what this program read, or tried to write.
 - The report that `s` saves is on the tables as they stand, and it's only written if the review's file was just found to meet that same condition.
-- Each look at the file leaves the warning up, unless the file meets that condition. Only such a look, or a successful save, takes it away.
-- At the end, a review that was changed in this session goes to its file, unless it's saved and one more look finds that the file meets that condition. If that save fails, the review goes to a copy or is printed, and `main` returns 1.
+- Each look at the file leaves the warning up, unless the file meets that condition. Only such a look, a successful save or a load takes it away.
+- At the end, a review that was changed since it was read goes to its file, unless it's saved and one more look finds that the file meets that condition. If that save fails, the review goes to a copy or is printed, and `main` returns 1.
 
-These stop at the calls that read and write JSON and files, and don't say which file is named, or how soon a change is saved or the file is looked at. Showing the warning is only tested. Stet's library checks that the file is unchanged just before it replaces it. Two copies of this program take turns, but a save by an editor in that instant could be lost. The check before a report takes no turn, so it misses a save by anyone in that instant.
+**Loading**
+- A load happens just when a look doesn't find this program's own bytes, the file is there and is accepted by the code that reads it at the start, and any copy that's needed has been made. Otherwise the review stays as it was, and so do the bytes that a save expects.
+- After a load, the review is the one that was read, its findings are those of a fresh start, and there's nothing to undo. The next save goes by the bytes that were loaded.
+- The same table or the report stays open. Each table's cursor is on the same names, or where one has gone, in the same position or else the last.
+- A review that was changed is copied before a load replaces it, and the copy's name is kept. Loading writes nothing else, and the copy can't replace a file.
+
+When `l` works, what it says, the report's scrolling and naming the copies at the end are only tested.
+
+The claims on saving and loading stop at the calls that read and write JSON and files, and don't say which file is named, or how soon a change is saved or the file is looked at. Showing the warning is only tested. Stet's library checks that the file is unchanged just before it replaces it. Two copies of this program take turns, but a save by an editor in that instant could be lost. The check before a report takes no turn, so it misses a save by anyone in that instant.
 
 The proofs don't rule out a crash, or running out of memory or time.
 
@@ -127,8 +140,9 @@ The proofs don't rule out a crash, or running out of memory or time.
 - The keys, in drawn sessions, and that the screen keeps up with them and says whether the review is saved.
 - That a valid file is accepted, and that a review reads back as it was saved.
 - That OUT OF DATE comes and goes within two seconds, and that "Saved" shows just when the file holds what's on the screen, in drawn sessions in which others replace, garble or remove the file, or make it unreadable.
+- That `l` shows the file or says why not, and that each version of yours that it replaces is in a copy that's named at the end, in drawn sessions in which others change the file. Also that a review with 400 of each has the same report after a load as after a fresh start.
 - Saving and loading, with a full disk, half-finished saves, power cuts, signals, edits by hand and two copies of the program on one review.
-- Speed, which is otherwise measured by hand. With 400 each of hazards, safeguards and supports, and a few marks in most rows, a change took about 20 ms, and with 2,000 of each about 0.3 s. It grows with the cube of the safeguards that are marked for one hazard: with all 400 marked for every hazard, and two supplies between them, a change took 10 s. Unassessed supports can call for a second search, which added 20% to the sparse tables and up to 70% to dense ones.
+- Speed, which is otherwise measured by hand. With 400 each of hazards, safeguards and supports, and a few marks in most rows, a change took about 20 ms, and with 2,000 of each about 0.3 s. A load takes about as long as starting, which was 20 ms and 0.4 s. A change's time grows with the cube of the safeguards that are marked for one hazard: with all 400 marked for every hazard, and two supplies between them, a change took 10 s. Unassessed supports can call for a second search, which added 20% to the sparse tables and up to 70% to dense ones.
 - With 400 of each and a set in a quarter of the rows, a change took 15 to 90 ms, and up to 0.8 s in a review built to have 16 million pairs. The cost of sets grows with the cube of the entries: with 2,000 of each, a change took 0.7 s and 0.5 GB where most supports had one mark, and 3.5 s and 1.8 GB where they had three.
 
 ## What's checked as it runs
