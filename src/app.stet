@@ -1,5 +1,4 @@
 // The state of the interface, and what the reviewer can do to it. There are no ports here.
-import arrays
 import ./analysis { Analysis }
 import ./edits
 import ./grid { Cursor }
@@ -167,6 +166,14 @@ fn followed(before: Review, after: Review, kind: Kind, index: Size) -> Size {
   max(min(index, after.count(kind) - 1), 0)
 }
 
+fn App.cursor_in(self, other: Review, kind: Kind) -> Cursor {
+  cursor = @cursors[Int(kind)]
+  Cursor {
+    row: followed(@review(), other, kind, cursor.row),
+    column: followed(@review(), other, kind.columns(), cursor.column),
+  }
+}
+
 // Starts afresh on a review that has just been read, and keeps only the reviewer's place.
 pub fn App.start_over(edit self, take review: Review) {
   // **As if just started.** The findings are those of a fresh start, and there's nothing to undo.
@@ -181,10 +188,11 @@ pub fn App.start_over(edit self, take review: Review) {
       and keeps_its_place((old self).review(), review, kind.columns(), from.column, to.column)
   }
 
-  cursors = arrays.map(Kind.all, kind => Cursor {
-    row: followed(@review(), review, kind, @cursors[Int(kind)].row),
-    column: followed(@review(), review, kind.columns(), @cursors[Int(kind)].column),
-  })
+  cursors = [
+    @cursor_in(review, :hazard),
+    @cursor_in(review, :safeguard),
+    @cursor_in(review, :support),
+  ]
 
   had_report = @report is not none
   self = App { ..App.new(review), rows: @rows, cursors }
