@@ -36,6 +36,8 @@ pub type App {
   pub readonly out_of_date: Text? = none,
   // Whether anything has been changed since the review was read, even if it was then undone.
   pub readonly has_changed: Bool = false,
+  // How many times the review has been replaced by the latest version of its file.
+  pub readonly load_count: Size = 0,
   // What the last key did, or why it did nothing.
   pub notice: Text = "",
   // Whether that's a reason which would be no use if it were cut off at one line.
@@ -195,7 +197,7 @@ pub fn App.start_over(edit self, take review: Review) {
   ]
 
   had_report = @report is not none
-  self = App { ..App.new(review), rows: @rows, cursors }
+  self = App { ..App.new(review), rows: @rows, cursors, load_count: @load_count + 1 }
   if had_report { @open_report() }
 }
 

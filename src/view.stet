@@ -105,7 +105,10 @@ fn table_screen(edit app: App) {
 fn report_screen(edit app: App) {
   shown = copy app.report else return
   ui.separator()
-  ui.scroll_list("report", shown.lines.size, index => {
+
+  // A list keeps its state under its name, and mustn't carry that over a load.
+  name = "report {app.load_count}"
+  ui.scroll_list(name, shown.lines.size, index => {
     line = shown.lines[index]
     ui.column(
       padding: (1 + 2 * line.depth, 0),
@@ -114,7 +117,7 @@ fn report_screen(edit app: App) {
   })
 
   ui.separator()
-  if app.wanted_line.take() is some(line) { ui.scroll_to("report", line) }
+  if app.wanted_line.take() is some(line) { ui.scroll_to(name, line) }
   if ui.is_pressed(:escape) { app.open_table(app.rows) }
 }
 

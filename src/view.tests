@@ -419,6 +419,18 @@ test "after starting over, the screen is that of a fresh start, with nothing to 
   expect render(edit session, edit app).contains("There's nothing to undo.")
 }
 
+test "a report that's open at a load keeps nothing of the old one, and still scrolls" {
+  review = Plan { hazards: 2, safeguards: 4, supports: 22, seed: 10 }.review_with_sets()
+  var app = App.new(Review.new()), session = ui.Session.new((80, 24))
+  session.send_keys("aExtra\r4{end}")
+  _ = render(edit session, edit app)
+  app.start_over(review)
+  expect render(edit session, edit app) == screen_after(["4"], review)
+  session.send_keys(end)
+  _ = render(edit session, edit app)
+  expect render(edit session, edit app) == screen_after(["4", end], review)
+}
+
 test "a long reason for not loading leaves room for the table, and goes at the next key" {
   var app = App.new(crossing()), session = ui.Session.new((80, 24))
   app.note_failed_load("a name\n\x1b[2J".repeat(500))
