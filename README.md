@@ -111,25 +111,34 @@ These stop at the findings and the signs. Putting them into words, and on the sc
 - No edit and no file gives a row the same mark twice, or one support in two sets, or both marks and "relies on nothing", or gives a support a mark for itself.
 - A name is accepted just when it isn't blank, has no control characters, and doesn't compare as the same as another of its kind. So no edit and no file lists one name twice.
 
-Which names compare as the same is only tested. So is which edit each key asks for, and that it picks the entry under the cursor.
+Which names count as blank, or as the same, is only tested. So is which edit each key asks for, and that it picks the entry under the cursor.
 
 **Saving**
+
+Here the file is *ours* if it still holds what this program last read, wrote or tried to write.
 - What's written has every entry, state and mark, with each member in its set. A file that's accepted has no fourth set, and gives every entry and state in it, and a mark just where it names one, in the set that names it.
 - A change never leaves the review counted as saved. Only a successful save of the current review, or a load, brings that back, and a save that fails is recorded for the screen.
-- The screen starts with the review that was read, and nothing is shown or saved if its file couldn't be read. That file is only replaced on the condition that it still holds what this program read, or tried to write.
-- The report that `s` saves is on the tables as they stand, and it's only written if the review's file was just found to meet that same condition.
-- Each look at the file leaves the warning up, unless the file meets that condition. Only such a look, a successful save or a load takes it away.
-- At the end, a review that was changed since it was read goes to its file, unless it's saved and one more look finds that the file meets that condition. If that save fails, the review goes to a copy or is printed, and `main` returns 1.
+- The screen starts with the review that was read, and nothing is shown or saved if its file couldn't be read.
+- A save replaces the file only if it's ours.
+- The report that `s` saves is made from the tables as they stand, and is written only if the review's file was just found to be ours.
+- Each look at the file sets the OUT OF DATE warning if the file isn't ours or can't be read, and otherwise clears it. Nothing else clears it, except a successful save or a load.
+- If you've changed anything since the start or the last load, the program saves once more as it ends, unless the review is already saved and the file is still ours. If that save fails, the review goes to a copy, or failing that is printed, and `main` returns 1.
+
+**That doesn't prove that your work survives every exit.** A review that's printed is lost if its terminal has closed. And after a signal the program has five seconds, so a very slow change can use up the time for the last save. REVIEWS.md has a case of each.
 
 **Loading**
-- A load happens just when a look doesn't find this program's own bytes, the file is there and is accepted by the code that reads it at the start, and any copy that's needed has been made. Otherwise the review stays as it was, and so do the bytes that a save expects.
-- After a load, the review is the one that was read, its findings are those of a fresh start, and there's nothing to undo. The next save goes by the bytes that were loaded.
+- A load happens only if the file is there, isn't ours, and is accepted by the code that reads it at the start. If nothing is loaded, the review stays as it was, and the other version doesn't become ours.
+- After a load, the review is the one that was read, its findings are those of a fresh start, and there's nothing to undo. What was loaded now counts as ours.
 - The same table or the report stays open. Each table's cursor is on the same names, or where one has gone, in the same position or else the last.
-- A review that was changed is copied before a load replaces it, and the copy's name is kept. Loading writes nothing else, and the copy can't replace a file.
+- If you've changed the review, it's copied before a load replaces it. Loading writes nothing else, and the copy can't replace a file.
 
-When `l` works, what it says, the report's scrolling and naming the copies at the end are only tested.
+For both saving and loading, these are only tested:
+- That a change is saved and the file is looked at while the program runs, and how soon.
+- That `l` does load a good file that someone else has changed.
+- What the screen shows and says, the report's scrolling, and naming the copies at the end.
+- Which files are used, and turning the review into JSON text and back.
 
-The claims on saving and loading stop at the calls that read and write JSON and files, and don't say which file is named, or how soon a change is saved or the file is looked at. Showing the warning is only tested. Stet's library checks that the file is unchanged just before it replaces it. Two copies of this program take turns, but a save by an editor in that instant could be lost. The check before a report takes no turn, so it misses a save by anyone in that instant.
+Stet's library checks that the file is ours just before it replaces it. Two copies of this program take turns, but a save by an editor in that instant can be lost. The check before a report takes no turn, so it misses a save by anyone in that instant.
 
 The proofs don't rule out a crash, or running out of memory or time.
 
