@@ -1362,3 +1362,69 @@ test "whatever fails during a load, the file is left alone, and a loaded screen 
     }
   })
 }
+
+type Stop = q | ctrl_c | close_input | sigint | sigterm | sighup | sigquit
+
+// Each comes that many times 4 ms after the one before.
+type LaterStops = List<(u8, Stop)> where it.size <= 4
+
+fn ask_to_stop(process: HostProcess, stop: Stop) {
+  match stop {
+    :q => process.type_text("q")
+    :ctrl_c => process.type_text("\x03")
+    :close_input => process.close_input()
+    :sigint => process.signal(:int)
+    :sigterm => process.signal(:term)
+    :sighup => process.signal(:hup)
+    :sigquit => process.signal(:quit)
+  }
+}
+
+// What has become of my change when I stop the program.
+type Work = waiting | being_saved | refused | overwritten
+
+test "however it's asked to stop, and however often, my change is in the file or a copy" (
+  work: Work,
+  first: Stop,
+  later: LaterStops,
+) {
+  set_time_limit(120s)
+  on_machine(() => {
+    process = open()
+    process.type_text("aFlood\r")
+    wait(50ms)
+    if work is :overwritten { press(process, "", "Saved") }
+    is_theirs = work is :refused | :overwritten
+    if is_theirs { write_file(file, edited_by_hand) }
+    if work is :refused { press(process, "", "NOT SAVED") }
+
+    set_disk_fault(:slow(300ms))  // So that the later requests come while it's saving.
+    if work is :being_saved { wait(300ms) }
+    ask_to_stop(process, first)
+    for (delay, stop) in later {
+      wait(4ms * Int(delay))
+      if process.exit_code() is none { ask_to_stop(process, stop) }
+    }
+
+    expect process.wait_for_exit(12s) is not none
+    if is_theirs {
+      expect copies_made().map(path => hazards_in(path)) == [["Fire", "Flood"]]
+      expect read_file(file) == edited_by_hand
+    } else {
+      expect hazards_in(file) == ["Fire", "Flood"] and copies_made().is_empty()
+    }
+  })
+}
+
+test "after q or Ctrl-C, no signal stops the last save, however long that takes" {
+  on_machine(() => {
+    process = open()
+    process.type_text("aFlood\r")
+    wait(50ms)
+    set_disk_fault(:slow(10s))
+    ask_to_stop(process, each(Stop.q, Stop.ctrl_c))
+    wait(1s)
+    ask_to_stop(process, each(Stop.all))
+    expect process.wait_for_exit(2m) is not none and hazards_in(file) == ["Fire", "Flood"]
+  })
+}
