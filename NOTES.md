@@ -1,7 +1,7 @@
 # Notes
 
 ## Open questions
-- Is a copy wanted when `l` replaces a review that I've changed? The ticket doesn't say, and dropping those changes would break rule 6. So `l` first puts my version in `unsaved-TIME.json`, as quitting would, and loads nothing if it can't. It does so even if my changes had been saved, since it can't tell whether the new version includes them.
+None.
 
 ## Rules that must always hold
 1. Every single failure and every pair of failures that leaves a hazard unguarded is found, however indirect the dependence, and nothing else is called one.
@@ -21,6 +21,7 @@
 15. After a load, the tables and the report hold just what a fresh start on that file would give.
 16. Loading never changes the file that it reads.
 17. A file that's refused is never loaded, even in part.
+18. However the program is asked to stop, and however often, my changes end up in the review's file or in a copy, except as README.md says.
 
 ## Other rules
 - An unassessed safeguard earns no credit until its dependencies are filled in. The report names it beside the hazard.
@@ -51,6 +52,7 @@
 - The reason after "Not loaded: " may take three lines, where other notices are cut off at one.
 - Only the OUT OF DATE for a changed file ends "Press l to load it.", even if that file would be refused. `l` also works while NOT SAVED shows.
 - If a save fails, the screen says so and the save is tried again. If it still fails at the end, as when someone else has changed the file, the review goes to `unsaved-TIME.json` in the same folder, or failing that is printed. The exit code is then 1, unless a signal stopped the program, which still ends by that signal.
+- The last save comes before the screen closes. A request to stop that comes during it waits until it's over, and a signal then ends the program. Of several signals, any one may be the one that ends it.
 - OUT OF DATE stays up while a change is waiting to be saved, and gives way to NOT SAVED if that save fails. A file that appears in a folder that had none counts as changed.
 - For the last look at the file, and for the copy before a load, a change that was undone still counts as a change, and one from before the latest load doesn't. If the whole folder has gone, it's made again to hold the copy.
 - A review file with an unknown field, a name that's listed twice, an unlisted name, a support that relies on itself or a row with both a mark and `relies_on_nothing` is refused, with exit code 1. An empty `relies_on` means unassessed, unless `relies_on_nothing` is true, for a safeguard and a support alike.

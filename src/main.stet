@@ -5,12 +5,14 @@ import cli
 import io
 import screen_io { ScreenIo }
 import system
+import tasks
 import terminal
 import extra/term_ui as ui
 import ./app { App }
 import ./folder { ReviewFile }
 import ./report { Report }
 import ./saved
+import ./stopping
 import ./view
 
 // Finds the failures that would remove every safeguard against a hazard.
@@ -19,9 +21,6 @@ data Options {
 }
 
 Options is cli.Cli { folder as "FOLDER" }
-
-// How long the program has to finish after a signal such as SIGTERM.
-const time_to_stop = 5s
 
 // Quick changes are saved together, and a save that fails is tried again this often.
 const save_delay = 250ms
@@ -35,6 +34,9 @@ type State {
   // The files that the reviewer's own versions went to, when others were loaded in their place.
   copies: List<Text> = [],
 }
+
+// How the last save went. If it failed, the review is in the copy with that name, or in no file.
+type LastSave = done | copied(io.Error, Text) | failed(io.Error)
 
 // Only these three write files, and only a save or a load can say that the review is saved.
 claim never uses files except [files.read, ReviewFile.save, folder.rescue, ReviewFile.save_report]
@@ -168,91 +170,121 @@ fn save_report(path: Path, edit state: State) {
   state.app.notice = "Saved the report as {folder.report_name}, beside the review."
 }
 
-// Takes over the terminal, runs the view until it ends, and then puts the terminal back.
-fn run_on_screen(path: Path, edit state: State) -> ui.Ending {
-  // Starting afresh would forget an unsaved change, or take someone else's file for ours.
-  claim never uses App.new except [load_latest]
-  claim never uses folder.load except [load_latest]
-
+fn run_view(path: Path, edit state: State) -> ui.Ending {
   options = ui.Options { uses_mouse: false }
-  (ending, received) = terminal.full_screen(time_to_stop, screen => with ScreenIo = screen.io() {
-    ui.run(edit state, options, (edit draft, edit provider) => with ui.View = edit provider {
-      view.show(edit draft.app)
-      if ui.is_pressed(:char('s')) { save_report(path, edit draft) }
-      if ui.is_pressed(:char('l')) { load_latest(path, edit draft) }
-      if ui.every("look", look_period) { look(path, edit draft) }
-      autosave(path, edit draft)
-    })
+  ui.run(edit state, options, (edit draft, edit provider) => with ui.View = edit provider {
+    view.show(edit draft.app)
+    if ui.is_pressed(:char('s')) { save_report(path, edit draft) }
+    if ui.is_pressed(:char('l')) { load_latest(path, edit draft) }
+    if ui.every("look", look_period) { look(path, edit draft) }
+    autosave(path, edit draft)
   })
-
-  // If a signal stopped the program, it exits by that signal once main has returned.
-  if received is some(signal) { Signals.exit_with_signal(signal) }
-  ending
 }
 
-// Returns false if the review couldn't be saved in its own file, and then says where it is.
-fn save_at_exit(path: Path, edit state: State) -> Bool {
-  // **No work is lost.** The review ends up in its file, in a copy, or on the terminal.
+// Prints nothing, since the screen is still up.
+fn save_at_exit(path: Path, edit state: State) -> LastSave {
+  // **No work is lost.** The review ends up in its file or in a copy, unless both of those fail.
   spec review = (old state).app.review()
   spec was_saved = (old state).app.saving is :saved
-  claim if result {
-    (was_saved
+  claim state.app.review() == review
+  claim match result {
+    :done => (was_saved
         and (not (old state).app.has_changed or ReviewFile.look((old state).file) returned :ours))
       or any ReviewFile.save(_, _, written) returned _ { written == review }
-  } else {
-    ReviewFile.save failed _
-      and Log.line called
-      and (any folder.rescue(_, copied) returned _ { copied == review }
-        or Console.print(saved.encode(review)) called)
+    :copied(_, name) => ReviewFile.save failed _
+      and any folder.rescue(_, copied) returned given { copied == review and given == name }
+    :failed(_) => ReviewFile.save failed _ and folder.rescue failed _
   }
 
   // Someone who has only been reading leaves nothing behind, whatever has become of the file.
   claim if was_saved and not (old state).app.has_changed {
-    result and ReviewFile.save never called and folder.rescue never called
+    result is :done and ReviewFile.save never called and folder.rescue never called
   }
 
   if state.app.saving is :saved {
-    if not state.app.has_changed { return true }
+    if not state.app.has_changed { return :done }
     look(path, edit state)
-    if state.app.out_of_date is none { return true }
+    if state.app.out_of_date is none { return :done }
   }
 
   // If someone else has changed the file, this fails as any save would, and leaves it alone.
   save(path, edit state) catch e {
-    Log.line("safeguards: can't save the review: {e}")
-    name = folder.rescue(path, state.app.review()) catch _ {
-      Console.print(saved.encode(state.app.review()))
-      Log.line("safeguards: a copy couldn't be saved either, so it has been printed")
-      return false
-    }
-
-    Log.line("safeguards: your version is in that folder, as {name}")
-    return false
+    name = folder.rescue(path, state.app.review()) catch _ { return :failed(e) }
+    return :copied(e, name)
   }
 
-  true
+  :done
 }
 
-// The notice of a copy goes at the next key, so it's named again once the screen has closed.
-fn name_copies(copies: [Text]) {
-  for name in copies {
+// Says where the reviewer's work is, once the screen has closed.
+fn tell_at_exit(state: State, last_save: LastSave) {
+  // A review that's in no file is printed.
+  claim last_save is :done or Log.line called
+  claim last_save is not :failed(_) or Console.print(saved.encode(state.app.review())) called
+
+  if last_save is :copied(e, _) | :failed(e) { Log.line("safeguards: can't save the review: {e}") }
+  match last_save {
+    :done => {}
+    :copied(_, name) => Log.line("safeguards: your version is in that folder, as {name}")
+    :failed(_) => {
+      Console.print(saved.encode(state.app.review()))
+      Log.line("safeguards: a copy couldn't be saved either, so it has been printed")
+    }
+  }
+
+  // The notice of such a copy went at the next key.
+  for name in state.copies {
     Log.line("safeguards: your version from before a load is in the review's folder, as {name}")
   }
 }
 
+// Takes over the terminal, runs the view until it ends, and saves. Only then does it put the
+// terminal back. Returns the exit code.
+fn run_on_screen(path: Path, edit state: State) -> u8 {
+  // Starting afresh would forget an unsaved change, or take someone else's file for ours.
+  claim never uses App.new except [load_latest]
+  claim never uses folder.load except [load_latest]
+
+  // No way out skips the last save, or fails to say how it went.
+  claim after run_view(_, _) returned _ { save_at_exit called }
+  claim after save_at_exit(_, _) returned outcome { tell_at_exit(last_save: outcome) called }
+  claim every save_at_exit(_, _) returned outcome { outcome is :done or result == 1 }
+
+  var last_save: LastSave = :done
+  (ending, _) = terminal.full_screen(stopping.time_to_stop, screen => {
+    // Left to itself, a SIGINT that follows another signal would end the program at once.
+    stopping.holding([:int], interrupts => {
+      view_ending = tasks.cancel_when(
+        () => with ScreenIo = screen.io() { run_view(path, edit state) },
+        () => stopping.end_by(interrupts.next()),
+      )
+
+      last_save = stopping.undisturbed(() => save_at_exit(path, edit state))
+      view_ending
+    })
+  }) catch e {
+    tell_at_exit(state, last_save)
+    return io.report(1, "safeguards: can't use the terminal: {e}")
+  }
+
+  tell_at_exit(state, last_save)
+  if last_save is not :done { return 1 }
+  match ending {
+    :quit => 0
+    :interrupted => 130  // as a shell reports Ctrl-C
+  }
+}
+
 fn main() -> u8 {
-  // Nothing is shown or saved unless the review was read, and no way out skips the last save.
+  // Nothing is shown or saved unless the review was read.
   claim before run_on_screen(_, state) {
     any folder.load(_) returned (review, file) {
       state.app.review() == review and state.file == file
     }
   }
 
-  claim before save_at_exit(_, _) { folder.load returned _ }
-  claim after run_on_screen(_, _) returned _ { save_at_exit called }
-  claim after run_on_screen(_, _) failed _ { save_at_exit called }
-  claim after save_at_exit(_, _) returned _ { name_copies called }
-  claim if save_at_exit returned false { result == 1 }
+  claim never uses save_at_exit except [run_on_screen]
+  claim every run_on_screen(_, _) returned code { result == code }
 
   options = cli.read<Options>("safeguards") catch e { return cli.report(e) }
   path = options.folder.path()
@@ -265,17 +297,5 @@ fn main() -> u8 {
   }
 
   var state = State { app: App.new(review), file }
-  ending = run_on_screen(path, edit state) catch e {
-    _ = save_at_exit(path, edit state)
-    name_copies(state.copies)
-    return io.report(1, "safeguards: can't use the terminal: {e}")
-  }
-
-  is_saved = save_at_exit(path, edit state)
-  name_copies(state.copies)
-  if not is_saved { return 1 }
-  match ending {
-    :quit => 0
-    :interrupted => 130  // as a shell reports Ctrl-C
-  }
+  stopping.allowing_time(() => run_on_screen(path, edit state))
 }
