@@ -1,26 +1,15 @@
 #!/usr/bin/env python3
 # Stops the built program by a signal while its terminal is taking no output.
-import signal, termios, time
-from windows import Folder, Window, in_20_runs, theirs
-
-
-def paused(window):
-    termios.tcflow(window.child, termios.TCOOFF)
-
-
-# Nothing reads what these keys draw.
-def frozen(window):
-    for key in [b"2", b"1"] * 150:
-        window.type(key)
-        time.sleep(0.003)
+import signal
+from concurrent.futures import ThreadPoolExecutor
+from windows import Folder, Window, frozen, in_20_runs, paused, theirs
 
 
 def stopped_while_out_of_date(stick, stop):
     folder = Folder()
     with Window(folder) as window:
         window.add("Flooded cutting")
-        while folder.last_hazard() != "Flooded cutting":
-            window.read(0.05)
+        window.wait_until(lambda: folder.last_hazard() == "Flooded cutting")
         folder.write(theirs)
         window.wait_for(b"OUT OF DATE", repaints=True)
         stick(window)
@@ -29,9 +18,11 @@ def stopped_while_out_of_date(stick, stop):
     assert folder.copies() == ["Flooded cutting"] and folder.review() == theirs
 
 
-# A run spends most of its time waiting for the terminal, so all 20 go at once.
-assert all([
-    in_20_runs(stopped_while_out_of_date, stick, stop, at_once=20)
-    for stick in [paused, frozen]
-    for stop in [signal.SIGTERM, signal.SIGHUP]
-])
+# A run spends most of its time waiting for the terminal, so they all go at once.
+with ThreadPoolExecutor(4) as pool:
+    groups = [
+        pool.submit(in_20_runs, stopped_while_out_of_date, stick, stop, at_once=20)
+        for stick in [paused, frozen]
+        for stop in [signal.SIGTERM, signal.SIGHUP]
+    ]
+assert all(group.result() for group in groups)

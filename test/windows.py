@@ -72,12 +72,15 @@ class Window:
         return is_ready
 
     # Only changed cells are drawn, so `repaints` asks for the whole screen whenever it's quiet.
-    def wait_for(self, text, repaints=False):
+    def wait_until(self, is_so, repaints=False):
         deadline = time.monotonic() + 30
-        while text not in self.output:
-            assert time.monotonic() < deadline, f"it didn't show {text}: {self.output[-500:]}"
+        while not is_so():
+            assert time.monotonic() < deadline, f"it got no further than {self.output[-500:]}"
             if not self.read(0.05) and repaints:
                 self.type(b"\x0c")
+
+    def wait_for(self, text, repaints=False):
+        self.wait_until(lambda: text in self.output, repaints)
 
     def add(self, hazard):
         self.type(b"a" + hazard.encode() + b"\r")
@@ -93,6 +96,17 @@ class Window:
         while self.terminal is not None and (self.read(0.01) or self.program.poll() is None):
             assert time.monotonic() < deadline, "it didn't end"
         return self.program.wait(30)
+
+
+def paused(window):
+    termios.tcflow(window.child, termios.TCOOFF)
+
+
+# Nothing reads what these keys draw.
+def frozen(window):
+    for key in [b"2", b"1"] * 150:
+        window.type(key)
+        time.sleep(0.003)
 
 
 # These cases depend on timing, so each is run 20 times.
