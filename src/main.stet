@@ -10,6 +10,7 @@ import terminal
 import extra/term_ui as ui
 import ./app { App }
 import ./folder { ReviewFile }
+import ./output { Backlog, Queued, Unsent }
 import ./report { Report }
 import ./saved
 import ./stopping
@@ -172,13 +173,15 @@ fn save_report(path: Path, edit state: State) {
 
 fn run_view(path: Path, edit state: State) -> ui.Ending {
   options = ui.Options { uses_mouse: false }
-  ui.run(edit state, options, (edit draft, edit provider) => with ui.View = edit provider {
-    view.show(edit draft.app)
-    if ui.is_pressed(:char('s')) { save_report(path, edit draft) }
-    if ui.is_pressed(:char('l')) { load_latest(path, edit draft) }
-    if ui.every("look", look_period) { look(path, edit draft) }
-    autosave(path, edit draft)
-  })
+  with Unsent = Backlog {}, ScreenIo = Queued {} {
+    ui.run(edit state, options, (edit draft, edit provider) => with ui.View = edit provider {
+      view.show(edit draft.app)
+      if ui.is_pressed(:char('s')) { save_report(path, edit draft) }
+      if ui.is_pressed(:char('l')) { load_latest(path, edit draft) }
+      if ui.every("look", look_period) { look(path, edit draft) }
+      autosave(path, edit draft)
+    })
+  }
 }
 
 // Prints nothing, since the screen is still up.
