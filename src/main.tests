@@ -1428,3 +1428,44 @@ test "after q or Ctrl-C, no signal stops the last save, however long that takes"
     expect process.wait_for_exit(2m) is not none and hazards_in(file) == ["Fire", "Flood"]
   })
 }
+
+// Each window loads the other version, or else is stopped, that many milliseconds (modulo 3) after
+// the one before.
+type Leavings = List<(u8, Stop?)> where it.size <= 5
+
+test "however many windows need a copy at once, each gets its own, and none is replaced" (
+  leavings: Leavings,
+  taken: u8,  // There are files already, named for this many of the coming milliseconds.
+) {
+  set_time_limit(120s)
+  on_machine(() => {
+    windows = leavings.map(_ => open())
+    write_file(file, edited_by_hand)
+    for number, window in windows { press(window, "aFlood {number}\r", "NOT SAVED") }
+
+    now = Clock.now().ms()
+    for time in now..now + taken { write_file("line/unsaved-{time}.json", fire) }
+    earlier = copies_made()
+    for number, (delay, leaving) in leavings {
+      wait(1ms * (delay % 3))
+      if leaving is some(stop) {
+        ask_to_stop(windows[number], stop)
+      } else {
+        windows[number].type_text("lq")
+      }
+    }
+
+    for number, window in windows {
+      code = window.wait_for_exit(10s)
+      expect code is not none and (code == 0) == (leavings[number].1 is none)
+      expect named_at_exit(window).map(path => hazards_in(path)) == [["Fire", "Flood {number}"]]
+    }
+
+    expect copies_made().size == earlier.size + windows.size
+    expect copies_made().all(path => {
+      path.trim_prefix("line/unsaved-").trim_suffix(".json").bytes.all(byte => byte.is_digit())
+    })
+
+    expect earlier.all(path => read_file(path) == fire) and read_file(file) == edited_by_hand
+  })
+}
