@@ -54,6 +54,7 @@ None.
 - If a save fails, the screen says so and the save is tried again. If it still fails at the end, as when someone else has changed the file, the review goes to `unsaved-TIME.json` in the same folder, or failing that is printed. The exit code is then 1, unless a signal stopped the program, which still ends by that signal.
 - The last save comes before the screen closes. A request to stop that comes during it waits until it's over, and a signal then ends the program. Of several signals, any one may be the one that ends it.
 - While the terminal is taking no output, the program waits for it, and reads no keys. A signal still gets the last save made at once. If the terminal stays stuck, the program ends by that signal five to ten seconds later, and its messages are lost.
+- A copy's TIME is in milliseconds since 1970. If that name is taken, a later one is used, so no copy replaces another.
 - OUT OF DATE stays up while a change is waiting to be saved, and gives way to NOT SAVED if that save fails. A file that appears in a folder that had none counts as changed.
 - For the last look at the file, and for the copy before a load, a change that was undone still counts as a change, and one from before the latest load doesn't. If the whole folder has gone, it's made again to hold the copy.
 - A review file with an unknown field, a name that's listed twice, an unlisted name, a support that relies on itself or a row with both a mark and `relies_on_nothing` is refused, with exit code 1. An empty `relies_on` means unassessed, unless `relies_on_nothing` is true, for a safeguard and a support alike.

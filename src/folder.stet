@@ -99,9 +99,18 @@ pub fn rescue(folder: Path, review: Review) -> Text {
     any io.save_new(_, written) returned _ { written == saved.encode(review).bytes }
   }
 
-  name = "unsaved-{Clock.now().ms()}.json"
-  io.save_new("{folder}/{name}", saved.encode(review))
-  name
+  contents = saved.encode(review)
+  var time = Clock.now().ms()
+  loop {
+    name = "unsaved-{time}.json"
+    io.save_new("{folder}/{name}", contents) catch e {
+      if e.reason is not :exists { fail e }
+      time = max(time + 1, Clock.now().ms())  // Another window got there first.
+      continue
+    }
+
+    return name
+  }
 }
 
 // Fails with `changed`, and leaves the old report, if anyone else has changed the review's file.
