@@ -1469,3 +1469,24 @@ test "however many windows need a copy at once, each gets its own, and none is r
     expect earlier.all(path => read_file(path) == fire) and read_file(file) == edited_by_hand
   })
 }
+
+fn status_line(process: HostProcess) -> Text { screen(process).lines()[22].trim() }
+
+test "the start names the latest copy in the folder, until the first key" {
+  on_machine(() => {
+    write_file("line/unsaved-999.json", example)
+    var process = open_example()
+    expect status_line(process) == "Unsaved work in this folder: unsaved-999.json"
+    expect quit(process) == 0
+
+    empty = ["1000", "20", "notes"].map(time => "line/unsaved-{time}.json")
+    for path in empty { write_file(path, "") }
+    process = open()
+    wait(5s)
+    expect status_line(process) == "Unsaved work in this folder: unsaved-1000.json and 2 more"
+    press(process, down, "4 hazards: ONE FAILURE (1), TWO FAILURES (2), HOLDS (1)")
+    expect quit(process) == 0 and files_in_folder().size == 5
+    expect empty.all(path => read_file(path) == "")
+    expect read_file("line/unsaved-999.json") == example.utf8_lossy()
+  })
+}
