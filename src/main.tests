@@ -1467,6 +1467,7 @@ test "however many windows need a copy at once, each gets its own, and none is r
     })
 
     expect earlier.all(path => read_file(path) == fire) and read_file(file) == edited_by_hand
+    expect_notice_of(copies_made().map(path => copy path.trim_prefix("line/")), open())
   })
 }
 
@@ -1488,5 +1489,60 @@ test "the start names the latest copy in the folder, until the first key" {
     expect quit(process) == 0 and files_in_folder().size == 5
     expect empty.all(path => read_file(path) == "")
     expect read_file("line/unsaved-999.json") == example.utf8_lossy()
+  })
+}
+
+// Checks that a process that has just started counts all of these copies, and names a latest one.
+fn expect_notice_of(copies: [Text], process: HostProcess) {
+  if copies.is_empty() {
+    expect not screen(process).contains("Unsaved")
+    return
+  }
+
+  times = copies.map(name => name.trim_prefix("unsaved-").pad_start(60, '0'))
+  others = if copies.size > 1 { " and {copies.size - 1} more" } else { "" }
+  expect any at in 0..copies.size {
+    status_line(process) == "Unsaved work in this folder: {copies[at]}{others}"
+      and times.all(time => time <= times[at])
+  }
+}
+
+// A time is a number with zeros before and after it, and may be too large for an Int.
+data Digits { before: u8, number: u8, after: u8 }
+
+fn Digits.written(self) -> Text {
+  "{"0".repeat(@before % 3)}{@number}{"0".repeat(@after % 25)}"
+}
+
+type NearMiss = no_time | signed | spaced | not_ascii | prefixed | suffixed | capital | a_folder
+type FolderEntries = List<(Digits, NearMiss?)> where it.size <= 6
+
+test "the start counts every copy and nothing else, and leaves them all alone" (
+  entries: FolderEntries,
+) {
+  on_machine(() => {
+    var copies = List<Text>()
+    for (digits, miss) in entries {
+      time = digits.written()
+      name = match miss {
+        none => "unsaved-{time}.json"
+        some(:no_time) => "unsaved-.json"
+        some(:signed) => "unsaved-+{time}.json"
+        some(:spaced) => "unsaved-{time} .json"
+        some(:not_ascii) => "unsaved-{time}٣.json"
+        some(:prefixed) => "old-unsaved-{time}.json"
+        some(:suffixed) => "unsaved-{time}.json.bak"
+        some(:capital) => "unsaved-{time}.JSON"
+        some(:a_folder) => "unsaved-0000{time}.json/notes"
+      }
+
+      write_file("line/{name}", "mine")
+      if miss is none { copies.push_unique(name) }
+    }
+
+    before = main_host().edit_disk(disk => copy disk.files)
+    process = open()
+    expect_notice_of(copies, process)
+    expect quit(process) == 0 and main_host().edit_disk(disk => copy disk.files) == before
   })
 }
