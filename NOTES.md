@@ -55,6 +55,7 @@ None.
 - The last save comes before the screen closes. A request to stop that comes during it waits until it's over, and a signal then ends the program. Of several signals, any one may be the one that ends it.
 - While the terminal is taking no output, the program waits for it, and reads no keys. A signal still gets the last save made at once. If the terminal stays stuck, the program ends by that signal five to ten seconds later, and its messages are lost.
 - A copy's TIME is in milliseconds since 1970. If that name is taken, a later one is used, so no copy replaces another.
+- For the notice at the start, a copy is anything but a folder that's named `unsaved-`, one or more of the digits 0 to 9, and `.json`. Of two with the same number, such as 7 and 007, it names the later in the order of names.
 - OUT OF DATE stays up while a change is waiting to be saved, and gives way to NOT SAVED if that save fails. A file that appears in a folder that had none counts as changed.
 - For the last look at the file, and for the copy before a load, a change that was undone still counts as a change, and one from before the latest load doesn't. If the whole folder has gone, it's made again to hold the copy.
 - A review file with an unknown field, a name that's listed twice, an unlisted name, a support that relies on itself or a row with both a mark and `relies_on_nothing` is refused, with exit code 1. An empty `relies_on` means unassessed, unless `relies_on_nothing` is true, for a safeguard and a support alike.

@@ -35,6 +35,8 @@ If you've changed anything since the start or the last load, `l` first copies yo
 
 The program looks once more as it ends, after a signal too. If you changed anything since the start or the last load, and the file no longer holds what was saved, your version goes to `unsaved-TIME.json` in the same folder, a message names it, and the exit code is 1, or the signal's. **It can't tell whether their version includes your changes, so it makes the copy even then, here and before a load.** If you changed nothing, it makes no copy.
 
+No copy ever replaces another, however many windows make one at once. If the folder has any copies, the status line at the start says "Unsaved work in this folder: " with the latest one's name, and how many more there are, until the first key. The program never opens, changes or removes them, so the notice comes back until you move or delete them. If the folder can't be listed, there's no notice.
+
 In the example, press Down and then Enter to see how the crossing's three safeguards all lead back to the mains feeder. Press Esc and then `m` to take the train stop out for maintenance, and the signal drops to ONE FAILURE.
 
 | Key | What it does |

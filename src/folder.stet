@@ -113,6 +113,27 @@ pub fn rescue(folder: Path, review: Review) -> Text {
   }
 }
 
+// The digits of the time in a copy's name, without leading zeros. There may be too many for an Int.
+fn time_in(name: Str) -> Str? {
+  time = (name.strip_prefix("unsaved-") else return none).strip_suffix(".json") else return none
+  if time.is_empty() or not time.bytes.all(byte => byte.is_digit()) { return none }
+  time.trim_start_chars("0")
+}
+
+// The names of the files that are named as `rescue` names them, the latest last.
+pub fn list_copies(folder: Path) -> List<Text> {
+  claim never uses files except [io.list]
+
+  var found = List<(Size, Text, Text)>()
+  for entry in io.list(folder) {
+    if entry.stat.kind is not :folder and time_in(entry.name) is some(time) {
+      found.push((time.size, time, entry.name))
+    }
+  }
+
+  found.sorted().map(((_, _, name)) => copy name)
+}
+
 // Fails with `changed`, and leaves the old report, if anyone else has changed the review's file.
 // This program's report would then be about other tables than those beside it.
 pub fn ReviewFile.save_report(self, folder: Path, report: Report) {

@@ -171,6 +171,14 @@ fn save_report(path: Path, edit state: State) {
   state.app.notice = "Saved the report as {folder.report_name}, beside the review."
 }
 
+// A copy may have been made when there was no terminal left to say so.
+fn notice_of_copies(path: Path) -> Text {
+  names = folder.list_copies(path) catch _ { [] }
+  latest = names.last() else return ""
+  others = if names.size > 1 { " and {names.size - 1} more" } else { "" }
+  "Unsaved work in this folder: {latest}{others}"
+}
+
 fn run_view(path: Path, edit state: State) -> ui.Ending {
   options = ui.Options { uses_mouse: false }
   with Unsent = Backlog {}, ScreenIo = Queued {} {
@@ -300,5 +308,6 @@ fn main() -> u8 {
   }
 
   var state = State { app: App.new(review), file }
+  state.app.notice = notice_of_copies(path)
   stopping.allowing_time(() => run_on_screen(path, edit state))
 }

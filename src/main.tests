@@ -1,4 +1,5 @@
 // These tests run the real main on a simulated machine.
+import file_details
 import extra/tui
 import server/scenarios {
   HostProcess, becomes_true, consistently, main_host, power_loss, read_file, remove_file,
@@ -1544,5 +1545,13 @@ test "the start counts every copy and nothing else, and leaves them all alone" (
     process = open()
     expect_notice_of(copies, process)
     expect quit(process) == 0 and main_host().edit_disk(disk => copy disk.files) == before
+  })
+}
+
+test "a folder that can't be listed opens with no notice" {
+  on_machine(() => {
+    write_file("line/unsaved-1.json", fire)
+    main_host().run_function(() => file_details.chmod("line", 0o300) catch e { panic("{e}") })
+    expect status_line(open()) == "1 hazard: UNGUARDED (1)"
   })
 }
