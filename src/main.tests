@@ -1555,3 +1555,77 @@ test "a folder that can't be listed opens with no notice" {
     expect status_line(open()) == "1 hazard: UNGUARDED (1)"
   })
 }
+
+const report_file = "line/weak-spots.txt"
+
+const behind_message =
+  "safeguards: weak-spots.txt is behind the review. Press s next time to save it again."
+
+fn top_line(process: HostProcess) -> Text { screen(process).lines()[0].words().list().join(" ") }
+
+fn shows_behind(process: HostProcess) -> Bool { top_line(process).contains("Report behind") }
+
+test "a change puts the saved report behind, through a restart, until s" {
+  on_machine(() => {
+    var process = open_example()
+    press(process, "m", "Train stop is out for maintenance.")
+    expect not shows_behind(process)
+    press(process, "us", "Saved the report")
+    process.type_text("m")
+    wait(50ms)
+    expect top_line(process).ends_with("Report behind Saving…")
+    wait(1s)
+    expect top_line(process).ends_with("Report behind Saved")
+    expect quit(process) == 0 and process.terminal_output().contains(behind_message)
+    expect (read_file(report_file) else "").contains("Buffer overrun: HOLDS")
+
+    process = open()
+    expect shows_behind(process)
+    press(process, "s", "Saved the report")
+    expect not shows_behind(process)
+    report = read_file(report_file) else ""
+    expect report.contains("Buffer overrun: UNDER THREE")
+    expect quit(process) == 0 and not process.terminal_output().contains(behind_message)
+
+    write_file(report_file, "Weak spots as of last week\n{report.cut('\n').1 else ""}")
+    process = open()
+    expect quit(process) == 0 and not process.terminal_output().contains("behind")
+  })
+}
+
+test "looking about and a refused name leave the report as it is, but an undo doesn't" {
+  on_machine(() => {
+    process = open_example()
+    press(process, "s", "Saved the report")
+    press(process, "{down}{right}4", "Checked")
+    press(process, "1?", "Help")
+    press(process, "\x1b", "Independent, verdict")
+    press(process, "aBuffer overrun\r", "already listed")
+    process.type_text("\x1b")
+    wait(1s)
+    expect not process.terminal_output().contains("behind")
+
+    press(process, "mu", "Undid the last change.")
+    expect consistently(3s, () => shows_behind(process))
+    press(process, "s", "Saved the report")
+    expect not shows_behind(process)
+  })
+}
+
+test "a load compares the saved report with the tables that it brings" {
+  on_machine(() => {
+    (ann, bo) = (open_example(), open())
+    press(ann, "sm", "Train stop is out for maintenance.")
+    press(ann, "", "Saved")
+    expect not shows_behind(bo)
+    press(bo, "l", loaded)
+    expect shows_behind(bo)
+
+    press(ann, "m", "Train stop is back in service.")
+    press(ann, "", "Saved")
+    press(ann, "s", "Saved the report")
+    expect shows_behind(bo)
+    press(bo, "l", loaded)
+    expect not shows_behind(bo)
+  })
+}
