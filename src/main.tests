@@ -272,14 +272,14 @@ fn readable() -> Text? {
   if main_host().edit_disk(disk => disk.denied.is_empty()) { read_file(file) } else { none }
 }
 
-fn meddle(meddling: Meddling, versions: [Text]) {
+fn meddle(meddling: Meddling, versions: [Text], path: Str = file) {
   main_host().edit_disk(disk => disk.denied = [])
   match meddling {
-    :put_back(choice) => write_file(file, versions[choice % versions.size])
-    :reformat => if read_file(file) is some(text) { write_file(file, "{text}\n") }
-    :garble => write_file(file, "\{")
-    :remove => if read_file(file) is not none { remove_file(file) }
-    :deny => main_host().edit_disk(disk => disk.denied = [file])
+    :put_back(choice) => write_file(path, versions[choice % versions.size])
+    :reformat => if read_file(path) is some(text) { write_file(path, "{text}\n") }
+    :garble => write_file(path, "\{")
+    :remove => if read_file(path) is not none { remove_file(path) }
+    :deny => main_host().edit_disk(disk => disk.denied = [path])
     :allow => {}
   }
 }
@@ -1627,5 +1627,101 @@ test "a load compares the saved report with the tables that it brings" {
     expect shows_behind(bo)
     press(bo, "l", loaded)
     expect not shows_behind(bo)
+  })
+}
+
+// `failed_s` has the disk fail after that many syncs, modulo 3. After two, the report is in place.
+type ReportStep =
+  | change
+  | undo
+  | look_about
+  | press_s
+  | failed_s(u8)
+  | restart
+  | load_theirs
+  | load_nothing
+  | meddle(Meddling)
+
+type ReportSteps = List<ReportStep> where it.size <= 8
+
+// Whether the saved report, past its first line, is the one on this review.
+fn is_report_on(review: Review) -> Bool {
+  expected = Report.of(Analysis.of(review)).to_text(Moment.epoch())
+  (read_file(report_file) else "").cut('\n').1 == expected.cut('\n').1
+}
+
+test "whatever I do, Report behind shows when it should, and only s writes the report" (
+  starts_with_s: Bool,
+  steps: ReportSteps,
+  exit: Exit,
+) {
+  set_time_limit(120s)
+  on_machine(() => {
+    var shown = review_of(["Fire: Alarm"], ["Alarm: Mains"])
+    write_file(file, saved.encode(shown))
+    var process = open()
+    var versions: List<Text> = [""]
+    var undoable = 0, has_report = false, is_behind = false, was_meddled = false
+    for step in (if starts_with_s { [ReportStep.press_s] } else { [] }) + steps {
+      before = read_file(report_file)
+      match step {
+        :change => process.type_text("1m")
+        :undo => process.type_text("1u")
+        :look_about => process.type_text("2{down}34")
+        :press_s => process.type_text("s")
+        :failed_s(syncs) => {
+          set_disk_fault(:error_after(syncs % 3), optional: true)
+          process.type_text("s")
+        }
+        :restart => {
+          expect quit(process) == 0
+          expect process.terminal_output().contains(behind_message) == is_behind
+          process = open()
+        }
+        :load_theirs => {
+          shown.toggle_maintenance(0)
+          write_file(file, saved.encode(shown))
+          process.type_text("l")
+        }
+        :load_nothing => process.type_text("l")
+        :meddle(meddling) => {
+          meddle(meddling, versions, report_file)
+          was_meddled = true
+        }
+      }
+
+      wait(1s)
+      set_disk_fault(:ok)
+      is_denied = main_host().edit_disk(disk => not disk.denied.is_empty())
+      if read_file(report_file) is some(text) { versions.push_unique(text) }
+      if step is :change or (step is :undo and undoable > 0) {
+        shown.toggle_maintenance(0)
+        undoable += if step is :change { 1 } else { -1 }
+        is_behind = has_report
+      } else if step is :restart | :load_theirs {
+        (undoable, has_report) = (0, is_denied or read_file(report_file) is not none)
+        is_behind = has_report and (is_denied or not is_report_on(shown))
+      } else if step is :press_s | :failed_s(_) {
+        if screen(process).contains("Saved the report") { is_behind = false }
+        if not is_denied and is_report_on(shown) { has_report = true }
+      }
+
+      expect shows_behind(process) == is_behind
+      expect step is :press_s | :failed_s(_) | :meddle(_) or read_file(report_file) == before
+
+      // The harm, whatever the rules above say.
+      if not was_meddled and read_file(report_file) is not none and not is_report_on(shown) {
+        expect shows_behind(process)
+      }
+    }
+
+    match exit {
+      :q => process.type_text("q")
+      :ctrl_c => process.type_text("\x03")
+      :sigterm => process.signal(:term)
+    }
+
+    expect process.wait_for_exit(10s) == exit.code
+    expect process.terminal_output().contains(behind_message) == is_behind
   })
 }
