@@ -22,6 +22,7 @@ None.
 16. Loading never changes the file that it reads.
 17. A file that's refused is never loaded, even in part.
 18. However the program is asked to stop, and however often, my changes end up in the review's file or in a copy, except as README.md says.
+19. If nobody else touches the folder, a saved report that no longer matches the tables is always shown as behind.
 
 ## Other rules
 - An unassessed safeguard earns no credit until its dependencies are filled in. The report names it beside the hazard.
@@ -44,6 +45,7 @@ None.
 - A pair isn't listed if one of its two failures is enough alone.
 - The line that totals the verdicts, and the help, give them in the order of README.md's table. The total has a provisional verdict just before the firm one.
 - The saved report changes only when `s` is pressed, and says when that was, in UTC. If someone else has changed or removed review.json since this program read or wrote it, `s` leaves the old report and says why.
+- An `s` that fails leaves "Report behind" as it was. If there was no report, and the save failed only once the file was in place, that counts as having made one. An `l` that loads nothing doesn't look at the report.
 - On a short terminal the panel shrinks, and then goes, to leave room for the table.
 - Undo goes back as far as the latest load, or else the start of the session.
 - `l` works in the tables and the report, but not while a box is open. The same table stays open, and an open report goes to its top.

@@ -27,6 +27,8 @@ Buffer overrun             ●  ·  ●  ·  ·  ·  ·  ·  3 of 3  HOLDS
 
 The argument is a folder that holds one review. Name a new folder to start an empty one. Each change is saved to `review.json` there within a moment, and `s` saves the report beside it as `weak-spots.txt`.
 
+Only `s` writes the report. While it's behind the tables, the top line says "Report behind", and so does a message at the end, which doesn't change the exit code. At the start and after a load, a report is behind if it can't be read, or if, past its first line, it differs from what `s` would write. After that, any change or undo puts it behind until `s` next succeeds. If there was no report, nothing is behind until `s` has made one. **A report that someone else saves or removes isn't noticed until the next start or load.**
+
 If someone else changes or removes `review.json`, or it can't be read, "Saved" gives way to OUT OF DATE within two seconds. Their file is left alone. The warning goes if the same bytes come back. While a change of yours can't be saved, NOT SAVED shows instead.
 
 Press `l` to load what the file now holds, in place of what's on the screen. Nothing is merged, nothing loads without the key, and undo goes back no further. If the file has been removed, can't be read or would be refused at the start, `l` says why, and the tables stay as they were.

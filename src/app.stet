@@ -17,6 +17,9 @@ pub type Axis = row | column
 // Whether the review that's on the screen has been written to its file.
 pub type Saving = saved | pending | failed(Text)
 
+// Whether the report in the folder is the one on the tables, as far as this program knows.
+pub type SavedReport = absent | current | behind
+
 pub type App {
   // The only copy of the review is the one in here, so no change can skip the analysis.
   pub readonly analysis: Frozen<Analysis>,
@@ -34,6 +37,7 @@ pub type App {
   pub readonly saving: Saving = :saved,
   // Why the file no longer holds what was read or saved, if the latest look found that.
   pub readonly out_of_date: Text? = none,
+  pub readonly saved_report: SavedReport = :absent,
   // Whether anything has been changed since the review was read, even if it was then undone.
   pub readonly has_changed: Bool = false,
   // How many times the review has been replaced by the latest version of its file.
@@ -61,6 +65,17 @@ pub type App {
 
   // No edit takes the warning away. Only a look at the file does, or a save or a load.
   claim every method except [note_look, note_saved, start_over] { @out_of_date == old @out_of_date }
+
+  // **Behind means behind.** Any change or undo puts a saved report behind, and it stays so.
+  claim every method except [note_report, start_over] {
+    @saved_report == (if old @saved_report is :absent { :absent } else { :behind })
+      or (@saved_report == old @saved_report and @analysis.review == (old @analysis).review)
+  }
+
+  // Moving about, or an edit that's refused, doesn't.
+  claim every method except [note_report, start_over, load, undo] {
+    if @analysis.review == (old @analysis).review { @saved_report == old @saved_report }
+  }
 
   // **Undo.** Each change puts the review as it was in the history, and nothing else does.
   claim every method except [undo, load, start_over] {
@@ -140,6 +155,7 @@ fn App.load(edit self, take review: Review) {
   (@analysis, @report) = (Frozen.of(Analysis.of(review)), none)
   @has_changed = true
   if @saving is :saved { @saving = :pending }
+  if @saved_report is :current { @saved_report = :behind }
   for kind in Kind.all {
     @place(kind, @cursors[Int(kind)].row, @cursors[Int(kind)].column)
   }
@@ -208,6 +224,8 @@ pub fn App.note_saved(edit self) {
 }
 
 pub fn App.note_look(edit self, take problem: Text?) { @out_of_date = problem }
+
+pub fn App.note_report(edit self, found: SavedReport) { @saved_report = found }
 
 pub fn App.note_failed_load(edit self, reason: Str) {
   (@notice, @notice_wraps) = ("Not loaded: {reason}", true)

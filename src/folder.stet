@@ -148,3 +148,11 @@ pub fn ReviewFile.save_report(self, folder: Path, report: Report) {
   io.make_folders(folder)
   io.save("{folder}/{report_name}", report.to_text(Clock.now()))
 }
+
+// Returns none if there's no report. It works after a signal too, so that one can't make a report
+// seem unreadable.
+pub fn read_report(folder: Path) -> List<u8>? {
+  claim never uses files except [files.read]
+
+  as_cleanup(() => file_changes.snapshot("{folder}/{report_name}")).bytes
+}

@@ -8,7 +8,8 @@ import system
 import tasks
 import terminal
 import extra/term_ui as ui
-import ./app { App }
+import ./analysis { Analysis }
+import ./app { App, SavedReport }
 import ./folder { ReviewFile }
 import ./output { Backlog, Queued, Unsent }
 import ./report { Report }
@@ -44,6 +45,7 @@ claim never uses files except [files.read, ReviewFile.save, folder.rescue, Revie
 claim never uses App.note_saved except [save]
 claim never uses App.start_over except [load_latest]
 claim never uses App.note_look except [look]
+claim never uses App.note_report except [recheck_report, save_report]
 
 fn save(path: Path, edit state: State) {
   claim before App.note_saved(app) {
@@ -88,6 +90,28 @@ fn look(path: Path, edit state: State) {
   })
 }
 
+// Compares the report in the folder with the one that `s` would write.
+fn look_at_report(path: Path, analysis: Analysis) -> SavedReport {
+  claim (result is :absent) == (folder.read_report returned none)
+  claim (result is :current) == any folder.read_report(_) returned found {
+    found is some(bytes) and Report.of(analysis).is_in(bytes)
+  }
+
+  found = folder.read_report(path) catch _ { return :behind }
+  bytes = found else return :absent
+  if Report.of(analysis).is_in(bytes) { :current } else { :behind }
+}
+
+fn recheck_report(path: Path, edit app: App) {
+  claim any look_at_report(_, analysis) returned found {
+    analysis == app.analysis.value and app.saved_report == found
+  }
+
+  claim app.review() == (old app).review()
+
+  app.note_report(look_at_report(path, app.analysis.value))
+}
+
 // Shows what the file now holds, if someone else has changed it, or else says why not.
 fn load_latest(path: Path, edit state: State) {
   // **Loading never changes the file.** All that it can write is a copy, under a name that's free.
@@ -122,6 +146,10 @@ fn load_latest(path: Path, edit state: State) {
   claim every folder.rescue(_, _) returned name { state.copies == before.copies + [name] }
   claim if not before.app.has_changed { folder.rescue never called }
 
+  // The saved report is compared with what was loaded, and only then.
+  claim after App.start_over(_, _) returned _ { recheck_report called }
+  claim App.start_over called or state.app.saved_report == before.app.saved_report
+
   look(path, edit state)
   if state.app.out_of_date is none {
     state.app.notice = "Already up to date."
@@ -153,6 +181,7 @@ fn load_latest(path: Path, edit state: State) {
   }
 
   state.app.start_over(review)
+  recheck_report(path, edit state.app)
   state.file = file
   state.app.notice = notice
 }
@@ -162,12 +191,29 @@ fn save_report(path: Path, edit state: State) {
     file == (old state).file and written == Report.of((old state).app.analysis.value)
   }
 
+  // Only a save that succeeds brings a report up to date, and one that fails forgets nothing.
+  spec was = (old state).app.saved_report
+  claim if ReviewFile.save_report returned _ {
+    state.app.saved_report is :current
+  } else {
+    state.app.saved_report == was or (was is :absent and look_at_report returned :current)
+  }
+
   state.file.save_report(path, Report.of(state.app.analysis.value)) catch e {
     reason = if e.reason is :changed { "someone else has changed the review." } else { "{e}" }
     state.app.notice = "The report was NOT saved: {reason}"
+
+    // A save can fail after it has made the file, which the next change then puts behind.
+    if state.app.saved_report is :absent
+        and e.reason is not :changed
+        and look_at_report(path, state.app.analysis.value) is :current {
+      state.app.note_report(:current)
+    }
+
     return
   }
 
+  state.app.note_report(:current)
   state.app.notice = "Saved the report as {folder.report_name}, beside the review."
 }
 
@@ -247,6 +293,11 @@ fn tell_at_exit(state: State, last_save: LastSave) {
   for name in state.copies {
     Log.line("safeguards: your version from before a load is in the review's folder, as {name}")
   }
+
+  if state.app.saved_report is :behind {
+    name = folder.report_name
+    Log.line("safeguards: {name} is behind the review. Press s next time to save it again.")
+  }
 }
 
 // Takes over the terminal, runs the view until it ends, and saves. Only then does it put the
@@ -294,6 +345,7 @@ fn main() -> u8 {
     }
   }
 
+  claim before run_on_screen(_, _) { recheck_report called }
   claim never uses save_at_exit except [run_on_screen]
   claim every run_on_screen(_, _) returned code { result == code }
 
@@ -308,6 +360,7 @@ fn main() -> u8 {
   }
 
   var state = State { app: App.new(review), file }
+  recheck_report(path, edit state.app)
   state.app.notice = notice_of_copies(path)
   stopping.allowing_time(() => run_on_screen(path, edit state))
 }

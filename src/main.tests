@@ -1624,6 +1624,7 @@ test "a load compares the saved report with the tables that it brings" {
     press(ann, "m", "Train stop is back in service.")
     press(ann, "", "Saved")
     press(ann, "s", "Saved the report")
+    press(bo, down, "4 hazards")  // This clears the notice of the first load.
     expect shows_behind(bo)
     press(bo, "l", loaded)
     expect not shows_behind(bo)
@@ -1723,5 +1724,31 @@ test "whatever I do, Report behind shows when it should, and only s writes the r
 
     expect process.wait_for_exit(10s) == exit.code
     expect process.terminal_output().contains(behind_message) == is_behind
+  })
+}
+
+test "a first report whose save failed once it was in place is put behind like any other" {
+  on_machine(() => {
+    process = open_example()
+    set_disk_fault(:error_after(2))  // The third sync is the one after the rename.
+    press(process, "s", "The report was NOT saved")
+    set_disk_fault(:ok)
+    expect read_file(report_file) is not none and not shows_behind(process)
+    press(process, "m", "Report behind")
+  })
+}
+
+test "a report that's empty, cut short, longer or unreadable is behind at the start" {
+  on_machine(() => {
+    process = open_example()
+    report = saved_report(process)
+    expect quit(process) == 0
+    if each(some(""), some("\n"), some(report.trim_end()), some("{report}\n"), none) is some(text) {
+      write_file(report_file, text)
+    } else {
+      main_host().edit_disk(disk => disk.denied = [report_file])
+    }
+
+    expect shows_behind(open())
   })
 }

@@ -255,3 +255,10 @@ pub fn Report.to_text(self, now: Moment) -> Text {
   for line in @lines { text.add("{"  ".repeat(line.depth)}{line.text}\n") }
   text
 }
+
+// Whether a file holds this report. Its first line, which has the time, may be anything.
+pub fn Report.is_in(self, contents: [u8]) -> Bool {
+  line_end = contents.find('\n') else return false
+  text = @to_text(Moment.epoch())
+  contents[line_end + 1..] == (text.cut('\n').1 else "").bytes
+}

@@ -57,6 +57,7 @@ fn tab_bar(edit app: App) {
 
   ui.row(() => {
     ui.styled_text(runs, wraps: false, width: :fill)
+    if app.saved_report is :behind { ui.label("Report behind  ", style: tables.caution) }
     if app.saving is :saved and app.out_of_date is none {
       ui.label("Saved", style: ui.theme().muted)
     }
