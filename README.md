@@ -39,6 +39,13 @@ The program looks once more as it ends, after a signal too. If you changed anyth
 
 No copy ever replaces another, however many windows make one at once. If the folder has any copies, the status line at the start says "Unsaved work in this folder: " with the latest one's name, and how many more there are, until the first key. The program never opens, changes or removes them, so the notice comes back until you move or delete them. If the folder can't be listed, there's no notice.
 
+The last save comes before the screen closes. Once it has begun, no further Ctrl-C, signal or closed terminal stops it, and a terminal that's paused or frozen doesn't hold it up after a signal. **These ways of stopping can still lose work:**
+- SIGKILL, a power cut, a crash, running out of memory, or any fatal signal but SIGTERM, SIGHUP, SIGINT and SIGQUIT. There's then no last save and no copy, so you lose what isn't in the file: the last moment's changes, or all that's under NOT SAVED or OUT OF DATE.
+- If one of those four signals, or closing the terminal, is what first asks the program to stop, it has five seconds. A very slow change or a very slow disk can use them up. After `q` or Ctrl-C there's no limit, once the program has read the key.
+- If neither the file nor a copy can be written, as on a full disk, the review is printed. That's lost if the terminal has closed or is taking no output, and a further signal can cut it short.
+- Keys that the program hasn't yet read when a signal comes, or the terminal closes, are dropped. It reads none while it's waiting for a stuck terminal.
+- If the terminal stops taking output just as Ctrl-Z suspends the program, or before `fg` has brought it back, the program waits there, and a signal can end it with no last save.
+
 In the example, press Down and then Enter to see how the crossing's three safeguards all lead back to the mains feeder. Press Esc and then `m` to take the train stop out for maintenance, and the signal drops to ONE FAILURE.
 
 | Key | What it does |
@@ -127,8 +134,9 @@ Here the file is *ours* if it still holds what this program last read, wrote or 
 - The report that `s` saves is made from the tables as they stand, and is written only if the review's file was just found to be ours.
 - Each look at the file sets the OUT OF DATE warning if the file isn't ours or can't be read, and otherwise clears it. Nothing else clears it, except a successful save or a load.
 - If you've changed anything since the start or the last load, the program saves once more as it ends, unless the review is already saved and the file is still ours. If that save fails, the review goes to a copy, or failing that is printed, and `main` returns 1.
+- A copy is only ever written under a name that's free.
 
-**That doesn't prove that your work survives every exit.** A review that's printed is lost if its terminal has closed. And after a signal the program has five seconds, so a very slow change can use up the time for the last save. REVIEWS.md has a case of each.
+**That doesn't prove that your work survives every exit.** The proofs are about calls that return. That signals and a stuck terminal let the last save run is only tested, and "Running it" lists the ways of stopping that don't.
 
 **Loading**
 - A load happens only if the file is there, isn't ours, and is accepted by the code that reads it at the start. If nothing is loaded, the review stays as it was, and the other version doesn't become ours.
@@ -139,10 +147,18 @@ Here the file is *ours* if it still holds what this program last read, wrote or 
 For both saving and loading, these are only tested:
 - That a change is saved and the file is looked at while the program runs, and how soon.
 - That `l` does load a good file that someone else has changed.
-- What the screen shows and says, the report's scrolling, and naming the copies at the end.
+- What the screen shows and says, the report's scrolling, and naming the copies at the start and the end.
+- That another name is tried when a copy's is taken.
 - Which files are used, and turning the review into JSON text and back.
 
 Stet's library checks that the file is ours just before it replaces it. Two copies of this program take turns, but a save by an editor in that instant can be lost. The check before a report takes no turn, so it misses a save by anyone in that instant.
+
+**A report that's behind**
+- At the start and after a load, the saved report is compared with the one on the tables. It counts as up to date just when it was read and matches, as absent just when there's no file, and otherwise as behind.
+- Any change to the review puts a saved report behind. Moving about, or an edit that's refused, doesn't.
+- A report that's behind stays so until `s` succeeds or a load compares it again.
+
+Whether a file's text matches the report, past its first line, is only tested. So is showing "Report behind", and the message at the end.
 
 The proofs don't rule out a crash, or running out of memory or time.
 
@@ -155,7 +171,10 @@ The proofs don't rule out a crash, or running out of memory or time.
 - That OUT OF DATE comes and goes within two seconds, and that "Saved" shows just when the file holds what's on the screen, in drawn sessions in which others replace, garble or remove the file, or make it unreadable.
 - That `l` shows the file or says why not, and that each version of yours that it replaces is in a copy that's named at the end, in drawn sessions in which others change the file. Also that a review with 400 of each has the same report after a load as after a fresh start.
 - Saving and loading, with a full disk, half-finished saves, power cuts, signals, edits by hand and two copies of the program on one review.
-- Speed, which is otherwise measured by hand. With 400 each of hazards, safeguards and supports, and a few marks in most rows, a change took about 20 ms, and with 2,000 of each about 0.3 s. A load takes about as long as starting, which was 20 ms and 0.4 s. A change's time grows with the cube of the safeguards that are marked for one hazard: with all 400 marked for every hazard, and two supplies between them, a change took 10 s. Unassessed supports can call for a second search, which added 20% to the sparse tables and up to 70% to dense ones.
+- That a change survives any series of ways of stopping, on a slow disk, in drawn sessions. The built program is also stopped twice, in two windows at once, and on real terminals that are paused or frozen.
+- That each of up to five windows gets its own copy, in a folder where names are taken, and that the start counts every copy and names the latest.
+- That "Report behind" and its message follow the rules above, in drawn sessions with loads, restarts, saves that fail, and others who change the report.
+- Speed, which is otherwise measured by hand. With 400 each of hazards, safeguards and supports, and a few marks in most rows, a change took about 20 ms, and with 2,000 of each about 0.3 s. A load takes about as long as starting, which was 20 ms and 0.4 s. Comparing a saved report added 0.03 s with 2,000 of each. A change's time grows with the cube of the safeguards that are marked for one hazard: with all 400 marked for every hazard, and two supplies between them, a change took 10 s. Unassessed supports can call for a second search, which added 20% to the sparse tables and up to 70% to dense ones.
 - With 400 of each and a set in a quarter of the rows, a change took 15 to 90 ms, and up to 0.8 s in a review built to have 16 million pairs. The cost of sets grows with the cube of the entries: with 2,000 of each, a change took 0.7 s and 0.5 GB where most supports had one mark, and 3.5 s and 1.8 GB where they had three.
 
 ## What's checked as it runs
@@ -179,4 +198,5 @@ Names, and a file that was edited by hand, are checked as they're read. Each edi
 | report, details | The findings in words |
 | app, view, dialogs, tables, grid | The interface |
 | saved, folder, main | The file's format, saving and starting |
+| stopping, output | Keeping signals, and a stuck terminal, from cutting short the last save |
 | samples.tests, model.tests | The reviews that tests draw, and the plain model |
