@@ -153,6 +153,9 @@ pub fn ReviewFile.save_report(self, folder: Path, report: Report) {
 // seem unreadable.
 pub fn read_report(folder: Path) -> List<u8>? {
   claim never uses files except [files.read]
+  claim if succeeds {
+    any file_changes.snapshot(_, _) returned found { result == found.bytes }
+  }
 
   as_cleanup(() => file_changes.snapshot("{folder}/{report_name}")).bytes
 }

@@ -45,7 +45,6 @@ claim never uses files except [files.read, ReviewFile.save, folder.rescue, Revie
 claim never uses App.note_saved except [save]
 claim never uses App.start_over except [load_latest]
 claim never uses App.note_look except [look]
-claim never uses App.note_report except [recheck_report, save_report]
 
 fn save(path: Path, edit state: State) {
   claim before App.note_saved(app) {
@@ -102,16 +101,6 @@ fn look_at_report(path: Path, analysis: Analysis) -> SavedReport {
   if Report.of(analysis).is_in(bytes) { :current } else { :behind }
 }
 
-fn recheck_report(path: Path, edit app: App) {
-  claim any look_at_report(_, analysis) returned found {
-    analysis == app.analysis.value and app.saved_report == found
-  }
-
-  claim app.review() == (old app).review()
-
-  app.note_report(look_at_report(path, app.analysis.value))
-}
-
 // Shows what the file now holds, if someone else has changed it, or else says why not.
 fn load_latest(path: Path, edit state: State) {
   // **Loading never changes the file.** All that it can write is a copy, under a name that's free.
@@ -147,7 +136,10 @@ fn load_latest(path: Path, edit state: State) {
   claim if not before.app.has_changed { folder.rescue never called }
 
   // The saved report is compared with what was loaded, and only then.
-  claim after App.start_over(_, _) returned _ { recheck_report called }
+  claim App.start_over never called or any look_at_report(_, analysis) returned found {
+    analysis == state.app.analysis.value and state.app.saved_report == found
+  }
+
   claim App.start_over called or state.app.saved_report == before.app.saved_report
 
   look(path, edit state)
@@ -181,7 +173,7 @@ fn load_latest(path: Path, edit state: State) {
   }
 
   state.app.start_over(review)
-  recheck_report(path, edit state.app)
+  state.app.note_report(look_at_report(path, state.app.analysis.value))
   state.file = file
   state.app.notice = notice
 }
@@ -306,6 +298,7 @@ fn run_on_screen(path: Path, edit state: State) -> u8 {
   // Starting afresh would forget an unsaved change, or take someone else's file for ours.
   claim never uses App.new except [load_latest]
   claim never uses folder.load except [load_latest]
+  claim never uses App.note_report except [load_latest, save_report]
 
   // No way out skips the last save, or fails to say how it went.
   claim after run_view(_, _) returned _ { save_at_exit called }
@@ -345,7 +338,12 @@ fn main() -> u8 {
     }
   }
 
-  claim before run_on_screen(_, _) { recheck_report called }
+  claim before run_on_screen(_, state) {
+    any look_at_report(_, analysis) returned found {
+      analysis == state.app.analysis.value and state.app.saved_report == found
+    }
+  }
+
   claim never uses save_at_exit except [run_on_screen]
   claim every run_on_screen(_, _) returned code { result == code }
 
@@ -360,7 +358,7 @@ fn main() -> u8 {
   }
 
   var state = State { app: App.new(review), file }
-  recheck_report(path, edit state.app)
+  state.app.note_report(look_at_report(path, state.app.analysis.value))
   state.app.notice = notice_of_copies(path)
   stopping.allowing_time(() => run_on_screen(path, edit state))
 }
