@@ -5,24 +5,17 @@ None.
 
 ## Rules that must always hold
 1. Every single failure and every pair of failures that leaves a hazard unguarded is found, however indirect the dependence, and nothing else is called one.
-2. Safeguards that share a support are never counted as independent.
-3. A safeguard whose dependencies haven't been filled in is shown as unassessed, and never makes a hazard look safer.
-4. A safeguard that's out for maintenance protects nothing, and the picture is never behind the tables.
-5. Changing one entry never moves a mark to another.
-6. My work isn't lost: a change is saved or I'm told that it isn't, and when I quit, my changes are in the file or I'm told where they are. A file that can't be read, or that someone else has changed, is never overwritten.
-7. No two entries of one kind have names that differ only in case, spaces or characters that can't be seen, since a support that's entered twice would hide that it's shared.
-8. Marking an unassessed safeguard for a hazard never changes the order of the hazards in the report.
-9. Taking a safeguard out for maintenance never gives a hazard a better rank.
-10. Filling in an unassessed support's row never changes a verdict that has no ?.
-11. Taking a safeguard out for maintenance never turns a provisional verdict into the same verdict with no ?.
-12. Sets never change the independent count, or rank a hazard worse than plain marks would.
-13. Two supplies never hold each other up: a set on a circle isn't counted.
-14. A review without sets has the report that it had before there were sets.
-15. After a load, the tables and the report hold just what a fresh start on that file would give.
-16. Loading never changes the file that it reads.
-17. A file that's refused is never loaded, even in part.
-18. However the program is asked to stop, and however often, my changes end up in the review's file or in a copy, except as README.md says.
-19. If nobody else touches the folder, a saved report that no longer matches the tables is always shown as behind.
+2. Safeguards that share a support are never counted as independent, and sets never change the independent count.
+3. Sets never rank a hazard worse than plain marks would, but two supplies never hold each other up: a set on a circle isn't counted.
+4. A safeguard whose dependencies haven't been filled in is shown as unassessed, and never makes a hazard look safer. Marking it for a hazard never changes the order of the hazards in the report.
+5. Filling in an unassessed support's row never changes a verdict that has no ?.
+6. A safeguard that's out for maintenance protects nothing. Taking one out never gives a hazard a better rank, or turns a provisional verdict into the same verdict with no ?.
+7. The picture is never behind the tables. If nobody else touches the folder, a saved report that no longer matches them is always shown as behind.
+8. Changing one entry never moves a mark to another.
+9. No two entries of one kind have names that differ only in case, spaces or characters that can't be seen, since a support that's entered twice would hide that it's shared.
+10. My work isn't lost. A change is saved or I'm told that it isn't. However the program is asked to stop, and however often, my changes end up in the review's file, or else in a copy and I'm told where, except as README.md says.
+11. A file that can't be read, or that someone else has changed, is never overwritten, and loading never changes the file that it reads.
+12. A load is all or nothing. After one, the tables and the report hold just what a fresh start on that file would give, and a file that's refused is never loaded, even in part.
 
 ## Other rules
 - An unassessed safeguard earns no credit until its dependencies are filled in. The report names it beside the hazard.
