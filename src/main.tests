@@ -7,7 +7,8 @@ import server/scenarios {
 }
 import ./analysis { Analysis, Verdict }
 import ./review { Review }
-import ./samples { review_of }
+import ./samples { example, review_of }
+import ./screens { down, end, escape, right, row, single_spaced }
 
 with scenarios
 
@@ -22,6 +23,13 @@ fn screen(process: HostProcess) -> Text {
   var pane = tui.Pane.new(80, 24, 0)
   _ = pane.push(process.terminal_output().bytes)
   pane.frame(0).text()
+}
+
+// Types the keys, and returns the screen a moment later, before any change has been saved.
+fn screen_after(process: HostProcess, keys: Str) -> Text {
+  process.type_text(keys)
+  wait(50ms)
+  screen(process)
 }
 
 // Types the keys, and waits for the screen to show the text.
@@ -144,8 +152,6 @@ test "a file that's changed or removed by hand stays so, even after a save has f
     expect hazards_in(rescued_by(process)) == ["Fire", "Flood"]
   })
 }
-
-const example: [u8] = embed "../example/review.json"
 
 // Whether Train stop is out for maintenance in this version of the example.
 fn is_train_stop_out(path: Str) -> Bool {
@@ -370,8 +376,8 @@ test "every sort of change is saved, and so is its undoing" {
         "3n",
         "2 ",
         "2b",
-        "3\x1b[C ",
-        "3\x1b[Cb",
+        "3{right} ",
+        "3{right}b",
         "rs\r",
         "dy",
         "Dy",
@@ -445,7 +451,7 @@ test "s writes the report on the review that's in the file, or else nothing" (tu
     first = review_of(["Fire: Alarm, Door, Hose"], ["Alarm: Mains", "Door: Ann", "Hose: Pump"])
     write_file(file, saved.encode(first))
     copies = [open(), open()]
-    copies[Int(Reviewer.bo)].type_text("\x1b[C")  // So Ann's m is for Alarm, and Bo's for Door.
+    copies[Int(Reviewer.bo)].type_text(right)  // So Ann's m is for Alarm, and Bo's for Door.
     var shown = [copy first, copy first]
     for turn in turns {
       in_file =
@@ -530,14 +536,14 @@ test "hazards with no counted safeguard head the report, in the table's order" {
       "Collision: ONE FAILURE",
     ])
 
-    press(process, "\x1b[B\x1b[Cm", "Lights is out for maintenance.")
+    press(process, "{down}{right}m", "Lights is out for maintenance.")
     check_report(process, "3 hazards: UNGUARDED (1), UNASSESSED (1), ONE FAILURE (1)", [
       "Collision: UNASSESSED",
       "Flood: UNGUARDED",
       "Derailment: ONE FAILURE",
     ])
 
-    press(process, "\x1b[C ", "UNGUARDED (2)")  // This clears Siren's mark for Collision.
+    press(process, "{right} ", "UNGUARDED (2)")  // This clears Siren's mark for Collision.
     check_report(process, "3 hazards: UNGUARDED (2), ONE FAILURE (1)", [
       "Collision: UNGUARDED",
       "Flood: UNGUARDED",
@@ -545,9 +551,6 @@ test "hazards with no counted safeguard head the report, in the table's order" {
     ])
   })
 }
-
-const down = "\x1b[B"
-const right = "\x1b[C"
 
 // Saves the report and returns it, and goes back to the first table.
 fn saved_report(process: HostProcess) -> Text {
@@ -608,7 +611,7 @@ test "tracing each support back to the mains turns HOLDS? into ONE FAILURE" {
     process = open_old_file()
     press(process, "3n{down}n{down}n1", "1 hazard: HOLDS (1)")
 
-    press(process, "3\x1b[5~\x1b[F 1", "3 of 3  HOLDS?")  // Page Up and End go to the top right.
+    press(process, "3\x1b[5~{end} 1", "3 of 3  HOLDS?")  // Page Up and End go to the top right.
     expect screen(process).contains("Unassessed supports: Mains ")
     press(process, "3n", "Clear its marks first.")
 
@@ -670,15 +673,6 @@ fn open_collision(
   open()
 }
 
-// Types the keys, and waits for a table's row to read so, with single spaces between its parts.
-fn press_for_row(process: HostProcess, keys: Str, row: Str) {
-  process.type_text(keys)
-  expect becomes_true(
-    2s,
-    () => screen(process).lines().any(line => line.words().list().join(" ") == row),
-  )
-}
-
 // The lines under a heading of a report, down to this many levels below it.
 fn under(report: Str, heading: Str, levels: Int = 1) -> List<Text> {
   lines = report.lines()
@@ -697,11 +691,12 @@ test "two marks become a set, and come apart again" {
   on_machine(() => {
     process = open_collision("Mains, Battery", ["Lights: Mains, Battery", "Horn: Mains"])
     press(process, "", "1 of 2  ONE FAILURE")
-    press_for_row(process, "2b", "Lights A ●")
+    expect row(screen_after(process, "2b"), "Lights") == "Lights A ●"
     press(process, "1", "1 of 2  ONE FAILURE")
     expect saved_report(process).contains("\nBackups not counted: Lights (Mains)\n\n")
 
-    press_for_row(process, "2{right}b1", "Collision ◐ ◐ 1 of 2 TWO FAILURES")
+    expect row(screen_after(process, "2{right}b1"), "Collision")
+      == "Collision ◐ ◐ 1 of 2 TWO FAILURES"
     report = saved_report(process)
     expect not report.contains("Backups")
     expect under(report, "Pairs") == ["Mains (Horn) + Battery, together removing Lights"]
@@ -710,12 +705,12 @@ test "two marks become a set, and come apart again" {
     expect under(report, "The other supports in those pairs:", 2)
       == ["Battery", "Lights ⇢ Battery (backed up)"]
 
-    press_for_row(process, "2b", "Lights A B")
+    expect row(screen_after(process, "2b"), "Lights") == "Lights A B"
     press(process, "1", "1 of 2  ONE FAILURE")
     expect saved_report(process)
       .contains("\nBackups not counted: Lights (Mains); Lights (Battery)\n")
     expect quit(process) == 0
-    press_for_row(open(), "2", "Lights A B")
+    expect row(screen_after(open(), "2"), "Lights") == "Lights A B"
   })
 }
 
@@ -736,10 +731,10 @@ test "a duct that both supplies run through defeats the backup" {
       == ["Mains", "Generator"]
     expect under(report, "Backups that one failure defeats:") == ["Room (Mains or Generator): Duct"]
 
-    press_for_row(process, "3", "Room A A · 1 hazard unguarded")
-    for row in ["Mains · · ●", "Generator · · ●", "Duct · · · 1 hazard unguarded"] {
-      press_for_row(process, "", row)
-    }
+    expect row(screen_after(process, "3"), "Room") == "Room A A · 1 hazard unguarded"
+    expect row(screen(process), "Mains") == "Mains · · ●"
+    expect row(screen(process), "Generator") == "Generator · · ●"
+    expect row(screen(process), "Duct") == "Duct · · · 1 hazard unguarded"
 
     press(process, down, "Relies on: Duct")
     expect not screen(process).contains("Its failure removes")
@@ -754,7 +749,7 @@ test "safeguards that share the mains aren't independent, though each has its ow
       "Radar: Mains or Cell 3",
     ])
 
-    press_for_row(process, "", "Collision ◐ ◐ ◐ 1 of 3 UNDER THREE")
+    expect row(screen(process), "Collision") == "Collision ◐ ◐ ◐ 1 of 3 UNDER THREE"
     press(process, "", "Shared supports (1): Mains (Lights; Barriers; Radar)")
     expect not saved_report(process).contains("Pairs")
 
@@ -771,7 +766,8 @@ test "a backup doesn't help a safeguard whose controller needs the mains" {
       ["Controller: Mains"],
     )
 
-    press_for_row(process, "2{right.repeat(3)}bbb{right}bbb", "Lights ● A A C C")
+    expect row(screen_after(process, "2{right.repeat(3)}bbb{right}bbb"), "Lights")
+      == "Lights ● A A C C"
     press(process, "", "Relies on: Controller; Mains or Battery; Fibre or Radio")
     report = saved_report(process)
     expect under(report, "Single", 2)
@@ -794,7 +790,7 @@ test "two supplies that back each other up aren't counted as doing so" {
     expect under(report, "Single") == ["East", "West", "Grid 1", "Grid 2"]
     expect under(report, "Grid 2") == ["Lights → East → West → Grid 2"]
 
-    press_for_row(process, "3{down} ", "West · · A")
+    expect row(screen_after(process, "3{down} "), "West") == "West · · A"
     report = saved_report(process)
     expect report.contains("\nBackups not counted: West (Grid 2)\n")
     expect under(report, "Single") == ["East"]
@@ -821,17 +817,17 @@ test "an unassessed backup gives a ?, and may turn out to be none" {
 test "a set shrinks as its members are deleted, and undo brings them back" {
   on_machine(() => {
     process = open_collision("Spare, Mains, Battery, Generator", ["Lights"])
-    press_for_row(process, "2{right}bb{right}bb{right}bb", "Lights · B B B")
+    expect row(screen_after(process, "2{right}bb{right}bb{right}bb"), "Lights") == "Lights · B B B"
     press(process, "n", "Clear its marks first.")
     press(process, "1", "1 of 1  UNDER THREE")
 
-    press_for_row(process, "3dy2", "Lights B B B")
+    expect row(screen_after(process, "3dy2"), "Lights") == "Lights B B B"
     press(process, "Dy1", "1 of 1  TWO FAILURES")
     press(process, "2Dy1", "1 of 1  ONE FAILURE")
     expect saved_report(process).contains("\nBackups not counted: Lights (Mains)\n")
-    press_for_row(process, "2Dy", "? Lights UNASSESSED")
+    expect row(screen_after(process, "2Dy"), "? Lights") == "? Lights UNASSESSED"
 
-    press_for_row(process, "uuu", "Lights B B B")
+    expect row(screen_after(process, "uuu"), "Lights") == "Lights B B B"
     press(process, "1", "1 of 1  UNDER THREE")
     press(process, "", "Saved")
     before = read_file(file)
@@ -852,7 +848,7 @@ fn file_with_sets(lights: Str, mains: Str = "") -> Text {
 test "a file's second list is set B" {
   on_machine(() => {
     write_file(file, file_with_sets(`, "one_of": [[], ["battery", "Mains"]]`))
-    press_for_row(open(), "2", "Lights B B")
+    expect row(screen_after(open(), "2"), "Lights") == "Lights B B"
   })
 }
 
@@ -966,13 +962,6 @@ fn edit_file(found: Str, replacement: Str) {
   write_file(file, text.replace(found, replacement))
 }
 
-// Whether a line of the screen starts and ends so, with single spaces between its parts.
-fn has_row(process: HostProcess, start: Str, ending: Str) -> Bool {
-  screen(process).lines().any(line => {
-    line.starts_with(start) and line.words().list().join(" ").ends_with(ending)
-  })
-}
-
 // The names of the cursor's column and row, which are underlined.
 fn names_at_cursor(process: HostProcess) -> List<Text> {
   var pane = tui.Pane.new(80, 24, 0)
@@ -992,8 +981,8 @@ test "l loads what another copy has saved, and leaves nothing to undo" {
 
     press(bo, "l", loaded)
     expect screen(bo).contains("Saved") and not screen(bo).contains("OUT OF DATE")
-    expect has_row(bo, "Signal passed at danger", "1 of 3 ONE FAILURE")
-    expect has_row(bo, "Buffer overrun", "2 of 3 UNDER THREE")
+    expect row(screen(bo), "Signal passed at danger").ends_with("1 of 3 ONE FAILURE")
+    expect row(screen(bo), "Buffer overrun").ends_with("2 of 3 UNDER THREE")
     press(bo, "u", "There's nothing to undo.")
     expect quit(ann) == 0 and quit(bo) == 0
     expect files_in_folder() == [file] and read_file(file) == theirs
@@ -1004,7 +993,7 @@ test "after l an open report is at its top, and s saves it" {
   on_machine(() => {
     (ann, bo) = (open_example(), open())
     press(bo, "4", "Checked")
-    bo.type_text("\x1b[F")
+    bo.type_text(end)
     ann.type_text("m")
     press(bo, "", warning)
     expect not screen(bo).contains("Checked")
@@ -1050,10 +1039,10 @@ test "l needs no warning first, and the cursor follows its names" {
     press(process, "l", loaded)
     expect not process.terminal_output().contains("DATE")
     expect names_at_cursor(process) == ["Relay room", "Barriers"]
-    expect has_row(process, "Barriers", "Barriers A A · · · ·")
-    expect has_row(process, "? Horn", "UNASSESSED")
+    expect row(screen(process), "Barriers") == "Barriers A A · · · ·"
+    expect row(screen(process), "? Horn").ends_with("UNASSESSED")
     press(process, "1", "Independent, verdict")
-    expect has_row(process, "Crossing collision", "1 of 3 TWO FAILURES")
+    expect row(screen(process), "Crossing collision").ends_with("1 of 3 TWO FAILURES")
   })
 }
 
@@ -1085,9 +1074,9 @@ test "if the cursor's hazard has gone, it keeps its position, or takes the last 
 fn tables_of(process: HostProcess) -> List<Text> {
   var rows = List<Text>()
   for key in ["2", "3", "1"] {
-    process.type_text(key)
-    wait(50ms)
-    rows.append(screen(process).lines().filter(line => line.contains(" · ")).map(line => copy line))
+    rows.append(
+      screen_after(process, key).lines().filter(line => line.contains(" · ")).map(line => copy line)
+    )
   }
 
   rows
@@ -1112,7 +1101,7 @@ test "l says why it can't load a file, and leaves the tables and the file alone"
     for (theirs, reason) in versions {
       if theirs is some(text) { write_file(file, text) } else { remove_file(file) }
       press(process, "l", "Not loaded: ")
-      expect screen(process).words().list().join(" ").contains(reason)
+      expect single_spaced(screen(process)).contains(reason)
       expect tables_of(process) == before and screen(process).contains("OUT OF DATE")
       expect read_file(file) == theirs
     }
@@ -1163,7 +1152,7 @@ test "l loads nothing while a box is open" {
     remove_hazard_by_hand(0)
     press(process, keys, shown)
     expect consistently(2s, () => screen(process).contains(shown))
-    press(process, "\x1b", warning)
+    press(process, escape, warning)
     expect screen(process).contains("4 hazards")
   })
 }
@@ -1561,7 +1550,7 @@ const report_file = "line/weak-spots.txt"
 const behind_message =
   "safeguards: weak-spots.txt is behind the review. Press s next time to save it again."
 
-fn top_line(process: HostProcess) -> Text { screen(process).lines()[0].words().list().join(" ") }
+fn top_line(process: HostProcess) -> Text { single_spaced(screen(process).lines()[0]) }
 
 fn shows_behind(process: HostProcess) -> Bool { top_line(process).contains("Report behind") }
 
@@ -1599,9 +1588,9 @@ test "looking about and a refused name leave the report as it is, but an undo do
     press(process, "s", "Saved the report")
     press(process, "{down}{right}4", "Checked")
     press(process, "1?", "Help")
-    press(process, "\x1b", "Independent, verdict")
+    press(process, escape, "Independent, verdict")
     press(process, "aBuffer overrun\r", "already listed")
-    process.type_text("\x1b")
+    process.type_text(escape)
     wait(1s)
     expect not process.terminal_output().contains("behind")
 

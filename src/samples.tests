@@ -4,6 +4,8 @@ import unicode
 import ./review { Kind, Review, positions }
 import ./sets { Letter }
 
+pub const example: [u8] = embed "../example/review.json"
+
 // Returns an entry's position, and adds it if it's new.
 pub fn entry(edit review: Review, kind: Kind, name: Str) -> Size {
   for index in 0..review.count(kind) {

@@ -1,5 +1,6 @@
 import ./model { Outcome }
 import ./samples { Plan }
+import ./screens { single_spaced }
 
 // Draws a table with room for all of it. Returns its columns' names, and its rows with single
 // spaces between their parts.
@@ -10,9 +11,7 @@ fn drawn(review: Review, kind: Kind) -> (List<Text>, List<Text>) {
   lines = text.lines()
   heading = lines.find_where(line => line.contains("↓")) else panic("it has no heading")
   columns = lines.filter_map(line => line.cut_text("┌ ").1.map(name => copy name.trim()))
-  rows = lines[heading + 1..]
-    .filter(line => not line.is_blank())
-    .map(line => line.words().list().join(" "))
+  rows = lines[heading + 1..].filter(line => not line.is_blank()).map(line => single_spaced(line))
   (columns, rows)
 }
 
@@ -32,7 +31,7 @@ fn support_titles(review: Review) -> List<Text> {
 }
 
 fn expected_row(title: Str, signs: [Str], note: Str) -> Text {
-  "{title} {signs.join(" ")} {note}".words().list().join(" ")
+  single_spaced("{title} {signs.join(" ")} {note}")
 }
 
 fn sign(outcome: Outcome, safeguard: Size) -> Str {

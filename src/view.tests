@@ -1,14 +1,10 @@
 // A Session runs the view with no terminal.
 import ./app { Axis }
 import ./review { Review }
-import ./samples { Eight, Plan, review_of }
+import ./samples { Eight, Plan, example, review_of }
 import ./saved
+import ./screens { down, end, escape, right, row }
 import ./sets { Letter }
-
-const down = "\x1b[B"
-const right = "\x1b[C"
-const end = "\x1b[F"
-const escape = "\x1b"
 
 fn crossing() -> Review {
   review_of(
@@ -31,12 +27,6 @@ fn screen_after(groups: [Str], take review: Review = crossing(), height: Int = 2
   }
 
   render(edit session, edit app)
-}
-
-// The table's row for this name, with single spaces between its parts.
-fn row(screen: Str, name: Str) -> Text {
-  line = screen.lines().first_where(each => each.starts_with("{name}  ")) else return ""
-  line.words().list().join(" ")
 }
 
 test "the hazards table discounts safeguards that share a support" {
@@ -282,8 +272,6 @@ test "a narrow terminal doesn't cut off a verdict's ? without saying so" {
   screen = render(edit session, edit app)
   expect not screen.lines().any(line => line.trim().ends_with("HOLDS"))
 }
-
-const example: [u8] = embed "../example/review.json"
 
 test "the example's supports are all assessed" {
   expect saved.decode(example).supports.all(support => support.is_assessed())
