@@ -13,6 +13,7 @@ import ./screens { down, end, escape, right, row, single_spaced }
 with scenarios
 
 const file = "line/review.json"
+const report_file = "line/weak-spots.txt"
 const fire = `{"hazards": [{"name": "Fire"}], "safeguards": [], "supports": []}`
 
 fn on_machine(scene: fn()) {
@@ -53,10 +54,14 @@ fn hazards_in(path: Str) -> List<Text> {
   saved.decode(read_file(path) else return []).hazards.map(hazard => copy hazard.name)
 }
 
-// The copy that a process said it had made, when it couldn't save.
-fn rescued_by(process: HostProcess) -> Text {
-  digits = process.terminal_output().cut_text("unsaved-").1 else panic("it didn't name its copy")
-  "line/unsaved-{digits.cut('.').0}.json"
+// What a process printed as it ended, after it had given back the screen.
+fn messages(process: HostProcess) -> Text {
+  process.terminal_output().split_text("\x1b[?1049l").last() else panic("it's empty")
+}
+
+// The paths of the copies that a screen or a message names.
+fn copies_named_in(text: Str) -> List<Text> {
+  text.split_text("unsaved-")[1..].map(rest => "line/unsaved-{rest.cut('.').0}.json")
 }
 
 test "a new review is created at its first change, and opens again" {
@@ -128,7 +133,7 @@ test "of two reviewers who change one review at once, neither loses work" {
     expect screen(loser).contains("someone else has changed the file")
     expect quit(winner) == 0 and quit(loser) == 1
 
-    rescued = hazards_in(rescued_by(loser))
+    rescued = hazards_in(copies_named_in(messages(loser))[0])
     expect [hazards_in(file), rescued].sorted() == [["Fire", "Flood"], ["Fire", "Gale"]]
   })
 }
@@ -149,7 +154,7 @@ test "a file that's changed or removed by hand stays so, even after a save has f
     if theirs is some(text) { write_file(file, text) } else { remove_file(file) }
     press(process, if has_failed { "" } else { "aFlood\r" }, "someone else has changed the file")
     expect quit(process) == 1 and read_file(file) == theirs
-    expect hazards_in(rescued_by(process)) == ["Fire", "Flood"]
+    expect hazards_in(copies_named_in(messages(process))[0]) == ["Fire", "Flood"]
   })
 }
 
@@ -182,7 +187,7 @@ test "a saved change that someone else has replaced or removed is copied at the 
     code = each(1, 143)
     if code == 1 { process.type_text("q") } else { process.signal(:term) }
     expect process.wait_for_exit(10s) == code
-    expect is_train_stop_out(rescued_by(process)) and read_file(file) == theirs
+    expect is_train_stop_out(copies_named_in(messages(process))[0]) and read_file(file) == theirs
   })
 }
 
@@ -250,7 +255,7 @@ test "a change is copied at the end even if the whole folder has gone" {
     process = open_with_train_stop_out()
     main_host().run_function(() => io.remove_tree("line") catch e { panic("{e}") })
     press(process, "", "OUT OF DATE")
-    expect quit(process) == 1 and is_train_stop_out(rescued_by(process))
+    expect quit(process) == 1 and is_train_stop_out(copies_named_in(messages(process))[0])
     expect read_file(file) is none
   })
 }
@@ -338,7 +343,8 @@ test "whatever others do to the file, the screen tells the truth, and no change 
     code = process.wait_for_exit(10s)
     if has_changed and readable() != saved.encode(shown) {
       expect code == if exit is :sigterm { exit.code } else { 1 }
-      expect read_file(rescued_by(process)) == saved.encode(shown) and readable() == theirs
+      expect read_file(copies_named_in(messages(process))[0]) == saved.encode(shown)
+        and readable() == theirs
     } else {
       expect code == exit.code and copies_made().is_empty()
       expect is_unsaved or readable() == theirs
@@ -413,16 +419,16 @@ test "s saves the report as the tables stand, or says that it couldn't" {
   on_machine(() => {
     process = open()
     press(process, "AAlarm\r 2AMains\r s", "Saved the report")
-    expect (read_file("line/weak-spots.txt") else "").ends_with("    Mains\n      Alarm → Mains\n")
+    expect (read_file(report_file) else "").ends_with("    Mains\n      Alarm → Mains\n")
 
     press(process, "m", "Alarm is out for maintenance.")
     press(process, "4s", "Saved the report")
-    latest = read_file("line/weak-spots.txt") else ""
+    latest = read_file(report_file) else ""
     expect latest.ends_with("Fire: UNGUARDED\n  Out for maintenance: Alarm\n")
 
     set_disk_fault(:full)
     press(process, "s", "The report was NOT saved")
-    expect read_file("line/weak-spots.txt") == latest
+    expect read_file(report_file) == latest
   })
 }
 
@@ -437,7 +443,7 @@ test "a copy that's behind the file doesn't replace a newer report with its own"
 
     bo.type_text("s")
     wait(1s)
-    expect headings(read_file("line/weak-spots.txt") else "") == ["Fire: TWO FAILURES"]
+    expect headings(read_file(report_file) else "") == ["Fire: TWO FAILURES"]
     expect screen(bo).contains("The report was NOT saved: someone else has changed the review.")
   })
 }
@@ -461,7 +467,19 @@ test "s writes the report on the review that's in the file, or else nothing" (tu
           copies[Int(who)].type_text("m")
           shown[Int(who)].toggle_maintenance(Int(who))
         }
-        :ask_for_report(who) => check_saved_report(copies[Int(who)], shown[Int(who)], in_file)
+        :ask_for_report(who) => {
+          before = (read_file(file), read_file(report_file))
+          copies[Int(who)].type_text("s")
+          wait(1s)
+          said = screen(copies[Int(who)])
+          if in_file == shown[Int(who)] {
+            expect said.contains("Saved the report") and is_report_on(shown[Int(who)])
+          } else {
+            expect said.contains("The report was NOT saved") and read_file(report_file) == before.1
+          }
+
+          expect read_file(file) == before.0
+        }
         :edit_by_hand => {
           var edited = in_file else copy first
           edited.toggle_maintenance(2)
@@ -475,21 +493,10 @@ test "s writes the report on the review that's in the file, or else nothing" (tu
   })
 }
 
-// Presses s in a copy that has `shown` on its screen.
-fn check_saved_report(process: HostProcess, shown: Review, in_file: Review?) {
-  before = (read_file(file), read_file("line/weak-spots.txt"))
-  process.type_text("s")
-  wait(1s)
-  report = read_file("line/weak-spots.txt")
-  if in_file == shown {
-    expected = Report.of(Analysis.of(shown)).to_text(Moment.epoch())
-    expect screen(process).contains("Saved the report")
-    expect (report else "").cut('\n').1 == expected.cut('\n').1  // The first line has the time.
-  } else {
-    expect screen(process).contains("The report was NOT saved") and report == before.1
-  }
-
-  expect read_file(file) == before.0
+// Whether the saved report, past its first line, is the one on this review.
+fn is_report_on(review: Review) -> Bool {
+  expected = Report.of(Analysis.of(review)).to_text(Moment.epoch())
+  (read_file(report_file) else "").cut('\n').1 == expected.cut('\n').1
 }
 
 test "a save that failed after it had replaced the file doesn't hold up the report" {
@@ -511,14 +518,11 @@ fn headings(report: Str) -> List<Text> {
     )
 }
 
-// Opens the report and saves it, checks both, and goes back to the first table.
-fn check_report(process: HostProcess, total: Str, order: [Text]) {
-  press(process, "4s", "Saved the report")
-  for report in [screen(process), read_file("line/weak-spots.txt") else ""] {
+// Checks the total and the hazards' headings, in the report on the screen and in its file.
+fn expect_verdicts(process: HostProcess, total: Str, order: [Text]) {
+  for report in [screen_after(process, "4"), save_report_of(process)] {
     expect headings(report) == order and report.contains(total)
   }
-
-  press(process, "1", "Independent, verdict")
 }
 
 test "hazards with no counted safeguard head the report, in the table's order" {
@@ -530,21 +534,21 @@ test "hazards with no counted safeguard head the report, in the table's order" {
 
     write_file(file, saved.encode(review))
     process = open()
-    check_report(process, "3 hazards: UNGUARDED (1), ONE FAILURE (2)", [
+    expect_verdicts(process, "3 hazards: UNGUARDED (1), ONE FAILURE (2)", [
       "Flood: UNGUARDED",
       "Derailment: ONE FAILURE",
       "Collision: ONE FAILURE",
     ])
 
     press(process, "{down}{right}m", "Lights is out for maintenance.")
-    check_report(process, "3 hazards: UNGUARDED (1), UNASSESSED (1), ONE FAILURE (1)", [
+    expect_verdicts(process, "3 hazards: UNGUARDED (1), UNASSESSED (1), ONE FAILURE (1)", [
       "Collision: UNASSESSED",
       "Flood: UNGUARDED",
       "Derailment: ONE FAILURE",
     ])
 
     press(process, "{right} ", "UNGUARDED (2)")  // This clears Siren's mark for Collision.
-    check_report(process, "3 hazards: UNGUARDED (2), ONE FAILURE (1)", [
+    expect_verdicts(process, "3 hazards: UNGUARDED (2), ONE FAILURE (1)", [
       "Collision: UNGUARDED",
       "Flood: UNGUARDED",
       "Derailment: ONE FAILURE",
@@ -553,10 +557,10 @@ test "hazards with no counted safeguard head the report, in the table's order" {
 }
 
 // Saves the report and returns it, and goes back to the first table.
-fn saved_report(process: HostProcess) -> Text {
+fn save_report_of(process: HostProcess) -> Text {
   press(process, "4s", "Saved the report")
   press(process, "1", "Independent, verdict")
-  read_file("line/weak-spots.txt") else panic("it wasn't saved")
+  read_file(report_file) else panic("it wasn't saved")
 }
 
 // The unassessed supports that a report names at its top, and then under each hazard.
@@ -590,8 +594,8 @@ test "a hazard in an old file only HOLDS once its supports have been assessed" {
   on_machine(() => {
     var process = open_old_file()
     expect screen(process).contains("3 of 3  HOLDS?")
-    check_report(process, "1 hazard: HOLDS? (1)", ["Collision: HOLDS?"])
-    expect unassessed_in(saved_report(process))
+    expect_verdicts(process, "1 hazard: HOLDS? (1)", ["Collision: HOLDS?"])
+    expect unassessed_in(save_report_of(process))
       == ["Controller; Motor; Head; Mains", "Controller; Motor; Head"]
 
     press(process, "3n{down}n{down}n1", "1 hazard: HOLDS (1)")
@@ -602,7 +606,7 @@ test "a hazard in an old file only HOLDS once its supports have been assessed" {
 
     expect screen(process).contains("3 of 3  HOLDS") and not screen(process).contains("HOLDS?")
     expect not screen(process).contains("Unassessed supports")
-    expect unassessed_in(saved_report(process)) == ["Mains", ""]
+    expect unassessed_in(save_report_of(process)) == ["Mains", ""]
   })
 }
 
@@ -620,7 +624,7 @@ test "tracing each support back to the mains turns HOLDS? into ONE FAILURE" {
 
     press(process, "3{down} 1", "1 hazard: ONE FAILURE (1)")
     expect screen(process).contains("1 of 3  ONE FAILURE")
-    expect unassessed_in(saved_report(process)) == ["Mains", "Mains"]
+    expect unassessed_in(save_report_of(process)) == ["Mains", "Mains"]
 
     press(process, "3Dy1", "3 of 3  HOLDS?")
     expect screen(process).contains("Unassessed supports: Controller; Motor; Head ")
@@ -643,7 +647,7 @@ test "a verdict only has a ? if it needs a safeguard on an unassessed support" {
     write_file(file, saved.encode(review))
     process = open()
     expect screen(process).contains("3+ of 4 HOLDS") and not screen(process).contains("4 HOLDS?")
-    var report = saved_report(process)
+    var report = save_report_of(process)
     expect headings(report) == ["Runaway: TWO FAILURES?", "Flood: HOLDS", "Collision: HOLDS?"]
     expect unassessed_in(report) == ["Radio", "Radio", "Radio", "Radio"]
     for text in [report, screen(process)] {
@@ -653,7 +657,7 @@ test "a verdict only has a ? if it needs a safeguard on an unassessed support" {
     press(process, "{right}{right}m", "3 of 4  HOLDS?")
     press(process, "{right}m", "2 of 4  TWO FAILURES")
     expect not screen(process).contains("FAILURES?")
-    report = saved_report(process)
+    report = save_report_of(process)
     expect report.contains("3 hazards: ONE FAILURE (1), TWO FAILURES (2)")
     expect unassessed_in(report) == ["Radio", "", "", ""]
   })
@@ -693,11 +697,11 @@ test "two marks become a set, and come apart again" {
     press(process, "", "1 of 2  ONE FAILURE")
     expect row(screen_after(process, "2b"), "Lights") == "Lights A ●"
     press(process, "1", "1 of 2  ONE FAILURE")
-    expect saved_report(process).contains("\nBackups not counted: Lights (Mains)\n\n")
+    expect save_report_of(process).contains("\nBackups not counted: Lights (Mains)\n\n")
 
     expect row(screen_after(process, "2{right}b1"), "Collision")
       == "Collision ◐ ◐ 1 of 2 TWO FAILURES"
-    report = saved_report(process)
+    report = save_report_of(process)
     expect not report.contains("Backups")
     expect under(report, "Pairs") == ["Mains (Horn) + Battery, together removing Lights"]
     expect under(report, "Shared supports that remove some of them:", 2)
@@ -707,7 +711,7 @@ test "two marks become a set, and come apart again" {
 
     expect row(screen_after(process, "2b"), "Lights") == "Lights A B"
     press(process, "1", "1 of 2  ONE FAILURE")
-    expect saved_report(process)
+    expect save_report_of(process)
       .contains("\nBackups not counted: Lights (Mains); Lights (Battery)\n")
     expect quit(process) == 0
     expect row(screen_after(open(), "2"), "Lights") == "Lights A B"
@@ -723,7 +727,7 @@ test "a duct that both supplies run through defeats the backup" {
     )
 
     press(process, "", "1 of 2  ONE FAILURE")
-    report = saved_report(process)
+    report = save_report_of(process)
     expect under(report, "Single") == ["Room", "Duct"]
     expect under(report, "Duct")[0] == "Lights → Room ⇢ Mains → Duct"
     expect under(report, "Pairs") == ["Mains + Generator, together removing Lights; Barriers"]
@@ -751,10 +755,10 @@ test "safeguards that share the mains aren't independent, though each has its ow
 
     expect row(screen(process), "Collision") == "Collision ◐ ◐ ◐ 1 of 3 UNDER THREE"
     press(process, "", "Shared supports (1): Mains (Lights; Barriers; Radar)")
-    expect not saved_report(process).contains("Pairs")
+    expect not save_report_of(process).contains("Pairs")
 
     press(process, "{right}m{right}m", "1 of 3  TWO FAILURES")
-    expect under(saved_report(process), "Pairs") == ["Mains + Cell 1, together removing Lights"]
+    expect under(save_report_of(process), "Pairs") == ["Mains + Cell 1, together removing Lights"]
   })
 }
 
@@ -769,7 +773,7 @@ test "a backup doesn't help a safeguard whose controller needs the mains" {
     expect row(screen_after(process, "2{right.repeat(3)}bbb{right}bbb"), "Lights")
       == "Lights ● A A C C"
     press(process, "", "Relies on: Controller; Mains or Battery; Fibre or Radio")
-    report = saved_report(process)
+    report = save_report_of(process)
     expect under(report, "Single", 2)
       == ["Controller", "Lights → Controller", "Mains", "Lights → Controller → Mains"]
     expect under(report, "Pairs") == ["Fibre + Radio, together removing Lights"]
@@ -785,13 +789,13 @@ test "two supplies that back each other up aren't counted as doing so" {
       ["East: West or Grid 1", "West: East or Grid 2"],
     )
 
-    var report = saved_report(process)
+    var report = save_report_of(process)
     expect report.contains("\nBackups not counted: East (West or Grid 1); West (East or Grid 2)\n")
     expect under(report, "Single") == ["East", "West", "Grid 1", "Grid 2"]
     expect under(report, "Grid 2") == ["Lights → East → West → Grid 2"]
 
     expect row(screen_after(process, "3{down} "), "West") == "West · · A"
-    report = saved_report(process)
+    report = save_report_of(process)
     expect report.contains("\nBackups not counted: West (Grid 2)\n")
     expect under(report, "Single") == ["East"]
     expect under(report, "Pairs")
@@ -807,7 +811,7 @@ test "an unassessed backup gives a ?, and may turn out to be none" {
     press(process, "", "Unassessed supports: Battery")
 
     press(process, "3{down} 1", "1 of 1  ONE FAILURE")
-    report = saved_report(process)
+    report = save_report_of(process)
     expect under(report, "Single") == ["Mains"]
     expect under(report, "Backups that one failure defeats:")
       == ["Lights (Mains or Battery): Mains"]
@@ -824,7 +828,7 @@ test "a set shrinks as its members are deleted, and undo brings them back" {
     expect row(screen_after(process, "3dy2"), "Lights") == "Lights B B B"
     press(process, "Dy1", "1 of 1  TWO FAILURES")
     press(process, "2Dy1", "1 of 1  ONE FAILURE")
-    expect saved_report(process).contains("\nBackups not counted: Lights (Mains)\n")
+    expect save_report_of(process).contains("\nBackups not counted: Lights (Mains)\n")
     expect row(screen_after(process, "2Dy"), "? Lights") == "? Lights UNASSESSED"
 
     expect row(screen_after(process, "uuu"), "Lights") == "Lights B B B"
@@ -1001,7 +1005,7 @@ test "after l an open report is at its top, and s saves it" {
     press(bo, "l", loaded)
     expect screen(bo).contains("Checked")
     press(bo, "s", "Saved the report")
-    for report in [screen(bo), read_file("line/weak-spots.txt") else ""] {
+    for report in [screen(bo), read_file(report_file) else ""] {
       expect report.contains("4 hazards: ONE FAILURE (2), TWO FAILURES (1), UNDER THREE (1)")
       expect report.contains("Out for maintenance: Train stop")
     }
@@ -1169,12 +1173,6 @@ test "in a new folder, l has nothing to load until a file appears" {
   })
 }
 
-// The copies that a process named as it ended, after it had given back the screen.
-fn named_at_exit(process: HostProcess) -> List<Text> {
-  printed = process.terminal_output().split_text("\x1b[?1049l").last() else panic("it's empty")
-  printed.split_text("unsaved-")[1..].map(rest => "line/unsaved-{rest.cut('.').0}.json")
-}
-
 test "l copies a version that has my changes, saved or not, and says where, then and at the end" {
   on_machine(() => {
     process = open()
@@ -1188,7 +1186,7 @@ test "l copies a version that has my changes, saved or not, and says where, then
 
     press(process, "l", "{loaded} Yours is in unsaved-")
     expect screen(process).contains("Saved") and screen(process).contains("Gale")
-    kept = rescued_by(process)
+    kept = copies_named_in(screen(process))[0]
     expect hazards_in(kept) == ["Fire", "Flood"]
     press(process, "u", "There's nothing to undo.")
 
@@ -1200,7 +1198,7 @@ test "l copies a version that has my changes, saved or not, and says where, then
     code = each(0, 143)
     if code == 0 { process.type_text("q") } else { process.signal(:term) }
     expect process.wait_for_exit(10s) == code and read_file(file) == fire
-    expect copies_made() == [kept] and named_at_exit(process) == [kept]
+    expect copies_made() == [kept] and copies_named_in(messages(process)) == [kept]
   })
 }
 
@@ -1214,7 +1212,8 @@ test "l loads nothing if my changes can't be copied" {
     expect screen(process).contains("Flood") and not screen(process).contains("Gale")
 
     set_disk_fault(:ok)
-    expect quit(process) == 1 and hazards_in(rescued_by(process)) == ["Fire", "Flood"]
+    expect quit(process) == 1
+      and hazards_in(copies_named_in(messages(process))[0]) == ["Fire", "Flood"]
     expect read_file(file) == edited_by_hand
   })
 }
@@ -1240,7 +1239,7 @@ test "of two reviewers who change one review and load it at once, neither loses 
     bo.type_text("l")
     wait(1s)
     _ = (quit(ann), quit(bo))
-    kept = ["line/review.json"] + named_at_exit(ann) + named_at_exit(bo)
+    kept = [copy file] + copies_named_in(messages(ann)) + copies_named_in(messages(bo))
     expect kept.map(path => hazards_in(path)).sorted() == [["Fire", "Flood"], ["Fire", "Gale"]]
   })
 }
@@ -1329,7 +1328,7 @@ test "whenever l is pressed, it shows the file or says why not, and no change is
     is_behind = model.has_changed and readable() != model.known
     if is_behind { model.replaced.push(saved.encode(model.shown)) }
     expect quit(process) == if is_behind { 1 } else { 0 }
-    named = named_at_exit(process).sorted()
+    named = copies_named_in(messages(process)).sorted()
     expect named == copies_made().sorted()
     expect named.filter_map(path => read_file(path)) == model.replaced
   })
@@ -1348,7 +1347,7 @@ test "whatever fails during a load, the file is left alone, and a loaded screen 
 
     expect read_file(file) == edited_by_hand
     if process.terminal_output().contains("Gale") {
-      expect hazards_in(rescued_by(process)) == ["Fire", "Flood"]
+      expect hazards_in(copies_named_in(process.terminal_output())[0]) == ["Fire", "Flood"]
     }
   })
 }
@@ -1448,7 +1447,8 @@ test "however many windows need a copy at once, each gets its own, and none is r
     for number, window in windows {
       code = window.wait_for_exit(10s)
       expect code is not none and (code == 0) == (leavings[number].1 is none)
-      expect named_at_exit(window).map(path => hazards_in(path)) == [["Fire", "Flood {number}"]]
+      expect copies_named_in(messages(window)).map(path => hazards_in(path))
+        == [["Fire", "Flood {number}"]]
     }
 
     expect copies_made().size == earlier.size + windows.size
@@ -1545,8 +1545,6 @@ test "a folder that can't be listed opens with no notice" {
   })
 }
 
-const report_file = "line/weak-spots.txt"
-
 const behind_message =
   "safeguards: weak-spots.txt is behind the review. Press s next time to save it again."
 
@@ -1633,12 +1631,6 @@ type ReportStep =
   | meddle(Meddling)
 
 type ReportSteps = List<ReportStep> where it.size <= 8
-
-// Whether the saved report, past its first line, is the one on this review.
-fn is_report_on(review: Review) -> Bool {
-  expected = Report.of(Analysis.of(review)).to_text(Moment.epoch())
-  (read_file(report_file) else "").cut('\n').1 == expected.cut('\n').1
-}
 
 test "whatever I do, Report behind shows when it should, and only s writes the report" (
   starts_with_s: Bool,
@@ -1730,7 +1722,7 @@ test "a first report whose save failed once it was in place is put behind like a
 test "a report that's empty, cut short, longer or unreadable is behind at the start" {
   on_machine(() => {
     process = open_example()
-    report = saved_report(process)
+    report = save_report_of(process)
     expect quit(process) == 0
     if each(some(""), some("\n"), some(report.trim_end()), some("{report}\n"), none) is some(text) {
       write_file(report_file, text)
