@@ -45,8 +45,37 @@ fn open(name: Str = "line") -> HostProcess {
   process
 }
 
-fn quit(process: HostProcess) -> Int? {
-  process.type_text("q")
+// The ways to ask the program to stop. `code` is how it ends if all is saved. A signal's code stays
+// even if the last save fails.
+table Stop    | code: Int | is_signal: Bool {
+  q           | 0         | false
+  ctrl_c      | 130       | false
+  close_input | 130       | false
+  sigint      | 130       | true
+  sigterm     | 143       | true
+  sighup      | 129       | true
+  sigquit     | 131       | true
+}
+
+fn Stop.code_after_a_failed_save(self) -> Int {
+  if @is_signal { @code } else { 1 }
+}
+
+fn ask_to_stop(process: HostProcess, stop: Stop) {
+  match stop {
+    :q => process.type_text("q")
+    :ctrl_c => process.type_text("\x03")
+    :close_input => process.close_input()
+    :sigint => process.signal(:int)
+    :sigterm => process.signal(:term)
+    :sighup => process.signal(:hup)
+    :sigquit => process.signal(:quit)
+  }
+}
+
+// Asks it to stop, and returns its exit code.
+fn quit(process: HostProcess, stop: Stop = :q) -> Int? {
+  ask_to_stop(process, stop)
   process.wait_for_exit(10s)
 }
 
@@ -90,14 +119,8 @@ test "Ctrl-C and signals save the last change" {
     process.type_text("aFlood\r")
     wait(50ms)
     expect screen(process).contains("Saving")
-    code = each(130, 143, 129)
-    match code {
-      130 => process.type_text("\x03")
-      143 => process.signal(:term)
-      else => process.signal(:hup)
-    }
-
-    expect process.wait_for_exit(10s) == code
+    stop = each(Stop.ctrl_c, Stop.sigterm, Stop.sighup)
+    expect quit(process, stop) == stop.code
     expect hazards_in(file) == ["Fire", "Flood"]
   })
 }
@@ -184,9 +207,8 @@ test "a saved change that someone else has replaced or removed is copied at the 
     theirs: Text? = each(some(example.utf8_lossy()), none)
     if theirs is some(text) { write_file(file, text) } else { remove_file(file) }
     wait(each(0s, 2s))
-    code = each(1, 143)
-    if code == 1 { process.type_text("q") } else { process.signal(:term) }
-    expect process.wait_for_exit(10s) == code
+    stop = each(Stop.q, Stop.sigterm)
+    expect quit(process, stop) == stop.code_after_a_failed_save()
     expect is_train_stop_out(copies_named_in(messages(process))[0]) and read_file(file) == theirs
   })
 }
@@ -272,12 +294,6 @@ type Meddling = put_back(u8) | reformat | garble | remove | deny | allow
 type Happening = change | undo | open_report | meddle(Meddling)
 type Happenings = List<Happening> where it.size <= 6
 
-table Exit | code: Int {
-  q        | 0
-  ctrl_c   | 130
-  sigterm  | 143
-}
-
 // What the program could read from the file. That's none if it's missing or denied.
 fn readable() -> Text? {
   if main_host().edit_disk(disk => disk.denied.is_empty()) { read_file(file) } else { none }
@@ -298,7 +314,7 @@ fn meddle(meddling: Meddling, versions: [Text], path: Str = file) {
 test "whatever others do to the file, the screen tells the truth, and no change is lost" (
   happenings: Happenings,
   at_last: Meddling?,
-  exit: Exit,
+  stop: Stop,
 ) {
   set_time_limit(120s)
   on_machine(() => {
@@ -334,19 +350,13 @@ test "whatever others do to the file, the screen tells the truth, and no change 
     // This leaves no time for a warning.
     if at_last is some(meddling) { meddle(meddling, versions) }
     theirs = readable()
-    match exit {
-      :q => process.type_text("q")
-      :ctrl_c => process.type_text("\x03")
-      :sigterm => process.signal(:term)
-    }
-
-    code = process.wait_for_exit(10s)
+    code = quit(process, stop)
     if has_changed and readable() != saved.encode(shown) {
-      expect code == if exit is :sigterm { exit.code } else { 1 }
+      expect code == stop.code_after_a_failed_save()
       expect read_file(copies_named_in(messages(process))[0]) == saved.encode(shown)
         and readable() == theirs
     } else {
-      expect code == exit.code and copies_made().is_empty()
+      expect code == stop.code and copies_made().is_empty()
       expect is_unsaved or readable() == theirs
     }
   })
@@ -1195,9 +1205,8 @@ test "l copies a version that has my changes, saved or not, and says where, then
     expect read_file(file) == edited_by_hand
     write_file(file, fire)
     press(process, "l", loaded)
-    code = each(0, 143)
-    if code == 0 { process.type_text("q") } else { process.signal(:term) }
-    expect process.wait_for_exit(10s) == code and read_file(file) == fire
+    stop = each(Stop.q, Stop.sigterm)
+    expect quit(process, stop) == stop.code and read_file(file) == fire
     expect copies_made() == [kept] and copies_named_in(messages(process)) == [kept]
   })
 }
@@ -1352,22 +1361,8 @@ test "whatever fails during a load, the file is left alone, and a loaded screen 
   })
 }
 
-type Stop = q | ctrl_c | close_input | sigint | sigterm | sighup | sigquit
-
 // Each comes that many times 4 ms after the one before.
 type LaterStops = List<(u8, Stop)> where it.size <= 4
-
-fn ask_to_stop(process: HostProcess, stop: Stop) {
-  match stop {
-    :q => process.type_text("q")
-    :ctrl_c => process.type_text("\x03")
-    :close_input => process.close_input()
-    :sigint => process.signal(:int)
-    :sigterm => process.signal(:term)
-    :sighup => process.signal(:hup)
-    :sigquit => process.signal(:quit)
-  }
-}
 
 // What has become of my change when I stop the program.
 type Work = waiting | being_saved | refused | overwritten
@@ -1635,7 +1630,7 @@ type ReportSteps = List<ReportStep> where it.size <= 8
 test "whatever I do, Report behind shows when it should, and only s writes the report" (
   starts_with_s: Bool,
   steps: ReportSteps,
-  exit: Exit,
+  stop: Stop,
 ) {
   set_time_limit(120s)
   on_machine(() => {
@@ -1697,13 +1692,7 @@ test "whatever I do, Report behind shows when it should, and only s writes the r
       }
     }
 
-    match exit {
-      :q => process.type_text("q")
-      :ctrl_c => process.type_text("\x03")
-      :sigterm => process.signal(:term)
-    }
-
-    expect process.wait_for_exit(10s) == exit.code
+    expect quit(process, stop) == stop.code
     expect process.terminal_output().contains(behind_message) == is_behind
   })
 }
