@@ -20,11 +20,13 @@ fn on_machine(scene: fn()) {
   scenarios.run(main, autostart: false, files: [(file, fire)], scene)
 }
 
-fn screen(process: HostProcess) -> Text {
+fn frame(process: HostProcess) -> tui.Frame {
   var pane = tui.Pane.new(80, 24, 0)
   _ = pane.push(process.terminal_output().bytes)
-  pane.frame(0).text()
+  pane.frame(0)
 }
+
+fn screen(process: HostProcess) -> Text { frame(process).text() }
 
 // Types the keys, and returns the screen a moment later, before any change has been saved.
 fn screen_after(process: HostProcess, keys: Str) -> Text {
@@ -77,6 +79,27 @@ fn ask_to_stop(process: HostProcess, stop: Stop) {
 fn quit(process: HostProcess, stop: Stop = :q) -> Int? {
   ask_to_stop(process, stop)
   process.wait_for_exit(10s)
+}
+
+// Writes the review's file, or with no text removes it.
+fn replace_file(theirs: Text?) {
+  if theirs is some(text) { write_file(file, text) } else { remove_file(file) }
+}
+
+// Has the disk refuse access to just these files.
+fn deny(paths: List<Text>) { main_host().edit_disk(disk => disk.denied = paths) }
+
+fn is_any_denied() -> Bool { main_host().edit_disk(disk => not disk.denied.is_empty()) }
+
+fn open_review(review: Review) -> HostProcess {
+  write_file(file, saved.encode(review))
+  open()
+}
+
+// Which of the words about the review's file are on the screen.
+fn words_on_saving(process: HostProcess) -> List<Text> {
+  words: List<Text> = ["Saved", "NOT SAVED", "OUT OF DATE"]
+  words.filter(word => screen(process).contains(word))
 }
 
 fn hazards_in(path: Str) -> List<Text> {
@@ -174,7 +197,7 @@ test "a file that's changed or removed by hand stays so, even after a save has f
     }
 
     theirs: Text? = each(some(edited_by_hand), some("half typed"), none)
-    if theirs is some(text) { write_file(file, text) } else { remove_file(file) }
+    replace_file(theirs)
     press(process, if has_failed { "" } else { "aFlood\r" }, "someone else has changed the file")
     expect quit(process) == 1 and read_file(file) == theirs
     expect hazards_in(copies_named_in(messages(process))[0]) == ["Fire", "Flood"]
@@ -188,8 +211,7 @@ fn is_train_stop_out(path: Str) -> Bool {
 
 // Opens the example, and waits until Train stop has been saved as out.
 fn open_with_train_stop_out() -> HostProcess {
-  write_file(file, example)
-  process = open()
+  process = open_example()
   press(process, "m", "Train stop is out for maintenance.")
   press(process, "", "Saved")
   expect is_train_stop_out(file)
@@ -205,7 +227,7 @@ test "a saved change that someone else has replaced or removed is copied at the 
   on_machine(() => {
     process = open_with_train_stop_out()
     theirs: Text? = each(some(example.utf8_lossy()), none)
-    if theirs is some(text) { write_file(file, text) } else { remove_file(file) }
+    replace_file(theirs)
     wait(each(0s, 2s))
     stop = each(Stop.q, Stop.sigterm)
     expect quit(process, stop) == stop.code_after_a_failed_save()
@@ -227,8 +249,7 @@ test "Saved gives way to a warning when someone else replaces or removes the fil
 
 test "a copy that's showing the report is warned of another's change, and loses nothing" {
   on_machine(() => {
-    write_file(file, example)
-    (ann, bo) = (open(), open())
+    (ann, bo) = (open_example(), open())
     press(bo, "4", "Checked")
     ann.type_text("m")
     press(bo, "", "OUT OF DATE")
@@ -265,7 +286,7 @@ test "a file that can't be read is warned of, even while a name is being typed" 
   on_machine(() => {
     process = open()
     press(process, "aFlo", "New hazard")
-    main_host().edit_disk(disk => disk.denied = [file])
+    deny([file])
     press(process, "", "OUT OF DATE: review.json can't be read: access is denied")
     press(process, "od\r", "NOT SAVED")
     expect screen(process).contains("Flood") and not screen(process).contains("OUT OF DATE")
@@ -296,17 +317,17 @@ type Happenings = List<Happening> where it.size <= 6
 
 // What the program could read from the file. That's none if it's missing or denied.
 fn readable() -> Text? {
-  if main_host().edit_disk(disk => disk.denied.is_empty()) { read_file(file) } else { none }
+  if is_any_denied() { none } else { read_file(file) }
 }
 
 fn meddle(meddling: Meddling, versions: [Text], path: Str = file) {
-  main_host().edit_disk(disk => disk.denied = [])
+  deny([])
   match meddling {
     :put_back(choice) => write_file(path, versions[choice % versions.size])
     :reformat => if read_file(path) is some(text) { write_file(path, "{text}\n") }
     :garble => write_file(path, "\{")
     :remove => if read_file(path) is not none { remove_file(path) }
-    :deny => main_host().edit_disk(disk => disk.denied = [path])
+    :deny => deny([path])
     :allow => {}
   }
 }
@@ -342,8 +363,7 @@ test "whatever others do to the file, the screen tells the truth, and no change 
 
       is_in_file = readable() == saved.encode(shown)
       if is_in_file { is_unsaved = false }
-      said = ["Saved", "NOT SAVED", "OUT OF DATE"].filter(word => screen(process).contains(word))
-      expect said
+      expect words_on_saving(process)
         == [if is_in_file { "Saved" } else if is_unsaved { "NOT SAVED" } else { "OUT OF DATE" }]
     }
 
@@ -382,8 +402,7 @@ test "a save that fails after it has replaced the file isn't blamed on someone e
 test "every sort of change is saved, and so is its undoing" {
   on_machine(() => {
     first = review_of(["Fire: Alarm"], ["Alarm", "Door: Mains"], ["Mains", "Battery"])
-    write_file(file, saved.encode(first))
-    process = open()
+    process = open_review(first)
     process.type_text(
       each(
         " ",
@@ -542,8 +561,7 @@ test "hazards with no counted safeguard head the report, in the table's order" {
       ["Trap: Mains", "Lights: Mains"],
     )
 
-    write_file(file, saved.encode(review))
-    process = open()
+    process = open_review(review)
     expect_verdicts(process, "3 hazards: UNGUARDED (1), ONE FAILURE (2)", [
       "Flood: UNGUARDED",
       "Derailment: ONE FAILURE",
@@ -654,8 +672,7 @@ test "a verdict only has a ? if it needs a safeguard on an unassessed support" {
       unassessed: ["Radio"],
     )
 
-    write_file(file, saved.encode(review))
-    process = open()
+    process = open_review(review)
     expect screen(process).contains("3+ of 4 HOLDS") and not screen(process).contains("4 HOLDS?")
     var report = save_report_of(process)
     expect headings(report) == ["Runaway: TWO FAILURES?", "Flood: HOLDS", "Collision: HOLDS?"]
@@ -681,10 +698,9 @@ fn open_collision(
   unassessed: [Str] = [],
 ) -> HostProcess {
   marked = safeguards.map(row => row.cut(':').0).join(", ")
-  review =
+  open_review(
     review_of(["Collision: {marked}"], safeguards, supports, unassessed, order.split_text(", "))
-  write_file(file, saved.encode(review))
-  open()
+  )
 }
 
 // The lines under a heading of a report, down to this many levels below it.
@@ -978,9 +994,7 @@ fn edit_file(found: Str, replacement: Str) {
 
 // The names of the cursor's column and row, which are underlined.
 fn names_at_cursor(process: HostProcess) -> List<Text> {
-  var pane = tui.Pane.new(80, 24, 0)
-  _ = pane.push(process.terminal_output().bytes)
-  pane.frame(0)
+  frame(process)
     .runs()
     .flat_map(runs => runs.filter(run => run.style.underline))
     .map(run => copy run.text)
@@ -1113,7 +1127,7 @@ test "l says why it can't load a file, and leaves the tables and the file alone"
     ]
 
     for (theirs, reason) in versions {
-      if theirs is some(text) { write_file(file, text) } else { remove_file(file) }
+      replace_file(theirs)
       press(process, "l", "Not loaded: ")
       expect single_spaced(screen(process)).contains(reason)
       expect tables_of(process) == before and screen(process).contains("OUT OF DATE")
@@ -1131,13 +1145,13 @@ test "l says why it can't load a file, and leaves the tables and the file alone"
 test "l goes by the file at that moment, and brings the warning up to date" {
   on_machine(() => {
     process = open_example()
-    main_host().edit_disk(disk => disk.denied = [file])
+    deny([file])
     process.type_text("l")
     wait(50ms)
     expect screen(process).contains("Not loaded: review.json can't be read: access is denied")
     expect screen(process).contains("OUT OF DATE")
 
-    main_host().edit_disk(disk => disk.denied = [])
+    deny([])
     process.type_text("l")
     wait(50ms)
     expect screen(process).contains("Already up to date.") and screen(process).contains("Saved")
@@ -1326,9 +1340,8 @@ test "whenever l is pressed, it shows the file or says why not, and no change is
       }
 
       shown = screen(process)
-      said = ["Saved", "NOT SAVED", "OUT OF DATE"].filter(word => shown.contains(word))
       behind = if model.is_unsaved { "NOT SAVED" } else { "OUT OF DATE" }
-      expect said == [if in_file == model.known { "Saved" } else { behind }]
+      expect words_on_saving(process) == [if in_file == model.known { "Saved" } else { behind }]
       expect shown.contains("× Alarm") == model.shown.safeguards[0].is_out
       expect shown.count("\nGale") == model.shown.hazards.size - 1
       expect model.shown.hazards.all(hazard => shown.contains("\n{hazard.name}"))
@@ -1635,8 +1648,7 @@ test "whatever I do, Report behind shows when it should, and only s writes the r
   set_time_limit(120s)
   on_machine(() => {
     var shown = review_of(["Fire: Alarm"], ["Alarm: Mains"])
-    write_file(file, saved.encode(shown))
-    var process = open()
+    var process = open_review(shown)
     var versions: List<Text> = [""]
     var undoable = 0, has_report = false, is_behind = false, was_meddled = false
     for step in (if starts_with_s { [ReportStep.press_s] } else { [] }) + steps {
@@ -1669,7 +1681,7 @@ test "whatever I do, Report behind shows when it should, and only s writes the r
 
       wait(1s)
       set_disk_fault(:ok)
-      is_denied = main_host().edit_disk(disk => not disk.denied.is_empty())
+      is_denied = is_any_denied()
       if read_file(report_file) is some(text) { versions.push_unique(text) }
       if step is :change or (step is :undo and undoable > 0) {
         shown.toggle_maintenance(0)
@@ -1716,7 +1728,7 @@ test "a report that's empty, cut short, longer or unreadable is behind at the st
     if each(some(""), some("\n"), some(report.trim_end()), some("{report}\n"), none) is some(text) {
       write_file(report_file, text)
     } else {
-      main_host().edit_disk(disk => disk.denied = [report_file])
+      deny([report_file])
     }
 
     expect shows_behind(open())
