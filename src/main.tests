@@ -1,120 +1,21 @@
 // These tests run the real main on a simulated machine.
 import file_details
-import extra/tui
 import server/scenarios {
-  HostProcess, becomes_true, consistently, main_host, power_loss, read_file, remove_file,
-  run_command, set_disk_fault, start_command, wait, write_file,
+  HostProcess, consistently, main_host, power_loss, read_file, remove_file, run_command,
+  set_disk_fault, wait, write_file,
 }
-import ./analysis { Analysis, Verdict }
+import ./analysis { Analysis }
+import ./machine {
+  Meddling, Stop, ask_to_stop, copies_made, copies_named_in, deny, edited_by_hand, file,
+  files_in_folder, fire, frame, hazards_in, headings, is_any_denied, is_train_stop_out, meddle,
+  messages, on_machine, open, open_example, open_review, open_with_train_stop_out, press, quit,
+  readable, replace_file, report_file, save_report_of, screen, screen_after, words_on_saving,
+}
 import ./review { Review }
 import ./samples { example, review_of }
 import ./screens { down, end, escape, right, row, single_spaced }
 
 with scenarios
-
-const file = "line/review.json"
-const report_file = "line/weak-spots.txt"
-const fire = `{"hazards": [{"name": "Fire"}], "safeguards": [], "supports": []}`
-
-fn on_machine(scene: fn()) {
-  scenarios.run(main, autostart: false, files: [(file, fire)], scene)
-}
-
-fn frame(process: HostProcess) -> tui.Frame {
-  var pane = tui.Pane.new(80, 24, 0)
-  _ = pane.push(process.terminal_output().bytes)
-  pane.frame(0)
-}
-
-fn screen(process: HostProcess) -> Text { frame(process).text() }
-
-// Types the keys, and returns the screen a moment later, before any change has been saved.
-fn screen_after(process: HostProcess, keys: Str) -> Text {
-  process.type_text(keys)
-  wait(50ms)
-  screen(process)
-}
-
-// Types the keys, and waits for the screen to show the text.
-fn press(process: HostProcess, keys: Str, expected: Str) {
-  process.type_text(keys)
-  expect becomes_true(2s, () => screen(process).contains(expected))
-}
-
-fn open(name: Str = "line") -> HostProcess {
-  process = start_command(name, has_terminal: true)
-  expect becomes_true(2s, () => screen(process).contains("Hazards"))
-  process
-}
-
-// The ways to ask the program to stop. `code` is how it ends if all is saved. A signal's code stays
-// even if the last save fails.
-table Stop    | code: Int | is_signal: Bool {
-  q           | 0         | false
-  ctrl_c      | 130       | false
-  close_input | 130       | false
-  sigint      | 130       | true
-  sigterm     | 143       | true
-  sighup      | 129       | true
-  sigquit     | 131       | true
-}
-
-fn Stop.code_after_a_failed_save(self) -> Int {
-  if @is_signal { @code } else { 1 }
-}
-
-fn ask_to_stop(process: HostProcess, stop: Stop) {
-  match stop {
-    :q => process.type_text("q")
-    :ctrl_c => process.type_text("\x03")
-    :close_input => process.close_input()
-    :sigint => process.signal(:int)
-    :sigterm => process.signal(:term)
-    :sighup => process.signal(:hup)
-    :sigquit => process.signal(:quit)
-  }
-}
-
-// Asks it to stop, and returns its exit code.
-fn quit(process: HostProcess, stop: Stop = :q) -> Int? {
-  ask_to_stop(process, stop)
-  process.wait_for_exit(10s)
-}
-
-// Writes the review's file, or with no text removes it.
-fn replace_file(theirs: Text?) {
-  if theirs is some(text) { write_file(file, text) } else { remove_file(file) }
-}
-
-// Has the disk refuse access to just these files.
-fn deny(paths: List<Text>) { main_host().edit_disk(disk => disk.denied = paths) }
-
-fn is_any_denied() -> Bool { main_host().edit_disk(disk => not disk.denied.is_empty()) }
-
-fn open_review(review: Review) -> HostProcess {
-  write_file(file, saved.encode(review))
-  open()
-}
-
-// Which of the words about the review's file are on the screen.
-fn words_on_saving(process: HostProcess) -> List<Text> {
-  words: List<Text> = ["Saved", "NOT SAVED", "OUT OF DATE"]
-  words.filter(word => screen(process).contains(word))
-}
-
-fn hazards_in(path: Str) -> List<Text> {
-  saved.decode(read_file(path) else return []).hazards.map(hazard => copy hazard.name)
-}
-
-// What a process printed as it ended, after it had given back the screen.
-fn messages(process: HostProcess) -> Text {
-  process.terminal_output().split_text("\x1b[?1049l").last() else panic("it's empty")
-}
-
-// The paths of the copies that a screen or a message names.
-fn copies_named_in(text: Str) -> List<Text> {
-  text.split_text("unsaved-")[1..].map(rest => "line/unsaved-{rest.cut('.').0}.json")
-}
 
 test "a new review is created at its first change, and opens again" {
   on_machine(() => {
@@ -184,8 +85,6 @@ test "of two reviewers who change one review at once, neither loses work" {
   })
 }
 
-const edited_by_hand = `{"hazards": [{"name": "Gale"}], "safeguards": [], "supports": []}`
-
 test "a file that's changed or removed by hand stays so, even after a save has failed" {
   on_machine(() => {
     process = open()
@@ -202,25 +101,6 @@ test "a file that's changed or removed by hand stays so, even after a save has f
     expect quit(process) == 1 and read_file(file) == theirs
     expect hazards_in(copies_named_in(messages(process))[0]) == ["Fire", "Flood"]
   })
-}
-
-// Whether Train stop is out for maintenance in this version of the example.
-fn is_train_stop_out(path: Str) -> Bool {
-  saved.decode(read_file(path) else panic("{path} is missing")).safeguards[0].is_out
-}
-
-// Opens the example, and waits until Train stop has been saved as out.
-fn open_with_train_stop_out() -> HostProcess {
-  process = open_example()
-  press(process, "m", "Train stop is out for maintenance.")
-  press(process, "", "Saved")
-  expect is_train_stop_out(file)
-  process
-}
-
-// The names of the copies in the review's folder.
-fn copies_made() -> List<Text> {
-  main_host().edit_disk(disk => disk.files.keys().filter(path => path.contains("unsaved-")))
 }
 
 test "a saved change that someone else has replaced or removed is copied at the end" {
@@ -310,27 +190,8 @@ test "a new folder with no file in it gives no warning" {
   })
 }
 
-// What others can do to the file. `put_back` picks one of the versions that it has had.
-type Meddling = put_back(u8) | reformat | garble | remove | deny | allow
 type Happening = change | undo | open_report | meddle(Meddling)
 type Happenings = List<Happening> where it.size <= 6
-
-// What the program could read from the file. That's none if it's missing or denied.
-fn readable() -> Text? {
-  if is_any_denied() { none } else { read_file(file) }
-}
-
-fn meddle(meddling: Meddling, versions: [Text], path: Str = file) {
-  deny([])
-  match meddling {
-    :put_back(choice) => write_file(path, versions[choice % versions.size])
-    :reformat => if read_file(path) is some(text) { write_file(path, "{text}\n") }
-    :garble => write_file(path, "\{")
-    :remove => if read_file(path) is not none { remove_file(path) }
-    :deny => deny([path])
-    :allow => {}
-  }
-}
 
 test "whatever others do to the file, the screen tells the truth, and no change is lost" (
   happenings: Happenings,
@@ -538,15 +399,6 @@ test "a save that failed after it had replaced the file doesn't hold up the repo
   })
 }
 
-// The hazards' headings in a report, on the screen or in its file.
-fn headings(report: Str) -> List<Text> {
-  report.lines()
-    .map(line => copy line.trim())
-    .filter(
-      line => Verdict.all.any(verdict => line.trim_suffix("?").ends_with(": {verdict.title}"))
-    )
-}
-
 // Checks the total and the hazards' headings, in the report on the screen and in its file.
 fn expect_verdicts(process: HostProcess, total: Str, order: [Text]) {
   for report in [screen_after(process, "4"), save_report_of(process)] {
@@ -582,13 +434,6 @@ test "hazards with no counted safeguard head the report, in the table's order" {
       "Derailment: ONE FAILURE",
     ])
   })
-}
-
-// Saves the report and returns it, and goes back to the first table.
-fn save_report_of(process: HostProcess) -> Text {
-  press(process, "4s", "Saved the report")
-  press(process, "1", "Independent, verdict")
-  read_file(report_file) else panic("it wasn't saved")
 }
 
 // The unassessed supports that a report names at its top, and then under each hazard.
@@ -975,15 +820,6 @@ test "it says so if there's no terminal, or no folder" {
 
 const warning = "OUT OF DATE: someone else has changed review.json. Press l to load it."
 const loaded = "Loaded the latest version."
-
-fn open_example() -> HostProcess {
-  write_file(file, example)
-  open()
-}
-
-fn files_in_folder() -> List<Text> {
-  main_host().edit_disk(disk => disk.files.keys().filter(path => path.starts_with("line/")))
-}
 
 // Replaces the one place in the file that has this text, as someone might in an editor.
 fn edit_file(found: Str, replacement: Str) {
