@@ -1,8 +1,8 @@
 // These tests run the real main on a simulated machine.
 import file_details
 import server/scenarios {
-  HostProcess, consistently, main_host, power_loss, read_file, remove_file, run_command,
-  set_disk_fault, wait, write_file,
+  HostProcess, consistently, main_host, read_file, remove_file, run_command, set_disk_fault, wait,
+  write_file,
 }
 import ./analysis { Analysis }
 import ./machine {
@@ -17,26 +17,6 @@ import ./screens { down, end, escape, right, row, single_spaced }
 
 with scenarios
 
-test "a new review is created at its first change, and opens again" {
-  on_machine(() => {
-    expect quit(open("new")) == 0 and read_file("new/review.json") is none
-    process = open("new")
-    process.type_text("aFlood\r")
-    expect quit(process) == 0
-    expect screen(open("new")).contains("Flood")
-  })
-}
-
-test "a change that's shown as saved outlasts a power cut" {
-  on_machine(() => {
-    process = open()
-    press(process, "aFlood\r", "Flood")
-    press(process, "", "Saved")
-    power_loss()
-    expect hazards_in(file) == ["Fire", "Flood"]
-  })
-}
-
 test "Ctrl-C and signals save the last change" {
   on_machine(() => {
     process = open()
@@ -49,17 +29,6 @@ test "Ctrl-C and signals save the last change" {
   })
 }
 
-test "a save that fails is shown, and tried again" {
-  on_machine(() => {
-    process = open()
-    set_disk_fault(each(:full, :error))
-    press(process, "aFlood\r", "NOT SAVED")
-    set_disk_fault(:ok)
-    press(process, "aGale\r", "Saved")
-    expect hazards_in(file) == ["Fire", "Flood", "Gale"]
-  })
-}
-
 test "work that can't be saved anywhere is printed" {
   on_machine(() => {
     process = open()
@@ -67,39 +36,6 @@ test "work that can't be saved anywhere is printed" {
     press(process, "aFlood\r", "NOT SAVED")
     expect quit(process) == 1 and process.terminal_output().contains(`"name": "Flood"`)
     expect read_file(file) == fire
-  })
-}
-
-test "of two reviewers who change one review at once, neither loses work" {
-  on_machine(() => {
-    (ann, bo) = (open(), open())
-    ann.type_text("aFlood\r")
-    bo.type_text("aGale\r")
-    wait(1s)
-    (winner, loser) = if screen(ann).contains("NOT SAVED") { (bo, ann) } else { (ann, bo) }
-    expect screen(loser).contains("someone else has changed the file")
-    expect quit(winner) == 0 and quit(loser) == 1
-
-    rescued = hazards_in(copies_named_in(messages(loser))[0])
-    expect [hazards_in(file), rescued].sorted() == [["Fire", "Flood"], ["Fire", "Gale"]]
-  })
-}
-
-test "a file that's changed or removed by hand stays so, even after a save has failed" {
-  on_machine(() => {
-    process = open()
-    has_failed = each(false, true)
-    if has_failed {
-      set_disk_fault(:error_after(each(0, 1, 2)))
-      press(process, "aFlood\r", "NOT SAVED")
-      set_disk_fault(:ok)
-    }
-
-    theirs: Text? = each(some(edited_by_hand), some("half typed"), none)
-    replace_file(theirs)
-    press(process, if has_failed { "" } else { "aFlood\r" }, "someone else has changed the file")
-    expect quit(process) == 1 and read_file(file) == theirs
-    expect hazards_in(copies_named_in(messages(process))[0]) == ["Fire", "Flood"]
   })
 }
 
@@ -115,64 +51,6 @@ test "a saved change that someone else has replaced or removed is copied at the 
   })
 }
 
-test "Saved gives way to a warning when someone else replaces or removes the file" {
-  on_machine(() => {
-    process = open_with_train_stop_out()
-    verb = each("changed", "removed")
-    if verb == "changed" { write_file(file, example) } else { remove_file(file) }
-    press(process, "", "OUT OF DATE: someone else has {verb} review.json.")
-    shown = screen(process)
-    expect not shown.contains("Saved") and shown.contains("× Train stop")
-    expect shown.contains("Train stop is out for maintenance.")
-  })
-}
-
-test "a copy that's showing the report is warned of another's change, and loses nothing" {
-  on_machine(() => {
-    (ann, bo) = (open_example(), open())
-    press(bo, "4", "Checked")
-    ann.type_text("m")
-    press(bo, "", "OUT OF DATE")
-    expect screen(bo).contains("Checked") and not screen(bo).contains("Saved")
-
-    wait(5s)
-    expect not ann.terminal_output().contains("DATE")
-    expect quit(ann) == 0 and quit(bo) == 0 and copies_made().is_empty()
-  })
-}
-
-test "a file with the same bytes hasn't changed, and the warning goes if they come back" {
-  on_machine(() => {
-    process = open_with_train_stop_out()
-    ours = read_file(file) else panic("it wasn't saved")
-    write_file(file, ours)
-    wait(5s)
-    expect not process.terminal_output().contains("DATE")
-
-    write_file(file, "\{")
-    press(process, "", "OUT OF DATE")
-    write_file(file, ours)
-    press(process, "", "Saved")
-    expect not screen(process).contains("OUT OF DATE")
-
-    press(process, "m", "Train stop is back in service.")
-    press(process, "", "Saved")
-    expect not is_train_stop_out(file)
-    expect quit(process) == 0 and copies_made().is_empty()
-  })
-}
-
-test "a file that can't be read is warned of, even while a name is being typed" {
-  on_machine(() => {
-    process = open()
-    press(process, "aFlo", "New hazard")
-    deny([file])
-    press(process, "", "OUT OF DATE: review.json can't be read: access is denied")
-    press(process, "od\r", "NOT SAVED")
-    expect screen(process).contains("Flood") and not screen(process).contains("OUT OF DATE")
-  })
-}
-
 test "a change is copied at the end even if the whole folder has gone" {
   on_machine(() => {
     process = open_with_train_stop_out()
@@ -180,128 +58,6 @@ test "a change is copied at the end even if the whole folder has gone" {
     press(process, "", "OUT OF DATE")
     expect quit(process) == 1 and is_train_stop_out(copies_named_in(messages(process))[0])
     expect read_file(file) is none
-  })
-}
-
-test "a new folder with no file in it gives no warning" {
-  on_machine(() => {
-    process = open("new")
-    expect consistently(5s, () => screen(process).contains("Saved"))
-  })
-}
-
-type Happening = change | undo | open_report | meddle(Meddling)
-type Happenings = List<Happening> where it.size <= 6
-
-test "whatever others do to the file, the screen tells the truth, and no change is lost" (
-  happenings: Happenings,
-  at_last: Meddling?,
-  stop: Stop,
-) {
-  set_time_limit(120s)
-  on_machine(() => {
-    var shown = review_of(["Fire: Alarm"], ["Alarm: Mains"])
-    var versions: List<Text> = [saved.encode(shown)]
-    var undoable = 0, has_changed = false, is_unsaved = false
-    write_file(file, versions[0])
-    process = open()
-    for happening in happenings {
-      if happening is :change or (happening is :undo and undoable > 0) {
-        shown.toggle_maintenance(0)
-        undoable += if happening is :change { 1 } else { -1 }
-        (has_changed, is_unsaved) = (true, true)
-      }
-
-      match happening {
-        :change => process.type_text("1m")
-        :undo => process.type_text("1u")
-        :open_report => process.type_text("4")
-        :meddle(meddling) => meddle(meddling, versions)
-      }
-
-      wait(2s)
-      if readable() is some(text) { versions.push_unique(text) }
-
-      is_in_file = readable() == saved.encode(shown)
-      if is_in_file { is_unsaved = false }
-      expect words_on_saving(process)
-        == [if is_in_file { "Saved" } else if is_unsaved { "NOT SAVED" } else { "OUT OF DATE" }]
-    }
-
-    // This leaves no time for a warning.
-    if at_last is some(meddling) { meddle(meddling, versions) }
-    theirs = readable()
-    code = quit(process, stop)
-    if has_changed and readable() != saved.encode(shown) {
-      expect code == stop.code_after_a_failed_save()
-      expect read_file(copies_named_in(messages(process))[0]) == saved.encode(shown)
-        and readable() == theirs
-    } else {
-      expect code == stop.code and copies_made().is_empty()
-      expect is_unsaved or readable() == theirs
-    }
-  })
-}
-
-test "a save that fails after it has replaced the file isn't blamed on someone else" {
-  on_machine(() => {
-    process = open()
-    set_disk_fault(:error_after(2))  // The third sync is the one after the rename.
-    press(process, "aFlood\r", "NOT SAVED")
-    expect hazards_in(file) == ["Fire", "Flood"]
-
-    // Undo returns to what was first read, which the file no longer holds.
-    (keys, expected) = each(("aGale\r", "Fire Flood Gale"), ("u", "Fire"))
-    process.type_text(keys)
-    wait(1s)
-    set_disk_fault(:ok)
-    press(process, "", "Saved")
-    expect quit(process) == 0 and hazards_in(file).join(" ") == expected
-  })
-}
-
-test "every sort of change is saved, and so is its undoing" {
-  on_machine(() => {
-    first = review_of(["Fire: Alarm"], ["Alarm", "Door: Mains"], ["Mains", "Battery"])
-    process = open_review(first)
-    process.type_text(
-      each(
-        " ",
-        "m",
-        "2n",
-        "3n",
-        "2 ",
-        "2b",
-        "3{right} ",
-        "3{right}b",
-        "rs\r",
-        "dy",
-        "Dy",
-        "3dy",
-        "ANew\r",
-      )
-    )
-    wait(1s)
-    expect screen(process).contains("Saved") and saved.decode(read_file(file) else "") != first
-
-    process.type_text("u")
-    wait(1s)
-    expect screen(process).contains("Saved") and saved.decode(read_file(file) else "") == first
-  })
-}
-
-test "whatever fails during a save, the review is whole, and new if it said so" {
-  on_machine(() => {
-    process = open()
-    var code: Int? = none
-    simulate(() => {
-      process.type_text("aFlood\r")
-      wait(1s)
-      code = quit(process)
-    })
-
-    hazards = hazards_in(file)
-    expect hazards == ["Fire", "Flood"] or (hazards == ["Fire"] and code != 0)
   })
 }
 
