@@ -14,6 +14,8 @@ pub const report_file = "line/weak-spots.txt"
 pub const fire = `{"hazards": [{"name": "Fire"}], "safeguards": [], "supports": []}`
 pub const edited_by_hand = `{"hazards": [{"name": "Gale"}], "safeguards": [], "supports": []}`
 
+pub const loaded = "Loaded the latest version."
+
 pub fn on_machine(scene: fn()) {
   scenarios.run(main.main, autostart: false, files: [(file, fire)], scene)
 }
