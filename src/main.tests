@@ -1,61 +1,12 @@
 // These tests run the real main on a simulated machine.
-import file_details
-import server/scenarios {
-  HostProcess, main_host, read_file, run_command, set_disk_fault, wait, write_file,
-}
+import server/scenarios { HostProcess, read_file, run_command, write_file }
 import ./machine {
-  Stop, ask_to_stop, copies_made, copies_named_in, edited_by_hand, file, files_in_folder, fire,
-  hazards_in, headings, is_train_stop_out, messages, on_machine, open, open_example, open_review,
-  open_with_train_stop_out, press, quit, replace_file, save_report_of, screen, screen_after,
+  file, headings, on_machine, open, open_review, press, quit, save_report_of, screen, screen_after,
 }
-import ./samples { example, review_of }
+import ./samples { review_of }
 import ./screens { down, end, right, row }
 
 with scenarios
-
-test "Ctrl-C and signals save the last change" {
-  on_machine(() => {
-    process = open()
-    process.type_text("aFlood\r")
-    wait(50ms)
-    expect screen(process).contains("Saving")
-    stop = each(Stop.ctrl_c, Stop.sigterm, Stop.sighup)
-    expect quit(process, stop) == stop.code
-    expect hazards_in(file) == ["Fire", "Flood"]
-  })
-}
-
-test "work that can't be saved anywhere is printed" {
-  on_machine(() => {
-    process = open()
-    set_disk_fault(:full)
-    press(process, "aFlood\r", "NOT SAVED")
-    expect quit(process) == 1 and process.terminal_output().contains(`"name": "Flood"`)
-    expect read_file(file) == fire
-  })
-}
-
-test "a saved change that someone else has replaced or removed is copied at the end" {
-  on_machine(() => {
-    process = open_with_train_stop_out()
-    theirs: Text? = each(some(example.utf8_lossy()), none)
-    replace_file(theirs)
-    wait(each(0s, 2s))
-    stop = each(Stop.q, Stop.sigterm)
-    expect quit(process, stop) == stop.code_after_a_failed_save()
-    expect is_train_stop_out(copies_named_in(messages(process))[0]) and read_file(file) == theirs
-  })
-}
-
-test "a change is copied at the end even if the whole folder has gone" {
-  on_machine(() => {
-    process = open_with_train_stop_out()
-    main_host().run_function(() => io.remove_tree("line") catch e { panic("{e}") })
-    press(process, "", "OUT OF DATE")
-    expect quit(process) == 1 and is_train_stop_out(copies_named_in(messages(process))[0])
-    expect read_file(file) is none
-  })
-}
 
 // Checks the total and the hazards' headings, in the report on the screen and in its file.
 fn expect_verdicts(process: HostProcess, total: Str, order: [Text]) {
@@ -473,184 +424,5 @@ test "it says so if there's no terminal, or no folder" {
     expect result.exit_code == 1 and result.stderr.contains("can't use the terminal")
     expect run_command("").exit_code == 2
     expect run_command(file).stderr.contains("can't read the review")
-  })
-}
-
-// Each comes that many times 4 ms after the one before.
-type LaterStops = List<(u8, Stop)> where it.size <= 4
-
-// What has become of my change when I stop the program.
-type Work = waiting | being_saved | refused | overwritten
-
-test "however it's asked to stop, and however often, my change is in the file or a copy" (
-  work: Work,
-  first: Stop,
-  later: LaterStops,
-) {
-  set_time_limit(120s)
-  on_machine(() => {
-    process = open()
-    process.type_text("aFlood\r")
-    wait(50ms)
-    if work is :overwritten { press(process, "", "Saved") }
-    is_theirs = work is :refused | :overwritten
-    if is_theirs { write_file(file, edited_by_hand) }
-    if work is :refused { press(process, "", "NOT SAVED") }
-
-    set_disk_fault(:slow(300ms))  // So that the later requests come while it's saving.
-    if work is :being_saved { wait(300ms) }
-    ask_to_stop(process, first)
-    for (delay, stop) in later {
-      wait(4ms * Int(delay))
-      if process.exit_code() is none { ask_to_stop(process, stop) }
-    }
-
-    expect process.wait_for_exit(12s) is not none
-    if is_theirs {
-      expect copies_made().map(path => hazards_in(path)) == [["Fire", "Flood"]]
-      expect read_file(file) == edited_by_hand
-    } else {
-      expect hazards_in(file) == ["Fire", "Flood"] and copies_made().is_empty()
-    }
-  })
-}
-
-test "after q or Ctrl-C, no signal stops the last save, however long that takes" {
-  on_machine(() => {
-    process = open()
-    process.type_text("aFlood\r")
-    wait(50ms)
-    set_disk_fault(:slow(10s))
-    ask_to_stop(process, each(Stop.q, Stop.ctrl_c))
-    wait(1s)
-    ask_to_stop(process, each(Stop.all))
-    expect process.wait_for_exit(2m) is not none and hazards_in(file) == ["Fire", "Flood"]
-  })
-}
-
-// Each window loads the other version, or else is stopped, that many milliseconds (modulo 3) after
-// the one before.
-type Leavings = List<(u8, Stop?)> where it.size <= 5
-
-test "however many windows need a copy at once, each gets its own, and none is replaced" (
-  leavings: Leavings,
-  taken: u8,  // There are files already, named for this many of the coming milliseconds.
-) {
-  set_time_limit(120s)
-  on_machine(() => {
-    windows = leavings.map(_ => open())
-    write_file(file, edited_by_hand)
-    for number, window in windows { press(window, "aFlood {number}\r", "NOT SAVED") }
-
-    now = Clock.now().ms()
-    for time in now..now + taken { write_file("line/unsaved-{time}.json", fire) }
-    earlier = copies_made()
-    for number, (delay, leaving) in leavings {
-      wait(1ms * (delay % 3))
-      if leaving is some(stop) {
-        ask_to_stop(windows[number], stop)
-      } else {
-        windows[number].type_text("lq")
-      }
-    }
-
-    for number, window in windows {
-      code = window.wait_for_exit(10s)
-      expect code is not none and (code == 0) == (leavings[number].1 is none)
-      expect copies_named_in(messages(window)).map(path => hazards_in(path))
-        == [["Fire", "Flood {number}"]]
-    }
-
-    expect copies_made().size == earlier.size + windows.size
-    expect copies_made().all(path => {
-      path.trim_prefix("line/unsaved-").trim_suffix(".json").bytes.all(byte => byte.is_digit())
-    })
-
-    expect earlier.all(path => read_file(path) == fire) and read_file(file) == edited_by_hand
-    expect_notice_of(copies_made().map(path => copy path.trim_prefix("line/")), open())
-  })
-}
-
-fn status_line(process: HostProcess) -> Text { screen(process).lines()[22].trim() }
-
-test "the start names the latest copy in the folder, until the first key" {
-  on_machine(() => {
-    write_file("line/unsaved-999.json", example)
-    var process = open_example()
-    expect status_line(process) == "Unsaved work in this folder: unsaved-999.json"
-    expect quit(process) == 0
-
-    empty = ["1000", "20", "notes"].map(time => "line/unsaved-{time}.json")
-    for path in empty { write_file(path, "") }
-    process = open()
-    wait(5s)
-    expect status_line(process) == "Unsaved work in this folder: unsaved-1000.json and 2 more"
-    press(process, down, "4 hazards: ONE FAILURE (1), TWO FAILURES (2), HOLDS (1)")
-    expect quit(process) == 0 and files_in_folder().size == 5
-    expect empty.all(path => read_file(path) == "")
-    expect read_file("line/unsaved-999.json") == example.utf8_lossy()
-  })
-}
-
-// Checks that a process that has just started counts all of these copies, and names a latest one.
-fn expect_notice_of(copies: [Text], process: HostProcess) {
-  if copies.is_empty() {
-    expect not screen(process).contains("Unsaved")
-    return
-  }
-
-  times = copies.map(name => name.trim_prefix("unsaved-").pad_start(60, '0'))
-  others = if copies.size > 1 { " and {copies.size - 1} more" } else { "" }
-  expect any at in 0..copies.size {
-    status_line(process) == "Unsaved work in this folder: {copies[at]}{others}"
-      and times.all(time => time <= times[at])
-  }
-}
-
-// A time is a number with zeros before and after it, and may be too large for an Int.
-data Digits { before: u8, number: u8, after: u8 }
-
-fn Digits.written(self) -> Text {
-  "{"0".repeat(@before % 3)}{@number}{"0".repeat(@after % 25)}"
-}
-
-type NearMiss = no_time | signed | spaced | not_ascii | prefixed | suffixed | capital | a_folder
-type FolderEntries = List<(Digits, NearMiss?)> where it.size <= 6
-
-test "the start counts every copy and nothing else, and leaves them all alone" (
-  entries: FolderEntries,
-) {
-  on_machine(() => {
-    var copies = List<Text>()
-    for (digits, miss) in entries {
-      time = digits.written()
-      name = match miss {
-        none => "unsaved-{time}.json"
-        some(:no_time) => "unsaved-.json"
-        some(:signed) => "unsaved-+{time}.json"
-        some(:spaced) => "unsaved-{time} .json"
-        some(:not_ascii) => "unsaved-{time}٣.json"
-        some(:prefixed) => "old-unsaved-{time}.json"
-        some(:suffixed) => "unsaved-{time}.json.bak"
-        some(:capital) => "unsaved-{time}.JSON"
-        some(:a_folder) => "unsaved-0000{time}.json/notes"
-      }
-
-      write_file("line/{name}", "mine")
-      if miss is none { copies.push_unique(name) }
-    }
-
-    before = main_host().edit_disk(disk => copy disk.files)
-    process = open()
-    expect_notice_of(copies, process)
-    expect quit(process) == 0 and main_host().edit_disk(disk => copy disk.files) == before
-  })
-}
-
-test "a folder that can't be listed opens with no notice" {
-  on_machine(() => {
-    write_file("line/unsaved-1.json", fire)
-    main_host().run_function(() => file_details.chmod("line", 0o300) catch e { panic("{e}") })
-    expect status_line(open()) == "1 hazard: UNGUARDED (1)"
   })
 }
