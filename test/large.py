@@ -40,11 +40,11 @@ review = {
     "safeguards": entries("G", "relies_on", "S", safeguards),
     "supports": support_entries,
 }
-report, _ = report_without_first_safeguard("large", review)
+report, _ = report_without_first_safeguard(review)
 
 # Loading it in place of another gives the same report, apart from the time in its first line.
 other = {**review, "hazards": review["hazards"][:0:-1], "supports": support_entries[::-1]}
-after_load, _ = report_without_first_safeguard("large_loaded", review, opened_on=other)
+after_load, _ = report_without_first_safeguard(review, opened_on=other)
 assert after_load.split("\n", 1)[1] == report.split("\n", 1)[1]
 
 

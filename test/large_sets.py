@@ -38,7 +38,7 @@ def entries(prefix, rows):
     ]
 
 
-report, seconds = report_without_first_safeguard("large_sets", {
+report, seconds = report_without_first_safeguard({
     "hazards": [
         {"name": f"H{i}", "safeguards": [f"G{each}" for each in row]} for i, row in enumerate(hazards)
     ],

@@ -1,6 +1,6 @@
 #!/usr/bin/env python3
 # Stops two windows at once, each of which has a hazard of its own to keep.
-from windows import Folder, Window, in_20_runs, theirs
+from driver import Folder, Window, in_20_runs, theirs
 
 
 def closed(window):

@@ -1,7 +1,7 @@
 #!/usr/bin/env python3
 # Asks the built program to stop, and then asks again while it's ending.
 import random, signal, time
-from windows import Folder, Window, ctrl_c, in_20_runs, screen_gone, theirs
+from driver import Folder, Window, ctrl_c, in_20_runs, screen_gone, theirs
 
 
 def ctrl_c_and_then(second):

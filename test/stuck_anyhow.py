@@ -1,15 +1,11 @@
 #!/usr/bin/env python3
 # Whatever the program is doing when its terminal stops taking output, a signal ends it, and my
 # change is in the file or a copy. A simulated terminal can't do that, so this uses real ones.
-import fcntl, itertools, resource, signal, struct, termios, time
+import itertools, resource, signal, time
 from concurrent.futures import ThreadPoolExecutor
-from windows import Folder, Window, ctrl_c, frozen, paused, theirs
+from driver import Folder, Window, ctrl_c, frozen, paused, theirs
 
 resource.setrlimit(resource.RLIMIT_CORE, (0, 0))  # SIGQUIT would leave a core file.
-
-
-def resize(window):
-    fcntl.ioctl(window.child, termios.TIOCSWINSZ, struct.pack("HHHH", 30, 100, 0, 0))
 
 
 def typing(keys):
@@ -21,7 +17,7 @@ actions = {
     "nothing": typing(b""),
     "a key": typing(b"4"),
     "a repaint": typing(b"\x0c"),
-    "a resize": resize,
+    "a resize": lambda window: window.resize(30, 100),
     "q": typing(b"q"),
     "Ctrl-C": typing(ctrl_c),
     "Ctrl-Z": typing(b"\x1a"),

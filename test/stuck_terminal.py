@@ -2,7 +2,7 @@
 # Stops the built program by a signal while its terminal is taking no output.
 import signal, termios, time
 from concurrent.futures import ThreadPoolExecutor
-from windows import Folder, Window, frozen, in_20_runs, paused, screen_gone, theirs
+from driver import Folder, Window, frozen, in_20_runs, paused, screen_gone, theirs
 
 
 def stopped_while_out_of_date(stick, stop):

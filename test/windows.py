@@ -1,118 +1,0 @@
-# Opens the built program, PROGRAM, on terminals of its own, for the scripts that stop it.
-import fcntl, glob, json, os, pty, select, signal, struct, subprocess, tempfile, termios, time
-from concurrent.futures import ThreadPoolExecutor
-
-# The program would inherit these as ignored, if this script was started in the background.
-signal.signal(signal.SIGINT, signal.default_int_handler)
-signal.signal(signal.SIGHUP, signal.SIG_DFL)
-
-with open(os.path.join(os.path.dirname(__file__), "../example/review.json")) as file:
-    example = json.load(file)
-theirs = {**example, "hazards": example["hazards"] + [{"name": "Landslip"}]}
-
-ctrl_c = b"\x03"
-screen_gone = b"\x1b[?1049l"
-
-
-class Folder:
-    def __init__(self, review=example):
-        self.path = tempfile.mkdtemp(dir=".")
-        self.write(review)
-
-    def write(self, review):
-        with open(f"{self.path}/edited", "w") as file:
-            json.dump(review, file)
-        os.replace(f"{self.path}/edited", f"{self.path}/review.json")
-
-    def review(self):
-        with open(f"{self.path}/review.json") as file:
-            return json.load(file)
-
-    def last_hazard(self):
-        return self.review()["hazards"][-1]["name"]
-
-    # The last hazard in each copy.
-    def copies(self):
-        names = []
-        for path in glob.glob(f"{self.path}/unsaved-*.json"):
-            with open(path) as file:
-                names.append(json.load(file)["hazards"][-1]["name"])
-        return sorted(names)
-
-
-class Window:
-    # The shell opens the terminal in a new session, so Ctrl-C and closing it send their signals.
-    def __init__(self, folder):
-        self.terminal, self.child = pty.openpty()
-        fcntl.ioctl(self.child, termios.TIOCSWINSZ, struct.pack("HHHH", 24, 80, 0, 0))
-        command = ["sh", "-c", 'exec "$0" "$1" <>"$2" >&0 2>&0']
-        self.program = subprocess.Popen(
-            command + [os.environ["PROGRAM"], folder.path, os.ttyname(self.child)],
-            start_new_session=True,
-        )
-        self.output = b""
-
-    def __enter__(self):
-        self.wait_for(b"quit")
-        return self
-
-    def __exit__(self, *_):
-        self.program.kill()
-        self.program.wait()
-        self.close()
-        os.close(self.child)
-
-    def type(self, keys):
-        os.write(self.terminal, keys)
-
-    def read(self, seconds):
-        is_ready = self.terminal is not None and select.select([self.terminal], [], [], seconds)[0]
-        if is_ready:
-            self.output += os.read(self.terminal, 65536)
-        return is_ready
-
-    # Only changed cells are drawn, so `repaints` asks for the whole screen whenever it's quiet.
-    def wait_until(self, is_so, repaints=False):
-        deadline = time.monotonic() + 30
-        while not is_so():
-            assert time.monotonic() < deadline, f"it got no further than {self.output[-500:]}"
-            if not self.read(0.05) and repaints:
-                self.type(b"\x0c")
-
-    def wait_for(self, text, repaints=False):
-        self.wait_until(lambda: text in self.output, repaints)
-
-    def add(self, hazard):
-        self.type(b"a" + hazard.encode() + b"\r")
-
-    def close(self):
-        if self.terminal is not None:
-            os.close(self.terminal)
-            self.terminal = None
-
-    # Reads to the end, and returns the exit code, or minus the signal that ended it.
-    def ending(self):
-        deadline = time.monotonic() + 30
-        while self.terminal is not None and (self.read(0.01) or self.program.poll() is None):
-            assert time.monotonic() < deadline, "it didn't end"
-        return self.program.wait(30)
-
-
-def paused(window):
-    termios.tcflow(window.child, termios.TCOOFF)
-
-
-# Nothing reads what these keys draw.
-def frozen(window):
-    for key in [b"2", b"1"] * 150:
-        window.type(key)
-        time.sleep(0.003)
-
-
-# These cases depend on timing, so each is run 20 times.
-def in_20_runs(case, *args, at_once=5):
-    with ThreadPoolExecutor(at_once) as pool:
-        runs = [pool.submit(case, *args) for _ in range(20)]
-    failures = [run.exception() for run in runs if run.exception()]
-    print(f"{case.__name__}{args}: {20 - len(failures)} of 20", *map(repr, failures[:1]))
-    return not failures
