@@ -3,14 +3,12 @@ import file_details
 import server/scenarios { HostProcess, main_host, read_file, wait, write_file }
 import ./machine {
   Stop, ask_to_stop, copies_made, copies_named_in, edited_by_hand, file, files_in_folder, fire,
-  hazards_in, messages, on_machine, open, open_example, press, quit, screen,
+  hazards_in, messages, on_machine, open, open_example, press, quit, screen, status_line,
 }
 import ./samples { example }
 import ./screens { down }
 
 with scenarios
-
-fn status_line(process: HostProcess) -> Text { screen(process).lines()[22].trim() }
 
 // Checks that a process that has just started counts all of these copies, and names a latest one.
 fn expect_notice_of(copies: [Text], process: HostProcess) {

@@ -53,6 +53,8 @@ pub fn frame(process: HostProcess) -> tui.Frame {
 
 pub fn screen(process: HostProcess) -> Text { frame(process).text() }
 
+pub fn status_line(process: HostProcess) -> Text { screen(process).lines()[22].trim() }
+
 // Types the keys, and returns the screen a moment later, before any change has been saved.
 pub fn screen_after(process: HostProcess, keys: Str) -> Text {
   process.type_text(keys)
@@ -141,8 +143,8 @@ pub fn is_train_stop_out(path: Str) -> Bool {
   saved.decode(read_file(path) else panic("{path} is missing")).safeguards[0].is_out
 }
 
-pub fn files_in_folder() -> List<Text> {
-  main_host().edit_disk(disk => disk.files.keys().filter(path => path.starts_with("line/")))
+pub fn files_in_folder(name: Str = "line") -> List<Text> {
+  main_host().edit_disk(disk => disk.files.keys().filter(path => path.starts_with("{name}/")))
 }
 
 // The names of the copies in the review's folder.

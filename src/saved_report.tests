@@ -4,8 +4,9 @@ import server/scenarios {
 }
 import ./analysis { Analysis }
 import ./machine {
-  Meddling, Stop, deny, file, headings, is_any_denied, loaded, meddle, on_machine, open,
-  open_example, open_review, press, quit, report_file, save_report_of, screen,
+  Meddling, Stop, deny, file, files_in_folder, headings, is_any_denied, loaded, meddle, messages,
+  on_machine, open, open_example, open_review, press, quit, report_file, save_report_of, screen,
+  status_line,
 }
 import ./report { Report }
 import ./review { Review }
@@ -288,5 +289,37 @@ test "whatever I do, Report behind shows when it should, and only s writes the r
 
     expect quit(process, stop) == stop.code
     expect process.terminal_output().contains(behind_message) == is_behind
+  })
+}
+
+test "s in a new folder saves only the report, which the first change puts behind" {
+  on_machine(() => {
+    var process = open("new")
+    press(process, "s", "Saved the report")
+    expect quit(process) == 0 and files_in_folder("new") == ["new/weak-spots.txt"]
+    expect (read_file("new/weak-spots.txt") else "").cut('\n').1
+      == "\nNo hazards are listed.\nChecked: every failure of one or two of 0 listed supports.\n"
+
+    process = open("new")
+    expect consistently(3s, () => not shows_behind(process))
+    press(process, "aFlood\r", "Report behind")
+  })
+}
+
+test "a folder in the report's place is behind, and stays so when s fails" {
+  on_machine(() => {
+    for name in [
+      "weak-spots.txt/notes", "unsaved-9.json/notes", "unsaved-7.json", "unsaved-007.json",
+    ] {
+      write_file("line/{name}", "")
+    }
+
+    process = open_example()
+    expect shows_behind(process)
+    expect status_line(process) == "Unsaved work in this folder: unsaved-7.json and 1 more"
+
+    press(process, "s", "The report was NOT saved: ")
+    expect status_line(process).ends_with("it's a folder") and shows_behind(process)
+    expect quit(process) == 0 and messages(process).trim() == behind_message
   })
 }

@@ -2,6 +2,7 @@
 
 pub const down = "\x1b[B"
 pub const right = "\x1b[C"
+pub const home = "\x1b[H"
 pub const end = "\x1b[F"
 pub const escape = "\x1b"
 

@@ -1,10 +1,11 @@
 // Sets of backups, in the whole program's screens and saved report.
-import server/scenarios { HostProcess, read_file }
+import server/scenarios { HostProcess, read_file, wait }
 import ./machine {
-  file, on_machine, open, open_review, press, quit, save_report_of, screen, screen_after,
+  file, on_machine, open, open_example, open_review, press, quit, save_report_of, screen,
+  screen_after,
 }
 import ./samples { review_of }
-import ./screens { down, right, row }
+import ./screens { down, home, right, row }
 
 with scenarios
 
@@ -181,5 +182,28 @@ test "a set shrinks as its members are deleted, and undo brings them back" {
     before = read_file(file)
     press(process, "b3b", "A support can't rely on itself.")
     expect quit(process) == 0 and read_file(file) == before
+  })
+}
+
+test "a safeguard's set and a support's are saved, shrink and go alike" {
+  on_machine(() => {
+    process = open_example()
+    both = "bb{right.repeat(3)}bb"  // Mains feeder and Train battery
+    process.type_text("2{down.repeat(9)}{both}3{down.repeat(5)}{both}")
+    wait(1s)
+    in_file = (read_file(file) else "").words().list().join("")
+    fields =
+      `"relies_on":[],"one_of":[[],["Mainsfeeder","Trainbattery"],[]],"relies_on_nothing":false`
+    expect in_file.contains(`"Sanddrag",` + fields) and in_file.contains(`"Signaller",` + fields)
+
+    press(process, "Dy", "Deleted Train battery.")
+    expect save_report_of(process)
+      .contains("\nBackups not counted: Sand drag (Mains feeder); Signaller (Mains feeder)\n")
+
+    press(process, "3{home}Dy", "Deleted Mains feeder.")
+    top = save_report_of(process).split_text("\n\n")[1].lines().map(line => copy line)
+    expect top.has("Unassessed, so not counted: Barriers; Warning siren; Sand drag")
+    expect top.has("Unassessed supports: Relay room; Signaller")
+    expect quit(process) == 0 and not (read_file(file) else "one_of").contains("one_of")
   })
 }

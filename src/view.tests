@@ -3,7 +3,7 @@ import ./app { Axis }
 import ./review { Review }
 import ./samples { Eight, Plan, example, review_of }
 import ./saved
-import ./screens { down, end, escape, right, row }
+import ./screens { down, end, escape, home, right, row }
 import ./sets { Letter }
 
 fn crossing() -> Review {
@@ -302,7 +302,7 @@ const moves: [(Str, Int, Int); 8] = [
   (right, 0, 1),
   ("\x1b[5~", -10, 0),
   ("\x1b[6~", 10, 0),
-  ("\x1b[H", 0, -99),
+  (home, 0, -99),
   (end, 0, 99),
 ]
 
@@ -495,7 +495,7 @@ fn Expected.act(edit self, action: Action, row: Size?, column: Size?, name: Str)
       ["{Int(chosen) + 1}"]
     }
     :go_to(downs, rights) => [
-      "\x1b[5~".repeat(9) + "\x1b[H" + down.repeat(downs % 13) + right.repeat(rights % 13),
+      "\x1b[5~".repeat(9) + home + down.repeat(downs % 13) + right.repeat(rights % 13),
     ]
     :mark => {
       if (row, column) is (some(r), some(c)) and (@table is not :support or r != c) {

@@ -1,6 +1,6 @@
 # Drives the built program, PROGRAM, for every Python script here. A Folder holds a review, and a
 # Window runs the program on it, on a terminal of its own.
-import fcntl, glob, json, os, pty, select, signal, struct, subprocess, tempfile, termios, time
+import fcntl, fnmatch, json, os, pty, re, select, signal, struct, subprocess, tempfile, termios, time
 from concurrent.futures import ThreadPoolExecutor
 
 # The program would inherit these as ignored, if this script was started in the background.
@@ -25,24 +25,23 @@ class Folder:
             json.dump(review, file)
         os.replace(f"{self.path}/edited", f"{self.path}/review.json")
 
-    def review(self):
-        with open(f"{self.path}/review.json") as file:
+    def review(self, name="review.json"):
+        with open(f"{self.path}/{name}") as file:
             return json.load(file)
 
     def report(self):
         with open(f"{self.path}/weak-spots.txt", encoding="utf-8") as file:
             return file.read()
 
-    def last_hazard(self):
-        return self.review()["hazards"][-1]["name"]
+    def last_hazard(self, name="review.json"):
+        return self.review(name)["hazards"][-1]["name"]
+
+    def copy_names(self):
+        return fnmatch.filter(os.listdir(self.path), "unsaved-*.json")
 
     # The last hazard in each copy.
     def copies(self):
-        names = []
-        for path in glob.glob(f"{self.path}/unsaved-*.json"):
-            with open(path) as file:
-                names.append(json.load(file)["hazards"][-1]["name"])
-        return sorted(names)
+        return sorted(map(self.last_hazard, self.copy_names()))
 
 
 class Window:
@@ -78,6 +77,24 @@ class Window:
         if is_ready:
             self.output += os.read(self.terminal, 65536)
         return is_ready
+
+    # The first line of the screen that starts so. It only follows moves of the cursor and erasures,
+    # and takes each character to be one cell wide.
+    def line(self, start):
+        rows, row, column = {}, 1, 0
+        output = self.output.decode(errors="ignore")
+        for numbers, command, text in re.findall(r"\x1b\[([0-?]*)([@-~])|([^\x1b]+)", output):
+            if command == "H":
+                row, column = map(int, numbers.split(";"))
+            elif command == "J":
+                rows = {}
+            elif command == "K":
+                rows[row] = "" if numbers == "2" else rows.get(row, "")[: column - 1]
+            elif text:
+                was = rows.get(row, "").ljust(column - 1)
+                rows[row] = was[: column - 1] + text + was[column - 1 + len(text) :]
+                column += len(text)
+        return next((rows[row].rstrip() for row in sorted(rows) if rows[row].startswith(start)), "")
 
     # Only changed cells are drawn, so `repaints` asks for the whole screen whenever it's quiet.
     def wait_until(self, is_so, repaints=False):

@@ -26,5 +26,22 @@ def resumed_after_the_copy(stick):
     assert b"your version is in that folder" in printed
 
 
+# A key that came meanwhile is drawn and saved, with no further key.
+def resumed_after_a_change():
+    folder = Folder()
+    with Window(folder) as window:
+        window.wait_until(lambda: not window.read(0.2))
+        paused(window)
+        window.type(b"m")
+        time.sleep(1)
+        termios.tcflow(window.child, termios.TCOON)
+        window.wait_until(lambda: "1 of 3  ONE FAILURE" in window.line("Signal passed at danger"))
+        window.wait_until(lambda: window.line(" 1 Hazards").endswith("Saved"))
+        assert folder.review()["safeguards"][0]["out_for_maintenance"]
+        window.type(b"q")
+        assert window.ending() == 0 and folder.copies() == []
+
+
+resumed_after_a_change()
 resumed_after_the_copy(paused)
 resumed_after_the_copy(frozen)
