@@ -13,8 +13,8 @@ pub spec fn protects(review: Review, hazard: Size, safeguard: Size) -> Bool {
     and safeguard < review.safeguards.size
     and review.hazards[hazard].safeguards.has(safeguard)
     and not review.safeguards[safeguard].is_out
-    and (review.safeguards[safeguard].supports.size > 0
-      or review.safeguards[safeguard].relies_on_nothing)
+    and (review.safeguards[safeguard].dependencies.marks.size > 0
+      or review.safeguards[safeguard].dependencies.relies_on_nothing)
 }
 
 // Whether the safeguard is marked for the hazard, but out for maintenance.
@@ -31,15 +31,15 @@ pub spec fn is_unassessed_for(review: Review, hazard: Size, safeguard: Size) -> 
     and safeguard < review.safeguards.size
     and review.hazards[hazard].safeguards.has(safeguard)
     and not review.safeguards[safeguard].is_out
-    and review.safeguards[safeguard].supports.size == 0
-    and not review.safeguards[safeguard].relies_on_nothing
+    and review.safeguards[safeguard].dependencies.marks.size == 0
+    and not review.safeguards[safeguard].dependencies.relies_on_nothing
 }
 
 // Whether the support's own row hasn't been filled in.
 pub spec fn is_unassessed_support(review: Review, support: Size) -> Bool {
   support < review.supports.size
-    and review.supports[support].supports.size == 0
-    and not review.supports[support].relies_on_nothing
+    and review.supports[support].dependencies.marks.size == 0
+    and not review.supports[support].dependencies.relies_on_nothing
 }
 
 // Whether two of the hazard's protections rely on the support.
@@ -218,7 +218,7 @@ fn unassessed_behind(
     }
   }
 
-  behind.filter(support => not review.supports[support].is_assessed())
+  behind.filter(support => not review.supports[support].dependencies.is_assessed())
 }
 
 fn Finding.of(review: Review, reliances: [Reliance], losses: Outages, hazard: Size) -> Finding {
@@ -241,8 +241,8 @@ fn Finding.of(review: Review, reliances: [Reliance], losses: Outages, hazard: Si
   in_service = marked.filter(each => not safeguards[each].is_out)
   out = marked.filter(each => safeguards[each].is_out)
   prove in_service.size + out.size == marked.size
-  counted = in_service.filter(each => safeguards[each].is_assessed())
-  unassessed = in_service.filter(each => not safeguards[each].is_assessed())
+  counted = in_service.filter(each => safeguards[each].dependencies.is_assessed())
+  unassessed = in_service.filter(each => not safeguards[each].dependencies.is_assessed())
   prove counted.size + unassessed.size == in_service.size
   prove every safeguard: Size {
     counted.has(safeguard) == protects(review, hazard, safeguard)
@@ -303,7 +303,7 @@ pub type Analysis {
   claim every safeguard in 0..@reliances.size {
     are_marked(
       @review.supports,
-      @review.safeguards[safeguard].supports,
+      @review.safeguards[safeguard].dependencies.marks,
       @reliances[safeguard].links,
     )
   }

@@ -59,7 +59,7 @@ fn left_standing(review: Review, groups: Groups, hazard: Size, failed: [Size]) -
   removed = groups.removed(failed)
   review.hazards[hazard].safeguards.filter(index => {
     safeguard = review.safeguards[index]
-    is_filled_in = safeguard.relies_on_nothing or safeguard.supports.size > 0
+    is_filled_in = safeguard.dependencies.relies_on_nothing or safeguard.dependencies.marks.size > 0
     is_filled_in and not safeguard.is_out and not removed.has(index)
   })
 }
@@ -215,7 +215,8 @@ test "drawn reviews have sets that better a verdict, sets behind sets, and sets 
         nested += 1
       }
 
-      if members.is_empty() and review.supports[support].sets.members.any(set => set.size > 1) {
+      if members.is_empty()
+          and review.supports[support].dependencies.sets.members.any(set => set.size > 1) {
         circular += 1
       }
     }

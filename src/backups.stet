@@ -8,8 +8,8 @@ import ./review { Review }
 import ./sets { set_count }
 
 spec fn has_no_sets(review: Review) -> Bool {
-  every safeguard in review.safeguards { safeguard.sets.is_empty() }
-    and every support in review.supports { support.sets.is_empty() }
+  every safeguard in review.safeguards { safeguard.dependencies.sets.is_empty() }
+    and every support in review.supports { support.dependencies.sets.is_empty() }
 }
 
 // **As before.** With no sets, two failures remove just the safeguards that rely on one of them.
@@ -20,16 +20,12 @@ pub proof fn plain_marks_all_matter(review: Review, first: Size, second: Size, s
     == (relies_on(review, safeguard, first) or relies_on(review, safeguard, second))
 
   outages.only_removes_what_relies(review, first, second, safeguard)
+  spec marks = review.safeguards[safeguard].dependencies.marks
   prove every lost: List<Bool> {
     every steps: Steps {
       if is_settled(review, first, second, lost)
-          and (leads_to(review.supports, review.safeguards[safeguard].supports, first, steps.count)
-            or leads_to(
-              review.supports,
-              review.safeguards[safeguard].supports,
-              second,
-              steps.count,
-            )) {
+          and (leads_to(review.supports, marks, first, steps.count)
+            or leads_to(review.supports, marks, second, steps.count)) {
         gives_way(review, :safeguard, safeguard, lost)
       }
     }
@@ -50,13 +46,13 @@ proof fn loss_runs_back(
   require is_settled(review, first, second, lost)
 
   claim every support: Size {
-    if leads_to(review.supports, review.safeguards[safeguard].supports, support, steps) {
+    if leads_to(review.supports, review.safeguards[safeguard].dependencies.marks, support, steps) {
       support < lost.size and if lost[support] { gives_way(review, :safeguard, safeguard, lost) }
     }
   }
 
   prove every row in 0..lost.size {
-    every mark in review.supports[row].supports {
+    every mark in review.supports[row].dependencies.marks {
       acts_as_plain(review, :support, row, mark)
         and if lost[mark] { gives_way(review, :support, row, lost) }
     }
@@ -73,11 +69,14 @@ spec fn differ_only_in_sets(one: Review, other: Review) -> Bool {
     and one.safeguards.size == other.safeguards.size
     and one.supports.size == other.supports.size
     and every row, safeguard in one.safeguards {
-      safeguard.supports == other.safeguards[row].supports
-        and safeguard.relies_on_nothing == other.safeguards[row].relies_on_nothing
+      safeguard.dependencies.marks == other.safeguards[row].dependencies.marks
+        and safeguard.dependencies.relies_on_nothing
+          == other.safeguards[row].dependencies.relies_on_nothing
         and safeguard.is_out == other.safeguards[row].is_out
     }
-    and every row, support in one.supports { support.supports == other.supports[row].supports }
+    and every row, support in one.supports {
+      support.dependencies.marks == other.supports[row].dependencies.marks
+    }
 }
 
 proof fn sets_hide_no_reliance(one: Review, other: Review) {
@@ -150,7 +149,7 @@ pub proof fn sets_rank_no_worse(plain: Analysis, with_sets: Analysis, hazard: Si
 
 spec fn leans_on(review: Review, support: Size, other: Size) -> Bool {
   support < review.supports.size
-    and reaches(review.supports, review.supports[support].supports, other)
+    and reaches(review.supports, review.supports[support].dependencies.marks, other)
 }
 
 // **Nothing holds itself up.** If two supports rely on each other, by marks of any sort, the
@@ -160,10 +159,11 @@ pub proof fn circles_fail_together(review: Review, failed: Size, other: Size) {
 
   claim takes(review, failed, failed, other)
 
+  spec marks = review.supports[other].dependencies.marks
   prove every lost: List<Bool> {
     every steps: Steps {
       if is_settled(review, failed, failed, lost)
-          and leads_to(review.supports, review.supports[other].supports, failed, steps.count) {
+          and leads_to(review.supports, marks, failed, steps.count) {
         lost[other]
       }
     }
@@ -183,7 +183,7 @@ proof fn loss_runs_round(
 ) {
   require is_settled(review, failed, failed, lost), start < lost.size
   require leans_on(review, end, start), lost[end]
-  require leads_to(review.supports, review.supports[start].supports, end, steps)
+  require leads_to(review.supports, review.supports[start].dependencies.marks, end, steps)
 
   claim lost[start]
   decreases max(steps, 0)
@@ -193,32 +193,33 @@ proof fn loss_runs_round(
     return
   }
 
+  spec supports = review.supports
   prove every between in 0..lost.size {
-    if review.supports[between].supports.has(end)
-        and leads_to(review.supports, review.supports[start].supports, between, steps - 1) {
+    if supports[between].dependencies.marks.has(end)
+        and leads_to(supports, supports[start].dependencies.marks, between, steps - 1) {
       lost[start]
     }
   } by {
-    reliance.joins(review.supports, review.supports[end].supports, start, between)
+    reliance.joins(supports, supports[end].dependencies.marks, start, between)
 
     // The last mark is on the circle, so the support before it is lost too, and leads back as well.
     circle_has_no_backup(review, between, end, lost)
-    reliance.witness(review.supports, review.supports[between].supports, end, Steps { count: 0 })
+    reliance.witness(supports, supports[between].dependencies.marks, end, Steps { count: 0 })
     loss_runs_round(review, failed, lost, start, between, steps - 1)
   }
 }
 
 proof fn circle_has_no_backup(review: Review, row: Size, mark: Size, lost: [Bool]) {
-  require row < lost.size == review.supports.size, review.supports[row].supports.has(mark)
+  require row < lost.size == review.supports.size, review.supports[row].dependencies.marks.has(mark)
   require leans_on(review, mark, row), lost[mark]
 
   claim gives_way(review, :support, row, lost)
 
   prove every letter in 0..set_count {
-    if review.supports[row].sets.members[letter].has(mark) {
+    if review.sets(:support, row).members[letter].has(mark) {
       not is_counted(review, :support, row, letter)
     }
   } by {
-    reliance.joins(review.supports, review.supports[row].sets.members[letter], mark, row)
+    reliance.joins(review.supports, review.sets(:support, row).members[letter], mark, row)
   }
 }

@@ -11,8 +11,10 @@ spec fn follows_marks(review: Review, safeguard: Size, chain: [Size]) -> Bool {
   safeguard < review.safeguards.size
     and chain.size > 0
     and every step in chain { step < review.supports.size }
-    and review.safeguards[safeguard].supports.has(chain[0])
-    and every i in 1..chain.size { review.supports[chain[i - 1]].supports.has(chain[i]) }
+    and review.safeguards[safeguard].dependencies.marks.has(chain[0])
+    and every i in 1..chain.size {
+      review.supports[chain[i - 1]].dependencies.marks.has(chain[i])
+    }
 }
 
 // Whether a step from a row goes to something that the failure takes, by a plain mark or by a set
@@ -72,7 +74,7 @@ fn search(analysis: Analysis, safeguard: Size, failed: Size) -> List<Size> {
   claim shows_how(analysis.review, failed, safeguard, result)
 
   review = analysis.review
-  var chains = review.safeguards[safeguard].supports
+  var chains = review.safeguards[safeguard].dependencies.marks
     .filter(mark => passes_on_loss(analysis, failed, :safeguard, safeguard, mark))
     .map(mark => List.filled(1, mark))
 
@@ -85,7 +87,7 @@ fn search(analysis: Analysis, safeguard: Size, failed: Size) -> List<Size> {
     chain = copy chains[done]
     last = chain[chain.size - 1]
     if last == failed { return chain }
-    for mark in review.supports[last].supports {
+    for mark in review.supports[last].dependencies.marks {
       if not is_reached[mark] and passes_on_loss(analysis, failed, :support, last, mark) {
         is_reached[mark] = true
         chains.push(chain + [mark])

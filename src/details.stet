@@ -59,7 +59,7 @@ fn of_safeguard(analysis: Analysis, safeguard: Size, column: Size?) -> List<Line
     lines += listing("How", chain(analysis, safeguard, support))
   }
 
-  lines + advice(review.safeguards[safeguard].is_assessed())
+  lines + advice(review.safeguards[safeguard].dependencies.is_assessed())
 }
 
 fn of_support(analysis: Analysis, support: Size) -> List<Line> {
@@ -75,7 +75,7 @@ fn of_support(analysis: Analysis, support: Size) -> List<Line> {
     + listing("Its failure removes", names(review, :safeguard, removed))
     + listing("Leaves unguarded", names(review, :hazard, alone), :verdict(:one_failure))
     + listing("With a second failure", names(review, :hazard, paired), :verdict(:two_failures))
-    + advice(review.supports[support].is_assessed())
+    + advice(review.supports[support].dependencies.is_assessed())
 }
 
 table purpose(kind: Kind) -> Str {

@@ -1,5 +1,6 @@
 // What each edit does to a review, for claims to use. Each says all that changes, so an edit that's
 // proved to meet one can't move a mark, a name or a state to another entry.
+import ./dependencies { Dependencies }
 import ./review { Hazard, Kind, Review, Safeguard, Support }
 import ./sets { Letter, Sets, set_count }
 
@@ -23,18 +24,28 @@ spec fn same_other_rows<T: Exact + Equal>(before: [T], after: [T], changed: Size
     and every row in 0..before.size { row == changed or after[row] == before[row] }
 }
 
+// Whether the reviews are alike, except perhaps in what one safeguard or support relies on.
+spec fn same_but_for_dependencies(before: Review, after: Review, kind: Kind, row: Size) -> Bool {
+  same_other_tables(before, after, kind) and match kind {
+    :hazard => false
+    :safeguard => same_other_rows(before.safeguards, after.safeguards, row)
+      and after.safeguards[row]
+        == Safeguard { ..before.safeguards[row], dependencies: after.safeguards[row].dependencies }
+    :support => same_other_rows(before.supports, after.supports, row)
+      and after.supports[row]
+        == Support { ..before.supports[row], dependencies: after.supports[row].dependencies }
+  }
+}
+
 // A new entry comes last and has no marks. A new safeguard is in service, and it or a new
 // support is unassessed.
 pub spec fn is_added(before: Review, after: Review, kind: Kind, name: Text) -> Bool {
   same_other_tables(before, after, kind) and match kind {
     :hazard => after.hazards == before.hazards + [Hazard { name, safeguards: [] }]
     :safeguard => after.safeguards
-      == before.safeguards + [
-        Safeguard { name, supports: [], sets: Sets.new(), relies_on_nothing: false, is_out: false },
-      ]
-    :support => after.supports
-      == before.supports
-        + [Support { name, supports: [], sets: Sets.new(), relies_on_nothing: false }]
+      == before.safeguards + [Safeguard { name, dependencies: Dependencies.new(), is_out: false }]
+    :support =>
+      after.supports == before.supports + [Support { name, dependencies: Dependencies.new() }]
   }
 }
 
@@ -63,23 +74,22 @@ pub spec fn is_moved(before: Sets, after: Sets, column: Size, to: Letter?) -> Bo
   }
 }
 
-// One cell changes, and is in no set. Its row then no longer counts as relying on nothing.
+// One cell changes, and is in no set. The row then no longer counts as relying on nothing.
+pub spec fn row_is_toggled(before: Dependencies, after: Dependencies, column: Size) -> Bool {
+  differ_only_at(before.marks, after.marks, column)
+    and is_moved(before.sets, after.sets, column, none)
+    and not after.relies_on_nothing
+}
+
 pub spec fn is_toggled(before: Review, after: Review, kind: Kind, row: Size, column: Size) -> Bool {
-  same_other_tables(before, after, kind) and match kind {
-    :hazard => same_other_rows(before.hazards, after.hazards, row)
+  if kind is :hazard {
+    same_other_tables(before, after, kind)
+      and same_other_rows(before.hazards, after.hazards, row)
       and after.hazards[row].name == before.hazards[row].name
       and differ_only_at(before.hazards[row].safeguards, after.hazards[row].safeguards, column)
-    :safeguard => same_other_rows(before.safeguards, after.safeguards, row)
-      and after.safeguards[row].name == before.safeguards[row].name
-      and after.safeguards[row].is_out == before.safeguards[row].is_out
-      and not after.safeguards[row].relies_on_nothing
-      and differ_only_at(before.safeguards[row].supports, after.safeguards[row].supports, column)
-      and is_moved(before.safeguards[row].sets, after.safeguards[row].sets, column, none)
-    :support => same_other_rows(before.supports, after.supports, row)
-      and after.supports[row].name == before.supports[row].name
-      and not after.supports[row].relies_on_nothing
-      and differ_only_at(before.supports[row].supports, after.supports[row].supports, column)
-      and is_moved(before.supports[row].sets, after.supports[row].sets, column, none)
+  } else {
+    same_but_for_dependencies(before, after, kind, row)
+      and row_is_toggled(before.dependencies(kind, row), after.dependencies(kind, row), column)
   }
 }
 
@@ -88,6 +98,17 @@ spec fn gains_only(before: [Size], after: [Size], column: Size) -> Bool {
 }
 
 // One cell is marked, whether or not it was, and has this letter or none.
+pub spec fn row_is_put(
+  before: Dependencies,
+  after: Dependencies,
+  column: Size,
+  letter: Letter?,
+) -> Bool {
+  gains_only(before.marks, after.marks, column)
+    and is_moved(before.sets, after.sets, column, letter)
+    and not after.relies_on_nothing
+}
+
 pub spec fn is_put(
   before: Review,
   after: Review,
@@ -96,36 +117,19 @@ pub spec fn is_put(
   column: Size,
   letter: Letter?,
 ) -> Bool {
-  same_other_tables(before, after, kind) and match kind {
-    :hazard => false
-    :safeguard => same_other_rows(before.safeguards, after.safeguards, row)
-      and after.safeguards[row].name == before.safeguards[row].name
-      and after.safeguards[row].is_out == before.safeguards[row].is_out
-      and not after.safeguards[row].relies_on_nothing
-      and gains_only(before.safeguards[row].supports, after.safeguards[row].supports, column)
-      and is_moved(before.safeguards[row].sets, after.safeguards[row].sets, column, letter)
-    :support => same_other_rows(before.supports, after.supports, row)
-      and after.supports[row].name == before.supports[row].name
-      and not after.supports[row].relies_on_nothing
-      and gains_only(before.supports[row].supports, after.supports[row].supports, column)
-      and is_moved(before.supports[row].sets, after.supports[row].sets, column, letter)
-  }
+  same_but_for_dependencies(before, after, kind, row)
+    and row_is_put(before.dependencies(kind, row), after.dependencies(kind, row), column, letter)
+}
+
+pub spec fn row_is_nothing_toggled(before: Dependencies, after: Dependencies) -> Bool {
+  after.marks == before.marks
+    and after.sets == before.sets
+    and after.relies_on_nothing != before.relies_on_nothing
 }
 
 pub spec fn is_nothing_toggled(before: Review, after: Review, kind: Kind, row: Size) -> Bool {
-  same_other_tables(before, after, kind) and match kind {
-    :hazard => false
-    :safeguard => same_other_rows(before.safeguards, after.safeguards, row)
-      and after.safeguards[row] == Safeguard {
-        ..before.safeguards[row],
-        relies_on_nothing: not before.safeguards[row].relies_on_nothing,
-      }
-    :support => same_other_rows(before.supports, after.supports, row)
-      and after.supports[row] == Support {
-        ..before.supports[row],
-        relies_on_nothing: not before.supports[row].relies_on_nothing,
-      }
-  }
+  same_but_for_dependencies(before, after, kind, row)
+    and row_is_nothing_toggled(before.dependencies(kind, row), after.dependencies(kind, row))
 }
 
 pub spec fn is_maintenance_toggled(before: Review, after: Review, row: Size) -> Bool {
@@ -150,6 +154,12 @@ pub spec fn sets_lost_column(before: Sets, after: Sets, removed: Size) -> Bool {
   }
 }
 
+pub spec fn row_lost_column(before: Dependencies, after: Dependencies, removed: Size) -> Bool {
+  lost_column(before.marks, after.marks, removed)
+    and sets_lost_column(before.sets, after.sets, removed)
+    and after.relies_on_nothing == before.relies_on_nothing
+}
+
 pub spec fn hazards_lost_column(before: [Hazard], after: [Hazard], removed: Size) -> Bool {
   after.size == before.size and every row in 0..after.size {
     after[row].name == before[row].name
@@ -160,19 +170,15 @@ pub spec fn hazards_lost_column(before: [Hazard], after: [Hazard], removed: Size
 pub spec fn safeguards_lost_column(before: [Safeguard], after: [Safeguard], removed: Size) -> Bool {
   after.size == before.size and every row in 0..after.size {
     after[row].name == before[row].name
-      and after[row].relies_on_nothing == before[row].relies_on_nothing
       and after[row].is_out == before[row].is_out
-      and lost_column(before[row].supports, after[row].supports, removed)
-      and sets_lost_column(before[row].sets, after[row].sets, removed)
+      and row_lost_column(before[row].dependencies, after[row].dependencies, removed)
   }
 }
 
 pub spec fn supports_lost_column(before: [Support], after: [Support], removed: Size) -> Bool {
   after.size == before.size and every row in 0..after.size {
     after[row].name == before[row].name
-      and after[row].relies_on_nothing == before[row].relies_on_nothing
-      and lost_column(before[row].supports, after[row].supports, removed)
-      and sets_lost_column(before[row].sets, after[row].sets, removed)
+      and row_lost_column(before[row].dependencies, after[row].dependencies, removed)
   }
 }
 

@@ -6,10 +6,13 @@ import ./review { Kind, Review }
 pub fn distance(review: Review, safeguard: Size, support: Size) -> Size? {
   var down: List<Size> = [support]
   for steps in 1..=review.supports.size {
-    if review.safeguards[safeguard].supports.any(needed => down.has(needed)) { return steps }
+    if review.safeguards[safeguard].dependencies.marks.any(needed => down.has(needed)) {
+      return steps
+    }
+
     earlier = copy down
     for index, each in review.supports {
-      if each.supports.any(needed => earlier.has(needed)) { down.push_unique(index) }
+      if each.dependencies.marks.any(needed => earlier.has(needed)) { down.push_unique(index) }
     }
 
     if down.size == earlier.size { break }
@@ -22,7 +25,7 @@ pub fn distance(review: Review, safeguard: Size, support: Size) -> Size? {
 fn lead_to(review: Review, from: [Size], target: Size) -> Bool {
   var found = Set.of(from)
   for _ in review.supports {
-    for support in found.keys() { found.extend(review.supports[support].supports) }
+    for support in found.keys() { found.extend(review.supports[support].dependencies.marks) }
   }
 
   found.has(target)
@@ -92,13 +95,14 @@ pub fn Groups.loss_distance(self, safeguard: Size, failed: Size) -> Size? {
 }
 
 pub fn is_blank(review: Review, safeguard: Size) -> Bool {
-  review.safeguards[safeguard].supports.is_empty()
-    and not review.safeguards[safeguard].relies_on_nothing
+  review.safeguards[safeguard].dependencies.marks.is_empty()
+    and not review.safeguards[safeguard].dependencies.relies_on_nothing
 }
 
 pub fn blank_supports(review: Review) -> List<Size> {
   List.filled_by(review.supports.size, each => Size(each)).filter(each => {
-    review.supports[each].supports.is_empty() and not review.supports[each].relies_on_nothing
+    review.supports[each].dependencies.marks.is_empty()
+      and not review.supports[each].dependencies.relies_on_nothing
   })
 }
 

@@ -18,7 +18,7 @@ proof fn only_users_notice(review: Review, before: [Bool], after: [Bool], added:
 
   claim every row in 0..review.supports.size {
     if gives_way(review, :support, row, after) {
-      gives_way(review, :support, row, before) or review.supports[row].supports.has(added)
+      gives_way(review, :support, row, before) or review.supports[row].dependencies.marks.has(added)
     }
   }
 }
@@ -164,7 +164,8 @@ pub spec fn only_adds_rows(one: Review, other: Review, safeguard: Size) -> Bool 
     and one.supports.size == other.supports.size
     and every row in 0..one.supports.size {
       if relies_on(other, safeguard, row) {
-        one.supports[row].supports.is_empty() or have_the_same_row(one, other, :support, row)
+        one.supports[row].dependencies.marks.is_empty()
+          or have_the_same_row(one, other, :support, row)
       }
     }
 }
@@ -177,13 +178,13 @@ proof fn row_is_no_safer(one: Review, other: Review, safeguard: Size, row: Size,
   claim if gives_way(one, :support, row, lost) { gives_way(other, :support, row, lost) }
 
   has_a_lost_mark(one, :support, row, lost)
-  if one.supports[row].supports.is_empty() { return }
+  if one.supports[row].dependencies.marks.is_empty() { return }
 
   reliance.relies_on_every_mark(other, safeguard)
   prove every letter in 0..set_count {
     if is_counted(other, :support, row, letter) { is_counted(one, :support, row, letter) }
   } by {
-    reliance.keeps_chains_from(one, other, safeguard, one.supports[row].sets.members[letter])
+    reliance.keeps_chains_from(one, other, safeguard, one.sets(:support, row).members[letter])
   }
 
   fewer_sets_give_way(one, other, :support, row, lost)

@@ -85,7 +85,8 @@ fn is_lost(review: Review, needed: Needs, kind: Kind, row: Size, lost: [Bool]) -
 spec fn are_the_users(review: Review, users: [List<Size>]) -> Bool {
   users.size == review.supports.size and every used in 0..users.size {
     every user: Size {
-      users[used].has(user) == (user < users.size and review.supports[user].supports.has(used))
+      users[used].has(user)
+        == (user < users.size and review.supports[user].dependencies.marks.has(used))
     }
   }
 }
@@ -96,12 +97,12 @@ fn users_of(review: Review) -> List<List<Size>> {
 
   var users = List.filled(review.supports.size, List<Size>())
   for user, support in review.supports {
-    for at, used in support.supports {
+    for at, used in support.dependencies.marks {
       invariant users.size == review.supports.size and every each in 0..users.size {
         every row: Size {
           users[each].has(row)
-            == ((row < user and review.supports[row].supports.has(each))
-              or (row == user and support.supports[..at].has(each)))
+            == ((row < user and review.supports[row].dependencies.marks.has(each))
+              or (row == user and support.dependencies.marks[..at].has(each)))
         }
       }
 
@@ -116,7 +117,8 @@ fn users_of(review: Review) -> List<List<Size>> {
 spec fn misses_none(review: Review, lost: [Bool], news: [Size], unchecked: [Size]) -> Bool {
   lost.size == review.supports.size and every user in 0..lost.size {
     if gives_way(review, :support, user, lost) and not lost[user] {
-      unchecked.has(user) or any support in news { review.supports[user].supports.has(support) }
+      unchecked.has(user)
+        or any support in news { review.supports[user].dependencies.marks.has(support) }
     }
   }
 }

@@ -97,7 +97,9 @@ pub fn is_provisional(
   if finding.unassessed_supports.is_empty() { return false }
 
   firm = finding.counted.filter(safeguard => {
-    reliances[safeguard].supports.all(support => review.supports[support].is_assessed())
+    reliances[safeguard].supports.all(
+      support => review.supports[support].dependencies.is_assessed()
+    )
   })
 
   prove every safeguard: Size { firm.has(safeguard) == is_firm(review, hazard, safeguard) }

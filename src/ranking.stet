@@ -43,8 +43,8 @@ pub spec fn have_the_same_dependencies(one: Review, other: Review) -> Bool {
   one.supports == other.supports
     and one.safeguards.size == other.safeguards.size
     and every row in 0..one.safeguards.size {
-      one.safeguards[row].supports == other.safeguards[row].supports
-        and one.safeguards[row].sets == other.safeguards[row].sets
+      one.safeguards[row].dependencies.marks == other.safeguards[row].dependencies.marks
+        and one.safeguards[row].dependencies.sets == other.safeguards[row].dependencies.sets
     }
 }
 
@@ -135,7 +135,7 @@ spec fn rank_or_last(analysis: Analysis, hazard: Size) -> Int {
 // rank, or the order.
 pub fn unassessed_moves_nothing(review: Review, hazard: Size, safeguard: Size) -> Bool {
   require hazard < review.hazards.size, safeguard < review.safeguards.size
-  require not review.safeguards[safeguard].is_assessed()
+  require not review.safeguards[safeguard].dependencies.is_assessed()
 
   claim result
 

@@ -8,7 +8,8 @@ pub spec data Steps { count: Int }
 pub spec fn leads_to(supports: [Support], direct: [Size], target: Size, steps: Int) -> Bool {
   if steps <= 0 { return direct.has(target) }
   any between in 0..supports.size {
-    supports[between].supports.has(target) and leads_to(supports, direct, between, steps - 1)
+    supports[between].dependencies.marks.has(target)
+      and leads_to(supports, direct, between, steps - 1)
   }
 }
 
@@ -20,7 +21,7 @@ pub spec fn reaches(supports: [Support], direct: [Size], target: Size) -> Bool {
 // Whether marks of any sort lead from the safeguard to the support.
 pub spec fn relies_on(review: Review, safeguard: Size, support: Size) -> Bool {
   safeguard < review.safeguards.size
-    and reaches(review.supports, review.safeguards[safeguard].supports, support)
+    and reaches(review.supports, review.safeguards[safeguard].dependencies.marks, support)
 }
 
 // How a safeguard depends on one support.
@@ -45,7 +46,7 @@ pub spec fn are_marked(supports: [Support], direct: [Size], links: [Link]) -> Bo
   every support in 0..links.size {
     (links[support] is :direct) == direct.has(support)
       and if links[support] is :through(between) {
-        between < supports.size and supports[between].supports.has(support)
+        between < supports.size and supports[between].dependencies.marks.has(support)
       }
   }
 }
@@ -58,19 +59,19 @@ pub fn Reliance.of(review: Review, safeguard: Size) -> Reliance {
   require safeguard < review.safeguards.size
 
   claim result.links.size == review.supports.size
-  claim are_marked(review.supports, review.safeguards[safeguard].supports, result.links)
+  claim are_marked(review.supports, review.safeguards[safeguard].dependencies.marks, result.links)
   claim every support in 0..review.supports.size {
     result.has(support) == relies_on(review, safeguard, support)
   }
 
-  Reliance.search(review.supports, review.safeguards[safeguard].supports)
+  Reliance.search(review.supports, review.safeguards[safeguard].dependencies.marks)
 }
 
 // The `direct` supports, and all that they rely on. The search is breadth first, so that each link
 // is on a shortest chain.
 pub fn Reliance.search(supports: [Support], direct: [Size]) -> Reliance {
   proved require are_below(direct, supports.size)
-  proved require every support in supports { are_below(support.supports, supports.size) }
+  proved require every support in supports { are_below(support.dependencies.marks, supports.size) }
 
   claim result.links.size == supports.size and are_marked(supports, direct, result.links)
   claim every support in 0..supports.size {
@@ -91,15 +92,15 @@ pub fn Reliance.search(supports: [Support], direct: [Size]) -> Reliance {
     invariant are_marked(supports, direct, links) and leads_back(links, found)
 
     between = found[done]
-    for at, support in supports[between].supports {
+    for at, support in supports[between].dependencies.marks {
       invariant every s in found { reaches(supports, direct, s) }
 
       // All that the finished supports rely on has been found, so in the end nothing is missed.
       invariant every i in 0..done {
-        every s in supports[found[i]].supports { found.has(s) }
+        every s in supports[found[i]].dependencies.marks { found.has(s) }
       }
 
-      invariant every s in supports[between].supports[..at] { found.has(s) }
+      invariant every s in supports[between].dependencies.marks[..at] { found.has(s) }
 
       if links[support] is :unrelated {
         proof extends(supports, direct, between, support)
@@ -169,7 +170,7 @@ pub fn supports_behind(reliances: [Reliance], group: [Size]) -> List<Size> {
 
 pub proof fn extends(supports: [Support], direct: [Size], between: Size, support: Size) {
   require reaches(supports, direct, between), between < supports.size
-  require supports[between].supports.has(support)
+  require supports[between].dependencies.marks.has(support)
   claim reaches(supports, direct, support)
 
   prove every steps: Steps {
@@ -189,7 +190,7 @@ proof fn stays_inside(supports: [Support], direct: [Size], found: [Size]) {
   require are_below(found, supports.size)
   require every s in direct { found.has(s) }
   require every member in found {
-    every s in supports[member].supports { found.has(s) }
+    every s in supports[member].dependencies.marks { found.has(s) }
   }
 
   claim every target in 0..supports.size {
@@ -211,7 +212,7 @@ proof fn stays_inside_for(supports: [Support], direct: [Size], found: [Size], st
   require are_below(found, supports.size)
   require every s in direct { found.has(s) }
   require every member in found {
-    every s in supports[member].supports { found.has(s) }
+    every s in supports[member].dependencies.marks { found.has(s) }
   }
 
   claim every target in 0..supports.size {
@@ -225,12 +226,13 @@ proof fn stays_inside_for(supports: [Support], direct: [Size], found: [Size], st
 // of a support is in `other` too, where the safeguard relies on that support in `other`.
 pub spec fn stays_within(one: Review, other: Review, safeguard: Size) -> Bool {
   safeguard < one.safeguards.size == other.safeguards.size
-    and one.safeguards[safeguard].supports == other.safeguards[safeguard].supports
+    and one.safeguards[safeguard].dependencies.marks
+      == other.safeguards[safeguard].dependencies.marks
     and one.supports.size == other.supports.size
     and every between in 0..one.supports.size {
       if relies_on(other, safeguard, between) {
-        every support in one.supports[between].supports {
-          other.supports[between].supports.has(support)
+        every support in one.supports[between].dependencies.marks {
+          other.supports[between].dependencies.marks.has(support)
         }
       }
     }
@@ -244,7 +246,7 @@ pub proof fn keeps_every_chain(one: Review, other: Review, safeguard: Size) {
     if relies_on(one, safeguard, support) { relies_on(other, safeguard, support) }
   }
 
-  keeps_chains_from(one, other, safeguard, one.safeguards[safeguard].supports)
+  keeps_chains_from(one, other, safeguard, one.safeguards[safeguard].dependencies.marks)
 }
 
 // So is each chain that begins at supports that the safeguard relies on.
@@ -285,26 +287,28 @@ proof fn keeps_chains_of(one: Review, other: Review, safeguard: Size, from: [Siz
 pub proof fn relies_on_every_mark(review: Review, safeguard: Size) {
   require safeguard < review.safeguards.size
 
-  claim every mark in review.safeguards[safeguard].supports { relies_on(review, safeguard, mark) }
+  claim every mark in review.safeguards[safeguard].dependencies.marks {
+    relies_on(review, safeguard, mark)
+  }
 
   claim every between in 0..review.supports.size {
-    every mark in review.supports[between].supports {
+    every mark in review.supports[between].dependencies.marks {
       if relies_on(review, safeguard, between) { relies_on(review, safeguard, mark) }
     }
   } by {
-    extends(review.supports, review.safeguards[safeguard].supports, between, mark)
+    extends(review.supports, review.safeguards[safeguard].dependencies.marks, between, mark)
   }
 }
 
 // A chain to a support, and a chain on from it, make one chain.
 pub proof fn joins(supports: [Support], direct: [Size], between: Size, target: Size) {
   require between < supports.size, reaches(supports, direct, between)
-  require reaches(supports, supports[between].supports, target)
+  require reaches(supports, supports[between].dependencies.marks, target)
 
   claim reaches(supports, direct, target)
 
   prove every steps: Steps {
-    if leads_to(supports, supports[between].supports, target, steps.count) {
+    if leads_to(supports, supports[between].dependencies.marks, target, steps.count) {
       reaches(supports, direct, target)
     }
   } by {
@@ -316,13 +320,13 @@ proof fn joins_chains_of(supports: [Support], direct: [Size], between: Size, ste
   require between < supports.size, reaches(supports, direct, between)
 
   claim every target: Size {
-    if leads_to(supports, supports[between].supports, target, steps) {
+    if leads_to(supports, supports[between].dependencies.marks, target, steps) {
       reaches(supports, direct, target)
     }
   }
 
   prove every row in 0..supports.size {
-    every mark in supports[row].supports {
+    every mark in supports[row].dependencies.marks {
       if reaches(supports, direct, row) { reaches(supports, direct, mark) }
     }
   } by {

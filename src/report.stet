@@ -231,8 +231,9 @@ pub fn Report.of(analysis: Analysis) -> Report {
   lines += cautions(
     review,
     safeguards.filter(each => review.safeguards[each].is_out),
-    safeguards.filter(each => not review.safeguards[each].is_assessed()),
-    positions(review.supports.size).filter(each => not review.supports[each].is_assessed()),
+    safeguards.filter(each => not review.safeguards[each].dependencies.is_assessed()),
+    positions(review.supports.size)
+      .filter(each => not review.supports[each].dependencies.is_assessed()),
   )
 
   lines += weak_backups(analysis)

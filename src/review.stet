@@ -1,7 +1,8 @@
 // What the reviewer has entered: hazards, safeguards, supports, and the marks between them.
 import unicode
+import ./dependencies { Dependencies }
 import ./edits
-import ./sets { Letter, Sets, set_count }
+import ./sets { Letter, Sets }
 
 // Each kind of entry is the rows of one table.
 pub type Kind = hazard | safeguard | support
@@ -19,21 +20,11 @@ pub data Hazard { name: Text, safeguards: Marks = [] }
 
 pub data Safeguard {
   name: Text,
-  // Every mark in its row, whether it's plain or in one of the `sets`.
-  supports: Marks = [],
-  sets: Sets = Sets.new(),
-  // The reviewer has said so. Without this, an empty row is one that hasn't been filled in.
-  relies_on_nothing: Bool = false,
+  dependencies: Dependencies = Dependencies.new(),
   is_out: Bool = false,
 }
 
-pub data Support {
-  name: Text,
-  // These are as for a safeguard.
-  supports: Marks = [],
-  sets: Sets = Sets.new(),
-  relies_on_nothing: Bool = false,
-}
+pub data Support { name: Text, dependencies: Dependencies = Dependencies.new() }
 
 pub type Review {
   pub readonly hazards: List<Hazard> = [],
@@ -42,28 +33,14 @@ pub type Review {
 }
   // Every mark is in a column that exists.
   claim every hazard in @hazards { are_below(hazard.safeguards, @safeguards.size) }
-  claim every safeguard in @safeguards { are_below(safeguard.supports, @supports.size) }
-  claim every support in @supports { are_below(support.supports, @supports.size) }
+  claim every safeguard in @safeguards { are_below(safeguard.dependencies.marks, @supports.size) }
+  claim every support in @supports { are_below(support.dependencies.marks, @supports.size) }
 
-  // A row's marks are ascending, so none is there twice.
+  // A hazard's marks are ascending, so none is there twice.
   claim every hazard in @hazards { are_ascending(hazard.safeguards) }
-  claim every safeguard in @safeguards { are_ascending(safeguard.supports) }
-  claim every support in @supports { are_ascending(support.supports) }
 
-  // A member of a set is one of its row's marks.
-  claim every safeguard in @safeguards { are_among(safeguard.sets, safeguard.supports) }
-  claim every support in @supports { are_among(support.sets, support.supports) }
-
-  // The loader refuses a file that breaks any of these, so no edit may lead to one.
-  claim every safeguard in @safeguards {
-    if safeguard.relies_on_nothing { safeguard.supports.is_empty() }
-  }
-
-  claim every support in @supports {
-    if support.relies_on_nothing { support.supports.is_empty() }
-  }
-
-  claim every i in 0..@supports.size { not @supports[i].supports.has(i) }
+  // The loader refuses a support that relies on itself, so no edit may lead to one.
+  claim every i in 0..@supports.size { not @supports[i].dependencies.marks.has(i) }
 
   // No two entries of one kind have the same name.
   claim every i in 0..@hazards.size {
@@ -90,28 +67,10 @@ pub spec fn are_ascending(marks: [Size]) -> Bool {
   }
 }
 
-pub spec fn are_among(row_sets: Sets, marks: [Size]) -> Bool {
-  every letter in 0..set_count {
-    every member in row_sets.members[letter] { marks.has(member) }
-  }
-}
-
 pub fn positions(count: Size) -> List<Size> {
   claim every index: Size { result.has(index) == (index < count) }
 
   List.filled_by(count, index => Size(index))
-}
-
-pub fn Safeguard.is_assessed(self) -> Bool {
-  claim result == (@relies_on_nothing or @supports.size > 0)
-
-  @relies_on_nothing or not @supports.is_empty()
-}
-
-pub fn Support.is_assessed(self) -> Bool {
-  claim result == (@relies_on_nothing or @supports.size > 0)
-
-  @relies_on_nothing or not @supports.is_empty()
 }
 
 pub type BadName = blank | unprintable | taken(Text)
@@ -144,20 +103,30 @@ pub fn Review.name(self, kind: Kind, index: Size) -> Str {
   }
 }
 
+// A row of table 2 or 3.
+pub fn Review.dependencies(self, kind: Kind, row: Size) -> read Dependencies {
+  require kind is not :hazard, row < @count(kind)
+
+  @row_to_edit(kind, row)
+}
+
+// This is private, so that other modules can only change a row by the edits below.
+fn Review.row_to_edit(self, kind: Kind, row: Size) -> edit Dependencies {
+  require kind is not :hazard, row < @count(kind)
+
+  if kind is :safeguard { @safeguards[row].dependencies } else { @supports[row].dependencies }
+}
+
 pub fn Review.marks(self, kind: Kind, row: Size) -> [Size] {
   require row < @count(kind)
 
-  match kind {
-    :hazard => @hazards[row].safeguards
-    :safeguard => @safeguards[row].supports
-    :support => @supports[row].supports
-  }
+  if kind is :hazard { @hazards[row].safeguards } else { @dependencies(kind, row).marks }
 }
 
 pub fn Review.sets(self, kind: Kind, row: Size) -> read Sets {
   require kind is not :hazard, row < @count(kind)
 
-  if kind is :safeguard { @safeguards[row].sets } else { @supports[row].sets }
+  @dependencies(kind, row).sets
 }
 
 // The set that a cell's mark is in.
@@ -291,19 +260,10 @@ pub fn Review.toggle_mark(edit self, kind: Kind, row: Size, column: Size) {
 
   claim edits.is_toggled(old self, self, kind, row, column)
 
-  marks = toggled(@marks(kind, row), column)
-  match kind {
-    :hazard => @hazards[row].safeguards = marks
-    :safeguard => {
-      @safeguards[row].supports = marks
-      @safeguards[row].sets = @safeguards[row].sets.moved(column, none)
-      @safeguards[row].relies_on_nothing = false
-    }
-    :support => {
-      @supports[row].supports = marks
-      @supports[row].sets = @supports[row].sets.moved(column, none)
-      @supports[row].relies_on_nothing = false
-    }
+  if kind is :hazard {
+    @hazards[row].safeguards = toggled(@hazards[row].safeguards, column)
+  } else {
+    @row_to_edit(kind, row).toggle_mark(column)
   }
 }
 
@@ -314,12 +274,7 @@ pub fn Review.put_mark(edit self, kind: Kind, row: Size, column: Size, letter: L
 
   claim edits.is_put(old self, self, kind, row, column, letter)
 
-  if not @marks(kind, row).has(column) { @toggle_mark(kind, row, column) }
-  if kind is :safeguard {
-    @safeguards[row].sets = @safeguards[row].sets.moved(column, letter)
-  } else {
-    @supports[row].sets = @supports[row].sets.moved(column, letter)
-  }
+  @row_to_edit(kind, row).put_mark(column, letter)
 }
 
 // Says that a safeguard or a support with an empty row really relies on nothing, or takes that
@@ -329,11 +284,7 @@ pub fn Review.toggle_relies_on_nothing(edit self, kind: Kind, row: Size) {
 
   claim edits.is_nothing_toggled(old self, self, kind, row)
 
-  if kind is :safeguard {
-    @safeguards[row].relies_on_nothing = not @safeguards[row].relies_on_nothing
-  } else {
-    @supports[row].relies_on_nothing = not @supports[row].relies_on_nothing
-  }
+  @row_to_edit(kind, row).toggle_relies_on_nothing()
 }
 
 // Takes a safeguard out for maintenance, or puts it back in service.
@@ -369,25 +320,10 @@ pub fn Review.remove(edit self, kind: Kind, index: Size) {
     :support => {
       _ = @supports.remove(index)
       spec kept = @supports
-      for edit row in @safeguards {
-        row.supports = without_column(row.supports, index)
-        row.sets = row.sets.without_column(index)
-      }
-
+      for edit safeguard in @safeguards { safeguard.dependencies.remove_column(index) }
       prove edits.safeguards_lost_column(old @safeguards, @safeguards, index)
-      for edit row in @supports {
-        row.supports = without_column(row.supports, index)
-        row.sets = row.sets.without_column(index)
-      }
-
+      for edit support in @supports { support.dependencies.remove_column(index) }
       prove edits.supports_lost_column(kept, @supports, index)
-
-      // A member moves left along with its mark.
-      prove every row in 0..@supports.size {
-        are_among(@supports[row].sets, @supports[row].supports)
-      } by {
-        prove are_among(kept[row].sets, kept[row].supports)
-      }
     }
   }
 }

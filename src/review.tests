@@ -122,30 +122,32 @@ test "a safeguard whose last support goes is unassessed again" {
   var review = Review.new()
   review.add(:safeguard, "Lights")
   review.add(:support, "Mains")
-  expect not review.safeguards[0].is_assessed()
+  expect not review.safeguards[0].dependencies.is_assessed()
   review.toggle_relies_on_nothing(:safeguard, 0)
-  expect review.safeguards[0].is_assessed()
+  expect review.safeguards[0].dependencies.is_assessed()
   review.toggle_mark(:safeguard, 0, 0)
-  expect review.safeguards[0].is_assessed()
+  expect review.safeguards[0].dependencies.is_assessed()
 
   if each(true, false) { review.toggle_mark(:safeguard, 0, 0) } else { review.remove(:support, 0) }
-  expect not review.safeguards[0].is_assessed()
+  expect not review.safeguards[0].dependencies.is_assessed()
 }
 
 test "a support whose last mark goes is unassessed again" {
   var review = review_of([], [], ["Relay", "Mains"], unassessed: ["Relay", "Mains"])
-  expect not review.supports[0].is_assessed()
+  expect not review.supports[0].dependencies.is_assessed()
   review.toggle_relies_on_nothing(:support, 0)
-  expect review.supports[0].is_assessed()
+  expect review.supports[0].dependencies.is_assessed()
   review.toggle_mark(:support, 0, 1)
-  expect review.supports[0].is_assessed() and not review.supports[1].is_assessed()
+  expect review.supports[0].dependencies.is_assessed()
+    and not review.supports[1].dependencies.is_assessed()
 
   if each(true, false) { review.toggle_mark(:support, 0, 1) } else { review.remove(:support, 1) }
-  expect not review.supports[0].is_assessed()
+  expect not review.supports[0].dependencies.is_assessed()
 }
 
 test "two supports that rely only on each other are both assessed" {
-  expect review_of([], [], ["A: B", "B: A"]).supports.all(support => support.is_assessed())
+  expect review_of([], [], ["A: B", "B: A"]).supports
+    .all(support => support.dependencies.is_assessed())
 }
 
 test "a member of a set is a mark, which assesses its row until it's cleared" {

@@ -78,11 +78,11 @@ spec fn have_same_rows(saved: SavedReview, review: Review) -> Bool {
     and saved.safeguards.size == review.safeguards.size
     and saved.supports.size == review.supports.size
     and every row, safeguard in saved.safeguards {
-      safeguard.relies_on_nothing == review.safeguards[row].relies_on_nothing
+      safeguard.relies_on_nothing == review.safeguards[row].dependencies.relies_on_nothing
         and safeguard.out_for_maintenance == review.safeguards[row].is_out
     }
     and every row, support in saved.supports {
-      support.relies_on_nothing == review.supports[row].relies_on_nothing
+      support.relies_on_nothing == review.supports[row].dependencies.relies_on_nothing
     }
 }
 
@@ -114,14 +114,14 @@ fn SavedReview.of(review: Review) -> SavedReview {
       name: review.safeguards[row].name,
       relies_on: names_of(review, :support, review.plain_marks(:safeguard, row)),
       one_of: saved_sets(review, :safeguard, row),
-      relies_on_nothing: review.safeguards[row].relies_on_nothing,
+      relies_on_nothing: review.safeguards[row].dependencies.relies_on_nothing,
       out_for_maintenance: review.safeguards[row].is_out,
     }),
     supports: List.filled_by(review.supports.size, row => SavedSupport {
       name: review.supports[row].name,
       relies_on: names_of(review, :support, review.plain_marks(:support, row)),
       one_of: saved_sets(review, :support, row),
-      relies_on_nothing: review.supports[row].relies_on_nothing,
+      relies_on_nothing: review.supports[row].dependencies.relies_on_nothing,
     }),
   }
 }
@@ -196,8 +196,8 @@ fn SavedReview.entries(self) -> Review {
     have_same_rows(self, result)
       and have_same_names(self, result)
       and every hazard in result.hazards { hazard.safeguards.is_empty() }
-      and every safeguard in result.safeguards { safeguard.supports.is_empty() }
-      and every support in result.supports { support.supports.is_empty() }
+      and every safeguard in result.safeguards { safeguard.dependencies.marks.is_empty() }
+      and every support in result.supports { support.dependencies.marks.is_empty() }
       and every safeguard in @safeguards {
         not safeguard.relies_on_nothing or safeguard.marks().is_empty()
       }
@@ -224,8 +224,8 @@ fn SavedReview.entries(self) -> Review {
       and review.supports.size == row
     invariant every i in 0..row {
       review.supports[i].name == tidy_spaces(@supports[i].name)
-        and review.supports[i].supports.is_empty()
-        and review.supports[i].relies_on_nothing == @supports[i].relies_on_nothing
+        and review.supports[i].dependencies.marks.is_empty()
+        and review.supports[i].dependencies.relies_on_nothing == @supports[i].relies_on_nothing
         and (not @supports[i].relies_on_nothing or @supports[i].marks().is_empty())
     }
 
@@ -240,9 +240,9 @@ fn SavedReview.entries(self) -> Review {
       and review.safeguards.size == row
     invariant every i in 0..row {
       review.safeguards[i].name == tidy_spaces(@safeguards[i].name)
-        and review.safeguards[i].supports.is_empty()
+        and review.safeguards[i].dependencies.marks.is_empty()
         and review.safeguards[i].is_out == @safeguards[i].out_for_maintenance
-        and review.safeguards[i].relies_on_nothing == @safeguards[i].relies_on_nothing
+        and review.safeguards[i].dependencies.relies_on_nothing == @safeguards[i].relies_on_nothing
         and (not @safeguards[i].relies_on_nothing or @safeguards[i].marks().is_empty())
     }
 
@@ -298,18 +298,19 @@ spec fn differ_in_marks(before: Review, after: Review, kind: Kind) -> Bool {
     and every row in 0..after.count(kind) { after.name(kind, row) == before.name(kind, row) }
     and every row, safeguard in after.safeguards {
       safeguard.is_out == before.safeguards[row].is_out
-        and safeguard.relies_on_nothing == before.safeguards[row].relies_on_nothing
+        and safeguard.dependencies.relies_on_nothing
+          == before.safeguards[row].dependencies.relies_on_nothing
     }
     and every row, support in after.supports {
-      support.relies_on_nothing == before.supports[row].relies_on_nothing
+      support.dependencies.relies_on_nothing == before.supports[row].dependencies.relies_on_nothing
     }
 }
 
 spec fn relies_on_nothing(review: Review, kind: Kind, row: Size) -> Bool {
   row < review.count(kind) and match kind {
     :hazard => false
-    :safeguard => review.safeguards[row].relies_on_nothing
-    :support => review.supports[row].relies_on_nothing
+    :safeguard => review.safeguards[row].dependencies.relies_on_nothing
+    :support => review.supports[row].dependencies.relies_on_nothing
   }
 }
 

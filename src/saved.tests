@@ -15,7 +15,7 @@ fn file_with(safeguards: Str, supports: Str = `{"name": "Mains"}`) -> Text {
 
 test "a safeguard with no dependencies in the file is unassessed" {
   review = decode(file_with(each(`{"name": "A"}`, `{"name": "A", "relies_on": []}`)))
-  expect not review.safeguards[0].is_assessed()
+  expect not review.safeguards[0].dependencies.is_assessed()
 }
 
 test "a support with an empty row in the file is unassessed, unless it relies on nothing" {
@@ -25,12 +25,12 @@ test "a support with an empty row in the file is unassessed, unless it relies on
     (`{"name": "P", "relies_on": [], "relies_on_nothing": true}`, true),
   )
 
-  expect decode(file_with("", support)).supports[0].is_assessed() == is_assessed
+  expect decode(file_with("", support)).supports[0].dependencies.is_assessed() == is_assessed
 }
 
 test "a support that's named twice in a row is marked once" {
   review = decode(file_with(`{"name": "A", "relies_on": ["Mains", " mains"]}`))
-  expect review.safeguards[0].supports == [0]
+  expect review.safeguards[0].dependencies.marks == [0]
 }
 
 fn refusal(file: Str) -> Text {
@@ -76,14 +76,16 @@ test "a set's members are found in any case and order, and a repeated one counts
   )
 
   lights = decode(file_with(row, supplies)).safeguards[0]
-  expect lights.supports == [0, 1] and lights.sets.members == [[], [0, 1], []]
+  expect lights.dependencies.marks == [0, 1]
+    and lights.dependencies.sets.members == [[], [0, 1], []]
 }
 
 test "empty lists leave a row unassessed, or relying on nothing" {
-  expect not decode(file_with(`{"name": "A", "one_of": [[], []]}`)).safeguards[0].is_assessed()
+  expect not decode(file_with(`{"name": "A", "one_of": [[], []]}`)).safeguards[0].dependencies
+    .is_assessed()
   expect decode(
     file_with(`{"name": "A", "one_of": [[]], "relies_on_nothing": true}`)
-  ).safeguards[0].relies_on_nothing
+  ).safeguards[0].dependencies.relies_on_nothing
 }
 
 test "a mistake in a row's sets is refused, and named" {

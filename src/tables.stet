@@ -3,6 +3,7 @@ import extra/tui { Frame, Run, Style }
 import ./analysis {
   Analysis, Verdict, is_out_for, is_unassessed_for, is_unassessed_support, protects,
 }
+import ./dependencies { Dependencies }
 import ./grid { Cursor, Grid }
 import ./reliance { relies_on }
 import ./report
@@ -95,7 +96,7 @@ spec fn shows_its_mark(mark: Mark, review: Review, kind: Kind, row: Size, column
 }
 
 spec fn is_right_for_safeguard(mark: Mark, review: Review, safeguard: Size, support: Size) -> Bool {
-  is_marked = review.safeguards[safeguard].supports.has(support)
+  is_marked = review.safeguards[safeguard].dependencies.marks.has(support)
   match mark {
     :empty => not is_marked and not relies_on(review, safeguard, support)
     :direct | :in_a | :in_b | :in_c => is_marked
@@ -153,11 +154,12 @@ fn note(analysis: Analysis, kind: Kind, row: Size) -> Run {
     }
     :safeguard => {
       safeguard = analysis.review.safeguards[row]
+      is_assessed = safeguard.dependencies.is_assessed()
       var states = List<Str>()
       if safeguard.is_out { states.push("OUT") }
-      if not safeguard.is_assessed() { states.push("UNASSESSED") }
-      if safeguard.relies_on_nothing { states.push("relies on nothing") }
-      Run { text: states.join(", "), style: name_style(safeguard.is_out, safeguard.is_assessed()) }
+      if not is_assessed { states.push("UNASSESSED") }
+      if safeguard.dependencies.relies_on_nothing { states.push("relies on nothing") }
+      Run { text: states.join(", "), style: name_style(safeguard.is_out, is_assessed) }
     }
     :support => {
       exposed = analysis.findings.count(finding => finding.singles.has(row))
@@ -171,7 +173,8 @@ fn name_style(is_out: Bool, is_assessed: Bool) -> Style {
   if is_out { Mark.out.style } else if is_assessed { Style {} } else { Mark.unassessed.style }
 }
 
-fn heading(name: Str, is_out: Bool, is_assessed: Bool) -> Run {
+fn heading(name: Str, is_out: Bool, relied_on: Dependencies) -> Run {
+  is_assessed = relied_on.is_assessed()
   out = if is_out { "× " } else { "" }
   unassessed = if is_assessed { "" } else { "? " }
   Run { text: "{out}{unassessed}{name}", style: name_style(is_out, is_assessed) }
@@ -183,7 +186,8 @@ fn names(review: Review, kind: Kind) -> List<Run> {
   // **Shown as unassessed.** Its name says so in both of its tables, marked for a hazard or not.
   claim if kind is :safeguard {
     every i, safeguard in review.safeguards {
-      is_blank = safeguard.supports.size == 0 and not safeguard.relies_on_nothing
+      is_blank =
+        safeguard.dependencies.marks.size == 0 and not safeguard.dependencies.relies_on_nothing
       result[i].text == match (safeguard.is_out, is_blank) {
         (true, true) => "× ? {safeguard.name}"
         (true, false) => "× {safeguard.name}"
@@ -202,8 +206,8 @@ fn names(review: Review, kind: Kind) -> List<Run> {
 
   match kind {
     :hazard => review.hazards.map(hazard => Run { text: hazard.name })
-    :safeguard => review.safeguards.map(each => heading(each.name, each.is_out, each.is_assessed()))
-    :support => review.supports.map(each => heading(each.name, false, each.is_assessed()))
+    :safeguard => review.safeguards.map(each => heading(each.name, each.is_out, each.dependencies))
+    :support => review.supports.map(each => heading(each.name, false, each.dependencies))
   }
 }
 

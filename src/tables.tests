@@ -68,7 +68,7 @@ test "table 2 is drawn as the plain model gives it" (plan: Plan) {
     states = [
       ("OUT", review.safeguards[safeguard].is_out),
       ("UNASSESSED", model.is_blank(review, safeguard)),
-      ("relies on nothing", review.safeguards[safeguard].relies_on_nothing),
+      ("relies on nothing", review.safeguards[safeguard].dependencies.relies_on_nothing),
     ].filter(state => state.1)
 
     rows.push(expected_row(title, signs, states.map(state => state.0).join(", ")))
@@ -85,7 +85,7 @@ test "table 3 is drawn as the plain model gives it" (plan: Plan) {
     signs = List.filled_by(review.supports.size, each => {
       if each == support {
         ""
-      } else if review.supports[support].supports.has(each) {
+      } else if review.supports[support].dependencies.marks.has(each) {
         model.letter(review, :support, support, each) else "●"
       } else {
         "·"

@@ -274,14 +274,14 @@ test "a narrow terminal doesn't cut off a verdict's ? without saying so" {
 }
 
 test "the example's supports are all assessed" {
-  expect saved.decode(example).supports.all(support => support.is_assessed())
+  expect saved.decode(example).supports.all(support => support.dependencies.is_assessed())
 }
 
 test "the example's crossing doesn't pass for safe with table 3 cleared" {
   var review = saved.decode(example)
   for support, entry in copy review.supports {
-    for column in entry.supports { review.toggle_mark(:support, support, column) }
-    if entry.relies_on_nothing { review.toggle_relies_on_nothing(:support, support) }
+    for column in entry.dependencies.marks { review.toggle_mark(:support, support, column) }
+    if entry.dependencies.relies_on_nothing { review.toggle_relies_on_nothing(:support, support) }
   }
 
   expect row(screen_after([], review), "Crossing collision").ends_with("3 of 3 HOLDS?")
