@@ -9,6 +9,8 @@ data SavedHazard { name: Text, safeguards: List<Text> = [] }
 // The members of a row's sets, from A. A row with no set leaves this out.
 type SavedSets = List<List<Text>>
 
+// These two spell out the same fields. Sharing them by `format.Flat` would change which mistake is
+// named in a file that has several.
 data SavedSafeguard {
   name: Text,
   relies_on: List<Text> = [],
@@ -34,7 +36,54 @@ SavedReview is Json { is_saved = true }
 SavedSafeguard is Json { null_is_none = false }
 SavedSupport is Json { null_is_none = false }
 
+// An entry of any kind, as the file gives it. The records above fix the file's form, and the rules
+// below are about this. A hazard has only a name and plain marks.
+data SavedRow {
+  name: Str,
+  plain: [Text],
+  one_of: [List<Text>]? = none,
+  relies_on_nothing: Bool = false,
+}
+
+fn SavedReview.count(self, kind: Kind) -> Size {
+  match kind {
+    :hazard => @hazards.size
+    :safeguard => @safeguards.size
+    :support => @supports.size
+  }
+}
+
+fn SavedReview.row(self, kind: Kind, row: Size) -> SavedRow {
+  require row < @count(kind)
+
+  match kind {
+    :hazard => SavedRow { name: @hazards[row].name, plain: @hazards[row].safeguards }
+    :safeguard => {
+      SavedSafeguard { name, relies_on, one_of, relies_on_nothing, .. } = @safeguards[row]
+      SavedRow { name, plain: relies_on, one_of, relies_on_nothing }
+    }
+    :support => {
+      SavedSupport { name, relies_on, one_of, relies_on_nothing } = @supports[row]
+      SavedRow { name, plain: relies_on, one_of, relies_on_nothing }
+    }
+  }
+}
+
 pub data Invalid { reason: Text }
+
+spec fn relies_on_nothing(review: Review, kind: Kind, row: Size) -> Bool {
+  kind is not :hazard
+    and row < review.count(kind)
+    and review.dependencies(kind, row).relies_on_nothing
+}
+
+// Whether the two have as many of each kind of entry, and the same safeguards out.
+spec fn have_same_entries(saved: SavedReview, review: Review) -> Bool {
+  every kind: Kind { saved.count(kind) == review.count(kind) }
+    and every row, safeguard in saved.safeguards {
+      safeguard.out_for_maintenance == review.safeguards[row].is_out
+    }
+}
 
 spec fn are_named(review: Review, kind: Kind, columns: [Size], names: [Text]) -> Bool {
   names.size == columns.size and every i in 0..names.size {
@@ -48,22 +97,21 @@ fn names_of(review: Review, kind: Kind, columns: [Size]) -> List<Text> {
   columns.map(column => copy review.name(kind, column))
 }
 
-// Whether these name the row's plain marks, and the members of each of its sets.
-spec fn name_the_row(
-  review: Review,
-  kind: Kind,
-  row: Size,
-  relies_on: [Text],
-  one_of: SavedSets?,
-) -> Bool {
-  kind is not :hazard
-    and row < review.count(kind)
-    and are_named(review, :support, review.plain_marks(kind, row), relies_on)
-    and match one_of {
-      none => review.sets(kind, row).is_empty()
-      some(lists) => lists.size == set_count and every letter in 0..set_count {
-        are_named(review, :support, review.sets(kind, row).members[letter], lists[letter])
-      }
+// Whether it has the row's name and state, and names its plain marks and each of its sets' members.
+spec fn is_saved_as(review: Review, kind: Kind, row: Size, saved: SavedRow) -> Bool {
+  row < review.count(kind)
+    and saved.name == review.name(kind, row)
+    and saved.relies_on_nothing == relies_on_nothing(review, kind, row)
+    and if kind is :hazard {
+      are_named(review, :safeguard, review.marks(kind, row), saved.plain)
+    } else {
+      are_named(review, :support, review.plain_marks(kind, row), saved.plain)
+        and match saved.one_of {
+          none => review.sets(kind, row).is_empty()
+          some(lists) => lists.size == set_count and every letter in 0..set_count {
+            are_named(review, :support, review.sets(kind, row).members[letter], lists[letter])
+          }
+        }
     }
 }
 
@@ -73,36 +121,12 @@ fn saved_sets(review: Review, kind: Kind, row: Size) -> SavedSets? {
   row_sets.members.map(members => names_of(review, :support, members))
 }
 
-spec fn have_same_rows(saved: SavedReview, review: Review) -> Bool {
-  saved.hazards.size == review.hazards.size
-    and saved.safeguards.size == review.safeguards.size
-    and saved.supports.size == review.supports.size
-    and every row, safeguard in saved.safeguards {
-      safeguard.relies_on_nothing == review.safeguards[row].dependencies.relies_on_nothing
-        and safeguard.out_for_maintenance == review.safeguards[row].is_out
-    }
-    and every row, support in saved.supports {
-      support.relies_on_nothing == review.supports[row].dependencies.relies_on_nothing
-    }
-}
-
 fn SavedReview.of(review: Review) -> SavedReview {
   // **All of it is saved:** every entry, with its states and the name of each of its marks, in
   // its set if it has one.
-  claim have_same_rows(result, review)
-  claim every row, hazard in result.hazards {
-    hazard.name == review.name(:hazard, row)
-      and are_named(review, :safeguard, review.marks(:hazard, row), hazard.safeguards)
-  }
-
-  claim every row, safeguard in result.safeguards {
-    safeguard.name == review.name(:safeguard, row)
-      and name_the_row(review, :safeguard, row, safeguard.relies_on, safeguard.one_of)
-  }
-
-  claim every row, support in result.supports {
-    support.name == review.name(:support, row)
-      and name_the_row(review, :support, row, support.relies_on, support.one_of)
+  claim have_same_entries(result, review)
+  claim every kind: Kind {
+    every row in 0..result.count(kind) { is_saved_as(review, kind, row, result.row(kind, row)) }
   }
 
   SavedReview {
@@ -132,36 +156,38 @@ pub fn encode(review: Review) -> Text { "{json.pretty(json.encode(SavedReview.of
 data NamedMark { name: Text, letter: Letter? }
 
 // The names that the file gives for one set.
-fn listed(one_of: SavedSets?, letter: Letter) -> [Text] {
-  if one_of is some(lists) and letter < lists.size { lists[letter] } else { [] }
+fn SavedRow.listed(self, letter: Letter) -> [Text] {
+  if @one_of is some(lists) and letter < lists.size { lists[letter] } else { [] }
 }
 
-fn named_marks(plain: [Text], one_of: SavedSets? = none) -> List<NamedMark> {
+fn SavedRow.marks(self) -> List<NamedMark> {
   claim every mark: NamedMark {
     result.has(mark)
       == if mark.letter is some(letter) {
-        listed(one_of, letter).has(mark.name)
+        @listed(letter).has(mark.name)
       } else {
-        plain.has(mark.name)
+        @plain.has(mark.name)
       }
   }
 
-  plain.map(name => NamedMark { name, letter: none })
-    + listed(one_of, 0).map(name => NamedMark { name, letter: 0 })
-    + listed(one_of, 1).map(name => NamedMark { name, letter: 1 })
-    + listed(one_of, 2).map(name => NamedMark { name, letter: 2 })
+  @plain.map(name => NamedMark { name, letter: none })
+    + @listed(0).map(name => NamedMark { name, letter: 0 })
+    + @listed(1).map(name => NamedMark { name, letter: 1 })
+    + @listed(2).map(name => NamedMark { name, letter: 2 })
 }
 
-fn SavedSafeguard.marks(self) -> List<NamedMark> { named_marks(@relies_on, @one_of) }
-fn SavedSupport.marks(self) -> List<NamedMark> { named_marks(@relies_on, @one_of) }
+spec fn has_a_fourth(saved: SavedRow) -> Bool { saved.one_of is some(lists) and lists.size > 3 }
 
-spec fn has_a_fourth(one_of: SavedSets?) -> Bool { one_of is some(lists) and lists.size > 3 }
+fn SavedReview.refuse_a_fourth(self, kind: Kind) {
+  claim fails == any row in 0..@count(kind) { has_a_fourth(@row(kind, row)) }
 
-fn refuse_a_fourth(kind: Kind, name: Str, one_of: SavedSets?) {
-  claim fails == has_a_fourth(one_of)
-
-  if one_of is some(lists) and lists.size > set_count {
-    fail Invalid { reason: "the {kind.name} \"{name}\" has more than three lists in one_of" }
+  for row in 0..@count(kind) {
+    saved = @row(kind, row)
+    if saved.one_of is some(lists) and lists.size > set_count {
+      fail Invalid {
+        reason: "the {kind.name} \"{saved.name}\" has more than three lists in one_of",
+      }
+    }
   }
 }
 
@@ -190,81 +216,68 @@ fn rely_on_nothing(edit review: Review, kind: Kind, row: Size, marks: [NamedMark
   review.toggle_relies_on_nothing(kind, row)
 }
 
+// Whether the entry has the name that the file gives it, and relies on nothing just if that says
+// so.
+spec fn is_named_from(review: Review, kind: Kind, row: Size, saved: SavedRow) -> Bool {
+  row < review.count(kind)
+    and review.name(kind, row) == tidy_spaces(saved.name)
+    and relies_on_nothing(review, kind, row) == saved.relies_on_nothing
+}
+
+// Whether the review has just the first `count` of the file's entries of a kind, with no marks yet.
+spec fn has_unmarked(review: Review, kind: Kind, saved: SavedReview, count: Size) -> Bool {
+  review.count(kind) == count <= saved.count(kind) and every row in 0..count {
+    is_named_from(review, kind, row, saved.row(kind, row))
+      and review.marks(kind, row).is_empty()
+      and if relies_on_nothing(review, kind, row) { saved.row(kind, row).marks().is_empty() }
+  }
+}
+
+spec fn are_all_in_service(review: Review) -> Bool {
+  every safeguard in review.safeguards { not safeguard.is_out }
+}
+
+fn add_entries(edit review: Review, kind: Kind, saved: SavedReview) {
+  proved require review.count(kind) == 0 and are_all_in_service(review)
+
+  claim if succeeds {
+    edits.same_other_tables(old review, review, kind)
+      and has_unmarked(review, kind, saved, saved.count(kind))
+      and are_all_in_service(review)
+  }
+
+  for row in 0..saved.count(kind) {
+    invariant edits.same_other_tables(old review, review, kind)
+      and has_unmarked(review, kind, saved, row)
+      and are_all_in_service(review)
+
+    entry = saved.row(kind, row)
+    add(edit review, kind, entry.name)
+    if entry.relies_on_nothing { rely_on_nothing(edit review, kind, row, entry.marks()) }
+  }
+}
+
 // The file's entries and their states, with no marks yet.
 fn SavedReview.entries(self) -> Review {
   claim if succeeds {
-    have_same_rows(self, result)
-      and have_same_names(self, result)
-      and every hazard in result.hazards { hazard.safeguards.is_empty() }
-      and every safeguard in result.safeguards { safeguard.dependencies.marks.is_empty() }
-      and every support in result.supports { support.dependencies.marks.is_empty() }
-      and every safeguard in @safeguards {
-        not safeguard.relies_on_nothing or safeguard.marks().is_empty()
-      }
-      and every support in @supports { not support.relies_on_nothing or support.marks().is_empty() }
+    have_same_entries(self, result)
+      and every kind: Kind { has_unmarked(result, kind, self, @count(kind)) }
   }
 
   var review = Review.new()
-  for row, hazard in @hazards {
-    invariant review.hazards.size == row
-      and review.safeguards.is_empty()
-      and review.supports.is_empty()
-    invariant every i in 0..row {
-      review.hazards[i].name == tidy_spaces(@hazards[i].name)
-        and review.hazards[i].safeguards.is_empty()
-    }
-
-    add(edit review, :hazard, hazard.name)
-  }
-
-  spec hazards = review.hazards
-  for row, support in @supports {
-    invariant review.hazards == hazards
-      and review.safeguards.is_empty()
-      and review.supports.size == row
-    invariant every i in 0..row {
-      review.supports[i].name == tidy_spaces(@supports[i].name)
-        and review.supports[i].dependencies.marks.is_empty()
-        and review.supports[i].dependencies.relies_on_nothing == @supports[i].relies_on_nothing
-        and (not @supports[i].relies_on_nothing or @supports[i].marks().is_empty())
-    }
-
-    add(edit review, :support, support.name)
-    if support.relies_on_nothing { rely_on_nothing(edit review, :support, row, support.marks()) }
-  }
-
-  spec supports = review.supports
+  add_entries(edit review, :hazard, self)
+  add_entries(edit review, :support, self)
+  add_entries(edit review, :safeguard, self)
   for row, safeguard in @safeguards {
-    invariant review.hazards == hazards
-      and review.supports == supports
-      and review.safeguards.size == row
-    invariant every i in 0..row {
-      review.safeguards[i].name == tidy_spaces(@safeguards[i].name)
-        and review.safeguards[i].dependencies.marks.is_empty()
-        and review.safeguards[i].is_out == @safeguards[i].out_for_maintenance
-        and review.safeguards[i].dependencies.relies_on_nothing == @safeguards[i].relies_on_nothing
-        and (not @safeguards[i].relies_on_nothing or @safeguards[i].marks().is_empty())
+    invariant every kind: Kind { has_unmarked(review, kind, self, @count(kind)) }
+    invariant every i, entry in review.safeguards {
+      entry.is_out == (i < row and @safeguards[i].out_for_maintenance)
     }
 
-    add(edit review, :safeguard, safeguard.name)
     if safeguard.out_for_maintenance { review.toggle_maintenance(row) }
-    if safeguard.relies_on_nothing {
-      rely_on_nothing(edit review, :safeguard, row, safeguard.marks())
-    }
   }
 
   review
-}
-
-spec fn have_same_names(saved: SavedReview, review: Review) -> Bool {
-  have_same_rows(saved, review)
-    and every row, hazard in saved.hazards { review.hazards[row].name == tidy_spaces(hazard.name) }
-    and every row, safeguard in saved.safeguards {
-      review.safeguards[row].name == tidy_spaces(safeguard.name)
-    }
-    and every row, support in saved.supports {
-      review.supports[row].name == tidy_spaces(support.name)
-    }
 }
 
 // Whether a row is marked in just the columns that have these names, in any case and spacing, and
@@ -295,23 +308,13 @@ spec fn are_keyed(columns: Map<Text, Size>, review: Review, kind: Kind) -> Bool 
 spec fn differ_in_marks(before: Review, after: Review, kind: Kind) -> Bool {
   edits.same_other_tables(before, after, kind)
     and after.count(kind) == before.count(kind)
-    and every row in 0..after.count(kind) { after.name(kind, row) == before.name(kind, row) }
+    and every row in 0..after.count(kind) {
+      after.name(kind, row) == before.name(kind, row)
+        and relies_on_nothing(after, kind, row) == relies_on_nothing(before, kind, row)
+    }
     and every row, safeguard in after.safeguards {
       safeguard.is_out == before.safeguards[row].is_out
-        and safeguard.dependencies.relies_on_nothing
-          == before.safeguards[row].dependencies.relies_on_nothing
     }
-    and every row, support in after.supports {
-      support.dependencies.relies_on_nothing == before.supports[row].dependencies.relies_on_nothing
-    }
-}
-
-spec fn relies_on_nothing(review: Review, kind: Kind, row: Size) -> Bool {
-  row < review.count(kind) and match kind {
-    :hazard => false
-    :safeguard => review.safeguards[row].dependencies.relies_on_nothing
-    :support => review.supports[row].dependencies.relies_on_nothing
-  }
 }
 
 spec fn have_same_marks(one: Review, other: Review, kind: Kind, row: Size) -> Bool {
@@ -372,17 +375,18 @@ fn fill_row(
   }
 }
 
-// Fills in one table. `rows` has the marks of each of its rows.
-fn fill(edit review: Review, kind: Kind, rows: [List<NamedMark>]) {
-  proved require rows.size == review.count(kind)
-  proved require every row in 0..rows.size { review.marks(kind, row).is_empty() }
-  proved require every row in 0..rows.size {
-    if relies_on_nothing(review, kind, row) { rows[row].is_empty() }
+spec fn is_table_filled(review: Review, kind: Kind, saved: SavedReview) -> Bool {
+  every row in 0..saved.count(kind) {
+    is_filled_from(review, kind, row, saved.row(kind, row).marks())
   }
+}
+
+// Fills in the marks of one table.
+fn fill(edit review: Review, kind: Kind, saved: SavedReview) {
+  proved require has_unmarked(review, kind, saved, saved.count(kind))
 
   claim if succeeds {
-    differ_in_marks(old review, review, kind)
-      and every row in 0..rows.size { is_filled_from(review, kind, row, rows[row]) }
+    differ_in_marks(old review, review, kind) and is_table_filled(review, kind, saved)
   }
 
   var columns = Map<Text, Size>()
@@ -390,49 +394,42 @@ fn fill(edit review: Review, kind: Kind, rows: [List<NamedMark>]) {
     columns[name_key(review.name(kind.columns(), column))] = column
   }
 
-  for row, marks in rows {
+  for row in 0..saved.count(kind) {
     invariant differ_in_marks(old review, review, kind)
       and are_keyed(columns, review, kind.columns())
-    invariant every done in 0..row { is_filled_from(review, kind, done, rows[done]) }
-    invariant every later in row..rows.size { review.marks(kind, later).is_empty() }
+    invariant every done in 0..row {
+      is_filled_from(review, kind, done, saved.row(kind, done).marks())
+    }
 
-    fill_row(edit review, kind, row, marks, columns)
+    invariant every later in row..saved.count(kind) { review.marks(kind, later).is_empty() }
+
+    fill_row(edit review, kind, row, saved.row(kind, row).marks(), columns)
   }
 }
 
 fn SavedReview.review(self) -> Review {
   // **All of it is read:** every entry, with its states, and a mark just where the file names one,
   // in the set that names it.
-  claim if succeeds { have_same_names(self, result) }
+  claim if succeeds { have_same_entries(self, result) }
   claim if succeeds {
-    every row, hazard in @hazards {
-      is_filled_from(result, :hazard, row, named_marks(hazard.safeguards))
+    every kind: Kind {
+      is_table_filled(result, kind, self) and every row in 0..@count(kind) {
+        is_named_from(result, kind, row, @row(kind, row)) and not has_a_fourth(@row(kind, row))
+      }
     }
   }
 
-  claim if succeeds {
-    every row, safeguard in @safeguards {
-      is_filled_from(result, :safeguard, row, safeguard.marks())
-        and not has_a_fourth(safeguard.one_of)
-    }
-  }
-
-  claim if succeeds {
-    every row, support in @supports {
-      is_filled_from(result, :support, row, support.marks()) and not has_a_fourth(support.one_of)
-    }
-  }
-
-  for safeguard in @safeguards {
-    refuse_a_fourth(:safeguard, safeguard.name, safeguard.one_of)
-  }
-
-  for support in @supports { refuse_a_fourth(:support, support.name, support.one_of) }
+  @refuse_a_fourth(:safeguard)
+  @refuse_a_fourth(:support)
 
   var review = @entries()
-  fill(edit review, :hazard, @hazards.map(hazard => named_marks(hazard.safeguards)))
-  fill(edit review, :safeguard, @safeguards.map(safeguard => safeguard.marks()))
-  fill(edit review, :support, @supports.map(support => support.marks()))
+  fill(edit review, :hazard, self)
+  fill(edit review, :safeguard, self)
+  fill(edit review, :support, self)
+
+  // Filling in a later table leaves the earlier ones as they were.
+  prove is_table_filled(review, :hazard, self)
+  prove is_table_filled(review, :safeguard, self)
   review
 }
 
