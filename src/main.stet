@@ -8,12 +8,15 @@ import system
 import tasks
 import terminal
 import extra/term_ui as ui
-import ./analysis { Analysis }
-import ./app { App, SavedReport }
+import ./app { App }
 import ./folder { ReviewFile }
+import ./loading { load_latest }
+import ./looking { look }
 import ./output { Backlog, Queued, Unsent }
-import ./report { Report }
 import ./saved
+import ./saved_report { look_at_report, save_report }
+import ./saving { autosave, save }
+import ./state { State }
 import ./stopping
 import ./view
 
@@ -24,19 +27,6 @@ data Options {
 
 Options is cli.Cli { folder as "FOLDER" }
 
-// Quick changes are saved together, and a save that fails is tried again this often.
-const save_delay = 250ms
-
-// How often the file is read, to see whether someone else has changed it.
-const look_period = 1s
-
-type State {
-  app: App,
-  file: ReviewFile,
-  // The files that the reviewer's own versions went to, when others were loaded in their place.
-  copies: List<Text> = [],
-}
-
 // How the last save went. If it failed, the review is in the copy with that name, or in no file.
 type LastSave = done | copied(io.Error, Text) | failed(io.Error)
 
@@ -45,169 +35,6 @@ claim never uses files except [files.read, ReviewFile.save, folder.rescue, Revie
 claim never uses App.note_saved except [save]
 claim never uses App.start_over except [load_latest]
 claim never uses App.note_look except [look]
-
-fn save(path: Path, edit state: State) {
-  claim before App.note_saved(app) {
-    any ReviewFile.save(_, _, written) returned _ { written == app.review() }
-  }
-
-  state.file.save(path, state.app.review())
-  state.app.note_saved()
-}
-
-fn autosave(path: Path, edit state: State) {
-  // Whatever the reason that a save failed, the screen is told.
-  claim if save failed _ { state.app.saving is :failed(_) }
-
-  if state.app.saving is :saved or not ui.every("save", save_delay) { return }
-  save(path, edit state) catch e {
-    state.app.note_failed_save(
-      if e.reason is :changed {
-        "someone else has changed the file. Quit to keep yours beside it."
-      } else {
-        "{e}"
-      }
-    )
-  }
-}
-
-fn look(path: Path, edit state: State) {
-  // The warning is up unless the file was just read, and held what this program read or wrote.
-  claim (state.app.out_of_date is none) == (ReviewFile.look((old state).file) returned :ours)
-  claim state.app.review() == (old state).app.review()
-
-  name = folder.review_name
-  found = state.file.look(path) catch e {
-    state.app.note_look("{name} can't be read: {e.reason}")
-    return
-  }
-
-  state.app.note_look(match found {
-    :ours => none
-    :changed => "someone else has changed {name}. Press l to load it."
-    :removed => "someone else has removed {name}."
-  })
-}
-
-// Compares the report in the folder with the one that `s` would write.
-fn look_at_report(path: Path, analysis: Analysis) -> SavedReport {
-  claim (result is :absent) == (folder.read_report returned none)
-  claim (result is :current) == any folder.read_report(_) returned found {
-    found is some(bytes) and Report.of(analysis).is_in(bytes)
-  }
-
-  found = folder.read_report(path) catch _ { return :behind }
-  bytes = found else return :absent
-  if Report.of(analysis).is_in(bytes) { :current } else { :behind }
-}
-
-// Shows what the file now holds, if someone else has changed it, or else says why not.
-fn load_latest(path: Path, edit state: State) {
-  // **Loading never changes the file.** All that it can write is a copy, under a name that's free.
-  claim never uses files except [files.read, folder.rescue]
-
-  // **All or nothing.** The screen takes a whole file that the start would accept, and the next
-  // save goes by that file's bytes. Otherwise the review stays, and so does what's known of it.
-  spec before = old state
-  claim App.start_over never called or any folder.load(_) returned (review, file) {
-    not file.is_missing() and state.app.review() == review and state.file == file
-  }
-
-  claim App.start_over called
-    or (state.app.review() == before.app.review()
-      and state.app.saving == before.app.saving
-      and state.app.has_changed == before.app.has_changed
-      and state.file == before.file
-      and state.copies == before.copies)
-
-  // It loads just when the file isn't ours, and nothing stands in the way.
-  claim (App.start_over called)
-    == (not ReviewFile.look(before.file) returned :ours
-      and any folder.load(_) returned (_, file) { not file.is_missing() }
-      and folder.rescue never failed)
-
-  // **No work is lost.** A review that was changed is copied first, and the copy's name is kept.
-  claim before App.start_over(_, _) {
-    not before.app.has_changed
-      or any folder.rescue(_, copied) returned _ { copied == before.app.review() }
-  }
-
-  claim every folder.rescue(_, _) returned name { state.copies == before.copies + [name] }
-  claim if not before.app.has_changed { folder.rescue never called }
-
-  // The saved report is compared with what was loaded, and only then.
-  claim App.start_over never called or any look_at_report(_, analysis) returned found {
-    analysis == state.app.analysis.value and state.app.saved_report == found
-  }
-
-  claim App.start_over called or state.app.saved_report == before.app.saved_report
-
-  look(path, edit state)
-  if state.app.out_of_date is none {
-    state.app.notice = "Already up to date."
-    return
-  }
-
-  name = folder.review_name
-  (review, file) = folder.load(path) catch e {
-    return state.app.note_failed_load(match e {
-      io.Error(problem) => "{name} can't be read: {problem.reason}"
-      saved.Invalid(invalid) => "{name} isn't valid: {invalid.reason}"
-    })
-  }
-
-  // At the start, a folder with no file is a new review. Here that would empty the tables.
-  if file.is_missing() {
-    return state.app.note_failed_load("someone else has removed {name}.")
-  }
-
-  // Their version may lack the reviewer's changes, even those that were saved.
-  var notice = "Loaded the latest version."
-  if state.app.has_changed {
-    copy_name = folder.rescue(path, state.app.review()) catch e {
-      return state.app.note_failed_load("your version couldn't be copied first: {e.reason}")
-    }
-
-    notice.add(" Yours is in {copy_name}.")
-    state.copies.push(copy_name)
-  }
-
-  state.app.start_over(review)
-  state.app.note_report(look_at_report(path, state.app.analysis.value))
-  state.file = file
-  state.app.notice = notice
-}
-
-fn save_report(path: Path, edit state: State) {
-  claim before ReviewFile.save_report(file, _, written) {
-    file == (old state).file and written == Report.of((old state).app.analysis.value)
-  }
-
-  // Only a save that succeeds brings a report up to date, and one that fails forgets nothing.
-  spec was = (old state).app.saved_report
-  claim if ReviewFile.save_report returned _ {
-    state.app.saved_report is :current
-  } else {
-    state.app.saved_report == was or (was is :absent and look_at_report returned :current)
-  }
-
-  state.file.save_report(path, Report.of(state.app.analysis.value)) catch e {
-    reason = if e.reason is :changed { "someone else has changed the review." } else { "{e}" }
-    state.app.notice = "The report was NOT saved: {reason}"
-
-    // A save can fail after it has made the file, which the next change then puts behind.
-    if state.app.saved_report is :absent
-        and e.reason is not :changed
-        and look_at_report(path, state.app.analysis.value) is :current {
-      state.app.note_report(:current)
-    }
-
-    return
-  }
-
-  state.app.note_report(:current)
-  state.app.notice = "Saved the report as {folder.report_name}, beside the review."
-}
 
 // A copy may have been made when there was no terminal left to say so.
 fn notice_of_copies(path: Path) -> Text {
@@ -224,7 +51,7 @@ fn run_view(path: Path, edit state: State) -> ui.Ending {
       view.show(edit draft.app)
       if ui.is_pressed(:char('s')) { save_report(path, edit draft) }
       if ui.is_pressed(:char('l')) { load_latest(path, edit draft) }
-      if ui.every("look", look_period) { look(path, edit draft) }
+      if ui.every("look", looking.period) { look(path, edit draft) }
       autosave(path, edit draft)
     })
   }
