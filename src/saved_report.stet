@@ -1,6 +1,7 @@
 // Saves the report, and keeps track of whether the saved one is behind the tables.
+import io
 import ./analysis { Analysis }
-import ./app { SavedReport }
+import ./app { App, SavedReport }
 import ./folder { ReviewFile }
 import ./report { Report }
 import ./state { State }
@@ -15,6 +16,15 @@ pub fn look_at_report(path: Path, analysis: Analysis) -> SavedReport {
   found = folder.read_report(path) catch _ { return :behind }
   bytes = found else return :absent
   if Report.of(analysis).is_in(bytes) { :current } else { :behind }
+}
+
+// What's known of the saved report once a save of it has failed. That's what was known before,
+// unless a first save failed only after it had made the file, which the next change has to put
+// behind.
+fn after_a_failed_save(path: Path, app: App, problem: io.Error) -> SavedReport {
+  may_have_made_it = app.saved_report is :absent and problem.reason is not :changed
+  if may_have_made_it and look_at_report(path, app.analysis.value) is :current { return :current }
+  app.saved_report
 }
 
 pub fn save_report(path: Path, edit state: State) {
@@ -33,14 +43,7 @@ pub fn save_report(path: Path, edit state: State) {
   state.file.save_report(path, Report.of(state.app.analysis.value)) catch e {
     reason = if e.reason is :changed { "someone else has changed the review." } else { "{e}" }
     state.app.notice = "The report was NOT saved: {reason}"
-
-    // A save can fail after it has made the file, which the next change then puts behind.
-    if state.app.saved_report is :absent
-        and e.reason is not :changed
-        and look_at_report(path, state.app.analysis.value) is :current {
-      state.app.note_report(:current)
-    }
-
+    state.app.note_report(after_a_failed_save(path, state.app, e))
     return
   }
 
