@@ -51,7 +51,7 @@ pub type App {
   claim if @report is some(open) { open.value == Report.of(@analysis.value) }
 
   // **Saved means saved.** No change leaves the screen saying Saved. Only a save brings that back,
-  // or a load.
+  // or a load, which is `start_over`.
   claim every method except [note_saved, start_over] {
     if @saving is :saved {
       old @saving is :saved and @analysis.review == (old @analysis).review
@@ -73,12 +73,12 @@ pub type App {
   }
 
   // Moving about, or an edit that's refused, doesn't.
-  claim every method except [note_report, start_over, load, undo] {
+  claim every method except [note_report, start_over, replace_review, undo] {
     if @analysis.review == (old @analysis).review { @saved_report == old @saved_report }
   }
 
-  // **Undo.** Each change puts the review as it was in the history, and nothing else does.
-  claim every method except [undo, load, start_over] {
+  // **Undo.** Each edit puts the review as it was in the history, and nothing else does.
+  claim every method except [undo, replace_review, start_over] {
     if @analysis.review == (old @analysis).review {
       @history == old @history
     } else {
@@ -86,10 +86,11 @@ pub type App {
     }
   }
 
-  // Only the edits and a load change the review, and each has a claim that says how.
+  // Only the edits, undo and a load change the review, and each has a claim that says how.
+  // `change` and `replace_review` are the private steps that the edits and undo take.
   claim every method except [
     change,
-    load,
+    replace_review,
     start_over,
     undo,
     toggle_mark,
@@ -140,16 +141,18 @@ pub fn App.open_report(edit self, at_hazard: Size? = none) {
   @report = Frozen.of(opened)
 }
 
-// Every change to the review comes through here. One that fails changes nothing.
+// Makes an edit that can be undone. One that fails, or leaves the review as it was, does nothing.
 fn App.change<E>(edit self, apply: fn(edit Review) fails E) {
   var changed = copy @review()
   apply(edit changed)
   if changed == @review() { return }
   @history.push(Frozen.of(copy @review()))
-  @load(changed)
+  @replace_review(changed)
 }
 
-fn App.load(edit self, take review: Review) {
+// Every edit and undo ends here, so this is where all that follows from a change is done. A load
+// doesn't, and goes by `start_over`.
+fn App.replace_review(edit self, take review: Review) {
   claim @review() == review and @history == old @history
 
   (@analysis, @report) = (Frozen.of(Analysis.of(review)), none)
@@ -192,7 +195,7 @@ fn App.cursor_in(self, other: Review, kind: Kind) -> Cursor {
   }
 }
 
-// Starts afresh on a review that has just been read, and keeps only the reviewer's place.
+// A load: starts afresh on a review that has just been read, and keeps only the reviewer's place.
 pub fn App.start_over(edit self, take review: Review) {
   // **As if just started.** The findings are those of a fresh start, and there's nothing to undo.
   claim @review() == review and @analysis.value == App.new(review).analysis.value
@@ -245,7 +248,7 @@ pub fn App.undo(edit self) {
     return
   }
 
-  @load(earlier.into_owned())
+  @replace_review(earlier.into_owned())
   @notice = "Undid the last change."
 }
 
