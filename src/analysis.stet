@@ -1,8 +1,8 @@
 // What a review's tables imply for each hazard. The claims here are the program's promises.
 import ./failures
 import ./independence
+import ./loss { Losses, are_the_losses, removes }
 import ./needs { Needs, are_the_needs }
-import ./outages { Outages, are_the_outages, removes }
 import ./provisional
 import ./reliance { Reliance, are_marked, relies_on }
 import ./review { Review, are_below, positions }
@@ -221,9 +221,9 @@ fn unassessed_behind(
   behind.filter(support => not review.supports[support].dependencies.is_assessed())
 }
 
-fn Finding.of(review: Review, reliances: [Reliance], losses: Outages, hazard: Size) -> Finding {
+fn Finding.of(review: Review, reliances: [Reliance], losses: Losses, hazard: Size) -> Finding {
   require hazard < review.hazards.size
-  proved require are_traced(review, reliances) and are_the_outages(review, losses)
+  proved require are_traced(review, reliances) and are_the_losses(review, losses)
 
   claim credits_rightly(review, hazard, result)
   claim lists_the_uncounted(review, hazard, result)
@@ -295,11 +295,11 @@ pub type Analysis {
   pub readonly review: Review,
   pub readonly reliances: List<Reliance>,
   pub readonly needs: Needs,
-  pub readonly losses: Outages,
+  pub readonly losses: Losses,
   pub readonly findings: List<Finding>,
 }
   claim @findings.size == @review.hazards.size and are_traced(@review, @reliances)
-  claim are_the_needs(@review, @needs) and are_the_outages(@review, @losses)
+  claim are_the_needs(@review, @needs) and are_the_losses(@review, @losses)
   claim every safeguard in 0..@reliances.size {
     are_marked(
       @review.supports,
@@ -337,7 +337,7 @@ pub fn Analysis.of(take review: Review) -> Analysis {
 
   reliances = List.filled_by(review.safeguards.size, safeguard => Reliance.of(review, safeguard))
   needs = Needs.of(review)
-  losses = Outages.of(review, reliances, needs)
+  losses = Losses.of(review, reliances, needs)
   findings =
     List.filled_by(review.hazards.size, hazard => Finding.of(review, reliances, losses, hazard))
   Analysis { review, reliances, needs, losses, findings }
@@ -357,7 +357,7 @@ pub proof fn gives_no_false_comfort(analysis: Analysis, hazard: Size, first: Siz
     survives(analysis.review, hazard, first, first)
   }
 
-  outages.order_is_ignored(analysis.review, first, second)
+  loss.order_is_ignored(analysis.review, first, second)
 }
 
 // **Three means three.** A hazard only holds if it has three protections that share nothing.

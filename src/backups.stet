@@ -1,7 +1,7 @@
 // The claims that a set of backups can't do harm, worded without the rule for what's lost.
-import ./analysis { Analysis, are_separate, protects }
+import ./analysis { Analysis, are_separate }
+import ./loss { gives_way, is_settled, removes, takes }
 import ./needs { acts_as_plain, is_counted }
-import ./outages { gives_way, is_settled, removes, takes }
 import ./ranking
 import ./reliance { Steps, leads_to, reaches, relies_on }
 import ./review { Review }
@@ -19,7 +19,7 @@ pub proof fn plain_marks_all_matter(review: Review, first: Size, second: Size, s
   claim removes(review, first, second, safeguard)
     == (relies_on(review, safeguard, first) or relies_on(review, safeguard, second))
 
-  outages.only_removes_what_relies(review, first, second, safeguard)
+  loss.only_removes_what_relies(review, first, second, safeguard)
   spec marks = review.safeguards[safeguard].dependencies.marks
   prove every lost: List<Bool> {
     every steps: Steps {
@@ -140,7 +140,7 @@ pub proof fn sets_rank_no_worse(plain: Analysis, with_sets: Analysis, hazard: Si
       }
     }
   } by {
-    outages.only_removes_what_relies(with_sets.review, first, second, safeguard)
+    loss.only_removes_what_relies(with_sets.review, first, second, safeguard)
     plain_marks_all_matter(plain.review, first, second, safeguard)
   }
 

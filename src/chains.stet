@@ -2,8 +2,8 @@
 //
 // A chain lists supports. The first is marked for the safeguard, and each other for the one before.
 import ./analysis { Analysis }
+import ./loss { is_defeated, removes, takes }
 import ./needs { acts_as_plain, are_its_needs, is_counted }
-import ./outages { is_defeated, removes, takes }
 import ./review { Kind, Review }
 import ./sets { set_count }
 

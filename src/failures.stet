@@ -2,7 +2,7 @@
 //
 // A `group` lists safeguards by position, and `reliances` has an item for every safeguard.
 import ./analysis { are_traced }
-import ./outages { Outages, are_the_outages, removes }
+import ./loss { Losses, are_the_losses, removes }
 import ./reliance { Reliance, relies_on }
 import ./review { Review, are_below, positions }
 
@@ -19,13 +19,13 @@ pub spec fn is_weak_pair(review: Review, group: [Size], first: Size, second: Siz
 }
 
 // The members of the group that a support's failure removes alone.
-pub fn removed_by(losses: Outages, group: [Size], support: Size) -> List<Size> {
+pub fn removed_by(losses: Losses, group: [Size], support: Size) -> List<Size> {
   group.filter(member => losses.removers[member][support])
 }
 
 // An empty group has none, since there's nothing left to remove.
-pub fn singles(review: Review, losses: Outages, group: [Size]) -> List<Size> {
-  proved require are_the_outages(review, losses) and are_below(group, review.safeguards.size)
+pub fn singles(review: Review, losses: Losses, group: [Size]) -> List<Size> {
+  proved require are_the_losses(review, losses) and are_below(group, review.safeguards.size)
 
   claim are_below(result, review.supports.size)
   claim every support in 0..review.supports.size {
@@ -42,10 +42,10 @@ pub fn singles(review: Review, losses: Outages, group: [Size]) -> List<Size> {
 fn possible_halves(
   review: Review,
   reliances: [Reliance],
-  losses: Outages,
+  losses: Losses,
   group: [Size],
 ) -> List<Size> {
-  proved require are_traced(review, reliances) and are_the_outages(review, losses)
+  proved require are_traced(review, reliances) and are_the_losses(review, losses)
   proved require are_below(group, review.safeguards.size)
 
   claim every half in result {
@@ -85,20 +85,20 @@ proof fn each_half_is_relied_on(review: Review, group: [Size], first: Size, seco
     (relies_on(review, member, first) or removes(review, second, second, member))
       and (relies_on(review, member, second) or removes(review, first, first, member))
   } by {
-    outages.two_remove_more(review, first, second, member)
-    outages.unrelated_changes_nothing(review, first, second, member)
+    loss.two_remove_more(review, first, second, member)
+    loss.unrelated_changes_nothing(review, first, second, member)
   }
 }
 
 // The later halves that finish off whatever the first leaves of the group.
 fn partners(
   review: Review,
-  losses: Outages,
+  losses: Losses,
   group: [Size],
   halves: [Size],
   first: Size,
 ) -> List<Size> {
-  proved require are_the_outages(review, losses) and are_below(group, review.safeguards.size)
+  proved require are_the_losses(review, losses) and are_below(group, review.safeguards.size)
   proved require are_below(halves, review.supports.size) and first < review.supports.size
 
   claim every second: Size {
@@ -107,7 +107,7 @@ fn partners(
   }
 
   survivors = group.filter(member => not losses.removers[member][first])
-  threats = survivors.map(member => outages.removers_after(review, losses, first, member))
+  threats = survivors.map(member => loss.removers_after(review, losses, first, member))
   prove every second in first..review.supports.size {
     threats.all(removers => removers[second - first]) == remove_all(review, group, first, second)
   } by {
@@ -118,7 +118,7 @@ fn partners(
     prove every member in group {
       survivors.has(member) or removes(review, first, second, member)
     } by {
-      outages.two_remove_more(review, first, second, member)
+      loss.two_remove_more(review, first, second, member)
     }
   }
 
@@ -129,10 +129,10 @@ fn partners(
 pub fn pairs(
   review: Review,
   reliances: [Reliance],
-  losses: Outages,
+  losses: Losses,
   group: [Size],
 ) -> List<(Size, Size)> {
-  proved require are_traced(review, reliances) and are_the_outages(review, losses)
+  proved require are_traced(review, reliances) and are_the_losses(review, losses)
   proved require are_below(group, review.safeguards.size)
 
   claim every pair in result {

@@ -7,7 +7,7 @@ import ./analysis {
 import ./edits
 import ./failures
 import ./independence
-import ./outages { Outages, are_the_outages, is_as_exposed, removes }
+import ./loss { Losses, are_the_losses, is_as_exposed, removes }
 import ./ranking
 import ./reliance { Reliance, relies_on }
 import ./review { Review }
@@ -83,11 +83,11 @@ pub spec fn doubts_rightly(review: Review, hazard: Size, finding: Finding) -> Bo
 pub fn is_provisional(
   review: Review,
   reliances: [Reliance],
-  losses: Outages,
+  losses: Losses,
   hazard: Size,
   finding: Finding,
 ) -> Bool {
-  proved require are_traced(review, reliances) and are_the_outages(review, losses)
+  proved require are_traced(review, reliances) and are_the_losses(review, losses)
   proved require credits_rightly(review, hazard, finding)
 
   claim doubts_rightly(review, hazard, Finding { ..finding, is_provisional: result })
@@ -125,7 +125,7 @@ pub fn is_provisional(
       firm_survives(review, hazard, first, second) == firm_survives(review, hazard, second, first)
     }
   } by {
-    outages.order_is_ignored(review, first, second)
+    loss.order_is_ignored(review, first, second)
   }
 
   prove pairs.is_empty() == firm_survives_any_two(review, hazard)
@@ -246,7 +246,7 @@ pub proof fn filling_in_keeps_a_firm_verdict(before: Analysis, after: Analysis, 
   prove every safeguard in 0..before.review.safeguards.size {
     is_as_exposed(after.review, before.review, safeguard)
   } by {
-    outages.is_no_safer(before.review, after.review, safeguard)
+    loss.is_no_safer(before.review, after.review, safeguard)
   }
 
   ranking.fewer_rank_no_better(after, before, hazard)
@@ -257,7 +257,7 @@ pub proof fn filling_in_keeps_a_firm_verdict(before: Analysis, after: Analysis, 
       is_as_exposed(before.review, after.review, safeguard)
     }
   } by {
-    outages.is_no_safer(after.review, before.review, safeguard)
+    loss.is_no_safer(after.review, before.review, safeguard)
   }
 
   more_firm_rank_no_worse(before.review, after.review, hazard)

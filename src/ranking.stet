@@ -1,6 +1,6 @@
 // The order of the hazards in the report, and the claims that no edit moves one the wrong way.
 import ./analysis { Analysis, Verdict, are_separate, protects, survives }
-import ./outages { is_as_exposed, is_no_safer }
+import ./loss { is_as_exposed, is_no_safer }
 import ./review { Review, positions }
 
 fn rank(analysis: Analysis, hazard: Size) -> Int {

@@ -4,7 +4,7 @@ import ./analysis { Analysis, Finding, Verdict }
 import ./chains
 import ./failures
 import ./independence
-import ./outages
+import ./loss
 import ./ranking
 import ./review { Kind, Review, positions }
 
@@ -198,7 +198,7 @@ fn weak_backups(analysis: Analysis) -> List<Line> {
           continue
         }
 
-        defeaters = outages.defeaters(review, analysis.losses, members)
+        defeaters = loss.defeaters(review, analysis.losses, members)
         if defeaters.is_empty() { continue }
         defeated.push(Line { text: "{title}: {names(review, :support, defeaters)}", depth: 1 })
       }

@@ -3,7 +3,7 @@
 import ./analysis {
   Analysis, Verdict, are_separate, gives_no_false_comfort, is_unassessed_for, protects, survives,
 }
-import ./outages
+import ./loss
 import ./review { Review }
 
 spec fn has_protection(review: Review, hazard: Size) -> Bool {
@@ -113,9 +113,9 @@ pub proof fn three_always_hold(analysis: Analysis, hazard: Size, a: Size, b: Siz
       survives(analysis.review, hazard, first, second)
     }
   } by {
-    outages.only_removes_what_relies(analysis.review, first, second, a)
-    outages.only_removes_what_relies(analysis.review, first, second, b)
-    outages.only_removes_what_relies(analysis.review, first, second, c)
+    loss.only_removes_what_relies(analysis.review, first, second, a)
+    loss.only_removes_what_relies(analysis.review, first, second, b)
+    loss.only_removes_what_relies(analysis.review, first, second, c)
   }
 
   follows_the_table(analysis, hazard)

@@ -1,10 +1,10 @@
 // What's lost when one support fails, or two, and the loss spreads along the marks.
 //
 // A list of Bools called `lost` has an item for each of the review's supports.
-part outage_lemmas
+part loss_lemmas
 
 import ./analysis { are_traced }
-import ./needs { Needs, acts_as_plain, are_its_needs, are_the_needs, is_counted }
+import ./needs { Needs, acts_as_plain, are_the_needs, is_counted }
 import ./reliance { Reliance, relies_on }
 import ./review { Kind, Review, are_below, positions }
 import ./sets { set_count }
@@ -60,7 +60,7 @@ spec fn are_all_taken(review: Review, first: Size, second: Size, lost: [Bool]) -
 }
 
 // Whether these are all that the two failures take, and nothing else.
-pub spec fn is_outage(review: Review, first: Size, second: Size, lost: [Bool]) -> Bool {
+pub spec fn is_the_loss(review: Review, first: Size, second: Size, lost: [Bool]) -> Bool {
   is_settled(review, first, second, lost) and are_all_taken(review, first, second, lost)
 }
 
@@ -135,10 +135,10 @@ fn spread(
   proved require are_the_needs(review, needed) and are_the_users(review, users)
   proved require first < review.supports.size and second < review.supports.size
   proved require earlier.size == review.supports.size
-  proved require is_outage(review, first, first, earlier)
+  proved require is_the_loss(review, first, first, earlier)
     or (first == second and every each in earlier { not each })
 
-  claim is_outage(review, first, second, result)
+  claim is_the_loss(review, first, second, result)
 
   prove every support in 0..earlier.size {
     if gives_way(review, :support, support, earlier) { earlier[support] }
@@ -172,7 +172,7 @@ fn spread(
   lost
 }
 
-pub data Outages {
+pub data Losses {
   // For each support, the supports that its failure takes.
   taken: List<List<Bool>>,
   // For each safeguard, whether each support's failure removes it.
@@ -197,7 +197,7 @@ pub spec fn are_its_removers(
 
 spec fn are_the_taken(review: Review, taken: [List<Bool>]) -> Bool {
   taken.size == review.supports.size
-    and every failed in 0..taken.size { is_outage(review, failed, failed, taken[failed]) }
+    and every failed in 0..taken.size { is_the_loss(review, failed, failed, taken[failed]) }
 }
 
 spec fn are_the_removers(review: Review, removers: [List<Bool>]) -> Bool {
@@ -222,7 +222,7 @@ spec fn are_the_second_removers(review: Review, first: Size, found: Map<Size, Li
   }
 }
 
-pub spec fn are_the_outages(review: Review, losses: Outages) -> Bool {
+pub spec fn are_the_losses(review: Review, losses: Losses) -> Bool {
   are_the_taken(review, losses.taken)
     and are_the_removers(review, losses.removers)
     and losses.second_removers.size == review.supports.size
@@ -260,7 +260,7 @@ fn removers_of(
           and removes(review, each, each, safeguard))
     }
 
-    proof outage_decides(review, failed, failed, taken[failed], safeguard)
+    proof the_loss_decides(review, failed, failed, taken[failed], safeguard)
     found[failed] = is_lost(review, needed, :safeguard, safeguard, taken[failed])
   }
 
@@ -315,7 +315,7 @@ fn second_removers_of(
   backed_up: [Size],
 ) -> Map<Size, List<Bool>> {
   proved require are_the_needs(review, needed) and are_the_users(review, users)
-  proved require first < review.supports.size and is_outage(review, first, first, taken)
+  proved require first < review.supports.size and is_the_loss(review, first, first, taken)
   proved require every safeguard: Size {
     backed_up.has(safeguard) == is_backed_up(review, first, safeguard)
   }
@@ -337,7 +337,7 @@ fn second_removers_of(
     prove every second in first..review.supports.size {
       seconds[second - first] == removes(review, first, second, safeguard)
     } by {
-      outage_decides(review, first, second, after_both[second - first], safeguard)
+      the_loss_decides(review, first, second, after_both[second - first], safeguard)
     }
 
     found[safeguard] = seconds
@@ -346,10 +346,10 @@ fn second_removers_of(
   found
 }
 
-pub fn Outages.of(review: Review, reliances: [Reliance], needed: Needs) -> Outages {
+pub fn Losses.of(review: Review, reliances: [Reliance], needed: Needs) -> Losses {
   proved require are_traced(review, reliances) and are_the_needs(review, needed)
 
-  claim are_the_outages(review, result)
+  claim are_the_losses(review, result)
 
   count = review.supports.size
   users = users_of(review)
@@ -364,13 +364,13 @@ pub fn Outages.of(review: Review, reliances: [Reliance], needed: Needs) -> Outag
     second_removers_of(review, needed, users, first, taken[first], backed_up[first])
   })
 
-  Outages { taken, removers, second_removers }
+  Losses { taken, removers, second_removers }
 }
 
 // For each support from `first` on, whether its failure removes a safeguard that has outlasted
 // the first's.
-pub fn removers_after(review: Review, losses: Outages, first: Size, safeguard: Size) -> [Bool] {
-  proved require are_the_outages(review, losses)
+pub fn removers_after(review: Review, losses: Losses, first: Size, safeguard: Size) -> [Bool] {
+  proved require are_the_losses(review, losses)
   proved require first < review.supports.size and safeguard < review.safeguards.size
   proved require not removes(review, first, first, safeguard)
 
@@ -389,8 +389,8 @@ pub fn removers_after(review: Review, losses: Outages, first: Size, safeguard: S
 }
 
 // The supports whose failure alone takes every member of a set, in the table's order.
-pub fn defeaters(review: Review, losses: Outages, members: [Size]) -> List<Size> {
-  proved require are_the_outages(review, losses) and are_below(members, review.supports.size)
+pub fn defeaters(review: Review, losses: Losses, members: [Size]) -> List<Size> {
+  proved require are_the_losses(review, losses) and are_below(members, review.supports.size)
 
   claim every failed in 0..review.supports.size {
     result.has(failed) == every member in members { takes(review, failed, failed, member) }

@@ -1,5 +1,5 @@
 // Facts about how a loss spreads, for the proofs.
-part of outages
+part of loss
 
 spec fn has_lost(lost: [Bool], support: Size) -> Bool { support < lost.size and lost[support] }
 
@@ -35,14 +35,14 @@ proof fn takes_what_gives_way(review: Review, first: Size, second: Size, lost: [
 }
 
 // To see what two failures remove, it's enough to look at what they take.
-proof fn outage_decides(
+proof fn the_loss_decides(
   review: Review,
   first: Size,
   second: Size,
   lost: List<Bool>,
   safeguard: Size,
 ) {
-  require is_outage(review, first, second, lost), safeguard < review.safeguards.size
+  require is_the_loss(review, first, second, lost), safeguard < review.safeguards.size
 
   claim removes(review, first, second, safeguard) == gives_way(review, :safeguard, safeguard, lost)
 }
