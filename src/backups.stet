@@ -12,7 +12,8 @@ spec fn has_no_sets(review: Review) -> Bool {
     and every support in review.supports { support.dependencies.sets.is_empty() }
 }
 
-// **As before.** With no sets, two failures remove just the safeguards that rely on one of them.
+// **Every plain mark matters.** With no sets, two failures remove just the safeguards that rely on
+// one of them.
 pub proof fn plain_marks_all_matter(review: Review, first: Size, second: Size, safeguard: Size) {
   require has_no_sets(review), safeguard < review.safeguards.size
 

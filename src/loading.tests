@@ -301,7 +301,7 @@ type Step = change | undo | edit_by_hand | meddle(Meddling)
 // Each step may be followed by l.
 type Steps = List<(Step, Bool)> where it.size <= 6
 
-// What the program should know, by the ticket's words.
+// What the program should know, by README.md's rules for saving and loading.
 type Reviewing {
   shown: Review,
   // What the file held when it was last read or saved.

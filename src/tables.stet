@@ -25,7 +25,8 @@ pub table verdict_style(verdict: Verdict) -> Style {
   :holds                     => Style { color: :green, bold: true }
 }
 
-table Mark   | glyph: Str | meaning: Str          | style: Style {
+// What a cell shows, whether or not the reviewer has marked it.
+table Sign   | glyph: Str | meaning: Str          | style: Style {
   empty      | "·"        | ""                    | muted
   itself     | " "        | ""                    | muted
   alone      | "●"        | "shares no support"   | Style { color: :green }
@@ -39,7 +40,7 @@ table Mark   | glyph: Str | meaning: Str          | style: Style {
   in_c       | "C"        | ""                    | member_style
 }
 
-table member_mark(letter: Letter) -> Mark {
+table member_sign(letter: Letter) -> Sign {
   0 => :in_a
   1 => :in_b
   2 => :in_c
@@ -52,13 +53,13 @@ table titles(kind: Kind) -> (Str, Str) {
 }
 
 fn legend(kind: Kind) -> List<Run> {
-  marks: List<Mark> = match kind {
+  signs: List<Sign> = match kind {
     :hazard => [:alone, :sharing, :unassessed, :out]
     :safeguard => [:direct, :indirect]
     :support => [:direct]
   }
 
-  entries = marks.map(each => Run { text: " {each.glyph} {each.meaning}", style: each.style })
+  entries = signs.map(each => Run { text: " {each.glyph} {each.meaning}", style: each.style })
   if kind is :hazard { return entries }
   entries + [Run { text: " A B C set: one is enough", style: member_style }]
 }
@@ -74,8 +75,8 @@ spec fn has_sharer(review: Review, hazard: Size, safeguard: Size) -> Bool {
   }
 }
 
-spec fn is_right_for_hazard(mark: Mark, review: Review, hazard: Size, safeguard: Size) -> Bool {
-  match mark {
+spec fn is_right_for_hazard(sign: Sign, review: Review, hazard: Size, safeguard: Size) -> Bool {
+  match sign {
     :empty => not review.hazards[hazard].safeguards.has(safeguard)
     :out => is_out_for(review, hazard, safeguard)
     :unassessed => is_unassessed_for(review, hazard, safeguard)
@@ -86,18 +87,18 @@ spec fn is_right_for_hazard(mark: Mark, review: Review, hazard: Size, safeguard:
 }
 
 // Whether the cell has a letter just when it's in that set, and ● just when it has a plain mark.
-spec fn shows_its_mark(mark: Mark, review: Review, kind: Kind, row: Size, column: Size) -> Bool {
+spec fn shows_its_mark(sign: Sign, review: Review, kind: Kind, row: Size, column: Size) -> Bool {
   kind is not :hazard
     and row < review.count(kind)
-    and (mark is :direct) == review.plain_marks(kind, row).has(column)
-    and (mark is :in_a) == review.sets(kind, row).members[0].has(column)
-    and (mark is :in_b) == review.sets(kind, row).members[1].has(column)
-    and (mark is :in_c) == review.sets(kind, row).members[2].has(column)
+    and (sign is :direct) == review.plain_marks(kind, row).has(column)
+    and (sign is :in_a) == review.sets(kind, row).members[0].has(column)
+    and (sign is :in_b) == review.sets(kind, row).members[1].has(column)
+    and (sign is :in_c) == review.sets(kind, row).members[2].has(column)
 }
 
-spec fn is_right_for_safeguard(mark: Mark, review: Review, safeguard: Size, support: Size) -> Bool {
+spec fn is_right_for_safeguard(sign: Sign, review: Review, safeguard: Size, support: Size) -> Bool {
   is_marked = review.safeguards[safeguard].dependencies.marks.has(support)
-  match mark {
+  match sign {
     :empty => not is_marked and not relies_on(review, safeguard, support)
     :direct | :in_a | :in_b | :in_c => is_marked
     :indirect => not is_marked and relies_on(review, safeguard, support)
@@ -105,7 +106,7 @@ spec fn is_right_for_safeguard(mark: Mark, review: Review, safeguard: Size, supp
   }
 }
 
-fn hazard_mark(analysis: Analysis, hazard: Size, safeguard: Size) -> Mark {
+fn hazard_sign(analysis: Analysis, hazard: Size, safeguard: Size) -> Sign {
   require hazard < analysis.review.hazards.size, safeguard < analysis.review.safeguards.size
 
   claim is_right_for_hazard(result, analysis.review, hazard, safeguard)
@@ -118,7 +119,7 @@ fn hazard_mark(analysis: Analysis, hazard: Size, safeguard: Size) -> Mark {
   if is_sharing { :sharing } else { :alone }
 }
 
-fn mark(analysis: Analysis, kind: Kind, row: Size, column: Size) -> Mark {
+fn sign_of(analysis: Analysis, kind: Kind, row: Size, column: Size) -> Sign {
   require row < analysis.review.count(kind), column < analysis.review.count(kind.columns())
 
   // **The right sign.** Each cell's sign is the one that the tables call for.
@@ -129,9 +130,9 @@ fn mark(analysis: Analysis, kind: Kind, row: Size, column: Size) -> Mark {
     :support => shows_its_mark(result, analysis.review, kind, row, column)
   }
 
-  if analysis.review.letter(kind, row, column) is some(letter) { return member_mark(letter) }
+  if analysis.review.letter(kind, row, column) is some(letter) { return member_sign(letter) }
   match kind {
-    :hazard => hazard_mark(analysis, row, column)
+    :hazard => hazard_sign(analysis, row, column)
     :safeguard => match analysis.reliances[row].links[column] {
       :unrelated => :empty
       :direct => :direct
@@ -170,7 +171,7 @@ fn note(analysis: Analysis, kind: Kind, row: Size) -> Run {
 }
 
 fn name_style(is_out: Bool, is_assessed: Bool) -> Style {
-  if is_out { Mark.out.style } else if is_assessed { Style {} } else { Mark.unassessed.style }
+  if is_out { Sign.out.style } else if is_assessed { Style {} } else { Sign.unassessed.style }
 }
 
 fn heading(name: Str, is_out: Bool, relied_on: Dependencies) -> Run {
@@ -228,7 +229,7 @@ pub fn draw(edit frame: Frame, analysis: Analysis, kind: Kind, cursor: Cursor) {
     layout,
     cursor,
     (row, column) => {
-      shown = mark(analysis, kind, row, column)
+      shown = sign_of(analysis, kind, row, column)
       Run { text: shown.glyph, style: shown.style }
     },
     row => note(analysis, kind, row),

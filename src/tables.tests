@@ -34,7 +34,7 @@ fn expected_row(title: Str, signs: [Str], note: Str) -> Text {
   single_spaced("{title} {signs.join(" ")} {note}")
 }
 
-fn sign(outcome: Outcome, safeguard: Size) -> Str {
+fn expected_sign(outcome: Outcome, safeguard: Size) -> Str {
   if outcome.out.has(safeguard) { return "×" }
   if outcome.unassessed.has(safeguard) { return "?" }
   if not outcome.counted.has(safeguard) { return "·" }
@@ -45,7 +45,7 @@ test "table 1 is drawn as the plain model gives it" (plan: Plan) {
   review = plan.each_review()
   var rows = List<Text>()
   for hazard, outcome in model.outcomes(review) {
-    signs = List.filled_by(review.safeguards.size, each => sign(outcome, each))
+    signs = List.filled_by(review.safeguards.size, each => expected_sign(outcome, each))
     rows.push(expected_row("Hazard {hazard}", signs, "{outcome.count()} {outcome.verdict}"))
   }
 

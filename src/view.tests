@@ -345,7 +345,8 @@ fn review_named(names: [Names; 3], prefix: Str) -> Review {
   review
 }
 
-// Where the ticket puts a cursor that was at this position among the names `before`.
+// Where a load should put a cursor that was at this position among the names `before`. It follows
+// its name, or else keeps its position, or takes the last one if there are too few.
 fn position_after(before: [Eight], after: [Eight], position: Size) -> Int {
   names = without_repeats(after)
   if without_repeats(before).get(position) is some(name) and names.find(name) is some(found) {
