@@ -18,39 +18,34 @@ None.
 12. A load is all or nothing. After one, the tables and the report hold just what a fresh start on that file would give, and a file that's refused is never loaded, even in part.
 
 ## Other rules
-- An unassessed safeguard earns no credit until its dependencies are filled in. The report names it beside the hazard.
+- The report names an unassessed safeguard beside each hazard that it's marked for.
 - A member of a set is a mark like any other for assessment, `n`, undo, renaming and deleting. In table 1, and in a support's own column, `b` only says why it did nothing.
 - The panel lists a row's plain marks and then its sets by letter, counted or not. A set's members go in the table's order.
 - The report's two lists of backups take table 2's rows and then table 3's, and a row's sets by letter. They include safeguards that are out, or marked for no hazard.
 - A pair's brackets have what each half removes alone. The brackets of a shared support in the panel have every counted safeguard that relies on it.
 - If a support's failure alone removes a safeguard, its chain is a shortest one in which each step goes to something lost, by a plain mark or a wholly lost set. Otherwise it's a shortest one by any marks.
 - ◐ marks a safeguard that shares a support with another that's counted for that hazard. Sharing only with one that's out for maintenance leaves it ●.
-- A safeguard that's both out and unassessed is listed under a hazard as out. Its name in the tables, and the top of the report, show both.
-- Three independent protections is the bar. A hazard with fewer is flagged even if no pair of failures defeats it.
-- Only listed supports fail. To check a safeguard's own hardware, list that as a support.
+- A safeguard that's both out and unassessed is listed as both at the top of the report, though under a hazard it's only listed as out.
 - A name is stored and shown with its spaces, trimmed at the ends and with each run made one. Spaces of every sort are ignored when names are compared, including tabs, no-break spaces and zero-width spaces. So are Unicode's other invisible and formatting characters, such as soft hyphens and joiners, which stay in the stored name. A name with nothing else in it is blank, and is refused.
 - Turkish's ı and İ compare as the same letter as i and I, since each is one of those in the other case. So "Yıldız" can't be listed beside "YILDIZ", nor beside "Yildiz".
-- Supports can rely on each other in a circle, and then they all fail together. Each of them has a mark, so they're all assessed.
 - The line "Unassessed supports" goes in the table's order, after the safeguards that aren't counted, and is left out if there are none. An unassessed support's panel says how to assess it.
 - A provisional verdict has the color of what's unassessed. A verdict that doesn't fit its row ends in an ellipsis, so a ? is never cut off unseen.
 - A safeguard can't rely on another safeguard, so taking one out for maintenance removes only that one.
-- Clearing the last mark of a safeguard or a support, or deleting the last support that it relies on, makes it unassessed again. It relies on nothing only when the reviewer says so.
-- A pair isn't listed if one of its two failures is enough alone.
+- Clearing the last mark of a safeguard or a support, or deleting the last support that it relies on, makes it unassessed again.
 - The line that totals the verdicts, and the help, give them in the order of README.md's table. The total has a provisional verdict just before the firm one.
-- The saved report changes only when `s` is pressed, and says when that was, in UTC. If someone else has changed or removed review.json since this program read or wrote it, `s` leaves the old report and says why.
+- The saved report says when `s` was pressed, in UTC. If someone else has changed or removed review.json since this program read or wrote it, `s` leaves the old report and says why.
 - An `s` that fails leaves "Report behind" as it was. If there was no report, and the save failed only once the file was in place, that counts as having made one. An `l` that loads nothing doesn't look at the report.
 - On a short terminal the panel shrinks, and then goes, to leave room for the table.
-- Undo goes back as far as the latest load, or else the start of the session.
-- `l` works in the tables and the report, but not while a box is open. The same table stays open, and an open report goes to its top.
+- `l` doesn't work while a box is open. After a load, the same table stays open, and an open report goes to its top.
 - After a load, each table's cursor is on the row and the column with the same names, compared as names always are. Where a name has gone, it keeps its position, or takes the last one if there are too few.
 - `l` goes by the file's bytes at that moment, and brings the warning up to date too. If nobody else has changed them it says "Already up to date.", and a change that's waiting is still saved. It says the same in a folder that has never had a file.
 - The reason after "Not loaded: " may take three lines, where other notices are cut off at one.
 - Only the OUT OF DATE for a changed file ends "Press l to load it.", even if that file would be refused. `l` also works while NOT SAVED shows.
-- If a save fails, the screen says so and the save is tried again. If it still fails at the end, as when someone else has changed the file, the review goes to `unsaved-TIME.json` in the same folder, or failing that is printed. The exit code is then 1, unless a signal stopped the program, which still ends by that signal.
-- The last save comes before the screen closes. A request to stop that comes during it waits until it's over, and a signal then ends the program. Of several signals, any one may be the one that ends it.
-- While the terminal is taking no output, the program waits for it, and reads no keys. A signal still gets the last save made at once. If the terminal stays stuck, the program ends by that signal five to ten seconds later, and its messages are lost.
-- A copy's TIME is in milliseconds since 1970. If that name is taken, a later one is used, so no copy replaces another.
-- For the notice at the start, a copy is anything but a folder that's named `unsaved-`, one or more of the digits 0 to 9, and `.json`. Of two with the same number, such as 7 and 007, it names the later in the order of names.
+- A save that fails is tried again. A copy before a load, or a report that's behind, doesn't change the exit code.
+- A signal that comes during the last save ends the program once that's over. Of several signals, any one may be the one that ends it.
+- If a signal comes while the terminal is taking no output, and it stays stuck, the program ends by that signal five to ten seconds later, and its messages are lost.
+- A copy's TIME is in milliseconds since 1970. If that name is taken, a later one is used.
+- For the notice at the start, a copy is anything but a folder that's named `unsaved-`, one or more of the digits 0 to 9, and `.json`. Of two with the same number, such as 7 and 007, it names the later in the order of names. The notice goes at the first key, and there's none if the folder can't be listed.
 - OUT OF DATE stays up while a change is waiting to be saved, and gives way to NOT SAVED if that save fails. A file that appears in a folder that had none counts as changed.
 - For the last look at the file, and for the copy before a load, a change that was undone still counts as a change, and one from before the latest load doesn't. If the whole folder has gone, it's made again to hold the copy.
 - A review file with an unknown field, a name that's listed twice, an unlisted name, a support that relies on itself or a row with both a mark and `relies_on_nothing` is refused, with exit code 1. An empty `relies_on` means unassessed, unless `relies_on_nothing` is true, for a safeguard and a support alike.

@@ -1,6 +1,50 @@
 # Safeguards That Fail Together
 
-A full-screen terminal program for checking a claim of three separate protections against each hazard. You mark which safeguards address which hazards, and which *supports* they rely on, such as power supplies, sensors and people. It finds every single failure and pair of failures that would leave a hazard unguarded.
+This is a full-screen terminal program for a safety reviewer who has to check a claim of three separate protections against each hazard. You mark which safeguards address which hazards, and which *supports* they rely on, such as power supplies, sensors and people. The program finds every single failure and pair of failures that would leave a hazard unguarded, and saves a report of them.
+
+## Your first review
+Suppose that a proposal says that lights, barriers and a lookout each protect a level crossing. Build the program, and name a new folder to hold the review.
+
+    stet build
+    tmp/main tmp/first
+
+The keys `1`, `2` and `3` open its three tables. A small `a` adds a row, a capital `A` adds a column, and Space marks the cell under the cursor. Press Enter after each name.
+
+1. **Enter the hazard.** Press `a` and type `Crossing collision`.
+2. **Enter its safeguards.** Press `A`, type `Lights`, and press Space to mark it for the hazard. Do the same for `Barriers` and `Lookout`. The hazard is UNASSESSED, since you haven't said what they rely on.
+3. **Say what each safeguard relies on.** Press `2`. On the row for Lights, press `A`, type `Relay room` and press Space. Press Down, and give Barriers `Mains` in the same way. Press Down, and give Lookout `Ann`.
+4. **Say what each support relies on.** Press `3`. Press Right and Space to say that the relay room relies on the mains. Press Down and `n` to say that the mains rely on nothing, and Down and `n` again for Ann.
+5. **Read the verdict.** Press `1`. The lights and the barriers both lead back to the mains, so only two of the three safeguards are independent.
+
+       Crossing collision         ◐  ◐  ●  2 of 3  TWO FAILURES
+
+6. **Try some maintenance.** Press `m` to take the lookout out of service, and the verdict drops to ONE FAILURE. Press `m` again to put it back.
+7. **Save the report.** Press `s`, and then `q` to quit.
+
+Each change was saved to `review.json` in that folder within a moment, and the same command opens it again. The report is beside it, in `weak-spots.txt`. After a line with the time, it says this:
+
+```
+1 hazard: TWO FAILURES (1)
+Checked: every failure of one or two of 3 listed supports.
+
+Crossing collision: TWO FAILURES
+  Independent, 2 of 3: Lights; Lookout
+  Pairs of failures that remove every counted safeguard:
+    Mains (Lights; Barriers) + Ann (Lookout)
+  Shared supports that remove some of them:
+    Mains
+      Lights → Relay room → Mains
+      Barriers → Mains
+  The other supports in those pairs:
+    Ann
+      Lookout → Ann
+```
+
+### A larger example
+The folder example/ has a review with four hazards. Open a copy of it.
+
+    cp -r example tmp/crossing
+    tmp/main tmp/crossing
 
 ```
  1 Hazards  2 Dependencies  3 Supports  4 Report                           Saved
@@ -19,35 +63,9 @@ Track worker struck        ·  ·  ·  ·  ·  ·  ●  ●  2 of 3  TWO FAILURE
 Buffer overrun             ●  ·  ●  ·  ·  ·  ·  ·  3 of 3  HOLDS
 ```
 
-## Running it
+Press Down and then Enter to see how the crossing's three safeguards all lead back to the mains feeder. Press Esc and then `m` to take the train stop out for maintenance, and the signal drops to ONE FAILURE.
 
-    stet build
-    cp -r example tmp/crossing
-    tmp/main tmp/crossing
-
-The argument is a folder that holds one review. Name a new folder to start an empty one. Each change is saved to `review.json` there within a moment, and `s` saves the report beside it as `weak-spots.txt`.
-
-Only `s` writes the report. While it's behind the tables, the top line says "Report behind", and so does a message at the end, which doesn't change the exit code. At the start and after a load, a report is behind if it can't be read, or if, past its first line, it differs from what `s` would write. After that, any change or undo puts it behind until `s` next succeeds. If there was no report, nothing is behind until `s` has made one. **A report that someone else saves or removes isn't noticed until the next start or load.**
-
-If someone else changes or removes `review.json`, or it can't be read, "Saved" gives way to OUT OF DATE within two seconds. Their file is left alone. The warning goes if the same bytes come back. While a change of yours can't be saved, NOT SAVED shows instead.
-
-Press `l` to load what the file now holds, in place of what's on the screen. Nothing is merged, nothing loads without the key, and undo goes back no further. If the file has been removed, can't be read or would be refused at the start, `l` says why, and the tables stay as they were.
-
-If you've changed anything since the start or the last load, `l` first copies your version to `unsaved-TIME.json` in the same folder, and loads nothing if it can't. The status line names the copy, and so does a message when the program ends. That alone doesn't change the exit code.
-
-The program looks once more as it ends, after a signal too. If you changed anything since the start or the last load, and the file no longer holds what was saved, your version goes to `unsaved-TIME.json` in the same folder, a message names it, and the exit code is 1, or the signal's. **It can't tell whether their version includes your changes, so it makes the copy even then, here and before a load.** If you changed nothing, it makes no copy.
-
-No copy ever replaces another, however many windows make one at once. If the folder has any copies, the status line at the start says "Unsaved work in this folder: " with the latest one's name, and how many more there are, until the first key. The program never opens, changes or removes them, so the notice comes back until you move or delete them. If the folder can't be listed, there's no notice.
-
-The last save comes before the screen closes. Once it has begun, no further Ctrl-C, signal or closed terminal stops it, and a terminal that's paused or frozen doesn't hold it up after a signal. **These ways of stopping can still lose work:**
-- SIGKILL, a power cut, a crash, running out of memory, or any fatal signal but SIGTERM, SIGHUP, SIGINT and SIGQUIT. There's then no last save and no copy, so you lose what isn't in the file: the last moment's changes, or all that's under NOT SAVED or OUT OF DATE.
-- If one of those four signals, or closing the terminal, is what first asks the program to stop, it has five seconds. A very slow change or a very slow disk can use them up. After `q` or Ctrl-C there's no limit, once the program has read the key.
-- If neither the file nor a copy can be written, as on a full disk, the review is printed. That's lost if the terminal has closed or is taking no output, and a further signal can cut it short.
-- Keys that the program hasn't yet read when a signal comes, or the terminal closes, are dropped. It reads none while it's waiting for a stuck terminal.
-- If the terminal stops taking output just as Ctrl-Z suspends the program, or before `fg` has brought it back, the program waits there, and a signal can end it with no last save.
-
-In the example, press Down and then Enter to see how the crossing's three safeguards all lead back to the mains feeder. Press Esc and then `m` to take the train stop out for maintenance, and the signal drops to ONE FAILURE.
-
+## The keys
 | Key | What it does |
 |-|-|
 | `1` | Opens the table of hazards against safeguards |
@@ -63,17 +81,8 @@ In the example, press Down and then Enter to see how the crossing's three safegu
 | `l` | Loads the latest version of the file, in a table or the report |
 | `u`, `s`, `?`, `q` | Undoes a change, saves the report, shows help, quits |
 
-Two names are the same if they match once case, all spaces and invisible characters such as soft hyphens are ignored, whether they're typed or read from the file. So "650V feeder" can't be added beside "650 V feeder", and a mark in the file may use either. Punctuation and other spellings make names different, and **the program can't tell when those mean one thing.** If you list both "650 V feeder" and "650-V feeder", it takes them for two supports, and the safeguards on them can look independent.
-
-A row of table 2 or 3 can have three *sets* of backups, A, B and C. For "Mains or Battery", press `b` on both. A safeguard or a support is lost when any plain mark in its row is lost, or every member of any one set. In `review.json` the sets are a row's `one_of`, as in `"one_of": [["Mains", "Battery"], [], []]`, and their members aren't in `relies_on`.
-
-**A set isn't counted if it has only one member, or if a member relies on the set's own row,** directly or not, by marks of any sort. It keeps its letter, but its members act as plain marks. So two supplies can never hold each other up, even if each really could feed the other, and the report then shows more weak spots than there may be. The top of the report lists the sets that aren't counted, and the counted ones that one failure defeats.
-
-A member is still relied on. So the independent count, ◐, ○, the shared supports and the unassessed ones all go as if every mark were plain, and three safeguards that each have "Mains or its own cell" count as one. In a chain, ⇢ is a step through a counted set, and "(backed up)" means that the support's failure alone doesn't remove the safeguard.
-
-A support is *unassessed* until its row in table 3 has a mark, or you press `n` on it. It has a ? before its name in the tables. The top of the report lists them all, and under each hazard are those that its counted safeguards rely on, directly or not.
-
-A safeguard is *counted* only if it's in service and its dependencies are filled in. A hazard gets the first of these verdicts that fits:
+## Reading the verdicts
+A safeguard or a support is *unassessed* until its row has a mark, or you press `n` on it, and it has a ? before its name. A safeguard is *counted* only if it's assessed and in service. A hazard gets the first of these verdicts that fits:
 
 | Verdict | Meaning |
 |-|-|
@@ -84,110 +93,116 @@ A safeguard is *counted* only if it's in service and its dependencies are filled
 | UNDER THREE | No pair does, but fewer than three safeguards are independent |
 | HOLDS | No pair does, and at least three are independent |
 
-A safeguard that relies on an unassessed support is still counted, so that no known weak spot is hidden. But TWO FAILURES, UNDER THREE or HOLDS is *provisional* if the hazard's rank would be worse with all such safeguards left out. It's then written with a ?, as in "HOLDS?", and the total counts it separately. It keeps its rank. The other verdicts can't get worse, and never take a ?.
-
-The report lists the worst hazards first. UNGUARDED and UNASSESSED share the first rank, since neither has a counted safeguard, and the other verdicts follow in the order above. Within a rank, hazards keep their order from table 1.
-
 "2 of 3" means that three safeguards are marked, and that two of the counted ones, but no more, have no support in common. The count stops at three, so "3+" means that there may be more.
 
+The report lists the worst hazards first. UNGUARDED and UNASSESSED share the first *rank*, and the other verdicts follow in the order above. Within a rank, hazards keep their order from table 1.
+
+A safeguard that relies on an unassessed support is still counted, so that no known weak spot is hidden. But TWO FAILURES, UNDER THREE or HOLDS is *provisional* if the rank would be worse with all such safeguards left out. It keeps its rank, but is written with a ?, as in "HOLDS?", and is totaled separately. The top of the report lists every unassessed support, and under each hazard are those that its counted safeguards rely on, directly or not.
+
+## Backups
+A row of table 2 or 3 can have three *sets* of backups, A, B and C. For "Mains or Battery", press `b` on both. A safeguard or a support is lost when any plain mark in its row is lost, or every member of any one set. In `review.json` the sets are a row's `one_of`, as in `"one_of": [["Mains", "Battery"], [], []]`, and their members aren't in `relies_on`.
+
+A set isn't counted if it has only one member, or if a member relies on the set's own row, directly or not, by marks of any sort. It keeps its letter, but its members act as plain marks. The top of the report lists the sets that aren't counted, and the counted ones that one failure defeats.
+
+A member is still relied on. So the independent count, ◐, ○, the shared supports and the unassessed ones all go as if every mark were plain, and three safeguards that each have "Mains or its own cell" count as one. In a chain, ⇢ is a step through a counted set, and "(backed up)" means that the support's failure alone doesn't remove the safeguard.
+
+## The files
+**The report** is only written by `s`. Any change or undo then puts it behind the tables until `s` next succeeds, and "Report behind" shows on the top line, with a message at the end. At the start and after a load, a report is behind if it can't be read, or if it differs from what `s` would write, past its first line. If there's no report, nothing is behind.
+
+**If someone else changes or removes `review.json`,** or it can't be read, "Saved" gives way to OUT OF DATE within two seconds, and their file is left alone. The warning goes if the same bytes come back. While a change of yours can't be saved, NOT SAVED shows instead.
+
+**To load their version,** press `l`, since nothing loads by itself. It replaces what's on the screen, with nothing merged, and undo goes back no further. If the file has been removed, can't be read or would be refused at the start, `l` says why, and the tables stay as they were.
+
+**Your own version goes to a copy,** `unsaved-TIME.json` in the same folder, if you've changed anything since the start or the last load. That happens at two times:
+- It's made before a load, and `l` loads nothing if it can't be. The status line names it.
+- It's made as the program ends, if the last save fails or the file no longer holds what was saved. Whether or not that copy can be written, the exit code is then 1, unless a signal ended the program.
+
+A message at the end names each copy, and no copy ever replaces another. If the folder has any, the status line at the start says "Unsaved work in this folder: " with the latest one's name, and how many more there are. The program never opens, changes or removes them, so that notice comes back until you move or delete them.
+
+## Known limits
+### Ways of stopping that can lose work
+The last save comes before the screen closes. Once it has begun, no further Ctrl-C, signal or closed terminal stops it, and a terminal that's paused or frozen doesn't hold it up after a signal. These gaps remain:
+- After SIGKILL, a power cut, a crash, running out of memory, or any fatal signal but SIGTERM, SIGHUP, SIGINT and SIGQUIT, there's no last save and no copy. You lose what isn't in the file, which is the last moment's changes, or all that's under NOT SAVED or OUT OF DATE.
+- If one of those four signals, or closing the terminal, is what first asks the program to stop, it has five seconds. A very slow change or a very slow disk can use them up. After `q` or Ctrl-C there's no limit, once the program has read the key.
+- If neither the file nor a copy can be written, as on a full disk, the review is printed. That's lost if the terminal has closed or is taking no output, and a further signal can cut it short.
+- Keys that the program hasn't yet read when a signal comes, or the terminal closes, are dropped. It reads none while it's waiting for a stuck terminal.
+- If the terminal stops taking output just as Ctrl-Z suspends the program, or before `fg` has brought it back, the program waits there, and a signal can end it with no last save.
+
+### What the verdicts can miss
+- Two names are the same if they match once case, spaces and invisible characters are ignored, so "650V feeder" can't be added beside "650 V feeder", and a mark in the file may use either. **The program can't tell when other spellings mean one thing.** If you list "650-V feeder" too, it takes that for a second support, and the safeguards on the two can look independent.
+- Only listed supports fail, so one safeguard can rank as safer than two. A lone safeguard that relies on nothing is UNDER THREE with no weak spot listed, and comes after a hazard that has two independent ones and takes TWO FAILURES. To check a safeguard's own hardware, list that as a support.
+- Two supplies can never hold each other up, even if each really could feed the other. The report then shows more weak spots than there may be.
+
+### Files and the screen
+- Two windows of this program take turns to save, but an editor's save in the instant of the program's own can be lost. The check before a report takes no turn, so it misses a save by anyone in that instant.
+- The program can't tell whether someone else's version includes your changes, so it makes a copy even then.
+- A report that someone else saves or removes isn't noticed until the next start or load.
+- `review.json` can't be a symbolic link, though its folder can. A link within the folder opens, but every change gets NOT SAVED and goes to a copy at the end, and a link that leads out of it is refused at the start.
+- Copies and the report don't take the review's permissions, so others may be able to read them even if they can't read `review.json`.
+- When someone else has changed the file, OUT OF DATE says to press `l` and NOT SAVED says to quit, though either keeps your changes in a copy. "Already up to date." stays on the status line under a later OUT OF DATE, until the next key.
+- A long column name is cut off at 80 by 24, so names that differ only at the end can look the same. The panel names a column only once the row relies on it.
+
+### Time and memory
+These were measured by hand, with the same number of hazards, safeguards and supports.
+- With a few marks in most rows, a change took about 20 ms with 400 of each, and 0.3 s with 2,000. Starting or loading took 20 ms and 0.4 s, and comparing a saved report added 0.03 s with 2,000.
+- A change's time grows with the cube of the safeguards that are marked for one hazard. With all 400 marked for every hazard, and two supplies between them, it took 10 s. Unassessed supports added 20% to sparse tables, and up to 70% to dense ones.
+- The cost of sets grows with the cube of the entries. With a set in a quarter of the rows, a change took 15 to 90 ms with 400 of each, and up to 0.8 s in a review built to have 16 million pairs. With 2,000, it took 0.7 s and 0.5 GB where most supports had one mark, and 3.5 s and 1.8 GB where they had three.
+- Long chains of supports make a huge report, since each support on a chain gets its own chain in full. With 400 hazards, a circle of 30 supports gave 12 MB, and a line of 400 gave 618 MB and took 2 GB of memory.
+- Undo's memory has no limit. With 400 of each, 2,000 changes took the program from 7 MB to 430 MB.
+
 ## What's proved
-These hold for any tables, with chains of supports of any length, circles and sets.
+These hold for any tables, with chains of supports of any length, circles and sets. The proofs are about calls that return, so they don't rule out a crash, or running out of memory or time, and **they don't show that your work survives every exit.**
 
 **The findings**
-- The single failures and pairs that are found for a hazard are exactly those that remove all of its counted safeguards, leaving out a pair if one half is enough. What they remove follows the rules for sets above, including which sets are counted.
-- Sets never change the independent count, or rank a hazard worse than plain marks would.
-- If two supports rely on each other, by marks of any sort, the failure of either takes both.
-- With no sets, a failure or a pair removes just the safeguards that rely on it.
-- The supports that are found to defeat a set are exactly those whose failure alone takes all of its members.
-- A safeguard is counted just when it's marked for the hazard, in service and assessed. Every other one that's marked is listed as out or, if it's in service, as unassessed.
+- The single failures and pairs that are found are exactly those that remove all of a hazard's counted safeguards, by the rules for sets above. A pair is left out if one half is enough.
 - No two safeguards that are counted as independent share a support, even indirectly. If one, two or three independent ones exist, that many are counted.
-- A hazard's shared supports are exactly those that two or more of its counted safeguards rely on.
-- The chain that explains a dependence follows only marks that you made. If the support's failure alone removes the safeguard, each step goes to something lost, by a plain mark or a wholly lost set.
-- Each hazard gets the first verdict in the table above that fits it.
-- A hazard HOLDS just when it has three protections that share nothing. One that HOLDS or is UNDER THREE survives every pair of failures, and one that takes TWO FAILURES survives every single failure.
-- The unassessed supports that are found for a hazard are exactly those that its counted safeguards rely on.
-- A verdict is provisional just when it's TWO FAILURES, UNDER THREE or HOLDS, and the rank would be worse without the safeguards that rely on an unassessed support.
-- Filling in the rows of unassessed supports, in any way, never changes a verdict that has no ?, nor gives it one.
-- Taking a safeguard out for maintenance never turns a provisional verdict into the same verdict with no ?.
+- Each hazard gets the verdict, the ? and the place in the report's order that the rules above give it. So one that HOLDS has three protections that share nothing, and survives every pair of failures.
+- The lists of counted, out and unassessed safeguards are exact. So are those of shared and unassessed supports, and of the failures that defeat a set.
+- A chain follows only marks that you made. If the support's failure alone removes the safeguard, each step goes to something lost.
+- The sign that's chosen for a cell agrees with its mark and, in tables 1 and 2, with the findings. A name has a ? just when it's unassessed, and a × just when it's out.
 - The findings, and a report that's open, always belong to the tables as they stand.
-- The order that's worked out for the report has every hazard once, by the ranks above and then as in table 1. A hazard with no counted safeguard is never below one that has one.
-- Marking an unassessed safeguard for a hazard never changes its rank or that order, and taking a safeguard out for maintenance never gives a hazard a better rank.
-- The sign that's chosen for a cell is the right one: ● or ◐, ? or × in table 1, direct or indirect in table 2, and in tables 2 and 3 a set's letter just for its members. The name that heads a safeguard's row or column has a ? just when it's unassessed, and a × just when it's out. A support's has a ? just when it's unassessed.
 
-These stop at the findings and the signs. Putting them into words, and on the screen, is only tested.
+**What can't mislead you**
+- Sets never change the independent count, or rank a hazard worse than plain marks would. With no sets, failures remove just the safeguards that rely on them.
+- Supports that rely on each other, by marks of any sort, fail together.
+- Marking an unassessed safeguard for a hazard never changes its rank or the order.
+- Filling in the rows of unassessed supports never changes a verdict that has no ?, nor gives it one.
+- Taking a safeguard out never gives a hazard a better rank, or just takes the ? off its verdict.
 
 **The edits**
-- Each edit changes only what it's meant to, so no mark, name or state moves to another entry, and no other mark changes its set. A name that's refused changes nothing, and neither does moving, or opening a table, the report or a box.
-- Each change is added to the history, and undo brings back the review as it was before the latest one there.
-- No edit and no file gives a row the same mark twice, or one support in two sets, or both marks and "relies on nothing", or gives a support a mark for itself.
-- A name is accepted just when it isn't blank, has no control characters, and doesn't compare as the same as another of its kind. So no edit and no file lists one name twice.
+- Each edit changes only what it's meant to, and undo brings back the review as it was before the latest one. Moving about, or a name that's refused, changes nothing.
+- No edit and no file gives a row the same mark twice, one support in two sets, both marks and "relies on nothing", or a mark for itself.
+- A name is accepted just when it isn't blank, has no control characters, and doesn't compare as the same as another of its kind.
 
-Which names count as blank, or as the same, is only tested. So is which edit each key asks for, and that it picks the entry under the cursor.
-
-**Saving**
-
-Here the file is *ours* if it still holds what this program last read, wrote or tried to write.
-- What's written has every entry, state and mark, with each member in its set. A file that's accepted has no fourth set, and gives every entry and state in it, and a mark just where it names one, in the set that names it.
-- A change never leaves the review counted as saved. Only a successful save of the current review, or a load, brings that back, and a save that fails is recorded for the screen.
-- The screen starts with the review that was read, and nothing is shown or saved if its file couldn't be read.
-- A save replaces the file only if it's ours.
-- The report that `s` saves is made from the tables as they stand, and is written only if the review's file was just found to be ours.
-- Each look at the file sets the OUT OF DATE warning if the file isn't ours or can't be read, and otherwise clears it. Nothing else clears it, except a successful save or a load.
-- If you've changed anything since the start or the last load, the program saves once more as it ends, unless the review is already saved and the file is still ours. If that save fails, the review goes to a copy, or failing that is printed, and `main` returns 1.
-- A copy is only ever written under a name that's free.
-
-**That doesn't prove that your work survives every exit.** The proofs are about calls that return. That signals and a stuck terminal let the last save run is only tested, and "Running it" lists the ways of stopping that don't.
-
-**Loading**
-- A load happens only if the file is there, isn't ours, and is accepted by the code that reads it at the start. If nothing is loaded, the review stays as it was, and the other version doesn't become ours.
-- After a load, the review is the one that was read, its findings are those of a fresh start, and there's nothing to undo. What was loaded now counts as ours.
-- The same table or the report stays open. Each table's cursor is on the same names, or where one has gone, in the same position or else the last.
-- If you've changed the review, it's copied before a load replaces it. Loading writes nothing else, and the copy can't replace a file.
-
-For both saving and loading, these are only tested:
-- That a change is saved and the file is looked at while the program runs, and how soon.
-- That `l` does load a good file that someone else has changed.
-- What the screen shows and says, the report's scrolling, and naming the copies at the start and the end.
-- That another name is tried when a copy's is taken.
-- Which files are used, and turning the review into JSON text and back.
-
-Stet's library checks that the file is ours just before it replaces it. Two copies of this program take turns, but a save by an editor in that instant can be lost. The check before a report takes no turn, so it misses a save by anyone in that instant.
-
-**A report that's behind**
-- At the start and after a load, the saved report is compared with the one on the tables. It counts as up to date just when it was read and matches, as absent just when there's no file, and otherwise as behind.
-- Any change to the review puts a saved report behind. Moving about, or an edit that's refused, doesn't.
-- A report that's behind stays so until `s` succeeds or a load compares it again.
-
-Whether a file's text matches the report, past its first line, is only tested. So is showing "Report behind", and the message at the end.
-
-The proofs don't rule out a crash, or running out of memory or time.
+**Saving and loading.** Here the file is *ours* if it still holds what this program last read, wrote or tried to write.
+- Every entry, state, mark and set is in what's written, and a file that's accepted is read in full. Nothing is shown or saved if the file couldn't be read.
+- After a change, only a successful save of that review, or a load, counts it as saved again. A save that fails is recorded for the screen.
+- A save replaces the file only if it's ours. `s` writes the report on the tables as they stand, and only if the file was just found to be ours.
+- Each look at the file sets OUT OF DATE just when it isn't ours or can't be read. Only a look, a successful save or a load clears that.
+- If you've changed anything, the program saves once more as it ends, unless the review is saved and the file is still ours. If that fails, the review goes to a copy under a free name, or else is printed, and `main` returns 1.
+- A load takes a whole file that the start would accept, or else leaves the review alone. It copies your changes first, and writes nothing else. The findings are then those of a fresh start, and each cursor keeps its place.
+- The saved report is compared with the tables at the start and after a load. Any change puts it behind, and it stays so until `s` succeeds or a load compares it again.
 
 ## What's only tested
-- Every line of the report, the three tables and their panels, against a plain model, on drawn reviews of up to 12 hazards, 12 safeguards and 24 supports, with and without sets. That includes the order that's printed, the two lists of backups, each ⇢ and "(backed up)", and that each chain is a shortest one.
-- The verdicts and weak spots that the built program reports on a review with 400 of each, against a second model in Python. Also its weak spots with a set in a quarter of the rows, and that a change then takes under a second.
-- That comparing names ignores case, spaces and what can't be seen, for every character, but not punctuation or accents, and that a name is stored with its spacing tidied.
-- The keys, in drawn sessions, and that the screen keeps up with them and says whether the review is saved.
-- That a valid file is accepted, and that a review reads back as it was saved.
-- That OUT OF DATE comes and goes within two seconds, and that "Saved" shows just when the file holds what's on the screen, in drawn sessions in which others replace, garble or remove the file, or make it unreadable.
-- That `l` shows the file or says why not, and that each version of yours that it replaces is in a copy that's named at the end, in drawn sessions in which others change the file. Also that a review with 400 of each has the same report after a load as after a fresh start.
-- Saving and loading, with a full disk, half-finished saves, power cuts, signals, edits by hand and two copies of the program on one review.
-- That a change survives any series of ways of stopping, on a slow disk, in drawn sessions. The built program is also stopped twice, in two windows at once, and on real terminals that are paused or frozen.
-- That each of up to five windows gets its own copy, in a folder where names are taken, and that the start counts every copy and names the latest.
-- That "Report behind" and its message follow the rules above, in drawn sessions with loads, restarts, saves that fail, and others who change the report.
-- Speed, which is otherwise measured by hand. With 400 each of hazards, safeguards and supports, and a few marks in most rows, a change took about 20 ms, and with 2,000 of each about 0.3 s. A load takes about as long as starting, which was 20 ms and 0.4 s. Comparing a saved report added 0.03 s with 2,000 of each. A change's time grows with the cube of the safeguards that are marked for one hazard: with all 400 marked for every hazard, and two supplies between them, a change took 10 s. Unassessed supports can call for a second search, which added 20% to the sparse tables and up to 70% to dense ones.
-- With 400 of each and a set in a quarter of the rows, a change took 15 to 90 ms, and up to 0.8 s in a review built to have 16 million pairs. The cost of sets grows with the cube of the entries: with 2,000 of each, a change took 0.7 s and 0.5 GB where most supports had one mark, and 3.5 s and 1.8 GB where they had three.
+- **The words and the screen.** The proofs stop at the findings and the signs. Tests compare every line of the report, the three tables and their panels with a plain model, on drawn reviews of up to 12 hazards, 12 safeguards and 24 supports. That includes the printed order, the lists of backups, and that each chain is a shortest one. A second model, in Python, checks the built program's report with 400 of each, and that a change with sets takes under a second.
+- **The keys.** Drawn sessions check which edit each key asks for, that it picks the entry under the cursor, and that the screen keeps up.
+- **Names.** Tests check which names count as blank or as the same, for every character, and that a name is stored with its spacing tidied.
+- **The file's text.** Tests check which files are used, that a valid one is accepted, and that a review reads back from JSON as it was saved.
+- **Saving and loading as the program runs.** Tests check that a change is saved and the file is looked at, and how soon, that "Saved" and the warnings tell the truth, and that `l` does load a good file or says why not. They use a full disk, half-finished saves, power cuts, edits by hand and two windows on one review.
+- **Stopping.** Drawn sessions check that signals let the last save run, in any series and on a slow disk. The built program is also stopped twice, in two windows at once, and on real terminals that are paused or frozen.
+- **Copies.** Tests check that another name is tried when one is taken, with up to five windows at once, and that the start and the end name the right copies.
+- **"Report behind".** Drawn sessions check whether a file's text matches the report, and that the words and the message show when they should.
 
-## What's checked as it runs
-Names, and a file that was edited by hand, are checked as they're read. Each edit checks that its row and column exist, and that it isn't marking a support for itself. That a removed safeguard has a chain to show how is checked each time one is shown.
+Some things are checked as the program runs. Names and files are checked as they're read. Each edit checks that its row and column exist, and that it isn't marking a support for itself. That a removed safeguard has a chain to show how is checked each time one is shown.
 
 ## The code
 | In src/ | What it has |
 |-|-|
-| review, sets | The tables, a row's sets, and the edits to them |
+| review, dependencies, sets | The tables, a row of table 2 or 3, its sets, and the edits to them |
 | edits | What each edit may change, for the claims |
 | reliance, independence | Indirect dependence, and the count |
 | needs | Which sets are counted |
-| outages, outage_lemmas | What one failure or two take and remove, and the facts about that for the proofs |
+| loss, loss_lemmas | What one failure or two take and remove, and the facts about that for the proofs |
 | failures | The search for a hazard's single failures and pairs |
 | analysis | Each hazard's finding and verdict, and the claims about them |
 | verdicts | The table of verdicts as a claim, and its proof |
@@ -197,6 +212,9 @@ Names, and a file that was edited by hand, are checked as they're read. Each edi
 | chains | The chain that explains each dependence |
 | report, details | The findings in words |
 | app, view, dialogs, tables, grid | The interface |
-| saved, folder, main | The file's format, saving and starting |
-| stopping, output | Keeping signals, and a stuck terminal, from cutting short the last save |
-| samples.tests, model.tests | The reviews that tests draw, and the plain model |
+| saved, folder | The file's format, and the folder that holds it |
+| main, state, event_loop | Starting, and running the view |
+| saving, looking, loading, saved_report | Keeping the screen and the files in step |
+| stopping, output, last_save, messages | Ending without losing work, and saying where it is |
+
+Each subject's tests are in the .tests file of its name. Their helpers are in machine.tests, which runs the whole program on a simulated machine, screens.tests and samples.tests. model.tests is the plain model. The scripts in test/ run the built program, and those in Python all use driver.py.

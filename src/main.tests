@@ -1,9 +1,30 @@
-// Starting: the command line, and which files are accepted.
+// Starting: README.md's first review, the command line, and which files are accepted.
 import server/scenarios { read_file, run_command, write_file }
-import ./machine { file, on_machine, open, screen, screen_after }
-import ./screens { row }
+import ./machine { file, hazards_in, on_machine, open, press, quit, screen, screen_after }
+import ./screens { down, right, row, single_spaced }
 
 with scenarios
+
+const readme: [u8] = embed "../README.md"
+
+test "the first review in README.md runs as shown" {
+  on_machine(() => {
+    process = open("first")
+    press(process, "aCrossing collision\r", "UNGUARDED")
+    press(process, "ALights\r ABarriers\r ALookout\r ", "0 of 3  UNASSESSED")
+    process.type_text("2ARelay room\r {down}AMains\r {down}AAnn\r ")
+    process.type_text("3{right} {down}n{down}n")
+    shown = row(screen_after(process, "1"), "Crossing collision")
+    expect shown == "Crossing collision ◐ ◐ ● 2 of 3 TWO FAILURES"
+    expect readme.utf8_lossy().lines().any(line => single_spaced(line) == shown)
+
+    press(process, "m", "1 of 3  ONE FAILURE")
+    press(process, "ms", "Saved the report")
+    expect quit(process) == 0 and hazards_in("first/review.json") == ["Crossing collision"]
+    report = (read_file("first/weak-spots.txt") else "").cut_text("\n\n").1 else panic("it's empty")
+    expect readme.utf8_lossy().contains("```\n{report}```")
+  })
+}
 
 // A file in which Lights' row and Mains' have these fields, each after a comma.
 fn file_with_sets(lights: Str, mains: Str = "") -> Text {
