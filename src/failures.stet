@@ -111,6 +111,7 @@ fn partners(
   prove every second in first..review.supports.size {
     threats.all(removers => removers[second - first]) == remove_all(review, group, first, second)
   } by {
+    // The threats speak for the survivors, and the first failure has removed the rest.
     prove every i in 0..survivors.size {
       threats[i][second - first] == removes(review, first, second, survivors[i])
     }

@@ -146,6 +146,7 @@ fn spread(
     has_a_lost_mark(review, :support, support, earlier)
   }
 
+  // The two failures take all that the search starts with.
   prove every support in 0..earlier.size {
     if earlier[support] or support == second { takes(review, first, second, support) }
   }

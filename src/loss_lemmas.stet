@@ -102,6 +102,8 @@ pub proof fn only_removes_what_relies(review: Review, first: Size, second: Size,
 
   if relies_on(review, safeguard, first) or relies_on(review, safeguard, second) { return }
   unrelated_are_harmless(review, safeguard, [])
+
+  // With nothing lost, no row gives way.
   has_a_lost_mark(review, :safeguard, safeguard, [])
   prove every row in 0..review.supports.size { not gives_way(review, :support, row, []) } by {
     has_a_lost_mark(review, :support, row, [])

@@ -115,6 +115,8 @@ pub proof fn three_always_hold(analysis: Analysis, hazard: Size, a: Size, b: Siz
   } by {
     loss.only_removes_what_relies(analysis.review, first, second, a)
     loss.only_removes_what_relies(analysis.review, first, second, b)
+
+    // Each failure removes at most one of the three, so one is left.
     loss.only_removes_what_relies(analysis.review, first, second, c)
   }
 
