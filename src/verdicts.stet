@@ -116,7 +116,7 @@ pub proof fn three_always_hold(analysis: Analysis, hazard: Size, a: Size, b: Siz
     loss.only_removes_what_relies(analysis.review, first, second, a)
     loss.only_removes_what_relies(analysis.review, first, second, b)
 
-    // Each failure removes at most one of the three, so one is left.
+    // With the third too, each failure removes at most one of them, so one is left.
     loss.only_removes_what_relies(analysis.review, first, second, c)
   }
 
